@@ -1,0 +1,19 @@
+// The values that the other modules have in common.
+
+pub type Degrees = Decimal(2)
+
+// A temperature that a kiln's probe can really have.
+pub type Celsius = Degrees where coldest <= it <= hottest
+
+pub const coldest: Degrees = -50
+pub const hottest: Degrees = 1800
+
+// The name of a curve, a firing, a shelf or a probe.
+pub type Name = Text where 1 <= it.size <= 64 and is_one_word(it)
+
+fn is_one_word(text: Str) -> Bool {
+  text.char_list().all(c => not (c.is_space() or c.is_unsafe_to_print() or c == '='))
+}
+
+expect Name.of("上层-2") is not none
+expect Name.of(each("", "a b", "a=b", "a\u{1b}[2J", "a".repeat(65))) is none
