@@ -1,6 +1,6 @@
 // The workshop's curve, which says how fast heatwork builds up at each temperature.
 import server/store
-import ./units { Celsius }
+import ./units { Celsius, Degrees }
 
 const max_points = 200
 
@@ -18,11 +18,37 @@ pub type Curve { pub readonly points: List<Point> }
 pub Curve is store.Row
 
 fn rises(points: [Point]) -> Bool {
-  every i in 1..points.size {
-    points[i - 1].temperature < points[i].temperature and points[i - 1].rate <= points[i].rate
+  every later in 0..points.size {
+    every earlier in 0..later {
+      points[earlier].temperature < points[later].temperature
+        and points[earlier].rate <= points[later].rate
+    }
   }
 }
 
 pub fn Curve.of(points: [Point]) -> Curve? {
   if 2 <= points.size <= max_points and rises(points) { Curve { points } } else { none }
+}
+
+// The curve is straight between its points. Below the first it's zero, and above the last it's
+// level.
+pub fn Curve.rate_at(self, temperature: Degrees) -> Rate {
+  above = @points.find_where(point => temperature < point.temperature)
+    else return @points[@points.size - 1].rate
+  if above == 0 { return 0 }
+  between(@points[above - 1], @points[above], temperature)
+}
+
+fn between(cooler: Point, hotter: Point, temperature: Degrees) -> Rate {
+  require cooler.temperature <= temperature < hotter.temperature and cooler.rate <= hotter.rate
+  claim cooler.rate <= result <= hotter.rate
+
+  rise = (hotter.rate - cooler.rate).units
+  run = (hotter.temperature - cooler.temperature).units
+  cooler.rate + PerHour.units(rise * (temperature - cooler.temperature).units / run)
+}
+
+pub proof fn hotter_never_does_less(curve: Curve, cooler: Degrees, hotter: Degrees) {
+  require cooler <= hotter
+  claim curve.rate_at(cooler) <= curve.rate_at(hotter)
 }

@@ -8,6 +8,13 @@ pub type Celsius = Degrees where coldest <= it <= hottest
 pub const coldest: Degrees = -50
 pub const hottest: Degrees = 1800
 
+// Seconds since the firing began.
+pub type Elapsed = Int where 0 <= it <= longest_firing
+
+pub const longest_firing = 14 * 24 * 60 * 60
+
+pub data Reading { at: Elapsed, temperature: Celsius }
+
 // The name of a curve, a firing, a shelf or a probe.
 pub type Name = Text where 1 <= it.size <= 64 and is_one_word(it)
 
