@@ -1,4 +1,5 @@
 // These tests run the real main on a simulated network, disk and clock.
+import tasks
 import server/scenarios { checkpoint, power_loss, send_sigterm, set_disk_fault, start, write_bytes }
 
 with scenarios
@@ -45,5 +46,57 @@ test "a shutdown doesn't wait for an idle client" {
     since = checkpoint()
     send_sigterm()
     expect since.exit_codes() == [0] and checkpoint().at - since.at < 1000
+  })
+}
+
+// One more unit an hour for each degree over 1000.
+const set_curve = "curve straight 1000=0 1800=800"
+
+test "firings burn one at a time, and each has a name of its own" {
+  with_server(() => {
+    expect ask(set_curve) == "ok"
+    expect ask("status") == "error: there's no such firing"
+    expect ask("start spring straight 2020-03-01T08:00:00+08:00 top=p1 bottom=p2") == "ok"
+    expect ask("start summer straight top=p1") == "error: finish the firing that's burning first"
+    expect ask("status") == """
+      spring, burning, started 2020-03-01T00:00:00Z
+      shelf   probe  at    celsius  heatwork  gaps
+      top     p1     0:00  -        0.00      0:00
+      bottom  p2     0:00  -        0.00      0:00
+      ok
+      """
+    expect ask("finish") == "ok"
+    expect ask("finish") == "error: no firing is burning"
+    expect ask("start spring straight top=p1") == "error: there's already a firing with that name"
+    expect ask("start autumn straight 2020-09-01T00:00:00Z top=p1") == "ok"
+    expect ask("firings") == """
+      firing  started               length  state
+      spring  2020-03-01T00:00:00Z  0:00    finished
+      autumn  2020-09-01T00:00:00Z  0:00    burning
+      ok
+      """
+  })
+}
+
+test "a start that's refused changes nothing" {
+  with_server(() => {
+    expect ask(set_curve) == "ok"
+    expect ask("start a missing top=p1") == "error: there's no such curve"
+    expect ask("start a straight top=p1 top=p2") == "error: a shelf is listed twice"
+    expect ask("start a straight top=p1 low=p1") == "error: a probe can be on only one shelf"
+    expect ask("start a straight 2020-03-01T00:00:00Z") == "error: list each shelf as SHELF=PROBE"
+    expect ask("start a straight 2999-01-01T00:00:00Z top=p1").starts_with("error: a start is")
+    crowd = List.filled_by(65, i => "s{i}=p{i}").join(" ")
+    expect ask("start a straight {crowd}") == "error: a firing has at most 64 shelves"
+    expect ask("firings") == "firing  started  length  state\nok"
+  })
+}
+
+test "when two people start a firing at once, only one succeeds" {
+  with_server(() => {
+    expect ask(set_curve) == "ok"
+    replies =
+      simulate(only: [], () => tasks.map_index(2, i => ask("start f{i} straight top=p1", "{i}")))
+    expect replies.sorted() == ["error: finish the firing that's burning first", "ok"]
   })
 }

@@ -1,14 +1,22 @@
 // Parses the lines that the kiln master types.
+import time
 import ./curve { Curve, PerHour, Point, Rate }
+import ./firing { Placement }
 import ./refusal { Refusal }
 import ./units { Celsius, Degrees, Name }
 
 pub type Request = query(Query) | command(Command)
-pub type Query = help | curve(Name)
-pub type Command = set_curve(Name, Curve)
+pub type Query = help | curve(Name) | firings | status(Name?)
+pub type Command = set_curve(Name, Curve) | start(Start) | finish
+
+pub data Start { name: Name, curve: Name, since: Moment?, placements: List<Placement> }
 
 table Verb | usage: Str {
   curve    | "curve CURVE [CELSIUS=RATE ...]"
+  start    | "start FIRING CURVE [TIME] SHELF=PROBE ..."
+  finish   | "finish"
+  status   | "status [FIRING]"
+  firings  | "firings"
   help     | "help"
 }
 
@@ -22,6 +30,11 @@ pub fn parse(line: [u8]) -> Request fails Refusal {
     (:help, []) => :query(:help)
     (:curve, [name]) => :query(:curve(parse_name(name)))
     (:curve, [name, ..]) => :command(:set_curve(parse_name(name), parse_curve(words[2..])))
+    (:start, [name, curve, _, ..]) => :command(:start(parse_start(name, curve, words[3..])))
+    (:finish, []) => :command(:finish)
+    (:status, []) => :query(:status(none))
+    (:status, [name]) => :query(:status(parse_name(name)))
+    (:firings, []) => :query(:firings)
     else => fail :bad_arguments
   }
 }
@@ -39,4 +52,21 @@ fn parse_point(word: Str) -> Point? {
     temperature: try Celsius.of(try Degrees.read(temperature)),
     rate: try Rate.of(try PerHour.read(try rate)),
   }
+}
+
+fn parse_start(name: Str, curve: Str, rest: [Str]) -> Start fails Refusal {
+  require not rest.is_empty()
+
+  has_time = rest.size > 1 and not rest[0].has('=')
+  Start {
+    name: parse_name(name),
+    curve: parse_name(curve),
+    since: if has_time { time.parse(rest[0]) else fail :bad_start } else { none },
+    placements: rest[if has_time { 1 } else { 0 }..].map(word => parse_placement(word)),
+  }
+}
+
+fn parse_placement(word: Str) -> Placement fails Refusal {
+  (shelf, some(probe)) = word.cut('=') else fail :bad_placement
+  Placement { shelf: parse_name(shelf), probe: parse_name(probe) }
 }

@@ -1,10 +1,45 @@
 // Words the answers to the kiln master's questions. Each is a list of lines.
 import ./protocol { Query }
 import ./state { State }
+import ./units { Name }
+import ./wording { amount, columns, hours, timestamp }
 
 pub fn answer(state: State, query: Query) -> List<Text> {
   match query {
     :help => protocol.usage()
     :curve(name) => state.curve(name).points.map(point => "{point.temperature}={point.rate}")
+    :firings => list_firings(state)
+    :status(name) => status(state, state.named_or_latest(name))
   }
+}
+
+fn list_firings(state: State) -> List<Text> {
+  rows: List<List<Text>> = state.firings.all()
+    .to_list()
+    .sorted_by(((_, firing)) => firing.started)
+    .map(((name, firing)) => [
+      name,
+      timestamp(firing.started),
+      hours(firing.length()),
+      condition(state, name),
+    ])
+  columns("firing started length state", rows)
+}
+
+fn condition(state: State, name: Name) -> Text {
+  if state.burning == name { "burning" } else { "finished" }
+}
+
+fn status(state: State, name: Name) -> List<Text> {
+  firing = state.firing(name)
+  rows: List<List<Text>> = firing.shelves.map(shelf => [
+    shelf.name,
+    shelf.probe,
+    hours(shelf.tally.counted_to()),
+    shelf.tally.latest.map(it => "{it.temperature}") else "-",
+    amount(shelf.tally.heatwork),
+    hours(shelf.tally.gap_seconds),
+  ])
+  ["{name}, {condition(state, name)}, started {timestamp(firing.started)}"]
+    + columns("shelf probe at celsius heatwork gaps", rows)
 }

@@ -8,7 +8,7 @@ import ./refusal { Refusal }
 import ./reports
 import ./state { database, State }
 
-const max_line_size = 8_192
+const max_line_size = 16_384
 
 pub const options: listener.Options = listener.Options { idle_timeout: 12h, shutdown_timeout: 4s }
 
@@ -51,14 +51,16 @@ fn respond(line: [u8]) -> List<Text> {
   match protocol.parse(line) {
     :query(query) => reports.answer(database.state(), query)
     :command(command) => {
-      database.change(rules.no_caller(), (state, _) => run(edit state, command))
+      database.change(rules.no_caller(), (state, tx) => run(edit state, command, tx.now))
       []
     }
   }
 }
 
-fn run(edit state: State, command: Command) {
+fn run(edit state: State, command: Command, now: Moment) {
   match command {
     :set_curve(name, curve) => state.set_curve(name, curve)
+    :start(start) => state.start(start, now)
+    :finish => state.finish()
   }
 }
