@@ -1,9 +1,10 @@
 // One firing of the kiln, and its shelves.
 import server/store
 import ./curve { Curve }
-import ./heatwork { Tally }
+import ./datagram { Answer }
+import ./heatwork { Mark, Tally }
 import ./refusal { Refusal }
-import ./units { Elapsed, Name }
+import ./units { Elapsed, Name, Reading }
 
 const max_shelves = 64
 
@@ -32,3 +33,13 @@ pub fn Firing.new(started: Moment, take curve: Curve, placements: [Placement]) -
 
 // The time up to which the furthest shelf has been counted.
 pub fn Firing.length(self) -> Elapsed { @shelves.map(it => it.tally.counted_to()).max() else 0 }
+
+// The marks that a shelf has just earned, and the number of the first. They're numbered from 0.
+pub data NewMarks { shelf: Name, first: Int, marks: List<Mark> }
+
+pub fn Firing.record(edit self, probe: Name, reading: Reading) -> NewMarks fails Answer {
+  edit shelf = @shelves.first_where(it => it.probe == probe) else fail :unknown
+  if shelf.tally.latest is some(latest) and reading.at <= latest.at { fail :old }
+  first = shelf.tally.mark_count()
+  NewMarks { shelf: shelf.name, first, marks: shelf.tally.add(@curve, reading) }
+}

@@ -48,6 +48,8 @@ pub fn Tally.new() -> Tally { Tally {} }
 // The time up to which heatwork has been counted.
 pub fn Tally.counted_to(self) -> Elapsed { @latest?.at else 0 }
 
+pub fn Tally.mark_count(self) -> Int { @counted_to() / period }
+
 // Counts each second up to a reading, and returns a mark for each period that ended.
 pub fn Tally.add(edit self, curve: Curve, reading: Reading) -> List<Mark> {
   require reading.at >= @counted_to()

@@ -1,11 +1,16 @@
 // These tests run the real main on a simulated network, disk and clock.
 import tasks
-import server/scenarios { checkpoint, power_loss, send_sigterm, set_disk_fault, start, write_bytes }
+import server/scenarios {
+  checkpoint, power_loss, send_sigterm, set_disk_fault, start, udp_connect_to, wait, write_bytes,
+}
 
 with scenarios
 
 fn with_server(scenario: fn()) {
-  scenarios.run(main, settings: ["--console", "8090"], scenario)
+  scenarios.run(main, settings: ["--console", "8090", "--probes", "127.0.0.1:8091"], () => {
+    udp_connect_to("probes", 8091)
+    scenario()
+  })
 }
 
 // Sends a line on the named connection, which stays open, and returns the reply.
@@ -98,5 +103,106 @@ test "when two people start a firing at once, only one succeeds" {
     replies =
       simulate(only: [], () => tasks.map_index(2, i => ask("start f{i} straight top=p1", "{i}")))
     expect replies.sorted() == ["error: finish the firing that's burning first", "ok"]
+  })
+}
+
+// ## Readings
+
+// 2020-03-01T00:00:00Z, which is before the simulated clock's first moment.
+const lit_at = 1_583_020_800
+
+fn light(name: Str, placements: Str) {
+  expect ask(set_curve) == "ok"
+  expect ask("start {name} straight 2020-03-01T00:00:00Z {placements}") == "ok"
+}
+
+fn send_datagram(text: Str, sender: Str = "probes") -> Text {
+  write_bytes(sender, text, 1s).bytes().utf8_lossy().trim_end()
+}
+
+// Returns just the answer's word.
+fn send(probe: Str, minute: Int, temperature: Str, sender: Str = "probes") -> Text {
+  send_datagram("{probe} {lit_at + 60 * minute} {temperature}", sender).cut(' ').0
+}
+
+// The first line of a reply that begins with this word, with single spaces between its words.
+fn row(reply: Str, first_word: Str) -> Text {
+  line = reply.lines().first_where(it => it.starts_with("{first_word} ")) else return ""
+  line.words().list().join(" ")
+}
+
+test "readings add up to heatwork, and a gap makes it a range" {
+  with_server(() => {
+    light("spring", "top=p1 bottom=p2")
+    expect send_datagram("p1 {lit_at} 1119\n") == "ok {lit_at}"
+    expect send("p1", 2, "1121") == "ok"
+    expect row(ask("status"), "top") == "top p1 0:02 1121.00 4.00 0:00"
+    expect send("p1", 14, "1120") == "ok"
+    expect row(ask("status"), "top") == "top p1 0:14 1120.00 23.00..33.20 0:12"
+  })
+}
+
+test "a reading that's repeated, late or mistimed is answered and not counted" {
+  with_server(() => {
+    expect send("p1", 0, "1119") == "idle"
+    light("spring", "top=p1")
+    expect [send("p1", 0, "1119"), send("p1", 2, "1121")] == ["ok", "ok"]
+    before = ask("status")
+
+    expect send("p1", 2, "1121") == "old"
+    expect send("p1", 1, "1700") == "old"
+    expect send("p1", -1, "20") == "old"
+    expect send("p9", 3, "1120") == "unknown"
+    expect send("p1", 14 * 24 * 60 + 1, "1120") == "overdue"
+    expect send_datagram("p1 {Int.max_value()} 1120") == "ahead {Int.max_value()}"
+    expect send_datagram("p1 1120") == ""
+    expect ask("status") == before
+
+    expect ask("finish") == "ok"
+    expect send("p1", 3, "1120") == "idle"
+  })
+}
+
+test "a probe with no clock uses the server's" {
+  with_server(() => {
+    expect ask(set_curve) == "ok" and ask("start spring straight top=p1") == "ok"
+    expect send_datagram("p1 now 20") == "ok now"
+    wait(1m)
+    expect send_datagram("p1 now 21") == "ok now"
+    expect row(ask("status"), "top") == "top p1 0:01 21.00 0.00 0:00"
+  })
+}
+
+test "when a reading arrives several times at once, it counts once" {
+  with_server(() => {
+    light("spring", "top=p1")
+    expect send("p1", 0, "1119") == "ok"
+    for i in 0..3 { udp_connect_to("{i}", 8091) }
+    answers = simulate(only: [], () => tasks.map_index(3, i => send("p1", 2, "1121", "{i}")))
+    expect answers.sorted() == ["ok", "old", "old"]
+    expect row(ask("status"), "top") == "top p1 0:02 1121.00 4.00 0:00"
+  })
+}
+
+test "a reading that can't be saved can be sent again" {
+  with_server(() => {
+    light("spring", "top=p1")
+    set_disk_fault(:full)
+    expect send("p1", 0, "20") == "retry"
+    set_disk_fault(:ok)
+    expect send("p1", 0, "20") == "ok"
+  })
+}
+
+test "whatever fails, an acknowledged reading is kept, and sending it again counts it once" {
+  with_server(() => {
+    light("spring", "top=p1")
+    expect send("p1", 0, "1119") == "ok"
+    answer = simulate(() => send("p1", 2, "1121"))
+
+    udp_connect_to("again", 8091)
+    second_answer = send("p1", 2, "1121", "again")
+    expect second_answer == "old" or (second_answer == "ok" and answer != "ok")
+    expect row(ask("status", "later"), "top") == "top p1 0:02 1121.00 4.00 0:00"
   })
 }

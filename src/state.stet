@@ -2,16 +2,23 @@
 import server/saved_state
 import server/store
 import ./curve { Curve }
-import ./firing { Firing }
+import ./datagram { Answer, Datagram }
+import ./firing { Firing, NewMarks }
+import ./heatwork { Mark }
 import ./protocol { Start }
 import ./refusal { Refusal }
-import ./units { Name }
+import ./units { Elapsed, Name, Reading }
+
+// How many seconds a probe's clock may be ahead of ours. A reading from far in the future would
+// make all the true ones that follow it look old.
+const clock_tolerance = 60
 
 pub type State {
   curves: store.Table<Name, Curve> = store.Table(),
   pub readonly firings: store.Table<Name, Firing> = store.Table(),
-  pub readonly burning: Name? = none,  // the firing that readings go to
-  latest: Name? = none,                // the firing that was started last
+  marks: store.Table<(Name, Name, Int), Mark> = store.Table(),  // by firing, shelf and number
+  pub readonly burning: Name? = none,                           // the firing that readings go to
+  latest: Name? = none,                                         // the firing that was started last
 }
 
 pub State is store.Tables
@@ -54,4 +61,27 @@ pub fn State.start(edit self, start: Start, now: Moment) {
 pub fn State.finish(edit self) {
   if @burning is none { fail Refusal.not_burning }
   @burning = none
+}
+
+// ## Readings
+
+pub fn State.record(edit self, datagram: Datagram, now: Moment) -> Answer {
+  name = @burning else return :idle
+  var firing = @firings.get(name) else panic("the firing that's burning is stored")
+  taken = datagram.unix_seconds else now.seconds()
+  if taken > now.seconds() + clock_tolerance { return :ahead }
+  if taken < firing.started.seconds() { return :old }
+  at = Elapsed.of(taken - firing.started.seconds()) else return :overdue
+
+  reading = Reading { at, temperature: datagram.temperature }
+  earned = firing.record(datagram.probe, reading) catch answer { return answer }
+  @firings.put(name, firing)
+  @save_marks(name, earned)
+  :ok
+}
+
+fn State.save_marks(edit self, firing: Name, earned: NewMarks) {
+  for index, mark in earned.marks {
+    @marks.insert((firing, earned.shelf, earned.first + index), mark)
+  }
 }
