@@ -1,10 +1,10 @@
 // What a probe sends, and what it's told in reply.
-import ./units { Celsius, Degrees, Name }
+import ./units { Degrees, Name }
 
 pub data Datagram {
   probe: Name,
-  unix_seconds: Int?,  // none if the probe has no clock
-  temperature: Celsius,
+  unix_seconds: Int?,    // none if the probe has no clock
+  temperature: Degrees,  // which a failed probe may put far out of range
 }
 
 // Only after `retry` is it worth sending the same reading again.
@@ -15,6 +15,7 @@ pub type Answer =
   | overdue  // The firing began more than two weeks before it.
   | idle     // No firing is burning.
   | unknown  // The probe isn't on any shelf.
+  | failed   // The probe has been set aside.
   | retry    // It may not have been saved.
 
 // Reads "PROBE TIME CELSIUS", where TIME is in Unix seconds or is the word "now".
@@ -23,7 +24,7 @@ pub fn parse(bytes: [u8]) -> Datagram? {
   Datagram {
     probe: try Name.of(probe),
     unix_seconds: if time == "now" { none } else { try Int.of(try time.to_u64()) },
-    temperature: try Celsius.of(try Degrees.read(temperature)),
+    temperature: try Degrees.read(temperature),
   }
 }
 

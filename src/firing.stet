@@ -2,17 +2,18 @@
 import server/store
 import ./curve { Curve }
 import ./datagram { Answer }
-import ./heatwork { Mark, Tally }
+import ./probe { Failure, stuck_after }
 import ./refusal { Refusal }
-import ./units { Elapsed, Name, Reading }
+import ./shelf { NewMarks, Shelf }
+import ./units { Degrees, Elapsed, Name }
 
 const max_shelves = 64
 
+// A kiln that's cooler than this may rest at one temperature, so no probe in it is taken to be
+// stuck.
+const lit_from: Degrees = 100
+
 pub data Placement { shelf: Name, probe: Name }
-
-pub type Shelf { pub readonly name: Name, pub readonly probe: Name, pub readonly tally: Tally }
-
-pub Shelf is store.Row
 
 pub type Firing {
   pub readonly started: Moment,
@@ -27,19 +28,38 @@ pub fn Firing.new(started: Moment, take curve: Curve, placements: [Placement]) -
   if placements.size > max_shelves { fail Refusal.too_many_shelves }
   if Set.of(placements.map(it => it.shelf)).size < placements.size { fail Refusal.shelf_twice }
   if Set.of(placements.map(it => it.probe)).size < placements.size { fail Refusal.probe_in_use }
-  shelves = placements.map(it => Shelf { name: it.shelf, probe: it.probe, tally: Tally() })
+  shelves = placements.map(it => Shelf(it.shelf, it.probe))
   Firing { started, curve, shelves }
 }
 
 // The time up to which the furthest shelf has been counted.
 pub fn Firing.length(self) -> Elapsed { @shelves.map(it => it.tally.counted_to()).max() else 0 }
 
-// The marks that a shelf has just earned, and the number of the first. They're numbered from 0.
-pub data NewMarks { shelf: Name, first: Int, marks: List<Mark> }
+pub fn Firing.record(edit self, probe: Name, at: Elapsed, degrees: Degrees) -> NewMarks
+    fails Answer {
+  is_lit = degrees >= lit_from or @is_lit_around(at)
+  edit shelf = @shelves.first_where(it => it.probe.name == probe) else fail :unknown
+  if shelf.has_failed() { fail :failed }
+  if not shelf.is_new(at) { fail :old }
+  shelf.record(@curve, at, degrees, is_lit)
+}
 
-pub fn Firing.record(edit self, probe: Name, reading: Reading) -> NewMarks fails Answer {
-  edit shelf = @shelves.first_where(it => it.probe == probe) else fail :unknown
-  if shelf.tally.latest is some(latest) and reading.at <= latest.at { fail :old }
-  first = shelf.tally.mark_count()
-  NewMarks { shelf: shelf.name, first, marks: shelf.tally.add(@curve, reading) }
+// This is what gives away a probe that's stuck at room temperature.
+fn Firing.is_lit_around(self, at: Elapsed) -> Bool {
+  @shelves.any(shelf => {
+    latest = shelf.probe.latest else return false
+    not shelf.has_failed()
+      and latest.temperature >= lit_from
+      and (at - latest.at).abs() <= stuck_after
+  })
+}
+
+pub fn Firing.has_failed(self, probe: Name) -> Bool { @failures().any(it => it.probe == probe) }
+
+pub fn Firing.failures(self) -> List<Failure> { @shelves.filter_map(it => it.probe.failure) }
+
+pub fn Firing.finish(edit self) -> List<NewMarks> {
+  var earned = List<NewMarks>()
+  for edit shelf in @shelves { earned.push(shelf.finish(@curve)) }
+  earned
 }

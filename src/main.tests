@@ -206,3 +206,40 @@ test "whatever fails, an acknowledged reading is kept, and sending it again coun
     expect row(ask("status", "later"), "top") == "top p1 0:02 1121.00 4.00 0:00"
   })
 }
+
+// ## Probes that fail
+
+test "a probe that jumps is named, and nothing more of it is counted" {
+  with_server(() => {
+    light("spring", "top=p1 bottom=p2")
+    expect [send("p1", 0, "1119"), send("p1", 2, "1121")] == ["ok", "ok"]
+    expect [send("p1", 3, "1700"), send("p1", 4, "1122")] == ["failed", "failed"]
+    expect send("p2", 4, "-999") == "failed"
+    status = ask("status")
+    expect row(status, "top").starts_with("top p1 0:02 1121.00 4.00 0:00")
+    expect status.contains("probe p1 failed at 0:03: jumped from 1121.00 to 1700.00\n")
+    expect status.contains("probe p2 failed at 0:04: read -999.00, which is out of range\n")
+  })
+}
+
+test "a probe that stays at room temperature is stuck once another shows that the kiln is lit" {
+  with_server(() => {
+    light("spring", "top=p1 bottom=p2")
+    for minute in 0..=36 by 2 {
+      expect send("p1", minute, "{minute * 5}") == "ok"
+      expect send("p2", minute, "20") == if minute < 34 { "ok" } else { "failed" }
+    }
+
+    expect ask("status").contains("probe p2 failed at 0:34: stuck at 20.00\n")
+  })
+}
+
+test "repeats that are still waiting are counted when the firing is finished" {
+  with_server(() => {
+    light("spring", "top=p1")
+    for minute in 0..=6 by 2 { expect send("p1", minute, "1100") == "ok" }
+    expect row(ask("status"), "top").starts_with("top p1 0:00 1100.00 0.00 ")
+    expect ask("finish") == "ok"
+    expect row(ask("status"), "top").starts_with("top p1 0:06 1100.00 10.00 ")
+  })
+}

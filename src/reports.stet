@@ -1,4 +1,5 @@
 // Words the answers to the kiln master's questions. Each is a list of lines.
+import ./probe { Failure }
 import ./protocol { Query }
 import ./state { State }
 import ./units { Name }
@@ -34,7 +35,7 @@ fn status(state: State, name: Name) -> List<Text> {
   firing = state.firing(name)
   rows: List<List<Text>> = firing.shelves.map(shelf => [
     shelf.name,
-    shelf.probe,
+    shelf.probe.name,
     hours(shelf.tally.counted_to()),
     shelf.tally.latest.map(it => "{it.temperature}") else "-",
     amount(shelf.tally.heatwork),
@@ -42,4 +43,15 @@ fn status(state: State, name: Name) -> List<Text> {
   ])
   ["{name}, {condition(state, name)}, started {timestamp(firing.started)}"]
     + columns("shelf probe at celsius heatwork gaps", rows)
+    + firing.failures().map(it => describe_failure(it))
+}
+
+fn describe_failure(failure: Failure) -> Text {
+  what = match failure.fault {
+    :stuck(temperature) => "stuck at {temperature}"
+    :jumped(from, to) => "jumped from {from} to {to}"
+    :impossible(degrees) => "read {degrees}, which is out of range"
+  }
+
+  "probe {failure.probe} failed at {hours(failure.at)}: {what}"
 }

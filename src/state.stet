@@ -3,11 +3,12 @@ import server/saved_state
 import server/store
 import ./curve { Curve }
 import ./datagram { Answer, Datagram }
-import ./firing { Firing, NewMarks }
+import ./firing { Firing }
 import ./heatwork { Mark }
 import ./protocol { Start }
 import ./refusal { Refusal }
-import ./units { Elapsed, Name, Reading }
+import ./shelf { NewMarks }
+import ./units { Elapsed, Name }
 
 // How many seconds a probe's clock may be ahead of ours. A reading from far in the future would
 // make all the true ones that follow it look old.
@@ -59,7 +60,10 @@ pub fn State.start(edit self, start: Start, now: Moment) {
 }
 
 pub fn State.finish(edit self) {
-  if @burning is none { fail Refusal.not_burning }
+  name = @burning else fail Refusal.not_burning
+  var firing = @firing(name)
+  for earned in firing.finish() { @save_marks(name, earned) }
+  @firings.put(name, firing)
   @burning = none
 }
 
@@ -73,11 +77,11 @@ pub fn State.record(edit self, datagram: Datagram, now: Moment) -> Answer {
   if taken < firing.started.seconds() { return :old }
   at = Elapsed.of(taken - firing.started.seconds()) else return :overdue
 
-  reading = Reading { at, temperature: datagram.temperature }
-  earned = firing.record(datagram.probe, reading) catch answer { return answer }
+  earned = firing.record(datagram.probe, at, datagram.temperature) catch reason { return reason }
+  answer: Answer = if firing.has_failed(datagram.probe) { :failed } else { :ok }
   @firings.put(name, firing)
   @save_marks(name, earned)
-  :ok
+  answer
 }
 
 fn State.save_marks(edit self, firing: Name, earned: NewMarks) {

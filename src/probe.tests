@@ -1,0 +1,66 @@
+import ./samples { reading }
+
+fn probe_at(temperature: Celsius) -> Probe {
+  var probe = Probe("p1")
+  expect probe.check(0, temperature, true) == [reading(0, temperature)]
+  probe
+}
+
+test "a probe may move 50 degrees in a minute, and no more" {
+  var probe = probe_at(1000)
+  to = each<Celsius>(949.99, 950, 1050, 1050.01)
+  trusted = probe.check(60, to, true)
+  if 950 <= to <= 1050 {
+    expect probe.failure is none and trusted == [reading(1, to)]
+  } else {
+    expect probe.failure == Failure { probe: "p1", at: 60, fault: :jumped(1000, to) }
+  }
+}
+
+test "a large change across a long gap isn't a jump" {
+  var probe = probe_at(1300)
+  expect probe.check(3600, 700, true) == [reading(60, 700)]
+}
+
+test "a broken wire's reading fails the probe, even if it's the first" {
+  var probe = Probe("p1")
+  degrees = each<Degrees>(-999, -50.01, 1800.01, Degrees.units(Int.min_value()))
+  expect probe.check(0, degrees, false).is_empty()
+  expect probe.failure?.fault == :impossible(degrees)
+}
+
+test "a probe is stuck after 15 minutes, and none of its repeats were trusted" {
+  var probe = probe_at(1280)
+  for second in 1..900 { expect probe.check(second, 1280, true).is_empty() }
+  expect probe.failure is none and probe.held.size < 20
+  expect probe.check(900, 1280, true).is_empty()
+  expect probe.failure?.fault == :stuck(1280)
+  expect probe.release().is_empty()
+}
+
+test "repeats are trusted once the probe moves, with no gap between them" {
+  var probe = probe_at(1280)
+  for second in 1..899 { _ = probe.check(second, 1280, true) }
+  trusted = [reading(0, 1280)] + probe.check(899, 1280.1, true)
+  expect trusted.last() == Reading { at: 899, temperature: 1280.1 }
+  for i in 1..trusted.size { expect 0 < trusted[i].at - trusted[i - 1].at <= 120 }
+
+  expect probe.check(1000, 1280.1, true).is_empty() and probe.failure is none
+}
+
+test "a probe may repeat itself all day in a kiln that isn't lit" {
+  var probe = probe_at(20)
+  for minute in 1..1440 {
+    expect probe.check(60 * minute, 20, false) == [reading(minute, 20)]
+  }
+}
+
+test "the same reading on both sides of a gap isn't stuck, unless that keeps happening" {
+  var probe = probe_at(1280)
+  for hour in 1..=8 {
+    expect probe.failure is none
+    _ = probe.check(3600 * hour, 1280, true)
+  }
+
+  expect probe.failure?.fault == :stuck(1280)
+}
