@@ -8,6 +8,7 @@ import ./shelf { NewMarks, Shelf }
 import ./units { Degrees, Elapsed, Name }
 
 const max_shelves = 64
+const max_replaced = 256
 
 // A kiln that's cooler than this may rest at one temperature, so no probe in it is taken to be
 // stuck.
@@ -20,6 +21,7 @@ pub type Firing {
   // a copy, so that a later change to the curve leaves this firing alone
   pub readonly curve: Curve,
   pub readonly shelves: List<Shelf>,
+  replaced: List<Failure> = [],  // of the failed probes that are no longer on a shelf
 }
 
 pub Firing is store.Row
@@ -37,9 +39,9 @@ pub fn Firing.length(self) -> Elapsed { @shelves.map(it => it.tally.counted_to()
 
 pub fn Firing.record(edit self, probe: Name, at: Elapsed, degrees: Degrees) -> NewMarks
     fails Answer {
+  if @has_failed(probe) { fail :failed }
   is_lit = degrees >= lit_from or @is_lit_around(at)
   edit shelf = @shelves.first_where(it => it.probe.name == probe) else fail :unknown
-  if shelf.has_failed() { fail :failed }
   if not shelf.is_new(at) { fail :old }
   shelf.record(@curve, at, degrees, is_lit)
 }
@@ -56,7 +58,22 @@ fn Firing.is_lit_around(self, at: Elapsed) -> Bool {
 
 pub fn Firing.has_failed(self, probe: Name) -> Bool { @failures().any(it => it.probe == probe) }
 
-pub fn Firing.failures(self) -> List<Failure> { @shelves.filter_map(it => it.probe.failure) }
+pub fn Firing.failures(self) -> List<Failure> {
+  (@replaced + @shelves.filter_map(it => it.probe.failure)).sorted_by(it => it.at)
+}
+
+pub fn Firing.replace_probe(edit self, placement: Placement) {
+  if @has_failed(placement.probe) { fail Refusal.probe_failed }
+  if @shelves.any(it => it.probe.name == placement.probe) { fail Refusal.probe_in_use }
+  edit shelf =
+    @shelves.first_where(it => it.name == placement.shelf) else fail Refusal.no_such_shelf
+  if shelf.probe.failure is some(failure) {
+    if @replaced.size >= max_replaced { fail Refusal.too_many_failures }
+    @replaced.push(failure)
+  }
+
+  shelf.replace_probe(placement.probe)
+}
 
 pub fn Firing.finish(edit self) -> List<NewMarks> {
   var earned = List<NewMarks>()

@@ -243,3 +243,21 @@ test "repeats that are still waiting are counted when the firing is finished" {
     expect row(ask("status"), "top").starts_with("top p1 0:06 1100.00 10.00 ")
   })
 }
+
+test "a spare probe carries on from the failed one, with a gap between them" {
+  with_server(() => {
+    light("spring", "top=p1 bottom=p2")
+    expect [send("p1", 0, "1119"), send("p1", 2, "1121"), send("p1", 3, "20")]
+      == ["ok", "ok", "failed"]
+    expect ask("replace top=p2") == "error: a probe can be on only one shelf"
+    expect ask("replace side=p3") == "error: there's no such shelf"
+    expect ask("replace top=p3") == "ok"
+    expect ask("replace bottom=p1") == "error: that probe has already failed in this firing"
+
+    expect [send("p1", 13, "1120"), send("p3", 2, "1120"), send("p3", 14, "1120")]
+      == ["failed", "old", "ok"]
+    status = ask("status")
+    expect row(status, "top").starts_with("top p3 0:14 1120.00 23.00..33.20 0:12")
+    expect status.contains("probe p1 failed at 0:03")
+  })
+}

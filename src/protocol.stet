@@ -7,13 +7,14 @@ import ./units { Celsius, Degrees, Name }
 
 pub type Request = query(Query) | command(Command)
 pub type Query = help | curve(Name) | firings | status(Name?)
-pub type Command = set_curve(Name, Curve) | start(Start) | finish
+pub type Command = set_curve(Name, Curve) | start(Start) | replace(Placement) | finish
 
 pub data Start { name: Name, curve: Name, since: Moment?, placements: List<Placement> }
 
 table Verb | usage: Str {
   curve    | "curve CURVE [CELSIUS=RATE ...]"
   start    | "start FIRING CURVE [TIME] SHELF=PROBE ..."
+  replace  | "replace SHELF=PROBE"
   finish   | "finish"
   status   | "status [FIRING]"
   firings  | "firings"
@@ -31,6 +32,7 @@ pub fn parse(line: [u8]) -> Request fails Refusal {
     (:curve, [name]) => :query(:curve(parse_name(name)))
     (:curve, [name, ..]) => :command(:set_curve(parse_name(name), parse_curve(words[2..])))
     (:start, [name, curve, _, ..]) => :command(:start(parse_start(name, curve, words[3..])))
+    (:replace, [placement]) => :command(:replace(parse_placement(placement)))
     (:finish, []) => :command(:finish)
     (:status, []) => :query(:status(none))
     (:status, [name]) => :query(:status(parse_name(name)))

@@ -1,19 +1,22 @@
 // Why a command wasn't carried out. A command that's refused changes nothing.
 
-pub table Refusal  | message: Str {
-  unknown_command  | "that isn't a command"
-  bad_arguments    | "that command takes other words; try help"
-  bad_name         | "a name is 1 to 64 bytes, with no space, = or control character"
-  bad_point        | "a point is CELSIUS=RATE, from -50 to 1800 and from 0 to 1000000"
-  bad_curve        | "a curve has 2 to 200 points, whose temperatures rise and whose rates don't fall"
-  no_such_curve    | "there's no such curve"
-  bad_placement    | "list each shelf as SHELF=PROBE"
-  bad_start        | "a start is a time such as 2027-01-06T08:00:00+08:00, and not in the future"
-  too_many_shelves | "a firing has at most 64 shelves"
-  shelf_twice      | "a shelf is listed twice"
-  probe_in_use     | "a probe can be on only one shelf"
-  name_in_use      | "there's already a firing with that name"
-  no_such_firing   | "there's no such firing"
-  still_burning    | "finish the firing that's burning first"
-  not_burning      | "no firing is burning"
+pub table Refusal   | message: Str {
+  unknown_command   | "that isn't a command"
+  bad_arguments     | "that command takes other words; try help"
+  bad_name          | "a name is 1 to 64 bytes, with no space, = or control character"
+  bad_point         | "a point is CELSIUS=RATE, from -50 to 1800 and from 0 to 1000000"
+  bad_curve         | "a curve has 2 to 200 points, whose temperatures rise and whose rates don't fall"
+  no_such_curve     | "there's no such curve"
+  bad_placement     | "list each shelf as SHELF=PROBE"
+  bad_start         | "a start is a time such as 2027-01-06T08:00:00+08:00, and not in the future"
+  too_many_shelves  | "a firing has at most 64 shelves"
+  shelf_twice       | "a shelf is listed twice"
+  probe_in_use      | "a probe can be on only one shelf"
+  name_in_use       | "there's already a firing with that name"
+  no_such_firing    | "there's no such firing"
+  still_burning     | "finish the firing that's burning first"
+  not_burning       | "no firing is burning"
+  no_such_shelf     | "there's no such shelf"
+  probe_failed      | "that probe has already failed in this firing"
+  too_many_failures | "too many probes have failed in this firing"
 }

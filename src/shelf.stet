@@ -42,6 +42,9 @@ pub fn Shelf.record(
   @count(curve, @probe.check(at, degrees, is_lit))
 }
 
+// The old probe's waiting repeats are dropped, since nothing can vouch for them now.
+pub fn Shelf.replace_probe(edit self, probe: Name) { @probe = Probe(probe) }
+
 // Counts the repeats that were still waiting when the firing ended, since they never became a
 // fault.
 pub fn Shelf.finish(edit self, curve: Curve) -> NewMarks { @count(curve, @probe.release()) }

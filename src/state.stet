@@ -3,7 +3,7 @@ import server/saved_state
 import server/store
 import ./curve { Curve }
 import ./datagram { Answer, Datagram }
-import ./firing { Firing }
+import ./firing { Firing, Placement }
 import ./heatwork { Mark }
 import ./protocol { Start }
 import ./refusal { Refusal }
@@ -57,6 +57,13 @@ pub fn State.start(edit self, start: Start, now: Moment) {
   @firings.insert(start.name, Firing(started, @curve(start.curve), start.placements))
   @burning = start.name
   @latest = start.name
+}
+
+pub fn State.replace_probe(edit self, placement: Placement) {
+  name = @burning else fail Refusal.not_burning
+  var firing = @firing(name)
+  firing.replace_probe(placement)
+  @firings.put(name, firing)
 }
 
 pub fn State.finish(edit self) {

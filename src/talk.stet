@@ -61,6 +61,7 @@ fn run(edit state: State, command: Command, now: Moment) {
   match command {
     :set_curve(name, curve) => state.set_curve(name, curve)
     :start(start) => state.start(start, now)
+    :replace(placement) => state.replace_probe(placement)
     :finish => state.finish()
   }
 }
