@@ -46,9 +46,10 @@ fn add_if_reading(edit batch: List<Arrival>, sender: net.Peer, bytes: [u8]) {
 
 fn handle_batch(socket: net.Socket, batch: [Arrival]) {
   datagrams = batch.map(arrival => arrival.datagram)
-  answers = database.change(rules.no_caller(), (state, tx) => {
-    datagrams.map(it => state.record(it, tx.now))
-  }) catch e {
+  answers = database.change(
+    rules.no_caller(),
+    (state, tx) => state.record_all(datagrams, tx.now),
+  ) catch e {
     Log.line("can't save {batch.size} readings: {e}")
     List.filled(batch.size, Answer.retry)
   }

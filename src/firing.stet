@@ -23,6 +23,7 @@ pub type Firing {
   pub readonly shelves: List<Shelf>,
   replaced: List<Failure> = [],  // of the failed probes that are no longer on a shelf
 }
+  claim every method { @has_reached(old self) }
 
 pub Firing is store.Row
 
@@ -32,6 +33,14 @@ pub fn Firing.new(started: Moment, take curve: Curve, placements: [Placement]) -
   if Set.of(placements.map(it => it.probe)).size < placements.size { fail Refusal.probe_in_use }
   shelves = placements.map(it => Shelf(it.shelf, it.probe))
   Firing { started, curve, shelves }
+}
+
+// Whether every shelf of an earlier moment is still here, with at least the heatwork that it had.
+pub fn Firing.has_reached(self, earlier: Firing) -> Bool {
+  @shelves.size == earlier.shelves.size and every index, shelf in @shelves {
+    shelf.name == earlier.shelves[index].name
+      and shelf.tally.heatwork.has_reached(earlier.shelves[index].tally.heatwork)
+  }
 }
 
 // The time up to which the furthest shelf has been counted.

@@ -27,7 +27,15 @@ pub State is store.Tables
 pub const database = saved_state.Database<State>.new()
 
 pub State is saved_state.Stored {
-  fn rules(_before: State, _after: State, edit _tx: saved_state.Tx) {}
+  // This runs after every change, and nothing is saved if a rule is broken.
+  fn rules(before: State, after: State, edit tx: saved_state.Tx) {
+    never_falls = after.firings.all_changes(before.firings, (_, earlier, later) => {
+      if (earlier, later) is (some(was), some(now)) { now.has_reached(was) } else { true }
+    })
+
+    kept_never_falls = tx.keeps_rule("a shelf's heatwork never goes down", never_falls)
+    proved require kept_never_falls
+  }
 }
 
 // ## Curves
@@ -76,7 +84,30 @@ pub fn State.finish(edit self) {
 
 // ## Readings
 
-pub fn State.record(edit self, datagram: Datagram, now: Moment) -> Answer {
+spec fn State.has_reached(self, earlier: State) -> Bool {
+  every name: Name {
+    if earlier.firings.get(name) is some(was) {
+      @firings.get(name) is some(now) and now.has_reached(was)
+    }
+  }
+}
+
+pub fn State.record_all(edit self, datagrams: [Datagram], now: Moment) -> List<Answer> {
+  claim @has_reached(old self)
+
+  var answers = List<Answer>()
+  for datagram in datagrams {
+    invariant @has_reached(old self)
+
+    answers.push(@record(datagram, now))
+  }
+
+  answers
+}
+
+fn State.record(edit self, datagram: Datagram, now: Moment) -> Answer {
+  claim @has_reached(old self)
+
   name = @burning else return :idle
   var firing = @firings.get(name) else panic("the firing that's burning is stored")
   taken = datagram.unix_seconds else now.seconds()
