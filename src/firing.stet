@@ -43,6 +43,8 @@ pub fn Firing.has_reached(self, earlier: Firing) -> Bool {
   }
 }
 
+pub fn Firing.shelf(self, name: Name) -> read Shelf? { @shelves.first_where(it => it.name == name) }
+
 // The time up to which the furthest shelf has been counted.
 pub fn Firing.length(self) -> Elapsed { @shelves.map(it => it.tally.counted_to()).max() else 0 }
 

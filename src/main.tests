@@ -261,3 +261,34 @@ test "a spare probe carries on from the failed one, with a gap between them" {
     expect status.contains("probe p1 failed at 0:03")
   })
 }
+
+// ## Stages
+
+// Sends a reading every two minutes, both ends included. They flicker, as a real probe's do.
+fn ramp(probe: Str, first_minute: Int, last_minute: Int, from: Int, to: Int) {
+  for minute in first_minute..=last_minute by 2 {
+    degrees = from + (to - from) * (minute - first_minute) / (last_minute - first_minute)
+    expect send(probe, minute, "{degrees}.0{minute / 2 % 2}") == "ok"
+  }
+}
+
+test "a firing is divided into stages, and an outage during its hold isn't part of it" {
+  with_server(() => {
+    light("spring", "top=p1")
+    ramp("p1", 0, 20, 1080, 1280)
+    ramp("p1", 22, 40, 1280, 1280)
+    ramp("p1", 70, 90, 1280, 1280)
+    ramp("p1", 92, 110, 1260, 1080)
+    expected = """
+      stage    start  end   from  to
+      climb    0:00   0:20  1105  1255
+      hold     0:20   0:40  1280  1280
+      gap      0:40   1:10  -     -
+      hold     1:10   1:30  1280  1280
+      cooling  1:30   1:50  1255  1105
+      ok
+      """
+    expect ask("stages") == expected and ask("stages spring top") == expected
+    expect ask("stages spring side") == "error: there's no such shelf"
+  })
+}

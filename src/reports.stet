@@ -1,6 +1,9 @@
 // Words the answers to the kiln master's questions. Each is a list of lines.
+import ./heatwork { Mark, period }
 import ./probe { Failure }
 import ./protocol { Query }
+import ./refusal { Refusal }
+import ./stages
 import ./state { State }
 import ./units { Name }
 import ./wording { amount, columns, hours, timestamp }
@@ -11,6 +14,7 @@ pub fn answer(state: State, query: Query) -> List<Text> {
     :curve(name) => state.curve(name).points.map(point => "{point.temperature}={point.rate}")
     :firings => list_firings(state)
     :status(name) => status(state, state.named_or_latest(name))
+    :stages(name, shelf) => list_stages(state, state.named_or_latest(name), shelf)
   }
 }
 
@@ -54,4 +58,35 @@ fn describe_failure(failure: Failure) -> Text {
   }
 
   "probe {failure.probe} failed at {hours(failure.at)}: {what}"
+}
+
+fn marks_by_shelf(state: State, name: Name) -> List<List<Mark>> {
+  state.firing(name).shelves.map(shelf => state.marks_of(name, shelf.name))
+}
+
+fn list_stages(state: State, name: Name, only_shelf: Name?) -> List<Text> {
+  shelf = only_shelf else {
+    shelves = marks_by_shelf(state, name)
+    return stage_table(stages.of_kiln(shelves), shelves)
+  }
+
+  if state.firing(name).shelf(shelf) is none { fail Refusal.no_such_shelf }
+  marks = state.marks_of(name, shelf)
+  stage_table(stages.of_shelf(marks), [marks])
+}
+
+fn stage_table(found: [stages.Stage], shelves: [List<Mark>]) -> List<Text> {
+  rows: List<List<Text>> = found.map(stage => [
+    stage.trend.name,
+    hours(stage.first * period),
+    hours(stage.end * period),
+    mean_temperature(shelves, stage.first),
+    mean_temperature(shelves, stage.end - 1),
+  ])
+  columns("stage start end from to", rows)
+}
+
+fn mean_temperature(shelves: [List<Mark>], at: Int) -> Text {
+  seen = shelves.filter_map(marks => marks.get(at)?.mean)
+  if seen.is_empty() { "-" } else { "{seen.sum().div(seen.size, :half_even).to_int(:half_even)}" }
 }

@@ -122,6 +122,10 @@ fn State.record(edit self, datagram: Datagram, now: Moment) -> Answer {
   answer
 }
 
+pub fn State.marks_of(self, firing: Name, shelf: Name) -> List<Mark> {
+  @marks.all().under((firing, shelf)).values()
+}
+
 fn State.save_marks(edit self, firing: Name, earned: NewMarks) {
   for index, mark in earned.marks {
     @marks.insert((firing, earned.shelf, earned.first + index), mark)
