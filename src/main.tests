@@ -292,3 +292,28 @@ test "a firing is divided into stages, and an outage during its hold isn't part 
     expect ask("stages spring side") == "error: there's no such shelf"
   })
 }
+
+// ## Comparing
+
+test "the master reads which shelves lag, and which probe was left out" {
+  with_server(() => {
+    light("spring", "top=p1 middle=p2 bottom=p3 door=p4 flue=p5")
+    ramp("p1", 0, 30, 1200, 1200)
+    ramp("p2", 0, 30, 1150, 1150)
+    ramp("p3", 0, 10, 1180, 1180)
+    ramp("p3", 20, 30, 1180, 1180)
+    ramp("p4", 0, 30, 1400, 1400)
+    expect send("p4", 31, "20") == "failed"
+    expect ask("lag") == """
+      spring at 0:30
+      shelf   heatwork      of-best-other  standing
+      top     100.00        106..116%      keeps pace
+      middle  75.00         75%            lags
+      bottom  86.25..93.76  86..94%        unsure, because of a gap
+      door    -             -              left out: its probe failed
+      flue    -             -              left out: no recent readings
+      probe p4 failed at 0:31: jumped from 1400.01 to 20.00
+      ok
+      """
+  })
+}

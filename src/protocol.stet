@@ -6,7 +6,15 @@ import ./refusal { Refusal }
 import ./units { Celsius, Degrees, Name }
 
 pub type Request = query(Query) | command(Command)
-pub type Query = help | curve(Name) | firings | status(Name?) | stages(firing: Name?, shelf: Name?)
+
+pub type Query =
+  | help
+  | curve(Name)
+  | firings
+  | status(Name?)
+  | lag(Name?)
+  | stages(firing: Name?, shelf: Name?)
+
 pub type Command = set_curve(Name, Curve) | start(Start) | replace(Placement) | finish
 
 pub data Start { name: Name, curve: Name, since: Moment?, placements: List<Placement> }
@@ -17,6 +25,7 @@ table Verb | usage: Str {
   replace  | "replace SHELF=PROBE"
   finish   | "finish"
   status   | "status [FIRING]"
+  lag      | "lag [FIRING]"
   stages   | "stages [FIRING [SHELF]]"
   firings  | "firings"
   help     | "help"
@@ -37,6 +46,8 @@ pub fn parse(line: [u8]) -> Request fails Refusal {
     (:finish, []) => :command(:finish)
     (:status, []) => :query(:status(none))
     (:status, [name]) => :query(:status(parse_name(name)))
+    (:lag, []) => :query(:lag(none))
+    (:lag, [name]) => :query(:lag(parse_name(name)))
     (:stages, []) => :query(:stages(none, none))
     (:stages, [name]) => :query(:stages(parse_name(name), none))
     (:stages, [name, shelf]) => :query(:stages(parse_name(name), parse_name(shelf)))

@@ -1,4 +1,5 @@
 // Words the answers to the kiln master's questions. Each is a list of lines.
+import ./comparison { Standing }
 import ./heatwork { Mark, period }
 import ./probe { Failure }
 import ./protocol { Query }
@@ -6,7 +7,7 @@ import ./refusal { Refusal }
 import ./stages
 import ./state { State }
 import ./units { Name }
-import ./wording { amount, columns, hours, timestamp }
+import ./wording { amount, columns, hours, share, timestamp }
 
 pub fn answer(state: State, query: Query) -> List<Text> {
   match query {
@@ -14,6 +15,7 @@ pub fn answer(state: State, query: Query) -> List<Text> {
     :curve(name) => state.curve(name).points.map(point => "{point.temperature}={point.rate}")
     :firings => list_firings(state)
     :status(name) => status(state, state.named_or_latest(name))
+    :lag(name) => lag(state, state.named_or_latest(name))
     :stages(name, shelf) => list_stages(state, state.named_or_latest(name), shelf)
   }
 }
@@ -62,6 +64,37 @@ fn describe_failure(failure: Failure) -> Text {
 
 fn marks_by_shelf(state: State, name: Name) -> List<List<Mark>> {
   state.firing(name).shelves.map(shelf => state.marks_of(name, shelf.name))
+}
+
+fn lag(state: State, name: Name) -> List<Text> {
+  firing = state.firing(name)
+  found = comparison.between_shelves(firing, marks_by_shelf(state, name))
+  var rows = List<List<Text>>()
+  for index, shelf in firing.shelves {
+    rows.push([Text(shelf.name)] + standing_cells(found.standings[index]))
+  }
+
+  ["{name} at {hours(found.periods * period)}"]
+    + columns("shelf heatwork of-best-other standing", rows)
+    + firing.failures().map(it => describe_failure(it))
+}
+
+fn standing_cells(standing: Standing) -> List<Text> {
+  match standing {
+    :excluded(:failed) => ["-", "-", "left out: its probe failed"]
+    :excluded(:silent) => ["-", "-", "left out: no recent readings"]
+    :too_early => ["-", "-", "too early to say"]
+    :alone(own) => [amount(own), "-", "no other shelf to compare with"]
+    :compared(own, rival) => [
+      amount(own),
+      share(own, rival),
+      match comparison.pace(own, rival) {
+        :lags => "lags"
+        :keeps_pace => "keeps pace"
+        :unsure => "unsure, because of a gap"
+      },
+    ]
+  }
 }
 
 fn list_stages(state: State, name: Name, only_shelf: Name?) -> List<Text> {

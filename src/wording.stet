@@ -20,6 +20,14 @@ pub fn amount(heatwork: Heatwork) -> Text {
   "{low}..{Units.units(heatwork.high.ceil_div(work_per_hundredth))}"
 }
 
+// One amount as a percentage of another, or "-" if that may be nothing.
+pub fn share(part: Heatwork, whole: Heatwork) -> Text {
+  if whole.low == 0 { return "-" }
+  low = part.low * 100 / whole.high
+  if part.low == part.high and whole.low == whole.high { return "{low}%" }
+  "{low}..{(part.high * 100).ceil_div(whole.low)}%"
+}
+
 // Lines up rows under a heading, whose words are the columns' titles.
 pub fn columns(heading: Str, rows: [List<Text>]) -> List<Text> {
   titles = heading.words().map(word => Text(word))
@@ -29,3 +37,6 @@ pub fn columns(heading: Str, rows: [List<Text>]) -> List<Text> {
 expect hours(0) == "0:00" and hours(26 * 3600 + 5 * 60 + 59) == "26:05"
 expect amount(Heatwork { low: 5_400_001, high: 5_400_001 }) == "1.50"
 expect amount(Heatwork { low: 5_400_000, high: 5_400_001 }) == "1.50..1.51"
+expect share(Heatwork { low: 899, high: 899 }, Heatwork { low: 1000, high: 1000 }) == "89%"
+expect share(Heatwork { low: 10, high: 20 }, Heatwork { low: 30, high: 40 }) == "25..67%"
+expect share(Heatwork { low: 10, high: 20 }, Heatwork { low: 0, high: 40 }) == "-"

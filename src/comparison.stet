@@ -1,0 +1,129 @@
+// Compares heatwork between the shelves of a firing.
+import ./firing { Firing }
+import ./heatwork { Heatwork, Mark }
+import ./shelf { Shelf }
+
+// Heatwork is behind if it's less than this percentage of what it's compared with.
+const lag_percent = 90
+
+// A shelf that's this many seconds short of the furthest isn't waited for. It's longer than a
+// working probe's repeats are held back.
+const silent_after = 20 * 60
+
+// It's unsure when the answer depends on what happened in a gap.
+pub type Pace = lags | keeps_pace | unsure
+
+pub fn pace(own: Heatwork, rival: Heatwork) -> Pace {
+  if own.high * 100 < rival.low * lag_percent { return :lags }
+  if own.low * 100 >= rival.high * lag_percent { :keeps_pace } else { :unsure }
+}
+
+// A verdict is only given if it's true of any two amounts in the ranges.
+pub proof fn pace_holds_whatever_the_gaps_hid(own: Heatwork, rival: Heatwork, a: Int, b: Int) {
+  require own.low <= a <= own.high and rival.low <= b <= rival.high
+  claim if pace(own, rival) is :lags { a * 10 < b * 9 }
+  claim if pace(own, rival) is :keeps_pace { a * 10 >= b * 9 }
+}
+
+pub type Exclusion = failed | silent
+
+pub fn exclusion(firing: Firing, shelf: Shelf) -> Exclusion? {
+  claim (result == :failed) == (shelf.probe.failure is not none)
+
+  if shelf.has_failed() { return :failed }
+  if firing.length() - shelf.tally.counted_to() > silent_after { :silent } else { none }
+}
+
+pub type Standing =
+  | excluded(Exclusion)
+  | too_early                                 // Some shelf hasn't reached its first mark.
+  | alone(Heatwork)                           // No other shelf is left to compare it with.
+  | compared(own: Heatwork, rival: Heatwork)  // The rival is the best of the other shelves.
+
+// `standings` has one for each shelf, all taken at the end of the same number of `periods`.
+pub data Comparison { periods: Size, standings: List<Standing> }
+
+// `marks` has a list for each of the firing's shelves.
+pub fn between_shelves(firing: Firing, marks: [List<Mark>]) -> Comparison {
+  require marks.size == firing.shelves.size
+  claim result.standings.size == marks.size
+  claim every index, standing in result.standings {
+    (standing is :excluded(:failed)) == (firing.shelves[index].probe.failure is not none)
+  }
+
+  // A shelf is measured against just the other shelves that are compared, at the same moment.
+  claim every index, standing in result.standings {
+    if standing is :compared(own, rival) {
+      own == marks[index][result.periods - 1].heatwork
+        and is_best_of_others(rival, result.standings, index)
+    }
+  }
+
+  exclusions = firing.shelves.map(shelf => exclusion(firing, shelf))
+  periods = common_periods(exclusions, marks)
+  entries = List.filled_by(marks.size, index => entry(exclusions[index], marks[index], periods))
+  Comparison { periods, standings: List.filled_by(entries.size, index => standing(entries, index)) }
+}
+
+fn Standing.own(self) -> Heatwork? {
+  match self {
+    :alone(own) | :compared(own, _) => own
+    :excluded(_) | :too_early => none
+  }
+}
+
+// Each end of `rival` is the highest that any of the other shelves has.
+spec fn is_best_of_others(rival: Heatwork, standings: [Standing], index: Int) -> Bool {
+  (any other, it in standings { other != index and it.own()?.low == rival.low })
+    and (any other, it in standings { other != index and it.own()?.high == rival.high })
+    and every other, it in standings {
+      if other != index and it.own() is some(theirs) { rival.has_reached(theirs) }
+    }
+}
+
+// The number of marks that every shelf in the comparison has.
+fn common_periods(exclusions: [Exclusion?], marks: [List<Mark>]) -> Size {
+  var sizes = List<Size>()
+  for index, reason in exclusions {
+    if reason is none { sizes.push(marks[index].size) }
+  }
+
+  sizes.min() else 0
+}
+
+// How a shelf stands before the others are looked at.
+fn entry(excluded: Exclusion?, marks: [Mark], periods: Size) -> Standing {
+  if excluded is some(reason) { return :excluded(reason) }
+  if periods == 0 { :too_early } else { :alone(marks[periods - 1].heatwork) }
+}
+
+fn standing(entries: [Standing], index: Size) -> Standing {
+  require index < entries.size and entries[index] is not :compared(_, _)
+  claim result.own() == entries[index].own()
+  claim (result is :excluded(:failed)) == (entries[index] is :excluded(:failed))
+  claim if result is :compared(_, rival) { is_best_of_others(rival, entries, index) }
+
+  own = entries[index].own() else return entries[index]
+  rival = best_of_others(entries, index) else return :alone(own)
+  :compared(own, rival)
+}
+
+fn best_of_others(entries: [Standing], index: Size) -> Heatwork? {
+  claim if result is some(rival) { is_best_of_others(rival, entries, index) }
+
+  var best: Heatwork? = none
+  for other, it in entries {
+    invariant if best is some(rival) {
+      is_best_of_others(rival, entries[..other], index)
+    } else {
+      every earlier in 0..other { earlier == index or entries[earlier].own() is none }
+    }
+
+    if other == index { continue }
+    heatwork = it.own() else continue
+    so_far = best else heatwork
+    best = Heatwork { low: max(so_far.low, heatwork.low), high: max(so_far.high, heatwork.high) }
+  }
+
+  best
+}
