@@ -311,9 +311,60 @@ test "the master reads which shelves lag, and which probe was left out" {
       middle  75.00         75%            lags
       bottom  86.25..93.76  86..94%        unsure, because of a gap
       door    -             -              left out: its probe failed
-      flue    -             -              left out: no recent readings
+      flue    -             -              left out: its readings stopped
       probe p4 failed at 0:31: jumped from 1400.01 to 20.00
       ok
       """
+  })
+}
+
+test "a firing is compared with the favorite at the same time after its start" {
+  with_server(() => {
+    light("spring", "top=p1 bottom=p2 door=p3 flue=p4")
+    for probe in ["p1", "p2", "p3"] { ramp(probe, 0, 30, 1200, 1200) }
+    expect send("p4", 0, "9999") == "failed"
+    expect ask("finish") == "ok" and ask("favorite spring") == "ok"
+
+    light("summer", "top=p1 bottom=p2 door=p3 flue=p4 side=p5")
+    ramp("p1", 0, 20, 1260, 1260)
+    ramp("p2", 0, 20, 1140, 1140)
+    expect send("p3", 0, "9999") == "failed"
+    expect ask("compare") == """
+      summer against spring
+      shelf   at    heatwork  favorite  of-its-total  verdict
+      top     0:20  86.66     66.66     86%           ahead
+      bottom  0:20  46.66     66.66     46%           behind
+      door    -     -         -         -             left out: its probe failed
+      flue    -     -         -         -             left out: in the favorite, its probe failed
+      side    -     -         -         -             left out: the favorite has no such shelf
+      stage    time  favorite
+      climb    0:00  0:00
+      cooling  0:00  0:00
+      hold     0:20  0:30
+      unclear  0:00  0:00
+      gap      0:00  0:00
+      probe p3 failed at 0:00: read 9999.00, which is out of range
+      in the favorite, probe p4 failed at 0:00: read 9999.00, which is out of range
+      ok
+      """
+
+    // Once it outlasts the favorite, only its share of the favorite's total goes on rising.
+    ramp("p1", 22, 60, 1260, 1260)
+    expect row(ask("compare"), "top") == "top 0:30 130.00 100.00 259% ahead"
+  })
+}
+
+test "a favorite has to be finished, and counted with the same curve" {
+  with_server(() => {
+    light("spring", "top=p1")
+    expect ask("compare") == "error: choose a favorite first"
+    expect ask("favorite winter") == "error: there's no such firing"
+    expect ask("favorite spring") == "error: finish the firing that's burning first"
+    expect ask("finish") == "ok" and ask("favorite spring") == "ok"
+    expect row(ask("firings"), "spring").ends_with(" favorite")
+
+    expect ask("curve straight 1000=0 1800=900") == "ok"
+    expect ask("start summer straight top=p1") == "ok"
+    expect ask("compare").starts_with("error: the favorite was counted with another curve")
   })
 }

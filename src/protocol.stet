@@ -13,9 +13,15 @@ pub type Query =
   | firings
   | status(Name?)
   | lag(Name?)
+  | compare(Name?)
   | stages(firing: Name?, shelf: Name?)
 
-pub type Command = set_curve(Name, Curve) | start(Start) | replace(Placement) | finish
+pub type Command =
+  | set_curve(Name, Curve)
+  | start(Start)
+  | replace(Placement)
+  | finish
+  | favorite(Name)
 
 pub data Start { name: Name, curve: Name, since: Moment?, placements: List<Placement> }
 
@@ -27,6 +33,8 @@ table Verb | usage: Str {
   status   | "status [FIRING]"
   lag      | "lag [FIRING]"
   stages   | "stages [FIRING [SHELF]]"
+  favorite | "favorite FIRING"
+  compare  | "compare [FIRING]"
   firings  | "firings"
   help     | "help"
 }
@@ -51,6 +59,9 @@ pub fn parse(line: [u8]) -> Request fails Refusal {
     (:stages, []) => :query(:stages(none, none))
     (:stages, [name]) => :query(:stages(parse_name(name), none))
     (:stages, [name, shelf]) => :query(:stages(parse_name(name), parse_name(shelf)))
+    (:favorite, [name]) => :command(:favorite(parse_name(name)))
+    (:compare, []) => :query(:compare(none))
+    (:compare, [name]) => :query(:compare(parse_name(name)))
     (:firings, []) => :query(:firings)
     else => fail :bad_arguments
   }

@@ -19,4 +19,6 @@ pub table Refusal   | message: Str {
   no_such_shelf     | "there's no such shelf"
   probe_failed      | "that probe has already failed in this firing"
   too_many_failures | "too many probes have failed in this firing"
+  no_favorite       | "choose a favorite first"
+  other_curve       | "the favorite was counted with another curve, so the two can't be compared"
 }

@@ -1,5 +1,6 @@
 // Words the answers to the kiln master's questions. Each is a list of lines.
-import ./comparison { Standing }
+import ./comparison { Exclusion, Standing }
+import ./favorite { Match }
 import ./heatwork { Mark, period }
 import ./probe { Failure }
 import ./protocol { Query }
@@ -16,6 +17,7 @@ pub fn answer(state: State, query: Query) -> List<Text> {
     :firings => list_firings(state)
     :status(name) => status(state, state.named_or_latest(name))
     :lag(name) => lag(state, state.named_or_latest(name))
+    :compare(name) => compare(state, state.named_or_latest(name))
     :stages(name, shelf) => list_stages(state, state.named_or_latest(name), shelf)
   }
 }
@@ -34,7 +36,13 @@ fn list_firings(state: State) -> List<Text> {
 }
 
 fn condition(state: State, name: Name) -> Text {
-  if state.burning == name { "burning" } else { "finished" }
+  if state.burning == name {
+    "burning"
+  } else if state.favorite == name {
+    "favorite"
+  } else {
+    "finished"
+  }
 }
 
 fn status(state: State, name: Name) -> List<Text> {
@@ -81,8 +89,7 @@ fn lag(state: State, name: Name) -> List<Text> {
 
 fn standing_cells(standing: Standing) -> List<Text> {
   match standing {
-    :excluded(:failed) => ["-", "-", "left out: its probe failed"]
-    :excluded(:silent) => ["-", "-", "left out: no recent readings"]
+    :excluded(reason) => ["-", "-", "left out: {describe_exclusion(reason)}"]
     :too_early => ["-", "-", "too early to say"]
     :alone(own) => [amount(own), "-", "no other shelf to compare with"]
     :compared(own, rival) => [
@@ -95,6 +102,11 @@ fn standing_cells(standing: Standing) -> List<Text> {
       },
     ]
   }
+}
+
+table describe_exclusion(reason: Exclusion) -> Str {
+  :failed => "its probe failed"
+  :silent => "its readings stopped"
 }
 
 fn list_stages(state: State, name: Name, only_shelf: Name?) -> List<Text> {
@@ -122,4 +134,53 @@ fn stage_table(found: [stages.Stage], shelves: [List<Mark>]) -> List<Text> {
 fn mean_temperature(shelves: [List<Mark>], at: Int) -> Text {
   seen = shelves.filter_map(marks => marks.get(at)?.mean)
   if seen.is_empty() { "-" } else { "{seen.sum().div(seen.size, :half_even).to_int(:half_even)}" }
+}
+
+fn compare(state: State, name: Name) -> List<Text> {
+  favorite_name = state.favorite else fail Refusal.no_favorite
+  firing = state.firing(name)
+  earlier = state.firing(favorite_name)
+  if firing.curve != earlier.curve { fail Refusal.other_curve }
+
+  rows = firing.shelves.map(shelf => {
+    marks = state.marks_of(name, shelf.name)
+    earlier_marks = state.marks_of(favorite_name, shelf.name)
+    [Text(shelf.name)]
+      + match_cells(favorite.match_shelf(firing, earlier, shelf.name, marks, earlier_marks))
+  })
+
+  ["{name} against {favorite_name}"]
+    + columns("shelf at heatwork favorite of-its-total verdict", rows)
+    + compare_stages(marks_by_shelf(state, name), marks_by_shelf(state, favorite_name))
+    + firing.failures().map(it => describe_failure(it))
+    + earlier.failures().map(it => "in the favorite, {describe_failure(it)}")
+}
+
+fn match_cells(found: Match) -> List<Text> {
+  why_not = match found {
+    :matched(it) => return [
+      hours(it.periods * period),
+      amount(it.own),
+      amount(it.favorite),
+      share(it.own_total, it.favorite_total),
+      favorite.verdict(it.own, it.favorite).name,
+    ]
+    :excluded(reason) => "left out: {describe_exclusion(reason)}"
+    :excluded_in_favorite(reason) => "left out: in the favorite, {describe_exclusion(reason)}"
+    :not_in_favorite => "left out: the favorite has no such shelf"
+    :too_early => "too early to say"
+  }
+
+  ["-", "-", "-", "-", why_not]
+}
+
+fn compare_stages(own: [List<Mark>], earlier: [List<Mark>]) -> List<Text> {
+  own_stages = stages.of_kiln(own)
+  earlier_stages = stages.of_kiln(earlier)
+  rows: List<List<Text>> = stages.Trend.all.map(trend => [
+    trend.name,
+    hours(stages.periods_in(own_stages, trend) * period),
+    hours(stages.periods_in(earlier_stages, trend) * period),
+  ])
+  columns("stage time favorite", rows)
 }

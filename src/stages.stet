@@ -43,6 +43,10 @@ pub fn of_kiln(shelves: [List<Mark>]) -> List<Stage> {
   divide(List.filled_by(periods, at => commonest(by_shelf, at)))
 }
 
+pub fn periods_in(stages: [Stage], trend: Trend) -> Int {
+  stages.filter(stage => stage.trend == trend).sum(stage => stage.end - stage.first)
+}
+
 fn commonest(by_shelf: [List<Trend>], at: Size) -> Trend {
   claim if result is :hold {
     any shelf in by_shelf { at < shelf.size and shelf[at] is :hold }

@@ -19,7 +19,8 @@ pub type State {
   pub readonly firings: store.Table<Name, Firing> = store.Table(),
   marks: store.Table<(Name, Name, Int), Mark> = store.Table(),  // by firing, shelf and number
   pub readonly burning: Name? = none,                           // the firing that readings go to
-  latest: Name? = none,                                         // the firing that was started last
+  pub readonly favorite: Name? = none,
+  latest: Name? = none,  // the firing that was started last
 }
 
 pub State is store.Tables
@@ -80,6 +81,12 @@ pub fn State.finish(edit self) {
   for earned in firing.finish() { @save_marks(name, earned) }
   @firings.put(name, firing)
   @burning = none
+}
+
+pub fn State.choose_favorite(edit self, name: Name) {
+  if not @firings.has(name) { fail Refusal.no_such_firing }
+  if @burning == name { fail Refusal.still_burning }
+  @favorite = name
 }
 
 // ## Readings

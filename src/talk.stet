@@ -63,5 +63,6 @@ fn run(edit state: State, command: Command, now: Moment) {
     :start(start) => state.start(start, now)
     :replace(placement) => state.replace_probe(placement)
     :finish => state.finish()
+    :favorite(name) => state.choose_favorite(name)
   }
 }
