@@ -30,6 +30,8 @@ pub fn Curve.of(points: [Point]) -> Curve? {
   if 2 <= points.size <= max_points and rises(points) { Curve { points } } else { none }
 }
 
+pub fn Curve.top(self) -> Celsius { @points[@points.size - 1].temperature }
+
 // The curve is straight between its points. Below the first it's zero, and above the last it's
 // level.
 pub fn Curve.rate_at(self, temperature: Degrees) -> Rate {

@@ -36,6 +36,7 @@ data Band { low: Degrees, high: Degrees }
 pub type Tally {
   pub readonly latest: Reading? = none,
   pub readonly heatwork: Heatwork = Heatwork {},
+  pub readonly peak: Celsius? = none,
   pub readonly gap_seconds: Int = 0,
   pub readonly last_gap_ended: Elapsed = 0,
   period_sum: Degrees = 0,  // of the temperature at each second that was seen since the last mark
@@ -119,6 +120,7 @@ pub fn Tally.add(edit self, curve: Curve, reading: Reading) -> List<Mark> {
   }
 
   @latest = reading
+  @peak = max(@peak else reading.temperature, reading.temperature)
   marks
 }
 

@@ -63,14 +63,14 @@ test "firings burn one at a time, and each has a name of its own" {
     expect ask("status") == "error: there's no such firing"
     expect ask("start spring straight 2020-03-01T08:00:00+08:00 top=p1 bottom=p2") == "ok"
     expect ask("start summer straight top=p1") == "error: finish the firing that's burning first"
+    expect ask("finish") == "ok"
     expect ask("status") == """
-      spring, burning, started 2020-03-01T00:00:00Z
-      shelf   probe  at    celsius  heatwork  gaps
-      top     p1     0:00  -        0.00      0:00
-      bottom  p2     0:00  -        0.00      0:00
+      spring, finished, started 2020-03-01T00:00:00Z
+      shelf   probe  at    celsius  heatwork  gaps  peak
+      top     p1     0:00  -        0.00      0:00  -
+      bottom  p2     0:00  -        0.00      0:00  -
       ok
       """
-    expect ask("finish") == "ok"
     expect ask("finish") == "error: no firing is burning"
     expect ask("start spring straight top=p1") == "error: there's already a firing with that name"
     expect ask("start autumn straight 2020-09-01T00:00:00Z top=p1") == "ok"
@@ -136,9 +136,9 @@ test "readings add up to heatwork, and a gap makes it a range" {
     light("spring", "top=p1 bottom=p2")
     expect send_datagram("p1 {lit_at} 1119\n") == "ok {lit_at}"
     expect send("p1", 2, "1121") == "ok"
-    expect row(ask("status"), "top") == "top p1 0:02 1121.00 4.00 0:00"
+    expect row(ask("status"), "top") == "top p1 0:02 1121.00 4.00 0:00 1121.00"
     expect send("p1", 14, "1120") == "ok"
-    expect row(ask("status"), "top") == "top p1 0:14 1120.00 23.00..33.20 0:12"
+    expect row(ask("status"), "top") == "top p1 0:14 1120.00 23.00..33.20 0:12 1121.00"
   })
 }
 
@@ -147,7 +147,7 @@ test "a reading that's repeated, late or mistimed is answered and not counted" {
     expect send("p1", 0, "1119") == "idle"
     light("spring", "top=p1")
     expect [send("p1", 0, "1119"), send("p1", 2, "1121")] == ["ok", "ok"]
-    before = ask("status")
+    before = row(ask("status"), "top")
 
     expect send("p1", 2, "1121") == "old"
     expect send("p1", 1, "1700") == "old"
@@ -156,7 +156,7 @@ test "a reading that's repeated, late or mistimed is answered and not counted" {
     expect send("p1", 14 * 24 * 60 + 1, "1120") == "overdue"
     expect send_datagram("p1 {Int.max_value()} 1120") == "ahead {Int.max_value()}"
     expect send_datagram("p1 1120") == ""
-    expect ask("status") == before
+    expect row(ask("status"), "top") == before
 
     expect ask("finish") == "ok"
     expect send("p1", 3, "1120") == "idle"
@@ -169,7 +169,24 @@ test "a probe with no clock uses the server's" {
     expect send_datagram("p1 now 20") == "ok now"
     wait(1m)
     expect send_datagram("p1 now 21") == "ok now"
-    expect row(ask("status"), "top") == "top p1 0:01 21.00 0.00 0:00"
+    expect row(ask("status"), "top") == "top p1 0:01 21.00 0.00 0:00 21.00"
+  })
+}
+
+test "the status warns of a quiet probe, and of a shelf that's hotter than the curve" {
+  with_server(() => {
+    expect ask("curve short 1000=0 1200=50") == "ok"
+    expect ask("start spring short top=p1 bottom=p2") == "ok"
+    expect send_datagram("p1 now 1200") == "ok now" and send_datagram("p2 now 1200") == "ok now"
+    expect ask("status").starts_with("spring, burning, ") and ask("status").lines().size == 5
+
+    wait(3m)
+    expect send_datagram("p1 now 1200.01") == "ok now"
+    expect ask("status").lines()[4..] == [
+      "top went above the curve's last point, so its heatwork may be too low",
+      "bottom has had no reading for 0:03",
+      "ok",
+    ]
   })
 }
 
@@ -180,7 +197,7 @@ test "when a reading arrives several times at once, it counts once" {
     for i in 0..3 { udp_connect_to("{i}", 8091) }
     answers = simulate(only: [], () => tasks.map_index(3, i => send("p1", 2, "1121", "{i}")))
     expect answers.sorted() == ["ok", "old", "old"]
-    expect row(ask("status"), "top") == "top p1 0:02 1121.00 4.00 0:00"
+    expect row(ask("status"), "top") == "top p1 0:02 1121.00 4.00 0:00 1121.00"
   })
 }
 
@@ -203,7 +220,7 @@ test "whatever fails, an acknowledged reading is kept, and sending it again coun
     udp_connect_to("again", 8091)
     second_answer = send("p1", 2, "1121", "again")
     expect second_answer == "old" or (second_answer == "ok" and answer != "ok")
-    expect row(ask("status", "later"), "top") == "top p1 0:02 1121.00 4.00 0:00"
+    expect row(ask("status", "later"), "top") == "top p1 0:02 1121.00 4.00 0:00 1121.00"
   })
 }
 

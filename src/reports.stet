@@ -1,21 +1,23 @@
 // Words the answers to the kiln master's questions. Each is a list of lines.
 import ./comparison { Exclusion, Standing }
 import ./favorite { Match }
-import ./heatwork { Mark, period }
+import ./firing { Firing }
+import ./heatwork { longest_step, Mark, period }
 import ./probe { Failure }
 import ./protocol { Query }
 import ./refusal { Refusal }
+import ./shelf { Shelf }
 import ./stages
 import ./state { State }
 import ./units { Name }
 import ./wording { amount, columns, hours, share, timestamp }
 
-pub fn answer(state: State, query: Query) -> List<Text> {
+pub fn answer(state: State, query: Query, now: Moment) -> List<Text> {
   match query {
     :help => protocol.usage()
     :curve(name) => state.curve(name).points.map(point => "{point.temperature}={point.rate}")
     :firings => list_firings(state)
-    :status(name) => status(state, state.named_or_latest(name))
+    :status(name) => status(state, state.named_or_latest(name), now)
     :lag(name) => lag(state, state.named_or_latest(name))
     :compare(name) => compare(state, state.named_or_latest(name))
     :stages(name, shelf) => list_stages(state, state.named_or_latest(name), shelf)
@@ -45,7 +47,7 @@ fn condition(state: State, name: Name) -> Text {
   }
 }
 
-fn status(state: State, name: Name) -> List<Text> {
+fn status(state: State, name: Name, now: Moment) -> List<Text> {
   firing = state.firing(name)
   rows: List<List<Text>> = firing.shelves.map(shelf => [
     shelf.name,
@@ -54,10 +56,34 @@ fn status(state: State, name: Name) -> List<Text> {
     shelf.tally.latest.map(it => "{it.temperature}") else "-",
     amount(shelf.tally.heatwork),
     hours(shelf.tally.gap_seconds),
+    shelf.tally.peak.map(it => "{it}") else "-",
   ])
   ["{name}, {condition(state, name)}, started {timestamp(firing.started)}"]
-    + columns("shelf probe at celsius heatwork gaps", rows)
+    + columns("shelf probe at celsius heatwork gaps peak", rows)
     + firing.failures().map(it => describe_failure(it))
+    + firing.shelves.filter_map(shelf => curve_warning(firing, shelf))
+    + if state.burning == name {
+      firing.shelves.filter_map(shelf => quiet_warning(firing, shelf, now))
+    } else {
+      []
+    }
+}
+
+fn curve_warning(firing: Firing, shelf: Shelf) -> Text? {
+  if (try shelf.tally.peak) <= firing.curve.top() { return none }
+  "{shelf.name} went above the curve's last point, so its heatwork may be too low"
+}
+
+// A gap only gets its range when it ends, so one that's still open has to be pointed out.
+fn quiet_warning(firing: Firing, shelf: Shelf, now: Moment) -> Text? {
+  if shelf.has_failed() { return none }
+  heard_at = shelf.probe.latest?.at else shelf.tally.counted_to()
+  quiet_for = (now - firing.started).seconds() - heard_at
+  if quiet_for > longest_step {
+    "{shelf.name} has had no reading for {hours(quiet_for)}"
+  } else {
+    none
+  }
 }
 
 fn describe_failure(failure: Failure) -> Text {

@@ -49,7 +49,7 @@ pub fn send_goodbye(socket: net.Conn, reason: listener.EndReason) {
 
 fn respond(line: [u8]) -> List<Text> {
   match protocol.parse(line) {
-    :query(query) => reports.answer(database.state(), query)
+    :query(query) => reports.answer(database.state(), query, Clock.now())
     :command(command) => {
       database.change(rules.no_caller(), (state, tx) => run(edit state, command, tx.now))
       []
