@@ -385,3 +385,23 @@ test "a favorite has to be finished, and counted with the same curve" {
     expect ask("compare").starts_with("error: the favorite was counted with another curve")
   })
 }
+
+test "a forgotten firing leaves nothing behind, and takes nothing from another" {
+  with_server(() => {
+    light("spring2", "top=p1")
+    ramp("p1", 0, 10, 1100, 1200)
+    expect ask("forget spring2") == "error: finish the firing that's burning first"
+    expect ask("finish") == "ok" and ask("favorite spring2") == "ok"
+    expect ask("forget spring2") == "error: choose another favorite first"
+
+    light("spring", "top=p1")
+    ramp("p1", 0, 20, 1100, 1200)
+    expect ask("finish") == "ok" and ask("forget spring") == "ok"
+    expect ask("status spring") == "error: there's no such firing"
+    expect row(ask("stages spring2"), "climb") == "climb 0:00 0:10 1125 1175"
+
+    light("spring", "top=p1")
+    ramp("p1", 0, 10, 1200, 1100)
+    expect ask("stages").lines()[1..] == ["cooling  0:00   0:10  1175  1125", "ok"]
+  })
+}

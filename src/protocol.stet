@@ -22,6 +22,7 @@ pub type Command =
   | replace(Placement)
   | finish
   | favorite(Name)
+  | forget(Name)
 
 pub data Start { name: Name, curve: Name, since: Moment?, placements: List<Placement> }
 
@@ -36,6 +37,7 @@ table Verb | usage: Str {
   favorite | "favorite FIRING"
   compare  | "compare [FIRING]"
   firings  | "firings"
+  forget   | "forget FIRING"
   help     | "help"
 }
 
@@ -62,6 +64,7 @@ pub fn parse(line: [u8]) -> Request fails Refusal {
     (:favorite, [name]) => :command(:favorite(parse_name(name)))
     (:compare, []) => :query(:compare(none))
     (:compare, [name]) => :query(:compare(parse_name(name)))
+    (:forget, [name]) => :command(:forget(parse_name(name)))
     (:firings, []) => :query(:firings)
     else => fail :bad_arguments
   }

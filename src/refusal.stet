@@ -21,4 +21,5 @@ pub table Refusal   | message: Str {
   too_many_failures | "too many probes have failed in this firing"
   no_favorite       | "choose a favorite first"
   other_curve       | "the favorite was counted with another curve, so the two can't be compared"
+  is_favorite       | "choose another favorite first"
 }

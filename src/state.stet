@@ -89,6 +89,15 @@ pub fn State.choose_favorite(edit self, name: Name) {
   @favorite = name
 }
 
+pub fn State.forget(edit self, name: Name) {
+  if not @firings.has(name) { fail Refusal.no_such_firing }
+  if @burning == name { fail Refusal.still_burning }
+  if @favorite == name { fail Refusal.is_favorite }
+  for key in @marks.all().under(name).keys() { @marks.remove(key) }
+  @firings.remove(name)
+  if @latest == name { @latest = none }
+}
+
 // ## Readings
 
 spec fn State.has_reached(self, earlier: State) -> Bool {

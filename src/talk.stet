@@ -64,5 +64,6 @@ fn run(edit state: State, command: Command, now: Moment) {
     :replace(placement) => state.replace_probe(placement)
     :finish => state.finish()
     :favorite(name) => state.choose_favorite(name)
+    :forget(name) => state.forget(name)
   }
 }
