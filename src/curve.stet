@@ -35,8 +35,8 @@ pub fn Curve.top(self) -> Celsius { @points[@points.size - 1].temperature }
 // The curve is straight between its points. Below the first it's zero, and above the last it's
 // level.
 pub fn Curve.rate_at(self, temperature: Degrees) -> Rate {
-  above = @points.find_where(point => temperature < point.temperature)
-    else return @points[@points.size - 1].rate
+  above = @points.partition_point(point => point.temperature <= temperature)
+  if above == @points.size { return @points[above - 1].rate }
   if above == 0 { return 0 }
   between(@points[above - 1], @points[above], temperature)
 }

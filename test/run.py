@@ -1,0 +1,87 @@
+#!/usr/bin/env python3
+"""Tries the built server on real sockets: the demo, the largest firing, a kill and a clean stop."""
+import os
+import socket
+import subprocess
+import sys
+import time
+
+CONSOLE = int(os.environ["PORT"])
+PROBES = CONSOLE + 1
+SHELVES = 64
+LONGEST_FIRING = 14 * 86400
+
+
+def start():
+    command = [os.environ["PROGRAM"], "--probes", f"127.0.0.1:{PROBES}", "--console", str(CONSOLE)]
+    server = subprocess.Popen(command, stdout=subprocess.PIPE)
+    assert server.stdout.readline().startswith(b"console on"), "the server didn't start"
+    return server
+
+
+def ask(line):
+    began = time.monotonic()
+    with socket.create_connection(("127.0.0.1", CONSOLE), timeout=60) as console:
+        console.sendall(line.encode() + b"\n")
+        lines = []
+        for reply in console.makefile():
+            assert not reply.startswith("error: "), reply
+            if reply == "ok\n":
+                print(f"{line[:20]}: {time.monotonic() - began:.2f} s")
+                return lines
+            lines.append(reply.split())
+    raise AssertionError(f"no answer to {line[:20]}")
+
+
+def send_to_all(at, degrees):
+    """Every shelf's probe sends at once. Returns the set of answers."""
+    for shelf in range(SHELVES):
+        probes.send(f"{shelf:p>64} {at} {degrees}".encode())
+    return {probes.recv(64).split()[0].decode() for _ in range(SHELVES)}
+
+
+def fire_the_largest(name):
+    lit = int(time.time()) - LONGEST_FIRING - 60
+    placements = " ".join(f"{shelf:s>64}={shelf:p>64}" for shelf in range(SHELVES))
+    ask(f"start {name} long {time.strftime('%FT%TZ', time.gmtime(lit))} {placements}")
+    for step in range(60):
+        assert send_to_all(lit + 60 * step, 1200 + step) == {"ok"}
+    began = time.monotonic()
+    assert send_to_all(lit + LONGEST_FIRING, 1200) == {"ok"}
+    print(f"the longest gap, on every shelf at once: {time.monotonic() - began:.2f} s")
+    assert send_to_all(lit + LONGEST_FIRING + 1, 1200) == {"overdue"}
+
+
+probes = socket.socket(socket.AF_INET, socket.SOCK_DGRAM)
+probes.connect(("127.0.0.1", PROBES))
+probes.settimeout(60)
+server = start()
+try:
+    demo = os.path.join(os.path.dirname(__file__), "..", "demo", "two_firings.py")
+    subprocess.run([sys.executable, demo, str(PROBES), str(CONSOLE)], check=True, stdout=subprocess.DEVNULL)
+    stages = [row[0] for row in ask("stages spring")[1:]]
+    assert stages == ["climb", "hold", "climb", "hold", "cooling"], stages
+    standings = {row[0]: " ".join(row[3:]) for row in ask("lag summer")}
+    assert standings["bottom"] == "lags" and standings["door"] == "left out: its probe failed"
+
+    ask("curve long " + " ".join(f"{9 * i}={1_000_000 * i // 199}" for i in range(200)))
+    fire_the_largest("first")
+    before = ask("status")
+    server.kill()
+    server.wait()
+    server = start()
+    assert ask("status") == before
+
+    ask("finish")
+    ask("favorite first")
+    fire_the_largest("second")
+    assert [row[:3] for row in ask("stages")[1:]] == [["climb", "0:00", "0:55"], ["gap", "0:55", "336:00"]]
+    assert len(ask("lag")) == 2 + SHELVES
+    assert ask("compare")[2][1] == "336:00"
+    ask("finish")
+    ask("forget second")
+
+    server.terminate()
+    assert server.wait(10) == 0
+finally:
+    server.kill()
