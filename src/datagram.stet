@@ -24,7 +24,7 @@ pub fn parse(bytes: [u8]) -> Datagram? {
   Datagram {
     probe: try Name.of(probe),
     unix_seconds: if time == "now" { none } else { try Int.of(try time.to_u64()) },
-    temperature: try Degrees.read(temperature),
+    temperature: try Degrees.from_float(try temperature.to_float(), :half_even),
   }
 }
 
@@ -38,10 +38,21 @@ pub fn Datagram.reply(self, answer: Answer) -> Text {
 expect parse("p1 1700000000 1280.25\n")
   == Datagram { probe: "p1", unix_seconds: 1_700_000_000, temperature: 1280.25 }
 
+expect parse("p1 now 25.0625")?.temperature == 25.06
 expect parse("p1 now -3") == Datagram { probe: "p1", unix_seconds: none, temperature: -3 }
 
-expect parse(each("", "p1 5", "p1 5 6 7", "p1 -5 20", "p1 5 hot", "p1 {u64.max_value()} 20"))
-  is none
+expect parse(
+  each(
+    "",
+    "p1 5",
+    "p1 5 6 7",
+    "p1 -5 20",
+    "p1 5 hot",
+    "p1 5 nan",
+    "p1 5 1e99",
+    "p1 {u64.max_value()} 20",
+  )
+) is none
 
 test "a reply is never taken for a reading" (datagram: Datagram, answer: Answer) {
   expect parse(datagram.reply(answer)) is none
