@@ -279,6 +279,16 @@ test "a spare probe carries on from the failed one, with a gap between them" {
   })
 }
 
+test "a spare whose first reading is a jump adds nothing to its shelf" {
+  with_server(() => {
+    light("spring", "top=p1")
+    expect [send("p1", 0, "1119"), send("p1", 2, "1121")] == ["ok", "ok"]
+    expect ask("replace top=p2") == "ok"
+    expect send("p2", 4, "1700") == "failed"
+    expect row(ask("status"), "top") == "top p2 0:02 1121.00 4.00 0:00 1121.00"
+  })
+}
+
 // ## Stages
 
 // Sends a reading every two minutes, both ends included. They flicker, as a real probe's do.

@@ -27,7 +27,8 @@ pub type Probe {
 
 pub Probe is store.Row
 
-pub fn Probe.new(name: Name) -> Probe { Probe { name } }
+// A spare starts from its shelf's last trusted reading, so that its first one is checked too.
+pub fn Probe.new(name: Name, latest: Reading? = none) -> Probe { Probe { name, latest } }
 
 // Returns the readings that can now be trusted, oldest first.
 pub fn Probe.check(edit self, at: Elapsed, degrees: Degrees, is_lit: Bool) -> List<Reading> {

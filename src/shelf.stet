@@ -23,7 +23,7 @@ pub fn Shelf.has_failed(self) -> Bool { @probe.failure is not none }
 
 // Whether a reading from this time would come after all that the shelf has had.
 pub fn Shelf.is_new(self, at: Elapsed) -> Bool {
-  latest = @probe.latest else @tally.latest else return true
+  latest = @probe.latest else return true
   at > latest.at
 }
 
@@ -43,7 +43,7 @@ pub fn Shelf.record(
 }
 
 // The old probe's waiting repeats are dropped, since nothing can vouch for them now.
-pub fn Shelf.replace_probe(edit self, probe: Name) { @probe = Probe(probe) }
+pub fn Shelf.replace_probe(edit self, probe: Name) { @probe = Probe(probe, @tally.latest) }
 
 // Counts the repeats that were still waiting when the firing ended, since they never became a
 // fault.
