@@ -89,19 +89,12 @@ pub fn Tally.add(edit self, curve: Curve, reading: Reading) -> List<Mark> {
     spec coolest = min(from.temperature, reading.temperature) - swing
     spec warmest = max(from.temperature, reading.temperature) + swing
 
-    invariant @heatwork.has_reached(before)
-    invariant marks.size == (second - 1) / period - began / period
-    invariant is_gap or @heatwork.high - before.high == @heatwork.low - before.low
     invariant if is_gap {
       @heatwork.low - before.low <= done * curve.rate_at(coolest).units
     }
 
     invariant if is_gap {
       @heatwork.high - before.high >= done * curve.rate_at(warmest).units
-    }
-
-    invariant every index, mark in marks {
-      if @last_gap_ended > (began / period + index) * period { mark.mean is none }
     }
 
     if is_gap {

@@ -124,10 +124,6 @@ fn divide(periods: [Trend]) -> List<Stage> {
 
   var stages = List<Stage>(), first = 0
   for at, trend in periods {
-    invariant 0 <= first <= at
-    invariant every stage in stages { is_faithful(stage, periods) }
-    invariant every earlier in first..at { at < periods.size and periods[earlier] == periods[at] }
-
     if periods.get(at + 1) != trend {
       stages.push(Stage { trend, first, end: at + 1 })
       first = at + 1

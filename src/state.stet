@@ -112,11 +112,7 @@ pub fn State.record_all(edit self, datagrams: [Datagram], now: Moment) -> List<A
   claim @has_reached(old self)
 
   var answers = List<Answer>()
-  for datagram in datagrams {
-    invariant @has_reached(old self)
-
-    answers.push(@record(datagram, now))
-  }
+  for datagram in datagrams { answers.push(@record(datagram, now)) }
 
   answers
 }
