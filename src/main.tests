@@ -320,6 +320,58 @@ test "a firing is divided into stages, and an outage during its hold isn't part 
   })
 }
 
+fn light_porcelain(placements: Str) {
+  expect ask("curve c 1000=0 1100=1 1200=8 1300=70 1400=450") == "ok"
+  expect ask("start spring c 2020-03-01T00:00:00Z {placements}") == "ok"
+}
+
+fn send_tenths(probe: Str, minute: Int, tenths: Int) -> Text {
+  send(probe, minute, "{tenths / 10}.{tenths % 10}")
+}
+
+// Fires one shelf, with a reading each minute, and returns the rows of `stages`.
+fn stages_of(minutes: Int, tenths_at: fn(Int) -> Int) -> List<Text> {
+  light_porcelain("top=p1")
+  for minute in 0..=minutes { expect send_tenths("p1", minute, tenths_at(minute)) == "ok" }
+  reply = ask("stages")
+  expect reply == ask("stages spring top")
+  reply.trim_suffix("\nok").lines()[1..].map(line => line.words().list().join(" "))
+}
+
+test "a slow fall is a cooling" {
+  with_server(() => {
+    expect stages_of(600, minute => 3000 - 2 * minute) == ["cooling 0:00 10:00 300 180"]
+  })
+}
+
+test "a slow rise is a climb" {
+  with_server(() => {
+    expect stages_of(600, minute => 12_000 + minute) == ["climb 0:00 10:00 1200 1260"]
+  })
+}
+
+test "a hold is told apart from a slow climb and a slow cooling, to within an hour" {
+  with_server(() => {
+    rows = stages_of(840, minute => match minute {
+      0..=300 => 12_000 + 2 * minute
+      301..=540 => 12_600 + minute % 2
+      else => 12_600 - 2 * (minute - 540)
+    })
+
+    expect rows.map(it => it.cut(' ').0) == ["climb", "hold", "cooling"]
+    hold = rows[1].words().list()
+    expect "04:00" <= hold[1].pad_start(5, '0') <= "06:00"
+    expect "08:00" <= hold[2].pad_start(5, '0') <= "10:00"
+  })
+}
+
+test "a hold that swings with the stoking is one hold" {
+  with_server(() => {
+    rows = stages_of(360, minute => 12_740 + 120 * (minute / 10 % 2) + minute % 2)
+    expect rows == ["hold 0:00 6:00 1274 1285"]
+  })
+}
+
 // ## Comparing
 
 test "the master reads which shelves lag, and which probe was left out" {
