@@ -24,7 +24,19 @@ pub fn of_shelf(marks: [Mark]) -> List<Stage> {
       and every at in stage.first..stage.end { (stage.trend is :gap) == (marks[at].mean is none) }
   }
 
+  claim every stage in result {
+    if stage.trend is :hold { stays_within_30_degrees(marks, stage.first, stage.end) }
+  }
+
   divide(trends(marks))
+}
+
+spec fn stays_within_30_degrees(marks: [Mark], first: Int, end: Int) -> Bool {
+  0 <= first and end <= marks.size and every one in first..end {
+    every other in first..end {
+      marks[one].mean is some(a) and marks[other].mean is some(b) and a - b <= 30
+    }
+  }
 }
 
 // In each period, the kiln does what most of the shelves that were seen do. Averaging their

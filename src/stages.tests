@@ -66,3 +66,56 @@ test "stages cover every period once, and a hold is never under 20 minutes" (mea
 
   expect covered == means.size
 }
+
+// ## Whole schedules
+
+// The means of a shelf that's read each minute, in tenths of a degree.
+fn marks_from_minutes(tenths: [Int]) -> List<Mark> {
+  List.filled_by((tenths.size - 1) / 5, at => Mark {
+    heatwork: Heatwork {},
+    mean: Degrees.units(tenths[5 * at..5 * at + 5].sum() + tenths[5 * at + 1..5 * at + 6].sum()),
+  })
+}
+
+type TenthsPerHour = Int where 30 <= it <= 600
+type Travel = Int where 301 <= it <= 600  // in tenths of a degree
+type Minutes = Int where 0 <= it <= 240
+type Rest = no_rest | level(Minutes) | stoked(Minutes)
+
+// A steady climb or cooling, and what the shelf does when it gets there.
+data Leg { is_up: Bool, pace: TenthsPerHour, travel: Travel, rest: Rest }
+
+data Planned { trend: Trend, end_minute: Int }
+
+type Schedule { tenths: List<Int> = [10_000], stages: List<Planned> = [], reached: Int = 10_000 }
+
+fn Schedule.add(edit self, trend: Trend, minutes: Int, offset_at: fn(Int) -> Int) {
+  for minute in 1..=minutes { @tenths.push(@reached + offset_at(minute)) }
+  if @stages.last()?.trend == trend { _ = @stages.pop() }
+  @stages.push(Planned { trend, end_minute: @tenths.size - 1 })
+}
+
+fn Schedule.follow(edit self, leg: Leg) {
+  (sign, trend) = if leg.is_up { (1, Trend.climb) } else { (-1, Trend.cooling) }
+  minutes = (60 * leg.travel).ceil_div(leg.pace)
+  @add(trend, minutes, minute => sign * leg.pace * minute / 60)
+  @reached += sign * leg.pace * minutes / 60
+
+  // The shortest holds are those that always take in enough whole periods.
+  match leg.rest {
+    :no_rest => {}
+    :level(more) => @add(:hold, 25 + more, minute => minute % 2)
+    :stoked(more) => @add(:hold, 65 + more, minute => 120 * (minute / 10 % 2) - 60)
+  }
+}
+
+test "each steady climb, cooling and hold is one stage, to within an hour" (legs: [Leg]) {
+  var schedule = Schedule {}
+  for leg in legs.first_items(4) { schedule.follow(leg) }
+
+  found = of_shelf(marks_from_minutes(schedule.tenths))
+  expect found.map(it => it.trend) == schedule.stages.map(it => it.trend)
+  for index, stage in found {
+    expect (5 * stage.end - schedule.stages[index].end_minute).abs() <= 60
+  }
+}
