@@ -21,7 +21,8 @@
 - A gap gets its range when the next reading ends it. Until then, and for good if none comes, the shelf's heatwork is as of its last trusted reading.
 - Where the curve is level, as in a cold kiln, both ends of a gap's range are the same. The gap still shows in the status and the stages.
 - If a shelf's first reading comes over 2 minutes after the start, that's a gap from 0 °C.
-- Stages and comparisons go by whole 5-minute periods since the start. A hold is only recognized once it has lasted long enough, so the newest stage can be renamed.
+- Stages and comparisons go by whole 5-minute periods since the start. A hold is only recognized once it has lasted long enough, and a slow climb or cooling once it has gone far enough, so the newest stages can be renamed.
+- A slow climb or cooling counts its 30 °C together with any faster part of it, and across a gap. The means miss some minutes at each end, so one that's a little short of 30 °C can count too, or as little as 20 °C if it's fast.
 - The kiln's stage is that of most of the shelves that had readings, and it has a gap only when none did. A tie goes to a climb, and then to cooling.
 - A shelf whose trusted readings end over 20 minutes before the furthest shelf's is left out of both comparisons.
 - A shelf is behind or ahead of the favorite's if either has less than 90% of the other's heatwork. Shelves are matched by name.

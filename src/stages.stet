@@ -1,5 +1,6 @@
 // Divides a firing into stages, from the mean temperature of each five-minute period.
 import ./heatwork { Mark }
+import ./slope { Direction, Step }
 import ./units { Degrees }
 
 // A period is unclear if it shows no direction and isn't part of a hold, as when it's alone between
@@ -9,10 +10,11 @@ pub type Trend = climb | cooling | hold | unclear | gap
 // It covers the periods from `first` up to, but not including, `end`.
 pub data Stage { trend: Trend, first: Size, end: Size }
 
-// A hold is at least `periods` in a row that all lie within `spread`.
-table Steadiness | periods: Int | spread: Degrees {
-  tight          | 4            | 5
-  stoked         | 12           | 15  // A wood kiln rises and falls with each stoking.
+// A stretch is steady if it has `periods` in a row that all lie within `spread`. It's a hold, and
+// not just part of a slope, if `free_steps` of the steps between those periods are in no slope.
+table Steadiness | periods: Int | spread: Degrees | free_steps: Int {
+  tight          | 4            | 5               | 2
+  stoked         | 12           | 15              | 4  // A wood kiln swings with each stoking.
 }
 
 // How many periods on each side are looked at to tell a climb from a cooling.
@@ -84,28 +86,60 @@ fn trends(marks: [Mark]) -> List<Trend> {
   claim result.size == marks.size
   claim every at, trend in result { (trend is :gap) == (marks[at].mean is none) }
 
-  List.filled_by(marks.size, at => trend_at(marks, at))
+  steps = slope.steps(marks)
+  var found = List.filled_by(marks.size, at => local_trend(marks, at, steps[at]))
+  for rule in Steadiness.all {
+    for first in 0..marks.size - rule.periods + 1 {
+      end = first + rule.periods
+      degrees = spread(marks[first..end]) else continue
+      if degrees > rule.spread { continue }
+
+      // No slope is as level as a probe's flicker, though one may wait that long and carry on.
+      sloping = if degrees <= slope.least_gain { none } else { slope_of(marks, steps, first, rule) }
+      for at in first..end {
+        if found[at] is :hold { continue }
+        found[at] = sloping.map(it => trend_of(steps[at]?.direction else it)) else :hold
+      }
+    }
+  }
+
+  found
 }
 
-fn trend_at(marks: [Mark], at: Size) -> Trend {
+// The slope that a steady stretch is just part of, or none if it's a hold.
+fn slope_of(marks: [Mark], steps: [Step?], first: Size, rule: Steadiness) -> Direction? {
+  last = first + rule.periods - 1
+  own = steps[first..last]
+  direction = try (try own.last_where(it => it is not none))?.direction
+
+  // The holds at the two ends of a short slope mustn't meet.
+  if own.any(it => it?.is_middle == true) { return direction }
+
+  // A quick climb or cooling runs on into the first swing of a hold, so there it takes fewer.
+  enough = match slope.quick_sides(marks, first, last) {
+    0 => rule.free_steps
+    1 => 2
+    else => 1
+  }
+
+  if own.count(it => it is none) >= enough { none } else { direction }
+}
+
+table trend_of(direction: Direction) -> Trend {
+  :up   => :climb
+  :down => :cooling
+}
+
+// What a period's near neighbors say of it. At a peak they can tie, and then its slope decides.
+fn local_trend(marks: [Mark], at: Size, step: Step?) -> Trend {
   require at < marks.size
   claim (result is :gap) == (marks[at].mean is none)
 
   here = marks[at].mean else return :gap
-  if Steadiness.all.any(rule => is_in_hold(marks, at, rule)) { return :hold }
   earlier = furthest_seen(marks, at, -1) else here
   later = furthest_seen(marks, at, 1) else here
-  if later > earlier { :climb } else if later < earlier { :cooling } else { :unclear }
-}
-
-fn is_in_hold(marks: [Mark], at: Size, rule: Steadiness) -> Bool {
-  for first in max(at + 1 - rule.periods, 0)..min(at, marks.size - rule.periods) + 1 {
-    if spread(marks[first..first + rule.periods]) is some(degrees) and degrees <= rule.spread {
-      return true
-    }
-  }
-
-  false
+  if later == earlier { return step.map(it => trend_of(it.direction)) else :unclear }
+  if later > earlier { :climb } else { :cooling }
 }
 
 // From the coolest period to the warmest, or none if any of them was in a gap.

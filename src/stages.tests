@@ -45,6 +45,50 @@ test "a change across a gap gives neither side a direction" {
   expect outline_of([1000, 990, unseen, 1200, 1190]) == "cooling 2, gap 1, cooling 2"
 }
 
+// `count` means that begin at `from`, and change by `step` from each to the next.
+fn line(from: Int, step: Int, count: Int) -> List<Int> {
+  List.filled_by(count, at => from + step * at)
+}
+
+test "a slow cooling is a hold until it may have gone through more than 30 degrees" {
+  expect outline_of(line(300, -1, 28)) == "hold 28"
+  expect outline_of(line(300, -1, 29)) == "cooling 29"
+}
+
+test "the slow part of a climb or a cooling belongs to the rest of it" {
+  expect outline_of(line(500, -10, 10) + line(400, -1, 8)) == "cooling 18"
+  expect outline_of(line(400, 10, 10) + line(500, 1, 8) + line(517, 10, 10)) == "climb 28"
+}
+
+test "a gap doesn't turn the two halves of a slow cooling into holds" {
+  expect outline_of(line(300, -1, 20) + [unseen] + line(279, -1, 20))
+    == "cooling 20, gap 1, cooling 20"
+}
+
+test "a short slope between two holds isn't shared out between them" {
+  expect outline_of(line(1200, 0, 12) + line(1203, 3, 9) + line(1230, 0, 12))
+    == "hold 16, climb 1, hold 16"
+}
+
+test "a sharp peak isn't a hold" {
+  step = each(1, 3, 5)
+  up = line(1200, step, 40)
+  expect outline_of(up + up.reversed()) == "climb 40, cooling 40"
+}
+
+test "the top of a peak isn't unclear" {
+  expect outline_of(line(1200, 10, 6) + line(1240, -10, 5)) == "climb 5, cooling 6"
+}
+
+test "a slow climb that swings with the stoking is one climb" {
+  expect outline_of(List.filled_by(80, at => 1200 + at / 2 + 8 * (at / 2 % 2))) == "climb 80"
+}
+
+test "a short hold that wavers is still a hold between two quick climbs" {
+  expect outline_of(line(850, 10, 10) + [950, 951, 950, 952] + line(962, 10, 10))
+    == "climb 10, hold 4, climb 10"
+}
+
 test "the kiln follows most of its shelves, and has a gap only when they all do" {
   hot = marks_of([1290, 1290, 1290, 1290, unseen, unseen, unseen])
   cool = marks_of([1250, 1250, 1250, 1250, 1250, 1250, unseen])
@@ -109,13 +153,31 @@ fn Schedule.follow(edit self, leg: Leg) {
   }
 }
 
+fn Schedule.expect_found(self) {
+  found = of_shelf(marks_from_minutes(@tenths))
+  expect found.map(it => it.trend) == @stages.map(it => it.trend)
+  for index, stage in found {
+    expect (5 * stage.end - @stages[index].end_minute).abs() <= 60
+  }
+}
+
 test "each steady climb, cooling and hold is one stage, to within an hour" (legs: [Leg]) {
   var schedule = Schedule {}
   for leg in legs.first_items(4) { schedule.follow(leg) }
+  schedule.expect_found()
+}
 
-  found = of_shelf(marks_from_minutes(schedule.tenths))
-  expect found.map(it => it.trend) == schedule.stages.map(it => it.trend)
-  for index, stage in found {
-    expect (5 * stage.end - schedule.stages[index].end_minute).abs() <= 60
-  }
+test "the shortest stoked hold, and the shortest cooling after a peak, are both found" {
+  var schedule = Schedule {}
+  schedule.follow(Leg {
+    is_up: false,
+    pace: each(90, 139, 201),
+    travel: each(301, 436),
+    rest: :stoked(0),
+  })
+
+  schedule.follow(Leg { is_up: false, pace: 532, travel: 301, rest: :level(0) })
+  schedule.follow(Leg { is_up: true, pace: 87, travel: each(497..505), rest: :no_rest })
+  schedule.follow(Leg { is_up: false, pace: 565, travel: 301, rest: :no_rest })
+  schedule.expect_found()
 }
