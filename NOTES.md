@@ -8,7 +8,7 @@
 ## Rules that must always hold
 1. A shelf's heatwork never goes down as a firing goes on.
 2. A long gap in a shelf's readings gives a range of heatwork, and never a guess that looks exact.
-3. A long gap is never counted as a steady hold.
+3. A long gap is never counted as a steady hold, and no hold on a shelf has 5-minute means more than 30 °C apart.
 4. A probe that sticks or jumps is named, and is left out of the comparison between shelves.
 5. A shelf is only said to lag if it's behind whatever happened in the gaps.
 6. A reading that was acknowledged is never lost, and one that arrives twice counts once.

@@ -17,6 +17,9 @@ table Steadiness | periods: Int | spread: Degrees | free_steps: Int {
   stoked         | 12           | 15              | 4  // A wood kiln swings with each stoking.
 }
 
+// However slowly a shelf drifts, the means in one hold are never further apart than this.
+const widest_hold: Degrees = 30
+
 // How many periods on each side are looked at to tell a climb from a cooling.
 const reach = 2
 
@@ -82,7 +85,81 @@ fn votes(by_shelf: [List<Trend>], at: Size, trend: Trend) -> Int {
   by_shelf.count(shelf => at < shelf.size and shelf[at] == trend)
 }
 
+spec fn has_same_gaps(periods: [Trend], marks: [Mark]) -> Bool {
+  periods.size <= marks.size
+    and every at, trend in periods { (trend is :gap) == (marks[at].mean is none) }
+}
+
+// Two periods of a hold are only over 30 degrees apart if something else comes between them.
+spec fn has_narrow_holds(periods: [Trend], marks: [Mark]) -> Bool {
+  periods.size <= marks.size and every later in 0..periods.size {
+    every earlier in 0..later {
+      if every at in earlier..later + 1 { periods[at] is :hold } {
+        marks[earlier].mean is some(a) and marks[later].mean is some(b) and -30 <= a - b <= 30
+      }
+    }
+  }
+}
+
 fn trends(marks: [Mark]) -> List<Trend> {
+  claim result.size == marks.size
+  claim every at, trend in result { (trend is :gap) == (marks[at].mean is none) }
+  claim has_narrow_holds(result, marks)
+
+  end_wide_holds(marks, find_trends(marks))
+}
+
+// Steady stretches that follow one another can add up to any distance. So the period that would
+// make a hold too wide is a climb or a cooling, and so is any after it that's too late for a new
+// hold.
+fn end_wide_holds(marks: [Mark], found: [Trend]) -> List<Trend> {
+  require found.size == marks.size
+  proved require has_same_gaps(found, marks)
+  claim result.size == marks.size and has_same_gaps(result, marks)
+  claim has_narrow_holds(result, marks)
+
+  spec var began = 0
+  var ended = List<Trend>(), turn: Trend = :unclear, coolest: Degrees = 0, warmest: Degrees = 0
+  for at, trend in found {
+    invariant ended.size == at and turn is not :hold and turn is not :gap
+    invariant has_same_gaps(ended, marks) and has_narrow_holds(ended, marks)
+    invariant if at > 0 and ended[at - 1] is :hold {
+      0 <= began < at
+        and (began == 0 or ended[began - 1] is not :hold)
+        and every it in began..at { marks[it].mean is some(seen) and coolest <= seen <= warmest }
+    }
+
+    if trend is not :hold {
+      ended.push(trend)
+      continue
+    }
+
+    mean = marks[at].mean else panic("a hold has no gap")
+    is_new = ended.last() != :hold
+    spec began = if is_new { at } else { began }
+    coolest = if is_new { mean } else { min(coolest, mean) }
+    warmest = if is_new { mean } else { max(warmest, mean) }
+    if warmest - coolest > widest_hold {
+      turn = if mean == warmest { :climb } else { :cooling }
+      ended.push(turn)
+    } else if is_new and not has_room_for_hold(marks[at..], found[at..]) {
+      ended.push(turn)
+    } else {
+      ended.push(:hold)
+    }
+  }
+
+  ended
+}
+
+fn has_room_for_hold(marks: [Mark], found: [Trend]) -> Bool {
+  shortest = Steadiness.tight.periods
+  found.first_items(shortest).count(it => it is :hold) == shortest
+    and spread(marks[..shortest]) is some(degrees)
+    and degrees <= widest_hold
+}
+
+fn find_trends(marks: [Mark]) -> List<Trend> {
   claim result.size == marks.size
   claim every at, trend in result { (trend is :gap) == (marks[at].mean is none) }
 

@@ -89,6 +89,19 @@ test "a short hold that wavers is still a hold between two quick climbs" {
     == "climb 10, hold 4, climb 10"
 }
 
+test "a drift that's too slow for a cooling is a new hold after each 30 degrees" {
+  marks =
+    List.filled_by(1300, at => Mark { heatwork: Heatwork {}, mean: 100 - Degrees.units(5 * at) })
+  expected = "hold 601, cooling 1, hold 601, cooling 1, hold 96"
+  expect outline(of_shelf(marks)) == expected and outline(of_kiln([marks])) == expected
+  expect outline(of_shelf(marks[..605])) == "hold 601, cooling 4"
+}
+
+test "two level stretches are one hold only if they're within 30 degrees" {
+  expect outline_of(line(1250, 0, 6) + line(1280, 0, 6)) == "hold 12"
+  expect outline_of(line(1250, 0, 6) + line(1281, 0, 6)) == "hold 6, climb 1, hold 5"
+}
+
 test "the kiln follows most of its shelves, and has a gap only when they all do" {
   hot = marks_of([1290, 1290, 1290, 1290, unseen, unseen, unseen])
   cool = marks_of([1250, 1250, 1250, 1250, 1250, 1250, unseen])
@@ -109,6 +122,16 @@ test "stages cover every period once, and a hold is never under 20 minutes" (mea
   }
 
   expect covered == means.size
+}
+
+type Level = Int where 0 <= it <= 60
+type Periods = Int where 1 <= it <= 6
+
+test "nor is a hold under 20 minutes where a wide one was ended" (levels: [(Level, Periods)]) {
+  means = levels.flat_map(((level, periods)) => line(level, 0, periods))
+  for stage in of_shelf(marks_of(means)) {
+    if stage.trend is :hold { expect stage.end - stage.first >= 4 }
+  }
 }
 
 // ## Whole schedules
