@@ -397,6 +397,65 @@ test "the master reads which shelves lag, and which probe was left out" {
   })
 }
 
+// Each minute, top and then the other shelves send. Returns top's last answer.
+fn fire_three(minutes: Int, tenths_at: fn(Int) -> [Int; 3]) -> Text {
+  light_porcelain("top=p1 middle=p2 bottom=p3")
+  var answer = ""
+  for minute in 0..=minutes {
+    tenths = tenths_at(minute)
+    answer = send_tenths("p1", minute, tenths[0])
+    expect send_tenths("p2", minute, tenths[1]) == "ok"
+    expect send_tenths("p3", minute, tenths[2]) == "ok"
+  }
+
+  answer
+}
+
+fn dead_top(minute: Int) -> [Int; 3] { [220 + minute % 2, 220 + 30 * minute, 220 + 30 * minute] }
+
+fn failed_probes(reply: Str) -> List<Text> {
+  reply.lines().filter(it => it.starts_with("probe ")).map(it => Text(it))
+}
+
+test "a dead probe whose last digit flickers is named, and its shelf doesn't lag" {
+  with_server(() => {
+    expect fire_three(420, dead_top) == "failed"
+    reply = ask("lag")
+    expect row(reply, "top") == "top - - left out: its probe failed"
+    expect row(reply, "middle") == "middle 18.01 100% keeps pace"
+    expect row(reply, "bottom") == "bottom 18.01 100% keeps pace"
+    expect failed_probes(reply) == ["probe p1 failed at 0:30: stuck at 22.00"]
+  })
+}
+
+test "a spare isn't checked for a jump against a flickering probe's readings" {
+  with_server(() => {
+    _ = fire_three(35, dead_top)
+    expect ask("replace top=p4") == "ok"
+    expect send("p4", 36, each("130.0", "900.0")) == "ok"
+    expect failed_probes(ask("status")) == ["probe p1 failed at 0:30: stuck at 22.00"]
+  })
+}
+
+test "a still probe isn't stuck if only half of the other shelves move away" {
+  with_server(() => {
+    expect fire_three(120, it => [11_100 + it % 2, 11_100 + 10 * it, 11_100 + it % 2]) == "ok"
+    reply = ask("lag")
+    expect row(reply, "top") == "top 3.40 21% lags" and failed_probes(reply).is_empty()
+    expect row(reply, "bottom") == "bottom 3.40 21% lags"
+  })
+}
+
+test "a still probe isn't stuck if the other shelf is catching up with it" {
+  with_server(() => {
+    light_porcelain("top=p1 middle=p2")
+    for minute in 0..=160 {
+      expect send_tenths("p1", minute, 9500 + minute % 2) == "ok"
+      expect send_tenths("p2", minute, 8700 + 5 * minute) == "ok"
+    }
+  })
+}
+
 test "a firing is compared with the favorite at the same time after its start" {
   with_server(() => {
     light("spring", "top=p1 bottom=p2 door=p3 flue=p4")
