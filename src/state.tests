@@ -1,0 +1,95 @@
+// Fires three shelves, and checks each probe against a plain reading of the rule for a still one.
+import ./samples { straight_curve }
+import ./units { Degrees }
+
+type Change = Int where -40 <= it <= 40  // in tenths of a degree, each minute
+type Minutes = Int where 1 <= it <= 45
+type Motion = still | creeps | moves(Change) | silent
+
+data Phase { minutes: Minutes, top: Motion, middle: Motion, bottom: Motion }
+data Sent { minute: Int, tenths: Int }
+
+const lit_at = 1_583_020_800
+
+fn three_shelves() -> State {
+  var state = State {}
+  state.set_curve("c", straight_curve())
+  placements = List.filled_by(3, it => Placement { shelf: Name("{it}"), probe: Name("{it}") })
+  now = Moment.from_seconds(lit_at)
+  state.start(Start { name: "f", curve: "c", since: none, placements }, now)
+  state
+}
+
+fn State.send(edit self, probe: Int, minute: Int, tenths: Int) -> Answer {
+  time = lit_at + 60 * minute
+  temperature = Degrees.units(10 * tenths)
+  datagram = Datagram { probe: Name("{probe}"), unix_seconds: time, temperature }
+  @record_all([datagram], Moment.from_seconds(time))[0]
+}
+
+// The readings since the probe last had a gap, or strayed by more than a degree.
+fn still_stretch(own: [Sent]) -> [Sent] {
+  var first = own.size - 1, low = own[first].tenths, high = low
+  while first > 0 and own[first].minute - own[first - 1].minute <= 2 {
+    low = min(low, own[first - 1].tenths)
+    high = max(high, own[first - 1].tenths)
+    if high - low > 10 { break }
+    first -= 1
+  }
+
+  own[first..]
+}
+
+fn is_stuck_at(minute: Int, stretch: [Sent], others: [List<Sent>]) -> Bool {
+  began = stretch[0]
+  now = stretch.last_where(it => it.minute <= minute) else return false
+  var counted = 0, gone = 0
+  for other in others {
+    seen = other.filter(it => began.minute <= it.minute <= minute)
+    last = seen.last() else continue
+    counted += 1
+    if (last.tenths - now.tenths).abs() - (seen[0].tenths - began.tenths).abs() > 500 { gone += 1 }
+  }
+
+  minute - began.minute >= 30 and 2 * gone > counted
+}
+
+test "a still probe is set aside just when most other shelves have left it" (phases: [Phase]) {
+  var state = three_shelves(), minute = 0, levels = [9000, 9300, 8400]
+  var trusted = List.filled(3, List<Sent>()), has_failed = [false; 3]
+  for phase in phases.first_items(4) {
+    for _ in 0..phase.minutes {
+      for probe, motion in [phase.top, phase.middle, phase.bottom] {
+        if has_failed[probe] { continue }
+        levels[probe] += match motion {
+          :still => 0
+          :creeps => if minute % 4 == 0 { 1 } else { 0 }
+          :moves(change) => change
+          :silent => continue
+        }
+
+        // No reading repeats the last, so the rule for repeats never applies.
+        var tenths = levels[probe]
+        if trusted[probe].last()?.tenths == tenths { tenths += 1 }
+        trusted[probe].push(Sent { minute, tenths })
+
+        var others = List<List<Sent>>()
+        for other in 0..3 {
+          if other != probe and not has_failed[other] { others.push(trusted[other]) }
+        }
+
+        // Some of the others' readings for the last minute came after this probe's.
+        stretch = still_stretch(trusted[probe])
+        is_due = is_stuck_at(minute, stretch, others)
+        may_be_due = stretch.size > 1
+          and (is_stuck_at(minute - 1, stretch, others) or is_stuck_at(minute - 2, stretch, others))
+        answer = state.send(probe, minute, tenths)
+        expect answer == (if is_due { :failed } else { :ok }) or (may_be_due and answer == :failed)
+        has_failed[probe] = answer == :failed
+        expect state.firing("f").has_failed(Name("{probe}")) == has_failed[probe]
+      }
+
+      minute += 1
+    }
+  }
+}
