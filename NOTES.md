@@ -1,21 +1,21 @@
 # Notes
 
 ## Open questions
-- **Do the limits suit this workshop's kiln?** The brief gives no numbers, so those for a gap, a jump, a stuck probe, a hold and a lag are guesses. The riskiest is that an unchanging reading means a stuck probe: one that reports whole degrees could be set aside during a very steady hold, or late in a slow cooling.
-- **Is one probe on each shelf, and one firing at a time, enough?** Both are assumed. A second kiln needs a second server.
-- **Is the workshop's network trusted?** It's assumed to be. Anyone who can reach the probes' port can send a reading under a probe's name.
+- **When does a still probe's stretch begin?** It's taken to go back as far as the readings stay within 1 °C with no gap. So shelves that pass through a dead probe's reading have to get 50 °C further from it than they were at first, and not just 50 °C past it. Trying every later start too would find such a probe sooner, and would set more sound ones aside.
 
 ## Rules that must always hold
 1. A shelf's heatwork never goes down as a firing goes on.
 2. A long gap in a shelf's readings gives a range of heatwork, and never a guess that looks exact.
 3. A long gap is never counted as a steady hold, and no hold on a shelf has 5-minute means more than 30 °C apart.
-4. A probe that sticks or jumps is named, and is left out of the comparison between shelves.
+4. A probe that jumps, or is stuck by either rule, is named, and its shelf is left out of both comparisons.
 5. A shelf is only said to lag if it's behind whatever happened in the gaps.
 6. A reading that was acknowledged is never lost, and one that arrives twice counts once.
 
 ## Other rules
 - A failed probe stays failed for the rest of the firing, even after a single bad reading. Its shelf keeps its heatwork, and rejoins the comparison when a spare takes over.
-- A spare's first reading is checked for a jump against the shelf's last trusted one.
+- A spare's first reading is checked for a jump against the shelf's last trusted one, unless that came from a probe that was found stuck because the other shelves left it.
+- How far another shelf has moved from a still probe goes by its first and last trusted readings in the stretch. The readings of a stretch that was found stuck don't count against other probes.
+- If the other shelves' readings arrive late, a probe that's still in its stretch is set aside at its next reading, even if they have come back to it since. One that has moved on by then isn't.
 - In a lit kiln, a repeated reading isn't counted until the probe moves again, so a shelf's figures can be 15 minutes old. Waiting repeats are dropped if the probe fails or is replaced, and counted if the firing is finished.
 - A gap counts as 2 minutes toward the 15 that make a probe stuck.
 - A gap gets its range when the next reading ends it. Until then, and for good if none comes, the shelf's heatwork is as of its last trusted reading.

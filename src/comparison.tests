@@ -1,4 +1,5 @@
 import ./firing { Placement }
+import ./history { History }
 import ./samples { straight_curve }
 import ./units { Degrees, Elapsed, Name }
 
@@ -20,15 +21,16 @@ fn compare(traces: [Trace]) -> (Int, Text) {
   names = List.filled_by(traces.size, index => Name("{index}"))
   placements = names.map(name => Placement { shelf: name, probe: name })
   var firing = Firing(Moment.epoch(), straight_curve(), placements), marks = List<List<Mark>>()
+  var history = History()
   for index, it in traces {
     var earned = List<Mark>()
     for minute in 0..it.minutes + 1 {
       degrees = Degrees(it.degrees) + Degrees.units(minute % 2)
-      earned.extend(firing.record(names[index], Elapsed(60 * minute), degrees).marks)
+      earned.extend(firing.record(edit history, names[index], Elapsed(60 * minute), degrees).marks)
     }
 
     if it.then_fails {
-      _ = firing.record(names[index], Elapsed(60 * it.minutes + 1), -999)
+      _ = firing.record(edit history, names[index], Elapsed(60 * it.minutes + 1), -999)
     }
 
     marks.push(earned)

@@ -2,10 +2,11 @@
 import server/store
 import ./curve { Curve }
 import ./datagram { Answer }
+import ./history { History }
 import ./probe { Failure, stuck_after }
 import ./refusal { Refusal }
 import ./shelf { NewMarks, Shelf }
-import ./units { Degrees, Elapsed, Name }
+import ./units { Celsius, Degrees, Elapsed, Name, Reading }
 
 const max_shelves = 64
 const max_replaced = 256
@@ -48,13 +49,45 @@ pub fn Firing.shelf(self, name: Name) -> read Shelf? { @shelves.first_where(it =
 // The time up to which the furthest shelf has been counted.
 pub fn Firing.length(self) -> Elapsed { @shelves.map(it => it.tally.counted_to()).max() else 0 }
 
-pub fn Firing.record(edit self, probe: Name, at: Elapsed, degrees: Degrees) -> NewMarks
-    fails Answer {
+pub fn Firing.record(
+  edit self,
+  edit history: History,
+  probe: Name,
+  at: Elapsed,
+  degrees: Degrees,
+) -> NewMarks fails Answer {
   if @has_failed(probe) { fail :failed }
   is_lit = degrees >= lit_from or @is_lit_around(at)
-  edit shelf = @shelves.first_where(it => it.probe.name == probe) else fail :unknown
-  if not shelf.is_new(at) { fail :old }
-  shelf.record(@curve, at, degrees, is_lit)
+  index = @shelves.find_where(it => it.probe.name == probe) else fail :unknown
+  if not @shelves[index].is_new(at) { fail :old }
+  stuck_since = @stuck_since(history, index, at, degrees)
+  earned = @shelves[index].record(@curve, at, degrees, is_lit, stuck_since is not none)
+
+  // Stuck readings mustn't be evidence against another probe, once a spare has taken over.
+  if stuck_since is some(since) { history.forget_from(index, since) }
+  history.add(index, earned.readings)
+  for other, edit shelf in @shelves {
+    if other == index { continue }
+    for reading in earned.readings { shelf.note_other_shelf(reading.at) }
+  }
+
+  earned
+}
+
+fn Firing.stuck_since(
+  self,
+  history: History,
+  index: Size,
+  at: Elapsed,
+  degrees: Degrees,
+) -> Elapsed? {
+  reading = Reading { at, temperature: try Celsius.of(degrees) }
+  var others = List<Int>()
+  for other, shelf in @shelves {
+    if other != index and not shelf.has_failed() { others.push(other) }
+  }
+
+  @shelves[index].probe.stillness.stuck_since(reading, history, index, others)
 }
 
 // This is what gives away a probe that's stuck at room temperature.

@@ -9,6 +9,7 @@ type Event = reading(Index, Seconds, Change) | repeats(Index) | spare(Index)
 
 type Run {
   firing: Firing,
+  history: History = History(),
   marks: List<Mark> = [],
   clock: Int = 0,
   temperatures: [Int; 2] = [1200; 2],
@@ -23,7 +24,12 @@ fn Run.keep(edit self, earned: NewMarks) {
 fn Run.send(edit self, shelf: Index, seconds: Int) {
   @clock = max(@clock + seconds, 0)
   probe = @firing.shelves[shelf].probe.name
-  earned = @firing.record(probe, Elapsed(@clock), Degrees(@temperatures[shelf])) catch answer {
+  earned = @firing.record(
+    edit @history,
+    probe,
+    Elapsed(@clock),
+    Degrees(@temperatures[shelf]),
+  ) catch answer {
     expect answer is :old | :failed
     return
   }
@@ -61,8 +67,8 @@ test "whatever the probes do, marks come in order and heatwork only grows" (even
 
 test "a firing that has lost heatwork or a shelf hasn't reached its earlier self" {
   earlier = Firing(Moment.epoch(), straight_curve(), [Placement { shelf: "top", probe: "a" }])
-  var later = copy earlier
-  _ = later.record("a", 60, 1200)
+  var later = copy earlier, history = History()
+  _ = later.record(edit history, "a", 60, 1200)
   expect later.has_reached(earlier) and not earlier.has_reached(later)
   expect not Firing(Moment.epoch(), straight_curve(), []).has_reached(earlier)
 }

@@ -242,12 +242,12 @@ test "a probe that jumps is named, and nothing more of it is counted" {
 test "a probe that stays at room temperature is stuck once another shows that the kiln is lit" {
   with_server(() => {
     light("spring", "top=p1 bottom=p2")
-    for minute in 0..=36 by 2 {
-      expect send("p1", minute, "{minute * 5}") == "ok"
-      expect send("p2", minute, "20") == if minute < 34 { "ok" } else { "failed" }
+    for minute in 0..=26 by 2 {
+      expect send("p1", minute, "{minute * 10}") == "ok"
+      expect send("p2", minute, "20") == if minute < 24 { "ok" } else { "failed" }
     }
 
-    expect ask("status").contains("probe p2 failed at 0:34: stuck at 20.00\n")
+    expect ask("status").contains("probe p2 failed at 0:24: stuck at 20.00\n")
   })
 }
 

@@ -1,6 +1,7 @@
 // Decides which of a probe's readings can be trusted, and when the probe has failed.
 import server/store
 import ./heatwork { longest_step }
+import ./stillness { Stillness }
 import ./units { Celsius, Degrees, Elapsed, Name, Reading }
 
 // From one reading to the next, a real shelf moves by at most `largest_swing`, plus
@@ -23,6 +24,7 @@ pub type Probe {
   // move.
   held: List<Reading> = [],
   repeating_for: Int = 0,  // in seconds
+  pub readonly stillness: Stillness = Stillness(),
 }
 
 pub Probe is store.Row
@@ -30,23 +32,35 @@ pub Probe is store.Row
 // A spare starts from its shelf's last trusted reading, so that its first one is checked too.
 pub fn Probe.new(name: Name, latest: Reading? = none) -> Probe { Probe { name, latest } }
 
-// Returns the readings that can now be trusted, oldest first.
-pub fn Probe.check(edit self, at: Elapsed, degrees: Degrees, is_lit: Bool) -> List<Reading> {
+// Returns the readings that can now be trusted, oldest first. `is_left_behind` is the verdict of
+// `Stillness.stuck_since` on this reading.
+pub fn Probe.check(
+  edit self,
+  at: Elapsed,
+  degrees: Degrees,
+  is_lit: Bool,
+  is_left_behind: Bool = false,
+) -> List<Reading> {
   require @failure is none
   require if @latest is some(previous) { at > previous.at }
   claim @name == old @name
   claim if @failure is some(failure) { failure.probe == @name and result.is_empty() }
 
-  // A jump always fails the probe, and a reading that moves believably never does.
+  claim if is_left_behind { @failure is not none }
+
+  // A jump always fails the probe. A reading that moves believably only does if it's left behind.
   claim if old @latest is some(previous)
       and -50 <= degrees <= 1800
       and degrees != previous.temperature {
     hundredths = (degrees.units - previous.temperature.units).abs()
-    (@failure is not none) == (60 * (hundredths - 3000) > 2000 * (at - previous.at))
+    is_too_far = 60 * (hundredths - 3000) > 2000 * (at - previous.at)
+    (@failure is not none) == (is_too_far or is_left_behind)
   }
 
   temperature = Celsius.of(degrees) else return @set_aside(at, :impossible(degrees))
+  if is_left_behind { return @set_aside(at, :stuck(temperature)) }
   reading = Reading { at, temperature }
+  @stillness.add(reading)
   if @latest is some(previous) {
     if is_jump(previous, reading) {
       return @set_aside(at, :jumped(previous.temperature, temperature))
@@ -58,6 +72,8 @@ pub fn Probe.check(edit self, at: Elapsed, degrees: Degrees, is_lit: Bool) -> Li
   @latest = reading
   @release() + [reading]
 }
+
+pub fn Probe.note_other_shelf(edit self, at: Elapsed) { @stillness.note_other_shelf(at) }
 
 // Gives up the readings that were waiting.
 pub fn Probe.release(edit self) -> List<Reading> {

@@ -77,7 +77,7 @@ fn curve_warning(firing: Firing, shelf: Shelf) -> Text? {
 // A gap only gets its range when it ends, so one that's still open has to be pointed out.
 fn quiet_warning(firing: Firing, shelf: Shelf, now: Moment) -> Text? {
   if shelf.has_failed() { return none }
-  heard_at = shelf.probe.latest?.at else 0
+  heard_at = shelf.heard_at() else 0
   quiet_for = (now - firing.started).seconds() - heard_at
   if quiet_for > longest_step {
     "{shelf.name} has had no reading for {hours(quiet_for)}"

@@ -5,6 +5,7 @@ import ./curve { Curve }
 import ./datagram { Answer, Datagram }
 import ./firing { Firing, Placement }
 import ./heatwork { Mark }
+import ./history { History }
 import ./protocol { Start }
 import ./refusal { Refusal }
 import ./shelf { NewMarks }
@@ -18,7 +19,8 @@ pub type State {
   curves: store.Table<Name, Curve> = store.Table(),
   pub readonly firings: store.Table<Name, Firing> = store.Table(),
   marks: store.Table<(Name, Name, Int), Mark> = store.Table(),  // by firing, shelf and number
-  pub readonly burning: Name? = none,                           // the firing that readings go to
+  history: History = History(),
+  pub readonly burning: Name? = none,  // the firing that readings go to
   pub readonly favorite: Name? = none,
   latest: Name? = none,  // the firing that was started last
 }
@@ -80,6 +82,7 @@ pub fn State.finish(edit self) {
   var firing = @firing(name)
   for earned in firing.finish() { @save_marks(name, earned) }
   @firings.put(name, firing)
+  @history.clear()
   @burning = none
 }
 
@@ -127,7 +130,10 @@ fn State.record(edit self, datagram: Datagram, now: Moment) -> Answer {
   if taken < firing.started.seconds() { return :old }
   at = Elapsed.of(taken - firing.started.seconds()) else return :overdue
 
-  earned = firing.record(datagram.probe, at, datagram.temperature) catch reason { return reason }
+  earned = firing.record(edit @history, datagram.probe, at, datagram.temperature) catch reason {
+    return reason
+  }
+
   answer: Answer = if firing.has_failed(datagram.probe) { :failed } else { :ok }
   @firings.put(name, firing)
   @save_marks(name, earned)

@@ -1,0 +1,55 @@
+// The trusted readings of the firing that's burning, so that shelves can be compared at the same
+// moment however late their readings arrive. A shelf is known by its position in the firing.
+import server/store
+import ./heatwork { period }
+import ./units { Reading }
+
+data Batch { readings: List<Reading> = [] }  // those of one period, oldest first
+
+pub type History { batches: store.Table<(Int, Int), Batch> = store.Table() }  // by shelf and period
+
+pub History is store.Tables
+
+pub fn History.new() -> History { History {} }
+
+pub fn History.add(edit self, shelf: Int, readings: [Reading]) {
+  for reading in readings {
+    key = (shelf, reading.at / period)
+    var batch = @batches.get(key) else Batch {}
+    batch.readings.push(reading)
+    @batches.put(key, batch)
+  }
+}
+
+// A shelf's first and last readings from one time through another, or none if it has none.
+pub fn History.ends(self, shelf: Int, from: Int, to: Int) -> (Reading, Reading)? {
+  first = try @first_from(shelf, from)
+  if first.at > to { return none }
+  (first, try @last_through(shelf, to))
+}
+
+fn History.first_from(self, shelf: Int, from: Int) -> Reading? {
+  for row in @batches.all().under(shelf).from((shelf, from / period)) {
+    batch = row.value()
+    if batch.readings.first_where(it => it.at >= from) is some(found) { return found }
+  }
+
+  none
+}
+
+fn History.last_through(self, shelf: Int, to: Int) -> Reading? {
+  for row in @batches.all().under(shelf).through((shelf, to / period)).reversed() {
+    batch = row.value()
+    if batch.readings.last_where(it => it.at <= to) is some(found) { return found }
+  }
+
+  none
+}
+
+pub fn History.forget_from(edit self, shelf: Int, from: Int) {
+  for key in @batches.all().under(shelf).from((shelf, from / period)).keys() {
+    _ = @batches.update(key, batch => batch.readings.retain(it => it.at < from))
+  }
+}
+
+pub fn History.clear(edit self) { @batches.clear() }
