@@ -93,3 +93,78 @@ test "a still probe is set aside just when most other shelves have left it" (pha
     }
   }
 }
+
+// ## Limits, late readings and spares
+
+fn flicker(minute: Int) -> Int { 9000 + minute % 2 }
+
+fn State.send_all(edit self, probe: Int, first: Int, last: Int, tenths_at: fn(Int) -> Int) {
+  for minute in first..=last { expect @send(probe, minute, tenths_at(minute)) == :ok }
+}
+
+test "it takes 30 minutes within a degree, and more than 50 degrees" {
+  var state = three_shelves()
+  swing = each(10, 11)
+  moved = each(500, 501)
+  state.send_all(1, 0, 30, minute => 9000 + moved * min(minute, 2) / 2 - minute % 2)
+  state.send_all(0, 0, 29, minute => 9000 - swing * (minute % 2))
+  expect state.send(0, 30, 9000) == if swing == 10 and moved == 501 { :failed } else { :ok }
+}
+
+test "a probe whose own readings are late is judged by the others' at the same time" {
+  var state = three_shelves()
+  for other in [1, 2] { state.send_all(other, 0, 200, minute => 9000 + 10 * minute) }
+  state.send_all(0, 0, 50, flicker)
+  expect state.send(0, 51, flicker(51)) == :failed
+}
+
+test "when the others' readings are late, a probe is set aside at its next reading" {
+  var state = three_shelves()
+  state.send_all(0, 0, 120, flicker)
+
+  // They go 60 degrees away, and then may come back.
+  back = each(0, 20)
+  for other in [1, 2] {
+    state.send_all(other, 0, 120, minute => 9000 + 10 * minute - back * max(minute - 60, 0))
+  }
+
+  expect state.send(0, 121, flicker(121)) == :failed
+}
+
+test "the last firing's readings say nothing about this one's probes" {
+  var state = three_shelves()
+  state.send_all(1, 0, 40, minute => 9000 + 30 * minute)
+  state.finish()
+  placements = List.filled_by(2, it => Placement { shelf: Name("{it}"), probe: Name("{it}") })
+  now = Moment.from_seconds(lit_at)
+  state.start(Start { name: "g", curve: "c", since: none, placements }, now)
+  state.send_all(0, 0, 40, flicker)
+}
+
+// Probe 0 is set aside at 0:30.
+fn with_dead_probe() -> State {
+  var state = three_shelves()
+  for other in [1, 2] { state.send_all(other, 0, 30, minute => 9000 + 30 * minute) }
+  state.send_all(0, 0, 29, flicker)
+  expect state.send(0, 30, 9000) == :failed
+  state
+}
+
+test "jumps are checked again once a spare has given a reading, and not before" {
+  var state = with_dead_probe()
+  state.replace_probe(Placement { shelf: "0", probe: "3" })
+  state.replace_probe(Placement { shelf: "0", probe: "4" })
+  expect state.send(4, 29, 9900) == :old and state.send(4, 30, 9900) == :ok
+  state.replace_probe(Placement { shelf: "0", probe: "5" })
+  expect state.send(5, 31, 9000) == :failed
+}
+
+test "a spare's difference from the stuck readings doesn't count against a sound probe" {
+  var state = three_shelves()
+  state.send_all(1, 0, 30, minute => 9000 + 30 * minute)
+  state.send_all(0, 0, 29, flicker)
+  expect state.send(0, 30, 9000) == :failed
+  state.replace_probe(Placement { shelf: "0", probe: "3" })
+  state.send_all(3, 30, 40, minute => 9900 + minute)
+  state.send_all(2, 0, 40, flicker)
+}

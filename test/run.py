@@ -81,6 +81,15 @@ try:
     ask("finish")
     ask("forget second")
 
+    # Every probe stays still, so each reading is checked against all of the other shelves.
+    lit = int(time.time()) - 3600
+    placements = " ".join(f"{shelf:s>64}={shelf:p>64}" for shelf in range(SHELVES))
+    ask(f"start still long {time.strftime('%FT%TZ', time.gmtime(lit))} {placements}")
+    for step in range(40):
+        assert send_to_all(lit + 60 * step, 1200 + step % 2 / 10) == {"ok"}
+    assert [row[:3] for row in ask("stages")[1:]] == [["hold", "0:00", "0:35"]]
+    ask("finish")
+
     server.terminate()
     assert server.wait(10) == 0
 finally:
