@@ -15,7 +15,7 @@
 - A failed probe stays failed for the rest of the firing, even after a single bad reading. Its shelf keeps its heatwork, and rejoins the comparison when a spare takes over.
 - A spare's first reading is checked for a jump against the shelf's last trusted one, unless that came from a probe that was found stuck because the other shelves left it.
 - How far another shelf has moved from a still probe goes by its first and last trusted readings in the stretch. The readings of a stretch that was found stuck don't count against other probes.
-- If the other shelves' readings arrive late, a probe that's still in its stretch is set aside at its next reading, even if they have come back to it since. One that has moved on by then isn't.
+- If the other shelves' readings arrive late, a probe that's still in its stretch is set aside at its next reading, even if they have come back to it since. One that has moved on by then isn't. A long backlog is sampled, as at every 5 minutes of a day, so a briefer absence in it can be missed.
 - In a lit kiln, a repeated reading isn't counted until the probe moves again, so a shelf's figures can be 15 minutes old. Waiting repeats are dropped if the probe fails or is replaced, and counted if the firing is finished.
 - A gap counts as 2 minutes toward the 15 that make a probe stuck.
 - A gap gets its range when the next reading ends it. Until then, and for good if none comes, the shelf's heatwork is as of its last trusted reading.

@@ -11,6 +11,10 @@ const widest_flicker: Degrees = 1
 const still_for = 30 * 60
 const left_by: Degrees = 50
 
+// Late readings are looked at minute by minute, or at about this many moments if that's fewer.
+// Otherwise a backlog of days could hold up every other write for minutes.
+const most_looks = 288
+
 // The readings from `first` up to the probe's latest.
 data Stretch { first: Reading, low: Degrees, high: Degrees }
 
@@ -66,7 +70,10 @@ pub fn Stillness.stuck_since(
 
   // Late readings may show that the others left it for a while, and have come back.
   span = try @late
-  for at in max(span.from, first.at + still_for)..=span.to by 60 {
+  from = max(span.from, first.at + still_for)
+  stride = max(60, (span.to - from) / most_looks)
+  for look in 0..(span.to - from).floor_div(stride) + 1 {
+    at = from + look * stride
     (_, own) = history.ends(shelf, first.at, at) else continue
     if is_left_behind(first, Reading { ..own, at: Elapsed(at) }, history, others) {
       return first.at
