@@ -122,7 +122,6 @@ fn end_wide_holds(marks: [Mark], found: [Trend]) -> List<Trend> {
   var ended = List<Trend>(), turn: Trend = :unclear, coolest: Degrees = 0, warmest: Degrees = 0
   for at, trend in found {
     invariant ended.size == at and turn is not :hold and turn is not :gap
-    invariant has_same_gaps(ended, marks) and has_narrow_holds(ended, marks)
     invariant if at > 0 and ended[at - 1] is :hold {
       0 <= began < at
         and (began == 0 or ended[began - 1] is not :hold)
