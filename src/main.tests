@@ -3,6 +3,7 @@ import tasks
 import server/scenarios {
   checkpoint, power_loss, send_sigterm, set_disk_fault, start, udp_connect_to, wait, write_bytes,
 }
+import ./units { Degrees }
 
 with scenarios
 
@@ -329,13 +330,25 @@ fn send_tenths(probe: Str, minute: Int, tenths: Int) -> Text {
   send(probe, minute, "{tenths / 10}.{tenths % 10}")
 }
 
-// Fires one shelf, with a reading each minute, and returns the rows of `stages`.
-fn stages_of(minutes: Int, tenths_at: fn(Int) -> Int) -> List<Text> {
-  light_porcelain("top=p1")
-  for minute in 0..=minutes { expect send_tenths("p1", minute, tenths_at(minute)) == "ok" }
+// Sends a reading each minute, both ends included.
+fn send_each_minute(first_minute: Int, last_minute: Int, tenths_at: fn(Int) -> Int) {
+  for minute in first_minute..=last_minute {
+    expect send_tenths("p1", minute, tenths_at(minute)) == "ok"
+  }
+}
+
+// The rows of `stages` for a kiln that has one shelf.
+fn stage_rows() -> List<Text> {
   reply = ask("stages")
   expect reply == ask("stages spring top")
   reply.trim_suffix("\nok").lines()[1..].map(line => line.words().list().join(" "))
+}
+
+// Fires one shelf, with a reading each minute, and returns the rows of `stages`.
+fn stages_of(minutes: Int, tenths_at: fn(Int) -> Int) -> List<Text> {
+  light_porcelain("top=p1")
+  send_each_minute(0, minutes, tenths_at)
+  stage_rows()
 }
 
 test "a slow fall is a cooling" {
@@ -369,6 +382,114 @@ test "a hold that swings with the stoking is one hold" {
   with_server(() => {
     rows = stages_of(360, minute => 12_740 + 120 * (minute / 10 % 2) + minute % 2)
     expect rows == ["hold 0:00 6:00 1274 1285"]
+  })
+}
+
+// ## Soaks
+
+fn minutes_in(time: Str) -> Int {
+  [hours, minutes] = time.split(':').filter_map(it => it.to_int()) else panic("it isn't a time")
+  60 * hours + minutes
+}
+
+// The second stage has to cover the two times, and may take up to an hour more on each side.
+fn expect_soak(rows: [Text], trends: Str, from: Str, to: Str) {
+  expect rows.map(it => it.cut(' ').0).join(" ") == trends
+  hold = rows[1].words().list()
+  expect 0 <= minutes_in(from) - minutes_in(hold[1]) <= 60
+  expect 0 <= minutes_in(hold[2]) - minutes_in(to) <= 60
+}
+
+fn stoked_peak(minute: Int) -> Int {
+  match minute {
+    0..=159 => 12_000 + 5 * minute
+    160..=199 => 12_780 + 40 * (minute / 10 % 2)
+    else => 12_800 - 25 * (minute - 200)
+  }
+}
+
+test "a soak that's stoked at the peak is a hold" {
+  with_server(() => {
+    expect_soak(stages_of(320, stoked_peak), "climb hold cooling", "2:35", "3:20")
+  })
+}
+
+test "a soak that sags is a hold" {
+  with_server(() => {
+    light_porcelain("top=p1")
+    for minute in 0..=370 {
+      hundredths = match minute {
+        0..=160 => 112_000 + 100 * minute
+        161..=250 => 128_000 - 5 * (minute - 160)
+        else => 127_550 - 100 * (minute - 250)
+      }
+
+      expect send("p1", minute, "{Degrees.units(hundredths)}") == "ok"
+    }
+
+    expect_soak(stage_rows(), "climb hold cooling", "2:35", "4:10")
+  })
+}
+
+fn fire_creeping_soak(minutes: Int) {
+  light_porcelain("top=p1")
+  for minute in 0..=minutes {
+    hundredths = match minute {
+      0..=160 => 87_000 + 50 * minute
+      161..=220 => 95_000 + 3 * (minute - 160)
+      else => 95_180 + 50 * (minute - 220)
+    }
+
+    expect send("p1", minute, "{Degrees.units(hundredths)}") == "ok"
+  }
+}
+
+test "a soak that creeps up between two climbs is a hold" {
+  with_server(() => {
+    fire_creeping_soak(340)
+    expect_soak(stage_rows(), "climb hold climb", "2:35", "3:45")
+  })
+}
+
+test "a soak that the readings end in is a hold, before and after the finish" {
+  with_server(() => {
+    fire_creeping_soak(200)
+    expect_soak(stage_rows(), "climb hold", "2:30", "3:20")
+    expect ask("finish") == "ok"
+    expect_soak(stage_rows(), "climb hold", "2:30", "3:20")
+  })
+}
+
+test "a soak counts as holding time, in a firing and in the favorite" {
+  with_server(() => {
+    _ = stages_of(320, stoked_peak)
+    expect ask("finish") == "ok" and ask("favorite spring") == "ok"
+    expect ask("start summer c 2020-03-01T00:00:00Z top=p1") == "ok"
+    send_each_minute(0, 320, stoked_peak)
+    times = row(ask("compare"), "hold").words().map(it => Text(it))
+    expect times[1] == times[2] and minutes_in(times[1]) >= 45
+  })
+}
+
+test "a steady climb has no soak" {
+  with_server(() => {
+    expect stages_of(600, minute => 10_000 + 4 * minute) == ["climb 0:00 10:00 1001 1239"]
+  })
+}
+
+test "a climb that slows down and carries on has no soak" {
+  with_server(() => {
+    rows = stages_of(720, it => if it <= 120 { 10_000 + 15 * it } else { 11_800 + it - 120 })
+    expect rows == ["climb 0:00 12:00 1004 1240"]
+  })
+}
+
+test "an outage in a soak is still a gap" {
+  with_server(() => {
+    light_porcelain("top=p1")
+    send_each_minute(0, 175, stoked_peak)
+    send_each_minute(185, 320, stoked_peak)
+    expect stage_rows().has("gap 2:55 3:05 - -")
   })
 }
 
