@@ -1,6 +1,7 @@
 // Divides a firing into stages, from the mean temperature of each five-minute period.
 import ./heatwork { Mark }
 import ./slope { Direction, Step }
+import ./soak { is_in_soak }
 import ./units { Degrees }
 
 // A period is unclear if it shows no direction and isn't part of a hold, as when it's alone between
@@ -31,6 +32,17 @@ pub fn of_shelf(marks: [Mark]) -> List<Stage> {
 
   claim every stage in result {
     if stage.trend is :hold { stays_within_30_degrees(marks, stage.first, stage.end) }
+  }
+
+  // Each period of a soak is in a hold, or comes right after one that it would make too wide.
+  claim every at in 0..marks.size {
+    if is_in_soak(marks, at) {
+      any stage in result {
+        stage.trend is :hold
+          and stage.first <= at <= stage.end
+          and (at < stage.end or not stays_within_30_degrees(marks, stage.first, at + 1))
+      }
+    }
   }
 
   divide(trends(marks))

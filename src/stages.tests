@@ -162,11 +162,14 @@ fn Schedule.add(edit self, trend: Trend, minutes: Int, offset_at: fn(Int) -> Int
   @stages.push(Planned { trend, end_minute: @tenths.size - 1 })
 }
 
+fn Schedule.slope(edit self, is_up: Bool, pace: Int, minutes: Int) {
+  (sign, trend) = if is_up { (1, Trend.climb) } else { (-1, Trend.cooling) }
+  @add(trend, minutes, minute => sign * pace * minute / 60)
+  @reached += sign * pace * minutes / 60
+}
+
 fn Schedule.follow(edit self, leg: Leg) {
-  (sign, trend) = if leg.is_up { (1, Trend.climb) } else { (-1, Trend.cooling) }
-  minutes = (60 * leg.travel).ceil_div(leg.pace)
-  @add(trend, minutes, minute => sign * leg.pace * minute / 60)
-  @reached += sign * leg.pace * minutes / 60
+  @slope(leg.is_up, leg.pace, (60 * leg.travel).ceil_div(leg.pace))
 
   // The shortest holds are those that always take in enough whole periods.
   match leg.rest {
@@ -187,6 +190,36 @@ fn Schedule.expect_found(self) {
 test "each steady climb, cooling and hold is one stage, to within an hour" (legs: [Leg]) {
   var schedule = Schedule {}
   for leg in legs.first_items(4) { schedule.follow(leg) }
+  schedule.expect_found()
+}
+
+type BriskPace = Int where 300 <= it <= 3000  // in tenths of a degree an hour
+type Drift = Int where -50 <= it <= 50        // in tenths of a degree, from start to end
+
+// An hour and a half of a climb or cooling.
+data Approach { is_up: Bool, pace: BriskPace }
+
+// What its drift leaves of the 5 degrees can go to a swing, with a stoking every 20 minutes.
+data Soak { more_minutes: Minutes, drift: Drift, is_stoked: Bool }
+
+fn Schedule.approach(edit self, way: Approach) { @slope(way.is_up, way.pace, 90) }
+
+fn Schedule.soak(edit self, soak: Soak) {
+  minutes = 35 + soak.more_minutes
+  swing = if soak.is_stoked { (50 - soak.drift.abs()) / 2 } else { 0 }
+  @add(:hold, minutes, minute => soak.drift * minute / minutes + swing * (minute / 10 % 2 * 2 - 1))
+  @reached += soak.drift
+}
+
+test "a soak is one hold, however it drifts or swings" (steps: [(Soak, Approach)], way: Approach) {
+  var schedule = Schedule {}
+  schedule.approach(way)
+  for (soak, onward) in steps.first_items(3) {
+    schedule.soak(soak)
+    schedule.expect_found()
+    schedule.approach(onward)
+  }
+
   schedule.expect_found()
 }
 
