@@ -1,7 +1,7 @@
 # Notes
 
 ## Open questions
-- **When does a still probe's stretch begin?** It's taken to go back as far as the readings stay within 1 °C with no gap. So shelves that pass through a dead probe's reading have to get 50 °C further from it than they were at first, and not just 50 °C past it. Trying every later start too would find such a probe sooner, and would set more sound ones aside.
+- **May the rest of a soak be a hold of under 20 minutes?** It's taken that it may, since only the 30 °C limit can take a period out of a soak. So if that limit ends a hold near the end of a soak, the last 5 to 15 minutes are a hold of their own. Otherwise they'd be shown as a climb or a cooling.
 
 ## Rules that must always hold
 1. A shelf's heatwork never goes down as a firing goes on.
@@ -10,10 +10,13 @@
 4. A probe that jumps, or is stuck by either rule, is named, and its shelf is left out of both comparisons.
 5. A shelf is only said to lag if it's behind whatever happened in the gaps.
 6. A reading that was acknowledged is never lost, and one that arrives twice counts once.
+7. A soak is shown as a hold, within the 30 °C limit.
+8. A steady climb or cooling through more than 30 °C, at 3 °C an hour or faster, is one stage.
 
 ## Other rules
 - A failed probe stays failed for the rest of the firing, even after a single bad reading. Its shelf keeps its heatwork, and rejoins the comparison when a spare takes over.
 - A spare's first reading is checked for a jump against the shelf's last trusted one, unless that came from a probe that was found stuck because the other shelves left it.
+- A still probe's stretch goes back as far as its readings stay within 1 °C with no gap. So shelves that pass through a dead probe's reading have to get 50 °C further from it than they were at first, and not just 50 °C past it.
 - How far another shelf has moved from a still probe goes by its first and last trusted readings in the stretch. The readings of a stretch that was found stuck don't count against other probes.
 - If the other shelves' readings arrive late, a probe that's still in its stretch is set aside at its next reading, even if they have come back to it since. One that has moved on by then isn't. A long backlog is sampled, as at every 5 minutes of a day, so a briefer absence in it can be missed.
 - In a lit kiln, a repeated reading isn't counted until the probe moves again, so a shelf's figures can be 15 minutes old. Waiting repeats are dropped if the probe fails or is replaced, and counted if the firing is finished.
@@ -22,7 +25,9 @@
 - Where the curve is level, as in a cold kiln, both ends of a gap's range are the same. The gap still shows in the status and the stages.
 - If a shelf's first reading comes over 2 minutes after the start, that's a gap from 0 °C.
 - Stages and comparisons go by whole 5-minute periods since the start. A hold is only recognized once it has lasted long enough, and a slow climb or cooling once it has gone far enough, so the newest stages can be renamed.
-- A slow climb or cooling counts its 30 °C together with any faster part of it, and across a gap. The means miss some minutes at each end, so one that's a little short of 30 °C can count too, or as little as 20 °C if it's fast.
+- When a quick climb or cooling slows to 12 °C an hour or less, the slow part can be a soak for a while, until a full hour after it shows that the shelf hasn't left. If the readings end first, it stays one.
+- An hour that's all gap has no means, so a steady stretch that comes right after or before one isn't a soak. It can still be a hold by the other rules.
+- A slow climb or cooling counts its 30 °C together with any faster part of it, and across a gap, but a soak in it is still a hold. The means miss some minutes at each end, so one that's a little short of 30 °C can count too, or as little as 20 °C if it's fast.
 - The kiln's stage is that of most of the shelves that had readings, and it has a gap only when none did. A tie goes to a climb, and then to cooling.
 - A shelf whose trusted readings end over 20 minutes before the furthest shelf's is left out of both comparisons.
 - A shelf is behind or ahead of the favorite's if either has less than 90% of the other's heatwork. Shelves are matched by name.

@@ -22,7 +22,7 @@ const longest_wait = 6
 
 // A shelf is moving quickly if it gets further than `quick_move` within an hour.
 const quick_move: Degrees = 30
-const periods_per_hour = 12
+pub const periods_per_hour = 12
 
 // A slope's way from one period to the next. The middle two are those on either side of the period
 // where it has gone through half of its degrees.
@@ -62,14 +62,21 @@ fn is_far(travel: Degrees, periods: Int) -> Bool {
 
 // Whether the shelf moves quickly before these periods, after them, or both: 0, 1 or 2.
 pub fn quick_sides(marks: [Mark], first: Size, last: Size) -> Int {
-  before = any_far_from(marks[first], marks[..first].last_items(periods_per_hour))
-  after = any_far_from(marks[last], marks[last + 1..].first_items(periods_per_hour))
-  [before, after].count(it => it)
+  [moves_before(marks, first, quick_move), moves_after(marks, last, quick_move)].count(it => it)
 }
 
-fn any_far_from(here: Mark, nearby: [Mark]) -> Bool {
+// Whether some mean in the hour before a period is more than `distance` from its own.
+pub fn moves_before(marks: [Mark], at: Size, distance: Degrees) -> Bool {
+  any_far_from(marks[at], marks[..at].last_items(periods_per_hour), distance)
+}
+
+pub fn moves_after(marks: [Mark], at: Size, distance: Degrees) -> Bool {
+  any_far_from(marks[at], marks[at + 1..].first_items(periods_per_hour), distance)
+}
+
+fn any_far_from(here: Mark, nearby: [Mark], distance: Degrees) -> Bool {
   mean = here.mean else return false
-  nearby.any(it => it.mean is some(other) and (other - mean).abs() > quick_move)
+  nearby.any(it => it.mean is some(other) and (other - mean).abs() > distance)
 }
 
 // Returns the furthest period that the shelf keeps gaining to. A slope never begins with a wait,

@@ -118,14 +118,15 @@ fn trends(marks: [Mark]) -> List<Trend> {
   claim every at, trend in result { (trend is :gap) == (marks[at].mean is none) }
   claim has_narrow_holds(result, marks)
 
-  end_wide_holds(marks, find_trends(marks))
+  soaking = soak.periods(marks)
+  end_wide_holds(marks, find_trends(marks, soaking), soaking)
 }
 
 // Steady stretches that follow one another can add up to any distance. So the period that would
 // make a hold too wide is a climb or a cooling, and so is any after it that's too late for a new
-// hold.
-fn end_wide_holds(marks: [Mark], found: [Trend]) -> List<Trend> {
-  require found.size == marks.size
+// hold, unless it's in a soak.
+fn end_wide_holds(marks: [Mark], found: [Trend], soaking: [Bool]) -> List<Trend> {
+  require found.size == marks.size and soaking.size == marks.size
   proved require has_same_gaps(found, marks)
   claim result.size == marks.size and has_same_gaps(result, marks)
   claim has_narrow_holds(result, marks)
@@ -153,7 +154,7 @@ fn end_wide_holds(marks: [Mark], found: [Trend]) -> List<Trend> {
     if warmest - coolest > widest_hold {
       turn = if mean == warmest { :climb } else { :cooling }
       ended.push(turn)
-    } else if is_new and not has_room_for_hold(marks[at..], found[at..]) {
+    } else if is_new and not soaking[at] and not has_room_for_hold(marks[at..], found[at..]) {
       ended.push(turn)
     } else {
       ended.push(:hold)
@@ -170,12 +171,16 @@ fn has_room_for_hold(marks: [Mark], found: [Trend]) -> Bool {
     and degrees <= widest_hold
 }
 
-fn find_trends(marks: [Mark]) -> List<Trend> {
+fn find_trends(marks: [Mark], soaking: [Bool]) -> List<Trend> {
+  require soaking.size == marks.size
   claim result.size == marks.size
   claim every at, trend in result { (trend is :gap) == (marks[at].mean is none) }
 
   steps = slope.steps(marks)
-  var found = List.filled_by(marks.size, at => local_trend(marks, at, steps[at]))
+  var found = List.filled_by(marks.size, at => {
+    if soaking[at] { Trend.hold } else { local_trend(marks, at, steps[at]) }
+  })
+
   for rule in Steadiness.all {
     for first in 0..marks.size - rule.periods + 1 {
       end = first + rule.periods

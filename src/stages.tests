@@ -55,9 +55,19 @@ test "a slow cooling is a hold until it may have gone through more than 30 degre
   expect outline_of(line(300, -1, 29)) == "cooling 29"
 }
 
-test "the slow part of a climb or a cooling belongs to the rest of it" {
-  expect outline_of(line(500, -10, 10) + line(400, -1, 8)) == "cooling 18"
-  expect outline_of(line(400, 10, 10) + line(500, 1, 8) + line(517, 10, 10)) == "climb 28"
+test "the slow part of a climb or a cooling belongs to the rest of it, unless it's a soak" {
+  expect outline_of(line(508, -1, 8) + line(500, -10, 10)) == "cooling 18"
+  expect outline_of(line(500, -10, 10) + line(400, -1, 5)) == "cooling 15"
+  expect outline_of(line(500, -10, 10) + line(400, -1, 8)) == "cooling 10, hold 8"
+  expect outline_of(line(400, 10, 10) + line(500, 1, 5) + line(514, 10, 10)) == "climb 25"
+  expect outline_of(line(400, 10, 10) + line(500, 1, 8) + line(517, 10, 10))
+    == "climb 10, hold 8, climb 10"
+}
+
+test "a soak at the end of the readings is renamed if the shelf hasn't left it an hour later" {
+  quick = line(400, 10, 10)
+  expect outline_of(quick + line(500, 1, 28)) == "climb 21, hold 6, climb 11"
+  expect outline_of(quick + line(500, 1, 29)) == "climb 39"
 }
 
 test "a gap doesn't turn the two halves of a slow cooling into holds" {
@@ -74,6 +84,11 @@ test "a sharp peak isn't a hold" {
   step = each(1, 3, 5)
   up = line(1200, step, 40)
   expect outline_of(up + up.reversed()) == "climb 40, cooling 40"
+}
+
+test "a gentle peak is a soak" {
+  up = line(1200, 2, 40)
+  expect outline_of(up + up.reversed()) == "climb 37, hold 6, cooling 37"
 }
 
 test "the top of a peak isn't unclear" {
@@ -102,6 +117,12 @@ test "two level stretches are one hold only if they're within 30 degrees" {
   expect outline_of(line(1250, 0, 6) + line(1281, 0, 6)) == "hold 6, climb 1, hold 5"
 }
 
+test "the 30-degree limit takes one period from a soak, however little of it is left" {
+  expect outline_of(line(1250, 0, 6) + line(1278, 0, 4) + line(1282, 0, 3))
+    == "hold 10, climb 1, hold 2"
+  expect outline_of(line(0, 0, 4) + line(26, 0, 2) + line(31, 0, 4)) == "hold 6, climb 1, hold 3"
+}
+
 test "the kiln follows most of its shelves, and has a gap only when they all do" {
   hot = marks_of([1290, 1290, 1290, 1290, unseen, unseen, unseen])
   cool = marks_of([1250, 1250, 1250, 1250, 1250, 1250, unseen])
@@ -127,10 +148,13 @@ test "stages cover every period once, and a hold is never under 20 minutes" (mea
 type Level = Int where 0 <= it <= 60
 type Periods = Int where 1 <= it <= 6
 
-test "nor is a hold under 20 minutes where a wide one was ended" (levels: [(Level, Periods)]) {
-  means = levels.flat_map(((level, periods)) => line(level, 0, periods))
-  for stage in of_shelf(marks_of(means)) {
-    if stage.trend is :hold { expect stage.end - stage.first >= 4 }
+test "after a wide hold, only the rest of a soak can be a short one" (levels: [(Level, Periods)]) {
+  marks = marks_of(levels.flat_map(((level, periods)) => line(level, 0, periods)))
+  soaking = soak.periods(marks)
+  for stage in of_shelf(marks) {
+    if stage.trend is :hold {
+      expect stage.end - stage.first >= 4 or (soaking[stage.first - 1] and soaking[stage.first])
+    }
   }
 }
 
@@ -179,11 +203,30 @@ fn Schedule.follow(edit self, leg: Leg) {
   }
 }
 
+// Where a climb meets a cooling, the turn is a hold if it's gentle enough to be a soak.
+fn Schedule.with_gentle_turns(self, soaking: [Bool]) -> List<Planned> {
+  var planned = List<Planned>()
+  for stage in @stages {
+    if planned.last() is some(before) and before.trend is not :hold and stage.trend is not :hold {
+      turn = before.end_minute
+      if soaking[turn / 5 - 1..turn / 5 + 1].has(true) {
+        planned.push(Planned { trend: :hold, end_minute: turn })
+      }
+    }
+
+    planned.push(stage)
+  }
+
+  planned
+}
+
 fn Schedule.expect_found(self) {
-  found = of_shelf(marks_from_minutes(@tenths))
-  expect found.map(it => it.trend) == @stages.map(it => it.trend)
+  marks = marks_from_minutes(@tenths)
+  found = of_shelf(marks)
+  planned = @with_gentle_turns(soak.periods(marks))
+  expect found.map(it => it.trend) == planned.map(it => it.trend)
   for index, stage in found {
-    expect (5 * stage.end - @stages[index].end_minute).abs() <= 60
+    expect (5 * stage.end - planned[index].end_minute).abs() <= 60
   }
 }
 
@@ -204,18 +247,18 @@ data Soak { more_minutes: Minutes, drift: Drift, is_stoked: Bool }
 
 fn Schedule.approach(edit self, way: Approach) { @slope(way.is_up, way.pace, 90) }
 
-fn Schedule.soak(edit self, soak: Soak) {
-  minutes = 35 + soak.more_minutes
-  swing = if soak.is_stoked { (50 - soak.drift.abs()) / 2 } else { 0 }
-  @add(:hold, minutes, minute => soak.drift * minute / minutes + swing * (minute / 10 % 2 * 2 - 1))
-  @reached += soak.drift
+fn Schedule.soak(edit self, kind: Soak) {
+  minutes = 35 + kind.more_minutes
+  swing = if kind.is_stoked { (50 - kind.drift.abs()) / 2 } else { 0 }
+  @add(:hold, minutes, minute => kind.drift * minute / minutes + swing * (minute / 10 % 2 * 2 - 1))
+  @reached += kind.drift
 }
 
 test "a soak is one hold, however it drifts or swings" (steps: [(Soak, Approach)], way: Approach) {
   var schedule = Schedule {}
   schedule.approach(way)
-  for (soak, onward) in steps.first_items(3) {
-    schedule.soak(soak)
+  for (kind, onward) in steps.first_items(3) {
+    schedule.soak(kind)
     schedule.expect_found()
     schedule.approach(onward)
   }
