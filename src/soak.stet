@@ -12,8 +12,24 @@ const least_move: Degrees = 20
 
 // For each period, whether it's in a soak.
 pub fn periods(marks: [Mark]) -> List<Bool> {
+  claim result.size == marks.size
+  claim every at, is_found in result { is_found == is_in_soak(marks, at) }
+
   var found = List.filled(marks.size, false)
   for first in 0..marks.size {
+    invariant found.size == marks.size
+    invariant every at, is_found in found {
+      if is_found { is_in_soak(marks, at) }
+    }
+
+    invariant every earlier in 0..first {
+      every end in 0..marks.size + 1 {
+        if is_soak(marks, earlier, end) {
+          every at in earlier..end { found[at] }
+        }
+      }
+    }
+
     end = longest_from(marks, first) else continue
     for at in first..end { found[at] = true }
   }
@@ -23,6 +39,12 @@ pub fn periods(marks: [Mark]) -> List<Bool> {
 
 // The end of the longest soak that begins with this period.
 fn longest_from(marks: [Mark], first: Size) -> Size? {
+  require first < marks.size
+  claim if result is some(end) { is_soak(marks, first, end) }
+  claim every end in 0..marks.size + 1 {
+    if is_soak(marks, first, end) { result is some(longest) and end <= longest }
+  }
+
   if not moves_before(marks, first, least_move) { return none }
   for last in reverse first + fewest_periods - 1..steady_end(marks, first) {
     is_too_new_to_tell = last + periods_per_hour >= marks.size
@@ -34,8 +56,17 @@ fn longest_from(marks: [Mark], first: Size) -> Size? {
 
 // The first period from `first` on that's in a gap, or that's too far from one of those before it.
 fn steady_end(marks: [Mark], first: Size) -> Size {
+  require first < marks.size
+  claim first <= result <= marks.size and lies_within_5_degrees(marks, first, result)
+  claim result == marks.size or not lies_within_5_degrees(marks, first, result + 1)
+
   var coolest = marks[first].mean else return first, warmest = coolest
   for at in first..marks.size {
+    invariant warmest - coolest <= widest
+    invariant every it in first..at { marks[it].mean is some(seen) and coolest <= seen <= warmest }
+    invariant any it in first..max(at, first + 1) { marks[it].mean == coolest }
+    invariant any it in first..max(at, first + 1) { marks[it].mean == warmest }
+
     mean = marks[at].mean else return at
     coolest = min(coolest, mean)
     warmest = max(warmest, mean)

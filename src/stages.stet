@@ -113,10 +113,24 @@ spec fn has_narrow_holds(periods: [Trend], marks: [Mark]) -> Bool {
   }
 }
 
+// The period is in a hold, or is over 30 degrees from one in the hold that it follows.
+spec fn is_held_within_limit(periods: [Trend], marks: [Mark], at: Int) -> Bool {
+  0 <= at < periods.size <= marks.size
+    and (periods[at] is :hold or any earlier in 0..at {
+      (every it in earlier..at { periods[it] is :hold })
+        and marks[earlier].mean is some(a)
+        and marks[at].mean is some(b)
+        and (a - b > 30 or b - a > 30)
+    })
+}
+
 fn trends(marks: [Mark]) -> List<Trend> {
   claim result.size == marks.size
   claim every at, trend in result { (trend is :gap) == (marks[at].mean is none) }
   claim has_narrow_holds(result, marks)
+  claim every at in 0..marks.size {
+    if is_in_soak(marks, at) { is_held_within_limit(result, marks, at) }
+  }
 
   soaking = soak.periods(marks)
   end_wide_holds(marks, find_trends(marks, soaking), soaking)
@@ -130,6 +144,9 @@ fn end_wide_holds(marks: [Mark], found: [Trend], soaking: [Bool]) -> List<Trend>
   proved require has_same_gaps(found, marks)
   claim result.size == marks.size and has_same_gaps(result, marks)
   claim has_narrow_holds(result, marks)
+  claim every at, trend in found {
+    if soaking[at] and trend is :hold { is_held_within_limit(result, marks, at) }
+  }
 
   spec var began = 0
   var ended = List<Trend>(), turn: Trend = :unclear, coolest: Degrees = 0, warmest: Degrees = 0
@@ -139,6 +156,14 @@ fn end_wide_holds(marks: [Mark], found: [Trend], soaking: [Bool]) -> List<Trend>
       0 <= began < at
         and (began == 0 or ended[began - 1] is not :hold)
         and every it in began..at { marks[it].mean is some(seen) and coolest <= seen <= warmest }
+        and (any it in began..at { marks[it].mean == coolest })
+        and (any it in began..at { marks[it].mean == warmest })
+        and (every it in began..at { ended[it] is :hold })
+        and warmest - coolest <= 30
+    }
+
+    invariant every it in 0..at {
+      if soaking[it] and found[it] is :hold { is_held_within_limit(ended, marks, it) }
     }
 
     if trend is not :hold {
@@ -173,7 +198,15 @@ fn has_room_for_hold(marks: [Mark], found: [Trend]) -> Bool {
 
 fn find_trends(marks: [Mark], soaking: [Bool]) -> List<Trend> {
   require soaking.size == marks.size
+  proved require every at, is_soaking in soaking {
+    if is_soaking { marks[at].mean is not none }
+  }
+
   claim result.size == marks.size
+  claim every at, trend in result {
+    if soaking[at] { trend is :hold }
+  }
+
   claim every at, trend in result { (trend is :gap) == (marks[at].mean is none) }
 
   steps = slope.steps(marks)
@@ -260,9 +293,20 @@ fn furthest_seen(marks: [Mark], at: Size, direction: Int) -> Degrees? {
 // Joins neighbors that have the same trend.
 fn divide(periods: [Trend]) -> List<Stage> {
   claim every stage in result { is_faithful(stage, periods) }
+  claim every at in 0..periods.size {
+    any stage in result { stage.first <= at < stage.end }
+  }
 
   var stages = List<Stage>(), first = 0
   for at, trend in periods {
+    invariant 0 <= first <= at and (first == at or at < periods.size)
+    invariant every it in first..at { periods[it] == periods[at] }
+    invariant if 0 < first < periods.size { periods[first - 1] != periods[first] }
+    invariant every stage in stages { is_faithful(stage, periods) }
+    invariant every it in 0..first {
+      any stage in stages { stage.first <= it < stage.end }
+    }
+
     if periods.get(at + 1) != trend {
       stages.push(Stage { trend, first, end: at + 1 })
       first = at + 1
@@ -273,5 +317,8 @@ fn divide(periods: [Trend]) -> List<Stage> {
 }
 
 spec fn is_faithful(stage: Stage, periods: [Trend]) -> Bool {
-  stage.end <= periods.size and every at in stage.first..stage.end { periods[at] == stage.trend }
+  stage.first < stage.end <= periods.size
+    and (every at in stage.first..stage.end { periods[at] == stage.trend })
+    and (stage.first == 0 or periods[stage.first - 1] != stage.trend)
+    and (stage.end == periods.size or periods[stage.end] != stage.trend)
 }
