@@ -17,7 +17,6 @@ pub fn periods(marks: [Mark]) -> List<Bool> {
 
   var found = List.filled(marks.size, false)
   for first in 0..marks.size {
-    invariant found.size == marks.size
     invariant every at, is_found in found {
       if is_found { is_in_soak(marks, at) }
     }
@@ -62,7 +61,6 @@ fn steady_end(marks: [Mark], first: Size) -> Size {
 
   var coolest = marks[first].mean else return first, warmest = coolest
   for at in first..marks.size {
-    invariant warmest - coolest <= widest
     invariant every it in first..at { marks[it].mean is some(seen) and coolest <= seen <= warmest }
     invariant any it in first..max(at, first + 1) { marks[it].mean == coolest }
     invariant any it in first..max(at, first + 1) { marks[it].mean == warmest }

@@ -162,10 +162,6 @@ fn end_wide_holds(marks: [Mark], found: [Trend], soaking: [Bool]) -> List<Trend>
         and warmest - coolest <= 30
     }
 
-    invariant every it in 0..at {
-      if soaking[it] and found[it] is :hold { is_held_within_limit(ended, marks, it) }
-    }
-
     if trend is not :hold {
       ended.push(trend)
       continue
@@ -302,7 +298,6 @@ fn divide(periods: [Trend]) -> List<Stage> {
     invariant 0 <= first <= at and (first == at or at < periods.size)
     invariant every it in first..at { periods[it] == periods[at] }
     invariant if 0 < first < periods.size { periods[first - 1] != periods[first] }
-    invariant every stage in stages { is_faithful(stage, periods) }
     invariant every it in 0..first {
       any stage in stages { stage.first <= it < stage.end }
     }
