@@ -460,6 +460,18 @@ test "a soak that the readings end in is a hold, before and after the finish" {
   })
 }
 
+test "the first minutes of cooling after a soak that creeps up aren't a climb" {
+  with_server(() => {
+    rows = stages_of(255, minute => match minute {
+      0..=160 => 11_200 + 10 * minute
+      161..=250 => 12_800 + (minute - 160) / 2
+      else => 12_845 - 25 * (minute - 250)
+    })
+
+    expect_soak(rows, "climb hold cooling", "2:35", "4:10")
+  })
+}
+
 test "a soak counts as holding time, in a firing and in the favorite" {
   with_server(() => {
     _ = stages_of(320, stoked_peak)
