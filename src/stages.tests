@@ -266,6 +266,26 @@ test "a soak is one hold, however it drifts or swings" (steps: [(Soak, Approach)
   schedule.expect_found()
 }
 
+test "the stages beside a soak go the shelf's way" (way: Approach, kind: Soak, onward: Approach) {
+  var schedule = Schedule {}
+  schedule.approach(way)
+  schedule.soak(kind)
+  schedule.approach(onward)
+  marks = marks_from_minutes(schedule.tenths)
+  planned = schedule.stages.map(it => it.trend)
+
+  // The readings can begin and end anywhere in the two approaches.
+  for early in 0..18 {
+    for late in 0..18 {
+      seen = marks[early..marks.size - late]
+      if not soak.periods(seen).has(true) { continue }
+      found = of_shelf(seen).map(it => it.trend)
+      first = if found[0] is :hold { 1 } else { 0 }
+      expect found == planned[first..] or found == planned[first..2]
+    }
+  }
+}
+
 test "the shortest stoked hold, and the shortest cooling after a peak, are both found" {
   var schedule = Schedule {}
   schedule.follow(Leg {
