@@ -220,6 +220,9 @@ fn find_trends(marks: [Mark], soaking: [Bool]) -> List<Trend> {
       sloping = if degrees <= slope.least_gain { none } else { slope_of(marks, steps, first, rule) }
       for at in first..end {
         if found[at] is :hold { continue }
+
+        // A slope doesn't carry on through a soak to a period that has no step of its own.
+        if sloping is not none and steps[at] is none and soaking[first..end].has(true) { continue }
         found[at] = sloping.map(it => trend_of(steps[at]?.direction else it)) else :hold
       }
     }

@@ -274,11 +274,12 @@ test "the stages beside a soak go the shelf's way" (way: Approach, kind: Soak, o
   marks = marks_from_minutes(schedule.tenths)
   planned = schedule.stages.map(it => it.trend)
 
-  // The readings can begin and end anywhere in the two approaches.
+  // The readings can begin and end anywhere in the two approaches, so long as enough of the first
+  // is seen for all of the steady stretch to be a soak.
   for early in 0..18 {
     for late in 0..18 {
       seen = marks[early..marks.size - late]
-      if not soak.periods(seen).has(true) { continue }
+      if soak.periods(seen)[18 - early..marks.size - 18 - early].has(false) { continue }
       found = of_shelf(seen).map(it => it.trend)
       first = if found[0] is :hold { 1 } else { 0 }
       expect found == planned[first..] or found == planned[first..2]
