@@ -28,7 +28,7 @@
 - When a quick climb or cooling slows to 12 °C an hour or less, the slow part can be a soak for a while, until a full hour after it shows that the shelf hasn't left. If the readings end first, it stays one.
 - An hour that's all gap has no means, so a steady stretch that comes right after or before one isn't a soak. It can still be a hold by the other rules.
 - A slow climb or cooling counts its 30 °C together with any faster part of it, and across a gap, but a soak in it is still a hold. The means miss some minutes at each end, so one that's a little short of 30 °C can count too, or as little as 20 °C if it's fast.
-- The kiln's stage is that of most of the shelves that had readings, and it has a gap only when none did. A tie goes to a climb, and then to cooling.
+- The kiln's stage is the one that the most shelves are in, of a climb, a cooling and a hold. A tie goes to a climb, and then to cooling. If no shelf is in any of those, it's unclear, or a gap if none had readings.
 - A shelf whose trusted readings end over 20 minutes before the furthest shelf's is left out of both comparisons.
 - A shelf is behind or ahead of the favorite's if either has less than 90% of the other's heatwork. Shelves are matched by name.
 - A firing keeps the curve that it started with, and can only be compared with one whose curve has the same points.

@@ -25,6 +25,14 @@ const widest_hold: Degrees = 30
 const reach = 2
 
 pub fn of_shelf(marks: [Mark]) -> List<Stage> {
+  claim covers_each_once(result, marks.size)
+  claim every stage in result { is_faithful(stage, trends(marks)) }
+
+  // The periods with no temperature, and no others, are in gap stages.
+  claim every at, mark in marks {
+    (mark.mean is none) == any stage in result { stage.trend is :gap and stage.has(at) }
+  }
+
   claim every stage in result {
     stage.end <= marks.size
       and every at in stage.first..stage.end { (stage.trend is :gap) == (marks[at].mean is none) }
@@ -48,6 +56,19 @@ pub fn of_shelf(marks: [Mark]) -> List<Stage> {
   divide(trends(marks))
 }
 
+spec fn Stage.has(self, at: Int) -> Bool { @first <= at < @end }
+
+// The stages run in order from the first period to the last, and each period is in just one.
+spec fn covers_each_once(stages: [Stage], periods: Int) -> Bool {
+  (every stage in stages { stage.first < stage.end <= periods })
+    and (every at in 0..periods {
+      any stage in stages { stage.has(at) }
+    })
+    and every later in 0..stages.size {
+      every earlier in 0..later { stages[earlier].end <= stages[later].first }
+    }
+}
+
 spec fn stays_within_30_degrees(marks: [Mark], first: Int, end: Int) -> Bool {
   0 <= first and end <= marks.size and every one in first..end {
     every other in first..end {
@@ -59,11 +80,20 @@ spec fn stays_within_30_degrees(marks: [Mark], first: Int, end: Int) -> Bool {
 // In each period, the kiln does what most of the shelves that were seen do. Averaging their
 // temperatures would show a false climb or cooling whenever one dropped out.
 pub fn of_kiln(shelves: [List<Mark>]) -> List<Stage> {
+  claim covers_each_once(result, shelves.map(marks => marks.size).max() else 0)
+
+  // The kiln is in a gap just when no shelf has a temperature, so that time is never in a hold.
   claim every stage in result {
     every at in stage.first..stage.end {
-      if stage.trend is :hold {
-        any marks in shelves { at < marks.size and marks[at].mean is not none }
-      }
+      (stage.trend is not :gap)
+        == any marks in shelves { at < marks.size and marks[at].mean is not none }
+    }
+  }
+
+  // Each shelf votes for the stage that `of_shelf` has it in.
+  claim every stage in result {
+    every at in stage.first..stage.end {
+      wins_vote(stage.trend, shelves.map(marks => trends(marks)), at)
     }
   }
 
@@ -72,14 +102,30 @@ pub fn of_kiln(shelves: [List<Mark>]) -> List<Stage> {
   divide(List.filled_by(periods, at => commonest(by_shelf, at)))
 }
 
+// A tie goes to a climb, and then to cooling. A shelf that's unclear or in a gap has no vote.
+spec fn wins_vote(trend: Trend, by_shelf: [List<Trend>], at: Int) -> Bool {
+  climbing = shelves_in(by_shelf, at, :climb)
+  cooling = shelves_in(by_shelf, at, :cooling)
+  holding = shelves_in(by_shelf, at, :hold)
+  match trend {
+    :climb => climbing > 0 and climbing >= cooling and climbing >= holding
+    :cooling => cooling > climbing and cooling >= holding
+    :hold => holding > climbing and holding > cooling
+    :unclear | :gap => climbing + cooling + holding == 0
+  }
+}
+
+spec fn shelves_in(by_shelf: [List<Trend>], at: Int, trend: Trend) -> Int {
+  by_shelf.count(shelf => 0 <= at < shelf.size and shelf[at] == trend)
+}
+
 pub fn periods_in(stages: [Stage], trend: Trend) -> Int {
   stages.filter(stage => stage.trend == trend).sum(stage => stage.end - stage.first)
 }
 
 fn commonest(by_shelf: [List<Trend>], at: Size) -> Trend {
-  claim if result is :hold {
-    any shelf in by_shelf { at < shelf.size and shelf[at] is :hold }
-  }
+  claim wins_vote(result, by_shelf, at)
+  claim (result is not :gap) == any shelf in by_shelf { at < shelf.size and shelf[at] is not :gap }
 
   var winner: Trend = if votes(by_shelf, at, :unclear) > 0 { :unclear } else { :gap }, most = 0
   for trend in [Trend.climb, :cooling, :hold] {
@@ -292,18 +338,14 @@ fn furthest_seen(marks: [Mark], at: Size, direction: Int) -> Degrees? {
 // Joins neighbors that have the same trend.
 fn divide(periods: [Trend]) -> List<Stage> {
   claim every stage in result { is_faithful(stage, periods) }
-  claim every at in 0..periods.size {
-    any stage in result { stage.first <= at < stage.end }
-  }
+  claim covers_each_once(result, periods.size)
 
   var stages = List<Stage>(), first = 0
   for at, trend in periods {
     invariant 0 <= first <= at and (first == at or at < periods.size)
     invariant every it in first..at { periods[it] == periods[at] }
     invariant if 0 < first < periods.size { periods[first - 1] != periods[first] }
-    invariant every it in 0..first {
-      any stage in stages { stage.first <= it < stage.end }
-    }
+    invariant covers_each_once(stages, first)
 
     if periods.get(at + 1) != trend {
       stages.push(Stage { trend, first, end: at + 1 })

@@ -132,6 +132,12 @@ test "the kiln follows most of its shelves, and has a gap only when they all do"
   expect of_kiln([[], []]).is_empty()
 }
 
+test "a shelf that's unclear has no vote, but keeps the kiln out of a gap" {
+  level = marks_of([1280, 1280, 1280, 1280, unseen, unseen])
+  patchy = marks_of([unseen, 1200, unseen, unseen, 1200, unseen])
+  expect outline(of_kiln([patchy, patchy, level])) == "hold 4, unclear 1, gap 1"
+}
+
 type Mean = Int where unseen <= it <= 20
 
 test "stages cover every period once, and a hold is never under 20 minutes" (means: [Mean]) {
