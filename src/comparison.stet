@@ -14,8 +14,11 @@ const silent_after = 20 * 60
 pub type Pace = lags | keeps_pace | unsure
 
 pub fn pace(own: Heatwork, rival: Heatwork) -> Pace {
-  if own.high * 100 < rival.low * lag_percent { return :lags }
-  if own.low * 100 >= rival.high * lag_percent { :keeps_pace } else { :unsure }
+  claim (result is :lags) == (own.high * 10 < rival.low * 9)
+  claim if result is not :lags { (result is :keeps_pace) == (own.low * 10 >= rival.high * 9) }
+
+  if i128(own.high) * 100 < i128(rival.low) * lag_percent { return :lags }
+  if i128(own.low) * 100 >= i128(rival.high) * lag_percent { :keeps_pace } else { :unsure }
 }
 
 // A verdict is only given if it's true of any two amounts in the ranges.
@@ -25,13 +28,31 @@ pub proof fn pace_holds_whatever_the_gaps_hid(own: Heatwork, rival: Heatwork, a:
   claim if pace(own, rival) is :keeps_pace { a * 10 >= b * 9 }
 }
 
+// It's only unsure if the ranges have two amounts that lag, and two that keep pace.
+pub proof fn unsure_only_if_a_gap_decides(own: Heatwork, rival: Heatwork) {
+  require own.low <= own.high and rival.low <= rival.high
+  claim if pace(own, rival) is :unsure {
+    own.low * 10 < rival.high * 9
+      and own.high * 10 >= rival.low * 9
+      and (own.low < own.high or rival.low < rival.high)
+  }
+}
+
 pub type Exclusion = failed | silent
 
 pub fn exclusion(firing: Firing, shelf: Shelf) -> Exclusion? {
   claim (result == :failed) == (shelf.probe.failure is not none)
+  claim (result is none) == is_compared(firing, shelf)
 
   if shelf.has_failed() { return :failed }
   if firing.length() - shelf.tally.counted_to() > silent_after { :silent } else { none }
+}
+
+// Its probe works, and no shelf's trusted readings go on for over 20 minutes after its own.
+pub spec fn is_compared(firing: Firing, shelf: Shelf) -> Bool {
+  shelf.probe.failure is none and every other in firing.shelves {
+    (other.tally.latest?.at else 0) <= (shelf.tally.latest?.at else 0) + 20 * 60
+  }
 }
 
 pub type Standing =
@@ -51,11 +72,45 @@ pub fn between_shelves(firing: Firing, marks: [List<Mark>]) -> Comparison {
     (standing is :excluded(:failed)) == (firing.shelves[index].probe.failure is not none)
   }
 
+  claim every index, standing in result.standings {
+    (standing is not :excluded(_)) == is_compared(firing, firing.shelves[index])
+  }
+
+  // The moment is the latest that every shelf in the comparison has a mark for.
+  claim every index, standing in result.standings {
+    if standing is not :excluded(_) {
+      result.periods <= marks[index].size
+        and (standing is :too_early) == (result.periods == 0)
+        and any other, it in result.standings {
+          it is not :excluded(_) and marks[other].size == result.periods
+        }
+    }
+  }
+
+  // A shelf is only alone if all of the others are left out.
+  claim every index, standing in result.standings {
+    if standing is :alone(own) {
+      own == marks[index][result.periods - 1].heatwork
+        and every other, it in result.standings { other == index or it is :excluded(_) }
+    }
+  }
+
   // A shelf is measured against just the other shelves that are compared, at the same moment.
   claim every index, standing in result.standings {
     if standing is :compared(own, rival) {
       own == marks[index][result.periods - 1].heatwork
         and is_best_of_others(rival, result.standings, index)
+    }
+  }
+
+  // A shelf lags just when some working shelf is ahead of it whatever the gaps hid.
+  claim every index, standing in result.standings {
+    if standing is :compared(own, rival) {
+      (pace(own, rival) is :lags) == any other, shelf in firing.shelves {
+        other != index
+          and is_compared(firing, shelf)
+          and own.high * 10 < marks[other][result.periods - 1].heatwork.low * 9
+      }
     }
   }
 
@@ -83,8 +138,24 @@ spec fn is_best_of_others(rival: Heatwork, standings: [Standing], index: Int) ->
 
 // The number of marks that every shelf in the comparison has.
 fn common_periods(exclusions: [Exclusion?], marks: [List<Mark>]) -> Size {
+  require exclusions.size == marks.size
+  claim every index, reason in exclusions {
+    if reason is none {
+      result <= marks[index].size
+        and any other, it in exclusions { it is none and marks[other].size == result }
+    }
+  }
+
   var sizes = List<Size>()
   for index, reason in exclusions {
+    invariant every earlier in 0..index {
+      if exclusions[earlier] is none { sizes.has(marks[earlier].size) }
+    }
+
+    invariant every size in sizes {
+      any other, it in exclusions { it is none and marks[other].size == size }
+    }
+
     if reason is none { sizes.push(marks[index].size) }
   }
 
@@ -100,7 +171,11 @@ fn entry(excluded: Exclusion?, marks: [Mark], periods: Size) -> Standing {
 fn standing(entries: [Standing], index: Size) -> Standing {
   require index < entries.size and entries[index] is not :compared(_, _)
   claim result.own() == entries[index].own()
-  claim (result is :excluded(:failed)) == (entries[index] is :excluded(:failed))
+  claim result is :compared(_, _) or result == entries[index]
+  claim if result is :alone(_) {
+    every other, it in entries { other == index or it.own() is none }
+  }
+
   claim if result is :compared(_, rival) { is_best_of_others(rival, entries, index) }
 
   own = entries[index].own() else return entries[index]
@@ -110,6 +185,9 @@ fn standing(entries: [Standing], index: Size) -> Standing {
 
 fn best_of_others(entries: [Standing], index: Size) -> Heatwork? {
   claim if result is some(rival) { is_best_of_others(rival, entries, index) }
+  claim if result is none {
+    every other, it in entries { other == index or it.own() is none }
+  }
 
   var best: Heatwork? = none
   for other, it in entries {

@@ -1,5 +1,5 @@
 // Compares a firing with the favorite earlier one, shelf by shelf.
-import ./comparison { Exclusion, exclusion, pace }
+import ./comparison { Exclusion, exclusion, is_compared, pace }
 import ./firing { Firing }
 import ./heatwork { Heatwork, Mark }
 import ./units { Name }
@@ -13,6 +13,28 @@ pub fn verdict(own: Heatwork, favorite: Heatwork) -> Verdict {
     (:keeps_pace, :keeps_pace) => :level
     else => :unsure
   }
+}
+
+// A verdict is only given if it's true of any two amounts in the ranges.
+pub proof fn verdict_holds_whatever_the_gaps_hid(
+  own: Heatwork,
+  favorite: Heatwork,
+  a: Int,
+  b: Int,
+) {
+  require own.low <= a <= own.high and favorite.low <= b <= favorite.high
+  claim verdict(own, favorite) is :unsure or verdict(own, favorite) == exact_verdict(a, b)
+}
+
+// It's only unsure if the worst case and the best have different verdicts.
+pub proof fn unsure_only_if_a_gap_decides(own: Heatwork, favorite: Heatwork) {
+  require own.low <= own.high and favorite.low <= favorite.high
+  claim (verdict(own, favorite) is :unsure)
+    == (exact_verdict(own.low, favorite.high) != exact_verdict(own.high, favorite.low))
+}
+
+spec fn exact_verdict(own: Int, favorite: Int) -> Verdict {
+  if own * 10 < favorite * 9 { :behind } else if favorite * 10 < own * 9 { :ahead } else { :level }
 }
 
 // `own` and `favorite` are from the same time after each start, the latest that both have a mark
@@ -44,6 +66,28 @@ pub fn match_shelf(
       and own.probe.failure is none
       and favorite.shelf(name) is some(earlier)
       and earlier.probe.failure is none
+  }
+
+  // A shelf is matched unless one of these reasons is true, and then the first of them is given.
+  claim firing.shelf(name) is some(own) and match result {
+    :excluded(reason) => exclusion(firing, own) == reason
+    :not_in_favorite => is_compared(firing, own) and favorite.shelf(name) is none
+    :excluded_in_favorite(reason) => is_compared(firing, own)
+      and favorite.shelf(name) is some(earlier)
+      and exclusion(favorite, earlier) == reason
+    :too_early | :matched(_) => is_compared(firing, own)
+      and favorite.shelf(name) is some(earlier)
+      and is_compared(favorite, earlier)
+      and (result is :too_early) == (marks.is_empty() or favorite_marks.is_empty())
+  }
+
+  // The two are taken at the same time after each start, the latest that both have reached.
+  claim if result is :matched(it) {
+    it.periods == min(marks.size, favorite_marks.size)
+      and it.own == marks[it.periods - 1].heatwork
+      and it.favorite == favorite_marks[it.periods - 1].heatwork
+      and it.own_total == firing.shelf(name)?.tally.heatwork
+      and it.favorite_total == favorite.shelf(name)?.tally.heatwork
   }
 
   shelf = firing.shelf(name) else panic("the shelf is one of the firing's")

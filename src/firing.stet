@@ -44,7 +44,12 @@ pub fn Firing.has_reached(self, earlier: Firing) -> Bool {
   }
 }
 
-pub fn Firing.shelf(self, name: Name) -> read Shelf? { @shelves.first_where(it => it.name == name) }
+pub fn Firing.shelf(self, name: Name) -> read Shelf? {
+  claim (result is not none) == any shelf in @shelves { shelf.name == name }
+  claim if result is some(found) { found.name == name and @shelves.has(found) }
+
+  @shelves.first_where(it => it.name == name)
+}
 
 // The time up to which the furthest shelf has been counted.
 pub fn Firing.length(self) -> Elapsed { @shelves.map(it => it.tally.counted_to()).max() else 0 }
