@@ -35,10 +35,26 @@ pub fn Curve.top(self) -> Celsius { @points[@points.size - 1].temperature }
 // The curve is straight between its points. Below the first it's zero, and above the last it's
 // level.
 pub fn Curve.rate_at(self, temperature: Degrees) -> Rate {
+  claim result.units == @exact_rate(temperature.units)
+
   above = @points.partition_point(point => point.temperature <= temperature)
   if above == @points.size { return @points[above - 1].rate }
   if above == 0 { return 0 }
   between(@points[above - 1], @points[above], temperature)
+}
+
+// The rate in thousandths, rounded down, at a temperature in hundredths of a degree.
+pub spec fn Curve.exact_rate(self, hundredths: Int) -> Int {
+  opaque
+
+  claim result >= 0
+
+  cooler = @points.last_where(it => it.temperature.units <= hundredths) else return 0
+  hotter =
+    @points.first_where(it => it.temperature.units > hundredths) else return cooler.rate.units
+  rise = hotter.rate.units - cooler.rate.units
+  run = hotter.temperature.units - cooler.temperature.units
+  cooler.rate.units + rise * (hundredths - cooler.temperature.units) / run
 }
 
 fn between(cooler: Point, hotter: Point, temperature: Degrees) -> Rate {

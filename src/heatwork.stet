@@ -41,6 +41,7 @@ pub type Tally {
   pub readonly last_gap_ended: Elapsed = 0,
   period_sum: Degrees = 0,  // of the temperature at each second that was seen since the last mark
 }
+  claim every method { @heatwork.follows(old @heatwork) }
 
 pub Tally is store.Row
 
@@ -61,6 +62,15 @@ pub fn Tally.add(edit self, curve: Curve, reading: Reading) -> List<Mark> {
   claim @heatwork.has_reached(before)
   claim @latest == reading and result.size == reading.at / period - began / period
 
+  // The total and each mark have the work of every second up to their own moment.
+  spec leg = Leg.of(old @latest, reading)
+  claim leg.adds_up(curve, before, reading.at, @heatwork)
+  claim every index, mark in result {
+    leg.adds_up(curve, before, (began / 300 + index + 1) * 300, mark.heatwork)
+  }
+
+  claim rises_between(before, result, @heatwork)
+
   // Without a gap, the range gets no wider.
   claim if seconds <= 120 { @heatwork.high - before.high == @heatwork.low - before.low }
 
@@ -72,11 +82,23 @@ pub fn Tally.add(edit self, curve: Curve, reading: Reading) -> List<Mark> {
       and @heatwork.high - before.high >= seconds * curve.rate_at(warmest).units
   }
 
-  // No period that a gap touches has a temperature, including the one that's still open.
+  // A period has a temperature unless a gap touches it, which also goes for the one that's open.
   claim @last_gap_ended == if seconds > 120 { reading.at } else { old @last_gap_ended }
   claim every index, mark in result {
-    if @last_gap_ended > (began / period + index) * period { mark.mean is none }
+    (mark.mean is none) == (@last_gap_ended > (began / 300 + index) * 300)
   }
+
+  // That temperature is the mean of its 300 seconds, to the nearest hundredth.
+  spec carried = old @period_sum.units
+  claim every index, mark in result {
+    if mark.mean is some(mean) {
+      -150 <= 300 * mean.units - carried - leg.seen_sum((began / 300 + index + 1) * 300) <= 150
+    }
+  }
+
+  claim @period_sum.units
+      + (if result.is_empty() { 0 } else { carried + leg.seen_sum(reading.at / 300 * 300) })
+    == carried + leg.seen_sum(reading.at)
 
   is_gap = reading.at - @counted_to() > longest_step
   if is_gap { @last_gap_ended = reading.at }
@@ -96,6 +118,27 @@ pub fn Tally.add(edit self, curve: Curve, reading: Reading) -> List<Mark> {
     invariant if is_gap {
       @heatwork.high - before.high >= done * curve.rate_at(warmest).units
     }
+
+    invariant leg.adds_up(curve, before, second - 1, @heatwork)
+    invariant marks.size == (second - 1) / 300 - began / 300
+    invariant every index, mark in marks {
+      leg.adds_up(curve, before, (began / 300 + index + 1) * 300, mark.heatwork)
+    }
+
+    invariant rises_between(before, marks, @heatwork)
+    invariant every index, mark in marks {
+      (mark.mean is none) == (@last_gap_ended > (began / 300 + index) * 300)
+    }
+
+    invariant every index, mark in marks {
+      if mark.mean is some(mean) {
+        -150 <= 300 * mean.units - carried - leg.seen_sum((began / 300 + index + 1) * 300) <= 150
+      }
+    }
+
+    invariant @period_sum.units
+        + (if marks.is_empty() { 0 } else { carried + leg.seen_sum((second - 1) / 300 * 300) })
+      == carried + leg.seen_sum(second - 1)
 
     if is_gap {
       band = band_in_gap(from, reading, second)
@@ -118,6 +161,9 @@ pub fn Tally.add(edit self, curve: Curve, reading: Reading) -> List<Mark> {
 }
 
 fn Tally.count_second(edit self, curve: Curve, band: Band) {
+  proved require band.low <= band.high
+
+  proof hotter_never_does_less(curve, band.low, band.high)
   @heatwork.low += curve.rate_at(band.low).units
   @heatwork.high += curve.rate_at(band.high).units
 }
@@ -143,4 +189,74 @@ fn band_in_gap(from: Reading, to: Reading, second: Elapsed) -> Band {
     low: min(from.temperature, to.temperature) - margin,
     high: max(from.temperature, to.temperature) + margin,
   }
+}
+
+// ## The rules as README.md gives them, for claims
+
+// Neither end has fallen, and the range is no narrower. So what a gap made unsure stays unsure.
+pub spec fn Heatwork.follows(self, earlier: Heatwork) -> Bool {
+  @low >= earlier.low and @high - @low >= earlier.high - earlier.low
+}
+
+// The marks lead from one total to another, and each follows all that came before it.
+pub spec fn rises_between(before: Heatwork, marks: [Mark], after: Heatwork) -> Bool {
+  after.follows(before)
+    and (every mark in marks {
+      mark.heatwork.follows(before) and after.follows(mark.heatwork)
+    })
+    and every later in 0..marks.size {
+      every earlier in 0..later { marks[later].heatwork.follows(marks[earlier].heatwork) }
+    }
+}
+
+// The time from one trusted reading to the next. Its temperatures are in hundredths of a degree.
+pub spec data Leg { began: Int, ended: Int, from: Int, to: Int }
+
+pub spec fn Leg.of(previous: Reading?, next: Reading) -> Leg {
+  to = next.temperature.units
+  from = previous?.temperature.units else if next.at > 120 { 0 } else { to }
+  Leg { began: previous?.at else 0, ended: next.at, from, to }
+}
+
+spec fn Leg.is_gap(self) -> Bool { @ended - @began > 120 }
+
+spec fn Leg.on_line(self, second: Int) -> Int {
+  if second >= @ended or second <= @began { return @to }
+  @from + (@to - @from) * (second - @began) / (@ended - @began)
+}
+
+spec fn Leg.margin(self, second: Int) -> Int {
+  1000 + 500 * min(second - @began, @ended - second) / 60
+}
+
+spec fn Leg.coolest(self, second: Int) -> Int {
+  if @is_gap() { min(@from, @to) - @margin(second) } else { @on_line(second) }
+}
+
+spec fn Leg.warmest(self, second: Int) -> Int {
+  if @is_gap() { max(@from, @to) + @margin(second) } else { @on_line(second) }
+}
+
+// The least and the most work of the leg's seconds, up to and including `until`.
+pub spec fn Leg.least(self, curve: Curve, until: Int) -> Int {
+  decreases until - @began
+
+  if until <= @began { 0 } else { @least(curve, until - 1) + curve.exact_rate(@coolest(until)) }
+}
+
+pub spec fn Leg.most(self, curve: Curve, until: Int) -> Int {
+  decreases until - @began
+
+  if until <= @began { 0 } else { @most(curve, until - 1) + curve.exact_rate(@warmest(until)) }
+}
+
+spec fn Leg.adds_up(self, curve: Curve, before: Heatwork, until: Int, total: Heatwork) -> Bool {
+  total.low == before.low + @least(curve, until) and total.high == before.high + @most(curve, until)
+}
+
+// The sum of the temperatures of the seconds that were seen, up to and including `until`.
+spec fn Leg.seen_sum(self, until: Int) -> Int {
+  decreases until - @began
+
+  if until <= @began or @is_gap() { 0 } else { @seen_sum(until - 1) + @on_line(until) }
 }
