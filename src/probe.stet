@@ -57,6 +57,40 @@ pub fn Probe.check(
     (@failure is not none) == (is_too_far or is_left_behind)
   }
 
+  // A reading that can't be real fails it too, and only being left behind fails a first one.
+  claim if not (-50 <= degrees <= 1800) { @failure?.fault == :impossible(degrees) }
+  claim if -50 <= degrees <= 1800 and old @latest is none {
+    (@failure is not none) == is_left_behind
+  }
+
+  // A repeat fails it just when it has now repeated itself for 15 minutes of a lit kiln, or is left
+  // behind. A gap counts as 2 minutes.
+  spec is_repeat = old @latest?.temperature == degrees
+  spec repeated_for = if is_lit and is_repeat and old @latest is some(previous) {
+    old @repeating_for + min(at - previous.at, 120)
+  } else {
+    0
+  }
+
+  claim if is_repeat {
+    (@failure is not none) == (repeated_for >= 15 * 60 or is_left_behind)
+  }
+
+  claim if @failure is some(failure) {
+    failure.at == at and @held.is_empty() and (not is_repeat or failure.fault is :stuck(_))
+  } else {
+    @repeating_for == repeated_for and @latest?.at == at and @latest?.temperature == degrees
+  }
+
+  // A repeat waits. Any other reading that's believed is trusted at once, after those that waited.
+  claim if @failure is none and @latest is some(reading) {
+    if is_lit and is_repeat {
+      result.is_empty() and waits_after(old @held, reading, @held)
+    } else {
+      result == old @held + [reading] and @held.is_empty()
+    }
+  }
+
   temperature = Celsius.of(degrees) else return @set_aside(at, :impossible(degrees))
   if is_left_behind { return @set_aside(at, :stuck(temperature)) }
   reading = Reading { at, temperature }
@@ -102,4 +136,39 @@ fn Probe.set_aside(edit self, at: Elapsed, fault: Fault) -> List<Reading> {
   @failure = Failure { probe: @name, at, fault }
   @held.clear()
   []
+}
+
+// ## For the prover
+
+// A repeat goes after those that are waiting. It only displaces the last if that makes no gap.
+spec fn waits_after(before: [Reading], repeat: Reading, after: [Reading]) -> Bool {
+  if after == before + [repeat] { return true }
+  before.size >= 2
+    and repeat.at - before[before.size - 2].at <= 120
+    and after == before[..before.size - 1] + [repeat]
+}
+
+// A probe that has just moved goes on to repeat itself at these times, in a lit kiln and with no
+// gap. It's set aside if and only if that lasts 15 minutes, and none of the repeats is trusted.
+pub fn is_stuck_after_15_minutes(take probe: Probe, moved: Reading, times: [Elapsed]) -> Bool {
+  proved require probe.failure is none and probe.latest == moved and probe.repeating_for == 0
+  proved require every index, at in times {
+    0 < at - (if index == 0 { moved.at } else { times[index - 1] }) <= 120
+  }
+
+  claim result
+
+  for index, at in times {
+    spec previous = if index == 0 { moved.at } else { times[index - 1] }
+
+    invariant probe.failure is none and probe.latest == Reading { ..moved, at: previous }
+    invariant probe.repeating_for == previous - moved.at
+
+    trusted = probe.check(at, moved.temperature, true)
+    is_due = at - moved.at >= 15 * 60
+    if not trusted.is_empty() or (probe.failure is not none) != is_due { return false }
+    if is_due { break }
+  }
+
+  true
 }
