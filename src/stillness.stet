@@ -1,5 +1,7 @@
 // Finds a probe that stays still, give or take a flicker, while the other shelves move away from
 // it.
+part proofs/stillness
+
 import server/store
 import ./heatwork { longest_step }
 import ./history { History }
@@ -35,23 +37,62 @@ pub type Stillness {
 
 pub Stillness is store.Row
 
-pub fn Stillness.new() -> Stillness { Stillness {} }
+pub fn Stillness.new() -> Stillness {
+  claim result.describes([])
+
+  Stillness {}
+}
 
 pub fn Stillness.add(edit self, reading: Reading) {
+  claim every own: List<Reading> {
+    if (old self).describes(own) and reading.at >= old @heard_at { @describes(own + [reading]) }
+  } by {
+    adding_keeps_it_true(old self, self, own, reading)
+  }
+
   if reading.at - @heard_at > longest_step { @stretches.clear() }
+  spec unbroken = @stretches
   @stretches = @stretches.filter_map(it => it.with_reading(reading))
+  prove @stretches == widened(unbroken, reading)
   @stretches.push(Stretch { first: reading, low: reading.temperature, high: reading.temperature })
 
   // Those with the same bounds will end together, so only the longest matters.
   @stretches.dedup_by(it => (it.low.units, it.high.units))
   @heard_at = reading.at
   @late = none
+  prove @stretches == next_stretches(old self, reading)
 }
 
 pub fn Stillness.note_other_shelf(edit self, at: Elapsed) {
+  claim every own: List<Reading> { @describes(own) == (old self).describes(own) }
+
   if at > @heard_at { return }
   span = @late else Span { from: at, to: at }
   @late = Span { from: min(span.from, at), to: max(span.to, at) }
+}
+
+// The earliest reading from which the probe has been still, if this one comes next.
+pub fn Stillness.stretch_start(self, reading: Reading) -> Reading? {
+  claim every own: List<Reading> {
+    if @describes(own) and result is some(start) {
+      any first in 0..own.size { own[first] == start and is_still(own + [reading], first) }
+    }
+  } by {
+    a_stretch_that_takes_it_is_still(self, own, reading)
+  }
+
+  claim every own: List<Reading> {
+    every first in 0..own.size {
+      if @describes(own) and is_still(own + [reading], first) {
+        result is some(start) and start.at <= own[first].at
+      }
+    }
+  } by {
+    some_stretch_takes_it(self, own, reading)
+  }
+
+  if reading.at - @heard_at > longest_step { return none }
+  @stretches.first_where(it => it.with_reading(reading) is not none)?.first
 }
 
 // If this next reading shows that the probe on `shelf` is stuck, returns when its stretch began.
@@ -63,8 +104,7 @@ pub fn Stillness.stuck_since(
   shelf: Int,
   others: [Int],
 ) -> Elapsed? {
-  if reading.at - @heard_at > longest_step { return none }
-  first = (try @stretches.first_where(it => it.with_reading(reading) is not none)).first
+  first = try @stretch_start(reading)
   if reading.at - first.at < still_for { return none }
   if is_left_behind(first, reading, history, others) { return first.at }
 
@@ -90,3 +130,30 @@ fn is_left_behind(first: Reading, last: Reading, history: History, others: [Int]
 }
 
 fn distance(one: Reading, other: Reading) -> Degrees { (one.temperature - other.temperature).abs() }
+
+// ## The rule as README.md gives it, for claims
+
+// From `first` on, the readings have no gap, and some band that's 1 degree wide has them all.
+spec fn is_still(own: [Reading], first: Int) -> Bool {
+  any floor: Int { stays_in(own, first, floor, floor + 100) }
+}
+
+spec fn stays_in(own: [Reading], first: Int, low: Int, high: Int) -> Bool {
+  0 <= first < own.size
+    and (every at in first..own.size { low <= own[at].temperature.units <= high })
+    and every at in first + 1..own.size { own[at].at - own[at - 1].at <= 120 }
+}
+
+// Whether this is a true summary of `own`, which are all of the readings that it has been given.
+pub spec fn Stillness.describes(self, own: [Reading]) -> Bool {
+  @heard_at == (own.last()?.at else 0)
+    and are_longest_first(@stretches)
+    and (every stretch in @stretches { stretch.first.at <= @heard_at and stretch.fits(own) })
+    and every first in 0..own.size {
+      every floor: Int {
+        if stays_in(own, first, floor, floor + 100) {
+          has_stretch(@stretches, own[first].at, floor)
+        }
+      }
+    }
+}
