@@ -61,6 +61,36 @@ pub fn Firing.record(
   at: Elapsed,
   degrees: Degrees,
 ) -> NewMarks fails Answer {
+  spec before = old self
+  spec found = before.shelves.find_where(it => it.probe.name == probe)
+
+  // A new reading from a working probe is always taken, and any other changes nothing.
+  claim succeeds
+    == (not before.has_set_aside(probe)
+      and found is some(index)
+      and before.shelves[index].is_new(at))
+  claim if fails { self == before }
+
+  // The probe is set aside just when a rule says so. Otherwise, the same reading is now old.
+  claim if succeeds and found is some(index) {
+    is_hot = degrees >= 100 or before.has_hot_probe_around(at)
+    @shelves[index].has_failed()
+        == (before.shelves[index].probe.is_faulty(at, degrees, is_hot)
+          or before.stuck_since(old history, index, at, degrees) is not none)
+      and (if @shelves[index].has_failed() {
+        @has_set_aside(probe)
+      } else {
+        not @shelves[index].is_new(at)
+      })
+  }
+
+  // No other shelf gains heatwork from it, or has its probe set aside or brought back.
+  claim every index, shelf in before.shelves {
+    index == found
+      or (@shelves[index].tally == shelf.tally
+        and @shelves[index].probe.failure == shelf.probe.failure)
+  }
+
   if @has_failed(probe) { fail :failed }
   is_lit = degrees >= lit_from or @is_lit_around(at)
   index = @shelves.find_where(it => it.probe.name == probe) else fail :unknown
@@ -86,9 +116,26 @@ fn Firing.stuck_since(
   at: Elapsed,
   degrees: Degrees,
 ) -> Elapsed? {
+  require index < @shelves.size
+
+  // The probe is measured against all of the other working shelves, and no failed one.
+  spec working =
+    range_list(0, @shelves.size).filter(it => it != index and @shelves[it].probe.failure is none)
+  claim if Celsius.of(degrees) is some(temperature) {
+    result == @shelves[index].probe.stillness.stuck_since(
+      Reading { at, temperature },
+      history,
+      index,
+      working,
+    )
+  }
+
   reading = Reading { at, temperature: try Celsius.of(degrees) }
   var others = List<Int>()
   for other, shelf in @shelves {
+    invariant others
+      == range_list(0, other).filter(it => it != index and @shelves[it].probe.failure is none)
+
     if other != index and not shelf.has_failed() { others.push(other) }
   }
 
@@ -97,6 +144,8 @@ fn Firing.stuck_since(
 
 // This is what gives away a probe that's stuck at room temperature.
 fn Firing.is_lit_around(self, at: Elapsed) -> Bool {
+  claim result == @has_hot_probe_around(at)
+
   @shelves.any(shelf => {
     latest = shelf.probe.latest else return false
     not shelf.has_failed()
@@ -105,7 +154,26 @@ fn Firing.is_lit_around(self, at: Elapsed) -> Bool {
   })
 }
 
-pub fn Firing.has_failed(self, probe: Name) -> Bool { @failures().any(it => it.probe == probe) }
+// Some working probe's latest reading is 100 degrees or more, and within 15 minutes of this time.
+spec fn Firing.has_hot_probe_around(self, at: Int) -> Bool {
+  any shelf in @shelves {
+    shelf.probe.failure is none
+      and shelf.probe.latest is some(latest)
+      and latest.temperature >= 100
+      and at - 15 * 60 <= latest.at <= at + 15 * 60
+  }
+}
+
+pub fn Firing.has_failed(self, probe: Name) -> Bool {
+  claim result == @has_set_aside(probe)
+
+  @failures().any(it => it.probe == probe)
+}
+
+pub spec fn Firing.has_set_aside(self, probe: Name) -> Bool {
+  (any failure in @replaced { failure.probe == probe })
+    or any shelf in @shelves { shelf.probe.failure?.probe == probe }
+}
 
 pub fn Firing.failures(self) -> List<Failure> {
   (@replaced + @shelves.filter_map(it => it.probe.failure)).sorted_by(it => it.at)

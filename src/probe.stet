@@ -57,23 +57,15 @@ pub fn Probe.check(
     (@failure is not none) == (is_too_far or is_left_behind)
   }
 
-  // A reading that can't be real fails it too, and only being left behind fails a first one.
+  claim (@failure is not none) == (is_left_behind or (old self).is_faulty(at, degrees, is_lit))
   claim if not (-50 <= degrees <= 1800) { @failure?.fault == :impossible(degrees) }
-  claim if -50 <= degrees <= 1800 and old @latest is none {
-    (@failure is not none) == is_left_behind
-  }
 
-  // A repeat fails it just when it has now repeated itself for 15 minutes of a lit kiln, or is left
-  // behind. A gap counts as 2 minutes.
+  // The time that it has repeated itself starts again whenever it moves, or the kiln isn't lit.
   spec is_repeat = old @latest?.temperature == degrees
   spec repeated_for = if is_lit and is_repeat and old @latest is some(previous) {
     old @repeating_for + min(at - previous.at, 120)
   } else {
     0
-  }
-
-  claim if is_repeat {
-    (@failure is not none) == (repeated_for >= 15 * 60 or is_left_behind)
   }
 
   claim if @failure is some(failure) {
@@ -88,6 +80,13 @@ pub fn Probe.check(
       result.is_empty() and waits_after(old @held, reading, @held)
     } else {
       result == old @held + [reading] and @held.is_empty()
+    }
+  }
+
+  // Each reading that's believed goes toward the probe's still stretch.
+  claim every own: List<Reading> {
+    if @failure is none and (old @stillness).describes(own) and at >= (own.last()?.at else 0) {
+      @latest is some(reading) and @stillness.describes(own + [reading])
     }
   }
 
@@ -139,6 +138,18 @@ fn Probe.set_aside(edit self, at: Elapsed, fault: Fault) -> List<Reading> {
 }
 
 // ## For the prover
+
+// This reading can't be real, is a jump, or makes 15 minutes of repeats. A gap counts as 2 of them.
+pub spec fn Probe.is_faulty(self, at: Int, degrees: Degrees, is_lit: Bool) -> Bool {
+  if not (-50 <= degrees <= 1800) { return true }
+  previous = @latest else return false
+  moved = (degrees.units - previous.temperature.units).abs()
+  if moved == 0 {
+    return is_lit and @repeating_for + min(at - previous.at, 120) >= 15 * 60
+  }
+
+  60 * (moved - 3000) > 2000 * (at - previous.at)
+}
 
 // A repeat goes after those that are waiting. It only displaces the last if that makes no gap.
 spec fn waits_after(before: [Reading], repeat: Reading, after: [Reading]) -> Bool {

@@ -49,7 +49,9 @@ pub fn Shelf.record(
   // The reading that gives a probe away adds nothing.
   claim if @has_failed() { @tally == old @tally }
 
-  claim if is_left_behind { @has_failed() }
+  claim @has_failed() == (is_left_behind or (old @probe).is_faulty(at, degrees, is_lit))
+  claim @probe.name == old @probe.name
+  claim if @probe.failure is some(failure) { failure.probe == @probe.name } else { not @is_new(at) }
 
   if is_left_behind { @is_latest_stuck = true }
   @count(curve, @probe.check(at, degrees, is_lit, is_left_behind))

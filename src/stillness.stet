@@ -104,6 +104,23 @@ pub fn Stillness.stuck_since(
   shelf: Int,
   others: [Int],
 ) -> Elapsed? {
+  // A probe that has been still for 30 minutes is always found once most of the others have left.
+  claim if @stretch_start(reading) is some(first) and reading.at - first.at >= 30 * 60 {
+    if most_have_left(first, reading, history, others) { result == first.at }
+  }
+
+  // No other is, unless late readings show that most had left it at some time after 30 minutes.
+  claim if result is some(since) {
+    @stretch_start(reading) is some(first)
+      and since == first.at
+      and reading.at - first.at >= 30 * 60
+      and (most_have_left(first, reading, history, others)
+        or (@late is some(span) and any at in max(span.from, first.at + 30 * 60)..span.to + 1 {
+          history.ends(shelf, first.at, at) is some((_, own))
+            and most_have_left(first, Reading { ..own, at: Elapsed(at) }, history, others)
+        }))
+  }
+
   first = try @stretch_start(reading)
   if reading.at - first.at < still_for { return none }
   if is_left_behind(first, reading, history, others) { return first.at }
@@ -124,6 +141,8 @@ pub fn Stillness.stuck_since(
 }
 
 fn is_left_behind(first: Reading, last: Reading, history: History, others: [Int]) -> Bool {
+  claim result == most_have_left(first, last, history, others)
+
   seen = others.filter_map(other => history.ends(other, first.at, last.at))
   gone = seen.count(((then, now)) => distance(now, last) - distance(then, first) > left_by)
   2 * gone > seen.size
@@ -132,6 +151,17 @@ fn is_left_behind(first: Reading, last: Reading, history: History, others: [Int]
 fn distance(one: Reading, other: Reading) -> Degrees { (one.temperature - other.temperature).abs() }
 
 // ## The rule as README.md gives it, for claims
+
+// Over half of the other shelves that have readings in the stretch are over 50 degrees further off.
+spec fn most_have_left(first: Reading, last: Reading, history: History, others: [Int]) -> Bool {
+  seen = others.filter_map(other => history.ends(other, first.at, last.at))
+  gone = seen.count(((then, now)) => apart(now, last) > apart(then, first) + 5000)
+  gone > seen.size - gone
+}
+
+spec fn apart(one: Reading, other: Reading) -> Int {
+  max(one.temperature, other.temperature).units - min(one.temperature, other.temperature).units
+}
 
 // From `first` on, the readings have no gap, and some band that's 1 degree wide has them all.
 spec fn is_still(own: [Reading], first: Int) -> Bool {
