@@ -25,6 +25,7 @@ pub type Firing {
   replaced: List<Failure> = [],  // of the failed probes that are no longer on a shelf
 }
   claim every method { @has_reached(old self) }
+  claim every method { @keeps_failures_of(old self) }
 
 pub Firing is store.Row
 
@@ -42,6 +43,18 @@ pub fn Firing.has_reached(self, earlier: Firing) -> Bool {
     shelf.name == earlier.shelves[index].name
       and shelf.tally.heatwork.has_reached(earlier.shelves[index].tally.heatwork)
   }
+}
+
+// Whether every failure of an earlier moment is still on record, just as it was.
+pub fn Firing.keeps_failures_of(self, earlier: Firing) -> Bool {
+  earlier.replaced.all(failure => @remembers(failure)) and earlier.shelves.all(shelf => {
+    failure = shelf.probe.failure else return true
+    @remembers(failure)
+  })
+}
+
+pub fn Firing.remembers(self, failure: Failure) -> Bool {
+  @replaced.has(failure) or @shelves.any(shelf => shelf.probe.failure == failure)
 }
 
 pub fn Firing.shelf(self, name: Name) -> read Shelf? {
@@ -176,10 +189,26 @@ pub spec fn Firing.has_set_aside(self, probe: Name) -> Bool {
 }
 
 pub fn Firing.failures(self) -> List<Failure> {
+  claim every failure: Failure { result.has(failure) == @remembers(failure) }
+
   (@replaced + @shelves.filter_map(it => it.probe.failure)).sorted_by(it => it.at)
 }
 
 pub fn Firing.replace_probe(edit self, placement: Placement) {
+  // A probe that has failed can't be put back, on any shelf.
+  claim if (old self).has_set_aside(placement.probe) { fails }
+  claim if fails { self == old self }
+
+  // The spare starts out working, so that its shelf can rejoin the comparison.
+  claim if succeeds {
+    any shelf in @shelves {
+      shelf.name == placement.shelf
+        and shelf.probe.name == placement.probe
+        and shelf.probe.failure is none
+        and shelf.probe.stillness.describes([])
+    }
+  }
+
   if @has_failed(placement.probe) { fail Refusal.probe_failed }
   if @shelves.any(it => it.probe.name == placement.probe) { fail Refusal.probe_in_use }
   edit shelf =

@@ -280,6 +280,27 @@ test "a spare probe carries on from the failed one, with a gap between them" {
   })
 }
 
+test "a failed probe is still named after a spare, a power failure and the finish" {
+  with_server(() => {
+    light("spring", "top=p1 bottom=p2")
+    expect [send("p1", 0, "1200"), send("p1", 1, "20")] == ["ok", "failed"]
+    expect ask("replace top=p3") == "ok"
+    ramp("p3", 2, 10, 1200, 1200)
+    ramp("p2", 0, 10, 1200, 1200)
+    power_loss()
+    start([])
+
+    udp_connect_to("again", 8091)
+    expect send("p1", 11, "1200", "again") == "failed"
+    expect ask("finish", "later") == "ok" and ask("favorite spring", "later") == "ok"
+    expect row(ask("lag", "later"), "top") == "top 33.33 100% keeps pace"
+    for question in ["status", "lag", "compare"] {
+      expect failed_probes(ask(question, "later"))
+        == ["probe p1 failed at 0:01: jumped from 1200.00 to 20.00"]
+    }
+  })
+}
+
 test "a spare whose first reading is a jump adds nothing to its shelf" {
   with_server(() => {
     light("spring", "top=p1")

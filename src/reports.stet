@@ -48,6 +48,10 @@ fn condition(state: State, name: Name) -> Text {
 }
 
 fn status(state: State, name: Name, now: Moment) -> List<Text> {
+  claim if succeeds {
+    every failure in state.firing(name).failures() { result.has(describe_failure(failure)) }
+  }
+
   firing = state.firing(name)
   rows: List<List<Text>> = firing.shelves.map(shelf => [
     shelf.name,
@@ -87,6 +91,8 @@ fn quiet_warning(firing: Firing, shelf: Shelf, now: Moment) -> Text? {
 }
 
 fn describe_failure(failure: Failure) -> Text {
+  claim result.starts_with("probe {failure.probe} failed at ")
+
   what = match failure.fault {
     :stuck(temperature) => "stuck at {temperature}"
     :jumped(from, to) => "jumped from {from} to {to}"
@@ -101,6 +107,10 @@ fn marks_by_shelf(state: State, name: Name) -> List<List<Mark>> {
 }
 
 fn lag(state: State, name: Name) -> List<Text> {
+  claim if succeeds {
+    every failure in state.firing(name).failures() { result.has(describe_failure(failure)) }
+  }
+
   firing = state.firing(name)
   found = comparison.between_shelves(firing, marks_by_shelf(state, name))
   var rows = List<List<Text>>()
@@ -163,6 +173,10 @@ fn mean_temperature(shelves: [List<Mark>], at: Int) -> Text {
 }
 
 fn compare(state: State, name: Name) -> List<Text> {
+  claim if succeeds {
+    every failure in state.firing(name).failures() { result.has(describe_failure(failure)) }
+  }
+
   favorite_name = state.favorite else fail Refusal.no_favorite
   firing = state.firing(name)
   earlier = state.firing(favorite_name)

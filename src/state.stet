@@ -38,6 +38,13 @@ pub State is saved_state.Stored {
 
     kept_never_falls = tx.keeps_rule("a shelf's heatwork never goes down", never_falls)
     proved require kept_never_falls
+
+    stays_failed = after.firings.all_changes(before.firings, (_, earlier, later) => {
+      if (earlier, later) is (some(was), some(now)) { now.keeps_failures_of(was) } else { true }
+    })
+
+    kept_stays_failed = tx.keeps_rule("a failed probe stays on record", stays_failed)
+    proved require kept_stays_failed
   }
 }
 
@@ -106,7 +113,7 @@ pub fn State.forget(edit self, name: Name) {
 spec fn State.has_reached(self, earlier: State) -> Bool {
   every name: Name {
     if earlier.firings.get(name) is some(was) {
-      @firings.get(name) is some(now) and now.has_reached(was)
+      @firings.get(name) is some(now) and now.has_reached(was) and now.keeps_failures_of(was)
     }
   }
 }

@@ -168,3 +168,41 @@ test "a spare's difference from the stuck readings doesn't count against a sound
   state.send_all(3, 30, 40, minute => 9900 + minute)
   state.send_all(2, 0, 40, flicker)
 }
+
+// ## The rules on every change
+
+// No command breaks a rule, so only these tests would notice if one were weakened.
+fn is_allowed(before: State, after: State) -> Bool {
+  var tx = saved_state.fake_tx("", Moment.epoch())
+  saved_state.run_rules(before, after, edit tx)
+  tx.broken_rule is none
+}
+
+test "a change that loses heatwork, or forgets a failed probe, isn't saved" {
+  before = three_shelves()
+  var after = copy before
+  expect after.send(0, 1, each(12_000, -9990)) is :ok | :failed
+  expect is_allowed(before, after) and not is_allowed(after, before)
+}
+
+test "a probe that a spare has replaced can't be forgotten either" {
+  var failed = three_shelves(), sound = three_shelves()
+  expect failed.send(0, 0, -9990) == :failed
+  before = copy failed
+  failed.replace_probe(Placement { shelf: "0", probe: "3" })
+  sound.replace_probe(Placement { shelf: "0", probe: "3" })
+  expect is_allowed(before, failed)
+  expect not is_allowed(before, sound) and not is_allowed(failed, sound)
+}
+
+test "256 failed probes can be replaced and are all remembered, and the next stays on its shelf" {
+  var state = three_shelves()
+  expect state.send(0, 0, -9990) == :failed
+  for spare in 3..259 {
+    state.replace_probe(Placement { shelf: "0", probe: Name("{spare}") })
+    expect state.send(spare, 0, -9990) == :failed
+  }
+
+  expect state.replace_probe(Placement { shelf: "0", probe: "259" }) fails :too_many_failures
+  expect state.firing("f").failures().size == 257 and state.send(0, 1, 200) == :failed
+}
