@@ -24,7 +24,7 @@ pub type Firing {
   pub readonly shelves: List<Shelf>,
   replaced: List<Failure> = [],  // of the failed probes that are no longer on a shelf
 }
-  claim every method { @has_reached(old self) }
+  claim every method { @has_reached(old self) and @curve == old @curve }
   claim every method { @keeps_failures_of(old self) }
 
 pub Firing is store.Row
@@ -95,6 +95,11 @@ pub fn Firing.record(
       } else {
         not @shelves[index].is_new(at)
       })
+  }
+
+  claim if succeeds and found is some(index) {
+    result.shelf == @shelves[index].name
+      and result.accounts_for(@curve, before.shelves[index].tally, @shelves[index].tally)
   }
 
   // No other shelf gains heatwork from it, or has its probe set aside or brought back.
@@ -222,6 +227,11 @@ pub fn Firing.replace_probe(edit self, placement: Placement) {
 }
 
 pub fn Firing.finish(edit self) -> List<NewMarks> {
+  claim result.size == @shelves.size and every index, shelf in @shelves {
+    result[index].shelf == shelf.name
+      and result[index].accounts_for(@curve, old @shelves[index].tally, shelf.tally)
+  }
+
   var earned = List<NewMarks>()
   for edit shelf in @shelves { earned.push(shelf.finish(@curve)) }
   earned

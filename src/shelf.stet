@@ -1,9 +1,9 @@
 // One shelf in one firing: its probe, and the heatwork that has been counted from it.
 import server/store
 import ./curve { Curve }
-import ./heatwork { Mark, Tally }
+import ./heatwork { Heatwork, Leg, Mark, rises_between, Tally }
 import ./probe { Probe }
-import ./units { Degrees, Elapsed, Name, Reading }
+import ./units { Degrees, Elapsed, longest_firing, Name, Reading }
 
 pub type Shelf {
   pub readonly name: Name,
@@ -53,6 +53,8 @@ pub fn Shelf.record(
   claim @probe.name == old @probe.name
   claim if @probe.failure is some(failure) { failure.probe == @probe.name } else { not @is_new(at) }
 
+  claim result.shelf == @name and result.accounts_for(curve, old @tally, @tally)
+
   if is_left_behind { @is_latest_stuck = true }
   @count(curve, @probe.check(at, degrees, is_lit, is_left_behind))
 }
@@ -66,11 +68,81 @@ pub fn Shelf.replace_probe(edit self, probe: Name) {
 
 // Counts the repeats that were still waiting when the firing ended, since they never became a
 // fault.
-pub fn Shelf.finish(edit self, curve: Curve) -> NewMarks { @count(curve, @probe.release()) }
+pub fn Shelf.finish(edit self, curve: Curve) -> NewMarks {
+  claim result.shelf == @name and result.accounts_for(curve, old @tally, @tally)
+
+  @count(curve, @probe.release())
+}
 
 fn Shelf.count(edit self, curve: Curve, trusted: [Reading]) -> NewMarks {
+  claim result.shelf == @name and result.readings == trusted
+  claim result.accounts_for(curve, old @tally, @tally)
+
+  spec before = @tally
   var earned = NewMarks { shelf: @name, first: @tally.mark_count(), marks: [], readings: trusted }
-  for reading in trusted { earned.marks.append(@tally.add(curve, reading)) }
+  for done, reading in trusted {
+    invariant earned.first == before.counted_to() / 300
+      and earned.shelf == @name
+      and earned.readings == trusted
+    invariant @tally.latest == latest_of(before.latest, trusted[..done])
+    invariant @tally.counted_to() >= before.counted_to()
+    invariant earned.first + earned.marks.size == @tally.counted_to() / 300
+    invariant rises_between(before.heatwork, earned.marks, @tally.heatwork)
+    invariant every until in @tally.counted_to()..longest_firing + 1 {
+      is_total(curve, before, trusted[..done], until, @tally.heatwork)
+    }
+
+    invariant every index, mark in earned.marks {
+      is_total(curve, before, trusted[..done], (earned.first + index + 1) * 300, mark.heatwork)
+    }
+
+    prove trusted[..done + 1][..done] == trusted[..done]
+    earned.marks.append(@tally.add(curve, reading))
+  }
+
   if not trusted.is_empty() { @is_latest_stuck = false }
   earned
+}
+
+// ## For the prover
+
+// There's one mark for each period that these readings ended. It has the heatwork of every second
+// up to its own moment, as the total has up to the last reading.
+pub spec fn NewMarks.accounts_for(self, curve: Curve, before: Tally, after: Tally) -> Bool {
+  @leads(before, after)
+    and after.latest == latest_of(before.latest, @readings)
+    and is_total(curve, before, @readings, after.counted_to(), after.heatwork)
+    and every index, mark in @marks {
+      is_total(curve, before, @readings, (@first + index + 1) * 300, mark.heatwork)
+    }
+}
+
+// The marks carry on from those that the shelf had, with none missing, and never fall.
+pub spec fn NewMarks.leads(self, before: Tally, after: Tally) -> Bool {
+  @first == before.counted_to() / 300
+    and @first + @marks.size == after.counted_to() / 300
+    and rises_between(before.heatwork, @marks, after.heatwork)
+}
+
+spec fn latest_of(previous: Reading?, readings: [Reading]) -> Reading? {
+  readings.last() else previous
+}
+
+spec fn is_total(
+  curve: Curve,
+  before: Tally,
+  readings: [Reading],
+  until: Int,
+  total: Heatwork,
+) -> Bool {
+  (least, most) = work_of(curve, before.latest, readings, until)
+  total.low == before.heatwork.low + least and total.high == before.heatwork.high + most
+}
+
+spec fn work_of(curve: Curve, previous: Reading?, readings: [Reading], until: Int) -> (Int, Int) {
+  last = readings.last() else return (0, 0)
+  earlier = readings[..readings.size - 1]
+  (least, most) = work_of(curve, previous, earlier, until)
+  leg = Leg.of(latest_of(previous, earlier), last)
+  (least + leg.least(curve, min(until, last.at)), most + leg.most(curve, min(until, last.at)))
 }
