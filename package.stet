@@ -4,3 +4,4 @@ limits src/main.stet
   may listen on 127.0.0.1:$--console, $--probes
   may edit $--data, data
   may read $BACKUP_SENT
+  nobody may use saved_state.Tx.skip_proof

@@ -2,6 +2,7 @@
 import server/store
 import ./curve { Curve }
 import ./datagram { Answer }
+import ./heatwork { Heatwork }
 import ./history { History }
 import ./probe { Failure, stuck_after }
 import ./refusal { Refusal }
@@ -30,6 +31,12 @@ pub type Firing {
 pub Firing is store.Row
 
 pub fn Firing.new(started: Moment, take curve: Curve, placements: [Placement]) -> Firing {
+  claim if succeeds {
+    every shelf in result.shelves {
+      shelf.tally.latest is none and shelf.tally.heatwork == Heatwork {}
+    }
+  }
+
   if placements.size > max_shelves { fail Refusal.too_many_shelves }
   if Set.of(placements.map(it => it.shelf)).size < placements.size { fail Refusal.shelf_twice }
   if Set.of(placements.map(it => it.probe)).size < placements.size { fail Refusal.probe_in_use }
@@ -203,6 +210,7 @@ pub fn Firing.replace_probe(edit self, placement: Placement) {
   // A probe that has failed can't be put back, on any shelf.
   claim if (old self).has_set_aside(placement.probe) { fails }
   claim if fails { self == old self }
+  claim every index, shelf in @shelves { shelf.tally == old @shelves[index].tally }
 
   // The spare starts out working, so that its shelf can rejoin the comparison.
   claim if succeeds {

@@ -1,10 +1,12 @@
 // The stored data, and the rules that every change to it has to follow.
+part proofs/state
+
 import server/saved_state
 import server/store
 import ./curve { Curve }
 import ./datagram { Answer, Datagram }
 import ./firing { Firing, Placement }
-import ./heatwork { Mark }
+import ./heatwork { Mark, Tally }
 import ./history { History }
 import ./protocol { Start }
 import ./refusal { Refusal }
@@ -14,6 +16,8 @@ import ./units { Elapsed, Name }
 // How many seconds a probe's clock may be ahead of ours. A reading from far in the future would
 // make all the true ones that follow it look old.
 const clock_tolerance = 60
+
+type Marks = store.Table<(Name, Name, Int), Mark>
 
 pub type State {
   curves: store.Table<Name, Curve> = store.Table(),
@@ -45,8 +49,36 @@ pub State is saved_state.Stored {
 
     kept_stays_failed = tx.keeps_rule("a failed probe stays on record", stays_failed)
     proved require kept_stays_failed
+
+    // This one is only proved, and isn't tested as the server runs.
+    if not tx.skips_proof {
+      proved require if before.has_all_marks() { after.has_all_marks() }
+    }
   }
 }
+
+// Each shelf has a saved mark for every period that it has finished. They never fall, and none is
+// ahead of the shelf's total.
+spec fn State.has_all_marks(self) -> Bool {
+  every name: Name {
+    if @firings.row(name) is some(firing) {
+      every shelf in firing.shelves { has_marks_up_to(@marks, name, shelf.name, shelf.tally) }
+    }
+  }
+}
+
+spec fn has_marks_up_to(marks: Marks, firing: Name, shelf: Name, tally: Tally) -> Bool {
+  tally.heatwork.low <= tally.heatwork.high and every number in 0..tally.counted_to() / 300 {
+    marks.row((firing, shelf, number)) is some(mark)
+      and mark.heatwork.low <= mark.heatwork.high
+      and tally.heatwork.follows(mark.heatwork)
+      and (number == 0
+        or (marks.row((firing, shelf, number - 1)) is some(last)
+          and mark.heatwork.follows(last.heatwork)))
+  }
+}
+
+pub proof fn a_new_state_has_all_marks() { claim State {}.has_all_marks() }
 
 // ## Curves
 
@@ -65,6 +97,8 @@ pub fn State.named_or_latest(self, name: Name?) -> Name {
 }
 
 pub fn State.start(edit self, start: Start, now: Moment) {
+  claim if (old self).has_all_marks() { @has_all_marks() }
+
   if @burning is not none { fail Refusal.still_burning }
   if @firings.has(start.name) { fail Refusal.name_in_use }
   since = start.since else now
@@ -78,6 +112,8 @@ pub fn State.start(edit self, start: Start, now: Moment) {
 }
 
 pub fn State.replace_probe(edit self, placement: Placement) {
+  claim if (old self).has_all_marks() { @has_all_marks() }
+
   name = @burning else fail Refusal.not_burning
   var firing = @firing(name)
   firing.replace_probe(placement)
@@ -85,9 +121,32 @@ pub fn State.replace_probe(edit self, placement: Placement) {
 }
 
 pub fn State.finish(edit self) {
+  claim if (old self).has_all_marks() { @has_all_marks() }
+
   name = @burning else fail Refusal.not_burning
   var firing = @firing(name)
-  for earned in firing.finish() { @save_marks(name, earned) }
+  spec unfinished = firing
+  by_shelf = firing.finish()
+  for done, earned in by_shelf {
+    invariant keeps_rows(@marks, old @marks)
+    invariant every index in 0..done { has_saved(@marks, name, by_shelf[index]) }
+
+    @save_marks(name, earned)
+  }
+
+  prove every index, shelf in firing.shelves {
+    if (old self).has_all_marks() { has_marks_up_to(@marks, name, shelf.name, shelf.tally) }
+  } by {
+    saving_adds_marks(
+      old @marks,
+      @marks,
+      name,
+      by_shelf[index],
+      unfinished.shelves[index].tally,
+      shelf.tally,
+    )
+  }
+
   @firings.put(name, firing)
   @history.clear()
   @burning = none
@@ -100,10 +159,19 @@ pub fn State.choose_favorite(edit self, name: Name) {
 }
 
 pub fn State.forget(edit self, name: Name) {
+  claim if (old self).has_all_marks() { @has_all_marks() }
+
   if not @firings.has(name) { fail Refusal.no_such_firing }
   if @burning == name { fail Refusal.still_burning }
   if @favorite == name { fail Refusal.is_favorite }
-  for key in @marks.all().under(name).keys() { @marks.remove(key) }
+  for key in @marks.all().under(name).keys() {
+    invariant every other: (Name, Name, Int) {
+      other.0 == name or @marks.row(other) == (old @marks).row(other)
+    }
+
+    @marks.remove(key)
+  }
+
   @firings.remove(name)
   if @latest == name { @latest = none }
 }
@@ -120,6 +188,7 @@ spec fn State.has_reached(self, earlier: State) -> Bool {
 
 pub fn State.record_all(edit self, datagrams: [Datagram], now: Moment) -> List<Answer> {
   claim @has_reached(old self)
+  claim if (old self).has_all_marks() { @has_all_marks() }
 
   var answers = List<Answer>()
   for datagram in datagrams { answers.push(@record(datagram, now)) }
@@ -129,6 +198,7 @@ pub fn State.record_all(edit self, datagrams: [Datagram], now: Moment) -> List<A
 
 fn State.record(edit self, datagram: Datagram, now: Moment) -> Answer {
   claim @has_reached(old self)
+  claim if (old self).has_all_marks() { @has_all_marks() }
 
   name = @burning else return :idle
   var firing = @firings.get(name) else panic("the firing that's burning is stored")
@@ -152,6 +222,8 @@ pub fn State.marks_of(self, firing: Name, shelf: Name) -> List<Mark> {
 }
 
 fn State.save_marks(edit self, firing: Name, earned: NewMarks) {
+  claim keeps_rows(@marks, old @marks) and has_saved(@marks, firing, earned)
+
   for index, mark in earned.marks {
     @marks.insert((firing, earned.shelf, earned.first + index), mark)
   }
