@@ -25,7 +25,9 @@ pub type Firing {
   pub readonly shelves: List<Shelf>,
   replaced: List<Failure> = [],  // of the failed probes that are no longer on a shelf
 }
-  claim every method { @has_reached(old self) and @curve == old @curve }
+  claim every method {
+    @has_reached(old self) and @curve == old @curve and @started == old @started
+  }
   claim every method { @keeps_failures_of(old self) }
 
 pub Firing is store.Row
@@ -90,6 +92,9 @@ pub fn Firing.record(
       and found is some(index)
       and before.shelves[index].is_new(at))
   claim if fails { self == before }
+  claim if fails reason {
+    reason is :old | :unknown or (reason is :failed and before.has_set_aside(probe))
+  }
 
   // The probe is set aside just when a rule says so. Otherwise, the same reading is now old.
   claim if succeeds and found is some(index) {
@@ -102,6 +107,12 @@ pub fn Firing.record(
       } else {
         not @shelves[index].is_new(at)
       })
+  }
+
+  claim if succeeds and found is some(index) and @shelves[index].probe.failure is none {
+    @shelves[index].probe.name == probe
+      and @shelves[index].probe.latest?.at == at
+      and @shelves[index].probe.latest?.temperature == degrees
   }
 
   claim if succeeds and found is some(index) {

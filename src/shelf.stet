@@ -52,6 +52,7 @@ pub fn Shelf.record(
   claim @has_failed() == (is_left_behind or (old @probe).is_faulty(at, degrees, is_lit))
   claim @probe.name == old @probe.name
   claim if @probe.failure is some(failure) { failure.probe == @probe.name } else { not @is_new(at) }
+  claim @has_failed() or (@probe.latest?.at == at and @probe.latest?.temperature == degrees)
 
   claim result.shelf == @name and result.accounts_for(curve, old @tally, @tally)
 

@@ -200,6 +200,29 @@ fn State.record(edit self, datagram: Datagram, now: Moment) -> Answer {
   claim @has_reached(old self)
   claim if (old self).has_all_marks() { @has_all_marks() }
 
+  // Only a reading that's answered `ok` or `failed` changes anything.
+  claim result is :ok | :failed
+    or (identical(@firings, old @firings) and identical(@marks, old @marks))
+
+  // After `ok`, the saved firing has this very reading as its probe's latest. So a copy is old.
+  claim if result is :ok {
+    @burning is some(name)
+      and @firings.row(name) is some(firing)
+      and not firing.has_set_aside(datagram.probe)
+      and any shelf in firing.shelves {
+        shelf.probe.name == datagram.probe
+          and shelf.probe.latest is some(latest)
+          and latest.temperature == datagram.temperature
+          and firing.started.seconds() + latest.at == (datagram.unix_seconds else now.seconds())
+      }
+  }
+
+  claim if result is :failed {
+    @burning is some(name)
+      and @firings.row(name) is some(firing)
+      and firing.has_set_aside(datagram.probe)
+  }
+
   name = @burning else return :idle
   var firing = @firings.get(name) else panic("the firing that's burning is stored")
   taken = datagram.unix_seconds else now.seconds()
