@@ -131,6 +131,23 @@ test "when the others' readings are late, a probe is set aside at its next readi
   expect state.send(0, 121, flicker(121)) == :failed
 }
 
+test "late readings give a probe away even if the others had left it for just one minute" {
+  var state = three_shelves()
+  state.send_all(0, 0, 120, flicker)
+
+  // They peak at 50.1 degrees away, or at 50. Before 30 minutes, neither counts.
+  peak_at = each(28, 30, 32, 76, 118)
+  height = each(500, 501)
+  for other in [1, 2] {
+    state.send_all(other, 0, 120, minute => {
+      9000 + max(height - 100 * (minute - peak_at).abs(), minute % 2)
+    })
+  }
+
+  is_stuck = height == 501 and peak_at >= 30
+  expect state.send(0, 121, flicker(121)) == if is_stuck { :failed } else { :ok }
+}
+
 test "the last firing's readings say nothing about this one's probes" {
   var state = three_shelves()
   state.send_all(1, 0, 40, minute => 9000 + 30 * minute)

@@ -66,6 +66,12 @@ pub fn Stillness.add(edit self, reading: Reading) {
 pub fn Stillness.note_other_shelf(edit self, at: Elapsed) {
   claim every own: List<Reading> { @describes(own) == (old self).describes(own) }
 
+  // No late reading is left out of the span that the next judgment looks back over.
+  claim if at <= @heard_at { @late is some(span) and span.from <= at <= span.to }
+  claim if old @late is some(was) {
+    @late is some(span) and span.from <= was.from and span.to >= was.to
+  }
+
   if at > @heard_at { return }
   span = @late else Span { from: at, to: at }
   @late = Span { from: min(span.from, at), to: max(span.to, at) }

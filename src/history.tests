@@ -1,0 +1,48 @@
+// The proofs about a still probe take the history's word for what the other shelves read.
+import ./units { Celsius, Elapsed }
+
+type Shelf = Int where 0 <= it <= 1
+
+// Times are in steps of 100 seconds, so that they often meet each other and the end of a period.
+type Steps = Int where 1 <= it <= 7
+type Change = add(Shelf, Steps) | add_two(Shelf, Steps) | forget_last(Shelf, Steps)
+
+fn expect_same_ends(history: History, shelf: Shelf, readings: [Reading], until: Int) {
+  for from in 0..=until by 100 {
+    for to in [from, from + 99, from + 100, from + 700, until] {
+      inside = readings.filter(it => from <= it.at <= to)
+      expected = if inside.is_empty() { none } else { some((inside[0], inside[inside.size - 1])) }
+      expect history.ends(shelf, from, to) == expected
+    }
+  }
+}
+
+test "the history agrees with a plain list of each shelf's readings" (changes: [Change]) {
+  var history = History(), plain = List.filled(2, List<Reading>()), until = 0
+  for number, change in changes.first_items(12) {
+    match change {
+      :add(shelf, steps) | :add_two(shelf, steps) => {
+        first = (plain[shelf].last()?.at else -100) + 100 * steps
+        count = if change is :add_two(_, _) { 2 } else { 1 }
+        readings = List.filled_by(count, it => Reading {
+          at: Elapsed(first + 100 * it),
+          temperature: Celsius(number),
+        })
+
+        history.add(shelf, readings)
+        plain[shelf].extend(readings)
+        until = max(until, first + 200)
+      }
+      :forget_last(shelf, steps) => {
+        from = max((plain[shelf].last()?.at else 0) - 100 * (steps - 1), 0)
+        history.forget_from(shelf, from)
+        plain[shelf].retain(it => it.at < from)
+      }
+    }
+
+    for shelf in 0..2 { expect_same_ends(history, shelf, plain[shelf], until) }
+  }
+
+  history.clear()
+  for shelf in 0..2 { expect_same_ends(history, shelf, [], until) }
+}
