@@ -1,4 +1,5 @@
-// Fires three shelves, and checks each probe against a plain reading of the rule for a still one.
+// Fires three shelves, and checks their probes and saved marks against plain readings of the rules.
+import ./heatwork { Heatwork }
 import ./samples { straight_curve }
 import ./units { Degrees }
 
@@ -184,6 +185,119 @@ test "a spare's difference from the stuck readings doesn't count against a sound
   state.replace_probe(Placement { shelf: "0", probe: "3" })
   state.send_all(3, 30, 40, minute => 9900 + minute)
   state.send_all(2, 0, 40, flicker)
+}
+
+// ## Saved marks
+
+// What `straight_curve` does in a second, at a temperature in hundredths of a degree.
+fn plain_work(hundredths: Int) -> Int { 10 * (hundredths - 100_000).clamp(0, 80_000) }
+
+// The marks for these trusted readings, of which the first is at the start.
+fn plain_marks(trusted: [Sent]) -> List<Mark> {
+  var marks = List<Mark>(), total = Heatwork {}, seen = List<Int>()
+  for index in 1..trusted.size {
+    (from, to) = (10 * trusted[index - 1].tenths, 10 * trusted[index].tenths)
+    seconds = 60 * (trusted[index].minute - trusted[index - 1].minute)
+    for second in 1..=seconds {
+      if seconds > 120 {
+        margin = 1000 + 500 * min(second, seconds - second) / 60
+        total.low += plain_work(min(from, to) - margin)
+        total.high += plain_work(max(from, to) + margin)
+      } else {
+        hundredths = from + (to - from) * second / seconds
+        total.low += plain_work(hundredths)
+        total.high += plain_work(hundredths)
+        seen.push(hundredths)
+      }
+
+      if (60 * trusted[index - 1].minute + second) % 300 == 0 {
+        mean = Degrees.units(seen.sum()).div(300, :half_even)
+        marks.push(Mark { heatwork: total, mean: if seen.size == 300 { mean } else { none } })
+        seen.clear()
+      }
+    }
+  }
+
+  marks
+}
+
+type Shelf = Int where 0 <= it <= 2
+type Wait = Int where 1 <= it <= 7  // in minutes
+type Event = reads(Shelf, Wait, Change) | repeats(Shelf, Wait) | breaks(Shelf) | spare(Shelf)
+
+// `waiting` are the repeats that come after `trusted`.
+data PlainShelf {
+  probe: Int,
+  trusted: List<Sent>,
+  waiting: List<Sent> = [],
+  has_failed: Bool = false,
+}
+
+fn PlainShelf.send(edit self, edit state: State, wait: Int, change: Int) {
+  last = @waiting.last() else @trusted[@trusted.size - 1]
+  sent = Sent { minute: last.minute + wait, tenths: last.tenths + change }
+  @waiting.push(sent)
+
+  var repeated_for = 0, since = @trusted[@trusted.size - 1].minute
+  for it in @waiting {
+    repeated_for += min(it.minute - since, 2)
+    since = it.minute
+  }
+
+  if change.abs() > 300 + 200 * wait or (change == 0 and repeated_for >= 15) { @has_failed = true }
+  expect state.send(@probe, sent.minute, sent.tenths) == if @has_failed { :failed } else { :ok }
+  expect state.send(@probe, sent.minute, sent.tenths) == if @has_failed { :failed } else { :old }
+  if @has_failed { @waiting.clear() }
+  if change != 0 { @trusted.append(replace(edit @waiting, [])) }
+}
+
+// So few events can't take a shelf 50 degrees from another, so the rule for a still probe is idle.
+test "each shelf's saved marks are those of its trusted readings" (events: [Event]) {
+  var state = three_shelves()
+  var shelves = List.filled_by(3, probe => PlainShelf {
+    probe,
+    trusted: [Sent { minute: 0, tenths: 11_000 + 1000 * probe }],
+  })
+
+  for shelf in shelves {
+    expect state.send(shelf.probe, 0, shelf.trusted[0].tenths) == :ok
+  }
+
+  for number, event in events.first_items(12) {
+    match event {
+      :reads(shelf, wait, change) => shelves[shelf].send(edit state, wait, change)
+      :repeats(shelf, wait) => for _ in 0..6 { shelves[shelf].send(edit state, wait, 0) }
+      :breaks(shelf) => shelves[shelf].send(edit state, 1, 501)
+      :spare(shelf) => {
+        state.replace_probe(Placement { shelf: Name("{shelf}"), probe: Name("{3 + number}") })
+        shelves[shelf] = PlainShelf { probe: 3 + number, trusted: shelves[shelf].trusted }
+      }
+    }
+  }
+
+  for index, shelf in shelves {
+    expect state.marks_of("f", Name("{index}")) == plain_marks(shelf.trusted)
+  }
+
+  state.finish()
+  for index, shelf in shelves {
+    expect state.marks_of("f", Name("{index}")) == plain_marks(shelf.trusted + shelf.waiting)
+  }
+}
+
+test "a day's marks come back in order, and apart from those of a shelf with a longer name" {
+  var state = State {}
+  state.set_curve("c", straight_curve())
+  placements = [Placement { shelf: "top", probe: "0" }, Placement { shelf: "top2", probe: "1" }]
+  state.start(Start { name: "f", curve: "c", since: none, placements }, Moment.from_seconds(lit_at))
+  days =
+    [1440, 30].map(it => [Sent { minute: 0, tenths: 12_000 }, Sent { minute: it, tenths: 13_000 }])
+  for probe, day in days {
+    for sent in day { expect state.send(probe, sent.minute, sent.tenths) == :ok }
+  }
+
+  expect state.marks_of("f", "top") == plain_marks(days[0])
+  expect state.marks_of("f", "top2") == plain_marks(days[1])
 }
 
 // ## The rules on every change
