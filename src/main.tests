@@ -646,6 +646,39 @@ test "a firing is compared with the favorite at the same time after its start" {
   })
 }
 
+test "no verdict is given before the first five minutes, or on a shelf that's alone" {
+  with_server(() => {
+    light("spring", "top=p1")
+    ramp("p1", 0, 10, 1180, 1180)
+    expect ask("finish") == "ok" and ask("favorite spring") == "ok"
+    light("summer", "top=p1 bottom=p2")
+    ramp("p1", 0, 4, 1200, 1200)
+    expect row(ask("lag"), "top") == "top - - too early to say"
+    expect row(ask("compare"), "top") == "top - - - - too early to say"
+    expect row(ask("lag spring"), "top") == "top 30.00 - no other shelf to compare with"
+    expect row(ask("compare spring"), "top") == "top 0:10 30.00 30.00 100% level"
+  })
+}
+
+test "a gap in either firing makes the comparison a range, and its time isn't a hold's" {
+  with_server(() => {
+    light("spring", "top=p1")
+    ramp("p1", 0, 20, 1180, 1180)
+    ramp("p1", 50, 70, 1180, 1180)
+    expect ask("finish") == "ok" and ask("favorite spring") == "ok"
+    light("summer", "top=p1")
+    ramp("p1", 0, 70, 1180, 1180)
+    reply = ask("compare")
+    expect row(reply, "top") == "top 1:10 210.00 186.25..233.76 89..113% unsure"
+    expect row(reply, "hold") == "hold 1:10 0:40" and row(reply, "gap") == "gap 0:00 0:30"
+
+    expect ask("finish") == "ok" and ask("favorite summer") == "ok"
+    reply_turned = ask("compare spring")
+    expect row(reply_turned, "top") == "top 1:10 186.25..233.76 210.00 88..112% unsure"
+    expect row(reply_turned, "hold") == "hold 0:40 1:10"
+  })
+}
+
 test "a favorite has to be finished, and counted with the same curve" {
   with_server(() => {
     light("spring", "top=p1")

@@ -151,6 +151,14 @@ test "stages cover every period once, and a hold is never under 20 minutes" (mea
   expect covered == means.size
 }
 
+test "the time in the stages is all of it, and a gap's is that with no temperature" (
+  means: [Mean],
+) {
+  found = of_kiln([marks_of(means.map(it => Int(it)))])
+  expect Trend.all.sum(trend => periods_in(found, trend)) == means.size
+  expect periods_in(found, :gap) == means.count(it => it == unseen)
+}
+
 type Level = Int where 0 <= it <= 60
 type Periods = Int where 1 <= it <= 6
 
