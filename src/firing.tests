@@ -34,6 +34,7 @@ fn Run.send(edit self, shelf: Index, seconds: Int) {
     return
   }
 
+  for it in earned.readings { expect @history.ends(shelf, it.at, it.at) == (it, it) }
   @keep(earned)
 }
 

@@ -202,6 +202,20 @@ test "when a reading arrives several times at once, it counts once" {
   })
 }
 
+test "when several probes send at once, each is told about its own reading" {
+  with_server(() => {
+    light("spring", "top=p1 bottom=p2 door=p3")
+    expect send("p3", 1, "20") == "ok"
+    sent = [("p1", "20"), ("p2", "-999"), ("p3", "20"), ("p4", "20")]
+    for (probe, _) in sent { udp_connect_to(probe, 8091) }
+    answers = simulate(
+      only: [],
+      () => tasks.map(sent, ((probe, degrees)) => send(probe, 1, degrees, probe)),
+    )
+    expect answers == ["ok", "failed", "old", "unknown"]
+  })
+}
+
 test "a reading that can't be saved can be sent again" {
   with_server(() => {
     light("spring", "top=p1")
@@ -339,6 +353,18 @@ test "a firing is divided into stages, and an outage during its hold isn't part 
       """
     expect ask("stages") == expected and ask("stages spring top") == expected
     expect ask("stages spring side") == "error: there's no such shelf"
+  })
+}
+
+test "a shelf has stages of its own, and the kiln's are those of most shelves" {
+  with_server(() => {
+    light("spring", "top=p1 middle=p2 bottom=p3")
+    ramp("p1", 0, 20, 1100, 1200)
+    for probe in ["p2", "p3"] { ramp(probe, 0, 20, 1200, 1200) }
+    expect ask("stages spring top").lines()[1..] == ["climb  0:00   0:20  1113  1188", "ok"]
+    expect ask("stages").lines()[1..] == ["hold   0:00   0:20  1171  1196", "ok"]
+    expect ask("finish") == "ok" and ask("favorite spring") == "ok"
+    expect row(ask("compare"), "hold") == "hold 0:20 0:20"
   })
 }
 
@@ -548,6 +574,16 @@ test "the master reads which shelves lag, and which probe was left out" {
       probe p4 failed at 0:31: jumped from 1400.01 to 20.00
       ok
       """
+  })
+}
+
+test "a shelf isn't said to lag, or to keep pace, if that depends on another's gap" {
+  with_server(() => {
+    light("spring", "top=p1 bottom=p2")
+    ramp("p1", 0, 10, 1200, 1200)
+    ramp("p1", 20, 30, 1200, 1200)
+    ramp("p2", 0, 30, 1180, 1180)
+    expect row(ask("lag"), "bottom") == "bottom 90.00 86..94% unsure, because of a gap"
   })
 }
 

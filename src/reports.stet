@@ -124,6 +124,15 @@ fn lag(state: State, name: Name) -> List<Text> {
 }
 
 fn standing_cells(standing: Standing) -> List<Text> {
+  claim result.size == 3
+  claim (result[2] == "lags")
+    == (standing is :compared(own, rival) and comparison.pace(own, rival) is :lags)
+  claim (result[2] == "keeps pace")
+    == (standing is :compared(own, rival) and comparison.pace(own, rival) is :keeps_pace)
+  claim if standing is :compared(own, rival) {
+    result[0] == amount(own) and result[1] == share(own, rival)
+  }
+
   match standing {
     :excluded(reason) => ["-", "-", "left out: {describe_exclusion(reason)}"]
     :too_early => ["-", "-", "too early to say"]

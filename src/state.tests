@@ -187,6 +187,13 @@ test "a spare's difference from the stuck readings doesn't count against a sound
   state.send_all(2, 0, 40, flicker)
 }
 
+test "a probe's clock may be a minute ahead, and no more" {
+  var state = three_shelves()
+  datagrams =
+    [61, 60].map(it => Datagram { probe: "0", unix_seconds: lit_at + it, temperature: 20 })
+  expect state.record_all(datagrams, Moment.from_seconds(lit_at)) == [:ahead, :ok]
+}
+
 // ## Saved marks
 
 // What `straight_curve` does in a second, at a temperature in hundredths of a degree.
