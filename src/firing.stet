@@ -120,11 +120,11 @@ pub fn Firing.record(
       and result.accounts_for(@curve, before.shelves[index].tally, @shelves[index].tally)
   }
 
-  // No other shelf gains heatwork from it, or has its probe set aside or brought back.
+  // No other shelf gains heatwork from it, and no other probe is set aside, brought back or reset.
   claim every index, shelf in before.shelves {
     index == found
       or (@shelves[index].tally == shelf.tally
-        and @shelves[index].probe.failure == shelf.probe.failure)
+        and @shelves[index].probe.has_same_readings(shelf.probe))
   }
 
   if @has_failed(probe) { fail :failed }

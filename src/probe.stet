@@ -139,6 +139,15 @@ fn Probe.set_aside(edit self, at: Elapsed, fault: Fault) -> List<Reading> {
 
 // ## For the prover
 
+pub spec fn Probe.waiting(self) -> [Reading] { @held }
+
+// Nothing that it has read, or that's waiting, has changed.
+pub spec fn Probe.has_same_readings(self, earlier: Probe) -> Bool {
+  self == Probe { ..earlier, stillness: @stillness } and every own: List<Reading> {
+    @stillness.describes(own) == earlier.stillness.describes(own)
+  }
+}
+
 // This reading can't be real, is a jump, or makes 15 minutes of repeats. A gap counts as 2 of them.
 pub spec fn Probe.is_faulty(self, at: Int, degrees: Degrees, is_lit: Bool) -> Bool {
   if not (-50 <= degrees <= 1800) { return true }

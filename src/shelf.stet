@@ -56,11 +56,24 @@ pub fn Shelf.record(
 
   claim result.shelf == @name and result.accounts_for(curve, old @tally, @tally)
 
+  // Unless it's a repeat that has to wait, a believed reading is counted, after all that waited.
+  claim if not @has_failed() and @probe.latest is some(reading) {
+    if is_lit and old @probe.latest?.temperature == degrees {
+      result.readings.is_empty() and @probe.waiting().last() == reading
+    } else {
+      result.readings == (old @probe).waiting() + [reading]
+    }
+  }
+
   if is_left_behind { @is_latest_stuck = true }
   @count(curve, @probe.check(at, degrees, is_lit, is_left_behind))
 }
 
-pub fn Shelf.note_other_shelf(edit self, at: Elapsed) { @probe.note_other_shelf(at) }
+pub fn Shelf.note_other_shelf(edit self, at: Elapsed) {
+  claim @tally == old @tally and @probe.has_same_readings(old @probe)
+
+  @probe.note_other_shelf(at)
+}
 
 // The old probe's waiting repeats are dropped, since nothing can vouch for them now.
 pub fn Shelf.replace_probe(edit self, probe: Name) {
@@ -71,6 +84,7 @@ pub fn Shelf.replace_probe(edit self, probe: Name) {
 // fault.
 pub fn Shelf.finish(edit self, curve: Curve) -> NewMarks {
   claim result.shelf == @name and result.accounts_for(curve, old @tally, @tally)
+  claim result.readings == (old @probe).waiting()
 
   @count(curve, @probe.release())
 }
