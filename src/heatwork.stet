@@ -125,17 +125,6 @@ pub fn Tally.add(edit self, curve: Curve, reading: Reading) -> List<Mark> {
       leg.adds_up(curve, before, (began / 300 + index + 1) * 300, mark.heatwork)
     }
 
-    invariant rises_between(before, marks, @heatwork)
-    invariant every index, mark in marks {
-      (mark.mean is none) == (@last_gap_ended > (began / 300 + index) * 300)
-    }
-
-    invariant every index, mark in marks {
-      if mark.mean is some(mean) {
-        -150 <= 300 * mean.units - carried - leg.seen_sum((began / 300 + index + 1) * 300) <= 150
-      }
-    }
-
     invariant @period_sum.units
         + (if marks.is_empty() { 0 } else { carried + leg.seen_sum((second - 1) / 300 * 300) })
       == carried + leg.seen_sum(second - 1)

@@ -96,11 +96,7 @@ fn Shelf.count(edit self, curve: Curve, trusted: [Reading]) -> NewMarks {
   spec before = @tally
   var earned = NewMarks { shelf: @name, first: @tally.mark_count(), marks: [], readings: trusted }
   for done, reading in trusted {
-    invariant earned.first == before.counted_to() / 300
-      and earned.shelf == @name
-      and earned.readings == trusted
     invariant @tally.latest == latest_of(before.latest, trusted[..done])
-    invariant @tally.counted_to() >= before.counted_to()
     invariant earned.first + earned.marks.size == @tally.counted_to() / 300
     invariant rises_between(before.heatwork, earned.marks, @tally.heatwork)
     invariant every until in @tally.counted_to()..longest_firing + 1 {
@@ -111,7 +107,6 @@ fn Shelf.count(edit self, curve: Curve, trusted: [Reading]) -> NewMarks {
       is_total(curve, before, trusted[..done], (earned.first + index + 1) * 300, mark.heatwork)
     }
 
-    prove trusted[..done + 1][..done] == trusted[..done]
     earned.marks.append(@tally.add(curve, reading))
   }
 

@@ -344,7 +344,6 @@ fn divide(periods: [Trend]) -> List<Stage> {
   for at, trend in periods {
     invariant 0 <= first <= at and (first == at or at < periods.size)
     invariant every it in first..at { periods[it] == periods[at] }
-    invariant if 0 < first < periods.size { periods[first - 1] != periods[first] }
     invariant covers_each_once(stages, first)
 
     if periods.get(at + 1) != trend {

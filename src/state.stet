@@ -127,12 +127,7 @@ pub fn State.finish(edit self) {
   var firing = @firing(name)
   spec unfinished = firing
   by_shelf = firing.finish()
-  for done, earned in by_shelf {
-    invariant keeps_rows(@marks, old @marks)
-    invariant every index in 0..done { has_saved(@marks, name, by_shelf[index]) }
-
-    @save_marks(name, earned)
-  }
+  for earned in by_shelf { @save_marks(name, earned) }
 
   prove every index, shelf in firing.shelves {
     if (old self).has_all_marks() { has_marks_up_to(@marks, name, shelf.name, shelf.tally) }

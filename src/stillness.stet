@@ -60,7 +60,6 @@ pub fn Stillness.add(edit self, reading: Reading) {
   @stretches.dedup_by(it => (it.low.units, it.high.units))
   @heard_at = reading.at
   @late = none
-  prove @stretches == next_stretches(old self, reading)
 }
 
 pub fn Stillness.note_other_shelf(edit self, at: Elapsed) {

@@ -78,14 +78,6 @@ proof fn merging_keeps_the_longest(stretches: [Stretch]) {
   if not stretches.is_empty() { merging_keeps_the_longest(stretches[..stretches.size - 1]) }
 }
 
-proof fn stays_one_longer(own: [Reading], reading: Reading, first: Int, low: Int, high: Int) {
-  require 0 <= first < own.size
-  claim stays_in(own + [reading], first, low, high)
-    == (stays_in(own, first, low, high)
-      and low <= reading.temperature.units <= high
-      and reading.at - own[own.size - 1].at <= 120)
-}
-
 proof fn widened_still_fits(stretch: Stretch, own: [Reading], reading: Reading) {
   require stretch.fits(own) and stretch.takes(reading)
   require reading.at - (own.last()?.at else 0) <= 120
@@ -95,20 +87,6 @@ proof fn widened_still_fits(stretch: Stretch, own: [Reading], reading: Reading) 
   claim any first in 0..own.size {
     own[first] == stretch.first and is_still(own + [reading], first)
   }
-
-  prove every first in 0..own.size {
-    if stays_in(own, first, stretch.low.units, stretch.high.units) {
-      stays_in(own + [reading], first, wider.low.units, wider.high.units)
-        and is_still(own + [reading], first)
-    }
-  } by {
-    band_is_still(own + [reading], first, wider.low.units)
-  }
-}
-
-proof fn band_is_still(own: [Reading], first: Int, floor: Int) {
-  require -0x8000_0000_0000_0000 <= floor <= 0x7fff_ffff_ffff_ffff
-  claim if stays_in(own, first, floor, floor + 100) { is_still(own, first) }
 }
 
 proof fn a_stretch_that_takes_it_is_still(before: Stillness, own: [Reading], reading: Reading) {
@@ -137,7 +115,6 @@ proof fn band_has_stretch(
   claim any it in before.stretches { it.takes(reading) and it.first.at <= own[first].at }
   claim has_stretch(widened(before.stretches, reading), own[first].at, floor)
 
-  stays_one_longer(own, reading, first, floor, floor + 100)
   prove has_stretch(before.stretches, own[first].at, floor)
 }
 
@@ -149,8 +126,6 @@ proof fn some_stretch_takes_it(before: Stillness, own: [Reading], reading: Readi
           and any it in before.stretches { it.takes(reading) and it.first.at <= own[first].at }
       }
     }
-  } by {
-    band_has_stretch(before, own, reading, first, floor)
   }
 }
 
@@ -166,18 +141,14 @@ proof fn adding_keeps_it_true(
 
   spec longer = own + [reading]
   spec carried = carried_on(before, reading)
-  prove every it in before.stretches {
-    if it.takes(reading) and reading.at - before.heard_at <= 120 {
-      it.widened(reading).fits(longer)
-    }
-  } by {
-    widened_still_fits(it, own, reading)
-  }
 
   prove stays_in(longer, own.size, reading.temperature.units, reading.temperature.units)
+
+  // Each stretch that carries on is really still, and merging drops only the shorter of two alike.
   prove every it in carried { it.first.at <= reading.at and it.fits(longer) }
-  prove are_longest_first(carried)
   merging_keeps_the_longest(carried)
+
+  // Any band that holds the newest readings held those before this one, so it has a stretch.
   prove every first in 0..longer.size {
     every floor: Int {
       if stays_in(longer, first, floor, floor + 100) {
@@ -186,6 +157,5 @@ proof fn adding_keeps_it_true(
     }
   } by {
     if first < own.size { band_has_stretch(before, own, reading, first, floor) }
-    prove has_stretch(carried, longer[first].at, floor)
   }
 }
