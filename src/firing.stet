@@ -24,6 +24,8 @@ pub type Firing {
   pub readonly curve: Curve,
   pub readonly shelves: List<Shelf>,
   replaced: List<Failure> = [],  // of the failed probes that are no longer on a shelf
+  // when each probe that was taken off a shelf had last given a reading
+  taken_off: Map<Name, Elapsed> = Map(),
 }
   claim every method {
     @has_reached(old self) and @curve == old @curve and @started == old @started
@@ -90,7 +92,8 @@ pub fn Firing.record(
   claim succeeds
     == (not before.has_set_aside(probe)
       and found is some(index)
-      and before.shelves[index].is_new(at))
+      and before.shelves[index].is_new(at)
+      and at > (before.taken_off.get(probe) else -1))
   claim if fails { self == before }
   claim if fails reason {
     reason is :old | :unknown or (reason is :failed and before.has_set_aside(probe))
@@ -131,6 +134,7 @@ pub fn Firing.record(
   is_lit = degrees >= lit_from or @is_lit_around(at)
   index = @shelves.find_where(it => it.probe.name == probe) else fail :unknown
   if not @shelves[index].is_new(at) { fail :old }
+  if @taken_off.get(probe) is some(latest) and at <= latest { fail :old }
   stuck_since = @stuck_since(history, index, at, degrees)
   earned = @shelves[index].record(@curve, at, degrees, is_lit, stuck_since is not none)
 
@@ -242,6 +246,8 @@ pub fn Firing.replace_probe(edit self, placement: Placement) {
     @replaced.push(failure)
   }
 
+  // If the old probe goes on another shelf, what it has already sent mustn't count again there.
+  if shelf.probe.stillness.latest_at() is some(at) { @taken_off[shelf.probe.name] = at }
   shelf.replace_probe(placement.probe)
 }
 

@@ -315,6 +315,18 @@ test "a failed probe is still named after a spare, a power failure and the finis
   })
 }
 
+test "a reading that's sent again after its probe has moved doesn't count for the new shelf" {
+  with_server(() => {
+    light("spring", "top=p1 bottom=p2")
+    expect [send("p2", 0, "1100"), send("p1", 0, "1119"), send("p1", 2, "1121")]
+      == ["ok", "ok", "ok"]
+    expect ask("replace top=p3") == "ok" and ask("replace bottom=p1") == "ok"
+    expect send("p1", each(1, 2), "1121") == "old"
+    expect row(ask("status"), "bottom").starts_with("bottom p1 0:00 1100.00 0.00 ")
+    expect send("p1", 3, "1101") == "ok"
+  })
+}
+
 test "a spare whose first reading is a jump adds nothing to its shelf" {
   with_server(() => {
     light("spring", "top=p1")

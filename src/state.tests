@@ -177,6 +177,18 @@ test "jumps are checked again once a spare has given a reading, and not before" 
   expect state.send(5, 31, 9000) == :failed
 }
 
+test "a probe's own readings stay old wherever it's moved, and its shelves' don't follow it" {
+  var state = three_shelves()
+  expect state.send(0, 0, 9000) == :ok and state.send(1, 5, 9000) == :ok
+
+  // Probe 0 passes through shelf 1 without a reading, and ends up on shelf 2.
+  for (shelf, probe) in [(0, 3), (1, 0), (1, 4), (2, 0)] {
+    state.replace_probe(Placement { shelf: Name("{shelf}"), probe: Name("{probe}") })
+  }
+
+  expect state.send(0, 0, 9000) == :old and state.send(0, 1, 9001) == :ok
+}
+
 test "a spare's difference from the stuck readings doesn't count against a sound probe" {
   var state = three_shelves()
   state.send_all(1, 0, 30, minute => 9000 + 30 * minute)

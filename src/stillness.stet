@@ -43,6 +43,19 @@ pub fn Stillness.new() -> Stillness {
   Stillness {}
 }
 
+// The time of the latest reading that it was given.
+pub fn Stillness.latest_at(self) -> Elapsed? {
+  claim every own: List<Reading> {
+    if @describes(own) { result == own.last()?.at }
+  } by {
+    if own.last() is some(last) {
+      prove stays_in(own, own.size - 1, last.temperature.units, last.temperature.units + 100)
+    }
+  }
+
+  if @stretches.is_empty() { none } else { @heard_at }
+}
+
 pub fn Stillness.add(edit self, reading: Reading) {
   claim every own: List<Reading> {
     if (old self).describes(own) and reading.at >= old @heard_at { @describes(own + [reading]) }
