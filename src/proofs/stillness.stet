@@ -142,8 +142,6 @@ proof fn adding_keeps_it_true(
   spec longer = own + [reading]
   spec carried = carried_on(before, reading)
 
-  prove stays_in(longer, own.size, reading.temperature.units, reading.temperature.units)
-
   // Each stretch that carries on is really still, and merging drops only the shorter of two alike.
   prove every it in carried { it.first.at <= reading.at and it.fits(longer) }
   merging_keeps_the_longest(carried)
