@@ -206,6 +206,10 @@ fn compare(state: State, name: Name) -> List<Text> {
 }
 
 fn match_cells(found: Match) -> List<Text> {
+  claim if found is :matched(it) {
+    result.size == 5 and result[4] == favorite.verdict(it.own, it.favorite).name
+  }
+
   why_not = match found {
     :matched(it) => return [
       hours(it.periods * period),
