@@ -630,6 +630,20 @@ test "a dead probe whose last digit flickers is named, and its shelf doesn't lag
   })
 }
 
+test "a dead probe is named even if all of its readings came before the other shelves'" {
+  with_server(() => {
+    light_porcelain("top=p1 middle=p2 bottom=p3")
+    for shelf, probe in ["p1", "p2", "p3"] {
+      for minute in 0..=60 {
+        expect send_tenths(probe, minute, dead_top(minute)[shelf]) == "ok"
+      }
+    }
+
+    expect ask(each("finish", "replace top=p4")) == "ok"
+    expect failed_probes(ask("lag")) == ["probe p1 failed at 1:00: stuck at 22.00"]
+  })
+}
+
 test "a spare isn't checked for a jump against a flickering probe's readings" {
   with_server(() => {
     _ = fire_three(35, dead_top)
