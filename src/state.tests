@@ -10,6 +10,16 @@ type Motion = still | creeps | moves(Change) | silent
 data Phase { minutes: Minutes, top: Motion, middle: Motion, bottom: Motion }
 data Sent { minute: Int, tenths: Int }
 
+// How far a shelf moves in this minute, or none if its probe sends nothing.
+fn Motion.change(self, minute: Int) -> Int? {
+  match self {
+    :still => 0
+    :creeps => if minute % 4 == 0 { 1 } else { 0 }
+    :moves(change) => change
+    :silent => none
+  }
+}
+
 const lit_at = 1_583_020_800
 
 fn three_shelves() -> State {
@@ -62,12 +72,7 @@ test "a still probe is set aside just when most other shelves have left it" (pha
     for _ in 0..phase.minutes {
       for probe, motion in [phase.top, phase.middle, phase.bottom] {
         if has_failed[probe] { continue }
-        levels[probe] += match motion {
-          :still => 0
-          :creeps => if minute % 4 == 0 { 1 } else { 0 }
-          :moves(change) => change
-          :silent => continue
-        }
+        levels[probe] += motion.change(minute) else continue
 
         // No reading repeats the last, so the rule for repeats never applies.
         var tenths = levels[probe]
@@ -92,6 +97,53 @@ test "a still probe is set aside just when most other shelves have left it" (pha
 
       minute += 1
     }
+  }
+}
+
+// What a probe reads, never the same twice in a row.
+fn log_of(probe: Int, phases: [Phase]) -> List<Sent> {
+  var log = List<Sent>(), level = 9000 + 300 * probe
+  motions = phases.flat_map(it => List.filled(it.minutes, [it.top, it.middle, it.bottom][probe]))
+  for minute, motion in motions {
+    level += motion.change(minute) else continue
+    log.push(Sent { minute, tenths: if log.last()?.tenths == level { level + 1 } else { level } })
+  }
+
+  log
+}
+
+// A probe's next few readings, sent together.
+data Burst { probe: Shelf, count: Minutes }
+
+test "in whatever order the readings come, no probe ends up stuck and unnamed" (
+  phases: [Phase],
+  bursts: [Burst],
+  is_replaced: Bool,
+) {
+  var state = three_shelves(), sent = [0; 3]
+  logs = List.filled_by(3, probe => log_of(probe, phases.first_items(4)))
+  turns = bursts.map(it => (Int(it.probe), Int(it.count))) + [(0, 180), (1, 180), (2, 180)]
+  for (probe, count) in turns {
+    for it in logs[probe][sent[probe]..].first_items(count) {
+      expect state.send(probe, it.minute, it.tenths) is :ok | :failed
+      sent[probe] += 1
+    }
+  }
+
+  if is_replaced {
+    state.replace_probe(Placement { shelf: "0", probe: "3" })
+  } else {
+    state.finish()
+  }
+
+  // A shelf whose probe has failed is no evidence against the first.
+  firing = state.firing("f")
+  if firing.has_failed("1") or firing.has_failed("2") { return }
+  last = logs[0].last() else return
+  if is_stuck_at(last.minute, still_stretch(logs[0]), logs[1..]) { expect firing.has_failed("0") }
+  if firing.failures().first() is some(failure) {
+    stretch = still_stretch(logs[0].filter(it => 60 * it.minute <= failure.at))
+    expect 60 * stretch[0].minute <= failure.at - 30 * 60
   }
 }
 
