@@ -149,6 +149,30 @@ pub fn Firing.record(
   earned
 }
 
+// The other shelves' readings may have come since a probe's latest. So one that will send no more
+// is judged again, at that reading.
+pub fn Firing.judge_again(edit self, edit history: History, name: Name) {
+  claim every index, shelf in @shelves { shelf.tally == old @shelves[index].tally }
+
+  // That shelf's probe is set aside just when the rule for a still one says so, and no other is.
+  spec before = old self
+  spec found = before.shelves.find_where(it => it.name == name)
+  claim every index, shelf in before.shelves {
+    @shelves[index].has_failed()
+      == (shelf.has_failed()
+        or (index == found
+          and shelf.probe.latest is some(latest)
+          and before.stuck_since(old history, index, latest.at, latest.temperature) is not none))
+  }
+
+  index = @shelves.find_where(it => it.name == name) else return
+  if @shelves[index].has_failed() { return }
+  latest = @shelves[index].probe.latest else return
+  since = @stuck_since(history, index, latest.at, latest.temperature) else return
+  @shelves[index].set_aside_as_stuck()
+  history.forget_from(index, since)
+}
+
 fn Firing.stuck_since(
   self,
   history: History,

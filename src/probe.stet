@@ -108,6 +108,15 @@ pub fn Probe.check(
 
 pub fn Probe.note_other_shelf(edit self, at: Elapsed) { @stillness.note_other_shelf(at) }
 
+// For a probe that's found to be stuck after its latest reading was believed.
+pub fn Probe.set_aside_as_stuck(edit self) {
+  require @failure is none and @latest is not none
+  claim @name == old @name and @held.is_empty() and @failure?.probe == @name
+
+  latest = @latest else panic("a stuck probe has a reading")
+  _ = @set_aside(latest.at, :stuck(latest.temperature))
+}
+
 // Gives up the readings that were waiting.
 pub fn Probe.release(edit self) -> List<Reading> {
   @repeating_for = 0

@@ -69,6 +69,15 @@ pub fn Shelf.record(
   @count(curve, @probe.check(at, degrees, is_lit, is_left_behind))
 }
 
+pub fn Shelf.set_aside_as_stuck(edit self) {
+  require not @has_failed() and @probe.latest is not none
+  claim @tally == old @tally and @probe.name == old @probe.name
+  claim @probe.failure?.probe == @probe.name
+
+  @is_latest_stuck = true
+  @probe.set_aside_as_stuck()
+}
+
 pub fn Shelf.note_other_shelf(edit self, at: Elapsed) {
   claim @tally == old @tally and @probe.has_same_readings(old @probe)
 

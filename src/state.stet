@@ -116,6 +116,7 @@ pub fn State.replace_probe(edit self, placement: Placement) {
 
   name = @burning else fail Refusal.not_burning
   var firing = @firing(name)
+  firing.judge_again(edit @history, placement.shelf)
   firing.replace_probe(placement)
   @firings.put(name, firing)
 }
@@ -125,6 +126,8 @@ pub fn State.finish(edit self) {
 
   name = @burning else fail Refusal.not_burning
   var firing = @firing(name)
+  for shelf in firing.shelves.map(it => it.name) { firing.judge_again(edit @history, shelf) }
+
   spec unfinished = firing
   by_shelf = firing.finish()
   for earned in by_shelf { @save_marks(name, earned) }
