@@ -337,6 +337,23 @@ test "a spare whose first reading is a jump adds nothing to its shelf" {
   })
 }
 
+test "a spare isn't checked for a jump against the reading that a probe kept repeating" {
+  with_server(() => {
+    light("spring", "top=p1 bottom=p2")
+    ramp("p1", 0, 10, 1150, 1160)
+
+    // It dies in an outage, which is long enough for any reading to be believed.
+    for minute in 70..=85 {
+      expect send("p2", minute, "{1150 + minute}") == "ok"
+      expect send("p1", minute, "0") == if minute < 85 { "ok" } else { "failed" }
+    }
+
+    expect ask("replace top=p3") == "ok"
+    expect send("p3", 90, "1240") == "ok"
+    expect failed_probes(ask("status")) == ["probe p1 failed at 1:25: stuck at 0.00"]
+  })
+}
+
 // ## Stages
 
 // Sends a reading every two minutes, both ends included. They flicker, as a real probe's do.
