@@ -251,6 +251,49 @@ test "a spare's difference from the stuck readings doesn't count against a sound
   state.send_all(2, 0, 40, flicker)
 }
 
+type Tenths = Int where 0 <= it <= 13_000
+type Span = Int where 0 <= it <= 90  // in minutes
+
+// A probe works, may fall silent, flickers at some reading and then repeats it.
+data Death { works_for: Span, silent_for: Span, flickers_for: Span, tenths: Tenths }
+
+// Plays it until the probe is set aside, and returns the next minute.
+fn State.play(edit self, death: Death, has_neighbor: Bool, truth_at: fn(Int) -> Int) -> Int {
+  dead_from = death.works_for + death.silent_for
+  for minute in 0..300 {
+    if has_neighbor { expect @send(1, minute, truth_at(minute)) == :ok }
+    if death.works_for <= minute < dead_from { continue }
+    wobble = if minute < dead_from + death.flickers_for { minute % 2 } else { 0 }
+    tenths = if minute < dead_from { truth_at(minute) } else { death.tenths + wobble }
+    if @send(0, minute, tenths) == :failed { return minute + 1 }
+  }
+
+  300
+}
+
+test "what a stuck probe read is never held against a sound one" (
+  death: Death,
+  has_neighbor: Bool,
+) {
+  var state = three_shelves()
+  minute = state.play(death, has_neighbor, it => 9000 + 20 * it)
+  if state.firing("f").failures().first()?.fault is not some(:stuck(_)) { return }
+  state.replace_probe(Placement { shelf: "0", probe: "3" })
+  expect state.send(3, minute, 9000 + 20 * minute) == :ok
+
+  // Nor are its readings kept as evidence against a still probe on another shelf.
+  dead_from = death.works_for + death.silent_for
+  expect state.history.ends(0, 60 * dead_from, 60 * (minute - 1)) is none
+}
+
+test "a cold spare is still refused after a probe that froze at a true reading" {
+  var state = three_shelves()
+  death = Death { works_for: 30, silent_for: 0, flickers_for: 0, tenths: 9600 }
+  minute = state.play(death, each(false, true), it => 9000 + 20 * it)
+  state.replace_probe(Placement { shelf: "0", probe: "3" })
+  expect state.send(3, minute, 250) == :failed
+}
+
 test "a probe's clock may be a minute ahead, and no more" {
   var state = three_shelves()
   datagrams =
