@@ -16,7 +16,7 @@
 ## Other rules
 - A failed probe stays failed for the rest of the firing, even after a single bad reading. Its shelf keeps its heatwork, and rejoins the comparison when a spare takes over.
 - A working probe can be moved to another shelf. What it had already sent stays with the old shelf, and is answered `old`. Any later reading counts for the new one, even if it was taken before the move.
-- A spare's first reading is checked for a jump against the shelf's last trusted one, unless that came from a probe that was found stuck because the other shelves left it.
+- A spare's first reading is checked for a jump against the shelf's last trusted one. After a probe that was stuck repeating itself, it's checked against the last that's over 1 °C from the repeated reading, if there is one. After one that the other shelves left, it isn't checked.
 - A still probe's stretch goes back as far as its readings stay within 1 °C with no gap. So shelves that pass through a dead probe's reading have to get 50 °C further from it than they were at first, and not just 50 °C past it.
 - How far another shelf has moved from a still probe goes by its first and last trusted readings in the stretch. The readings of a stretch that was found stuck don't count against other probes.
 - If the other shelves' readings arrive late, a probe that's still in its stretch is set aside at its next reading, or when it's replaced or the firing is finished, even if they have come back to it since. One that has moved on by then isn't, and nor is one that was replaced before they arrived. A long backlog is sampled, as at every 5 minutes of a day, so a briefer absence in it can be missed.

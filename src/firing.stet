@@ -7,6 +7,7 @@ import ./history { History }
 import ./probe { Failure, stuck_after }
 import ./refusal { Refusal }
 import ./shelf { NewMarks, Shelf }
+import ./stillness { widest_flicker }
 import ./units { Celsius, Degrees, Elapsed, Name, Reading }
 
 const max_shelves = 64
@@ -139,7 +140,12 @@ pub fn Firing.record(
   earned = @shelves[index].record(@curve, at, degrees, is_lit, stuck_since is not none)
 
   // Stuck readings mustn't be evidence against another probe, once a spare has taken over.
-  if stuck_since is some(since) { history.forget_from(index, since) }
+  if stuck_since is some(since) {
+    history.forget_from(index, since)
+  } else if @shelves[index].probe.failure?.fault is some(:stuck(repeated)) {
+    history.forget_last_within(index, repeated - widest_flicker, repeated + widest_flicker)
+  }
+
   history.add(index, earned.readings)
   for other, edit shelf in @shelves {
     if other == index { continue }
@@ -245,7 +251,7 @@ pub fn Firing.failures(self) -> List<Failure> {
   (@replaced + @shelves.filter_map(it => it.probe.failure)).sorted_by(it => it.at)
 }
 
-pub fn Firing.replace_probe(edit self, placement: Placement) {
+pub fn Firing.replace_probe(edit self, history: History, placement: Placement) {
   // A probe that has failed can't be put back, on any shelf.
   claim if (old self).has_set_aside(placement.probe) { fails }
   claim if fails { self == old self }
@@ -263,8 +269,8 @@ pub fn Firing.replace_probe(edit self, placement: Placement) {
 
   if @has_failed(placement.probe) { fail Refusal.probe_failed }
   if @shelves.any(it => it.probe.name == placement.probe) { fail Refusal.probe_in_use }
-  edit shelf =
-    @shelves.first_where(it => it.name == placement.shelf) else fail Refusal.no_such_shelf
+  index = @shelves.find_where(it => it.name == placement.shelf) else fail Refusal.no_such_shelf
+  edit shelf = @shelves[index]
   if shelf.probe.failure is some(failure) {
     if @replaced.size >= max_replaced { fail Refusal.too_many_failures }
     @replaced.push(failure)
@@ -272,7 +278,7 @@ pub fn Firing.replace_probe(edit self, placement: Placement) {
 
   // If the old probe goes on another shelf, what it has already sent mustn't count again there.
   if shelf.probe.stillness.latest_at() is some(at) { @taken_off[shelf.probe.name] = at }
-  shelf.replace_probe(placement.probe)
+  shelf.replace_probe(placement.probe, history.latest(index))
 }
 
 pub fn Firing.finish(edit self) -> List<NewMarks> {

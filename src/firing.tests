@@ -51,8 +51,10 @@ test "whatever the probes do, marks come in order and heatwork only grows" (even
       :repeats(shelf) => {
         for _ in 0..5 { run.send(shelf, 100) }
       }
-      :spare(shelf) =>
-        run.firing.replace_probe(Placement { shelf: Name("{shelf}"), probe: Name("s{number}") })
+      :spare(shelf) => run.firing.replace_probe(run.history, Placement {
+        shelf: Name("{shelf}"),
+        probe: Name("s{number}"),
+      })
     }
 
     expect run.firing.has_reached(before)

@@ -2,7 +2,7 @@
 // moment however late their readings arrive. A shelf is known by its position in the firing.
 import server/store
 import ./heatwork { period }
-import ./units { Reading }
+import ./units { Degrees, longest_firing, Reading }
 
 data Batch { readings: List<Reading> = [] }  // those of one period, oldest first
 
@@ -28,6 +28,8 @@ pub fn History.ends(self, shelf: Int, from: Int, to: Int) -> (Reading, Reading)?
   (first, try @last_through(shelf, to))
 }
 
+pub fn History.latest(self, shelf: Int) -> Reading? { @last_through(shelf, longest_firing) }
+
 fn History.first_from(self, shelf: Int, from: Int) -> Reading? {
   for row in @batches.all().under(shelf).from((shelf, from / period)) {
     batch = row.value()
@@ -50,6 +52,22 @@ pub fn History.forget_from(edit self, shelf: Int, from: Int) {
   for key in @batches.all().under(shelf).from((shelf, from / period)).keys() {
     _ = @batches.update(key, batch => batch.readings.retain(it => it.at < from))
   }
+}
+
+// Forgets a shelf's last readings, as far back as they're all from `low` through `high`.
+pub fn History.forget_last_within(edit self, shelf: Int, low: Degrees, high: Degrees) {
+  kept = @last_outside(shelf, low, high)
+  @forget_from(shelf, kept.map(it => it.at + 1) else 0)
+}
+
+fn History.last_outside(self, shelf: Int, low: Degrees, high: Degrees) -> Reading? {
+  for row in @batches.all().under(shelf).reversed() {
+    batch = row.value()
+    found = batch.readings.last_where(it => it.temperature < low or it.temperature > high)
+    return found else continue
+  }
+
+  none
 }
 
 pub fn History.clear(edit self) { @batches.clear() }

@@ -5,9 +5,15 @@ type Shelf = Int where 0 <= it <= 1
 
 // Times are in steps of 100 seconds, so that they often meet each other and the end of a period.
 type Steps = Int where 1 <= it <= 7
-type Change = add(Shelf, Steps) | add_two(Shelf, Steps) | forget_last(Shelf, Steps)
+
+type Change =
+  | add(Shelf, Steps)
+  | add_two(Shelf, Steps)
+  | forget_last(Shelf, Steps)
+  | forget_within(Shelf, low: Steps, width: Steps)
 
 fn expect_same_ends(history: History, shelf: Shelf, readings: [Reading], until: Int) {
+  expect history.latest(shelf) == readings.last()
   for from in 0..=until by 100 {
     for to in [from, from + 99, from + 100, from + 700, until] {
       inside = readings.filter(it => from <= it.at <= to)
@@ -37,6 +43,13 @@ test "the history agrees with a plain list of each shelf's readings" (changes: [
         from = max((plain[shelf].last()?.at else 0) - 100 * (steps - 1), 0)
         history.forget_from(shelf, from)
         plain[shelf].retain(it => it.at < from)
+      }
+      :forget_within(shelf, low, width) => {
+        (coolest, warmest) = (Celsius(low - 1), Celsius(low + width - 2))
+        history.forget_last_within(shelf, coolest, warmest)
+        while plain[shelf].last() is some(last) and coolest <= last.temperature <= warmest {
+          _ = plain[shelf].pop()
+        }
       }
     }
 

@@ -29,7 +29,7 @@ pub type Probe {
 
 pub Probe is store.Row
 
-// A spare starts from its shelf's last trusted reading, so that its first one is checked too.
+// A spare starts from its shelf's last sound reading, so that its first one is checked too.
 pub fn Probe.new(name: Name, latest: Reading? = none) -> Probe { Probe { name, latest } }
 
 // Returns the readings that can now be trusted, oldest first. `is_left_behind` is the verdict of

@@ -9,7 +9,7 @@ pub type Shelf {
   pub readonly name: Name,
   pub readonly probe: Probe,
   pub readonly tally: Tally,
-  is_latest_stuck: Bool = false,  // whether the tally ends with readings that proved to be stuck
+  is_latest_stuck: Bool = false,  // whether the tally ends with a stretch that the others left
 }
   claim every method {
     @name == old @name and @tally.heatwork.has_reached(old @tally.heatwork)
@@ -28,7 +28,10 @@ pub fn Shelf.new(name: Name, probe: Name) -> Shelf {
 pub fn Shelf.has_failed(self) -> Bool { @probe.failure is not none }
 
 // The time of the shelf's latest reading, whether or not that has been counted yet.
-pub fn Shelf.heard_at(self) -> Elapsed? { @probe.latest?.at else @tally.latest?.at }
+pub fn Shelf.heard_at(self) -> Elapsed? {
+  counted = @tally.latest else return @probe.latest?.at
+  max(counted.at, @probe.latest?.at else 0)
+}
 
 // Whether a reading from this time would come after all that the shelf has had.
 pub fn Shelf.is_new(self, at: Elapsed) -> Bool {
@@ -84,9 +87,10 @@ pub fn Shelf.note_other_shelf(edit self, at: Elapsed) {
   @probe.note_other_shelf(at)
 }
 
-// The old probe's waiting repeats are dropped, since nothing can vouch for them now.
-pub fn Shelf.replace_probe(edit self, probe: Name) {
-  @probe = Probe(probe, if @is_latest_stuck { none } else { @tally.latest })
+// The old probe's waiting repeats are dropped, since nothing can vouch for them now. `last_sound`
+// is the shelf's last trusted reading that wasn't found to be stuck.
+pub fn Shelf.replace_probe(edit self, probe: Name, last_sound: Reading?) {
+  @probe = Probe(probe, if @is_latest_stuck { none } else { last_sound })
 }
 
 // Counts the repeats that were still waiting when the firing ended, since they never became a

@@ -339,10 +339,11 @@ type Shelf = Int where 0 <= it <= 2
 type Wait = Int where 1 <= it <= 7  // in minutes
 type Event = reads(Shelf, Wait, Change) | repeats(Shelf, Wait) | breaks(Shelf) | spare(Shelf)
 
-// `waiting` are the repeats that come after `trusted`.
+// `waiting` are the repeats that come after `trusted`. `sound` leaves out what was found stuck.
 data PlainShelf {
   probe: Int,
   trusted: List<Sent>,
+  sound: List<Sent>,
   waiting: List<Sent> = [],
   has_failed: Bool = false,
 }
@@ -350,27 +351,47 @@ data PlainShelf {
 fn PlainShelf.send(edit self, edit state: State, wait: Int, change: Int) {
   last = @waiting.last() else @trusted[@trusted.size - 1]
   sent = Sent { minute: last.minute + wait, tenths: last.tenths + change }
+  if not @has_failed { @judge(sent) }
+  expect state.send(@probe, sent.minute, sent.tenths) == if @has_failed { :failed } else { :ok }
+  expect state.send(@probe, sent.minute, sent.tenths) == if @has_failed { :failed } else { :old }
+}
+
+fn PlainShelf.judge(edit self, sent: Sent) {
+  previous = @waiting.last() else @sound.last() else sent
+  is_repeat = previous != sent and previous.tenths == sent.tenths
   @waiting.push(sent)
 
-  var repeated_for = 0, since = @trusted[@trusted.size - 1].minute
+  var repeated_for = 0, since = @sound.last()?.minute else sent.minute
   for it in @waiting {
     repeated_for += min(it.minute - since, 2)
     since = it.minute
   }
 
-  if change.abs() > 300 + 200 * wait or (change == 0 and repeated_for >= 15) { @has_failed = true }
-  expect state.send(@probe, sent.minute, sent.tenths) == if @has_failed { :failed } else { :ok }
-  expect state.send(@probe, sent.minute, sent.tenths) == if @has_failed { :failed } else { :old }
+  is_stuck = is_repeat and repeated_for >= 15
+  is_jump = (sent.tenths - previous.tenths).abs() > 300 + 200 * (sent.minute - previous.minute)
+  @has_failed = is_stuck or is_jump or sent.tenths < -500
   if @has_failed { @waiting.clear() }
-  if change != 0 { @trusted.append(replace(edit @waiting, [])) }
+  while is_stuck and @sound.last() is some(it) and (it.tenths - sent.tenths).abs() <= 10 {
+    _ = @sound.pop()
+  }
+
+  if not is_repeat {
+    @sound.extend(@waiting)
+    @trusted.append(replace(edit @waiting, []))
+  }
+}
+
+// A jump, or a reading that's out of range if a spare has no recent one to jump from.
+fn PlainShelf.break_down(edit self, edit state: State) {
+  @send(edit state, 1, if @sound.last() == @trusted.last() { 501 } else { -15_000 })
 }
 
 // So few events can't take a shelf 50 degrees from another, so the rule for a still probe is idle.
 test "each shelf's saved marks are those of its trusted readings" (events: [Event]) {
   var state = three_shelves()
-  var shelves = List.filled_by(3, probe => PlainShelf {
-    probe,
-    trusted: [Sent { minute: 0, tenths: 11_000 + 1000 * probe }],
+  var shelves = List.filled_by(3, probe => {
+    first = Sent { minute: 0, tenths: 11_000 + 1000 * probe }
+    PlainShelf { probe, trusted: [first], sound: [first] }
   })
 
   for shelf in shelves {
@@ -381,10 +402,15 @@ test "each shelf's saved marks are those of its trusted readings" (events: [Even
     match event {
       :reads(shelf, wait, change) => shelves[shelf].send(edit state, wait, change)
       :repeats(shelf, wait) => for _ in 0..6 { shelves[shelf].send(edit state, wait, 0) }
-      :breaks(shelf) => shelves[shelf].send(edit state, 1, 501)
+      :breaks(shelf) => shelves[shelf].break_down(edit state)
       :spare(shelf) => {
         state.replace_probe(Placement { shelf: Name("{shelf}"), probe: Name("{3 + number}") })
-        shelves[shelf] = PlainShelf { probe: 3 + number, trusted: shelves[shelf].trusted }
+        shelves[shelf] = PlainShelf {
+          ..shelves[shelf],
+          probe: 3 + number,
+          waiting: [],
+          has_failed: false,
+        }
       }
     }
   }

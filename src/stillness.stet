@@ -9,7 +9,7 @@ import ./units { Degrees, Elapsed, Reading }
 
 // A probe is stuck if it has stayed within `widest_flicker` for `still_for` seconds, and most of
 // the other shelves have got more than `left_by` further from it.
-const widest_flicker: Degrees = 1
+pub const widest_flicker: Degrees = 1
 const still_for = 30 * 60
 const left_by: Degrees = 50
 
