@@ -266,6 +266,18 @@ test "a probe that stays at room temperature is stuck once another shows that th
   })
 }
 
+test "a probe that's stuck hot doesn't take the sound ones in a cold kiln with it" {
+  with_server(() => {
+    light("spring", "top=p1 middle=p2 bottom=p3")
+    for minute in 0..=20 {
+      expect [send("p1", minute, "20"), send("p2", minute, "20.3")] == ["ok", "ok"]
+      expect send("p3", minute, "1110") == if minute < 15 { "ok" } else { "failed" }
+    }
+
+    expect failed_probes(ask("status")) == ["probe p3 failed at 0:15: stuck at 1110.00"]
+  })
+}
+
 test "repeats that are still waiting are counted when the firing is finished" {
   with_server(() => {
     light("spring", "top=p1")
