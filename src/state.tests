@@ -294,6 +294,25 @@ test "a cold spare is still refused after a probe that froze at a true reading" 
   expect state.send(3, minute, 250) == :failed
 }
 
+type Cold = Int where 0 <= it <= 999  // in tenths of a degree
+
+test "in whatever order they send, a frozen probe can't make a cold kiln's seem stuck" (
+  frozen_at: Tenths,
+  resting_at: Cold,
+  bursts: [Burst],
+) {
+  var state = three_shelves(), sent = [0; 3]
+  for burst in bursts.first_items(12) {
+    for _ in 0..burst.count {
+      is_frozen = burst.probe == 0
+      tenths = if is_frozen { frozen_at } else { resting_at }
+      answer = state.send(burst.probe, sent[burst.probe], tenths)
+      expect answer == if is_frozen and tenths >= 1000 and sent[0] >= 15 { :failed } else { :ok }
+      sent[burst.probe] += 1
+    }
+  }
+}
+
 test "a probe's clock may be a minute ahead, and no more" {
   var state = three_shelves()
   datagrams =
