@@ -102,7 +102,7 @@ pub fn Firing.record(
 
   // The probe is set aside just when a rule says so. Otherwise, the same reading is now old.
   claim if succeeds and found is some(index) {
-    is_hot = degrees >= 100 or before.has_hot_probe_around(at)
+    is_hot = degrees >= 100 or before.has_hot_probe_around(old history, at)
     @shelves[index].has_failed()
         == (before.shelves[index].probe.is_faulty(at, degrees, is_hot)
           or before.stuck_since(old history, index, at, degrees) is not none)
@@ -132,7 +132,7 @@ pub fn Firing.record(
   }
 
   if @has_failed(probe) { fail :failed }
-  is_lit = degrees >= lit_from or @is_lit_around(at)
+  is_lit = degrees >= lit_from or @is_lit_around(history, at)
   index = @shelves.find_where(it => it.probe.name == probe) else fail :unknown
   if not @shelves[index].is_new(at) { fail :old }
   if @taken_off.get(probe) is some(latest) and at <= latest { fail :old }
@@ -212,25 +212,29 @@ fn Firing.stuck_since(
   @shelves[index].probe.stillness.stuck_since(reading, history, index, others)
 }
 
-// This is what gives away a probe that's stuck at room temperature.
-fn Firing.is_lit_around(self, at: Elapsed) -> Bool {
-  claim result == @has_hot_probe_around(at)
+// This is what gives away a probe that's stuck at room temperature. A hot probe that has never
+// moved may be the stuck one, and its shelf has just one trusted reading until it does.
+fn Firing.is_lit_around(self, history: History, at: Elapsed) -> Bool {
+  claim result == @has_hot_probe_around(history, at)
 
-  @shelves.any(shelf => {
-    latest = shelf.probe.latest else return false
+  any index, shelf in @shelves {
     not shelf.has_failed()
+      and shelf.probe.latest is some(latest)
       and latest.temperature >= lit_from
       and (at - latest.at).abs() <= stuck_after
-  })
+      and history.has_several(index)
+  }
 }
 
-// Some working probe's latest reading is 100 degrees or more, and within 15 minutes of this time.
-spec fn Firing.has_hot_probe_around(self, at: Int) -> Bool {
-  any shelf in @shelves {
+// Some working probe's latest reading is 100 degrees or more, and within 15 minutes of this time,
+// and its shelf has had more than one that's trusted.
+spec fn Firing.has_hot_probe_around(self, history: History, at: Int) -> Bool {
+  any index, shelf in @shelves {
     shelf.probe.failure is none
       and shelf.probe.latest is some(latest)
       and latest.temperature >= 100
       and at - 15 * 60 <= latest.at <= at + 15 * 60
+      and history.has_several(index)
   }
 }
 

@@ -30,6 +30,10 @@ pub fn History.ends(self, shelf: Int, from: Int, to: Int) -> (Reading, Reading)?
 
 pub fn History.latest(self, shelf: Int) -> Reading? { @last_through(shelf, longest_firing) }
 
+pub fn History.has_several(self, shelf: Int) -> Bool {
+  @ends(shelf, 0, longest_firing) is some((first, last)) and first.at < last.at
+}
+
 fn History.first_from(self, shelf: Int, from: Int) -> Reading? {
   for row in @batches.all().under(shelf).from((shelf, from / period)) {
     batch = row.value()

@@ -14,6 +14,7 @@ type Change =
 
 fn expect_same_ends(history: History, shelf: Shelf, readings: [Reading], until: Int) {
   expect history.latest(shelf) == readings.last()
+  expect history.has_several(shelf) == (readings.size > 1)
   for from in 0..=until by 100 {
     for to in [from, from + 99, from + 100, from + 700, until] {
       inside = readings.filter(it => from <= it.at <= to)

@@ -313,6 +313,14 @@ test "in whatever order they send, a frozen probe can't make a cold kiln's seem 
   }
 }
 
+test "a hot probe shows that the kiln is lit as soon as it has moved" {
+  var state = three_shelves()
+  for minute in 0..=19 {
+    expect state.send(1, minute, if minute < 5 { 9000 } else { flicker(minute) }) == :ok
+    expect state.send(0, minute, 220) == if minute < 19 { :ok } else { :failed }
+  }
+}
+
 test "a probe's clock may be a minute ahead, and no more" {
   var state = three_shelves()
   datagrams =
