@@ -682,6 +682,28 @@ test "a spare isn't checked for a jump against a flickering probe's readings" {
   })
 }
 
+test "a stuck probe's shelf is still left out while its spare has sent nothing" {
+  with_server(() => {
+    _ = fire_three(35, it => [12_500 + it % 2, 12_000 - 20 * it, 12_000 - 20 * it])
+    before = ask("lag")
+    expect row(before, "middle") == "middle 3.23 100% keeps pace"
+    expect ask("replace top=p4") == "ok"
+    expect ask("lag") == before
+
+    expect ask("finish") == "ok" and ask("favorite spring") == "ok"
+    expect ask("lag") == before
+    expect row(ask("compare"), "top") == "top - - - - left out: its probe failed"
+  })
+}
+
+test "a stuck probe's shelf rejoins the comparison at its spare's first reading" {
+  with_server(() => {
+    _ = fire_three(35, dead_top)
+    expect ask("replace top=p4") == "ok" and send("p4", 36, "130.0") == "ok"
+    expect row(ask("lag"), "top") == "top 0.00 - keeps pace"
+  })
+}
+
 test "a still probe isn't stuck if only half of the other shelves move away" {
   with_server(() => {
     expect fire_three(120, it => [11_100 + it % 2, 11_100 + 10 * it, 11_100 + it % 2]) == "ok"
