@@ -76,6 +76,11 @@ pub fn between_shelves(firing: Firing, marks: [List<Mark>]) -> Comparison {
     (standing is not :excluded(_)) == is_compared(firing, firing.shelves[index])
   }
 
+  // No verdict rests on a shelf whose last word was a stuck probe's.
+  claim every index, standing in result.standings {
+    if firing.shelves[index].ends_stuck() { standing is :excluded(_) }
+  }
+
   // The moment is the latest that every shelf in the comparison has a mark for.
   claim every index, standing in result.standings {
     if standing is not :excluded(_) {

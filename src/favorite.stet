@@ -64,8 +64,10 @@ pub fn match_shelf(
   claim if result is :matched(_) {
     firing.shelf(name) is some(own)
       and own.probe.failure is none
+      and not own.ends_stuck()
       and favorite.shelf(name) is some(earlier)
       and earlier.probe.failure is none
+      and not earlier.ends_stuck()
   }
 
   // A shelf is matched unless one of these reasons is true, and then the first of them is given.

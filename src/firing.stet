@@ -259,7 +259,10 @@ pub fn Firing.replace_probe(edit self, history: History, placement: Placement) {
   // A probe that has failed can't be put back, on any shelf.
   claim if (old self).has_set_aside(placement.probe) { fails }
   claim if fails { self == old self }
-  claim every index, shelf in @shelves { shelf.tally == old @shelves[index].tally }
+  claim every index, shelf in @shelves {
+    shelf.tally == old @shelves[index].tally
+      and shelf.ends_stuck() == old @shelves[index].ends_stuck()
+  }
 
   // The spare starts out working, so that its shelf can rejoin the comparison.
   claim if succeeds {

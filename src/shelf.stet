@@ -27,6 +27,9 @@ pub fn Shelf.new(name: Name, probe: Name) -> Shelf {
 
 pub fn Shelf.has_failed(self) -> Bool { @probe.failure is not none }
 
+// This stays true after `replace`, until a spare has given a trusted reading.
+pub fn Shelf.ends_stuck(self) -> Bool { @is_latest_stuck }
+
 // The time of the shelf's latest reading, whether or not that has been counted yet.
 pub fn Shelf.heard_at(self) -> Elapsed? {
   counted = @tally.latest else return @probe.latest?.at
@@ -52,6 +55,7 @@ pub fn Shelf.record(
   // The reading that gives a probe away adds nothing.
   claim if @has_failed() { @tally == old @tally }
 
+  claim if is_left_behind { @is_latest_stuck }
   claim @has_failed() == (is_left_behind or (old @probe).is_faulty(at, degrees, is_lit))
   claim @probe.name == old @probe.name
   claim if @probe.failure is some(failure) { failure.probe == @probe.name } else { not @is_new(at) }
@@ -75,7 +79,7 @@ pub fn Shelf.record(
 pub fn Shelf.set_aside_as_stuck(edit self) {
   require not @has_failed() and @probe.latest is not none
   claim @tally == old @tally and @probe.name == old @probe.name
-  claim @probe.failure?.probe == @probe.name
+  claim @probe.failure?.probe == @probe.name and @is_latest_stuck
 
   @is_latest_stuck = true
   @probe.set_aside_as_stuck()
