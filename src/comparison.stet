@@ -41,16 +41,19 @@ pub proof fn unsure_only_if_a_gap_decides(own: Heatwork, rival: Heatwork) {
 pub type Exclusion = failed | silent
 
 pub fn exclusion(firing: Firing, shelf: Shelf) -> Exclusion? {
-  claim (result == :failed) == (shelf.probe.failure is not none)
+  claim (result == :failed) == is_set_aside(shelf)
   claim (result is none) == is_compared(firing, shelf)
 
-  if shelf.has_failed() { return :failed }
+  if shelf.has_failed() or shelf.ends_stuck() { return :failed }
   if firing.length() - shelf.tally.counted_to() > silent_after { :silent } else { none }
 }
 
+// Its probe has failed, or the spare hasn't yet added anything to a stuck stretch.
+spec fn is_set_aside(shelf: Shelf) -> Bool { shelf.probe.failure is not none or shelf.ends_stuck() }
+
 // Its probe works, and no shelf's trusted readings go on for over 20 minutes after its own.
 pub spec fn is_compared(firing: Firing, shelf: Shelf) -> Bool {
-  shelf.probe.failure is none and every other in firing.shelves {
+  not is_set_aside(shelf) and every other in firing.shelves {
     (other.tally.latest?.at else 0) <= (shelf.tally.latest?.at else 0) + 20 * 60
   }
 }
@@ -69,7 +72,7 @@ pub fn between_shelves(firing: Firing, marks: [List<Mark>]) -> Comparison {
   require marks.size == firing.shelves.size
   claim result.standings.size == marks.size
   claim every index, standing in result.standings {
-    (standing is :excluded(:failed)) == (firing.shelves[index].probe.failure is not none)
+    (standing is :excluded(:failed)) == is_set_aside(firing.shelves[index])
   }
 
   claim every index, standing in result.standings {
