@@ -191,6 +191,21 @@ test "the status warns of a quiet probe, and of a shelf that's hotter than the c
   })
 }
 
+test "a finished firing's status still points out a gap that never ended" {
+  with_server(() => {
+    light("spring", "top=p1 bottom=p2")
+    ramp("p1", 0, 10, 1100, 1110)
+    last = each(12, 13, 100)
+    for minute in 0..=last { expect send("p2", minute, "{1100 + minute}") == "ok" }
+    expect ask("finish") == "ok"
+    expect ask("status").lines()[4..] == match last {
+      12 => ["ok"]
+      13 => ["top had no reading for the last 0:03, so its heatwork may be too low", "ok"]
+      else => ["top had no reading for the last 1:30, so its heatwork may be too low", "ok"]
+    }
+  })
+}
+
 test "when a reading arrives several times at once, it counts once" {
   with_server(() => {
     light("spring", "top=p1")
