@@ -52,6 +52,14 @@ fn status(state: State, name: Name, now: Moment) -> List<Text> {
     every failure in state.firing(name).failures() { result.has(describe_failure(failure)) }
   }
 
+  // A finished firing points out each working shelf that another outlasted by over 2 minutes.
+  claim if succeeds and state.burning != name {
+    every shelf in state.firing(name).shelves {
+      missed = state.firing(name).length() - shelf.tally.counted_to()
+      shelf.has_failed() or missed <= 120 or result.has(describe_last_gap(shelf, missed))
+    }
+  }
+
   firing = state.firing(name)
   rows: List<List<Text>> = firing.shelves.map(shelf => [
     shelf.name,
@@ -88,6 +96,10 @@ fn quiet_warning(firing: Firing, shelf: Shelf, now: Moment) -> Text? {
   } else {
     none
   }
+}
+
+fn describe_last_gap(shelf: Shelf, seconds: Int) -> Text {
+  "{shelf.name} had no reading for the last {hours(seconds)}, so its heatwork may be too low"
 }
 
 fn describe_failure(failure: Failure) -> Text {
