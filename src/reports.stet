@@ -77,7 +77,7 @@ fn status(state: State, name: Name, now: Moment) -> List<Text> {
     + if state.burning == name {
       firing.shelves.filter_map(shelf => quiet_warning(firing, shelf, now))
     } else {
-      []
+      firing.shelves.filter_map(shelf => last_gap_warning(firing, shelf))
     }
 }
 
@@ -96,6 +96,13 @@ fn quiet_warning(firing: Firing, shelf: Shelf, now: Moment) -> Text? {
   } else {
     none
   }
+}
+
+// Once the firing is finished, only the other shelves show how long such a gap went on.
+fn last_gap_warning(firing: Firing, shelf: Shelf) -> Text? {
+  missed = firing.length() - shelf.tally.counted_to()
+  if shelf.has_failed() or missed <= longest_step { return none }
+  describe_last_gap(shelf, missed)
 }
 
 fn describe_last_gap(shelf: Shelf, seconds: Int) -> Text {
