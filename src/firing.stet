@@ -291,6 +291,7 @@ pub fn Firing.replace_probe(edit self, history: History, placement: Placement) {
 pub fn Firing.finish(edit self) -> List<NewMarks> {
   claim result.size == @shelves.size and every index, shelf in @shelves {
     result[index].shelf == shelf.name
+      and result[index].readings == old @shelves[index].probe.waiting()
       and result[index].accounts_for(@curve, old @shelves[index].tally, shelf.tally)
   }
 

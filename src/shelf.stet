@@ -38,6 +38,8 @@ pub fn Shelf.heard_at(self) -> Elapsed? {
 
 // Whether a reading from this time would come after all that the shelf has had.
 pub fn Shelf.is_new(self, at: Elapsed) -> Bool {
+  claim result == (at > (@probe.latest?.at else -1) and at > (@tally.latest?.at else -1))
+
   latest = @heard_at() else return true
   at > latest
 }

@@ -84,7 +84,11 @@ pub proof fn a_new_state_has_all_marks() { claim State {}.has_all_marks() }
 
 pub fn State.curve(self, name: Name) -> Curve { @curves.get(name) else fail Refusal.no_such_curve }
 
-pub fn State.set_curve(edit self, name: Name, take curve: Curve) { @curves.put(name, curve) }
+pub fn State.set_curve(edit self, name: Name, take curve: Curve) {
+  claim identical(@firings, old @firings)
+
+  @curves.put(name, curve)
+}
 
 // ## Firings
 
@@ -97,6 +101,7 @@ pub fn State.named_or_latest(self, name: Name?) -> Name {
 }
 
 pub fn State.start(edit self, start: Start, now: Moment) {
+  claim @has_reached(old self)
   claim if (old self).has_all_marks() { @has_all_marks() }
 
   if @burning is not none { fail Refusal.still_burning }
@@ -112,6 +117,7 @@ pub fn State.start(edit self, start: Start, now: Moment) {
 }
 
 pub fn State.replace_probe(edit self, placement: Placement) {
+  claim @has_reached(old self)
   claim if (old self).has_all_marks() { @has_all_marks() }
 
   name = @burning else fail Refusal.not_burning
@@ -122,6 +128,7 @@ pub fn State.replace_probe(edit self, placement: Placement) {
 }
 
 pub fn State.finish(edit self) {
+  claim @has_reached(old self)
   claim if (old self).has_all_marks() { @has_all_marks() }
 
   name = @burning else fail Refusal.not_burning
@@ -151,12 +158,18 @@ pub fn State.finish(edit self) {
 }
 
 pub fn State.choose_favorite(edit self, name: Name) {
+  claim identical(@firings, old @firings)
+
   if not @firings.has(name) { fail Refusal.no_such_firing }
   if @burning == name { fail Refusal.still_burning }
   @favorite = name
 }
 
 pub fn State.forget(edit self, name: Name) {
+  claim every other: Name {
+    other == name or @firings.row(other) == (old @firings).row(other)
+  }
+
   claim if (old self).has_all_marks() { @has_all_marks() }
 
   if not @firings.has(name) { fail Refusal.no_such_firing }
