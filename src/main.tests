@@ -807,6 +807,25 @@ test "a gap in either firing makes the comparison a range, and its time isn't a 
   })
 }
 
+test "compare points out a total that's short because its readings stopped early" {
+  with_server(() => {
+    light("spring", "top=p1 bottom=p2")
+    ramp("p1", 0, 10, 1200, 1200)
+    ramp("p2", 0, 20, 1200, 1200)
+    expect ask("finish") == "ok" and ask("favorite spring") == "ok"
+    light("summer", "top=p1 bottom=p2")
+    ramp("p1", 0, 20, 1200, 1200)
+    ramp("p2", 0, 16, 1200, 1200)
+
+    own = "bottom had no reading for the last 0:04, so its heatwork may be too low"
+    earlier = "top had no reading for the last 0:10, so its heatwork may be too low"
+    expect row(ask("compare"), "top") == "top 0:10 33.33 33.33 200% level"
+    expect ask("compare").lines()[10..] == ["in the favorite, {earlier}", "ok"]
+    expect ask("finish") == "ok"
+    expect ask("compare").lines()[10..] == [own, "in the favorite, {earlier}", "ok"]
+  })
+}
+
 test "a favorite has to be finished, and counted with the same curve" {
   with_server(() => {
     light("spring", "top=p1")
