@@ -52,13 +52,7 @@ fn status(state: State, name: Name, now: Moment) -> List<Text> {
     every failure in state.firing(name).failures() { result.has(describe_failure(failure)) }
   }
 
-  // A finished firing points out each working shelf that another outlasted by over 2 minutes.
-  claim if succeeds and state.burning != name {
-    every shelf in state.firing(name).shelves {
-      missed = state.firing(name).length() - shelf.tally.counted_to()
-      shelf.has_failed() or missed <= 120 or result.has(describe_last_gap(shelf, missed))
-    }
-  }
+  claim if succeeds and state.burning != name { names_last_gaps(result, state.firing(name)) }
 
   firing = state.firing(name)
   rows: List<List<Text>> = firing.shelves.map(shelf => [
@@ -77,7 +71,7 @@ fn status(state: State, name: Name, now: Moment) -> List<Text> {
     + if state.burning == name {
       firing.shelves.filter_map(shelf => quiet_warning(firing, shelf, now))
     } else {
-      firing.shelves.filter_map(shelf => last_gap_warning(firing, shelf))
+      last_gaps(firing)
     }
 }
 
@@ -99,10 +93,22 @@ fn quiet_warning(firing: Firing, shelf: Shelf, now: Moment) -> Text? {
 }
 
 // Once the firing is finished, only the other shelves show how long such a gap went on.
-fn last_gap_warning(firing: Firing, shelf: Shelf) -> Text? {
-  missed = firing.length() - shelf.tally.counted_to()
-  if shelf.has_failed() or missed <= longest_step { return none }
-  describe_last_gap(shelf, missed)
+fn last_gaps(firing: Firing) -> List<Text> {
+  claim names_last_gaps(result, firing)
+
+  firing.shelves.filter_map(shelf => {
+    missed = firing.length() - shelf.tally.counted_to()
+    if shelf.has_failed() or missed <= longest_step { return none }
+    describe_last_gap(shelf, missed)
+  })
+}
+
+// The lines point out each working shelf that another outlasted by over 2 minutes.
+spec fn names_last_gaps(lines: [Text], firing: Firing) -> Bool {
+  every shelf in firing.shelves {
+    missed = firing.length() - shelf.tally.counted_to()
+    shelf.has_failed() or missed <= 120 or lines.has(describe_last_gap(shelf, missed))
+  }
 }
 
 fn describe_last_gap(shelf: Shelf, seconds: Int) -> Text {
@@ -205,6 +211,8 @@ fn compare(state: State, name: Name) -> List<Text> {
     every failure in state.firing(name).failures() { result.has(describe_failure(failure)) }
   }
 
+  claim if succeeds and state.burning != name { names_last_gaps(result, state.firing(name)) }
+
   favorite_name = state.favorite else fail Refusal.no_favorite
   firing = state.firing(name)
   earlier = state.firing(favorite_name)
@@ -221,7 +229,9 @@ fn compare(state: State, name: Name) -> List<Text> {
     + columns("shelf at heatwork favorite of-its-total verdict", rows)
     + compare_stages(marks_by_shelf(state, name), marks_by_shelf(state, favorite_name))
     + firing.failures().map(it => describe_failure(it))
+    + (if state.burning == name { [] } else { last_gaps(firing) })
     + earlier.failures().map(it => "in the favorite, {describe_failure(it)}")
+    + last_gaps(earlier).map(it => "in the favorite, {it}")
 }
 
 fn match_cells(found: Match) -> List<Text> {
