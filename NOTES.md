@@ -1,6 +1,11 @@
 # Notes
 
 ## Open questions
+- **Should a shelf with a stuck stretch in its total rejoin the comparisons?** It does, once its spare has read. So a probe that stuck at 1250 °C for 30 minutes while the kiln cooled makes every sound shelf lag, at 15 to 20% of it. Otherwise the shelf could stay out for the rest of the firing, or be shown without being anyone's rival.
+- **Should a spare be checked for a jump after a probe that jumped, or was replaced before it failed?** It is, against that probe's last trusted reading, which catches a cold spare. But if that reading was the wrong one, as when a probe comes back from an outage with 0 and then reads 1220, every sound spare fails for up to an hour. Otherwise a spare's first reading could go unchecked, or be checked against the other shelves.
+- **Is one hot probe enough to show that the kiln is lit?** It is, once it has moved. So a dead one that flickers at 1110 °C in a cold kiln gets sound probes set aside, if they rest at one reading for 15 minutes. Asking for most of the shelves would stop that, but would be slower to find several probes that are dead at room temperature.
+- **Should `nan`, `inf` or a number over about 9e16 fail a probe?** They aren't taken as readings, so they get no reply and leave a gap, and the probe isn't named. Otherwise one of them would set it aside, as -999 does.
+- **Should `replace` take a time, and keep a working probe's waiting repeats?** It does neither. So a moved probe's unsent backlog counts for its new shelf, and up to 15 minutes of acknowledged repeats become a gap, which is an exception to rule 6.
 - **May the rest of a soak be a hold of under 20 minutes?** It's taken that it may, since only the 30 °C limit can take a period out of a soak. So if that limit ends a hold near the end of a soak, the last 5 to 15 minutes are a hold of their own. Otherwise they'd be shown as a climb or a cooling.
 
 ## Rules that must always hold
@@ -36,4 +41,5 @@
 - A firing keeps the curve that it started with, and can only be compared with one whose curve has the same points.
 - Neither the favorite nor the burning firing can be forgotten. After the latest firing is forgotten, a question has to name its firing.
 - Readings are rounded to hundredths of a degree. Exact heatwork is shown rounded down, and a range is rounded outward.
+- A curve's temperatures have at most two decimal places, and its rates three. A rate between two points is rounded down to a thousandth, so a curve whose rates are only a few thousandths is too coarse to compare shelves by.
 - A firing has at most 64 shelves, and at most 256 of its failed probes can be replaced. A curve has 2 to 200 points, and its rates can't fall. A name is at most 64 bytes, in any script.
