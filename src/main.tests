@@ -860,3 +860,136 @@ test "a forgotten firing leaves nothing behind, and takes nothing from another" 
     expect ask("stages").lines()[1..] == ["cooling  0:00   0:10  1175  1125", "ok"]
   })
 }
+
+// ## Spoiled shelves
+
+// Each minute, the probes send in turn.
+fn send_together(
+  probes: [Str],
+  first_minute: Int,
+  last_minute: Int,
+  tenths_at: fn(Int) -> Int,
+  sender: Str = "probes",
+) {
+  for minute in first_minute..=last_minute {
+    for probe in probes {
+      expect send(probe, minute, "{Degrees.units(10 * tenths_at(minute))}", sender) == "ok"
+    }
+  }
+}
+
+const spoiled = "a stuck probe's readings were counted"
+
+fn spoiled_lines(status: Str) -> List<Text> {
+  status.lines().filter(it => it.contains("a stuck probe's")).map(it => Text(it))
+}
+
+fn expect_top_spoiled(others: Str) {
+  reply = ask("lag")
+  expect row(reply, "top") == "top - - left out: {spoiled}"
+  for shelf in ["middle", "bottom"] { expect row(reply, shelf) == "{shelf} {others}" }
+  expect spoiled_lines(ask("status")) == ["top has a stuck probe's readings in its heatwork"]
+}
+
+fn cooling(minute: Int) -> Int { 12_500 - 30 * minute }
+
+fn cool_with_top_stuck() {
+  expect fire_three(35, it => [12_500 + it % 2, cooling(it), cooling(it)]) == "failed"
+  expect ask("replace top=p4") == "ok"
+  send_together(["p4", "p2", "p3"], 36, 60, cooling)
+}
+
+test "sound shelves don't lag behind what a stuck probe read" {
+  with_server(() => {
+    cool_with_top_stuck()
+    expect_top_spoiled("9.16 100% keeps pace")
+    expect row(ask("status"), "top").starts_with("top p4 1:00 1070.00 19.88..25.50 ")
+  })
+}
+
+test "a good firing isn't behind what a stuck probe read in the favorite" {
+  with_server(() => {
+    cool_with_top_stuck()
+    expect ask("finish") == "ok" and ask("favorite spring") == "ok"
+    power_loss()
+    start([])
+
+    udp_connect_to("again", 8091)
+    expect ask("start summer c 2020-03-01T00:00:00Z top=p1 middle=p2 bottom=p3", "later") == "ok"
+    send_together(["p1", "p2", "p3"], 0, 60, cooling, "again")
+    reply = ask("compare", "later")
+    expect row(reply, "top") == "top - - - - left out: in the favorite, {spoiled}"
+    for shelf in ["middle", "bottom"] {
+      expect row(reply, shelf) == "{shelf} 1:00 9.16 9.16 100% level"
+    }
+
+    expect ask("finish", "later") == "ok" and ask("favorite summer", "later") == "ok"
+    expect row(ask("compare spring", "later"), "top") == "top - - - - left out: {spoiled}"
+  })
+}
+
+fn peak(minute: Int) -> Int { min(11_000 + 15 * minute, 12_800 - 30 * (minute - 120)) }
+
+test "a shelf doesn't lag because its probe stuck low" {
+  with_server(() => {
+    answer =
+      fire_three(118, it => [if it < 80 { peak(it) } else { 12_200 + it % 2 }, peak(it), peak(it)])
+    expect answer == "failed" and ask("replace top=p4") == "ok"
+    send_together(["p4", "p2", "p3"], 119, 180, peak)
+    expect_top_spoiled("51.23 100% keeps pace")
+  })
+}
+
+fn climbing(minute: Int) -> Int { 220 + 30 * minute }
+
+test "a shelf rejoins if its dead probe was found before the kiln did any heatwork" {
+  with_server(() => {
+    expect fire_three(35, dead_top) == "failed" and ask("replace top=p4") == "ok"
+    send_together(["p4", "p2", "p3"], 36, 420, climbing)
+    for shelf in ["top", "middle", "bottom"] {
+      expect row(ask("lag"), shelf) == "{shelf} 18.01 100% keeps pace"
+    }
+
+    expect spoiled_lines(ask("status")).is_empty()
+  })
+}
+
+test "it also rejoins if the spare only comes once the kiln is hot" {
+  with_server(() => {
+    expect fire_three(359, dead_top) == "failed" and ask("replace top=p4") == "ok"
+    send_together(["p4", "p2", "p3"], 360, 420, climbing)
+    expect row(ask("lag"), "top") == "top 17.72..1838.44 98..10208% keeps pace"
+    expect spoiled_lines(ask("status")).is_empty()
+  })
+}
+
+test "late readings spoil a shelf that had rejoined" {
+  with_server(() => {
+    light_porcelain("top=p1 middle=p2 bottom=p3")
+    send_each_minute(0, 400, it => 220 + it % 2)
+    send_together(["p2", "p3"], 0, 60, climbing)
+    expect ask("replace top=p4") == "ok"
+    send_together(["p4"], 401, 420, climbing)
+    expect row(ask("lag"), "top") == "top 13.05 - no other shelf to compare with"
+
+    send_together(["p2", "p3"], 61, 420, climbing)
+    expect_top_spoiled("18.01 100% keeps pace")
+  })
+}
+
+test "a spoiled shelf stays out, whatever becomes of its spares" {
+  with_server(() => {
+    cool_with_top_stuck()
+    send_together(["p2", "p3"], 61, 90, cooling)
+    expect row(ask("lag"), "top") == "top - - left out: {spoiled}"
+
+    expect send("p4", 90, "-999") == "failed"
+    expect row(ask("lag"), "top") == "top - - left out: its probe failed"
+    expect spoiled_lines(ask("status")).size == 1
+
+    expect ask("replace top=p5") == "ok"
+    expect row(ask("lag"), "top") == "top - - left out: {spoiled}"
+    send_together(["p5", "p2", "p3"], 91, 100, cooling)
+    expect row(ask("lag"), "top") == "top - - left out: {spoiled}"
+  })
+}
