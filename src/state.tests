@@ -1,5 +1,6 @@
 // Fires three shelves, and checks their probes and saved marks against plain readings of the rules.
 import ./heatwork { Heatwork }
+import ./reports
 import ./samples { straight_curve }
 import ./units { Degrees }
 
@@ -465,6 +466,114 @@ test "a day's marks come back in order, and apart from those of a shelf with a l
 
   expect state.marks_of("f", "top") == plain_marks(days[0])
   expect state.marks_of("f", "top2") == plain_marks(days[1])
+}
+
+// ## Spoiled shelves
+
+type Warm = Int where 8000 <= it <= 12_000  // in tenths, around where the curve begins
+type Slope = Int where 20 <= it <= 40       // in tenths of a degree, each minute
+
+// All three shelves really climb or cool like this.
+data Kiln { from: Warm, slope: Slope, is_cooling: Bool }
+
+// A probe sends nothing for some minutes after this one.
+data Outage { after: Span, minutes: Span }
+
+fn Kiln.tenths_at(self, minute: Int) -> Int {
+  @from + minute * (if @is_cooling { -@slope } else { @slope })
+}
+
+fn log_around(outage: Outage, last: Int, tenths_at: fn(Int) -> Int) -> List<Sent> {
+  List
+    .filled_by(last + 1, minute => Sent { minute, tenths: tenths_at(minute) })
+    .filter(it => it.minute <= outage.after or it.minute > outage.after + outage.minutes)
+}
+
+// Whether the shelf may have been over 1000 degrees at any second between these two minutes.
+fn gains_between(trusted: [Sent], first: Int, last: Int) -> Bool {
+  for index in 1..trusted.size {
+    (from, to) = (trusted[index - 1], trusted[index])
+    seconds = 60 * (to.minute - from.minute)
+    for second in 1..=seconds {
+      if not (60 * first < 60 * from.minute + second <= 60 * last) { continue }
+      warmest = if seconds > 120 {
+        10 * max(from.tenths, to.tenths) + 1000 + 500 * min(second, seconds - second) / 60
+      } else {
+        10 * from.tenths + 10 * (to.tenths - from.tenths) * second / seconds
+      }
+
+      if plain_work(warmest) > 0 { return true }
+    }
+  }
+
+  false
+}
+
+// `stuck` has the first and last minutes of shelf 0's stuck stretch, if it has had one.
+fn State.expect_spoiled_by(self, stuck: (Int, Int)?, trusted: [List<Sent>]) -> Bool {
+  status = reports.answer(self, :status(none), Moment.from_seconds(lit_at))
+  lines = status.filter(it => it.contains("a stuck probe's"))
+  is_spoiled = lines == ["0 has a stuck probe's readings in its heatwork"]
+  expect is_spoiled or lines.is_empty()
+
+  // It has to be if there was a gain in the stretch, and may be if there was one in its periods.
+  (first, last) = stuck else (0, 0)
+  expect is_spoiled or not gains_between(trusted[0].filter(it => it.minute <= last), first, last)
+  expect is_spoiled or not trusted[1..].any(it => gains_between(it, first, last))
+  expect not is_spoiled or trusted.any(it => gains_between(it, first / 5 * 5, last.round_up(5)))
+
+  lag = reports.answer(self, :lag(none), Moment.from_seconds(lit_at))
+  if is_spoiled {
+    expect lag[2].contains("left out: ") and not lag.any(it => it.ends_with(" lags"))
+  } else {
+    expect not lag.any(it => it.contains("a stuck probe's"))
+  }
+
+  is_spoiled
+}
+
+test "in whatever order the readings come, a shelf is left out if a stuck stretch hid heatwork" (
+  kiln: Kiln,
+  dead_at: Warm,
+  dead_for: Span,
+  outages: [Outage; 3],
+  bursts: [Burst],
+) {
+  var state = three_shelves(), trusted = List.filled(3, List<Sent>()), sent = [0; 3]
+  var logs = List.filled_by(3, shelf => log_around(outages[shelf], 150, it => kiln.tenths_at(it)))
+  logs[0] = log_around(outages[0], 30 + dead_for, it => dead_at + it % 2)
+  var stuck: (Int, Int)? = none, is_spoiled = false, has_spare = false
+  turns = bursts.first_items(8).map(it => (Int(it.probe), Int(it.count)))
+  for (shelf, count) in turns + [(1, 40), (0, 151), (2, 151), (0, 151), (1, 151)] {
+    for it in logs[shelf][sent[shelf]..].first_items(count) {
+      sent[shelf] += 1
+      answer = state.send(if shelf == 0 and has_spare { 3 } else { shelf }, it.minute, it.tenths)
+      if answer == :failed { break }
+      expect answer == :ok
+      trusted[shelf].push(it)
+    }
+
+    // The dead probe is replaced when it's set aside, or has sent all that it will.
+    if not has_spare and (sent[0] == logs[0].size or state.firing("f").has_failed("0")) {
+      state.replace_probe(Placement { shelf: "0", probe: "3" })
+      has_spare = true
+      if not state.firing("f").has_failed("0") { return }
+      last = logs[0][sent[0] - 1].minute
+      stuck = (still_stretch(logs[0][..sent[0]])[0].minute, last)
+      logs[0] = log_around(outages[1], 150, it => kiln.tenths_at(it)).filter(it => it.minute > last)
+      sent[0] = 0
+    }
+
+    was_spoiled = is_spoiled
+    is_spoiled = state.expect_spoiled_by(stuck, trusted)
+    expect is_spoiled or not was_spoiled
+  }
+
+  state.finish()
+  state.choose_favorite("f")
+  expect state.expect_spoiled_by(stuck, trusted) == is_spoiled
+  compared = reports.answer(state, :compare(none), Moment.from_seconds(lit_at))
+  if is_spoiled { expect compared[2].contains("left out: ") }
 }
 
 // ## The rules on every change
