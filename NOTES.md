@@ -1,7 +1,7 @@
 # Notes
 
 ## Open questions
-- **Should a shelf with a stuck stretch in its total rejoin the comparisons?** It does, once its spare has read. So a probe that stuck at 1250 °C for 30 minutes while the kiln cooled makes every sound shelf lag, at 15 to 20% of it. Otherwise the shelf could stay out for the rest of the firing, or be shown without being anyone's rival.
+- **Does the gap before a spare's first reading spoil its own shelf?** It's taken that it doesn't. If a dead probe is found in a cold kiln and the spare only comes once that's hot, the gap's high end has heatwork from the stretch's last minutes on. But the ticket says that such a shelf rejoins, so it does, with a wide range. Any other shelf's gap does spoil it, even one that's also waiting for a spare. Otherwise a spare that came that late would always leave its shelf out.
 - **Should a spare be checked for a jump after a probe that jumped, or was replaced before it failed?** It is, against that probe's last trusted reading, which catches a cold spare. But if that reading was the wrong one, as when a probe comes back from an outage with 0 and then reads 1220, every sound spare fails for up to an hour. Otherwise a spare's first reading could go unchecked, or be checked against the other shelves.
 - **Is one hot probe enough to show that the kiln is lit?** It is, once it has moved. So a dead one that flickers at 1110 °C in a cold kiln gets sound probes set aside, if they rest at one reading for 15 minutes. Asking for most of the shelves would stop that, but would be slower to find several probes that are dead at room temperature.
 - **Should `nan`, `inf` or a number over about 9e16 fail a probe?** They aren't taken as readings, so they get no reply and leave a gap, and the probe isn't named. Otherwise one of them would set it aside, as -999 does.
@@ -17,9 +17,14 @@
 6. A reading that was acknowledged is never lost, and one that arrives twice counts once.
 7. A soak is shown as a hold, within the 30 °C limit.
 8. A steady climb or cooling through more than 30 °C, at 3 °C an hour or faster, is one stage.
+9. No verdict or share in either comparison rests on a spoiled shelf's heatwork.
+10. A failure stays on record for the rest of the firing.
 
 ## Other rules
-- A failed probe stays failed for the rest of the firing, even after a single bad reading. Its shelf keeps its heatwork, and rejoins the comparison when a spare takes over. If the other shelves had left the probe, that's at the spare's first trusted reading.
+- A failed probe stays failed for the rest of the firing, even after a single bad reading. Its shelf keeps its heatwork, and rejoins the comparison when a spare takes over, unless it's spoiled. If the other shelves had left the probe, that's at the spare's first trusted reading.
+- A stuck stretch ends at the reading that its probe failed at. Heatwork anywhere in the 5-minute periods that it touches spoils the shelf.
+- A spoiled shelf's reason is `its probe failed` until a spare has given a trusted reading, and again while a spare that has failed is on it. Otherwise it's `a stuck probe's readings were counted`, even if its readings have stopped.
+- A probe that was set aside before the server kept stuck stretches doesn't spoil its shelf.
 - A working probe can be moved to another shelf. What it had already sent stays with the old shelf, and is answered `old`. Any later reading counts for the new one, even if it was taken before the move.
 - A spare's first reading is checked for a jump against the shelf's last trusted one. After a probe that was stuck repeating itself, it's checked against the last that's over 1 °C from the repeated reading, if there is one. After one that the other shelves left, it isn't checked.
 - A still probe's stretch goes back as far as its readings stay within 1 °C with no gap. So shelves that pass through a dead probe's reading have to get 50 °C further from it than they were at first, and not just 50 °C past it.

@@ -2,6 +2,7 @@
 import ./firing { Firing }
 import ./heatwork { Heatwork, Mark }
 import ./shelf { Shelf }
+import ./spoilage { is_spoiled }
 
 // Heatwork is behind if it's less than this percentage of what it's compared with.
 const lag_percent = 90
@@ -38,24 +39,35 @@ pub proof fn unsure_only_if_a_gap_decides(own: Heatwork, rival: Heatwork) {
   }
 }
 
-pub type Exclusion = failed | silent
+pub type Exclusion = failed | spoiled | silent
 
-pub fn exclusion(firing: Firing, shelf: Shelf) -> Exclusion? {
-  claim (result == :failed) == is_set_aside(shelf)
-  claim (result is none) == is_compared(firing, shelf)
+// `marks` has a list for each of the firing's shelves.
+pub fn exclusion(firing: Firing, marks: [List<Mark>], index: Size) -> Exclusion? {
+  require index < firing.shelves.size and marks.size == firing.shelves.size
+  claim (result == :failed) == is_set_aside(firing.shelves[index])
+  claim if result != :failed { (result == :spoiled) == is_spoiled(firing, marks, index) }
+  claim (result is none) == is_compared(firing, marks, index)
 
+  shelf = firing.shelves[index]
   if shelf.has_failed() or shelf.ends_stuck() { return :failed }
+  if is_spoiled(firing, marks, index) { return :spoiled }
   if firing.length() - shelf.tally.counted_to() > silent_after { :silent } else { none }
 }
 
 // Its probe has failed, or the spare hasn't yet added anything to a stuck stretch.
 spec fn is_set_aside(shelf: Shelf) -> Bool { shelf.probe.failure is not none or shelf.ends_stuck() }
 
-// Its probe works, and no shelf's trusted readings go on for over 20 minutes after its own.
-pub spec fn is_compared(firing: Firing, shelf: Shelf) -> Bool {
-  not is_set_aside(shelf) and every other in firing.shelves {
-    (other.tally.latest?.at else 0) <= (shelf.tally.latest?.at else 0) + 20 * 60
-  }
+// Its probe works, it isn't spoiled, and no shelf's trusted readings go on for over 20 minutes
+// after its own.
+pub spec fn is_compared(firing: Firing, marks: [List<Mark>], index: Size) -> Bool {
+  require index < firing.shelves.size and marks.size == firing.shelves.size
+
+  shelf = firing.shelves[index]
+  not is_set_aside(shelf)
+    and not is_spoiled(firing, marks, index)
+    and every other in firing.shelves {
+      (other.tally.latest?.at else 0) <= (shelf.tally.latest?.at else 0) + 20 * 60
+    }
 }
 
 pub type Standing =
@@ -76,12 +88,14 @@ pub fn between_shelves(firing: Firing, marks: [List<Mark>]) -> Comparison {
   }
 
   claim every index, standing in result.standings {
-    (standing is not :excluded(_)) == is_compared(firing, firing.shelves[index])
+    (standing is not :excluded(_)) == is_compared(firing, marks, index)
   }
 
-  // No verdict rests on a shelf whose last word was a stuck probe's.
+  // No verdict rests on a shelf that's spoiled, or whose last word was a stuck probe's.
   claim every index, standing in result.standings {
-    if firing.shelves[index].ends_stuck() { standing is :excluded(_) }
+    if is_spoiled(firing, marks, index) or firing.shelves[index].ends_stuck() {
+      standing is :excluded(_)
+    }
   }
 
   // The moment is the latest that every shelf in the comparison has a mark for.
@@ -114,15 +128,15 @@ pub fn between_shelves(firing: Firing, marks: [List<Mark>]) -> Comparison {
   // A shelf lags just when some working shelf is ahead of it whatever the gaps hid.
   claim every index, standing in result.standings {
     if standing is :compared(own, rival) {
-      (pace(own, rival) is :lags) == any other, shelf in firing.shelves {
+      (pace(own, rival) is :lags) == any other in 0..marks.size {
         other != index
-          and is_compared(firing, shelf)
+          and is_compared(firing, marks, other)
           and own.high * 10 < marks[other][result.periods - 1].heatwork.low * 9
       }
     }
   }
 
-  exclusions = firing.shelves.map(shelf => exclusion(firing, shelf))
+  exclusions = List.filled_by(marks.size, index => exclusion(firing, marks, index))
   periods = common_periods(exclusions, marks)
   entries = List.filled_by(marks.size, index => entry(exclusions[index], marks[index], periods))
   Comparison { periods, standings: List.filled_by(entries.size, index => standing(entries, index)) }

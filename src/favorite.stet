@@ -2,7 +2,7 @@
 import ./comparison { Exclusion, exclusion, is_compared, pace }
 import ./firing { Firing }
 import ./heatwork { Heatwork, Mark }
-import ./units { Name }
+import ./spoilage { is_spoiled }
 
 pub type Verdict = behind | level | ahead | unsure
 
@@ -54,56 +54,69 @@ pub type Match =
   | too_early
   | matched(Matched)
 
+// Each firing's marks have a list for each of its shelves.
 pub fn match_shelf(
   firing: Firing,
   favorite: Firing,
-  name: Name,
-  marks: [Mark],
-  favorite_marks: [Mark],
+  index: Size,
+  marks: [List<Mark>],
+  favorite_marks: [List<Mark>],
 ) -> Match {
+  require index < firing.shelves.size and marks.size == firing.shelves.size
+  require favorite_marks.size == favorite.shelves.size
+  spec own = firing.shelves[index]
+  spec found = favorite.shelves.find_where(it => it.name == own.name)
+
+  // No verdict rests on a failed probe or a spoiled shelf, in either firing.
   claim if result is :matched(_) {
-    firing.shelf(name) is some(own)
-      and own.probe.failure is none
+    own.probe.failure is none
       and not own.ends_stuck()
-      and favorite.shelf(name) is some(earlier)
-      and earlier.probe.failure is none
-      and not earlier.ends_stuck()
+      and not is_spoiled(firing, marks, index)
+      and found is some(earlier)
+      and favorite.shelves[earlier].probe.failure is none
+      and not favorite.shelves[earlier].ends_stuck()
+      and not is_spoiled(favorite, favorite_marks, earlier)
   }
 
   // A shelf is matched unless one of these reasons is true, and then the first of them is given.
-  claim firing.shelf(name) is some(own) and match result {
-    :excluded(reason) => exclusion(firing, own) == reason
-    :not_in_favorite => is_compared(firing, own) and favorite.shelf(name) is none
-    :excluded_in_favorite(reason) => is_compared(firing, own)
-      and favorite.shelf(name) is some(earlier)
-      and exclusion(favorite, earlier) == reason
-    :too_early | :matched(_) => is_compared(firing, own)
-      and favorite.shelf(name) is some(earlier)
-      and is_compared(favorite, earlier)
-      and (result is :too_early) == (marks.is_empty() or favorite_marks.is_empty())
+  claim match result {
+    :excluded(reason) => exclusion(firing, marks, index) == reason
+    :not_in_favorite => is_compared(firing, marks, index) and found is none
+    :excluded_in_favorite(reason) => is_compared(firing, marks, index)
+      and found is some(earlier)
+      and exclusion(favorite, favorite_marks, earlier) == reason
+    :too_early | :matched(_) => is_compared(firing, marks, index)
+      and found is some(earlier)
+      and is_compared(favorite, favorite_marks, earlier)
+      and (result is :too_early) == (marks[index].is_empty() or favorite_marks[earlier].is_empty())
   }
 
   // The two are taken at the same time after each start, the latest that both have reached.
   claim if result is :matched(it) {
-    it.periods == min(marks.size, favorite_marks.size)
-      and it.own == marks[it.periods - 1].heatwork
-      and it.favorite == favorite_marks[it.periods - 1].heatwork
-      and it.own_total == firing.shelf(name)?.tally.heatwork
-      and it.favorite_total == favorite.shelf(name)?.tally.heatwork
+    found is some(earlier)
+      and it.periods == min(marks[index].size, favorite_marks[earlier].size)
+      and it.own == marks[index][it.periods - 1].heatwork
+      and it.favorite == favorite_marks[earlier][it.periods - 1].heatwork
+      and it.own_total == own.tally.heatwork
+      and it.favorite_total == favorite.shelves[earlier].tally.heatwork
   }
 
-  shelf = firing.shelf(name) else panic("the shelf is one of the firing's")
-  if exclusion(firing, shelf) is some(reason) { return :excluded(reason) }
-  counterpart = favorite.shelf(name) else return :not_in_favorite
-  if exclusion(favorite, counterpart) is some(reason) { return :excluded_in_favorite(reason) }
-  periods = min(marks.size, favorite_marks.size)
+  shelf = firing.shelves[index]
+  if exclusion(firing, marks, index) is some(reason) { return :excluded(reason) }
+  counterpart =
+    favorite.shelves.find_where(it => it.name == shelf.name) else return :not_in_favorite
+  if exclusion(favorite, favorite_marks, counterpart) is some(reason) {
+    return :excluded_in_favorite(reason)
+  }
+
+  periods = min(marks[index].size, favorite_marks[counterpart].size)
   if periods == 0 { return :too_early }
   :matched(Matched {
     periods,
-    own: marks[periods - 1].heatwork,
-    favorite: favorite_marks[periods - 1].heatwork,
+    own: marks[index][periods - 1].heatwork,
+    favorite: favorite_marks[counterpart][periods - 1].heatwork,
     own_total: shelf.tally.heatwork,
-    favorite_total: counterpart.tally.heatwork,
+    favorite_total: favorite.shelves[counterpart].tally.heatwork,
   })
 }
 

@@ -6,7 +6,7 @@ import ./heatwork { Heatwork }
 import ./history { History }
 import ./probe { Failure, stuck_after }
 import ./refusal { Refusal }
-import ./shelf { NewMarks, Shelf }
+import ./shelf { NewMarks, Shelf, StuckStretch }
 import ./stillness { widest_flicker }
 import ./units { Celsius, Degrees, Elapsed, Name, Reading }
 
@@ -137,7 +137,7 @@ pub fn Firing.record(
   if not @shelves[index].is_new(at) { fail :old }
   if @taken_off.get(probe) is some(latest) and at <= latest { fail :old }
   stuck_since = @stuck_since(history, index, at, degrees)
-  earned = @shelves[index].record(@curve, at, degrees, is_lit, stuck_since is not none)
+  earned = @shelves[index].record(@curve, at, degrees, is_lit, stuck_since)
 
   // Stuck readings mustn't be evidence against another probe, once a spare has taken over.
   if stuck_since is some(since) {
@@ -175,7 +175,7 @@ pub fn Firing.judge_again(edit self, edit history: History, name: Name) {
   if @shelves[index].has_failed() { return }
   latest = @shelves[index].probe.latest else return
   since = @stuck_since(history, index, latest.at, latest.temperature) else return
-  @shelves[index].set_aside_as_stuck()
+  @shelves[index].set_aside_as_stuck(StuckStretch { from: since, to: latest.at })
   history.forget_from(index, since)
 }
 

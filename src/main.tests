@@ -963,6 +963,17 @@ test "it also rejoins if the spare only comes once the kiln is hot" {
   })
 }
 
+test "a hot shelf rejoins after a probe that only repeated itself, jumped or read out of range" {
+  with_server(() => {
+    tenths = each(cooling(10), 250, 19_000)
+    answer =
+      fire_three(25, it => [if it <= 10 { cooling(it) } else { tenths }, cooling(it), cooling(it)])
+    expect answer == "failed" and ask("replace top=p4") == "ok"
+    send_together(["p4", "p2", "p3"], 26, 30, cooling)
+    expect not ask("lag").contains("left out") and spoiled_lines(ask("status")).is_empty()
+  })
+}
+
 test "late readings spoil a shelf that had rejoined" {
   with_server(() => {
     light_porcelain("top=p1 middle=p2 bottom=p3")

@@ -7,6 +7,7 @@ import ./probe { Failure }
 import ./protocol { Query }
 import ./refusal { Refusal }
 import ./shelf { Shelf }
+import ./spoilage { is_spoiled }
 import ./stages
 import ./state { State }
 import ./units { Name }
@@ -67,12 +68,29 @@ fn status(state: State, name: Name, now: Moment) -> List<Text> {
   ["{name}, {condition(state, name)}, started {timestamp(firing.started)}"]
     + columns("shelf probe at celsius heatwork gaps peak", rows)
     + firing.failures().map(it => describe_failure(it))
+    + spoiled_warnings(state, name)
     + firing.shelves.filter_map(shelf => curve_warning(firing, shelf))
     + if state.burning == name {
       firing.shelves.filter_map(shelf => quiet_warning(firing, shelf, now))
     } else {
       last_gaps(firing)
     }
+}
+
+fn spoiled_warnings(state: State, name: Name) -> List<Text> {
+  firing = state.firing(name)
+
+  // Nothing else in a status needs the marks, and a long firing has many.
+  if firing.shelves.all(it => it.stuck_stretches.is_empty()) { return [] }
+  marks = marks_by_shelf(state, name)
+  var lines = List<Text>()
+  for index, shelf in firing.shelves {
+    if is_spoiled(firing, marks, index) {
+      lines.push("{shelf.name} has a stuck probe's readings in its heatwork")
+    }
+  }
+
+  lines
 }
 
 fn curve_warning(firing: Firing, shelf: Shelf) -> Text? {
@@ -175,8 +193,9 @@ fn standing_cells(standing: Standing) -> List<Text> {
 }
 
 table describe_exclusion(reason: Exclusion) -> Str {
-  :failed => "its probe failed"
-  :silent => "its readings stopped"
+  :failed  => "its probe failed"
+  :spoiled => "a stuck probe's readings were counted"
+  :silent  => "its readings stopped"
 }
 
 fn list_stages(state: State, name: Name, only_shelf: Name?) -> List<Text> {
@@ -218,16 +237,16 @@ fn compare(state: State, name: Name) -> List<Text> {
   earlier = state.firing(favorite_name)
   if firing.curve != earlier.curve { fail Refusal.other_curve }
 
-  rows = firing.shelves.map(shelf => {
-    marks = state.marks_of(name, shelf.name)
-    earlier_marks = state.marks_of(favorite_name, shelf.name)
-    [Text(shelf.name)]
-      + match_cells(favorite.match_shelf(firing, earlier, shelf.name, marks, earlier_marks))
+  marks = marks_by_shelf(state, name)
+  earlier_marks = marks_by_shelf(state, favorite_name)
+  rows = List.filled_by(firing.shelves.size, index => {
+    [Text(firing.shelves[index].name)]
+      + match_cells(favorite.match_shelf(firing, earlier, index, marks, earlier_marks))
   })
 
   ["{name} against {favorite_name}"]
     + columns("shelf at heatwork favorite of-its-total verdict", rows)
-    + compare_stages(marks_by_shelf(state, name), marks_by_shelf(state, favorite_name))
+    + compare_stages(marks, earlier_marks)
     + firing.failures().map(it => describe_failure(it))
     + (if state.burning == name { [] } else { last_gaps(firing) })
     + earlier.failures().map(it => "in the favorite, {describe_failure(it)}")

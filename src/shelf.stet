@@ -5,11 +5,15 @@ import ./heatwork { Heatwork, Leg, Mark, rises_between, Tally }
 import ./probe { Probe }
 import ./units { Degrees, Elapsed, longest_firing, Name, Reading }
 
+// The still stretch of a probe that the other shelves left, up to the reading that it failed at.
+pub data StuckStretch { from: Elapsed, to: Elapsed }
+
 pub type Shelf {
   pub readonly name: Name,
   pub readonly probe: Probe,
   pub readonly tally: Tally,
   is_latest_stuck: Bool = false,  // whether the tally ends with a stretch that the others left
+  pub readonly stuck_stretches: List<StuckStretch> = [],
 }
   claim every method {
     @name == old @name and @tally.heatwork.has_reached(old @tally.heatwork)
@@ -50,15 +54,16 @@ pub fn Shelf.record(
   at: Elapsed,
   degrees: Degrees,
   is_lit: Bool,
-  is_left_behind: Bool,
+  stuck_since: Elapsed?,
 ) -> NewMarks {
   require not @has_failed() and @is_new(at)
 
   // The reading that gives a probe away adds nothing.
   claim if @has_failed() { @tally == old @tally }
 
-  claim if is_left_behind { @is_latest_stuck }
-  claim @has_failed() == (is_left_behind or (old @probe).is_faulty(at, degrees, is_lit))
+  claim if stuck_since is not none { @is_latest_stuck }
+  claim @has_noted(old self, stuck_since, at)
+  claim @has_failed() == (stuck_since is not none or (old @probe).is_faulty(at, degrees, is_lit))
   claim @probe.name == old @probe.name
   claim if @probe.failure is some(failure) { failure.probe == @probe.name } else { not @is_new(at) }
   claim @has_failed() or (@probe.latest?.at == at and @probe.latest?.temperature == degrees)
@@ -74,17 +79,23 @@ pub fn Shelf.record(
     }
   }
 
-  if is_left_behind { @is_latest_stuck = true }
-  @count(curve, @probe.check(at, degrees, is_lit, is_left_behind))
+  if stuck_since is some(from) { @note_stuck(StuckStretch { from, to: at }) }
+  @count(curve, @probe.check(at, degrees, is_lit, stuck_since is not none))
 }
 
-pub fn Shelf.set_aside_as_stuck(edit self) {
+pub fn Shelf.set_aside_as_stuck(edit self, stretch: StuckStretch) {
   require not @has_failed() and @probe.latest is not none
   claim @tally == old @tally and @probe.name == old @probe.name
   claim @probe.failure?.probe == @probe.name and @is_latest_stuck
+  claim @has_noted(old self, stretch.from, stretch.to)
 
-  @is_latest_stuck = true
+  @note_stuck(stretch)
   @probe.set_aside_as_stuck()
+}
+
+fn Shelf.note_stuck(edit self, stretch: StuckStretch) {
+  @is_latest_stuck = true
+  @stuck_stretches.push(stretch)
 }
 
 pub fn Shelf.note_other_shelf(edit self, at: Elapsed) {
@@ -134,6 +145,12 @@ fn Shelf.count(edit self, curve: Curve, trusted: [Reading]) -> NewMarks {
 }
 
 // ## For the prover
+
+// It has the stuck stretches that it had, and then one from `since` to `to` if there's a `since`.
+pub spec fn Shelf.has_noted(self, earlier: Shelf, since: Elapsed?, to: Elapsed) -> Bool {
+  from = since else return @stuck_stretches == earlier.stuck_stretches
+  @stuck_stretches == earlier.stuck_stretches + [StuckStretch { from, to }]
+}
 
 // There's one mark for each period that these readings ended. It has the heatwork of every second
 // up to its own moment, as the total has up to the last reading.
