@@ -861,6 +861,42 @@ test "a forgotten firing leaves nothing behind, and takes nothing from another" 
   })
 }
 
+// ## Spares that agree with another shelf
+
+fn rising(minute: Int) -> Int { 11_000 + 10 * minute }
+
+test "a spare that agrees with the other shelves isn't set aside for a jump from a false reading" {
+  with_server(() => {
+    _ = fire_three(30, it => [rising(it); 3])
+    send_together(["p2", "p3"], 31, 89, rising)
+    for (minute, degrees, answer) in [(90, "0.0", "ok"), (91, "1191.0", "failed")] {
+      expect send("p1", minute, degrees) == answer
+      send_together(["p2", "p3"], minute, minute, rising)
+    }
+
+    send_together(["p2", "p3"], 92, 95, rising)
+    expect ask("replace top=p4") == "ok"
+    first = each("1196.0", "1145.0", "1144.9")
+    var failures: List<Text> = ["probe p1 failed at 1:31: jumped from 0.00 to 1191.00"]
+    if first == "1144.9" {
+      failures.push("probe p4 failed at 1:36: jumped from 0.00 to 1144.90")
+    }
+
+    expect send("p4", 96, first) == if first == "1144.9" { "failed" } else { "ok" }
+    expect failed_probes(ask("status")) == failures
+  })
+}
+
+test "a cold spare that only agrees with the probe that failed is still set aside" {
+  with_server(() => {
+    answer = fire_three(31, it => [if it < 31 { rising(it) } else { 250 }, rising(it), rising(it)])
+    expect answer == "failed" and ask("replace top=p4") == "ok"
+    expect send("p4", 32, "25.0") == "failed"
+    expect failed_probes(ask("status"))[1]
+      == "probe p4 failed at 0:32: jumped from 1130.00 to 25.00"
+  })
+}
+
 // ## Spoiled shelves
 
 // Each minute, the probes send in turn.
