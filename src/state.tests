@@ -295,6 +295,59 @@ test "a cold spare is still refused after a probe that froze at a true reading" 
   expect state.send(3, minute, 250) == :failed
 }
 
+type Offset = Int where -7 <= it <= 7     // in minutes
+type Apart = Int where -700 <= it <= 700  // in tenths of a degree
+type Fate = works | repeats | breaks | gets_spare | spare_repeats | spare_reads
+
+// Another shelf has one reading, this far from the spare's first. Its fate comes a minute later.
+data Neighbor { offset: Offset, apart: Apart, fate: Fate }
+
+// Returns the latest trusted reading of the probe that ends up on the shelf, if that's working.
+fn State.play_neighbor(edit self, shelf: Int, sent: Sent, fate: Fate) -> Sent? {
+  expect @send(shelf, sent.minute, sent.tenths) == :ok
+  spare = shelf + 3
+  if fate is :gets_spare | :spare_repeats | :spare_reads {
+    @replace_probe(Placement { shelf: Name("{shelf}"), probe: Name("{spare}") })
+  }
+
+  match fate {
+    :works | :gets_spare => {}
+    :repeats => expect @send(shelf, sent.minute + 1, sent.tenths) == :ok
+    :breaks => expect @send(shelf, sent.minute + 1, -9990) == :failed
+    :spare_repeats => expect @send(spare, sent.minute + 1, sent.tenths) == :ok
+    :spare_reads => expect @send(spare, sent.minute + 1, sent.tenths + 1) == :ok
+  }
+
+  match fate {
+    :works | :repeats => sent
+    :spare_reads => Sent { minute: sent.minute + 1, tenths: sent.tenths + 1 }
+    :breaks | :gets_spare | :spare_repeats => none
+  }
+}
+
+test "a spare is set aside just when it's a jump and agrees with no other working probe" (
+  last: Tenths,
+  wait: Wait,
+  has_broken: Bool,
+  neighbors: [Neighbor; 2],
+) {
+  var state = three_shelves(), agrees = false
+  first = Sent { minute: 20, tenths: 9000 }
+  expect state.send(0, first.minute - wait, last) == :ok
+  if has_broken { expect state.send(0, first.minute, -9990) == :failed }
+  state.replace_probe(Placement { shelf: "0", probe: "3" })
+  for index, it in neighbors {
+    sent = Sent { minute: first.minute + it.offset, tenths: first.tenths + it.apart }
+    trusted = state.play_neighbor(index + 1, sent, it.fate) else continue
+    is_near = (trusted.tenths - first.tenths).abs() <= 500
+    if is_near and (trusted.minute - first.minute).abs() <= 5 { agrees = true }
+  }
+
+  is_jump = (first.tenths - last).abs() > 300 + 200 * wait
+  expect state.send(3, first.minute, first.tenths)
+    == if is_jump and not agrees { :failed } else { :ok }
+}
+
 type Cold = Int where 0 <= it <= 999  // in tenths of a degree
 
 test "in whatever order they send, a frozen probe can't make a cold kiln's seem stuck" (
