@@ -2,7 +2,6 @@
 
 ## Open questions
 - **Does the gap before a spare's first reading spoil its own shelf?** It's taken that it doesn't. If a dead probe is found in a cold kiln and the spare only comes once that's hot, the gap's high end has heatwork from the stretch's last minutes on. But the ticket says that such a shelf rejoins, so it does, with a wide range. Any other shelf's gap does spoil it, even one that's also waiting for a spare. Otherwise a spare that came that late would always leave its shelf out.
-- **Should a spare be checked for a jump after a probe that jumped, or was replaced before it failed?** It is, against that probe's last trusted reading, which catches a cold spare. But if that reading was the wrong one, as when a probe comes back from an outage with 0 and then reads 1220, every sound spare fails for up to an hour. Otherwise a spare's first reading could go unchecked, or be checked against the other shelves.
 - **Is one hot probe enough to show that the kiln is lit?** It is, once it has moved. So a dead one that flickers at 1110 °C in a cold kiln gets sound probes set aside, if they rest at one reading for 15 minutes. Asking for most of the shelves would stop that, but would be slower to find several probes that are dead at room temperature.
 - **Should `nan`, `inf` or a number over about 9e16 fail a probe?** They aren't taken as readings, so they get no reply and leave a gap, and the probe isn't named. Otherwise one of them would set it aside, as -999 does.
 - **Should `replace` take a time, and keep a working probe's waiting repeats?** It does neither. So a moved probe's unsent backlog counts for its new shelf, and up to 15 minutes of acknowledged repeats become a gap, which is an exception to rule 6.
@@ -19,6 +18,7 @@
 8. A steady climb or cooling through more than 30 °C, at 3 °C an hour or faster, is one stage.
 9. No verdict or share in either comparison rests on a spoiled shelf's heatwork.
 10. A failure stays on record for the rest of the firing.
+11. A spare that's a jump from its shelf's last sound reading, and agrees with no other working probe, is set aside.
 
 ## Other rules
 - A failed probe stays failed for the rest of the firing, even after a single bad reading. Its shelf keeps its heatwork, and rejoins the comparison when a spare takes over, unless it's spoiled. If the other shelves had left the probe, that's at the spare's first trusted reading.
@@ -27,6 +27,7 @@
 - A probe that was set aside before the server kept stuck stretches doesn't spoil its shelf.
 - A working probe can be moved to another shelf. What it had already sent stays with the old shelf, and is answered `old`. Any later reading counts for the new one, even if it was taken before the move.
 - A spare's first reading is checked for a jump against the shelf's last trusted one. After a probe that was stuck repeating itself, it's checked against the last that's over 1 °C from the repeated reading, if there is one. After one that the other shelves left, it isn't checked.
+- A probe only vouches for a spare with a trusted reading that it gave on the shelf where it is now. A waiting repeat doesn't count, and nor does a reading from the probe before it. Readings that arrive after the spare's first don't bring the spare back.
 - A still probe's stretch goes back as far as its readings stay within 1 °C with no gap. So shelves that pass through a dead probe's reading have to get 50 °C further from it than they were at first, and not just 50 °C past it.
 - How far another shelf has moved from a still probe goes by its first and last trusted readings in the stretch. The readings of a stretch that was found stuck don't count against other probes.
 - If the other shelves' readings arrive late, a probe that's still in its stretch is set aside at its next reading, or when it's replaced or the firing is finished, even if they have come back to it since. One that has moved on by then isn't, and nor is one that was replaced before they arrived. A long backlog is sampled, as at every 5 minutes of a day, so a briefer absence in it can be missed.

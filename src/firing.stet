@@ -17,6 +17,11 @@ const max_replaced = 256
 // stuck.
 const lit_from: Degrees = 100
 
+// A working probe vouches for a spare's first reading if its own latest is this close to it, in
+// degrees and in seconds.
+const agrees_within: Degrees = 50
+const agrees_for = 5 * 60
+
 pub data Placement { shelf: Name, probe: Name }
 
 pub type Firing {
@@ -103,8 +108,10 @@ pub fn Firing.record(
   // The probe is set aside just when a rule says so. Otherwise, the same reading is now old.
   claim if succeeds and found is some(index) {
     is_hot = degrees >= 100 or before.has_hot_probe_around(old history, at)
+    is_agreed =
+      not before.shelves[index].probe.has_read() and before.another_agrees(index, at, degrees)
     @shelves[index].has_failed()
-        == (before.shelves[index].probe.is_faulty(at, degrees, is_hot)
+        == (before.shelves[index].probe.is_faulty(at, degrees, is_hot, is_agreed)
           or before.stuck_since(old history, index, at, degrees) is not none)
       and (if @shelves[index].has_failed() {
         @has_set_aside(probe)
@@ -137,7 +144,8 @@ pub fn Firing.record(
   if not @shelves[index].is_new(at) { fail :old }
   if @taken_off.get(probe) is some(latest) and at <= latest { fail :old }
   stuck_since = @stuck_since(history, index, at, degrees)
-  earned = @shelves[index].record(@curve, at, degrees, is_lit, stuck_since)
+  is_vouched_for = @vouches_for_spare(index, at, degrees)
+  earned = @shelves[index].record(@curve, at, degrees, is_lit, stuck_since, is_vouched_for)
 
   // Stuck readings mustn't be evidence against another probe, once a spare has taken over.
   if stuck_since is some(since) {
@@ -235,6 +243,29 @@ spec fn Firing.has_hot_probe_around(self, history: History, at: Int) -> Bool {
       and latest.temperature >= 100
       and at - 15 * 60 <= latest.at <= at + 15 * 60
       and history.has_several(index)
+  }
+}
+
+// The reading that a spare's first is checked against may be the false one.
+fn Firing.vouches_for_spare(self, index: Size, at: Elapsed, degrees: Degrees) -> Bool {
+  require index < @shelves.size
+  claim result == (not @shelves[index].probe.has_read() and @another_agrees(index, at, degrees))
+
+  not @shelves[index].probe.has_read() and @shelves.any(shelf => {
+    shelf.own_latest() is some(latest)
+      and latest.temperature - agrees_within <= degrees <= latest.temperature + agrees_within
+      and (at - latest.at).abs() <= agrees_for
+  })
+}
+
+// Another working probe's latest trusted reading is within 50 degrees and 5 minutes of this one.
+spec fn Firing.another_agrees(self, index: Int, at: Int, degrees: Degrees) -> Bool {
+  any other, shelf in @shelves {
+    other != index
+      and shelf.probe.failure is none
+      and shelf.own_latest() is some(latest)
+      and -5000 <= degrees.units - latest.temperature.units <= 5000
+      and -300 <= at - latest.at <= 300
   }
 }
 

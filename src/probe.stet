@@ -32,14 +32,18 @@ pub Probe is store.Row
 // A spare starts from its shelf's last sound reading, so that its first one is checked too.
 pub fn Probe.new(name: Name, latest: Reading? = none) -> Probe { Probe { name, latest } }
 
+// Whether it has had a reading believed on this shelf. Until then, `latest` is an earlier probe's.
+pub fn Probe.has_read(self) -> Bool { @stillness.latest_at() is not none }
+
 // Returns the readings that can now be trusted, oldest first. `is_left_behind` is the verdict of
-// `Stillness.stuck_since` on this reading.
+// `Stillness.stuck_since` on this reading. One that another probe vouches for isn't a jump.
 pub fn Probe.check(
   edit self,
   at: Elapsed,
   degrees: Degrees,
   is_lit: Bool,
   is_left_behind: Bool = false,
+  is_vouched_for: Bool = false,
 ) -> List<Reading> {
   require @failure is none
   require if @latest is some(previous) { at > previous.at }
@@ -48,16 +52,17 @@ pub fn Probe.check(
 
   claim if is_left_behind { @failure is not none }
 
-  // A jump always fails the probe. A reading that moves believably only does if it's left behind.
+  // A jump fails the probe unless it's vouched for. Any other move only does if it's left behind.
   claim if old @latest is some(previous)
       and -50 <= degrees <= 1800
       and degrees != previous.temperature {
     hundredths = (degrees.units - previous.temperature.units).abs()
     is_too_far = 60 * (hundredths - 3000) > 2000 * (at - previous.at)
-    (@failure is not none) == (is_too_far or is_left_behind)
+    (@failure is not none) == ((is_too_far and not is_vouched_for) or is_left_behind)
   }
 
-  claim (@failure is not none) == (is_left_behind or (old self).is_faulty(at, degrees, is_lit))
+  claim (@failure is not none)
+    == (is_left_behind or (old self).is_faulty(at, degrees, is_lit, is_vouched_for))
   claim if not (-50 <= degrees <= 1800) { @failure?.fault == :impossible(degrees) }
 
   // The time that it has repeated itself starts again whenever it moves, or the kiln isn't lit.
@@ -95,7 +100,7 @@ pub fn Probe.check(
   reading = Reading { at, temperature }
   @stillness.add(reading)
   if @latest is some(previous) {
-    if is_jump(previous, reading) {
+    if is_jump(previous, reading) and not is_vouched_for {
       return @set_aside(at, :jumped(previous.temperature, temperature))
     }
 
@@ -158,7 +163,13 @@ pub spec fn Probe.has_same_readings(self, earlier: Probe) -> Bool {
 }
 
 // This reading can't be real, is a jump, or makes 15 minutes of repeats. A gap counts as 2 of them.
-pub spec fn Probe.is_faulty(self, at: Int, degrees: Degrees, is_lit: Bool) -> Bool {
+pub spec fn Probe.is_faulty(
+  self,
+  at: Int,
+  degrees: Degrees,
+  is_lit: Bool,
+  is_vouched_for: Bool,
+) -> Bool {
   if not (-50 <= degrees <= 1800) { return true }
   previous = @latest else return false
   moved = (degrees.units - previous.temperature.units).abs()
@@ -166,7 +177,7 @@ pub spec fn Probe.is_faulty(self, at: Int, degrees: Degrees, is_lit: Bool) -> Bo
     return is_lit and @repeating_for + min(at - previous.at, 120) >= 15 * 60
   }
 
-  60 * (moved - 3000) > 2000 * (at - previous.at)
+  not is_vouched_for and 60 * (moved - 3000) > 2000 * (at - previous.at)
 }
 
 // A repeat goes after those that are waiting. It only displaces the last if that makes no gap.

@@ -14,6 +14,7 @@ pub type Shelf {
   pub readonly tally: Tally,
   is_latest_stuck: Bool = false,  // whether the tally ends with a stretch that the others left
   pub readonly stuck_stretches: List<StuckStretch> = [],
+  is_latest_inherited: Bool = false,  // whether the tally ends with an earlier probe's reading
 }
   claim every method {
     @name == old @name and @tally.heatwork.has_reached(old @tally.heatwork)
@@ -33,6 +34,12 @@ pub fn Shelf.has_failed(self) -> Bool { @probe.failure is not none }
 
 // This stays true after `replace`, until a spare has given a trusted reading.
 pub fn Shelf.ends_stuck(self) -> Bool { @is_latest_stuck }
+
+// The latest trusted reading of the probe that's on it now, if that's working.
+pub fn Shelf.own_latest(self) -> Reading? {
+  // A firing that was saved without `is_latest_inherited` may have a spare that hasn't read.
+  if @has_failed() or @is_latest_inherited or not @probe.has_read() { none } else { @tally.latest }
+}
 
 // The time of the shelf's latest reading, whether or not that has been counted yet.
 pub fn Shelf.heard_at(self) -> Elapsed? {
@@ -55,6 +62,7 @@ pub fn Shelf.record(
   degrees: Degrees,
   is_lit: Bool,
   stuck_since: Elapsed?,
+  is_vouched_for: Bool,
 ) -> NewMarks {
   require not @has_failed() and @is_new(at)
 
@@ -63,7 +71,8 @@ pub fn Shelf.record(
 
   claim if stuck_since is not none { @is_latest_stuck }
   claim @has_noted(old self, stuck_since, at)
-  claim @has_failed() == (stuck_since is not none or (old @probe).is_faulty(at, degrees, is_lit))
+  claim @has_failed()
+    == (stuck_since is not none or (old @probe).is_faulty(at, degrees, is_lit, is_vouched_for))
   claim @probe.name == old @probe.name
   claim if @probe.failure is some(failure) { failure.probe == @probe.name } else { not @is_new(at) }
   claim @has_failed() or (@probe.latest?.at == at and @probe.latest?.temperature == degrees)
@@ -80,7 +89,7 @@ pub fn Shelf.record(
   }
 
   if stuck_since is some(from) { @note_stuck(StuckStretch { from, to: at }) }
-  @count(curve, @probe.check(at, degrees, is_lit, stuck_since is not none))
+  @count(curve, @probe.check(at, degrees, is_lit, stuck_since is not none, is_vouched_for))
 }
 
 pub fn Shelf.set_aside_as_stuck(edit self, stretch: StuckStretch) {
@@ -108,6 +117,7 @@ pub fn Shelf.note_other_shelf(edit self, at: Elapsed) {
 // is the shelf's last trusted reading that wasn't found to be stuck.
 pub fn Shelf.replace_probe(edit self, probe: Name, last_sound: Reading?) {
   @probe = Probe(probe, if @is_latest_stuck { none } else { last_sound })
+  @is_latest_inherited = true
 }
 
 // Counts the repeats that were still waiting when the firing ended, since they never became a
@@ -140,7 +150,11 @@ fn Shelf.count(edit self, curve: Curve, trusted: [Reading]) -> NewMarks {
     earned.marks.append(@tally.add(curve, reading))
   }
 
-  if not trusted.is_empty() { @is_latest_stuck = false }
+  if not trusted.is_empty() {
+    @is_latest_stuck = false
+    @is_latest_inherited = false
+  }
+
   earned
 }
 

@@ -302,6 +302,10 @@ type Fate = works | repeats | breaks | gets_spare | spare_repeats | spare_reads
 // Another shelf has one reading, this far from the spare's first. Its fate comes a minute later.
 data Neighbor { offset: Offset, apart: Apart, fate: Fate }
 
+fn agree(one: Sent, other: Sent) -> Bool {
+  (one.tenths - other.tenths).abs() <= 500 and (one.minute - other.minute).abs() <= 5
+}
+
 // Returns the latest trusted reading of the probe that ends up on the shelf, if that's working.
 fn State.play_neighbor(edit self, shelf: Int, sent: Sent, fate: Fate) -> Sent? {
   expect @send(shelf, sent.minute, sent.tenths) == :ok
@@ -339,13 +343,33 @@ test "a spare is set aside just when it's a jump and agrees with no other workin
   for index, it in neighbors {
     sent = Sent { minute: first.minute + it.offset, tenths: first.tenths + it.apart }
     trusted = state.play_neighbor(index + 1, sent, it.fate) else continue
-    is_near = (trusted.tenths - first.tenths).abs() <= 500
-    if is_near and (trusted.minute - first.minute).abs() <= 5 { agrees = true }
+    if agree(trusted, first) { agrees = true }
   }
 
   is_jump = (first.tenths - last).abs() > 300 + 200 * wait
   expect state.send(3, first.minute, first.tenths)
     == if is_jump and not agrees { :failed } else { :ok }
+}
+
+test "another probe vouches for a spare within 50 degrees and 5 minutes, and no further" {
+  var state = three_shelves()
+  seconds = each(-301, -300, 300, 301)
+  apart = each<Degrees>(-50.01, -50, 50, 50.01)
+  expect state.send(0, 9, 0) == :ok
+  state.replace_probe(Placement { shelf: "0", probe: "3" })
+  other = Datagram { probe: "1", unix_seconds: lit_at + 600 + seconds, temperature: apart + 900 }
+  expect state.record_all([other], Moment.from_seconds(lit_at + 3600)) == [:ok]
+  is_near = seconds.abs() == 300 and apart.abs() == 50
+  expect state.send(3, 10, 9000) == if is_near { :ok } else { :failed }
+}
+
+test "only a spare's first reading is vouched for, and never if it's out of range" {
+  var state = three_shelves()
+  expect [state.send(0, 0, 0), state.send(1, 1, 9000), state.send(2, 1, 17_900)] == [:ok; 3]
+  state.replace_probe(Placement { shelf: "0", probe: "3" })
+  expect state.send(3, 1, 9000) == :ok and state.send(3, 2, 17_900) == :failed
+  state.replace_probe(Placement { shelf: "0", probe: "4" })
+  expect state.send(4, 3, 18_001) == :failed
 }
 
 type Cold = Int where 0 <= it <= 999  // in tenths of a degree
@@ -427,17 +451,20 @@ data PlainShelf {
   sound: List<Sent>,
   waiting: List<Sent> = [],
   has_failed: Bool = false,
+  has_read: Bool = true,     // whether its probe has sent anything
+  has_trusted: Bool = true,  // whether the last of `trusted` is its probe's
 }
 
-fn PlainShelf.send(edit self, edit state: State, wait: Int, change: Int) {
+// `latest` has each working probe's latest trusted reading.
+fn PlainShelf.send(edit self, edit state: State, wait: Int, change: Int, latest: [Sent]) {
   last = @waiting.last() else @trusted[@trusted.size - 1]
   sent = Sent { minute: last.minute + wait, tenths: last.tenths + change }
-  if not @has_failed { @judge(sent) }
+  if not @has_failed { @judge(sent, latest) }
   expect state.send(@probe, sent.minute, sent.tenths) == if @has_failed { :failed } else { :ok }
   expect state.send(@probe, sent.minute, sent.tenths) == if @has_failed { :failed } else { :old }
 }
 
-fn PlainShelf.judge(edit self, sent: Sent) {
+fn PlainShelf.judge(edit self, sent: Sent, latest: [Sent]) {
   previous = @waiting.last() else @sound.last() else sent
   is_repeat = previous != sent and previous.tenths == sent.tenths
   @waiting.push(sent)
@@ -450,21 +477,24 @@ fn PlainShelf.judge(edit self, sent: Sent) {
 
   is_stuck = is_repeat and repeated_for >= 15
   is_jump = (sent.tenths - previous.tenths).abs() > 300 + 200 * (sent.minute - previous.minute)
-  @has_failed = is_stuck or is_jump or sent.tenths < -500
+  is_vouched_for = not @has_read and latest.any(it => agree(it, sent))
+  @has_read = true
+  @has_failed = is_stuck or (is_jump and not is_vouched_for) or sent.tenths < -500
   if @has_failed { @waiting.clear() }
   while is_stuck and @sound.last() is some(it) and (it.tenths - sent.tenths).abs() <= 10 {
     _ = @sound.pop()
   }
 
   if not is_repeat {
+    @has_trusted = true
     @sound.extend(@waiting)
     @trusted.append(replace(edit @waiting, []))
   }
 }
 
 // A jump, or a reading that's out of range if a spare has no recent one to jump from.
-fn PlainShelf.break_down(edit self, edit state: State) {
-  @send(edit state, 1, if @sound.last() == @trusted.last() { 501 } else { -15_000 })
+fn PlainShelf.break_down(edit self, edit state: State, latest: [Sent]) {
+  @send(edit state, 1, if @sound.last() == @trusted.last() { 501 } else { -15_000 }, latest)
 }
 
 // So few events can't take a shelf 50 degrees from another, so the rule for a still probe is idle.
@@ -480,10 +510,17 @@ test "each shelf's saved marks are those of its trusted readings" (events: [Even
   }
 
   for number, event in events.first_items(12) {
+    working = shelves.filter(it => it.has_trusted and not it.has_failed)
+    latest = working.filter_map(it => it.trusted.last())
     match event {
-      :reads(shelf, wait, change) => shelves[shelf].send(edit state, wait, change)
-      :repeats(shelf, wait) => for _ in 0..6 { shelves[shelf].send(edit state, wait, 0) }
-      :breaks(shelf) => shelves[shelf].break_down(edit state)
+      :reads(shelf, wait, change) => shelves[shelf].send(edit state, wait, change, latest)
+      :repeats(shelf, wait) => for _ in 0..6 { shelves[shelf].send(edit state, wait, 0, latest) }
+      :breaks(shelf) => {
+        shelves[shelf].break_down(edit state, latest)
+
+        // A jump that's vouched for does take its shelf that far, so it's the last event.
+        if not shelves[shelf].has_failed { break }
+      }
       :spare(shelf) => {
         state.replace_probe(Placement { shelf: Name("{shelf}"), probe: Name("{3 + number}") })
         shelves[shelf] = PlainShelf {
@@ -491,6 +528,8 @@ test "each shelf's saved marks are those of its trusted readings" (events: [Even
           probe: 3 + number,
           waiting: [],
           has_failed: false,
+          has_read: false,
+          has_trusted: false,
         }
       }
     }
