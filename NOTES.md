@@ -2,10 +2,6 @@
 
 ## Open questions
 - **Does the gap before a spare's first reading spoil its own shelf?** It's taken that it doesn't. If a dead probe is found in a cold kiln and the spare only comes once that's hot, the gap's high end has heatwork from the stretch's last minutes on. But the ticket says that such a shelf rejoins, so it does, with a wide range. Any other shelf's gap does spoil it, even one that's also waiting for a spare. Otherwise a spare that came that late would always leave its shelf out.
-- **Is one hot probe enough to show that the kiln is lit?** It is, once it has moved. So a dead one that flickers at 1110 °C in a cold kiln gets sound probes set aside, if they rest at one reading for 15 minutes. Asking for most of the shelves would stop that, but would be slower to find several probes that are dead at room temperature.
-- **Should `nan`, `inf` or a number over about 9e16 fail a probe?** They aren't taken as readings, so they get no reply and leave a gap, and the probe isn't named. Otherwise one of them would set it aside, as -999 does.
-- **Should `replace` take a time, and keep a working probe's waiting repeats?** It does neither. So a moved probe's unsent backlog counts for its new shelf, and up to 15 minutes of acknowledged repeats become a gap, which is an exception to rule 6.
-- **May the rest of a soak be a hold of under 20 minutes?** It's taken that it may, since only the 30 °C limit can take a period out of a soak. So if that limit ends a hold near the end of a soak, the last 5 to 15 minutes are a hold of their own. Otherwise they'd be shown as a climb or a cooling.
 
 ## Rules that must always hold
 1. A shelf's heatwork never goes down as a firing goes on.
@@ -13,7 +9,7 @@
 3. A long gap is never counted as a steady hold, and no hold on a shelf has 5-minute means more than 30 °C apart.
 4. A probe that jumps, or is stuck by either rule, is named, and its shelf is left out of both comparisons.
 5. A shelf is only said to lag if it's behind whatever happened in the gaps.
-6. A reading that was acknowledged is never lost, and one that arrives twice counts once.
+6. A reading that was acknowledged is never lost, and one that arrives twice counts once. The exception is repeats that are still waiting, which are dropped when `replace` takes their probe off its shelf, or when it fails.
 7. A soak is shown as a hold, within the 30 °C limit.
 8. A steady climb or cooling through more than 30 °C, at 3 °C an hour or faster, is one stage.
 9. No verdict or share in either comparison rests on a spoiled shelf's heatwork.
@@ -32,13 +28,14 @@
 - How far another shelf has moved from a still probe goes by its first and last trusted readings in the stretch. The readings of a stretch that was found stuck don't count against other probes.
 - If the other shelves' readings arrive late, a probe that's still in its stretch is set aside at its next reading, or when it's replaced or the firing is finished, even if they have come back to it since. One that has moved on by then isn't, and nor is one that was replaced before they arrived. A long backlog is sampled, as at every 5 minutes of a day, so a briefer absence in it can be missed.
 - In a lit kiln, a repeated reading isn't counted until the probe moves again, so a shelf's figures can be 15 minutes old. Waiting repeats are dropped if the probe fails or is replaced, and counted if the firing is finished.
-- The kiln is lit, for a repeat, if that reads 100 °C or more, or if some working probe's latest reading does and is within 15 minutes of it. A probe that has been hot from its shelf's first reading only counts once it has moved. A cold probe's repeats that are over 15 minutes behind the others' readings are only judged by the rule for a still probe.
+- The kiln is lit, for a repeat, if that reads 100 °C or more, or if some working probe's latest reading does and is within 15 minutes of it. A probe that has been hot from its shelf's first reading only counts once it has moved. One such probe is enough, even if it's a dead one that flickers. A cold probe's repeats that are over 15 minutes behind the others' readings are only judged by the rule for a still probe.
 - A gap counts as 2 minutes toward the 15 that make a probe stuck.
 - A gap gets its range when the next reading ends it. Until then, and for good if none comes, the shelf's heatwork is as of its last trusted reading. `status` says so by the clock while the firing burns. Afterward, `status` and `compare` say so if another shelf's readings went on for over 2 minutes more.
 - Where the curve is level, as in a cold kiln, both ends of a gap's range are the same. The gap still shows in the status and the stages.
 - If a shelf's first reading comes over 2 minutes after the start, that's a gap from 0 °C.
 - Stages and comparisons go by whole 5-minute periods since the start. A hold is only recognized once it has lasted long enough, and a slow climb or cooling once it has gone far enough, so the newest stages can be renamed.
 - When a quick climb or cooling slows to 12 °C an hour or less, the slow part can be a soak for a while, until a full hour after it shows that the shelf hasn't left. If the readings end first, it stays one.
+- If the 30 °C limit ends a hold near the end of a soak, the rest of the soak is a hold of its own, even if that's under 20 minutes.
 - An hour that's all gap has no means, so a steady stretch that comes right after or before one isn't a soak. It can still be a hold by the other rules.
 - A slow climb or cooling counts its 30 °C together with any faster part of it, and across a gap, but a soak in it is still a hold. The means miss some minutes at each end, so one that's a little short of 30 °C can count too, or as little as 20 °C if it's fast.
 - The kiln's stage is the one that the most shelves are in, of a climb, a cooling and a hold. A tie goes to a climb, and then to cooling. If no shelf is in any of those, it's unclear, or a gap if none had readings.
