@@ -37,6 +37,7 @@ pub type Firing {
     @has_reached(old self) and @curve == old @curve and @started == old @started
   }
   claim every method { @keeps_failures_of(old self) }
+  claim every method { @keeps_stuck_stretches_of(old self) }
 
 pub Firing is store.Row
 
@@ -68,6 +69,12 @@ pub fn Firing.keeps_failures_of(self, earlier: Firing) -> Bool {
     failure = shelf.probe.failure else return true
     @remembers(failure)
   })
+}
+
+pub spec fn Firing.keeps_stuck_stretches_of(self, earlier: Firing) -> Bool {
+  @shelves.size == earlier.shelves.size and every index, shelf in earlier.shelves {
+    every stretch in shelf.stuck_stretches { @shelves[index].stuck_stretches.has(stretch) }
+  }
 }
 
 pub fn Firing.remembers(self, failure: Failure) -> Bool {
@@ -131,6 +138,19 @@ pub fn Firing.record(
       and result.accounts_for(@curve, before.shelves[index].tally, @shelves[index].tally)
   }
 
+  // A shelf gains a stuck stretch just when this reading shows that its probe was left behind.
+  claim if succeeds {
+    every index, shelf in before.shelves {
+      since = if index == found {
+        before.stuck_since(old history, index, at, degrees)
+      } else {
+        none
+      }
+
+      @shelves[index].has_noted(shelf, since, at)
+    }
+  }
+
   // No other shelf gains heatwork from it, and no other probe is set aside, brought back or reset.
   claim every index, shelf in before.shelves {
     index == found
@@ -177,6 +197,15 @@ pub fn Firing.judge_again(edit self, edit history: History, name: Name) {
         or (index == found
           and shelf.probe.latest is some(latest)
           and before.stuck_since(old history, index, latest.at, latest.temperature) is not none))
+  }
+
+  claim every index, shelf in before.shelves {
+    if index == found and not shelf.has_failed() and shelf.probe.latest is some(latest) {
+      since = before.stuck_since(old history, index, latest.at, latest.temperature)
+      @shelves[index].has_noted(shelf, since, latest.at)
+    } else {
+      @shelves[index].stuck_stretches == shelf.stuck_stretches
+    }
   }
 
   index = @shelves.find_where(it => it.name == name) else return

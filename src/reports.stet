@@ -54,6 +54,9 @@ fn status(state: State, name: Name, now: Moment) -> List<Text> {
   }
 
   claim if succeeds and state.burning != name { names_last_gaps(result, state.firing(name)) }
+  claim if succeeds and marks_by_shelf(state, name) returns marks {
+    names_spoiled(result, state.firing(name), marks)
+  }
 
   firing = state.firing(name)
   rows: List<List<Text>> = firing.shelves.map(shelf => [
@@ -78,6 +81,10 @@ fn status(state: State, name: Name, now: Moment) -> List<Text> {
 }
 
 fn spoiled_warnings(state: State, name: Name) -> List<Text> {
+  claim if succeeds and marks_by_shelf(state, name) returns marks {
+    names_spoiled(result, state.firing(name), marks)
+  }
+
   firing = state.firing(name)
 
   // Nothing else in a status needs the marks, and a long firing has many.
@@ -85,12 +92,20 @@ fn spoiled_warnings(state: State, name: Name) -> List<Text> {
   marks = marks_by_shelf(state, name)
   var lines = List<Text>()
   for index, shelf in firing.shelves {
-    if is_spoiled(firing, marks, index) {
-      lines.push("{shelf.name} has a stuck probe's readings in its heatwork")
-    }
+    if is_spoiled(firing, marks, index) { lines.push(describe_spoiled(shelf)) }
   }
 
   lines
+}
+
+spec fn names_spoiled(lines: [Text], firing: Firing, marks: [List<Mark>]) -> Bool {
+  marks.size == firing.shelves.size and every index, shelf in firing.shelves {
+    not is_spoiled(firing, marks, index) or lines.has(describe_spoiled(shelf))
+  }
+}
+
+fn describe_spoiled(shelf: Shelf) -> Text {
+  "{shelf.name} has a stuck probe's readings in its heatwork"
 }
 
 fn curve_warning(firing: Firing, shelf: Shelf) -> Text? {

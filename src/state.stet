@@ -192,7 +192,10 @@ pub fn State.forget(edit self, name: Name) {
 spec fn State.has_reached(self, earlier: State) -> Bool {
   every name: Name {
     if earlier.firings.get(name) is some(was) {
-      @firings.get(name) is some(now) and now.has_reached(was) and now.keeps_failures_of(was)
+      @firings.get(name) is some(now)
+        and now.has_reached(was)
+        and now.keeps_failures_of(was)
+        and now.keeps_stuck_stretches_of(was)
     }
   }
 }
