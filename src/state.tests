@@ -601,10 +601,14 @@ fn gains_between(trusted: [Sent], first: Int, last: Int) -> Bool {
   false
 }
 
+fn State.spoiled_lines(self) -> List<Text> {
+  status = reports.answer(self, :status(none), Moment.from_seconds(lit_at))
+  status.filter(it => it.contains("a stuck probe's"))
+}
+
 // `stuck` has the first and last minutes of shelf 0's stuck stretch, if it has had one.
 fn State.expect_spoiled_by(self, stuck: (Int, Int)?, trusted: [List<Sent>]) -> Bool {
-  status = reports.answer(self, :status(none), Moment.from_seconds(lit_at))
-  lines = status.filter(it => it.contains("a stuck probe's"))
+  lines = @spoiled_lines()
   is_spoiled = lines == ["0 has a stuck probe's readings in its heatwork"]
   expect is_spoiled or lines.is_empty()
 
@@ -666,6 +670,32 @@ test "in whatever order the readings come, a shelf is left out if a stuck stretc
   expect state.expect_spoiled_by(stuck, trusted) == is_spoiled
   compared = reports.answer(state, :compare(none), Moment.from_seconds(lit_at))
   if is_spoiled { expect compared[2].contains("left out: ") }
+}
+
+test "a gain at just the high end of another shelf's gap is enough to spoil a shelf" {
+  var state = three_shelves()
+  state.send_all(1, 0, 30, minute => 9000 - 30 * minute)
+  state.send_all(0, 0, 29, flicker)
+  expect state.send(0, 30, 9000) == :failed
+
+  // Halfway through, the gap's margin is 85 degrees.
+  tenths = each(9150, 9151)
+  expect state.send(2, 0, 9000) == :ok and state.send(2, 30, tenths) == :ok
+  expect state.spoiled_lines().size == if tenths == 9151 { 1 } else { 0 }
+}
+
+test "late readings from a shelf's first stuck stretch spoil it after a second" {
+  var state = three_shelves()
+  state.send_all(1, 0, 100, minute => 9000 - 30 * minute)
+  for (probe, first) in [(0, 0), (3, 60)] {
+    state.send_all(probe, first, first + 29, flicker)
+    expect state.send(probe, first + 30, 9000) == :failed
+    state.replace_probe(Placement { shelf: "0", probe: Name("{probe + 3}") })
+  }
+
+  expect state.spoiled_lines().is_empty()
+  state.send_all(2, 0, 1, minute => 11_000 + minute)
+  expect state.spoiled_lines() == ["0 has a stuck probe's readings in its heatwork"]
 }
 
 // ## The rules on every change

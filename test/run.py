@@ -90,6 +90,23 @@ try:
     assert [row[:3] for row in ask("stages")[1:]] == [["hold", "0:00", "0:35"]]
     ask("finish")
 
+    # The others leave one still probe behind, and then its spoiled shelf is in the largest firing.
+    lit = int(time.time()) - LONGEST_FIRING - 60
+    ask(f"start spoiled long {time.strftime('%FT%TZ', time.gmtime(lit))} {placements}")
+    for step in range(31):
+        for shelf in range(SHELVES):
+            probes.send(f"{shelf:p>64} {lit + 60 * step} {1200 + (2 * step if shelf else step % 2)}".encode())
+        answers = [probes.recv(64).split()[0].decode() for _ in range(SHELVES)]
+        assert answers == ["failed" if step == 30 else "ok"] + ["ok"] * (SHELVES - 1), answers
+    ask(f"replace {0:s>64}=spare")
+    probes.send(f"spare {lit + LONGEST_FIRING} 1200".encode())
+    assert probes.recv(64).startswith(b"ok ")
+    assert send_to_all(lit + LONGEST_FIRING, 1200) == {"ok", "failed"}
+    assert f"{0:s>64} has a stuck probe's readings in its heatwork".split() in ask("status")
+    for question in ["lag", "compare"]:
+        left_out = [" ".join(row[-6:]) for row in ask(question) if "left" in row]
+        assert left_out == ["a stuck probe's readings were counted"], left_out
+
     server.terminate()
     assert server.wait(10) == 0
 finally:
