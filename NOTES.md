@@ -1,7 +1,7 @@
 # Notes
 
 ## Open questions
-- **Does the gap before a spare's first reading spoil its own shelf?** It's taken that it doesn't. If a dead probe is found in a cold kiln and the spare only comes once that's hot, the gap's high end has heatwork from the stretch's last minutes on. But the ticket says that such a shelf rejoins, so it does, with a wide range. Any other shelf's gap does spoil it, even one that's also waiting for a spare. Otherwise a spare that came that late would always leave its shelf out.
+- **Does the gap before a spare's first reading spoil its own shelf?** It's taken that it doesn't. If a dead probe is found in a cold kiln and the spare only comes once that's hot, the gap's high end has heatwork from the stretch's last minutes on. But the ticket says that such a shelf rejoins, so it does, with a wide range. Otherwise a spare that came that late would always leave its shelf out. Any other shelf's gap does spoil it, even if that shelf is also waiting for a spare.
 
 ## Rules that must always hold
 1. A shelf's heatwork never goes down as a firing goes on.
@@ -18,7 +18,7 @@
 
 ## Other rules
 - A failed probe stays failed for the rest of the firing, even after a single bad reading. Its shelf keeps its heatwork, and rejoins the comparison when a spare takes over, unless it's spoiled. If the other shelves had left the probe, that's at the spare's first trusted reading.
-- A stuck stretch ends at the reading that its probe failed at. Heatwork anywhere in the 5-minute periods that it touches spoils the shelf.
+- A stuck stretch ends at the reading that its probe failed at. Heatwork anywhere in the 5-minute periods that it touches spoils the shelf, except at the high end of the shelf's own gap before or after it.
 - A spoiled shelf's reason is `its probe failed` until a spare has given a trusted reading, and again while a spare that has failed is on it. Otherwise it's `a stuck probe's readings were counted`, even if its readings have stopped.
 - A probe that was set aside before the server kept stuck stretches doesn't spoil its shelf.
 - A working probe can be moved to another shelf. What it had already sent stays with the old shelf, and is answered `old`. Any later reading counts for the new one, even if it was taken before the move.

@@ -1,10 +1,13 @@
 // Finds the shelves whose heatwork is wrong because a stuck probe's readings were counted. It's
 // worked out afresh from the marks, so the order that the readings came in doesn't matter.
+part proofs/spoilage
+
 import ./firing { Firing }
 import ./heatwork { Heatwork, Mark, period, rises_between }
 import ./shelf { Shelf, StuckStretch }
 
-// `marks` has a list for each of the firing's shelves.
+// Whether any shelf gained heatwork in one of this shelf's stuck stretches. `marks` has a list for
+// each of the firing's shelves.
 pub fn is_spoiled(firing: Firing, marks: [List<Mark>], index: Size) -> Bool {
   require index < firing.shelves.size and marks.size == firing.shelves.size
 
@@ -57,20 +60,4 @@ spec fn work_in(shelf: Shelf, marks: [Mark], number: Int) -> (Int, Int) {
   began = marks.get(number - 1)?.heatwork else Heatwork {}
   ended = marks.get(number)?.heatwork else shelf.tally.heatwork
   (ended.low - began.low, ended.high - began.high)
-}
-
-proof fn a_rise_is_in_some_period(shelf: Shelf, marks: [Mark], first: Size, end: Size) {
-  decreases end
-
-  spec before = total_after(shelf, marks, first)
-  spec after = total_after(shelf, marks, end)
-  claim if first <= end and after.low > before.low {
-    any number in first..min(end, marks.size + 1) { work_in(shelf, marks, number).0 > 0 }
-  }
-
-  claim if first <= end and after.high > before.high {
-    any number in first..min(end, marks.size + 1) { work_in(shelf, marks, number).1 > 0 }
-  }
-
-  if first < end { a_rise_is_in_some_period(shelf, marks, first, end - 1) }
 }
