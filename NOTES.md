@@ -1,7 +1,7 @@
 # Notes
 
 ## Open questions
-- **Does the gap before a spare's first reading spoil its own shelf?** It's taken that it doesn't. If a dead probe is found in a cold kiln and the spare only comes once that's hot, the gap's high end has heatwork from the stretch's last minutes on. But the ticket says that such a shelf rejoins, so it does, with a wide range. Otherwise a spare that came that late would always leave its shelf out. Any other shelf's gap does spoil it, even if that shelf is also waiting for a spare.
+- **Is a shelf "over by then" if that time is before its own `at`?** That can happen when the shelf that's due last has older readings than this one. It's taken that the shelf is judged by the heatwork that it has at `at`, since the kiln can't be shut off in the past. So an `over` shelf is always named after `if held`, even if it only went over after the time shown.
 
 ## Rules that must always hold
 1. A shelf's heatwork never goes down as a firing goes on.
@@ -15,6 +15,9 @@
 9. No verdict or share in either comparison rests on a spoiled shelf's heatwork.
 10. A failure stays on record for the rest of the firing.
 11. A spare that's a jump from its shelf's last sound reading, and agrees with no other working probe, is set aside.
+12. `shut off now` is only said if every shelf that counts has reached its target, whatever the gaps hid, and it names every other shelf.
+13. No target is copied from a spoiled shelf.
+14. Targets never change heatwork, stages or either comparison.
 
 ## Other rules
 - A failed probe stays failed for the rest of the firing, even after a single bad reading. Its shelf keeps its heatwork, and rejoins the comparison when a spare takes over, unless it's spoiled. If the other shelves had left the probe, that's at the spare's first trusted reading.
@@ -42,6 +45,11 @@
 - A shelf whose trusted readings end over 20 minutes before the furthest shelf's is left out of both comparisons.
 - A shelf is behind or ahead of the favorite's if either has less than 90% of the other's heatwork. Shelves are matched by name.
 - A firing keeps the curve that it started with, and can only be compared with one whose curve has the same points.
+- Targets belong to the burning firing, and end with it. They survive a restart, `replace`, and `forget` of the firing that they were copied from.
+- A copied target isn't rounded, and a range stays a range. If its low end is nothing, the shelf's share of it is `-`, and the shelf is never `short`.
+- A shelf that's spoiled anywhere in a firing gives no target, even for a time before its probe stuck.
+- A target's amount is read as a curve's numbers are, so `1.230` and `1e3` are accepted.
+- `due` and the shut-off time go by each shelf's own `at`, and not by the clock, so they can be in the past. A shelf with no trusted reading has no `due`.
 - Neither the favorite nor the burning firing can be forgotten. After the latest firing is forgotten, a question has to name its firing.
 - Readings are rounded to hundredths of a degree. Exact heatwork is shown rounded down, and a range is rounded outward.
 - A curve's temperatures have at most two decimal places, and its rates three. A rate between two points is rounded down to a thousandth, so a curve whose rates are only a few thousandths is too coarse to compare shelves by.
