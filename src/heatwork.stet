@@ -18,8 +18,15 @@ pub const period = 300
 // A curve's rate, in its smallest steps, times seconds. Sums of these are exact.
 pub type Work = Int where it >= 0
 
+// Heatwork as the kiln master reads and types it.
+pub type Units = Decimal(2)
+
+pub const work_per_hundredth = 10 * 3600
+
 // The two ends are the same unless there has been a gap.
 pub data Heatwork { low: Work = 0, high: Work = 0 }
+
+pub Heatwork is store.Row
 
 pub fn Heatwork.has_reached(self, earlier: Heatwork) -> Bool {
   @low >= earlier.low and @high >= earlier.high

@@ -2,7 +2,9 @@
 import time
 import ./curve { Curve, PerHour, Point, Rate }
 import ./firing { Placement }
+import ./heatwork { Units }
 import ./refusal { Refusal }
+import ./target { Amount, Setting }
 import ./units { Celsius, Degrees, Name }
 
 pub type Request = query(Query) | command(Command)
@@ -20,6 +22,7 @@ pub type Command =
   | set_curve(Name, Curve)
   | start(Start)
   | replace(Placement)
+  | set_targets(List<Setting>)
   | finish
   | favorite(Name)
   | forget(Name)
@@ -36,6 +39,7 @@ table Verb | usage: Str {
   stages   | "stages [FIRING [SHELF]]"
   favorite | "favorite FIRING"
   compare  | "compare [FIRING]"
+  target   | "target SHELF=AMOUNT ..."
   firings  | "firings"
   forget   | "forget FIRING"
   help     | "help"
@@ -64,6 +68,7 @@ pub fn parse(line: [u8]) -> Request fails Refusal {
     (:favorite, [name]) => :command(:favorite(parse_name(name)))
     (:compare, []) => :query(:compare(none))
     (:compare, [name]) => :query(:compare(parse_name(name)))
+    (:target, [_, ..]) => :command(:set_targets(words[1..].map(word => parse_setting(word))))
     (:forget, [name]) => :command(:forget(parse_name(name)))
     (:firings, []) => :query(:firings)
     else => fail :bad_arguments
@@ -101,3 +106,12 @@ fn parse_placement(word: Str) -> Placement fails Refusal {
   (shelf, some(probe)) = word.cut('=') else fail :bad_placement
   Placement { shelf: parse_name(shelf), probe: parse_name(probe) }
 }
+
+fn parse_setting(word: Str) -> Setting fails Refusal {
+  (name, some(amount)) = word.cut('=') else fail :bad_target
+  shelf = parse_name(name)
+  if amount == "none" { return Setting { shelf, amount: none } }
+  Setting { shelf, amount: parse_amount(amount) else fail :bad_target }
+}
+
+fn parse_amount(word: Str) -> Amount? { Amount.of(try Units.read(word)) }

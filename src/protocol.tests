@@ -9,6 +9,17 @@ test "a point has to be in range" {
   expect parse("curve c 0=0 {point}") fails :bad_point
 }
 
+test "a target is an amount in range, or none" {
+  expect parse("target a=0.01 b=1000000000 c=none") == :command(:set_targets([
+    Setting { shelf: "a", amount: 0.01 },
+    Setting { shelf: "b", amount: 1_000_000_000 },
+    Setting { shelf: "c", amount: none },
+  ]))
+
+  word = each("a", "a=", "a=0", "a=-1", "a=1.234", "a=1000000000.01", "a=1e99", "a=None", "a=1=2")
+  expect parse("target b=5 {word}") fails :bad_target
+}
+
 test "any line is parsed or refused" (line: List<u8>) {
   _ = parse(line) catch _ { return }
 }

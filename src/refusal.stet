@@ -22,4 +22,5 @@ pub table Refusal   | message: Str {
   no_favorite       | "choose a favorite first"
   other_curve       | "the favorite was counted with another curve, so the two can't be compared"
   is_favorite       | "choose another favorite first"
+  bad_target        | "a target is SHELF=AMOUNT, from 0.01 to 1000000000 in hundredths, or SHELF=none"
 }

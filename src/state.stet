@@ -6,11 +6,12 @@ import server/store
 import ./curve { Curve }
 import ./datagram { Answer, Datagram }
 import ./firing { Firing, Placement }
-import ./heatwork { Mark, Tally }
+import ./heatwork { Heatwork, Mark, Tally }
 import ./history { History }
 import ./protocol { Start }
 import ./refusal { Refusal }
 import ./shelf { NewMarks }
+import ./target { Setting }
 import ./units { Elapsed, Name }
 
 // How many seconds a probe's clock may be ahead of ours. A reading from far in the future would
@@ -26,7 +27,8 @@ pub type State {
   history: History = History(),
   pub readonly burning: Name? = none,  // the firing that readings go to
   pub readonly favorite: Name? = none,
-  latest: Name? = none,  // the firing that was started last
+  latest: Name? = none,                                  // the firing that was started last
+  targets: store.Table<Name, Heatwork> = store.Table(),  // of the burning firing, by shelf
 }
 
 pub State is store.Tables
@@ -154,6 +156,7 @@ pub fn State.finish(edit self) {
 
   @firings.put(name, firing)
   @history.clear()
+  @targets.clear()
   @burning = none
 }
 
@@ -185,6 +188,23 @@ pub fn State.forget(edit self, name: Name) {
 
   @firings.remove(name)
   if @latest == name { @latest = none }
+}
+
+// ## Targets
+
+pub fn State.target(self, shelf: Name) -> Heatwork? { @targets.get(shelf) }
+
+pub fn State.set_targets(edit self, settings: [Setting]) {
+  name = @burning else fail Refusal.not_burning
+  firing = @firing(name)
+  if settings.any(it => firing.shelf(it.shelf) is none) { fail Refusal.no_such_shelf }
+  if Set.of(settings.map(it => it.shelf)).size < settings.size { fail Refusal.shelf_twice }
+  for setting in settings {
+    match setting.amount {
+      some(amount) => @targets.put(setting.shelf, target.of_amount(amount))
+      none => @targets.remove(setting.shelf)
+    }
+  }
 }
 
 // ## Readings

@@ -698,6 +698,32 @@ test "late readings from a shelf's first stuck stretch spoil it after a second" 
   expect state.spoiled_lines() == ["0 has a stuck probe's readings in its heatwork"]
 }
 
+// ## Targets
+
+fn State.all_targets(self) -> List<Heatwork?> { List.filled_by(3, it => @target(Name("{it}"))) }
+
+fn exactly(work: Int) -> Heatwork { Heatwork { low: work, high: work } }
+
+test "setting some targets keeps the others, and they last until the firing is finished" {
+  var state = three_shelves()
+  state.set_targets([Setting { shelf: "0", amount: 1 }, Setting { shelf: "1", amount: 2 }])
+  state.set_targets([Setting { shelf: "1", amount: none }, Setting { shelf: "2", amount: 0.01 }])
+  state.replace_probe(Placement { shelf: "0", probe: "3" })
+  expect state.all_targets() == [exactly(3_600_000), none, exactly(36_000)]
+
+  state.finish()
+  expect state.set_targets([Setting { shelf: "0", amount: 1 }]) fails :not_burning
+  expect state.all_targets() == [none, none, none]
+}
+
+test "no target is set if a shelf is unknown or repeated" {
+  var state = three_shelves()
+  first = Setting { shelf: "0", amount: 1 }
+  expect state.set_targets([first, Setting { shelf: "3", amount: none }]) fails :no_such_shelf
+  expect state.set_targets([first, Setting { shelf: "0", amount: none }]) fails :shelf_twice
+  expect state.all_targets() == [none, none, none]
+}
+
 // ## The rules on every change
 
 // No command breaks a rule, so only these tests would notice if one were weakened.

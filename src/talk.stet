@@ -62,6 +62,7 @@ fn run(edit state: State, command: Command, now: Moment) {
     :set_curve(name, curve) => state.set_curve(name, curve)
     :start(start) => state.start(start, now)
     :replace(placement) => state.replace_probe(placement)
+    :set_targets(settings) => state.set_targets(settings)
     :finish => state.finish()
     :favorite(name) => state.choose_favorite(name)
     :forget(name) => state.forget(name)

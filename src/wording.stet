@@ -1,17 +1,13 @@
 // How times, heatwork and tables are written for the kiln master.
 import time
 import unicode
-import ./heatwork { Heatwork }
+import ./heatwork { Heatwork, Units, work_per_hundredth }
 
 // For a whole number of seconds.
 pub fn timestamp(moment: Moment) -> Text { time.format(moment).replace(".000Z", "Z") }
 
 // Hours and minutes, as in 12:05.
 pub fn hours(seconds: Int) -> Text { "{seconds / 3600}:{(seconds / 60 % 60).zero_pad(2)}" }
-
-type Units = Decimal(2)
-
-const work_per_hundredth = 10 * 3600
 
 // A range is rounded outward, so that it still covers the truth and never looks exact.
 pub fn amount(heatwork: Heatwork) -> Text {
