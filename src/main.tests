@@ -1040,3 +1040,119 @@ test "a spoiled shelf stays out, whatever becomes of its spares" {
     expect row(ask("lag"), "top") == "top - - left out: {spoiled}"
   })
 }
+
+// ## Targets
+
+fn light_stepped(name: Str) {
+  expect ask("curve k 1000=0 1100=30 1150=30 1200=60 1400=60") == "ok"
+  expect ask("start {name} k 2020-03-01T00:00:00Z top=p1 middle=p2 bottom=p3") == "ok"
+}
+
+// What p1, p2 and p3 read in this minute, if they flicker at these tenths of a degree.
+fn flickering(minute: Int, top: Int = 12_500, bottom: Int = 11_200) -> [Int?; 3] {
+  [top + minute % 2, 12_500 + minute % 2, bottom + minute % 2]
+}
+
+// Each minute, p1, p2 and p3 send in turn, unless they have nothing to send.
+fn burn(first_minute: Int, last_minute: Int, tenths_at: fn(Int) -> [Int?; 3]) {
+  for minute in first_minute..=last_minute {
+    for index, tenths in tenths_at(minute) {
+      expect send_tenths("p{index + 1}", minute, tenths else continue) is "ok" | "failed"
+    }
+  }
+}
+
+// The lines of `ready` between its heading and those from `status`, without their padding.
+fn ready(connection: Str = "master") -> List<Text> {
+  lines = ask("ready", connection).lines().map(line => line.words().list().join(" "))
+  expect lines[1] == "shelf at heatwork target of-target due state"
+  from_status = ask("status", connection).lines().size - 5
+  lines[2..lines.size - from_status]
+}
+
+test "the master reads how far each shelf is from its target, also after a restart" {
+  with_server(() => {
+    light_stepped("spring")
+    burn(0, 30, it => flickering(it))
+    expect ready() == [
+      "top 0:30 30.00 - - - no target",
+      "middle 0:30 30.00 - - - no target",
+      "bottom 0:30 15.00 - - - no target",
+    ]
+
+    expect ask("target top=40 middle=58.5 bottom=30") == "ok"
+    power_loss()
+    start([])
+    expect ready("later") == [
+      "top 0:30 30.00 40.00 75% 0:40 short",
+      "middle 0:30 30.00 58.50 51% 0:59 short",
+      "bottom 0:30 15.00 30.00 50% 1:00 short",
+    ]
+  })
+}
+
+// p1 sends nothing from 0:11 to 0:19.
+fn burn_with_gap() {
+  burn(0, 30, minute => {
+    var tenths = flickering(minute, top: 11_750)
+    if 11 <= minute <= 19 { tenths[0] = none }
+    tenths
+  })
+}
+
+test "a gap makes the time a range" {
+  with_server(() => {
+    light_stepped("gappy")
+    burn_with_gap()
+    expect ask("target top=22.5") == "ok"
+    expect ready()[0] == "top 0:30 20.46..24.56 22.50 90..110% 0:30..0:33 unsure, because of a gap"
+    expect ask("target top=45") == "ok"
+    expect ready()[0] == "top 0:30 20.46..24.56 45.00 45..55% 0:57..1:03 short"
+  })
+}
+
+test "ready leaves out the shelves that lag does, and ends with the lines from status" {
+  with_server(() => {
+    expect ask("curve short 1000=0 1200=60") == "ok"
+    expect ask("start spring short top=p1 middle=p2 bottom=p3") == "ok"
+    expect ask("target top=40 middle=40 bottom=40") == "ok"
+    expect send_datagram("p2 now -999") == "failed now"
+    expect row(ask("ready"), "top") == "top 0:00 0.00 40.00 0% - short"
+
+    wait(21m)
+    expect send_datagram("p1 now 1250") == "ok now"
+    expect ask("ready") == """
+      spring
+      shelf   at    heatwork     target  of-target  due         state
+      top     0:21  0.00..21.00  40.00   0..53%     0:40..1:01  short
+      middle  -     -            -       -          -           left out: its probe failed
+      bottom  -     -            -       -          -           left out: its readings stopped
+      probe p2 failed at 0:00: read -999.00, which is out of range
+      top went above the curve's last point, so its heatwork may be too low
+      bottom has had no reading for 0:21
+      ok
+      """
+  })
+}
+
+test "targets are only for the firing that's burning" {
+  with_server(() => {
+    expect ask("ready") == "error: no firing is burning"
+    light_stepped("spring")
+    expect ask("target top=50") == "ok" and ask("finish") == "ok"
+    expect ask(each("ready", "target top=50")) == "error: no firing is burning"
+    light_stepped("summer")
+    expect ready()[0] == "top 0:00 0.00 - - - no target"
+  })
+}
+
+test "when several people set targets at once, none is lost, and none is half set" {
+  with_server(() => {
+    light_stepped("spring")
+    lines = ["target top=1 middle=1", "target middle=2 top=2", "target bottom=3"]
+    replies = simulate(only: [], () => tasks.map_index(3, i => ask(lines[i], "{i}")))
+    expect replies == ["ok", "ok", "ok"]
+    targets = ready()[..3].map(it => Text(it.words().list()[3])).join(" ")
+    expect targets is "1.00 1.00 3.00" | "2.00 2.00 3.00"
+  })
+}

@@ -16,6 +16,7 @@ pub type Query =
   | status(Name?)
   | lag(Name?)
   | compare(Name?)
+  | ready
   | stages(firing: Name?, shelf: Name?)
 
 pub type Command =
@@ -40,6 +41,7 @@ table Verb | usage: Str {
   favorite | "favorite FIRING"
   compare  | "compare [FIRING]"
   target   | "target SHELF=AMOUNT ..."
+  ready    | "ready"
   firings  | "firings"
   forget   | "forget FIRING"
   help     | "help"
@@ -69,6 +71,7 @@ pub fn parse(line: [u8]) -> Request fails Refusal {
     (:compare, []) => :query(:compare(none))
     (:compare, [name]) => :query(:compare(parse_name(name)))
     (:target, [_, ..]) => :command(:set_targets(words[1..].map(word => parse_setting(word))))
+    (:ready, []) => :query(:ready)
     (:forget, [name]) => :command(:forget(parse_name(name)))
     (:firings, []) => :query(:firings)
     else => fail :bad_arguments

@@ -5,6 +5,7 @@ import ./firing { Firing }
 import ./heatwork { longest_step, Mark, period }
 import ./probe { Failure }
 import ./protocol { Query }
+import ./readiness { Due, Progress, Readiness }
 import ./refusal { Refusal }
 import ./shelf { Shelf }
 import ./spoilage { is_spoiled }
@@ -21,6 +22,7 @@ pub fn answer(state: State, query: Query, now: Moment) -> List<Text> {
     :status(name) => status(state, state.named_or_latest(name), now)
     :lag(name) => lag(state, state.named_or_latest(name))
     :compare(name) => compare(state, state.named_or_latest(name))
+    :ready => ready(state, now)
     :stages(name, shelf) => list_stages(state, state.named_or_latest(name), shelf)
   }
 }
@@ -70,7 +72,12 @@ fn status(state: State, name: Name, now: Moment) -> List<Text> {
   ])
   ["{name}, {condition(state, name)}, started {timestamp(firing.started)}"]
     + columns("shelf probe at celsius heatwork gaps peak", rows)
-    + firing.failures().map(it => describe_failure(it))
+    + warnings(state, name, now)
+}
+
+fn warnings(state: State, name: Name, now: Moment) -> List<Text> {
+  firing = state.firing(name)
+  firing.failures().map(it => describe_failure(it))
     + spoiled_warnings(state, name)
     + firing.shelves.filter_map(shelf => curve_warning(firing, shelf))
     + if state.burning == name {
@@ -299,4 +306,47 @@ fn compare_stages(own: [List<Mark>], earlier: [List<Mark>]) -> List<Text> {
     hours(stages.periods_in(earlier_stages, trend) * period),
   ])
   columns("stage time favorite", rows)
+}
+
+fn ready(state: State, now: Moment) -> List<Text> {
+  name = state.burning else fail Refusal.not_burning
+  firing = state.firing(name)
+  marks = marks_by_shelf(state, name)
+  found = List.filled_by(firing.shelves.size, index => {
+    readiness.of_shelf(firing, marks, index, state.target(firing.shelves[index].name))
+  })
+
+  rows = List.filled_by(found.size, index => {
+    [Text(firing.shelves[index].name)] + readiness_cells(firing.shelves[index], found[index])
+  })
+
+  [Text(name)]
+    + columns("shelf at heatwork target of-target due state", rows)
+    + warnings(state, name, now)
+}
+
+fn readiness_cells(shelf: Shelf, found: Readiness) -> List<Text> {
+  so_far = [hours(shelf.tally.counted_to()), amount(shelf.tally.heatwork)]
+  match found {
+    :excluded(reason) => ["-", "-", "-", "-", "-", "left out: {describe_exclusion(reason)}"]
+    :no_target => so_far + ["-", "-", "-", "no target"]
+    :counts(course) => so_far + [
+      amount(course.target),
+      share(course.heatwork, course.target),
+      course.due().map(it => describe_due(it)) else "-",
+      describe_progress(course.progress()),
+    ]
+  }
+}
+
+table describe_progress(progress: Progress) -> Str {
+  :over    => "over"
+  :reached => "reached"
+  :short   => "short"
+  :unsure  => "unsure, because of a gap"
+}
+
+fn describe_due(due: Due) -> Text {
+  latest = hours(60 * due.latest)
+  if due.soonest == due.latest { latest } else { "{hours(60 * due.soonest)}..{latest}" }
 }

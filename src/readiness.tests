@@ -1,0 +1,41 @@
+fn range(low: Int, high: Int) -> Heatwork { Heatwork { low, high } }
+
+fn exactly(work: Int) -> Heatwork { range(work, work) }
+
+// It does 10 of work each second.
+fn course(heatwork: Heatwork, target: Heatwork, at: Elapsed = 600) -> Course {
+  Course { at, heatwork, rate: 0.01, target }
+}
+
+fn due(soonest: Int, latest: Int) -> Due { Due { soonest, latest } }
+
+test "a shelf has reached its target from 100% through 110%" {
+  found = [999, 1000, 1100, 1101].map(it => course(exactly(it), exactly(1000)).progress())
+  expect found == [:short, :reached, :reached, :over]
+}
+
+test "a state has to be true of any two amounts in the ranges" {
+  ranges = [(0, 899), (0, 900), (999, 5000), (1000, 5000), (1101, 5000)]
+  found = ranges.map(((low, high)) => course(range(low, high), range(900, 1000)).progress())
+  expect found == [:short, :unsure, :unsure, :reached, :over]
+}
+
+test "an exact time is rounded up" {
+  expect course(exactly(0), exactly(600)).due() == due(11, 11)
+  expect course(exactly(0), exactly(601)).due() == due(12, 12)
+  expect course(exactly(0), exactly(300), at: 630).due() == due(11, 11)
+  expect course(exactly(0), exactly(301), at: 630).due() == due(12, 12)
+}
+
+test "a range of times is rounded outward, and begins no sooner than the shelf's own minute" {
+  expect course(range(0, 1), exactly(600)).due() == due(10, 11)
+  expect course(exactly(0), range(600, 601)).due() == due(11, 12)
+  expect course(range(0, 9000), exactly(1), at: 659).due() == due(10, 11)
+}
+
+test "no time is given for a shelf that's there, or might need over a day" {
+  expect course(exactly(600), exactly(600)).due() is none
+  expect course(range(0, 864_000), exactly(864_000)).due() == due(10, 1450)
+  expect course(range(0, 864_000), exactly(864_001)).due() is none
+  expect Course { ..course(exactly(0), exactly(1)), rate: 0 }.due() is none
+}
