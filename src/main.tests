@@ -1078,6 +1078,7 @@ test "the master reads how far each shelf is from its target, also after a resta
       "top 0:30 30.00 - - - no target",
       "middle 0:30 30.00 - - - no target",
       "bottom 0:30 15.00 - - - no target",
+      "no shut-off time yet, not counting top middle bottom",
     ]
 
     expect ask("target top=40 middle=58.5 bottom=30") == "ok"
@@ -1087,7 +1088,46 @@ test "the master reads how far each shelf is from its target, also after a resta
       "top 0:30 30.00 40.00 75% 0:40 short",
       "middle 0:30 30.00 58.50 51% 0:59 short",
       "bottom 0:30 15.00 30.00 50% 1:00 short",
+      "if held, shut off at 1:00",
+      "top would be over by then",
     ]
+  })
+}
+
+test "it's time to shut off once the last shelf has reached its target" {
+  with_server(() => {
+    light_stepped("spring")
+    expect ask("target top=40 middle=58.5 bottom=30") == "ok"
+    burn(0, 44, it => flickering(it))
+    expect ready()[0] == "top 0:44 44.00 40.00 110% - reached"
+    burn(45, 45, it => flickering(it))
+    expect ready()[0] == "top 0:45 45.00 40.00 112% - over"
+    burn(46, 59, it => flickering(it))
+    expect ready()[3..] == ["if held, shut off at 1:00", "top would be over by then"]
+    burn(60, 60, it => flickering(it))
+    expect ready() == [
+      "top 1:00 60.00 40.00 150% - over",
+      "middle 1:00 60.00 58.50 102% - reached",
+      "bottom 1:00 30.00 30.00 100% - reached",
+      "shut off now",
+    ]
+  })
+}
+
+test "there's no shut-off time while a shelf that counts might need over 24 hours" {
+  with_server(() => {
+    light_stepped("spring")
+    burn(0, 30, it => flickering(it, bottom: 9000))
+    expect ask("target top=1470 middle=1470.01 bottom=5") == "ok"
+    expect ready() == [
+      "top 0:30 30.00 1470.00 2% 24:30 short",
+      "middle 0:30 30.00 1470.01 2% - short",
+      "bottom 0:30 0.00 5.00 0% - short",
+      "no shut-off time yet",
+    ]
+
+    expect ask("target middle=none bottom=none") == "ok"
+    expect ready()[3..] == ["if held, shut off at 24:30, not counting middle bottom"]
   })
 }
 
@@ -1108,6 +1148,30 @@ test "a gap makes the time a range" {
     expect ready()[0] == "top 0:30 20.46..24.56 22.50 90..110% 0:30..0:33 unsure, because of a gap"
     expect ask("target top=45") == "ok"
     expect ready()[0] == "top 0:30 20.46..24.56 45.00 45..55% 0:57..1:03 short"
+    expect ready()[3..] == ["if held, shut off at 0:57..1:03, not counting middle bottom"]
+  })
+}
+
+// Top's probe sticks while the kiln cools, and a spare takes over.
+fn burn_with_top_stuck() {
+  burn(0, 35, it => [13_900 + it % 2, 13_900 - 30 * it, 13_900 - 30 * it])
+  expect ask("replace top=p4") == "ok"
+  send_together(["p4", "p2", "p3"], 36, 60, it => 13_900 - 30 * it)
+}
+
+test "a spoiled shelf doesn't count, and the advice says so" {
+  with_server(() => {
+    light_stepped("dead")
+    burn_with_top_stuck()
+    expect ask("target top=55 middle=55 bottom=55") == "ok"
+    expect ready() == [
+      "top - - - - - left out: {spoiled}",
+      "middle 1:00 60.00 55.00 109% - reached",
+      "bottom 1:00 60.00 55.00 109% - reached",
+      "shut off now, not counting top",
+    ]
+
+    expect spoiled_lines(ask("ready"))[1..] == spoiled_lines(ask("status"))
   })
 }
 
@@ -1127,6 +1191,7 @@ test "ready leaves out the shelves that lag does, and ends with the lines from s
       top     0:21  0.00..21.00  40.00   0..53%     0:40..1:01  short
       middle  -     -            -       -          -           left out: its probe failed
       bottom  -     -            -       -          -           left out: its readings stopped
+      if held, shut off at 0:40..1:01, not counting middle bottom
       probe p2 failed at 0:00: read -999.00, which is out of range
       top went above the curve's last point, so its heatwork may be too low
       bottom has had no reading for 0:21

@@ -46,6 +46,11 @@ pub fn Course.due(self) -> Due? {
   Due { soonest: (@at + least_needed / rate) / 60, latest }
 }
 
+// The kiln can't be shut off in the past, so a time before `at` is judged as `at` is.
+pub fn Course.is_over_by(self, minute: Int) -> Bool {
+  is_over(@heatwork.low + @rate.units * max(60 * minute - @at, 0), @target)
+}
+
 pub type Readiness = excluded(Exclusion) | no_target | counts(Course)
 
 // `marks` has a list for each of the firing's shelves.
@@ -60,4 +65,28 @@ pub fn of_shelf(firing: Firing, marks: [List<Mark>], index: Size, target: Heatwo
     rate: if tally.latest is some(latest) { firing.curve.rate_at(latest.temperature) } else { 0 },
     target: target else return :no_target,
   })
+}
+
+// ## The whole kiln
+
+pub type ShutOff = unknown | now | if_held(Due)
+
+pub fn shut_off(shelves: [Readiness]) -> ShutOff {
+  var found = ShutOff.unknown
+  for shelf in shelves {
+    :counts(course) = shelf else continue
+    if course.progress() is :over | :reached {
+      if found is :unknown { found = :now }
+      continue
+    }
+
+    due = course.due() else return :unknown
+    so_far = if found is :if_held(earlier) { earlier } else { due }
+    found = :if_held(Due {
+      soonest: max(so_far.soonest, due.soonest),
+      latest: max(so_far.latest, due.latest),
+    })
+  }
+
+  found
 }

@@ -39,3 +39,20 @@ test "no time is given for a shelf that's there, or might need over a day" {
   expect course(range(0, 864_000), exactly(864_001)).due() is none
   expect Course { ..course(exactly(0), exactly(1)), rate: 0 }.due() is none
 }
+
+test "a shelf is only over by some time if its low end would be" {
+  expect not course(range(500, 9000), range(1, 1000)).is_over_by(11)
+  expect course(range(501, 9000), range(1, 1000)).is_over_by(11)
+}
+
+test "a time that a shelf has already passed is judged by what it has now" {
+  expect course(exactly(1101), exactly(1000)).is_over_by(5)
+  expect not course(exactly(1100), exactly(1000)).is_over_by(5)
+}
+
+test "the kiln's time is the latest of each end" {
+  wide = Readiness.counts(course(range(0, 1200), exactly(1800)))
+  expect shut_off([wide]) == :if_held(due(11, 13))
+  found = [600, 1200, 1800].map(it => shut_off([wide, :counts(course(exactly(0), exactly(it)))]))
+  expect found == [:if_held(due(11, 13)), :if_held(due(12, 13)), :if_held(due(13, 13))]
+}

@@ -5,7 +5,7 @@ import ./firing { Firing }
 import ./heatwork { longest_step, Mark, period }
 import ./probe { Failure }
 import ./protocol { Query }
-import ./readiness { Due, Progress, Readiness }
+import ./readiness { Due, Progress, Readiness, ShutOff }
 import ./refusal { Refusal }
 import ./shelf { Shelf }
 import ./spoilage { is_spoiled }
@@ -322,6 +322,7 @@ fn ready(state: State, now: Moment) -> List<Text> {
 
   [Text(name)]
     + columns("shelf at heatwork target of-target due state", rows)
+    + advice(firing.shelves, found)
     + warnings(state, name, now)
 }
 
@@ -349,4 +350,39 @@ table describe_progress(progress: Progress) -> Str {
 fn describe_due(due: Due) -> Text {
   latest = hours(60 * due.latest)
   if due.soonest == due.latest { latest } else { "{hours(60 * due.soonest)}..{latest}" }
+}
+
+// `found` has one for each shelf.
+fn advice(shelves: [Shelf], found: [Readiness]) -> List<Text> {
+  require found.size == shelves.size
+
+  shut_off = readiness.shut_off(found)
+  var lines: List<Text> = [describe_shut_off(shut_off) + not_counting(shelves, found)]
+  :if_held(due) = shut_off else return lines
+  for index, shelf in shelves {
+    if found[index] is :counts(course) and course.is_over_by(due.soonest) {
+      lines.push("{shelf.name} would be over by then")
+    }
+  }
+
+  lines
+}
+
+fn describe_shut_off(shut_off: ShutOff) -> Text {
+  match shut_off {
+    :unknown => "no shut-off time yet"
+    :now => "shut off now"
+    :if_held(due) => "if held, shut off at {describe_due(due)}"
+  }
+}
+
+fn not_counting(shelves: [Shelf], found: [Readiness]) -> Text {
+  require found.size == shelves.size
+
+  var names = ""
+  for index, shelf in shelves {
+    if found[index] is not :counts(_) { names.add(" {shelf.name}") }
+  }
+
+  if names.is_empty() { "" } else { ", not counting{names}" }
 }
