@@ -3,6 +3,7 @@ import tasks
 import server/scenarios {
   checkpoint, power_loss, send_sigterm, set_disk_fault, start, udp_connect_to, wait, write_bytes,
 }
+import ./refusal { Refusal }
 import ./units { Degrees }
 
 with scenarios
@@ -1219,5 +1220,109 @@ test "when several people set targets at once, none is lost, and none is half se
     expect replies == ["ok", "ok", "ok"]
     targets = ready()[..3].map(it => Text(it.words().list()[3])).join(" ")
     expect targets is "1.00 1.00 3.00" | "2.00 2.00 3.00"
+  })
+}
+
+// ## Copied targets
+
+test "targets are copied from the shelves that were still reading, and outlive that firing" {
+  with_server(() => {
+    light_stepped("old")
+    burn(0, 60, minute => {
+      var tenths = flickering(minute)
+      if minute == 55 { tenths[0] = 250 }
+      if minute > 40 { tenths[1] = none }
+      tenths
+    })
+
+    expect failed_probes(ask("status")).size == 1 and ask("finish") == "ok"
+    light_stepped("new")
+    burn(0, 30, it => flickering(it))
+    for line in ["target middle=10", "target old 0:50", "forget old"] { expect ask(line) == "ok" }
+    expect ready() == [
+      "top 0:30 30.00 50.00 60% 0:50 short",
+      "middle 0:30 30.00 - - - no target",
+      "bottom 0:30 15.00 25.00 60% 0:50 short",
+      "if held, shut off at 0:50, not counting middle",
+    ]
+  })
+}
+
+test "a copied range stays a range, and has to be reached at its high end" {
+  with_server(() => {
+    light_stepped("gappy")
+    burn_with_gap()
+    expect ask("finish") == "ok"
+    light_stepped("new")
+    burn(0, 30, it => flickering(it, top: 11_750))
+    expect ask("target gappy 0:30") == "ok"
+    expect ready() == [
+      "top 0:30 22.51 20.46..24.56 91..111% 0:30..0:33 unsure, because of a gap",
+      "middle 0:30 30.00 30.00 100% - reached",
+      "bottom 0:30 15.00 15.00 100% - reached",
+      "if held, shut off at 0:30..0:33",
+    ]
+
+    burn(31, 32, it => flickering(it, top: 11_750))
+    expect ready()[3] == "if held, shut off at 0:32..0:33"
+    burn(33, 33, it => flickering(it, top: 11_750))
+    expect ready()[3..] == ["shut off now"]
+  })
+}
+
+fn fire_dead() {
+  light_stepped("dead")
+  burn_with_top_stuck()
+  expect ask("finish") == "ok"
+}
+
+test "no target is copied from a spoiled shelf" {
+  with_server(() => {
+    fire_dead()
+    light_stepped("new")
+    burn(0, 30, it => flickering(it))
+    expect ask("target dead 1:00") == "ok"
+    expect ready() == [
+      "top 0:30 30.00 - - - no target",
+      "middle 0:30 30.00 60.00 50% 1:00 short",
+      "bottom 0:30 15.00 60.00 25% 2:00 short",
+      "if held, shut off at 2:00, not counting top",
+      "middle would be over by then",
+    ]
+  })
+}
+
+test "a target that's refused changes nothing" {
+  with_server(() => {
+    fire_dead()
+    light_porcelain("top=p1")
+    send_each_minute(0, 30, it => 12_500 + it % 2)
+    expect ask("finish") == "ok"
+    light_stepped("new")
+    burn(0, 30, it => flickering(it, bottom: 9000))
+    expect ask("target top=1470") == "ok"
+    before = ready()
+    refusals: List<(Str, Refusal)> = [
+      ("target", :bad_arguments),
+      ("target top=50 door=5", :no_such_shelf),
+      ("target top=50 top=60", :shelf_twice),
+      ("target top=0", :bad_target),
+      ("target top=1.234", :bad_target),
+      ("target dead 0:52", :bad_time),
+      ("target dead 0:00", :nothing_to_copy),
+      ("target dead 1:05", :nothing_to_copy),
+      ("target new 0:30", :not_finished),
+      ("target missing 0:30", :no_such_firing),
+      ("target spring 0:30", :target_curve),
+    ]
+
+    for (line, reason) in refusals {
+      expect ask(line) == "error: {reason.message}" and ready() == before
+    }
+
+    expect ask("finish") == "ok"
+    for line in ["ready", "target top=50", "target dead 1:00"] {
+      expect ask(line) == "error: no firing is burning"
+    }
   })
 }

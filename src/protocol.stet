@@ -2,10 +2,10 @@
 import time
 import ./curve { Curve, PerHour, Point, Rate }
 import ./firing { Placement }
-import ./heatwork { Units }
+import ./heatwork { period, Units }
 import ./refusal { Refusal }
 import ./target { Amount, Setting }
-import ./units { Celsius, Degrees, Name }
+import ./units { Celsius, Degrees, longest_firing, Name }
 
 pub type Request = query(Query) | command(Command)
 
@@ -24,6 +24,7 @@ pub type Command =
   | start(Start)
   | replace(Placement)
   | set_targets(List<Setting>)
+  | copy_targets(from: Name, periods: Size)
   | finish
   | favorite(Name)
   | forget(Name)
@@ -40,7 +41,7 @@ table Verb | usage: Str {
   stages   | "stages [FIRING [SHELF]]"
   favorite | "favorite FIRING"
   compare  | "compare [FIRING]"
-  target   | "target SHELF=AMOUNT ..."
+  target   | "target SHELF=AMOUNT ... | target FIRING H:MM"
   ready    | "ready"
   firings  | "firings"
   forget   | "forget FIRING"
@@ -70,6 +71,8 @@ pub fn parse(line: [u8]) -> Request fails Refusal {
     (:favorite, [name]) => :command(:favorite(parse_name(name)))
     (:compare, []) => :query(:compare(none))
     (:compare, [name]) => :query(:compare(parse_name(name)))
+    (:target, [name, at]) if not name.has('=') =>
+      :command(:copy_targets(parse_name(name), parse_periods(at) else fail :bad_time))
     (:target, [_, ..]) => :command(:set_targets(words[1..].map(word => parse_setting(word))))
     (:ready, []) => :query(:ready)
     (:forget, [name]) => :command(:forget(parse_name(name)))
@@ -118,3 +121,12 @@ fn parse_setting(word: Str) -> Setting fails Refusal {
 }
 
 fn parse_amount(word: Str) -> Amount? { Amount.of(try Units.read(word)) }
+
+// Reads H:MM as a whole number of periods.
+fn parse_periods(word: Str) -> Size? {
+  (hours, some(minutes)) = word.cut(':') else return none
+  if minutes.size != 2 { return none }
+  seconds = 3600 * (try hours.parse_digits_max(10, longest_firing / 3600))
+    + 60 * (try minutes.parse_digits_max(10, 59))
+  if seconds <= longest_firing and seconds % period == 0 { seconds / period } else { none }
+}

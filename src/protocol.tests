@@ -20,6 +20,16 @@ test "a target is an amount in range, or none" {
   expect parse("target b=5 {word}") fails :bad_target
 }
 
+test "targets are copied from a whole 5 minutes" {
+  for (at, periods) in [("0:00", 0), ("0:05", 1), ("11:40", 140), ("336:00", 4032)] {
+    expect parse("target old {at}") == :command(:copy_targets("old", periods))
+  }
+
+  at = each("0:52", "0:60", "0:5", "0:005", ":30", "30", "-1:00", "1:00:00", "336:05", "a=5")
+  expect parse("target old {at}") fails :bad_time
+  expect parse("target old {Int.max_value()}:00") fails :bad_time
+}
+
 test "any line is parsed or refused" (line: List<u8>) {
   _ = parse(line) catch _ { return }
 }

@@ -23,4 +23,8 @@ pub table Refusal   | message: Str {
   other_curve       | "the favorite was counted with another curve, so the two can't be compared"
   is_favorite       | "choose another favorite first"
   bad_target        | "a target is SHELF=AMOUNT, from 0.01 to 1000000000 in hundredths, or SHELF=none"
+  bad_time          | "a time is H:MM since the start, in whole 5 minutes and within 14 days"
+  not_finished      | "targets can only be copied from a finished firing"
+  target_curve      | "that firing was counted with another curve, so it can't give targets"
+  nothing_to_copy   | "no shelf would get a target from that firing at that time"
 }

@@ -56,7 +56,7 @@ fn status(state: State, name: Name, now: Moment) -> List<Text> {
   }
 
   claim if succeeds and state.burning != name { names_last_gaps(result, state.firing(name)) }
-  claim if succeeds and marks_by_shelf(state, name) returns marks {
+  claim if succeeds and state.marks_by_shelf(name) returns marks {
     names_spoiled(result, state.firing(name), marks)
   }
 
@@ -88,7 +88,7 @@ fn warnings(state: State, name: Name, now: Moment) -> List<Text> {
 }
 
 fn spoiled_warnings(state: State, name: Name) -> List<Text> {
-  claim if succeeds and marks_by_shelf(state, name) returns marks {
+  claim if succeeds and state.marks_by_shelf(name) returns marks {
     names_spoiled(result, state.firing(name), marks)
   }
 
@@ -96,7 +96,7 @@ fn spoiled_warnings(state: State, name: Name) -> List<Text> {
 
   // Nothing else in a status needs the marks, and a long firing has many.
   if firing.shelves.all(it => it.stuck_stretches.is_empty()) { return [] }
-  marks = marks_by_shelf(state, name)
+  marks = state.marks_by_shelf(name)
   var lines = List<Text>()
   for index, shelf in firing.shelves {
     if is_spoiled(firing, marks, index) { lines.push(describe_spoiled(shelf)) }
@@ -167,17 +167,13 @@ fn describe_failure(failure: Failure) -> Text {
   "probe {failure.probe} failed at {hours(failure.at)}: {what}"
 }
 
-fn marks_by_shelf(state: State, name: Name) -> List<List<Mark>> {
-  state.firing(name).shelves.map(shelf => state.marks_of(name, shelf.name))
-}
-
 fn lag(state: State, name: Name) -> List<Text> {
   claim if succeeds {
     every failure in state.firing(name).failures() { result.has(describe_failure(failure)) }
   }
 
   firing = state.firing(name)
-  found = comparison.between_shelves(firing, marks_by_shelf(state, name))
+  found = comparison.between_shelves(firing, state.marks_by_shelf(name))
   var rows = List<List<Text>>()
   for index, shelf in firing.shelves {
     rows.push([Text(shelf.name)] + standing_cells(found.standings[index]))
@@ -222,7 +218,7 @@ table describe_exclusion(reason: Exclusion) -> Str {
 
 fn list_stages(state: State, name: Name, only_shelf: Name?) -> List<Text> {
   shelf = only_shelf else {
-    shelves = marks_by_shelf(state, name)
+    shelves = state.marks_by_shelf(name)
     return stage_table(stages.of_kiln(shelves), shelves)
   }
 
@@ -259,8 +255,8 @@ fn compare(state: State, name: Name) -> List<Text> {
   earlier = state.firing(favorite_name)
   if firing.curve != earlier.curve { fail Refusal.other_curve }
 
-  marks = marks_by_shelf(state, name)
-  earlier_marks = marks_by_shelf(state, favorite_name)
+  marks = state.marks_by_shelf(name)
+  earlier_marks = state.marks_by_shelf(favorite_name)
   rows = List.filled_by(firing.shelves.size, index => {
     [Text(firing.shelves[index].name)]
       + match_cells(favorite.match_shelf(firing, earlier, index, marks, earlier_marks))
@@ -311,7 +307,7 @@ fn compare_stages(own: [List<Mark>], earlier: [List<Mark>]) -> List<Text> {
 fn ready(state: State, now: Moment) -> List<Text> {
   name = state.burning else fail Refusal.not_burning
   firing = state.firing(name)
-  marks = marks_by_shelf(state, name)
+  marks = state.marks_by_shelf(name)
   found = List.filled_by(firing.shelves.size, index => {
     readiness.of_shelf(firing, marks, index, state.target(firing.shelves[index].name))
   })

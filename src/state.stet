@@ -207,6 +207,20 @@ pub fn State.set_targets(edit self, settings: [Setting]) {
   }
 }
 
+// Replaces every target with what the finished firing's shelves had after this many periods.
+pub fn State.copy_targets(edit self, from: Name, periods: Size) {
+  name = @burning else fail Refusal.not_burning
+  if from == name { fail Refusal.not_finished }
+  firing = @firing(name)
+  earlier = @firing(from)
+  if firing.curve != earlier.curve { fail Refusal.target_curve }
+  marks = @marks_by_shelf(from)
+  copies = firing.shelves.map(shelf => target.copied(earlier, marks, shelf.name, periods))
+  if copies.all(it => it is none) { fail Refusal.nothing_to_copy }
+  @targets.clear()
+  for index, shelf in firing.shelves { @targets.put(shelf.name, copies[index] else continue) }
+}
+
 // ## Readings
 
 spec fn State.has_reached(self, earlier: State) -> Bool {
@@ -276,6 +290,10 @@ fn State.record(edit self, datagram: Datagram, now: Moment) -> Answer {
 
 pub fn State.marks_of(self, firing: Name, shelf: Name) -> List<Mark> {
   @marks.all().under((firing, shelf)).values()
+}
+
+pub fn State.marks_by_shelf(self, name: Name) -> List<List<Mark>> {
+  @firing(name).shelves.map(shelf => @marks_of(name, shelf.name))
 }
 
 fn State.save_marks(edit self, firing: Name, earned: NewMarks) {

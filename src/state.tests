@@ -724,6 +724,43 @@ test "no target is set if a shelf is unknown or repeated" {
   expect state.all_targets() == [none, none, none]
 }
 
+// Finishes the firing, and starts one that has these shelves.
+fn State.fire_again(edit self, shelves: [Name]) {
+  @finish()
+  placements = shelves.map(it => Placement { shelf: it, probe: it })
+  @start(Start { name: "g", curve: "c", since: none, placements }, Moment.from_seconds(lit_at))
+}
+
+test "targets are copied by the shelves' names, and aren't rounded" {
+  var state = three_shelves()
+  for probe in 0..3 { state.send_all(probe, 0, 7, it => 11_000 + 100 * probe + it) }
+  state.fire_again(["2", "door", "0"])
+  state.copy_targets("f", 1)
+  had = state.marks_by_shelf("f").map(it => it[0].heatwork)
+  expect had[0].low % 36_000 != 0
+  expect state.all_targets() == [had[0], none, had[2]] and state.target("door") is none
+}
+
+test "a shelf gives a target unless it certainly had no heatwork yet" {
+  var state = three_shelves()
+  state.send_all(0, 0, 5, flicker)
+  expect [state.send(1, 0, 9900), state.send(1, 5, 9901)] == [:ok, :ok]
+  state.fire_again(["0", "1"])
+  state.copy_targets("f", 1)
+  expect state.target("0") is none and state.target("1")?.low == 0
+}
+
+test "a spoiled shelf gives no target, even from before it stuck and with no spare" {
+  var state = three_shelves()
+  for other in [1, 2] { state.send_all(other, 0, 40, it => 11_000 + 30 * it) }
+  state.send_all(0, 0, 9, it => 11_000 + 30 * it)
+  state.send_all(0, 10, 39, it => 11_300 + it % 2)
+  expect state.send(0, 40, 11_300) == :failed
+  state.fire_again(["0", "1"])
+  state.copy_targets("f", each(1, 7))
+  expect state.target("0") is none and state.target("1") is not none
+}
+
 // ## The rules on every change
 
 // No command breaks a rule, so only these tests would notice if one were weakened.

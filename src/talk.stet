@@ -63,6 +63,7 @@ fn run(edit state: State, command: Command, now: Moment) {
     :start(start) => state.start(start, now)
     :replace(placement) => state.replace_probe(placement)
     :set_targets(settings) => state.set_targets(settings)
+    :copy_targets(from, periods) => state.copy_targets(from, periods)
     :finish => state.finish()
     :favorite(name) => state.choose_favorite(name)
     :forget(name) => state.forget(name)
