@@ -1,3 +1,5 @@
+import ./curve { PerHour }
+
 fn range(low: Int, high: Int) -> Heatwork { Heatwork { low, high } }
 
 fn exactly(work: Int) -> Heatwork { range(work, work) }
@@ -55,4 +57,61 @@ test "the kiln's time is the latest of each end" {
   expect shut_off([wide]) == :if_held(due(11, 13))
   found = [600, 1200, 1800].map(it => shut_off([wide, :counts(course(exactly(0), exactly(it)))]))
   expect found == [:if_held(due(11, 13)), :if_held(due(12, 13)), :if_held(due(13, 13))]
+}
+
+// ## Against a plain version
+
+type Small = Int where 0 <= it <= 3000
+type Slow = Int where 0 <= it <= 4  // in work each second
+
+// Each amount is exact unless it has a second end.
+data Drawn { at: Small, rate: Slow, own: (Small, Small?), target: (Small, Small?) }
+
+fn between(ends: (Small, Small?)) -> Heatwork {
+  (one, other) = ends
+  range(min(one, other else one), max(one, other else one))
+}
+
+fn Drawn.course(self) -> Course {
+  Course { at: @at, heatwork: between(@own), rate: PerHour.units(@rate), target: between(@target) }
+}
+
+// Holds the shelf a minute at a time.
+fn plain_due(it: Course) -> Due? {
+  if it.heatwork.low >= it.target.high or it.rate == 0 { return none }
+  var latest = 0, soonest = it.at / 60
+  while it.heatwork.low + gain(it, latest) < it.target.high { latest += 1 }
+  if it.heatwork.low == it.heatwork.high and it.target.low == it.target.high {
+    return due(latest, latest)
+  }
+
+  while it.heatwork.high + gain(it, soonest + 1) <= it.target.low { soonest += 1 }
+  due(soonest, latest)
+}
+
+fn gain(it: Course, minute: Int) -> Int {
+  var work = 0
+  for _ in it.at..60 * minute { work += it.rate.units }
+  work
+}
+
+test "the times are those of holding each shelf a minute at a time" (drawn: [Drawn]) {
+  courses = drawn.first_items(4).map(it => it.course())
+  for it in courses { expect it.due() == plain_due(it) }
+
+  found = shut_off([Readiness.no_target] + courses.map(it => Readiness.counts(it)))
+  waiting = courses.filter(it => it.heatwork.low < it.target.high)
+  dues = waiting.filter_map(it => plain_due(it))
+  if courses.is_empty() or dues.size < waiting.size {
+    expect found == :unknown
+  } else if (dues.map(it => it.soonest).max(), dues.map(it => it.latest).max())
+      is (some(soonest), some(latest)) {
+    expect found == :if_held(due(soonest, latest))
+    for it in courses {
+      expect it.is_over_by(soonest)
+        == (10 * (it.heatwork.low + gain(it, soonest)) > 11 * it.target.high)
+    }
+  } else {
+    expect found == :now
+  }
 }

@@ -1,7 +1,9 @@
 // Fires three shelves, and checks their probes and saved marks against plain readings of the rules.
 import ./heatwork { Heatwork }
+import ./protocol { Query }
 import ./reports
 import ./samples { straight_curve }
+import ./target { Amount }
 import ./units { Degrees }
 
 type Change = Int where -40 <= it <= 40  // in tenths of a degree, each minute
@@ -759,6 +761,43 @@ test "a spoiled shelf gives no target, even from before it stuck and with no spa
   state.fire_again(["0", "1"])
   state.copy_targets("f", each(1, 7))
   expect state.target("0") is none and state.target("1") is not none
+}
+
+fn State.other_reports(self) -> List<Text> {
+  queries: List<Query> = [:status(none), :lag(none), :compare(none), :stages(none, none)]
+  queries.flat_map(it => reports.answer(self, it, Moment.from_seconds(lit_at)))
+}
+
+test "targets change no other report, and ready leaves out just the shelves that lag does" (
+  phases: [Phase],
+  amounts: [Amount?; 3],
+) {
+  var plain = three_shelves()
+  for probe in 0..3 { plain.send_all(probe, 0, 5, it => 11_000 + it) }
+  plain.fire_again(["0", "1", "2"])
+  plain.choose_favorite("f")
+  var aimed = copy plain
+  aimed.copy_targets("f", 1)
+  for probe in 0..3 {
+    for it in log_of(probe, phases.first_items(3)) {
+      tenths = it.tenths + 2000
+      expect aimed.send(probe, it.minute, tenths) == plain.send(probe, it.minute, tenths)
+    }
+
+    aimed.set_targets([Setting { shelf: Name("{probe}"), amount: amounts[probe] }])
+    expect aimed.other_reports() == plain.other_reports()
+  }
+
+  ready = reports.answer(aimed, :ready, Moment.from_seconds(lit_at))
+  lag = reports.answer(aimed, :lag(none), Moment.from_seconds(lit_at))
+  var uncounted = List<Text>()
+  for shelf in 0..3 {
+    reason = lag[2 + shelf].cut_text("left out: ").1
+    expect ready[2 + shelf].cut_text("left out: ").1 == reason
+    if reason is not none or amounts[shelf] is none { uncounted.push("{shelf}") }
+  }
+
+  expect (ready[5].cut_text(", not counting ").1 else "") == uncounted.join(" ")
 }
 
 // ## The rules on every change
