@@ -66,11 +66,12 @@ try:
 
     ask("curve long " + " ".join(f"{9 * i}={1_000_000 * i // 199}" for i in range(200)))
     fire_the_largest("first")
-    before = ask("status")
+    ask("target " + " ".join(f"{shelf:s>64}=1000000000" for shelf in range(SHELVES)))
+    before = ask("status"), ask("ready")
     server.kill()
     server.wait()
     server = start()
-    assert ask("status") == before
+    assert (ask("status"), ask("ready")) == before
 
     ask("finish")
     ask("favorite first")
@@ -78,6 +79,10 @@ try:
     assert [row[:3] for row in ask("stages")[1:]] == [["climb", "0:00", "0:55"], ["gap", "0:55", "336:00"]]
     assert len(ask("lag")) == 2 + SHELVES
     assert ask("compare")[2][1] == "336:00"
+    ask("target first 336:00")
+    assert all(row[1] == "336:00" and row[2] == row[3] for row in ask("ready")[2 : 2 + SHELVES])
+    ask("target first 0:55")
+    assert ask("ready")[2 + SHELVES] == "shut off now".split()
     ask("finish")
     ask("forget second")
 
@@ -103,9 +108,14 @@ try:
     assert probes.recv(64).startswith(b"ok ")
     assert send_to_all(lit + LONGEST_FIRING, 1200) == {"ok", "failed"}
     assert f"{0:s>64} has a stuck probe's readings in its heatwork".split() in ask("status")
-    for question in ["lag", "compare"]:
+    for question in ["lag", "compare", "ready"]:
         left_out = [" ".join(row[-6:]) for row in ask(question) if "left" in row]
         assert left_out == ["a stuck probe's readings were counted"], left_out
+
+    ask("finish")
+    ask(f"start after long {placements}")
+    ask("target spoiled 336:00")
+    assert ask("ready")[2 + SHELVES] == f"no shut-off time yet, not counting {0:s>64}".split()
 
     server.terminate()
     assert server.wait(10) == 0
