@@ -76,6 +76,15 @@ fn status(state: State, name: Name, now: Moment) -> List<Text> {
 }
 
 fn warnings(state: State, name: Name, now: Moment) -> List<Text> {
+  claim if succeeds {
+    every failure in state.firing(name).failures() { result.has(describe_failure(failure)) }
+  }
+
+  claim if succeeds and state.burning != name { names_last_gaps(result, state.firing(name)) }
+  claim if succeeds and state.marks_by_shelf(name) returns marks {
+    names_spoiled(result, state.firing(name), marks)
+  }
+
   firing = state.firing(name)
   firing.failures().map(it => describe_failure(it))
     + spoiled_warnings(state, name)
