@@ -119,6 +119,7 @@ pub fn State.start(edit self, start: Start, now: Moment) {
 }
 
 pub fn State.replace_probe(edit self, placement: Placement) {
+  claim identical(@targets, old @targets)
   claim @has_reached(old self)
   claim if (old self).has_all_marks() { @has_all_marks() }
 
@@ -130,6 +131,10 @@ pub fn State.replace_probe(edit self, placement: Placement) {
 }
 
 pub fn State.finish(edit self) {
+  claim if succeeds {
+    every shelf: Name { @target(shelf) is none }
+  }
+
   claim @has_reached(old self)
   claim if (old self).has_all_marks() { @has_all_marks() }
 
@@ -169,6 +174,7 @@ pub fn State.choose_favorite(edit self, name: Name) {
 }
 
 pub fn State.forget(edit self, name: Name) {
+  claim identical(@targets, old @targets)
   claim every other: Name {
     other == name or @firings.row(other) == (old @firings).row(other)
   }
@@ -194,7 +200,23 @@ pub fn State.forget(edit self, name: Name) {
 
 pub fn State.target(self, shelf: Name) -> Heatwork? { @targets.get(shelf) }
 
+spec fn State.differs_only_in_targets(self, earlier: State) -> Bool {
+  identical(self, State { ..earlier, targets: @targets })
+}
+
 pub fn State.set_targets(edit self, settings: [Setting]) {
+  claim @differs_only_in_targets(old self)
+  claim if fails { identical(self, old self) }
+  claim if succeeds {
+    every setting in settings {
+      @target(setting.shelf) == setting.amount.map(it => target.of_amount(it))
+    }
+  }
+
+  claim every shelf: Name {
+    settings.any(it => it.shelf == shelf) or @target(shelf) == (old self).target(shelf)
+  }
+
   name = @burning else fail Refusal.not_burning
   firing = @firing(name)
   if settings.any(it => firing.shelf(it.shelf) is none) { fail Refusal.no_such_shelf }
@@ -209,6 +231,16 @@ pub fn State.set_targets(edit self, settings: [Setting]) {
 
 // Replaces every target with what the finished firing's shelves had after this many periods.
 pub fn State.copy_targets(edit self, from: Name, periods: Size) {
+  claim @differs_only_in_targets(old self)
+  claim if fails { identical(self, old self) }
+
+  // Each shelf has just what that firing gives it, and so never a spoiled shelf's heatwork.
+  claim if succeeds and @burning is some(name) and (old self).marks_by_shelf(from) returns marks {
+    every shelf in @firing(name).shelves {
+      @target(shelf.name) == target.copied(@firing(from), marks, shelf.name, periods)
+    }
+  }
+
   name = @burning else fail Refusal.not_burning
   if from == name { fail Refusal.not_finished }
   firing = @firing(name)
@@ -218,7 +250,14 @@ pub fn State.copy_targets(edit self, from: Name, periods: Size) {
   copies = firing.shelves.map(shelf => target.copied(earlier, marks, shelf.name, periods))
   if copies.all(it => it is none) { fail Refusal.nothing_to_copy }
   @targets.clear()
-  for index, shelf in firing.shelves { @targets.put(shelf.name, copies[index] else continue) }
+  for index, shelf in firing.shelves {
+    invariant every done in 0..index { @target(firing.shelves[done].name) == copies[done] }
+    invariant every other: Name {
+      @target(other) is none or @target(other) == target.copied(earlier, marks, other, periods)
+    }
+
+    @targets.put(shelf.name, copies[index] else continue)
+  }
 }
 
 // ## Readings
@@ -235,6 +274,7 @@ spec fn State.has_reached(self, earlier: State) -> Bool {
 }
 
 pub fn State.record_all(edit self, datagrams: [Datagram], now: Moment) -> List<Answer> {
+  claim identical(@targets, old @targets)
   claim @has_reached(old self)
   claim if (old self).has_all_marks() { @has_all_marks() }
 

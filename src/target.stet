@@ -10,6 +10,8 @@ pub type Amount = Units where 0.01 <= it <= 1_000_000_000
 pub data Setting { shelf: Name, amount: Amount? }
 
 pub fn of_amount(amount: Amount) -> Heatwork {
+  claim result.low == 36_000 * amount.units and result.high == result.low
+
   work = amount.units * work_per_hundredth
   Heatwork { low: work, high: work }
 }
@@ -18,6 +20,15 @@ pub fn of_amount(amount: Amount) -> Heatwork {
 // target. `marks` has a list for each of that firing's shelves.
 pub fn copied(earlier: Firing, marks: [List<Mark>], shelf: Name, periods: Size) -> Heatwork? {
   require marks.size == earlier.shelves.size
+  spec found = earlier.shelves.find_where(it => it.name == shelf)
+  claim (result is not none)
+    == (found is some(index)
+      and not is_spoiled(earlier, marks, index)
+      and 1 <= periods <= marks[index].size
+      and marks[index][periods - 1].heatwork.high > 0)
+  claim if result is some(target) {
+    found is some(index) and target == marks[index][periods - 1].heatwork
+  }
 
   index = try earlier.shelves.find_where(it => it.name == shelf)
 
