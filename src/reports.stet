@@ -1,5 +1,5 @@
 // Words the answers to the kiln master's questions. Each is a list of lines.
-import ./comparison { Exclusion, Standing }
+import ./comparison { Exclusion, is_compared, Standing }
 import ./favorite { Match }
 import ./firing { Firing }
 import ./heatwork { longest_step, Mark, period }
@@ -314,13 +314,13 @@ fn compare_stages(own: [List<Mark>], earlier: [List<Mark>]) -> List<Text> {
 }
 
 fn ready(state: State, now: Moment) -> List<Text> {
+  claim if succeeds and state.burning is some(name) and measure_shelves(state, name) returns found {
+    every line in advice(state.firing(name).shelves, found) { result.has(line) }
+  }
+
   name = state.burning else fail Refusal.not_burning
   firing = state.firing(name)
-  marks = state.marks_by_shelf(name)
-  found = List.filled_by(firing.shelves.size, index => {
-    readiness.of_shelf(firing, marks, index, state.target(firing.shelves[index].name))
-  })
-
+  found = measure_shelves(state, name)
   rows = List.filled_by(found.size, index => {
     [Text(firing.shelves[index].name)] + readiness_cells(firing.shelves[index], found[index])
   })
@@ -329,6 +329,32 @@ fn ready(state: State, now: Moment) -> List<Text> {
     + columns("shelf at heatwork target of-target due state", rows)
     + advice(firing.shelves, found)
     + warnings(state, name, now)
+}
+
+fn measure_shelves(state: State, name: Name) -> List<Readiness> {
+  claim if succeeds { result.size == state.firing(name).shelves.size }
+
+  // No shelf that has a target is passed over unless it's left out, and none is shut off short.
+  claim if succeeds and state.marks_by_shelf(name) returns marks {
+    every index, shelf in state.firing(name).shelves {
+      (result[index] is :counts(_))
+        == (is_compared(state.firing(name), marks, index) and state.target(shelf.name) is not none)
+    }
+  }
+
+  claim if succeeds and readiness.shut_off(result) is :now {
+    every index, shelf in state.firing(name).shelves {
+      if result[index] is :counts(_) {
+        state.target(shelf.name) is some(target) and shelf.tally.heatwork.low >= target.high
+      }
+    }
+  }
+
+  firing = state.firing(name)
+  marks = state.marks_by_shelf(name)
+  List.filled_by(firing.shelves.size, index => {
+    readiness.of_shelf(firing, marks, index, state.target(firing.shelves[index].name))
+  })
 }
 
 fn readiness_cells(shelf: Shelf, found: Readiness) -> List<Text> {
@@ -360,6 +386,9 @@ fn describe_due(due: Due) -> Text {
 // `found` has one for each shelf.
 fn advice(shelves: [Shelf], found: [Readiness]) -> List<Text> {
   require found.size == shelves.size
+  claim result.size >= 1
+  claim result[0].starts_with("shut off now") == (readiness.shut_off(found) is :now)
+  claim result[0].ends_with(not_counting(shelves, found))
 
   shut_off = readiness.shut_off(found)
   var lines: List<Text> = [describe_shut_off(shut_off) + not_counting(shelves, found)]
@@ -383,9 +412,20 @@ fn describe_shut_off(shut_off: ShutOff) -> Text {
 
 fn not_counting(shelves: [Shelf], found: [Readiness]) -> Text {
   require found.size == shelves.size
+  claim every index, shelf in shelves {
+    found[index] is :counts(_)
+      or result.contains(" {shelf.name} ")
+      or result.ends_with(" {shelf.name}")
+  }
 
   var names = ""
   for index, shelf in shelves {
+    invariant every done in 0..index {
+      found[done] is :counts(_)
+        or names.contains(" {shelves[done].name} ")
+        or names.ends_with(" {shelves[done].name}")
+    }
+
     if found[index] is not :counts(_) { names.add(" {shelf.name}") }
   }
 
