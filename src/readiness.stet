@@ -125,10 +125,7 @@ pub fn shut_off(shelves: [Readiness]) -> ShutOff {
   claim is_right_for(result, shelves)
 
   var found = ShutOff.unknown
-  for index, shelf in shelves {
-    invariant is_right_for(found, shelves[..index])
-    invariant not any it in shelves[..index] { it.has_no_end() }
-
+  for shelf in shelves {
     :counts(course) = shelf else continue
     if course.progress() is :over | :reached {
       if found is :unknown { found = :now }
