@@ -1,7 +1,7 @@
 # Notes
 
 ## Open questions
-- **Is a shelf "over by then" if that time is before its own `at`?** That can happen when the shelf that's due last has older readings than this one. It's taken that the shelf is judged by the heatwork that it has at `at`, since the kiln can't be shut off in the past. So an `over` shelf is always named after `if held`, even if it only went over after the time shown.
+- **Do the rules for jumping and stuck probes go by corrected readings?** The ticket for offsets doesn't say. It's taken that they do, but that the step which a change of offset makes isn't a move. Otherwise, entering a correction during a firing could set a sound probe aside, or hide a stuck one and count its repeats.
 
 ## Rules that must always hold
 1. A shelf's heatwork never goes down as a firing goes on.
@@ -18,6 +18,8 @@
 12. `shut off now` is only said if every shelf that counts has reached its target, whatever the gaps hid, and it names every other shelf.
 13. No target is copied from a spoiled shelf.
 14. Targets never change heatwork, stages or either comparison.
+15. Setting an offset never changes what's already counted, in any firing.
+16. An offset is added once to each of its own probe's readings, and never to another's.
 
 ## Other rules
 - A failed probe stays failed for the rest of the firing, even after a single bad reading. Its shelf keeps its heatwork, and rejoins the comparison when a spare takes over, unless it's spoiled. If the other shelves had left the probe, that's at the spare's first trusted reading.
@@ -50,6 +52,10 @@
 - A shelf that's spoiled anywhere in a firing gives no target, even for a time before its probe stuck.
 - A target's amount is read as a curve's numbers are, so `1.230` and `1e3` are accepted.
 - `due` and the shut-off time go by each shelf's own `at`, and not by the clock, so they can be in the past. A shelf with no trusted reading has no `due`.
+- If the shut-off time is before a shelf's `at`, "over by then" goes by what it has at `at`.
+- An offset is written in plain digits, so `1.230` and `1e1` are refused.
+- A waiting repeat keeps the offset that its probe had when it arrived, even if it's counted after a change.
+- A failure's line shows a jump or a stuck reading as corrected, each figure by the offset that it arrived with. A spare's first reading is checked against such figures too.
 - Neither the favorite nor the burning firing can be forgotten. After the latest firing is forgotten, a question has to name its firing.
 - Readings are rounded to hundredths of a degree. Exact heatwork is shown rounded down, and a range is rounded outward.
 - A curve's temperatures have at most two decimal places, and its rates three. A rate between two points is rounded down to a thousandth, so a curve whose rates are only a few thousandths is too coarse to compare shelves by.
