@@ -1326,3 +1326,41 @@ test "a target that's refused changes nothing" {
     }
   })
 }
+
+// ## Offsets
+
+// The rows of `offset`, without their padding.
+fn offsets(connection: Str = "master") -> List<Text> {
+  lines = ask("offset", connection).lines().map(line => line.words().list().join(" "))
+  expect lines[0] == "probe offset" and lines.last() == "ok"
+  lines[1..lines.size - 1]
+}
+
+fn set_offsets(words: Str) {
+  for word in words.words() { expect ask("offset {word}") == "ok" }
+}
+
+test "offsets are listed by name with no firing, and zero clears one" {
+  with_server(() => {
+    expect ask("help").contains("offset [PROBE=DEGREES]") and offsets().is_empty()
+    set_offsets("p2=-0.5 p10=+3 p1=7 p1=50")
+    expect offsets() == ["p1 +50.00", "p10 +3.00", "p2 -0.50"]
+    set_offsets("p1=0 p9=0")
+    expect offsets() == ["p10 +3.00", "p2 -0.50"]
+
+    power_loss()
+    start([])
+    expect offsets("later") == ["p10 +3.00", "p2 -0.50"]
+  })
+}
+
+test "an offset that's refused changes nothing, and the connection stays open" {
+  with_server(() => {
+    set_offsets("p2=-0.5 p10=+3")
+    for words in ["p2=50.01", "p2=-50.01", "p2=1.234", "p2=warm", "p2", "p2=1 p3=1"] {
+      reason: Refusal = if words.has(' ') { :bad_arguments } else { :bad_offset }
+      expect ask("offset {words}") == "error: {reason.message}"
+      expect offsets() == ["p10 +3.00", "p2 -0.50"]
+    }
+  })
+}

@@ -5,7 +5,7 @@ import ./firing { Placement }
 import ./heatwork { period, Units }
 import ./refusal { Refusal }
 import ./target { Amount, Setting }
-import ./units { Celsius, Degrees, longest_firing, Name }
+import ./units { Celsius, Degrees, longest_firing, Name, Offset }
 
 pub type Request = query(Query) | command(Command)
 
@@ -17,12 +17,14 @@ pub type Query =
   | lag(Name?)
   | compare(Name?)
   | ready
+  | offsets
   | stages(firing: Name?, shelf: Name?)
 
 pub type Command =
   | set_curve(Name, Curve)
   | start(Start)
   | replace(Placement)
+  | set_offset(probe: Name, offset: Offset)
   | set_targets(List<Setting>)
   | copy_targets(from: Name, periods: Size)
   | finish
@@ -35,6 +37,7 @@ table Verb | usage: Str {
   curve    | "curve CURVE [CELSIUS=RATE ...]"
   start    | "start FIRING CURVE [TIME] SHELF=PROBE ..."
   replace  | "replace SHELF=PROBE"
+  offset   | "offset [PROBE=DEGREES]"
   finish   | "finish"
   status   | "status [FIRING]"
   lag      | "lag [FIRING]"
@@ -60,6 +63,8 @@ pub fn parse(line: [u8]) -> Request fails Refusal {
     (:curve, [name, ..]) => :command(:set_curve(parse_name(name), parse_curve(words[2..])))
     (:start, [name, curve, _, ..]) => :command(:start(parse_start(name, curve, words[3..])))
     (:replace, [placement]) => :command(:replace(parse_placement(placement)))
+    (:offset, []) => :query(:offsets)
+    (:offset, [word]) => :command(parse_set_offset(word))
     (:finish, []) => :command(:finish)
     (:status, []) => :query(:status(none))
     (:status, [name]) => :query(:status(parse_name(name)))
@@ -111,6 +116,17 @@ fn parse_start(name: Str, curve: Str, rest: [Str]) -> Start fails Refusal {
 fn parse_placement(word: Str) -> Placement fails Refusal {
   (shelf, some(probe)) = word.cut('=') else fail :bad_placement
   Placement { shelf: parse_name(shelf), probe: parse_name(probe) }
+}
+
+fn parse_set_offset(word: Str) -> Command fails Refusal {
+  (probe, some(degrees)) = word.cut('=') else fail :bad_offset
+  :set_offset(parse_name(probe), parse_offset(degrees) else fail :bad_offset)
+}
+
+fn parse_offset(word: Str) -> Offset? {
+  // `read` would also take an exponent, or zeros after the second decimal place.
+  if word.lower_ascii().has('e') or (word.cut('.').1 else "").size > 2 { return none }
+  Offset.of(try Degrees.read(word))
 }
 
 fn parse_setting(word: Str) -> Setting fails Refusal {

@@ -30,6 +30,23 @@ test "targets are copied from a whole 5 minutes" {
   expect parse("target old {Int.max_value()}:00") fails :bad_time
 }
 
+test "an offset is from -50 to 50, with at most two decimal places" {
+  offsets: List<(Str, Offset)> = [
+    ("-50", -50),
+    ("+50.00", 50),
+    ("-.5", -0.5),
+    ("0.01", 0.01),
+    ("-0", 0),
+  ]
+  for (word, offset) in offsets {
+    expect parse("offset p1={word}") == :command(:set_offset("p1", offset))
+  }
+
+  word = each("", "+", ".", "+-1", "50.01", "-50.01", "1.230", "1e1", "1E1", "nan", "none", "1=2")
+  expect parse("offset p1={word}") fails :bad_offset
+  expect parse("offset =1") fails :bad_name
+}
+
 test "any line is parsed or refused" (line: List<u8>) {
   _ = parse(line) catch _ { return }
 }

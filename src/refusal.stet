@@ -27,4 +27,5 @@ pub table Refusal   | message: Str {
   not_finished      | "targets can only be copied from a finished firing"
   target_curve      | "that firing was counted with another curve, so it can't give targets"
   nothing_to_copy   | "no shelf would get a target from that firing at that time"
+  bad_offset        | "an offset is PROBE=DEGREES, from -50 to 50 with at most two decimal places"
 }

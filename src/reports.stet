@@ -12,7 +12,7 @@ import ./spoilage { is_spoiled }
 import ./stages
 import ./state { State }
 import ./units { Name }
-import ./wording { amount, columns, hours, share, timestamp }
+import ./wording { amount, columns, hours, share, signed, timestamp }
 
 pub fn answer(state: State, query: Query, now: Moment) -> List<Text> {
   match query {
@@ -23,6 +23,7 @@ pub fn answer(state: State, query: Query, now: Moment) -> List<Text> {
     :lag(name) => lag(state, state.named_or_latest(name))
     :compare(name) => compare(state, state.named_or_latest(name))
     :ready => ready(state, now)
+    :offsets => list_offsets(state)
     :stages(name, shelf) => list_stages(state, state.named_or_latest(name), shelf)
   }
 }
@@ -38,6 +39,12 @@ fn list_firings(state: State) -> List<Text> {
       condition(state, name),
     ])
   columns("firing started length state", rows)
+}
+
+fn list_offsets(state: State) -> List<Text> {
+  rows: List<List<Text>> =
+    state.offsets.all().to_list().map(((probe, offset)) => [probe, signed(offset)])
+  columns("probe offset", rows)
 }
 
 fn condition(state: State, name: Name) -> Text {

@@ -12,7 +12,7 @@ import ./protocol { Start }
 import ./refusal { Refusal }
 import ./shelf { NewMarks }
 import ./target { Setting }
-import ./units { Elapsed, Name }
+import ./units { Elapsed, Name, Offset }
 
 // How many seconds a probe's clock may be ahead of ours. A reading from far in the future would
 // make all the true ones that follow it look old.
@@ -27,8 +27,9 @@ pub type State {
   history: History = History(),
   pub readonly burning: Name? = none,  // the firing that readings go to
   pub readonly favorite: Name? = none,
-  latest: Name? = none,                                  // the firing that was started last
+  latest: Name? = none,  // the firing that was started last
   targets: store.Table<Name, Heatwork> = store.Table(),  // of the burning firing, by shelf
+  pub readonly offsets: store.Table<Name, Offset> = store.Table(),  // by probe, and never 0
 }
 
 pub State is store.Tables
@@ -258,6 +259,12 @@ pub fn State.copy_targets(edit self, from: Name, periods: Size) {
 
     @targets.put(shelf.name, copies[index] else continue)
   }
+}
+
+// ## Offsets
+
+pub fn State.set_offset(edit self, probe: Name, offset: Offset) {
+  if offset == 0 { @offsets.remove(probe) } else { @offsets.put(probe, offset) }
 }
 
 // ## Readings

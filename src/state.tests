@@ -297,12 +297,12 @@ test "a cold spare is still refused after a probe that froze at a true reading" 
   expect state.send(3, minute, 250) == :failed
 }
 
-type Offset = Int where -7 <= it <= 7     // in minutes
+type Delay = Int where -7 <= it <= 7      // in minutes
 type Apart = Int where -700 <= it <= 700  // in tenths of a degree
 type Fate = works | repeats | breaks | gets_spare | spare_repeats | spare_reads
 
 // Another shelf has one reading, this far from the spare's first. Its fate comes a minute later.
-data Neighbor { offset: Offset, apart: Apart, fate: Fate }
+data Neighbor { delay: Delay, apart: Apart, fate: Fate }
 
 fn agree(one: Sent, other: Sent) -> Bool {
   (one.tenths - other.tenths).abs() <= 500 and (one.minute - other.minute).abs() <= 5
@@ -343,7 +343,7 @@ test "a spare is set aside just when it's a jump and agrees with no other workin
   if has_broken { expect state.send(0, first.minute, -9990) == :failed }
   state.replace_probe(Placement { shelf: "0", probe: "3" })
   for index, it in neighbors {
-    sent = Sent { minute: first.minute + it.offset, tenths: first.tenths + it.apart }
+    sent = Sent { minute: first.minute + it.delay, tenths: first.tenths + it.apart }
     trusted = state.play_neighbor(index + 1, sent, it.fate) else continue
     if agree(trusted, first) { agrees = true }
   }

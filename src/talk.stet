@@ -62,6 +62,7 @@ fn run(edit state: State, command: Command, now: Moment) {
     :set_curve(name, curve) => state.set_curve(name, curve)
     :start(start) => state.start(start, now)
     :replace(placement) => state.replace_probe(placement)
+    :set_offset(probe, offset) => state.set_offset(probe, offset)
     :set_targets(settings) => state.set_targets(settings)
     :copy_targets(from, periods) => state.copy_targets(from, periods)
     :finish => state.finish()

@@ -8,6 +8,9 @@ pub type Celsius = Degrees where coldest <= it <= hottest
 pub const coldest: Degrees = -50
 pub const hottest: Degrees = 1800
 
+// What's added to the readings of a probe that reads high or low.
+pub type Offset = Degrees where -50 <= it <= 50
+
 // Seconds since the firing began.
 pub type Elapsed = Int where 0 <= it <= longest_firing
 

@@ -2,12 +2,17 @@
 import time
 import unicode
 import ./heatwork { Heatwork, Units, work_per_hundredth }
+import ./units { Degrees }
 
 // For a whole number of seconds.
 pub fn timestamp(moment: Moment) -> Text { time.format(moment).replace(".000Z", "Z") }
 
 // Hours and minutes, as in 12:05.
 pub fn hours(seconds: Int) -> Text { "{seconds / 3600}:{(seconds / 60 % 60).zero_pad(2)}" }
+
+pub fn signed(degrees: Degrees) -> Text {
+  if degrees < 0 { "{degrees}" } else { "+{degrees}" }
+}
 
 // A range is rounded outward, so that it still covers the truth and never looks exact.
 pub fn amount(heatwork: Heatwork) -> Text {
