@@ -1044,9 +1044,9 @@ test "a spoiled shelf stays out, whatever becomes of its spares" {
 
 // ## Targets
 
-fn light_stepped(name: Str) {
-  expect ask("curve k 1000=0 1100=30 1150=30 1200=60 1400=60") == "ok"
-  expect ask("start {name} k 2020-03-01T00:00:00Z top=p1 middle=p2 bottom=p3") == "ok"
+fn light_stepped(name: Str, connection: Str = "master") {
+  expect ask("curve k 1000=0 1100=30 1150=30 1200=60 1400=60", connection) == "ok"
+  expect ask("start {name} k 2020-03-01T00:00:00Z top=p1 middle=p2 bottom=p3", connection) == "ok"
 }
 
 // What p1, p2 and p3 read in this minute, if they flicker at these tenths of a degree.
@@ -1362,5 +1362,90 @@ test "an offset that's refused changes nothing, and the connection stays open" {
       expect ask("offset {words}") == "error: {reason.message}"
       expect offsets() == ["p10 +3.00", "p2 -0.50"]
     }
+  })
+}
+
+test "an offset lasts through a restart and a finish, and a later one leaves that firing alone" {
+  with_server(() => {
+    set_offsets("p3=40")
+    light_stepped("one")
+    power_loss()
+    start([])
+    burn(0, 30, it => flickering(it, bottom: 11_600))
+    status = ask("status", "later")
+    expect row(status, "bottom") == "bottom p3 0:30 1200.00 30.00 0:00 1200.10"
+    expect row(status, "top") == "top p1 0:30 1250.00 30.00 0:00 1250.10"
+    expect row(ask("lag", "later"), "bottom") == "bottom 30.00 100% keeps pace"
+    expect row(ask("stages one bottom", "later"), "hold") == "hold 0:00 0:30 1200 1200"
+
+    expect ask("finish", "later") == "ok" and offsets("later") == ["p3 +40.00"]
+    for line in ["favorite one", "offset p3=-40"] { expect ask(line, "later") == "ok" }
+    expect ask("status one", "later").lines()[1..5] == status.lines()[1..5]
+    light_stepped("two", "later")
+    burn(0, 30, it => flickering(it, bottom: 11_600))
+    expect ask("target one 0:30", "later") == "ok"
+    expect ready("later")[2] == "bottom 0:30 15.00 30.00 50% 1:00 short"
+    expect row(ask("compare", "later"), "bottom") == "bottom 0:30 15.00 30.00 50% behind"
+  })
+}
+
+test "an offset that's set during a firing only corrects the readings that arrive afterward" {
+  with_server(() => {
+    light_stepped("one")
+    burn(0, 30, it => flickering(it, bottom: 11_200 + 10 * it - it % 2))
+    set_offsets("p3=-20")
+    expect row(ask("status"), "bottom") == "bottom p3 0:30 1150.00 15.00 0:00 1150.00"
+    expect send("p3", 30, "1150.0") == "old"
+    burn(31, 50, it => flickering(it, bottom: 11_200 + 10 * it - it % 2))
+    expect row(ask("status"), "bottom") == "bottom p3 0:50 1150.00 25.00 0:00 1150.00"
+  })
+}
+
+test "an offset goes with its probe, and not with the shelf" {
+  with_server(() => {
+    set_offsets("p1=10 p4=-20.25")
+    light_stepped("one")
+    burn(0, 15, it => flickering(it, top: 12_400, bottom: 12_500))
+    expect ask("replace top=p4") == "ok"
+    for minute in 16..=30 {
+      expect send("p4", minute, if minute % 2 == 0 { "1270.25" } else { "1270.35" }) == "ok"
+      send_together(["p2", "p3"], minute, minute, it => 12_500 + it % 2)
+    }
+
+    expect row(ask("status"), "top") == "top p4 0:30 1250.00 30.00 0:00 1250.10"
+    expect offsets() == ["p1 +10.00", "p4 -20.25"]
+
+    expect ask("replace bottom=p1") == "ok" and send("p1", 31, "1241") == "ok"
+    expect row(ask("status"), "bottom") == "bottom p1 0:31 1251.00 31.00 0:00 1251.00"
+  })
+}
+
+test "a reading that's out of range as sent or once corrected fails its probe" {
+  with_server(() => {
+    set_offsets("p1=20 p2=-20 p3=20")
+    light_stepped("one")
+    expect send("p1", 0, "1790.0") == "failed" and send("p2", 0, "1805.0") == "failed"
+    expect send("p3", 0, "1780.0") == "ok"
+    expect row(ask("status"), "bottom") == "bottom p3 0:00 1800.00 0.00 0:00 1800.00"
+    expect failed_probes(ask("status")) == [
+      "probe p1 failed at 0:00: read 1810.00, which is out of range",
+      "probe p2 failed at 0:00: read 1805.00, which is out of range",
+    ]
+  })
+}
+
+test "an offset that's set while readings arrive is added to each of them once or not at all" {
+  with_server(() => {
+    light_stepped("one")
+    for probe in ["p1", "p2"] { udp_connect_to(probe, 8091) }
+    replies = simulate(only: [], () => tasks.map_index(4, i => match i {
+      0 | 1 => send("p{i + 1}", 0, "1200", "p{i + 1}")
+      2 => ask("offset p1=10", "first")
+      else => ask("offset p3=-10", "second")
+    }))
+
+    expect replies.all(it => it == "ok") and offsets() == ["p1 +10.00", "p3 -10.00"]
+    expect row(ask("status"), "top").words().list()[3] is "1200.00" | "1210.00"
+    expect row(ask("status"), "middle").words().list()[3] == "1200.00"
   })
 }

@@ -12,7 +12,7 @@ import ./protocol { Start }
 import ./refusal { Refusal }
 import ./shelf { NewMarks }
 import ./target { Setting }
-import ./units { Elapsed, Name, Offset }
+import ./units { corrected, Elapsed, Name, Offset }
 
 // How many seconds a probe's clock may be ahead of ours. A reading from far in the future would
 // make all the true ones that follow it look old.
@@ -263,6 +263,8 @@ pub fn State.copy_targets(edit self, from: Name, periods: Size) {
 
 // ## Offsets
 
+fn State.offset(self, probe: Name) -> Offset { @offsets.get(probe) else 0 }
+
 pub fn State.set_offset(edit self, probe: Name, offset: Offset) {
   if offset == 0 { @offsets.remove(probe) } else { @offsets.put(probe, offset) }
 }
@@ -307,7 +309,7 @@ fn State.record(edit self, datagram: Datagram, now: Moment) -> Answer {
       and any shelf in firing.shelves {
         shelf.probe.name == datagram.probe
           and shelf.probe.latest is some(latest)
-          and latest.temperature == datagram.temperature
+          and latest.temperature == corrected(datagram.temperature, @offset(datagram.probe))
           and firing.started.seconds() + latest.at == (datagram.unix_seconds else now.seconds())
       }
   }
@@ -325,9 +327,8 @@ fn State.record(edit self, datagram: Datagram, now: Moment) -> Answer {
   if taken < firing.started.seconds() { return :old }
   at = Elapsed.of(taken - firing.started.seconds()) else return :overdue
 
-  earned = firing.record(edit @history, datagram.probe, at, datagram.temperature) catch reason {
-    return reason
-  }
+  degrees = corrected(datagram.temperature, @offset(datagram.probe))
+  earned = firing.record(edit @history, datagram.probe, at, degrees) catch reason { return reason }
 
   answer: Answer = if firing.has_failed(datagram.probe) { :failed } else { :ok }
   @firings.put(name, firing)

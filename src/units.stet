@@ -11,6 +11,11 @@ pub const hottest: Degrees = 1800
 // What's added to the readings of a probe that reads high or low.
 pub type Offset = Degrees where -50 <= it <= 50
 
+// A reading that's out of range as it was sent is left that way, so that it still fails its probe.
+pub fn corrected(sent: Degrees, offset: Offset) -> Degrees {
+  if Celsius.of(sent) is none { sent } else { sent + offset }
+}
+
 // Seconds since the firing began.
 pub type Elapsed = Int where 0 <= it <= longest_firing
 
@@ -27,3 +32,6 @@ fn is_one_word(text: Str) -> Bool {
 
 expect Name.of("上层-2") is not none
 expect Name.of(each("", "a b", "a=b", "a\u{1b}[2J", "a".repeat(65))) is none
+
+expect corrected(-40, -10.01) == -50.01 and corrected(-50.01, 10) == -50.01
+expect corrected(Degrees.units(Int.max_value()), 50) == Degrees.units(Int.max_value())
