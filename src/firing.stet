@@ -8,7 +8,7 @@ import ./probe { Failure, stuck_after }
 import ./refusal { Refusal }
 import ./shelf { NewMarks, Shelf, StuckStretch }
 import ./stillness { widest_flicker }
-import ./units { Celsius, Degrees, Elapsed, Name, Reading }
+import ./units { Celsius, corrected, Degrees, Elapsed, Name, Offset, Reading }
 
 const max_shelves = 64
 const max_replaced = 256
@@ -96,10 +96,12 @@ pub fn Firing.record(
   edit history: History,
   probe: Name,
   at: Elapsed,
-  degrees: Degrees,
+  sent: Degrees,
+  offset: Offset = 0,
 ) -> NewMarks fails Answer {
   spec before = old self
   spec found = before.shelves.find_where(it => it.probe.name == probe)
+  spec temperature = corrected(sent, offset)
 
   // A new reading from a working probe is always taken, and any other changes nothing.
   claim succeeds
@@ -114,12 +116,12 @@ pub fn Firing.record(
 
   // The probe is set aside just when a rule says so. Otherwise, the same reading is now old.
   claim if succeeds and found is some(index) {
-    is_hot = degrees >= 100 or before.has_hot_probe_around(old history, at)
+    is_hot = temperature >= 100 or before.has_hot_probe_around(old history, at)
     is_agreed =
-      not before.shelves[index].probe.has_read() and before.another_agrees(index, at, degrees)
+      not before.shelves[index].probe.has_read() and before.another_agrees(index, at, temperature)
     @shelves[index].has_failed()
-        == (before.shelves[index].probe.is_faulty(at, degrees, is_hot, is_agreed)
-          or before.stuck_since(old history, index, at, degrees) is not none)
+        == (before.shelves[index].probe.is_faulty(at, sent, offset, is_hot, is_agreed)
+          or before.stuck_since(old history, index, at, temperature) is not none)
       and (if @shelves[index].has_failed() {
         @has_set_aside(probe)
       } else {
@@ -130,7 +132,7 @@ pub fn Firing.record(
   claim if succeeds and found is some(index) and @shelves[index].probe.failure is none {
     @shelves[index].probe.name == probe
       and @shelves[index].probe.latest?.at == at
-      and @shelves[index].probe.latest?.temperature == degrees
+      and @shelves[index].probe.latest?.temperature == temperature
   }
 
   claim if succeeds and found is some(index) {
@@ -142,7 +144,7 @@ pub fn Firing.record(
   claim if succeeds {
     every index, shelf in before.shelves {
       since = if index == found {
-        before.stuck_since(old history, index, at, degrees)
+        before.stuck_since(old history, index, at, temperature)
       } else {
         none
       }
@@ -159,13 +161,14 @@ pub fn Firing.record(
   }
 
   if @has_failed(probe) { fail :failed }
+  degrees = corrected(sent, offset)
   is_lit = degrees >= lit_from or @is_lit_around(history, at)
   index = @shelves.find_where(it => it.probe.name == probe) else fail :unknown
   if not @shelves[index].is_new(at) { fail :old }
   if @taken_off.get(probe) is some(latest) and at <= latest { fail :old }
   stuck_since = @stuck_since(history, index, at, degrees)
   is_vouched_for = @vouches_for_spare(index, at, degrees)
-  earned = @shelves[index].record(@curve, at, degrees, is_lit, stuck_since, is_vouched_for)
+  earned = @shelves[index].record(@curve, at, sent, offset, is_lit, stuck_since, is_vouched_for)
 
   // Stuck readings mustn't be evidence against another probe, once a spare has taken over.
   if stuck_since is some(since) {

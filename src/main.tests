@@ -1449,3 +1449,33 @@ test "an offset that's set while readings arrive is added to each of them once o
     expect row(ask("status"), "middle").words().list()[3] == "1200.00"
   })
 }
+
+// ## Changes of offset
+
+test "a change of offset isn't a jump, and doesn't hide one" {
+  with_server(() => {
+    set_offsets("p1=-50 p2=50")
+    light_stepped("one")
+    burn(0, 10, it => flickering(it))
+    set_offsets("p1=50 p2=-10")
+    power_loss()
+    start([])
+    expect send("p1", 11, "1250.1") == "ok" and send("p2", 11, "1301") == "failed"
+    expect send("p1", 12, "1250") == "ok"
+    status = ask("status", "later")
+    expect row(status, "top") == "top p1 0:12 1300.00 12.00 0:00 1300.10"
+    expect failed_probes(status) == ["probe p2 failed at 0:11: jumped from 1300.00 to 1291.00"]
+  })
+}
+
+test "a probe that repeats itself is still stuck after a change of offset, and none of that counts" {
+  with_server(() => {
+    light_stepped("one")
+    send_each_minute(0, 10, _ => 12_500)
+    set_offsets("p1=8")
+    send_each_minute(11, 14, _ => 12_500)
+    expect send("p1", 15, "1250") == "failed"
+    expect row(ask("status"), "top") == "top p1 0:00 1250.00 0.00 0:00 1250.00"
+    expect failed_probes(ask("status")) == ["probe p1 failed at 0:15: stuck at 1258.00"]
+  })
+}

@@ -2,7 +2,7 @@
 import server/store
 import ./heatwork { longest_step }
 import ./stillness { Stillness }
-import ./units { Celsius, Degrees, Elapsed, Name, Reading }
+import ./units { Celsius, corrected, Degrees, Elapsed, Name, Offset, Reading }
 
 // From one reading to the next, a real shelf moves by at most `largest_swing`, plus
 // `fastest_per_minute` for each minute between them.
@@ -25,6 +25,7 @@ pub type Probe {
   held: List<Reading> = [],
   repeating_for: Int = 0,  // in seconds
   pub readonly stillness: Stillness = Stillness(),
+  pub readonly offset: Offset = 0,  // that was added to its latest reading on this shelf
 }
 
 pub Probe is store.Row
@@ -35,18 +36,27 @@ pub fn Probe.new(name: Name, latest: Reading? = none) -> Probe { Probe { name, l
 // Whether it has had a reading believed on this shelf. Until then, `latest` is an earlier probe's.
 pub fn Probe.has_read(self) -> Bool { @stillness.latest_at() is not none }
 
-// Returns the readings that can now be trusted, oldest first. `is_left_behind` is the verdict of
-// `Stillness.stuck_since` on this reading. One that another probe vouches for isn't a jump.
+// The step in its corrected readings if the next one has this offset. That isn't a move.
+pub fn Probe.step_to(self, offset: Offset) -> Degrees {
+  if @has_read() { offset - @offset } else { 0 }
+}
+
+// Returns the corrected readings that can now be trusted, oldest first. `is_left_behind` is the
+// verdict of `Stillness.stuck_since` on this reading. One that another probe vouches for isn't a
+// jump.
 pub fn Probe.check(
   edit self,
   at: Elapsed,
-  degrees: Degrees,
+  sent: Degrees,
   is_lit: Bool,
   is_left_behind: Bool = false,
   is_vouched_for: Bool = false,
+  offset: Offset = 0,
 ) -> List<Reading> {
   require @failure is none
   require if @latest is some(previous) { at > previous.at }
+  spec degrees = corrected(sent, offset)
+  spec moved = (old self).moved_by(sent, offset)
   claim @name == old @name
   claim if @failure is some(failure) { failure.probe == @name and result.is_empty() }
 
@@ -55,18 +65,18 @@ pub fn Probe.check(
   // A jump fails the probe unless it's vouched for. Any other move only does if it's left behind.
   claim if old @latest is some(previous)
       and -50 <= degrees <= 1800
-      and degrees != previous.temperature {
-    hundredths = (degrees.units - previous.temperature.units).abs()
+      and moved is some(hundredths)
+      and hundredths != 0 {
     is_too_far = 60 * (hundredths - 3000) > 2000 * (at - previous.at)
     (@failure is not none) == ((is_too_far and not is_vouched_for) or is_left_behind)
   }
 
   claim (@failure is not none)
-    == (is_left_behind or (old self).is_faulty(at, degrees, is_lit, is_vouched_for))
+    == (is_left_behind or (old self).is_faulty(at, sent, offset, is_lit, is_vouched_for))
   claim if not (-50 <= degrees <= 1800) { @failure?.fault == :impossible(degrees) }
 
   // The time that it has repeated itself starts again whenever it moves, or the kiln isn't lit.
-  spec is_repeat = old @latest?.temperature == degrees
+  spec is_repeat = moved == 0 and -50 <= degrees <= 1800
   spec repeated_for = if is_lit and is_repeat and old @latest is some(previous) {
     old @repeating_for + min(at - previous.at, 120)
   } else {
@@ -76,7 +86,10 @@ pub fn Probe.check(
   claim if @failure is some(failure) {
     failure.at == at and @held.is_empty() and (not is_repeat or failure.fault is :stuck(_))
   } else {
-    @repeating_for == repeated_for and @latest?.at == at and @latest?.temperature == degrees
+    @repeating_for == repeated_for
+      and @latest?.at == at
+      and @latest?.temperature == degrees
+      and @offset == offset
   }
 
   // A repeat waits. Any other reading that's believed is trusted at once, after those that waited.
@@ -95,16 +108,20 @@ pub fn Probe.check(
     }
   }
 
-  temperature = Celsius.of(degrees) else return @set_aside(at, :impossible(degrees))
+  _ = Celsius.of(sent) else return @set_aside(at, :impossible(sent))
+  temperature = Celsius.of(sent + offset) else return @set_aside(at, :impossible(sent + offset))
   if is_left_behind { return @set_aside(at, :stuck(temperature)) }
   reading = Reading { at, temperature }
+  step = @step_to(offset)
+  @offset = offset
   @stillness.add(reading)
   if @latest is some(previous) {
-    if is_jump(previous, reading) and not is_vouched_for {
+    change = temperature - previous.temperature - step
+    if is_jump(change, at - previous.at) and not is_vouched_for {
       return @set_aside(at, :jumped(previous.temperature, temperature))
     }
 
-    if is_lit and temperature == previous.temperature { return @hold_back(previous, reading) }
+    if is_lit and change == 0 { return @hold_back(previous, reading) }
   }
 
   @latest = reading
@@ -128,9 +145,8 @@ pub fn Probe.release(edit self) -> List<Reading> {
   replace(edit @held, [])
 }
 
-fn is_jump(from: Reading, to: Reading) -> Bool {
-  beyond_swing = (to.temperature - from.temperature).abs() - largest_swing
-  beyond_swing * 60 > fastest_per_minute * (to.at - from.at)
+fn is_jump(change: Degrees, seconds: Int) -> Bool {
+  (change.abs() - largest_swing) * 60 > fastest_per_minute * seconds
 }
 
 fn Probe.hold_back(edit self, previous: Reading, repeat: Reading) -> List<Reading> {
@@ -138,8 +154,15 @@ fn Probe.hold_back(edit self, previous: Reading, repeat: Reading) -> List<Readin
   @repeating_for += min(repeat.at - previous.at, longest_step)
   if @repeating_for >= stuck_after { return @set_aside(repeat.at, :stuck(repeat.temperature)) }
 
-  // A repeat between two others adds nothing, unless leaving it out would make a gap.
-  if @held.size >= 2 and repeat.at - @held[@held.size - 2].at <= longest_step { _ = @held.pop() }
+  // A repeat between two others adds nothing, unless leaving it out would make a gap, or would
+  // move a change of offset.
+  if @held.last_items(2) is [earlier, last]
+      and repeat.at - earlier.at <= longest_step
+      and earlier.temperature == last.temperature
+      and last.temperature == repeat.temperature {
+    _ = @held.pop()
+  }
+
   @held.push(repeat)
   @latest = repeat
   []
@@ -162,17 +185,29 @@ pub spec fn Probe.has_same_readings(self, earlier: Probe) -> Bool {
   }
 }
 
+// How many hundredths this reading is from the latest. A probe's own two readings are compared as
+// they were sent. A spare's first is compared with its shelf's last, as they're both corrected.
+pub spec fn Probe.moved_by(self, sent: Degrees, offset: Offset) -> Int? {
+  previous = try @latest
+  if @has_read() {
+    (sent.units - (previous.temperature.units - @offset.units)).abs()
+  } else {
+    (sent.units + offset.units - previous.temperature.units).abs()
+  }
+}
+
 // This reading can't be real, is a jump, or makes 15 minutes of repeats. A gap counts as 2 of them.
 pub spec fn Probe.is_faulty(
   self,
   at: Int,
-  degrees: Degrees,
+  sent: Degrees,
+  offset: Offset,
   is_lit: Bool,
   is_vouched_for: Bool,
 ) -> Bool {
-  if not (-50 <= degrees <= 1800) { return true }
+  if not (-50 <= sent <= 1800 and -5000 <= sent.units + offset.units <= 180_000) { return true }
   previous = @latest else return false
-  moved = (degrees.units - previous.temperature.units).abs()
+  moved = @moved_by(sent, offset) else return false
   if moved == 0 {
     return is_lit and @repeating_for + min(at - previous.at, 120) >= 15 * 60
   }
@@ -180,18 +215,30 @@ pub spec fn Probe.is_faulty(
   not is_vouched_for and 60 * (moved - 3000) > 2000 * (at - previous.at)
 }
 
-// A repeat goes after those that are waiting. It only displaces the last if that makes no gap.
+// A repeat goes after those that are waiting. It only displaces the last if that makes no gap, and
+// the three have one temperature.
 spec fn waits_after(before: [Reading], repeat: Reading, after: [Reading]) -> Bool {
   if after == before + [repeat] { return true }
   before.size >= 2
     and repeat.at - before[before.size - 2].at <= 120
+    and before[before.size - 2..].all(it => it.temperature == repeat.temperature)
     and after == before[..before.size - 1] + [repeat]
 }
 
 // A probe that has just moved goes on to repeat itself at these times, in a lit kiln and with no
 // gap. It's set aside if and only if that lasts 15 minutes, and none of the repeats is trusted.
-pub fn is_stuck_after_15_minutes(take probe: Probe, moved: Reading, times: [Elapsed]) -> Bool {
-  proved require probe.failure is none and probe.latest == moved and probe.repeating_for == 0
+// That's so whichever offset each repeat has, of those that keep it in range.
+pub fn is_stuck_after_15_minutes(
+  take probe: Probe,
+  moved: Reading,
+  times: [Elapsed],
+  offsets: [Offset],
+) -> Bool {
+  proved require probe.failure is none and probe.repeating_for == 0 and probe.latest?.at == moved.at
+  proved require probe.latest?.temperature == moved.temperature + probe.offset
+  proved require probe.has_read() or (probe.offset == 0 and offsets.all(it => it == 0))
+  proved require offsets.size == times.size
+    and every offset in offsets { -50 <= moved.temperature + offset <= 1800 }
   proved require every index, at in times {
     0 < at - (if index == 0 { moved.at } else { times[index - 1] }) <= 120
   }
@@ -201,10 +248,12 @@ pub fn is_stuck_after_15_minutes(take probe: Probe, moved: Reading, times: [Elap
   for index, at in times {
     spec previous = if index == 0 { moved.at } else { times[index - 1] }
 
-    invariant probe.failure is none and probe.latest == Reading { ..moved, at: previous }
+    invariant probe.failure is none and probe.latest?.at == previous
+    invariant probe.latest?.temperature == moved.temperature + probe.offset
+    invariant probe.has_read() or (probe.offset == 0 and offsets.all(it => it == 0))
     invariant probe.repeating_for == previous - moved.at
 
-    trusted = probe.check(at, moved.temperature, true)
+    trusted = probe.check(at, moved.temperature, true, offset: offsets[index])
     is_due = at - moved.at >= 15 * 60
     if not trusted.is_empty() or (probe.failure is not none) != is_due { return false }
     if is_due { break }

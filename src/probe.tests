@@ -64,3 +64,25 @@ test "the same reading on both sides of a gap isn't stuck, unless that keeps hap
 
   expect probe.failure?.fault == :stuck(1280)
 }
+
+test "each waiting repeat keeps the offset that it arrived with" {
+  var probe = probe_at(1280)
+  for second in 10..=100 by 10 {
+    expect probe.check(second, 1280, true, offset: if second <= 50 { 0 } else { 8 }).is_empty()
+  }
+
+  trusted = probe.check(110, 1281, true, offset: -1).map(it => "{it.at}={it.temperature}")
+  expect trusted == ["10=1280.00", "50=1280.00", "60=1288.00", "100=1288.00", "110=1280.00"]
+}
+
+test "a move that a change of offset cancels isn't a repeat" {
+  var probe = probe_at(1280)
+  expect probe.check(60, 1281, true, offset: -1) == [reading(1, 1280)]
+}
+
+test "a spare's first reading is corrected before it's checked against its shelf's last" {
+  var spare = Probe("p4", reading(0, 1000))
+  sent = each<Degrees>(999.99, 1000, 1100, 1100.01)
+  _ = spare.check(60, sent, true, offset: -50)
+  expect (spare.failure is none) == (1000 <= sent <= 1100)
+}

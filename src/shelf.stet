@@ -3,7 +3,7 @@ import server/store
 import ./curve { Curve }
 import ./heatwork { Heatwork, Leg, Mark, rises_between, Tally }
 import ./probe { Probe }
-import ./units { Degrees, Elapsed, longest_firing, Name, Reading }
+import ./units { corrected, Degrees, Elapsed, longest_firing, Name, Offset, Reading }
 
 // The still stretch of a probe that the other shelves left, up to the reading that it failed at.
 pub data StuckStretch { from: Elapsed, to: Elapsed }
@@ -59,12 +59,14 @@ pub fn Shelf.record(
   edit self,
   curve: Curve,
   at: Elapsed,
-  degrees: Degrees,
+  sent: Degrees,
+  offset: Offset,
   is_lit: Bool,
   stuck_since: Elapsed?,
   is_vouched_for: Bool,
 ) -> NewMarks {
   require not @has_failed() and @is_new(at)
+  spec degrees = corrected(sent, offset)
 
   // The reading that gives a probe away adds nothing.
   claim if @has_failed() { @tally == old @tally }
@@ -72,7 +74,7 @@ pub fn Shelf.record(
   claim if stuck_since is not none { @is_latest_stuck }
   claim @has_noted(old self, stuck_since, at)
   claim @has_failed()
-    == (stuck_since is not none or (old @probe).is_faulty(at, degrees, is_lit, is_vouched_for))
+    == (stuck_since is not none or (old @probe).is_faulty(at, sent, offset, is_lit, is_vouched_for))
   claim @probe.name == old @probe.name
   claim if @probe.failure is some(failure) { failure.probe == @probe.name } else { not @is_new(at) }
   claim @has_failed() or (@probe.latest?.at == at and @probe.latest?.temperature == degrees)
@@ -81,7 +83,7 @@ pub fn Shelf.record(
 
   // Unless it's a repeat that has to wait, a believed reading is counted, after all that waited.
   claim if not @has_failed() and @probe.latest is some(reading) {
-    if is_lit and old @probe.latest?.temperature == degrees {
+    if is_lit and (old @probe).moved_by(sent, offset) == 0 {
       result.readings.is_empty() and @probe.waiting().last() == reading
     } else {
       result.readings == (old @probe).waiting() + [reading]
@@ -89,7 +91,7 @@ pub fn Shelf.record(
   }
 
   if stuck_since is some(from) { @note_stuck(StuckStretch { from, to: at }) }
-  @count(curve, @probe.check(at, degrees, is_lit, stuck_since is not none, is_vouched_for))
+  @count(curve, @probe.check(at, sent, is_lit, stuck_since is not none, is_vouched_for, offset))
 }
 
 pub fn Shelf.set_aside_as_stuck(edit self, stretch: StuckStretch) {

@@ -327,8 +327,16 @@ fn State.record(edit self, datagram: Datagram, now: Moment) -> Answer {
   if taken < firing.started.seconds() { return :old }
   at = Elapsed.of(taken - firing.started.seconds()) else return :overdue
 
-  degrees = corrected(datagram.temperature, @offset(datagram.probe))
-  earned = firing.record(edit @history, datagram.probe, at, degrees) catch reason { return reason }
+  offset = @offset(datagram.probe)
+  earned = firing.record(
+    edit @history,
+    datagram.probe,
+    at,
+    datagram.temperature,
+    offset,
+  ) catch reason {
+    return reason
+  }
 
   answer: Answer = if firing.has_failed(datagram.probe) { :failed } else { :ok }
   @firings.put(name, firing)
