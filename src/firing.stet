@@ -121,7 +121,7 @@ pub fn Firing.record(
       not before.shelves[index].probe.has_read() and before.another_agrees(index, at, temperature)
     @shelves[index].has_failed()
         == (before.shelves[index].probe.is_faulty(at, sent, offset, is_hot, is_agreed)
-          or before.stuck_since(old history, index, at, temperature) is not none)
+          or before.stuck_since(old history, index, at, sent, offset) is not none)
       and (if @shelves[index].has_failed() {
         @has_set_aside(probe)
       } else {
@@ -144,7 +144,7 @@ pub fn Firing.record(
   claim if succeeds {
     every index, shelf in before.shelves {
       since = if index == found {
-        before.stuck_since(old history, index, at, temperature)
+        before.stuck_since(old history, index, at, sent, offset)
       } else {
         none
       }
@@ -166,8 +166,9 @@ pub fn Firing.record(
   index = @shelves.find_where(it => it.probe.name == probe) else fail :unknown
   if not @shelves[index].is_new(at) { fail :old }
   if @taken_off.get(probe) is some(latest) and at <= latest { fail :old }
-  stuck_since = @stuck_since(history, index, at, degrees)
+  stuck_since = @stuck_since(history, index, at, sent, offset)
   is_vouched_for = @vouches_for_spare(index, at, degrees)
+  history.add_step(index, at, @shelves[index].probe.step_to(offset))
   earned = @shelves[index].record(@curve, at, sent, offset, is_lit, stuck_since, is_vouched_for)
 
   // Stuck readings mustn't be evidence against another probe, once a spare has taken over.
@@ -199,12 +200,19 @@ pub fn Firing.judge_again(edit self, edit history: History, name: Name) {
       == (shelf.has_failed()
         or (index == found
           and shelf.probe.latest is some(latest)
-          and before.stuck_since(old history, index, latest.at, latest.temperature) is not none))
+          and before.stuck_since(
+            old history,
+            index,
+            latest.at,
+            latest.temperature - shelf.probe.offset,
+            shelf.probe.offset,
+          ) is not none))
   }
 
   claim every index, shelf in before.shelves {
     if index == found and not shelf.has_failed() and shelf.probe.latest is some(latest) {
-      since = before.stuck_since(old history, index, latest.at, latest.temperature)
+      offset = shelf.probe.offset
+      since = before.stuck_since(old history, index, latest.at, latest.temperature - offset, offset)
       @shelves[index].has_noted(shelf, since, latest.at)
     } else {
       @shelves[index].stuck_stretches == shelf.stuck_stretches
@@ -214,7 +222,8 @@ pub fn Firing.judge_again(edit self, edit history: History, name: Name) {
   index = @shelves.find_where(it => it.name == name) else return
   if @shelves[index].has_failed() { return }
   latest = @shelves[index].probe.latest else return
-  since = @stuck_since(history, index, latest.at, latest.temperature) else return
+  offset = @shelves[index].probe.offset
+  since = @stuck_since(history, index, latest.at, latest.temperature - offset, offset) else return
   @shelves[index].set_aside_as_stuck(StuckStretch { from: since, to: latest.at })
   history.forget_from(index, since)
 }
@@ -224,23 +233,26 @@ fn Firing.stuck_since(
   history: History,
   index: Size,
   at: Elapsed,
-  degrees: Degrees,
+  sent: Degrees,
+  offset: Offset,
 ) -> Elapsed? {
   require index < @shelves.size
 
   // The probe is measured against all of the other working shelves, and no failed one.
   spec working =
     range_list(0, @shelves.size).filter(it => it != index and @shelves[it].probe.failure is none)
-  claim if Celsius.of(degrees) is some(temperature) {
+  claim if Celsius.of(sent) is some(temperature) and -50 <= sent + offset <= 1800 {
     result == @shelves[index].probe.stillness.stuck_since(
       Reading { at, temperature },
+      offset,
       history,
       index,
       working,
     )
   }
 
-  reading = Reading { at, temperature: try Celsius.of(degrees) }
+  reading = Reading { at, temperature: try Celsius.of(sent) }
+  if Celsius.of(sent + offset) is none { return none }
   var others = List<Int>()
   for other, shelf in @shelves {
     invariant others
@@ -249,7 +261,7 @@ fn Firing.stuck_since(
     if other != index and not shelf.has_failed() { others.push(other) }
   }
 
-  @shelves[index].probe.stillness.stuck_since(reading, history, index, others)
+  @shelves[index].probe.stillness.stuck_since(reading, offset, history, index, others)
 }
 
 // This is what gives away a probe that's stuck at room temperature. A hot probe that has never
@@ -318,7 +330,7 @@ pub fn Firing.failures(self) -> List<Failure> {
   (@replaced + @shelves.filter_map(it => it.probe.failure)).sorted_by(it => it.at)
 }
 
-pub fn Firing.replace_probe(edit self, history: History, placement: Placement) {
+pub fn Firing.replace_probe(edit self, edit history: History, placement: Placement) {
   // A probe that has failed can't be put back, on any shelf.
   claim if (old self).has_set_aside(placement.probe) { fails }
   claim if fails { self == old self }
@@ -348,7 +360,11 @@ pub fn Firing.replace_probe(edit self, history: History, placement: Placement) {
 
   // If the old probe goes on another shelf, what it has already sent mustn't count again there.
   if shelf.probe.stillness.latest_at() is some(at) { @taken_off[shelf.probe.name] = at }
-  shelf.replace_probe(placement.probe, history.latest(index))
+  last_sound = history.latest(index)
+  shelf.replace_probe(placement.probe, last_sound)
+
+  // A change of offset goes with the readings that had it, if those were never trusted.
+  history.forget_from(index, last_sound.map(it => it.at + 1) else 0)
 }
 
 pub fn Firing.finish(edit self) -> List<NewMarks> {

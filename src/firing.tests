@@ -51,7 +51,7 @@ test "whatever the probes do, marks come in order and heatwork only grows" (even
       :repeats(shelf) => {
         for _ in 0..5 { run.send(shelf, 100) }
       }
-      :spare(shelf) => run.firing.replace_probe(run.history, Placement {
+      :spare(shelf) => run.firing.replace_probe(edit run.history, Placement {
         shelf: Name("{shelf}"),
         probe: Name("s{number}"),
       })

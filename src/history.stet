@@ -6,7 +6,11 @@ import ./units { Degrees, longest_firing, Reading }
 
 data Batch { readings: List<Reading> = [] }  // those of one period, oldest first
 
-pub type History { batches: store.Table<(Int, Int), Batch> = store.Table() }  // by shelf and period
+pub type History {
+  batches: store.Table<(Int, Int), Batch> = store.Table(),  // by shelf and period
+  // what each change of offset added, by shelf and the time of the first reading that had it
+  steps: store.Table<(Int, Int), Degrees> = store.Table(),
+}
 
 pub History is store.Tables
 
@@ -19,6 +23,23 @@ pub fn History.add(edit self, shelf: Int, readings: [Reading]) {
     batch.readings.push(reading)
     @batches.put(key, batch)
   }
+}
+
+pub fn History.add_step(edit self, shelf: Int, at: Int, step: Degrees) {
+  if step != 0 { @steps.put((shelf, at), step) }
+}
+
+// What a reading would have been after the changes of offset that came later, through this time.
+fn History.as_of(self, shelf: Int, reading: Reading, until: Int) -> Degrees {
+  steps = @steps.all().under(shelf).from((shelf, reading.at + 1)).through((shelf, until)).values()
+  reading.temperature + steps.sum()
+}
+
+// The temperatures at a shelf's `ends`. The first is corrected as the last was, so that they only
+// differ by how far the shelf really moved.
+pub fn History.movement(self, shelf: Int, from: Int, to: Int) -> (Degrees, Degrees)? {
+  (first, last) = try @ends(shelf, from, to)
+  (@as_of(shelf, first, last.at), last.temperature)
 }
 
 // A shelf's first and last readings from one time through another, or none if it has none.
@@ -56,9 +77,12 @@ pub fn History.forget_from(edit self, shelf: Int, from: Int) {
   for key in @batches.all().under(shelf).from((shelf, from / period)).keys() {
     _ = @batches.update(key, batch => batch.readings.retain(it => it.at < from))
   }
+
+  for key in @steps.all().under(shelf).from((shelf, from)).keys() { @steps.remove(key) }
 }
 
-// Forgets a shelf's last readings, as far back as they're all from `low` through `high`.
+// Forgets a shelf's last readings, as far back as they're all from `low` through `high`, by its
+// latest offset.
 pub fn History.forget_last_within(edit self, shelf: Int, low: Degrees, high: Degrees) {
   kept = @last_outside(shelf, low, high)
   @forget_from(shelf, kept.map(it => it.at + 1) else 0)
@@ -67,11 +91,14 @@ pub fn History.forget_last_within(edit self, shelf: Int, low: Degrees, high: Deg
 fn History.last_outside(self, shelf: Int, low: Degrees, high: Degrees) -> Reading? {
   for row in @batches.all().under(shelf).reversed() {
     batch = row.value()
-    found = batch.readings.last_where(it => it.temperature < low or it.temperature > high)
+    found = batch.readings.last_where(it => not (low <= @as_of(shelf, it, longest_firing) <= high))
     return found else continue
   }
 
   none
 }
 
-pub fn History.clear(edit self) { @batches.clear() }
+pub fn History.clear(edit self) {
+  @batches.clear()
+  @steps.clear()
+}

@@ -9,10 +9,22 @@ type Steps = Int where 1 <= it <= 7
 type Change =
   | add(Shelf, Steps)
   | add_two(Shelf, Steps)
+  | add_step(Shelf, Steps)
   | forget_last(Shelf, Steps)
   | forget_within(Shelf, low: Steps, width: Steps)
 
-fn expect_same_ends(history: History, shelf: Shelf, readings: [Reading], until: Int) {
+// `steps` are the shelf's changes of offset, each with its time.
+fn plain_as_of(reading: Reading, steps: [(Int, Degrees)], until: Int) -> Degrees {
+  reading.temperature + steps.filter(it => reading.at < it.0 <= until).sum(it => it.1)
+}
+
+fn expect_same_ends(
+  history: History,
+  shelf: Shelf,
+  readings: [Reading],
+  steps: [(Int, Degrees)],
+  until: Int,
+) {
   expect history.latest(shelf) == readings.last()
   expect history.has_several(shelf) == (readings.size > 1)
   for from in 0..=until by 100 {
@@ -20,12 +32,16 @@ fn expect_same_ends(history: History, shelf: Shelf, readings: [Reading], until: 
       inside = readings.filter(it => from <= it.at <= to)
       expected = if inside.is_empty() { none } else { some((inside[0], inside[inside.size - 1])) }
       expect history.ends(shelf, from, to) == expected
+      expect history.movement(shelf, from, to) == expected.map(
+        ((first, last)) => (plain_as_of(first, steps, last.at), Degrees(last.temperature))
+      )
     }
   }
 }
 
 test "the history agrees with a plain list of each shelf's readings" (changes: [Change]) {
   var history = History(), plain = List.filled(2, List<Reading>()), until = 0
+  var offset_steps = List.filled(2, List<(Int, Degrees)>())
   for number, change in changes.first_items(12) {
     match change {
       :add(shelf, steps) | :add_two(shelf, steps) => {
@@ -40,23 +56,35 @@ test "the history agrees with a plain list of each shelf's readings" (changes: [
         plain[shelf].extend(readings)
         until = max(until, first + 200)
       }
+      :add_step(shelf, steps) => {
+        at = max(plain[shelf].last()?.at else 0, offset_steps[shelf].last()?.0 else 0) + 100 * steps
+        history.add_step(shelf, at, Degrees(steps - 3))
+        offset_steps[shelf].push((at, Degrees(steps - 3)))
+      }
       :forget_last(shelf, steps) => {
         from = max((plain[shelf].last()?.at else 0) - 100 * (steps - 1), 0)
         history.forget_from(shelf, from)
         plain[shelf].retain(it => it.at < from)
+        offset_steps[shelf].retain(it => it.0 < from)
       }
       :forget_within(shelf, low, width) => {
         (coolest, warmest) = (Celsius(low - 1), Celsius(low + width - 2))
         history.forget_last_within(shelf, coolest, warmest)
-        while plain[shelf].last() is some(last) and coolest <= last.temperature <= warmest {
+        while plain[shelf].last() is some(last)
+            and coolest <= plain_as_of(last, offset_steps[shelf], longest_firing) <= warmest {
           _ = plain[shelf].pop()
         }
+
+        offset_steps[shelf].retain(it => it.0 <= (plain[shelf].last()?.at else -1))
       }
     }
 
-    for shelf in 0..2 { expect_same_ends(history, shelf, plain[shelf], until) }
+    for shelf in 0..2 {
+      expect_same_ends(history, shelf, plain[shelf], offset_steps[shelf], until)
+    }
   }
 
   history.clear()
-  for shelf in 0..2 { expect_same_ends(history, shelf, [], until) }
+  for shelf in 0..2 { expect_same_ends(history, shelf, [], [], until) }
+  expect history.steps.size() == 0
 }

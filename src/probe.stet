@@ -101,20 +101,21 @@ pub fn Probe.check(
     }
   }
 
-  // Each reading that's believed goes toward the probe's still stretch.
+  // Each reading that's believed goes toward the probe's still stretch, as it was sent.
   claim every own: List<Reading> {
     if @failure is none and (old @stillness).describes(own) and at >= (own.last()?.at else 0) {
-      @latest is some(reading) and @stillness.describes(own + [reading])
+      Celsius.of(sent) is some(temperature)
+        and @stillness.describes(own + [Reading { at, temperature }])
     }
   }
 
-  _ = Celsius.of(sent) else return @set_aside(at, :impossible(sent))
+  as_sent = Celsius.of(sent) else return @set_aside(at, :impossible(sent))
   temperature = Celsius.of(sent + offset) else return @set_aside(at, :impossible(sent + offset))
   if is_left_behind { return @set_aside(at, :stuck(temperature)) }
   reading = Reading { at, temperature }
   step = @step_to(offset)
   @offset = offset
-  @stillness.add(reading)
+  @stillness.add(Reading { at, temperature: as_sent })
   if @latest is some(previous) {
     change = temperature - previous.temperature - step
     if is_jump(change, at - previous.at) and not is_vouched_for {

@@ -127,7 +127,7 @@ pub fn State.replace_probe(edit self, placement: Placement) {
   name = @burning else fail Refusal.not_burning
   var firing = @firing(name)
   firing.judge_again(edit @history, placement.shelf)
-  firing.replace_probe(@history, placement)
+  firing.replace_probe(edit @history, placement)
   @firings.put(name, firing)
 }
 

@@ -800,6 +800,68 @@ test "targets change no other report, and ready leaves out just the shelves that
   expect (ready[5].cut_text(", not counting ").1 else "") == uncounted.join(" ")
 }
 
+// ## Offsets
+
+test "a change of its offset doesn't end a dead probe's still stretch" {
+  var state = three_shelves()
+  for other in [1, 2] { state.send_all(other, 0, 30, minute => 9000 + 30 * minute) }
+  state.send_all(0, 0, 19, flicker)
+  state.set_offset("0", each<Offset>(-8, 8))
+  state.send_all(0, 20, 29, flicker)
+  expect state.send(0, 30, 9000) == :failed
+  expect state.firing("f").shelves[0].stuck_stretches.map(it => it.from) == [0]
+}
+
+test "no change of offset leaves a sound probe behind in a hold" {
+  var state = three_shelves()
+  changed = each<List<Name>>(["0"], ["1", "2"])
+  for probe in changed { state.set_offset(probe, -30) }
+  for probe in 0..3 {
+    state.send_all(
+      probe,
+      0,
+      10,
+      it => flicker(it) + if changed.has(Name("{probe}")) { 300 } else { 0 },
+    )
+  }
+
+  for probe in changed { state.set_offset(probe, 30) }
+
+  // The readings of the last two are late for the first.
+  for probe in 0..3 {
+    state.send_all(
+      probe,
+      11,
+      40,
+      it => flicker(it) + if changed.has(Name("{probe}")) { 300 } else { 0 },
+    )
+  }
+
+  state.finish()
+  expect state.firing("f").failures().is_empty()
+}
+
+test "a spare isn't checked against a stuck probe's readings from before a change of offset" {
+  var state = three_shelves()
+  state.send_all(0, 0, 10, flicker)
+  state.set_offset("0", 8)
+  state.send_all(0, 11, 24, _ => 9000)
+  expect state.send(0, 25, 9000) == :failed
+  state.replace_probe(Placement { shelf: "0", probe: "3" })
+  expect state.send(3, 26, 14_000) == :ok
+}
+
+test "a change of offset among repeats that were dropped isn't held against the spare" {
+  var state = three_shelves()
+  state.set_offset("1", -50)
+  state.send_all(1, 0, 0, _ => 9500)
+  state.set_offset("1", 50)
+  state.send_all(1, 10, 10, _ => 9500)
+  state.replace_probe(Placement { shelf: "1", probe: "3" })
+  state.send_all(3, 1, 40, flicker)
+  state.send_all(0, 0, 40, flicker)
+}
+
 // ## The rules on every change
 
 // No command breaks a rule, so only these tests would notice if one were weakened.

@@ -1,11 +1,12 @@
 // Finds a probe that stays still, give or take a flicker, while the other shelves move away from
-// it.
+// it. It's given the probe's readings as they were sent, so a change of offset doesn't end a
+// stretch.
 part proofs/stillness
 
 import server/store
 import ./heatwork { longest_step }
 import ./history { History }
-import ./units { Degrees, Elapsed, Reading }
+import ./units { Degrees, Elapsed, Offset, Reading }
 
 // A probe is stuck if it has stayed within `widest_flicker` for `still_for` seconds, and most of
 // the other shelves have got more than `left_by` further from it.
@@ -118,13 +119,15 @@ pub fn Stillness.stretch_start(self, reading: Reading) -> Reading? {
 pub fn Stillness.stuck_since(
   self,
   reading: Reading,
+  offset: Offset,
   history: History,
   shelf: Int,
   others: [Int],
 ) -> Elapsed? {
   // A probe that has been still for 30 minutes is always found once most of the others have left.
   claim if @stretch_start(reading) is some(first) and reading.at - first.at >= 30 * 60 {
-    if most_have_left(first, reading, history, others) { result == first.at }
+    own = (first.temperature + offset, reading.temperature + offset)
+    if most_have_left(own, first.at, reading.at, history, others) { result == first.at }
   }
 
   // No other is, unless late readings show that most had left it at some time after 30 minutes.
@@ -132,16 +135,23 @@ pub fn Stillness.stuck_since(
     @stretch_start(reading) is some(first)
       and since == first.at
       and reading.at - first.at >= 30 * 60
-      and (most_have_left(first, reading, history, others)
+      and (most_have_left(
+        (first.temperature + offset, reading.temperature + offset),
+        first.at,
+        reading.at,
+        history,
+        others,
+      )
         or (@late is some(span) and any at in max(span.from, first.at + 30 * 60)..span.to + 1 {
-          history.ends(shelf, first.at, at) is some((_, own))
-            and most_have_left(first, Reading { ..own, at: Elapsed(at) }, history, others)
+          history.movement(shelf, first.at, at) is some(own)
+            and most_have_left(own, first.at, at, history, others)
         }))
   }
 
   first = try @stretch_start(reading)
   if reading.at - first.at < still_for { return none }
-  if is_left_behind(first, reading, history, others) { return first.at }
+  so_far = (first.temperature + offset, reading.temperature + offset)
+  if is_left_behind(so_far, first.at, reading.at, history, others) { return first.at }
 
   // Late readings may show that the others left it for a while, and have come back.
   span = try @late
@@ -149,37 +159,44 @@ pub fn Stillness.stuck_since(
   stride = max(60, (span.to - from) / most_looks)
   for look in 0..(span.to - from).floor_div(stride) + 1 {
     at = from + look * stride
-    (_, own) = history.ends(shelf, first.at, at) else continue
-    if is_left_behind(first, Reading { ..own, at: Elapsed(at) }, history, others) {
-      return first.at
-    }
+    own = history.movement(shelf, first.at, at) else continue
+    if is_left_behind(own, first.at, at, history, others) { return first.at }
   }
 
   none
 }
 
-fn is_left_behind(first: Reading, last: Reading, history: History, others: [Int]) -> Bool {
-  claim result == most_have_left(first, last, history, others)
+// `own` are the probe's corrected temperatures at those two times.
+fn is_left_behind(
+  own: (Degrees, Degrees),
+  from: Int,
+  to: Int,
+  history: History,
+  others: [Int],
+) -> Bool {
+  claim result == most_have_left(own, from, to, history, others)
 
-  seen = others.filter_map(other => history.ends(other, first.at, last.at))
-  gone = seen.count(((then, now)) => distance(now, last) - distance(then, first) > left_by)
+  seen = others.filter_map(other => history.movement(other, from, to))
+  gone = seen.count(((then, now)) => (now - own.1).abs() - (then - own.0).abs() > left_by)
   2 * gone > seen.size
 }
-
-fn distance(one: Reading, other: Reading) -> Degrees { (one.temperature - other.temperature).abs() }
 
 // ## The rule as README.md gives it, for claims
 
 // Over half of the other shelves that have readings in the stretch are over 50 degrees further off.
-spec fn most_have_left(first: Reading, last: Reading, history: History, others: [Int]) -> Bool {
-  seen = others.filter_map(other => history.ends(other, first.at, last.at))
-  gone = seen.count(((then, now)) => apart(now, last) > apart(then, first) + 5000)
+spec fn most_have_left(
+  own: (Degrees, Degrees),
+  from: Int,
+  to: Int,
+  history: History,
+  others: [Int],
+) -> Bool {
+  seen = others.filter_map(other => history.movement(other, from, to))
+  gone = seen.count(((then, now)) => apart(now, own.1) > apart(then, own.0) + 5000)
   gone > seen.size - gone
 }
 
-spec fn apart(one: Reading, other: Reading) -> Int {
-  max(one.temperature, other.temperature).units - min(one.temperature, other.temperature).units
-}
+spec fn apart(one: Degrees, other: Degrees) -> Int { max(one, other).units - min(one, other).units }
 
 // From `first` on, the readings have no gap, and some band that's 1 degree wide has them all.
 spec fn is_still(own: [Reading], first: Int) -> Bool {
