@@ -862,6 +862,109 @@ test "a change of offset among repeats that were dropped isn't held against the 
   state.send_all(0, 0, 40, flicker)
 }
 
+type Error = Int where -500 <= it <= 500  // in tenths of a degree
+
+fn State.correct_by(edit self, probe: Int, tenths: Error) {
+  @set_offset(Name("{probe}"), Offset(Degrees.units(10 * tenths)))
+}
+
+test "probes with the right offsets give the same firing as accurate ones" (
+  phases: [Phase],
+  errors: [Error; 6],
+  is_replaced: [Bool; 3],
+) {
+  var plain = three_shelves()
+  plain.fire_again(["0", "1", "2"])
+  plain.choose_favorite("f")
+  var drifted = copy plain
+  for probe, tenths in errors { drifted.correct_by(probe, tenths) }
+
+  logs = List.filled_by(3, shelf => log_of(shelf, phases.first_items(3)))
+  for is_late in [false, true] {
+    for shelf, log in logs {
+      probe = if is_late and is_replaced[shelf] { shelf + 3 } else { shelf }
+      if probe != shelf {
+        placement = Placement { shelf: Name("{shelf}"), probe: Name("{probe}") }
+        plain.replace_probe(placement)
+        drifted.replace_probe(placement)
+      }
+
+      for it in log.filter(it => (it.minute > 40) == is_late) {
+        tenths = it.tenths + 2000
+        expect drifted.send(probe, it.minute, tenths - errors[probe])
+          == plain.send(probe, it.minute, tenths)
+      }
+    }
+  }
+
+  expect drifted.other_reports() == plain.other_reports()
+}
+
+data Correction { probe: Shelf, minute: Span, tenths: Error }
+
+// No reading here is a repeat, so each that's answered `ok` is counted at once.
+test "each reading counts with the offset that its probe had, and no later one changes that" (
+  phases: [Phase],
+  corrections: [Correction],
+) {
+  var state = three_shelves(), offsets = [0; 3]
+  var trusted = List.filled(3, List<Sent>())
+  logs = List.filled_by(3, probe => log_of(probe, phases.first_items(2)))
+  for minute in 0..90 {
+    for it in corrections.filter(it => it.minute == minute) {
+      before = (state.firing("f"), state.marks_by_shelf("f"))
+      state.correct_by(it.probe, it.tenths)
+      offsets[it.probe] = it.tenths
+      expect (state.firing("f"), state.marks_by_shelf("f")) == before
+    }
+
+    for probe, log in logs {
+      tenths = if minute == 0 {
+        10_900
+      } else {
+        (log.first_where(it => it.minute == minute)?.tenths else continue) + 2000 - 300 * probe
+      }
+
+      if state.send(probe, minute, tenths) == :ok {
+        trusted[probe].push(Sent { minute, tenths: tenths + offsets[probe] })
+      }
+    }
+  }
+
+  expect state.marks_by_shelf("f") == trusted.map(it => plain_marks(it))
+}
+
+// The shelves are far apart and never move toward each other, so only their moves matter.
+test "however their offsets change, the same probes fail at the same readings" (
+  phases: [Phase],
+  corrections: [Correction],
+  flickers: [Bool; 3],
+) {
+  var plain = three_shelves(), changed = three_shelves()
+  var minute = 0, levels = [6000, 9000, 12_000]
+  for phase in phases.first_items(2) {
+    for _ in 0..phase.minutes {
+      for it in corrections {
+        if it.minute == minute { changed.correct_by(it.probe, it.tenths) }
+      }
+
+      for probe, motion in [phase.top, phase.middle, phase.bottom] {
+        levels[probe] += (probe - 1) * (motion.change(minute) else continue).abs()
+        tenths = levels[probe] + if flickers[probe] { minute % 2 } else { 0 }
+        expect changed.send(probe, minute, tenths) == plain.send(probe, minute, tenths)
+      }
+
+      minute += 1
+    }
+  }
+
+  plain.finish()
+  changed.finish()
+  for index, shelf in changed.firing("f").shelves {
+    expect shelf.stuck_stretches == plain.firing("f").shelves[index].stuck_stretches
+  }
+}
+
 // ## The rules on every change
 
 // No command breaks a rule, so only these tests would notice if one were weakened.

@@ -40,6 +40,13 @@ def send_to_all(at, degrees):
     return {probes.recv(64).split()[0].decode() for _ in range(SHELVES)}
 
 
+def set_offsets(degrees):
+    with socket.create_connection(("127.0.0.1", CONSOLE), timeout=60) as console:
+        console.sendall("".join(f"offset {shelf:p>64}={degrees}\n" for shelf in range(SHELVES)).encode())
+        replies = console.makefile()
+        assert all(replies.readline() == "ok\n" for _ in range(SHELVES))
+
+
 def fire_the_largest(name):
     lit = int(time.time()) - LONGEST_FIRING - 60
     placements = " ".join(f"{shelf:s>64}={shelf:p>64}" for shelf in range(SHELVES))
@@ -65,13 +72,16 @@ try:
     assert standings["bottom"] == "lags" and standings["door"] == "left out: its probe failed"
 
     ask("curve long " + " ".join(f"{9 * i}={1_000_000 * i // 199}" for i in range(200)))
+    set_offsets(-50)
     fire_the_largest("first")
+    assert [row[3] for row in ask("status")[2 : 2 + SHELVES]] == ["1150.00"] * SHELVES
+    assert ask("offset")[1:] == sorted([f"{shelf:p>64}", "-50.00"] for shelf in range(SHELVES))
     ask("target " + " ".join(f"{shelf:s>64}=1000000000" for shelf in range(SHELVES)))
-    before = ask("status"), ask("ready")
+    before = ask("status"), ask("ready"), ask("offset")
     server.kill()
     server.wait()
     server = start()
-    assert (ask("status"), ask("ready")) == before
+    assert (ask("status"), ask("ready"), ask("offset")) == before
 
     ask("finish")
     ask("favorite first")
@@ -85,6 +95,7 @@ try:
     assert ask("ready")[2 + SHELVES] == "shut off now".split()
     ask("finish")
     ask("forget second")
+    set_offsets(0)
 
     # Every probe stays still, so each reading is checked against all of the other shelves.
     lit = int(time.time()) - 3600
@@ -93,6 +104,9 @@ try:
     for step in range(40):
         assert send_to_all(lit + 60 * step, 1200 + step % 2 / 10) == {"ok"}
     assert [row[:3] for row in ask("stages")[1:]] == [["hold", "0:00", "0:35"]]
+    for step, degrees in enumerate([50, -50, 0], 40):
+        set_offsets(degrees)
+        assert send_to_all(lit + 60 * step, 1200 + step % 2 / 10) == {"ok"}
     ask("finish")
 
     # The others leave one still probe behind, and then its spoiled shelf is in the largest firing.
