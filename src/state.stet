@@ -12,7 +12,7 @@ import ./protocol { Start }
 import ./refusal { Refusal }
 import ./shelf { NewMarks }
 import ./target { Setting }
-import ./units { corrected, Elapsed, Name, Offset }
+import ./units { Elapsed, Name, Offset }
 
 // How many seconds a probe's clock may be ahead of ours. A reading from far in the future would
 // make all the true ones that follow it look old.
@@ -104,6 +104,7 @@ pub fn State.named_or_latest(self, name: Name?) -> Name {
 }
 
 pub fn State.start(edit self, start: Start, now: Moment) {
+  claim identical(@offsets, old @offsets)
   claim @has_reached(old self)
   claim if (old self).has_all_marks() { @has_all_marks() }
 
@@ -120,7 +121,7 @@ pub fn State.start(edit self, start: Start, now: Moment) {
 }
 
 pub fn State.replace_probe(edit self, placement: Placement) {
-  claim identical(@targets, old @targets)
+  claim identical(@targets, old @targets) and identical(@offsets, old @offsets)
   claim @has_reached(old self)
   claim if (old self).has_all_marks() { @has_all_marks() }
 
@@ -132,6 +133,7 @@ pub fn State.replace_probe(edit self, placement: Placement) {
 }
 
 pub fn State.finish(edit self) {
+  claim identical(@offsets, old @offsets)
   claim if succeeds {
     every shelf: Name { @target(shelf) is none }
   }
@@ -175,7 +177,7 @@ pub fn State.choose_favorite(edit self, name: Name) {
 }
 
 pub fn State.forget(edit self, name: Name) {
-  claim identical(@targets, old @targets)
+  claim identical(@targets, old @targets) and identical(@offsets, old @offsets)
   claim every other: Name {
     other == name or @firings.row(other) == (old @firings).row(other)
   }
@@ -266,6 +268,12 @@ pub fn State.copy_targets(edit self, from: Name, periods: Size) {
 fn State.offset(self, probe: Name) -> Offset { @offsets.get(probe) else 0 }
 
 pub fn State.set_offset(edit self, probe: Name, offset: Offset) {
+  // Nothing that's counted or waiting changes, in any firing, and nor does another probe's offset.
+  claim identical(self, State { ..old self, offsets: @offsets })
+  claim every name: Name {
+    @offset(name) == if name == probe { offset } else { (old self).offset(name) }
+  }
+
   if offset == 0 { @offsets.remove(probe) } else { @offsets.put(probe, offset) }
 }
 
@@ -283,7 +291,7 @@ spec fn State.has_reached(self, earlier: State) -> Bool {
 }
 
 pub fn State.record_all(edit self, datagrams: [Datagram], now: Moment) -> List<Answer> {
-  claim identical(@targets, old @targets)
+  claim identical(@targets, old @targets) and identical(@offsets, old @offsets)
   claim @has_reached(old self)
   claim if (old self).has_all_marks() { @has_all_marks() }
 
@@ -301,7 +309,8 @@ fn State.record(edit self, datagram: Datagram, now: Moment) -> Answer {
   claim result is :ok | :failed
     or (identical(@firings, old @firings) and identical(@marks, old @marks))
 
-  // After `ok`, the saved firing has this very reading as its probe's latest. So a copy is old.
+  // After `ok`, the saved firing has this very reading as its probe's latest, with that probe's
+  // offset added once. So a copy is old.
   claim if result is :ok {
     @burning is some(name)
       and @firings.row(name) is some(firing)
@@ -309,7 +318,7 @@ fn State.record(edit self, datagram: Datagram, now: Moment) -> Answer {
       and any shelf in firing.shelves {
         shelf.probe.name == datagram.probe
           and shelf.probe.latest is some(latest)
-          and latest.temperature == corrected(datagram.temperature, @offset(datagram.probe))
+          and latest.temperature == datagram.temperature + (old self).offset(datagram.probe)
           and firing.started.seconds() + latest.at == (datagram.unix_seconds else now.seconds())
       }
   }

@@ -13,6 +13,8 @@ pub type Offset = Degrees where -50 <= it <= 50
 
 // A reading that's out of range as it was sent is left that way, so that it still fails its probe.
 pub fn corrected(sent: Degrees, offset: Offset) -> Degrees {
+  claim result.units == sent.units + (if -50 <= sent <= 1800 { offset.units } else { 0 })
+
   if Celsius.of(sent) is none { sent } else { sent + offset }
 }
 
