@@ -133,6 +133,7 @@ pub fn Firing.record(
     @shelves[index].probe.name == probe
       and @shelves[index].probe.latest?.at == at
       and @shelves[index].probe.latest?.temperature == temperature
+      and @shelves[index].probe.offset == offset
   }
 
   claim if succeeds and found is some(index) {

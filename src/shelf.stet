@@ -78,6 +78,7 @@ pub fn Shelf.record(
   claim @probe.name == old @probe.name
   claim if @probe.failure is some(failure) { failure.probe == @probe.name } else { not @is_new(at) }
   claim @has_failed() or (@probe.latest?.at == at and @probe.latest?.temperature == degrees)
+  claim @has_failed() or @probe.offset == offset
 
   claim result.shelf == @name and result.accounts_for(curve, old @tally, @tally)
 

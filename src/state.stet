@@ -319,6 +319,8 @@ fn State.record(edit self, datagram: Datagram, now: Moment) -> Answer {
         shelf.probe.name == datagram.probe
           and shelf.probe.latest is some(latest)
           and latest.temperature == datagram.temperature + (old self).offset(datagram.probe)
+          and shelf.probe.offset == (old self).offset(datagram.probe)
+          and -50 <= datagram.temperature <= 1800
           and firing.started.seconds() + latest.at == (datagram.unix_seconds else now.seconds())
       }
   }
