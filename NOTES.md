@@ -1,7 +1,7 @@
 # Notes
 
 ## Open questions
-- **Do the rules for jumping and stuck probes go by corrected readings?** The ticket for offsets doesn't say. It's taken that they do, but that the step which a change of offset makes isn't a move. Otherwise, entering a correction during a firing could set a sound probe aside, or hide a stuck one and count its repeats.
+None.
 
 ## Rules that must always hold
 1. A shelf's heatwork never goes down as a firing goes on.
@@ -11,7 +11,7 @@
 5. A shelf is only said to lag if it's behind whatever happened in the gaps.
 6. A reading that was acknowledged is never lost, and one that arrives twice counts once. The exception is repeats that are still waiting, which are dropped when `replace` takes their probe off its shelf, or when it fails.
 7. A soak is shown as a hold, within the 30 °C limit.
-8. A steady climb or cooling through more than 30 °C, at 3 °C an hour or faster, is one stage.
+8. A steady climb or cooling through more than 30 °C, at 3 °C an hour or faster, is one stage, if it lasts 10 minutes or more. A shorter one can be lost in the stages beside it.
 9. No verdict or share in either comparison rests on a spoiled shelf's heatwork.
 10. A failure stays on record for the rest of the firing.
 11. A spare that's a jump from its shelf's last sound reading, and agrees with no other working probe, is set aside.
