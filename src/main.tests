@@ -1479,3 +1479,56 @@ test "a probe that repeats itself is still stuck after a change of offset, and n
     expect failed_probes(ask("status")) == ["probe p1 failed at 0:15: stuck at 1258.00"]
   })
 }
+
+// ## Probes that send every 10 seconds
+
+fn send_at_step(probe: Str, step: Int, tenths: Int) -> Text {
+  send_datagram("{probe} {lit_at + 10 * step} {Degrees.units(10 * tenths)}").cut(' ').0
+}
+
+test "a probe that runs away in small steps is named, and the sound one still counts" {
+  with_server(() => {
+    light_porcelain("top=p1 bottom=p2")
+    expect ask("target top=60 bottom=60") == "ok"
+    for step in 0..=240 {
+      expect send_at_step("p1", step, 12_500 + step % 2) == "ok"
+      runaway = (12_500 + 200 * (step - 180)).clamp(12_500, 14_000)
+      expect send_at_step("p2", step, runaway + step % 2)
+        == if step < 182 { "ok" } else { "failed" }
+    }
+
+    reply = ask("ready")
+    expect row(reply, "top") == "top 0:40 26.02 60.00 43% 1:33 short"
+    expect row(reply, "if") == "if held, shut off at 1:33, not counting bottom"
+    expect failed_probes(reply) == ["probe p2 failed at 0:30: jumped from 1250.00 to 1290.00"]
+  })
+}
+
+test "six readings may add up to 50 degrees in a minute and no more, even across a restart" {
+  with_server(() => {
+    light_porcelain("top=p1")
+    for step in 0..=180 { expect send_at_step("p1", step, 12_500 + step % 2) == "ok" }
+    power_loss()
+    start([])
+
+    for step in 1..=5 {
+      expect send_at_step("p1", 180 + step, 12_500 + 80 * step) == "ok"
+    }
+
+    sixth = each(13_000, 13_001)
+    expect send_at_step("p1", 186, sixth) == if sixth == 13_000 { "ok" } else { "failed" }
+    expect failed_probes(ask("status", "later")).join("")
+      == if sixth == 13_000 {
+        ""
+      } else {
+        "probe p1 failed at 0:31: jumped from 1250.00 to 1300.10"
+      }
+  })
+}
+
+test "a probe that sends once a minute may still fall by 45 degrees at each reading" {
+  with_server(() => {
+    light_porcelain("top=p1")
+    send_each_minute(0, 10, it => 12_500 - 450 * it)
+  })
+}
