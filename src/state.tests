@@ -1,10 +1,11 @@
 // Fires three shelves, and checks their probes and saved marks against plain readings of the rules.
 import ./heatwork { Heatwork }
+import ./probe { Fault }
 import ./protocol { Query }
 import ./reports
 import ./samples { straight_curve }
 import ./target { Amount }
-import ./units { Degrees }
+import ./units { Celsius, Degrees, Reading }
 
 type Change = Int where -40 <= it <= 40  // in tenths of a degree, each minute
 type Minutes = Int where 1 <= it <= 45
@@ -35,7 +36,11 @@ fn three_shelves() -> State {
 }
 
 fn State.send(edit self, probe: Int, minute: Int, tenths: Int) -> Answer {
-  time = lit_at + 60 * minute
+  @send_at(probe, 60 * minute, tenths)
+}
+
+fn State.send_at(edit self, probe: Int, second: Int, tenths: Int) -> Answer {
+  time = lit_at + second
   temperature = Degrees.units(10 * tenths)
   datagram = Datagram { probe: Name("{probe}"), unix_seconds: time, temperature }
   @record_all([datagram], Moment.from_seconds(time))[0]
@@ -963,6 +968,96 @@ test "however their offsets change, the same probes fail at the same readings" (
   for index, shelf in changed.firing("f").shelves {
     expect shelf.stuck_stretches == plain.firing("f").shelves[index].stuck_stretches
   }
+}
+
+// ## Probes that send often
+
+type Seconds = Int where 1 <= it <= 70
+type Stride = Int where 1 <= it <= 350  // in tenths of a degree
+type Count = Int where 1 <= it <= 8
+
+// What happens on shelf 0. A probe that's swapped off may come back.
+type Turn =
+  | rises(Stride, Seconds, Count)
+  | falls(Stride, Seconds, Count)
+  | pauses
+  | corrected(Error)
+  | swapped
+
+data Heard { probe: Int, second: Int, tenths: Int, offset: Int }
+
+fn Heard.shown(self) -> Degrees { Degrees.units(10 * (@tenths + @offset)) }
+
+fn is_too_far(tenths: Int, seconds: Int) -> Bool { 6 * tenths.abs() > 1800 + 20 * seconds }
+
+// Plays the turns until a probe fails. `check` gets each reading, any fault, the shelf's last
+// trusted reading if this is the first since a swap, and all of those that were answered `ok`.
+fn State.play_turns(edit self, turns: [Turn], check: fn(Heard, Fault?, Reading?, [Heard])) {
+  var believed = List<Heard>(), offsets = [0; 4], inherited: Reading? = none
+  var probe = 0, second = 0, tenths = 9000
+  for turn in turns.first_items(12) {
+    (change, seconds, count) = match turn {
+      :rises(stride, wait, times) => (Int(stride), Int(wait), Int(times))
+      :falls(stride, wait, times) => (-stride, Int(wait), Int(times))
+      :pauses => (0, 10, 3)
+      :corrected(error) => {
+        @correct_by(probe, error)
+        offsets[probe] = error
+        continue
+      }
+      :swapped => {
+        probe = 3 - probe
+        @replace_probe(Placement { shelf: "0", probe: Name("{probe}") })
+        inherited = @firing("f").shelves[0].tally.latest
+        continue
+      }
+    }
+
+    for _ in 0..count {
+      second += seconds
+      tenths += change
+      if not (0 <= tenths <= 17_500) { return }
+      heard = Heard { probe, second, tenths, offset: offsets[probe] }
+      answer = @send_at(probe, second, tenths)
+      fault = @firing("f").failures().first()?.fault
+      expect answer == if fault is none { :ok } else { :failed }
+      check(heard, fault, inherited.take(), believed)
+      if answer == :failed { return }
+      believed.push(heard)
+    }
+  }
+}
+
+test "no trusted probe has moved over 50 degrees within a minute on its shelf" (turns: [Turn]) {
+  var state = three_shelves()
+  state.play_turns(turns, (now, fault, _, believed) => {
+    for it in believed.filter(it => it.probe == now.probe and now.second - it.second <= 60) {
+      expect fault is not none or (now.tenths - it.tenths).abs() <= 500
+    }
+  })
+}
+
+test "a reading is a jump from the latest that it's too far from, and from no other" (
+  turns: [Turn],
+) {
+  var state = three_shelves()
+  state.play_turns(turns, (now, fault, inherited, believed) => {
+    var from: Degrees? = none
+    for index, it in believed {
+      is_previous = index == believed.size - 1 and inherited is none
+      is_checked = it.probe == now.probe and (is_previous or now.second - it.second <= 60)
+      if is_checked and is_too_far(now.tenths - it.tenths, now.second - it.second) {
+        from = it.shown()
+      }
+    }
+
+    if inherited is some(it)
+        and is_too_far((now.shown() - it.temperature).units / 10, now.second - it.at) {
+      from = it.temperature
+    }
+
+    expect fault == from.map(it => Fault.jumped(Celsius(it), Celsius(now.shown())))
+  })
 }
 
 // ## The rules on every change
