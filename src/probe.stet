@@ -4,16 +4,21 @@ import ./heatwork { longest_step }
 import ./stillness { Stillness }
 import ./units { Celsius, corrected, Degrees, Elapsed, Name, Offset, Reading }
 
-// From one reading to the next, a real shelf moves by at most `largest_swing`, plus
-// `fastest_per_minute` for each minute between them.
+// Between two readings, a real shelf moves by at most `largest_swing`, plus `fastest_per_minute`
+// for each minute between them. A reading is checked against the one before it, and against all of
+// its probe's own from the last `looks_back` seconds.
 const largest_swing: Degrees = 30
 const fastest_per_minute: Degrees = 20
+pub const looks_back = 60
 
 // In a lit kiln, a working probe never repeats itself exactly for this many seconds.
 pub const stuck_after = 15 * 60
 
 pub type Fault = stuck(Celsius) | jumped(from: Celsius, to: Celsius) | impossible(Degrees)
 pub data Failure { probe: Name, at: Elapsed, fault: Fault }
+
+// One of a probe's own readings, as it was sent and as it was corrected.
+pub data Heard { at: Elapsed, sent: Degrees, temperature: Celsius }
 
 pub type Probe {
   pub readonly name: Name,
@@ -26,12 +31,16 @@ pub type Probe {
   repeating_for: Int = 0,  // in seconds
   pub readonly stillness: Stillness = Stillness(),
   pub readonly offset: Offset = 0,  // that was added to its latest reading on this shelf
+  earlier: List<Heard> = [],        // its own on this shelf, from the minute before `latest`
 }
 
 pub Probe is store.Row
 
 // A spare starts from its shelf's last sound reading, so that its first one is checked too.
-pub fn Probe.new(name: Name, latest: Reading? = none) -> Probe { Probe { name, latest } }
+// It only has `earlier` ones if it has been on this shelf before.
+pub fn Probe.new(name: Name, latest: Reading? = none, take earlier: List<Heard> = []) -> Probe {
+  Probe { name, latest, earlier }
+}
 
 // Whether it has had a reading believed on this shelf. Until then, `latest` is an earlier probe's.
 pub fn Probe.has_read(self) -> Bool { @stillness.latest_at() is not none }
@@ -41,9 +50,17 @@ pub fn Probe.step_to(self, offset: Offset) -> Degrees {
   if @has_read() { offset - @offset } else { 0 }
 }
 
+// Its own readings on this shelf that a later one may be checked against, oldest first.
+pub fn Probe.last_minute(self) -> List<Heard> {
+  latest = @latest else return @earlier
+  if not @has_read() { return @earlier }
+  sent = latest.temperature - @offset
+  @earlier + [Heard { at: latest.at, sent, temperature: latest.temperature }]
+}
+
 // Returns the corrected readings that can now be trusted, oldest first. `is_left_behind` is the
 // verdict of `Stillness.stuck_since` on this reading. One that another probe vouches for isn't a
-// jump.
+// jump from the shelf's last.
 pub fn Probe.check(
   edit self,
   at: Elapsed,
@@ -62,13 +79,16 @@ pub fn Probe.check(
 
   claim if is_left_behind { @failure is not none }
 
-  // A jump fails the probe unless it's vouched for. Any other move only does if it's left behind.
+  // A jump from the latest fails the probe unless it's vouched for, and one from its own last
+  // minute always does. Any other move only does if it's left behind.
+  spec has_run_away = (old self).runs_away(at, sent)
   claim if old @latest is some(previous)
       and -50 <= degrees <= 1800
       and moved is some(hundredths)
       and hundredths != 0 {
     is_too_far = 60 * (hundredths - 3000) > 2000 * (at - previous.at)
-    (@failure is not none) == ((is_too_far and not is_vouched_for) or is_left_behind)
+    (@failure is not none)
+      == ((is_too_far and not is_vouched_for) or has_run_away or is_left_behind)
   }
 
   claim (@failure is not none)
@@ -84,7 +104,9 @@ pub fn Probe.check(
   }
 
   claim if @failure is some(failure) {
-    failure.at == at and @held.is_empty() and (not is_repeat or failure.fault is :stuck(_))
+    failure.at == at
+      and @held.is_empty()
+      and (not is_repeat or has_run_away or failure.fault is :stuck(_))
   } else {
     @repeating_for == repeated_for
       and @latest?.at == at
@@ -114,19 +136,37 @@ pub fn Probe.check(
   if is_left_behind { return @set_aside(at, :stuck(temperature)) }
   reading = Reading { at, temperature }
   step = @step_to(offset)
+  jumped_from = @jumped_from(at, as_sent, temperature - step, is_vouched_for)
+  @earlier = @last_minute().filter(it => at - it.at < looks_back)
   @offset = offset
   @stillness.add(Reading { at, temperature: as_sent })
-  if @latest is some(previous) {
-    change = temperature - previous.temperature - step
-    if is_jump(change, at - previous.at) and not is_vouched_for {
-      return @set_aside(at, :jumped(previous.temperature, temperature))
-    }
-
-    if is_lit and change == 0 { return @hold_back(previous, reading) }
+  if jumped_from is some(from) { return @set_aside(at, :jumped(from, temperature)) }
+  if is_lit and @latest is some(previous) and temperature - step == previous.temperature {
+    return @hold_back(previous, reading)
   }
 
   @latest = reading
   @release() + [reading]
+}
+
+// The latest reading that this one is too far from. `moved_to` is what it's corrected to, less any
+// step that a change of offset made.
+fn Probe.jumped_from(
+  self,
+  at: Elapsed,
+  sent: Celsius,
+  moved_to: Degrees,
+  is_vouched_for: Bool,
+) -> Celsius? {
+  if @latest is some(previous)
+      and not is_vouched_for
+      and is_jump(moved_to - previous.temperature, at - previous.at) {
+    return previous.temperature
+  }
+
+  @earlier.last_where(
+    it => at - it.at <= looks_back and is_jump(sent - it.sent, at - it.at)
+  )?.temperature
 }
 
 pub fn Probe.note_other_shelf(edit self, at: Elapsed) { @stillness.note_other_shelf(at) }
@@ -197,6 +237,13 @@ pub spec fn Probe.moved_by(self, sent: Degrees, offset: Offset) -> Int? {
   }
 }
 
+// This reading is a jump from one of its own that came before the latest, and within 60 seconds.
+spec fn Probe.runs_away(self, at: Int, sent: Degrees) -> Bool {
+  any it in @earlier {
+    at - it.at <= 60 and 60 * ((sent.units - it.sent.units).abs() - 3000) > 2000 * (at - it.at)
+  }
+}
+
 // This reading can't be real, is a jump, or makes 15 minutes of repeats. A gap counts as 2 of them.
 pub spec fn Probe.is_faulty(
   self,
@@ -207,6 +254,7 @@ pub spec fn Probe.is_faulty(
   is_vouched_for: Bool,
 ) -> Bool {
   if not (-50 <= sent <= 1800 and -5000 <= sent.units + offset.units <= 180_000) { return true }
+  if @runs_away(at, sent) { return true }
   previous = @latest else return false
   moved = @moved_by(sent, offset) else return false
   if moved == 0 {

@@ -86,3 +86,19 @@ test "a spare's first reading is corrected before it's checked against its shelf
   _ = spare.check(60, sent, true, offset: -50)
   expect (spare.failure is none) == (1000 <= sent <= 1100)
 }
+
+test "a jump is from the latest reading that it's too far from, even if that's a waiting repeat" {
+  var probe = probe_at(1280)
+  for second in [10, 20, 30] { expect probe.check(second, 1280, true, offset: 8).is_empty() }
+  expect probe.check(40, 1300, true).size == 3
+  expect probe.check(50, 1320, true, offset: -1).is_empty()
+  expect probe.failure?.fault == :jumped(1288, 1319)
+}
+
+test "a probe's own readings are looked back on for 60 seconds, and no longer" {
+  var probe = probe_at(1000)
+  at = each(60, 61)
+  _ = probe.check(30, 1030, true)
+  _ = probe.check(at, 1060, true)
+  expect probe.failure?.fault == if at == 60 { some(Fault.jumped(1000, 1060)) } else { none }
+}

@@ -2,7 +2,7 @@
 import server/store
 import ./curve { Curve }
 import ./heatwork { Heatwork, Leg, Mark, rises_between, Tally }
-import ./probe { Probe }
+import ./probe { Heard, looks_back, Probe }
 import ./units { corrected, Degrees, Elapsed, longest_firing, Name, Offset, Reading }
 
 // The still stretch of a probe that the other shelves left, up to the reading that it failed at.
@@ -15,6 +15,8 @@ pub type Shelf {
   is_latest_stuck: Bool = false,  // whether the tally ends with a stretch that the others left
   pub readonly stuck_stretches: List<StuckStretch> = [],
   is_latest_inherited: Bool = false,  // whether the tally ends with an earlier probe's reading
+  // the last minute of each probe that was just taken off, in case it's put back
+  last_minutes: Map<Name, List<Heard>> = Map(),
 }
   claim every method {
     @name == old @name and @tally.heatwork.has_reached(old @tally.heatwork)
@@ -119,7 +121,11 @@ pub fn Shelf.note_other_shelf(edit self, at: Elapsed) {
 // The old probe's waiting repeats are dropped, since nothing can vouch for them now. `last_sound`
 // is the shelf's last trusted reading that wasn't found to be stuck.
 pub fn Shelf.replace_probe(edit self, probe: Name, last_sound: Reading?) {
-  @probe = Probe(probe, if @is_latest_stuck { none } else { last_sound })
+  counted_to = @tally.counted_to()
+  @last_minutes[@probe.name] = @probe.last_minute()
+  @last_minutes.retain((_, heard) => heard.any(it => counted_to - it.at < looks_back))
+  earlier = @last_minutes.swap_remove(probe) else []
+  @probe = Probe(probe, if @is_latest_stuck { none } else { last_sound }, earlier)
   @is_latest_inherited = true
 }
 

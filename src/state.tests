@@ -1060,6 +1060,18 @@ test "a reading is a jump from the latest that it's too far from, and from no ot
   })
 }
 
+test "a probe that's put back is checked against its own last minute, even if it's vouched for" {
+  var state = three_shelves()
+  expect [state.send_at(0, 0, 9000), state.send_at(0, 10, 9300), state.send_at(1, 10, 9600)]
+    == [:ok; 3]
+  for probe in [3, 0] {
+    state.replace_probe(Placement { shelf: "0", probe: Name("{probe}") })
+  }
+
+  second = each(60, 61)
+  expect state.send_at(0, second, 9600) == if second == 60 { :failed } else { :ok }
+}
+
 // ## The rules on every change
 
 // No command breaks a rule, so only these tests would notice if one were weakened.
