@@ -1532,3 +1532,39 @@ test "a probe that sends once a minute may still fall by 45 degrees at each read
     send_each_minute(0, 10, it => 12_500 - 450 * it)
   })
 }
+
+// ## Correcting a spare
+
+// Bottom flickers at 1200 until its spare comes, which reads 30 degrees low and is corrected after
+// two readings. Then that moves by a degree a minute toward `last`. Top flickers at `top`.
+fn fire_with_late_offset(top: Int, last: Int, minutes: Int) {
+  light_porcelain("top=p1 bottom=p2")
+  expect ask("target top=40 bottom=3") == "ok"
+  for minute in 0..=minutes {
+    if minute == 11 { expect ask("replace bottom=p4") == "ok" }
+    if minute == 13 { set_offsets("p4=30") }
+    moved = (last - 11_700).clamp(-10 * max(minute - 15, 0), 10 * max(minute - 15, 0))
+    (probe, tenths) = if minute <= 10 { ("p2", 12_000) } else { ("p4", 11_700 + moved) }
+    expect send_tenths("p1", minute, top + minute % 2) is "ok" | "failed"
+    expect send_tenths(probe, minute, tenths + minute % 2) == "ok"
+  }
+}
+
+test "correcting a spare doesn't get another shelf's sound probe set aside" {
+  with_server(() => {
+    fire_with_late_offset(12_300, 11_450, 60)
+    reply = ask("ready")
+    expect failed_probes(reply).is_empty()
+    expect row(reply, "top") == "top 1:00 26.63 40.00 66% 1:31 short"
+    expect row(reply, "if") == "if held, shut off at 1:31"
+  })
+}
+
+test "correcting a spare doesn't hide another shelf's dead probe" {
+  with_server(() => {
+    fire_with_late_offset(11_700, 12_400, 90)
+    reply = ask("lag")
+    expect row(reply, "top") == "top - - left out: its probe failed"
+    expect failed_probes(reply) == ["probe p1 failed at 1:06: stuck at 1170.00"]
+  })
+}
