@@ -990,9 +990,14 @@ fn Heard.shown(self) -> Degrees { Degrees.units(10 * (@tenths + @offset)) }
 
 fn is_too_far(tenths: Int, seconds: Int) -> Bool { 6 * tenths.abs() > 1800 + 20 * seconds }
 
-// Plays the turns until a probe fails. `check` gets each reading, any fault, the shelf's last
-// trusted reading if this is the first since a swap, and all of those that were answered `ok`.
-fn State.play_turns(edit self, turns: [Turn], check: fn(Heard, Fault?, Reading?, [Heard])) {
+// Plays the turns until a probe fails, and returns the readings that were answered `ok`. `check`
+// gets each reading, any fault, the shelf's last trusted one if this is the first since a swap, and
+// those that were `ok` before it.
+fn State.play_turns(
+  edit self,
+  turns: [Turn],
+  check: fn(Heard, Fault?, Reading?, [Heard]),
+) -> List<Heard> {
   var believed = List<Heard>(), offsets = [0; 4], inherited: Reading? = none
   var probe = 0, second = 0, tenths = 9000
   for turn in turns.first_items(12) {
@@ -1016,21 +1021,23 @@ fn State.play_turns(edit self, turns: [Turn], check: fn(Heard, Fault?, Reading?,
     for _ in 0..count {
       second += seconds
       tenths += change
-      if not (0 <= tenths <= 17_500) { return }
+      if not (0 <= tenths <= 17_500) { return believed }
       heard = Heard { probe, second, tenths, offset: offsets[probe] }
       answer = @send_at(probe, second, tenths)
       fault = @firing("f").failures().first()?.fault
       expect answer == if fault is none { :ok } else { :failed }
       check(heard, fault, inherited.take(), believed)
-      if answer == :failed { return }
+      if answer == :failed { return believed }
       believed.push(heard)
     }
   }
+
+  believed
 }
 
 test "no trusted probe has moved over 50 degrees within a minute on its shelf" (turns: [Turn]) {
   var state = three_shelves()
-  state.play_turns(turns, (now, fault, _, believed) => {
+  _ = state.play_turns(turns, (now, fault, _, believed) => {
     for it in believed.filter(it => it.probe == now.probe and now.second - it.second <= 60) {
       expect fault is not none or (now.tenths - it.tenths).abs() <= 500
     }
@@ -1041,7 +1048,7 @@ test "a reading is a jump from the latest that it's too far from, and from no ot
   turns: [Turn],
 ) {
   var state = three_shelves()
-  state.play_turns(turns, (now, fault, inherited, believed) => {
+  _ = state.play_turns(turns, (now, fault, inherited, believed) => {
     var from: Degrees? = none
     for index, it in believed {
       is_previous = index == believed.size - 1 and inherited is none
@@ -1070,6 +1077,37 @@ test "a probe that's put back is checked against its own last minute, even if it
 
   second = each(60, 61)
   expect state.send_at(0, second, 9600) == if second == 60 { :failed } else { :ok }
+}
+
+// ## Offsets and spares
+
+test "a probe's offset shifts its own earlier readings, and never another probe's" (turns: [Turn]) {
+  var state = three_shelves()
+  believed = state.play_turns(turns, (_, _, _, _) => {})
+
+  // Repeats that are waiting, or were dropped, aren't there.
+  trusted = believed.filter(it => state.history.ends(0, it.second, it.second) is not none)
+  for index, first in trusted {
+    var then = copy first
+    for last in trusted[index..] {
+      if last.probe == first.probe { then.offset = last.offset }
+      expect state.history.movement(0, first.second, last.second) == (then.shown(), last.shown())
+    }
+  }
+}
+
+test "a stuck spare's offset doesn't make the last probe's readings look like its repeats" {
+  var state = three_shelves()
+  state.send_all(0, 0, 10, flicker)
+  state.replace_probe(Placement { shelf: "0", probe: "3" })
+  state.send_all(3, 11, 11, _ => 9005)
+  state.set_offset("3", 30)
+  state.send_all(3, 12, 25, _ => 9005)
+  expect state.send(3, 26, 9005) == :failed
+
+  // So the next spare still has a sound reading to be checked against.
+  state.replace_probe(Placement { shelf: "0", probe: "4" })
+  expect state.send(4, 27, 250) == :failed
 }
 
 // ## The rules on every change
