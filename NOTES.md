@@ -19,7 +19,7 @@ None.
 13. No target is copied from a spoiled shelf.
 14. Targets never change heatwork, stages or either comparison.
 15. Setting an offset never changes what's already counted, in any firing.
-16. An offset is added once to each of its own probe's readings, and never to another's.
+16. An offset is added once to each of its own probe's readings, and never shifts another probe's.
 17. No trusted probe has moved over 50 °C within a minute on its shelf.
 
 ## Other rules
@@ -32,7 +32,7 @@ None.
 - A probe that's put back on a shelf is a spare there, but it's also checked against its own last minute there, whoever vouches for it.
 - A probe only vouches for a spare with a trusted reading that it gave on the shelf where it is now. A waiting repeat doesn't count, and nor does a reading from the probe before it. Readings that arrive after the spare's first don't bring the spare back.
 - A still probe's stretch goes back as far as its readings stay within 1 °C with no gap. So shelves that pass through a dead probe's reading have to get 50 °C further from it than they were at first, and not just 50 °C past it.
-- How far another shelf has moved from a still probe goes by its first and last trusted readings in the stretch. The readings of a stretch that was found stuck don't count against other probes.
+- How far another shelf has moved from a still probe goes by its first and last trusted readings in the stretch. The first is shifted by any change of offset that its own probe has read with there since, and the last is as it was counted. If a spare had already read before the server kept track of spares, it's taken for the probe before it. The readings of a stretch that was found stuck don't count against other probes.
 - If the other shelves' readings arrive late, a probe that's still in its stretch is set aside at its next reading, or when it's replaced or the firing is finished, even if they have come back to it since. One that has moved on by then isn't, and nor is one that was replaced before they arrived. A long backlog is sampled, as at every 5 minutes of a day, so a briefer absence in it can be missed.
 - In a lit kiln, a repeated reading isn't counted until the probe moves again, so a shelf's figures can be 15 minutes old. Waiting repeats are dropped if the probe fails or is replaced, and counted if the firing is finished.
 - The kiln is lit, for a repeat, if that reads 100 °C or more, or if some working probe's latest reading does and is within 15 minutes of it. A probe that has been hot from its shelf's first reading only counts once it has moved. One such probe is enough, even if it's a dead one that flickers. A cold probe's repeats that are over 15 minutes behind the others' readings are only judged by the rule for a still probe.

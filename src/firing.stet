@@ -169,6 +169,7 @@ pub fn Firing.record(
   if @taken_off.get(probe) is some(latest) and at <= latest { fail :old }
   stuck_since = @stuck_since(history, index, at, sent, offset)
   is_vouched_for = @vouches_for_spare(index, at, degrees)
+  if not @shelves[index].probe.has_read() { history.add_probe(index, at, probe, offset) }
   history.add_step(index, at, @shelves[index].probe.step_to(offset))
   earned = @shelves[index].record(@curve, at, sent, offset, is_lit, stuck_since, is_vouched_for)
 

@@ -10,19 +10,24 @@ type Change =
   | add(Shelf, Steps)
   | add_two(Shelf, Steps)
   | add_step(Shelf, Steps)
+  | add_spare(Shelf, Steps)
   | forget_last(Shelf, Steps)
   | forget_within(Shelf, low: Steps, width: Steps)
 
-// `steps` are the shelf's changes of offset, each with its time.
-fn plain_as_of(reading: Reading, steps: [(Int, Degrees)], until: Int) -> Degrees {
-  reading.temperature + steps.filter(it => reading.at < it.0 <= until).sum(it => it.1)
+// A change of offset, or with no `step`, the first reading of a new probe.
+data Event { at: Int, step: Degrees? }
+
+fn plain_as_of(reading: Reading, steps: [Event], until: Int) -> Degrees {
+  var degrees = Degrees(reading.temperature)
+  for it in steps.filter(it => reading.at < it.at <= until) { degrees += it.step else break }
+  degrees
 }
 
 fn expect_same_ends(
   history: History,
   shelf: Shelf,
   readings: [Reading],
-  steps: [(Int, Degrees)],
+  steps: [Event],
   until: Int,
 ) {
   expect history.latest(shelf) == readings.last()
@@ -41,7 +46,7 @@ fn expect_same_ends(
 
 test "the history agrees with a plain list of each shelf's readings" (changes: [Change]) {
   var history = History(), plain = List.filled(2, List<Reading>()), until = 0
-  var offset_steps = List.filled(2, List<(Int, Degrees)>())
+  var offset_steps = List.filled(2, List<Event>())
   for number, change in changes.first_items(12) {
     match change {
       :add(shelf, steps) | :add_two(shelf, steps) => {
@@ -56,16 +61,22 @@ test "the history agrees with a plain list of each shelf's readings" (changes: [
         plain[shelf].extend(readings)
         until = max(until, first + 200)
       }
-      :add_step(shelf, steps) => {
-        at = max(plain[shelf].last()?.at else 0, offset_steps[shelf].last()?.0 else 0) + 100 * steps
-        history.add_step(shelf, at, Degrees(steps - 3))
-        offset_steps[shelf].push((at, Degrees(steps - 3)))
+      :add_step(shelf, steps) | :add_spare(shelf, steps) => {
+        at = max(plain[shelf].last()?.at else 0, offset_steps[shelf].last()?.at else 0)
+          + 100 * steps
+        step = if change is :add_step(_, _) { some(Degrees(steps - 3)) } else { none }
+        match step {
+          some(degrees) => history.add_step(shelf, at, degrees)
+          none => history.add_probe(shelf, at, Name("{number}"), Offset(Degrees(steps)))
+        }
+
+        offset_steps[shelf].push(Event { at, step })
       }
       :forget_last(shelf, steps) => {
         from = max((plain[shelf].last()?.at else 0) - 100 * (steps - 1), 0)
         history.forget_from(shelf, from)
         plain[shelf].retain(it => it.at < from)
-        offset_steps[shelf].retain(it => it.0 < from)
+        offset_steps[shelf].retain(it => it.at < from)
       }
       :forget_within(shelf, low, width) => {
         (coolest, warmest) = (Celsius(low - 1), Celsius(low + width - 2))
@@ -75,7 +86,7 @@ test "the history agrees with a plain list of each shelf's readings" (changes: [
           _ = plain[shelf].pop()
         }
 
-        offset_steps[shelf].retain(it => it.0 <= (plain[shelf].last()?.at else -1))
+        offset_steps[shelf].retain(it => it.at <= (plain[shelf].last()?.at else -1))
       }
     }
 
@@ -86,5 +97,5 @@ test "the history agrees with a plain list of each shelf's readings" (changes: [
 
   history.clear()
   for shelf in 0..2 { expect_same_ends(history, shelf, [], [], until) }
-  expect history.steps.size() == 0
+  expect history.steps.size() == 0 and history.stints.size() == 0
 }
