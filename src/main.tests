@@ -1,7 +1,8 @@
 // These tests run the real main on a simulated network, disk and clock.
 import tasks
 import server/scenarios {
-  checkpoint, power_loss, send_sigterm, set_disk_fault, start, udp_connect_to, wait, write_bytes,
+  checkpoint, move_clock, power_loss, send_sigterm, set_disk_fault, start, udp_connect_to, wait,
+  write_bytes,
 }
 import ./refusal { Refusal }
 import ./units { Degrees }
@@ -1566,5 +1567,73 @@ test "correcting a spare doesn't hide another shelf's dead probe" {
     reply = ask("lag")
     expect row(reply, "top") == "top - - left out: its probe failed"
     expect failed_probes(reply) == ["probe p1 failed at 1:06: stuck at 1170.00"]
+  })
+}
+
+// ## Silence before the finish
+
+// Finishes the firing when the server's clock is this long after its start.
+fn finish_after(time: Duration) {
+  move_clock(Duration.from_ms(1000 * lit_at - checkpoint().at) + time)
+  expect ask("finish") == "ok"
+}
+
+fn silent_lines(reply: Str) -> List<Text> {
+  reply.lines().filter(it => it.contains(" no reading ")).map(it => Text(it))
+}
+
+fn both_silent_for(time: Str) -> List<Text> {
+  ["top", "bottom"].map(
+    it => "{it} had no reading for the last {time}, so its heatwork may be too low"
+  )
+}
+
+test "a finished firing says so if every probe went silent, also as the favorite" {
+  with_server(() => {
+    light_porcelain("top=p1 bottom=p2")
+    send_together(["p1", "p2"], 0, 60, it => 12_500 + it % 2)
+    finish_after(5h)
+    power_loss()
+    start([])
+
+    status = ask("status", "later")
+    expect row(status, "top") == "top p1 1:00 1250.00 39.03 0:00 1250.10"
+    expect silent_lines(status) == both_silent_for("4:00")
+
+    for line in ["favorite spring", "start summer c top=p1 bottom=p2"] {
+      expect ask(line, "later") == "ok"
+    }
+
+    expect silent_lines(ask("compare", "later"))
+      == both_silent_for("4:00").map(it => "in the favorite, {it}")
+  })
+}
+
+test "a kiln that went silent before it did any heatwork hasn't cooled" {
+  with_server(() => {
+    light_porcelain("top=p1 bottom=p2")
+    send_together(["p1", "p2"], 0, 60, it => 9000 + it % 2)
+    finish_after(5h)
+    expect silent_lines(ask("status")) == both_silent_for("4:00")
+  })
+}
+
+test "the last readings may be 2 minutes before the finish, and no more" {
+  with_server(() => {
+    light_porcelain("top=p1 bottom=p2")
+    send_together(["p1", "p2"], 0, 60, it => 12_500 + it % 2)
+    quiet = each(120s, 121s)
+    finish_after(1h + quiet)
+    expect silent_lines(ask("status")) == if quiet == 120s { [] } else { both_silent_for("0:02") }
+  })
+}
+
+test "a kiln that has cooled may be silent until the finish" {
+  with_server(() => {
+    light_porcelain("top=p1 bottom=p2")
+    send_together(["p1", "p2"], 0, 60, it => 12_500 + it % 2)
+    send_together(["p1", "p2"], 61, 130, it => 12_500 - 50 * (it - 60))
+    finish_after(5h)
+    expect silent_lines(ask("status")).is_empty()
   })
 }
