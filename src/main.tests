@@ -1637,3 +1637,49 @@ test "a kiln that has cooled may be silent until the finish" {
     expect silent_lines(ask("status")).is_empty()
   })
 }
+
+// How a shelf's readings end. One that's `maybe_fired` has a range that starts at nothing.
+type Ending = unheard | unfired | maybe_fired | hot | repeating | nearly_cooled | cooled | broken
+type Step = Int where 40 <= it <= 80  // of 10 seconds each
+
+// Each reading's step and tenths of a degree, if the last that's believed is at this step.
+fn Ending.readings(self, last: Int) -> List<(Int, Int)> {
+  match self {
+    :unheard => []
+    :unfired => [(last, 200)]
+    :maybe_fired => [(last, 9990)]
+    :hot => [(last, 12_000)]
+    :repeating => [(last - 12, 12_000), (last, 12_000)]
+    :nearly_cooled => [(0, 10_500), (last, 10_001)]
+    :cooled => [(0, 10_500), (last, 10_000)]
+    :broken => [(last, 12_000), (last + 1, -9990)]
+  }
+}
+
+test "however a firing's readings end, just the shelves that may be short of heatwork are named" (
+  shelves: [(Ending, Step); 3],
+  finished_at: Step,
+) {
+  with_server(() => {
+    light_porcelain("0=0 1=1 2=2")
+    for shelf, (ending, last) in shelves {
+      for (step, tenths) in ending.readings(last) {
+        expect send_at_step("{shelf}", step, tenths) == if tenths < 0 { "failed" } else { "ok" }
+      }
+    }
+
+    finish_after(10s * finished_at)
+    ends = shelves.map(((ending, last)) => if ending is :unheard { 0 } else { Int(last) })
+    var expected = List<Text>()
+    for shelf, (ending, _) in shelves {
+      others = ends.max() else 0
+      missed = (if ending is :cooled { others } else { max(others, finished_at) }) - ends[shelf]
+      if ending is :broken or missed <= 12 { continue }
+      time = "0:{(missed / 6).zero_pad(2)}"
+      expected.push("{shelf} had no reading for the last {time}, so its heatwork may be too low")
+    }
+
+    expect silent_lines(ask("status")) == expected and ask("favorite spring") == "ok"
+    expect silent_lines(ask("compare")) == expected + expected.map(it => "in the favorite, {it}")
+  })
+}
