@@ -1,7 +1,7 @@
 # Notes
 
 ## Open questions
-None.
+- **Has a shelf "some heatwork" if a gap leaves it at `0.00..5.00`?** That decides whether one that last read where the curve's rate is zero has cooled, and so gets no warning for its silence before `finish`. It's taken that it hasn't cooled, since it may still have been climbing.
 
 ## Rules that must always hold
 1. A shelf's heatwork never goes down as a firing goes on.
@@ -37,7 +37,7 @@ None.
 - In a lit kiln, a repeated reading isn't counted until the probe moves again, so a shelf's figures can be 15 minutes old. Waiting repeats are dropped if the probe fails or is replaced, and counted if the firing is finished.
 - The kiln is lit, for a repeat, if that reads 100 °C or more, or if some working probe's latest reading does and is within 15 minutes of it. A probe that has been hot from its shelf's first reading only counts once it has moved. One such probe is enough, even if it's a dead one that flickers. A cold probe's repeats that are over 15 minutes behind the others' readings are only judged by the rule for a still probe.
 - A gap counts as 2 minutes toward the 15 that make a probe stuck.
-- A gap gets its range when the next reading ends it. Until then, and for good if none comes, the shelf's heatwork is as of its last trusted reading. `status` says so by the clock while the firing burns. Afterward, `status` and `compare` say so if another shelf's readings went on for over 2 minutes more.
+- A gap gets its range when the next reading ends it. Until then, and for good if none comes, the shelf's heatwork is as of its last trusted reading. `status` says so by the clock while the firing burns. README.md says when `status` and `compare` do afterward. A shelf that never had a reading has been silent since the start. A firing that was finished before the server kept the time of that only goes by the other shelves' readings.
 - Where the curve is level, as in a cold kiln, both ends of a gap's range are the same. The gap still shows in the status and the stages.
 - If a shelf's first reading comes over 2 minutes after the start, that's a gap from 0 °C.
 - Stages and comparisons go by whole 5-minute periods since the start. A hold is only recognized once it has lasted long enough, and a slow climb or cooling once it has gone far enough, so the newest stages can be renamed.

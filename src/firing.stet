@@ -32,6 +32,8 @@ pub type Firing {
   replaced: List<Failure> = [],  // of the failed probes that are no longer on a shelf
   // when each probe that was taken off a shelf had last given a reading
   taken_off: Map<Name, Elapsed> = Map(),
+  // none while it burns, or if it was finished before the server kept this
+  pub readonly finished: Moment? = none,
 }
   claim every method {
     @has_reached(old self) and @curve == old @curve and @started == old @started
@@ -369,13 +371,15 @@ pub fn Firing.replace_probe(edit self, edit history: History, placement: Placeme
   history.forget_from(index, last_sound.map(it => it.at + 1) else 0)
 }
 
-pub fn Firing.finish(edit self) -> List<NewMarks> {
+pub fn Firing.finish(edit self, now: Moment) -> List<NewMarks> {
+  claim @finished == now
   claim result.size == @shelves.size and every index, shelf in @shelves {
     result[index].shelf == shelf.name
       and result[index].readings == old @shelves[index].probe.waiting()
       and result[index].accounts_for(@curve, old @shelves[index].tally, shelf.tally)
   }
 
+  @finished = now
   var earned = List<NewMarks>()
   for edit shelf in @shelves { earned.push(shelf.finish(@curve)) }
   earned

@@ -61,7 +61,7 @@ test "whatever the probes do, marks come in order and heatwork only grows" (even
     expect before.failures().all(failure => run.firing.failures().has(failure))
   }
 
-  for earned in run.firing.finish() { run.keep(earned) }
+  for earned in run.firing.finish(Moment.epoch()) { run.keep(earned) }
   expect run.marks.size == run.firing.shelves[0].tally.counted_to() / period
   for i in 1..run.marks.size {
     expect run.marks[i].heatwork.has_reached(run.marks[i - 1].heatwork)

@@ -66,7 +66,7 @@ test "firings burn one at a time, and each has a name of its own" {
     expect ask("status") == "error: there's no such firing"
     expect ask("start spring straight 2020-03-01T08:00:00+08:00 top=p1 bottom=p2") == "ok"
     expect ask("start summer straight top=p1") == "error: finish the firing that's burning first"
-    expect ask("finish") == "ok"
+    finish_after(0s)
     expect ask("status") == """
       spring, finished, started 2020-03-01T00:00:00Z
       shelf   probe  at    celsius  heatwork  gaps  peak
@@ -117,6 +117,14 @@ const lit_at = 1_583_020_800
 fn light(name: Str, placements: Str) {
   expect ask(set_curve) == "ok"
   expect ask("start {name} straight 2020-03-01T00:00:00Z {placements}") == "ok"
+}
+
+// Finishes the firing with the server's clock set to this long after `lit_at`.
+fn finish_after(time: Duration) {
+  back = Duration.from_ms(checkpoint().at - 1000 * lit_at) - time
+  move_clock(-back)
+  expect ask("finish") == "ok"
+  move_clock(back)
 }
 
 fn send_datagram(text: Str, sender: Str = "probes") -> Text {
@@ -199,7 +207,7 @@ test "a finished firing's status still points out a gap that never ended" {
     ramp("p1", 0, 10, 1100, 1110)
     last = each(12, 13, 100)
     for minute in 0..=last { expect send("p2", minute, "{1100 + minute}") == "ok" }
-    expect ask("finish") == "ok"
+    finish_after(1m * last)
     expect ask("status").lines()[4..] == match last {
       12 => ["ok"]
       13 => ["top had no reading for the last 0:03, so its heatwork may be too low", "ok"]
@@ -745,7 +753,8 @@ test "a firing is compared with the favorite at the same time after its start" {
     light("spring", "top=p1 bottom=p2 door=p3 flue=p4")
     for probe in ["p1", "p2", "p3"] { ramp(probe, 0, 30, 1200, 1200) }
     expect send("p4", 0, "9999") == "failed"
-    expect ask("finish") == "ok" and ask("favorite spring") == "ok"
+    finish_after(30m)
+    expect ask("favorite spring") == "ok"
 
     light("summer", "top=p1 bottom=p2 door=p3 flue=p4 side=p5")
     ramp("p1", 0, 20, 1260, 1260)
@@ -814,7 +823,8 @@ test "compare points out a total that's short because its readings stopped early
     light("spring", "top=p1 bottom=p2")
     ramp("p1", 0, 10, 1200, 1200)
     ramp("p2", 0, 20, 1200, 1200)
-    expect ask("finish") == "ok" and ask("favorite spring") == "ok"
+    finish_after(20m)
+    expect ask("favorite spring") == "ok"
     light("summer", "top=p1 bottom=p2")
     ramp("p1", 0, 20, 1200, 1200)
     ramp("p2", 0, 16, 1200, 1200)
@@ -823,7 +833,7 @@ test "compare points out a total that's short because its readings stopped early
     earlier = "top had no reading for the last 0:10, so its heatwork may be too low"
     expect row(ask("compare"), "top") == "top 0:10 33.33 33.33 200% level"
     expect ask("compare").lines()[10..] == ["in the favorite, {earlier}", "ok"]
-    expect ask("finish") == "ok"
+    finish_after(20m)
     expect ask("compare").lines()[10..] == [own, "in the favorite, {earlier}", "ok"]
   })
 }
@@ -1571,12 +1581,6 @@ test "correcting a spare doesn't hide another shelf's dead probe" {
 }
 
 // ## Silence before the finish
-
-// Finishes the firing when the server's clock is this long after its start.
-fn finish_after(time: Duration) {
-  move_clock(Duration.from_ms(1000 * lit_at - checkpoint().at) + time)
-  expect ask("finish") == "ok"
-}
 
 fn silent_lines(reply: Str) -> List<Text> {
   reply.lines().filter(it => it.contains(" no reading ")).map(it => Text(it))

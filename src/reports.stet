@@ -148,21 +148,46 @@ fn quiet_warning(firing: Firing, shelf: Shelf, now: Moment) -> Text? {
   }
 }
 
-// Once the firing is finished, only the other shelves show how long such a gap went on.
+// A gap that never ended went on until the finish, or until another shelf's last reading if that's
+// later. Once a shelf has cooled, its probe may be switched off before the finish.
 fn last_gaps(firing: Firing) -> List<Text> {
   claim names_last_gaps(result, firing)
 
+  finished_at = firing.finished.map(it => (it - firing.started).seconds()) else 0
   firing.shelves.filter_map(shelf => {
-    missed = firing.length() - shelf.tally.counted_to()
+    until = if has_cooled(firing, shelf) {
+      firing.length()
+    } else {
+      max(firing.length(), finished_at)
+    }
+
+    missed = until - shelf.tally.counted_to()
     if shelf.has_failed() or missed <= longest_step { return none }
     describe_last_gap(shelf, missed)
   })
 }
 
-// The lines point out each working shelf that another outlasted by over 2 minutes.
+// If a gap leaves it unsure whether the shelf had any heatwork, it may still have been climbing.
+fn has_cooled(firing: Firing, shelf: Shelf) -> Bool {
+  shelf.tally.heatwork.low > 0
+    and shelf.tally.latest is some(last)
+    and firing.curve.rate_at(last.temperature) == 0
+}
+
+// The lines point out each working shelf that another outlasted by over 2 minutes, or that the
+// finish did, unless it certainly had some heatwork and was gaining no more.
 spec fn names_last_gaps(lines: [Text], firing: Firing) -> Bool {
   every shelf in firing.shelves {
-    missed = firing.length() - shelf.tally.counted_to()
+    is_done = shelf.tally.heatwork.low > 0
+      and shelf.tally.latest is some(last)
+      and firing.curve.exact_rate(last.temperature.units) == 0
+    by_clock = if not is_done and firing.finished is some(finished) {
+      (finished - firing.started).seconds()
+    } else {
+      0
+    }
+
+    missed = max(firing.length(), by_clock) - shelf.tally.counted_to()
     shelf.has_failed() or missed <= 120 or lines.has(describe_last_gap(shelf, missed))
   }
 }

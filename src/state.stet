@@ -132,7 +132,7 @@ pub fn State.replace_probe(edit self, placement: Placement) {
   @firings.put(name, firing)
 }
 
-pub fn State.finish(edit self) {
+pub fn State.finish(edit self, now: Moment) {
   claim identical(@offsets, old @offsets)
   claim if succeeds {
     every shelf: Name { @target(shelf) is none }
@@ -146,7 +146,7 @@ pub fn State.finish(edit self) {
   for shelf in firing.shelves.map(it => it.name) { firing.judge_again(edit @history, shelf) }
 
   spec unfinished = firing
-  by_shelf = firing.finish()
+  by_shelf = firing.finish(now)
   for earned in by_shelf { @save_marks(name, earned) }
 
   prove every index, shelf in firing.shelves {

@@ -141,7 +141,7 @@ test "in whatever order the readings come, no probe ends up stuck and unnamed" (
   if is_replaced {
     state.replace_probe(Placement { shelf: "0", probe: "3" })
   } else {
-    state.finish()
+    state.finish(Moment.from_seconds(lit_at))
   }
 
   // A shelf whose probe has failed is no evidence against the first.
@@ -212,7 +212,7 @@ test "late readings give a probe away even if the others had left it for just on
 test "the last firing's readings say nothing about this one's probes" {
   var state = three_shelves()
   state.send_all(1, 0, 40, minute => 9000 + 30 * minute)
-  state.finish()
+  state.finish(Moment.from_seconds(lit_at))
   placements = List.filled_by(2, it => Placement { shelf: Name("{it}"), probe: Name("{it}") })
   now = Moment.from_seconds(lit_at)
   state.start(Start { name: "g", curve: "c", since: none, placements }, now)
@@ -546,7 +546,7 @@ test "each shelf's saved marks are those of its trusted readings" (events: [Even
     expect state.marks_of("f", Name("{index}")) == plain_marks(shelf.trusted)
   }
 
-  state.finish()
+  state.finish(Moment.from_seconds(lit_at))
   for index, shelf in shelves {
     expect state.marks_of("f", Name("{index}")) == plain_marks(shelf.trusted + shelf.waiting)
   }
@@ -672,7 +672,7 @@ test "in whatever order the readings come, a shelf is left out if a stuck stretc
     expect is_spoiled or not was_spoiled
   }
 
-  state.finish()
+  state.finish(Moment.from_seconds(lit_at))
   state.choose_favorite("f")
   expect state.expect_spoiled_by(stuck, trusted) == is_spoiled
   compared = reports.answer(state, :compare(none), Moment.from_seconds(lit_at))
@@ -718,7 +718,7 @@ test "setting some targets keeps the others, and they last until the firing is f
   state.replace_probe(Placement { shelf: "0", probe: "3" })
   expect state.all_targets() == [exactly(3_600_000), none, exactly(36_000)]
 
-  state.finish()
+  state.finish(Moment.from_seconds(lit_at))
   expect state.set_targets([Setting { shelf: "0", amount: 1 }]) fails :not_burning
   expect state.all_targets() == [none, none, none]
 }
@@ -733,7 +733,7 @@ test "no target is set if a shelf is unknown or repeated" {
 
 // Finishes the firing, and starts one that has these shelves.
 fn State.fire_again(edit self, shelves: [Name]) {
-  @finish()
+  @finish(Moment.from_seconds(lit_at))
   placements = shelves.map(it => Placement { shelf: it, probe: it })
   @start(Start { name: "g", curve: "c", since: none, placements }, Moment.from_seconds(lit_at))
 }
@@ -842,7 +842,7 @@ test "no change of offset leaves a sound probe behind in a hold" {
     )
   }
 
-  state.finish()
+  state.finish(Moment.from_seconds(lit_at))
   expect state.firing("f").failures().is_empty()
 }
 
@@ -963,8 +963,8 @@ test "however their offsets change, the same probes fail at the same readings" (
     }
   }
 
-  plain.finish()
-  changed.finish()
+  plain.finish(Moment.from_seconds(lit_at))
+  changed.finish(Moment.from_seconds(lit_at))
   for index, shelf in changed.firing("f").shelves {
     expect shelf.stuck_stretches == plain.firing("f").shelves[index].stuck_stretches
   }
@@ -1108,6 +1108,16 @@ test "a stuck spare's offset doesn't make the last probe's readings look like it
   // So the next spare still has a sound reading to be checked against.
   state.replace_probe(Placement { shelf: "0", probe: "4" })
   expect state.send(4, 27, 250) == :failed
+}
+
+// ## Silence before the finish
+
+test "a firing that was finished before the server kept the time only goes by the other shelves" {
+  var state = three_shelves()
+  for probe, last in [10, 18, 20] { state.send_all(probe, 0, last, it => 12_000 + it) }
+  state.burning = none
+  status = reports.answer(state, :status(none), Moment.from_seconds(lit_at) + 5h)
+  expect status[5..] == ["0 had no reading for the last 0:10, so its heatwork may be too low"]
 }
 
 // ## The rules on every change

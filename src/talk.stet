@@ -65,7 +65,7 @@ fn run(edit state: State, command: Command, now: Moment) {
     :set_offset(probe, offset) => state.set_offset(probe, offset)
     :set_targets(settings) => state.set_targets(settings)
     :copy_targets(from, periods) => state.copy_targets(from, periods)
-    :finish => state.finish()
+    :finish => state.finish(now)
     :favorite(name) => state.choose_favorite(name)
     :forget(name) => state.forget(name)
   }
