@@ -1687,3 +1687,44 @@ test "however a firing's readings end, just the shelves that may be short of hea
     expect silent_lines(ask("compare")) == expected + expected.map(it => "in the favorite, {it}")
   })
 }
+
+// ## Means between gaps
+
+fn is_lost(minute: Int) -> Bool { minute is 57 | 58 | 77 | 78 }
+
+// The rows of `stages`, without their temperatures.
+fn stage_times(question: Str) -> List<Text> {
+  rows = ask(question).trim_suffix("\nok").lines().map(line => line.words().list()[..3].join(" "))
+  rows[1..]
+}
+
+test "a level hold between two short gaps isn't a cooling or a climb" {
+  with_server(() => {
+    light_porcelain("top=p1 bottom=p2")
+    later = each(12_499, 12_501)
+    for minute in 0..=120 {
+      send_each_minute(minute, minute, it => 12_500 + it % 2)
+      if is_lost(minute) { continue }
+      send_together(["p2"], minute, minute, it => (if it < 65 { 12_500 } else { later }) + it % 2)
+    }
+
+    expect ask("finish") == "ok" and stage_times("stages") == ["hold 0:00 2:00"]
+    expect stage_times("stages spring bottom")
+      == ["hold 0:00 0:55", "gap 0:55 1:00", "unclear 1:00 1:15", "gap 1:15 1:20", "hold 1:20 2:00"]
+  })
+}
+
+test "a slow climb between two short gaps is still a climb" {
+  with_server(() => {
+    light_porcelain("top=p1")
+    for minute in 0..=240 {
+      if not is_lost(minute) {
+        send_each_minute(minute, minute, it => 12_000 + 2 * it + it % 2)
+      }
+    }
+
+    expect ask("finish") == "ok"
+    expect stage_times("stages spring top")
+      == ["climb 0:00 0:55", "gap 0:55 1:00", "climb 1:00 1:15", "gap 1:15 1:20", "climb 1:20 4:00"]
+  })
+}
