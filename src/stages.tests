@@ -172,6 +172,63 @@ test "after a wide hold, only the rest of a soak can be a short one" (levels: [(
   }
 }
 
+// ## Means between gaps
+
+// In hundredths of a degree above 1250, or none for a period in a gap.
+fn marks_above_1250(means: [Int?]) -> List<Mark> {
+  means.map(mean => Mark {
+    heatwork: Heatwork {},
+    mean: mean.map(it => Degrees.units(125_000 + it)),
+  })
+}
+
+type Flicker = Int where 0 <= it <= 100
+
+test "20 minutes or more of means within 1 degree never show a climb or a cooling" (
+  first: [Flicker?; 4],
+  rest: [Flicker?],
+) {
+  marks = marks_above_1250((first[..] + rest).map(mean => mean.map(it => Int(it))))
+  expect of_shelf(marks).all(it => it.trend is :hold | :unclear | :gap)
+}
+
+type Waver = Int where 0 <= it <= 1000
+
+// So little can't add up to a slope.
+test "a few means beside a gap are unclear if they're within 5 degrees, and else go their way" (
+  runs: [(Waver, Waver?, Waver?)],
+) {
+  seen = runs.map(((a, b, c)) => [some(a), b, c].filter_map(mean => mean.map(it => Int(it))))
+  if seen.size < 2 { return }
+  found = of_shelf(marks_above_1250(seen.map(run => run.map(it => some(it))).join([none])))
+  expect found.filter(it => it.trend is not :gap).map(it => it.trend) == seen.map(run => {
+    rise = run[run.size - 1] - run[0]
+    is_level = every one in run { run.all(other => one - other <= 500) }
+    if is_level or rise == 0 { Trend.unclear } else if rise > 0 { :climb } else { :cooling }
+  })
+}
+
+type Gain = Int where 25 <= it <= 300  // in hundredths of a degree, each period
+
+test "wherever its gaps are, a steady climb or cooling goes one way throughout" (
+  is_up: Bool,
+  gain: Gain,
+  is_lost: [Bool; 12],
+) {
+  // The last two means are kept, since one alone at a slope's end shows no direction.
+  size = 3100 / gain + 2
+  means = List.filled_by(size, at => {
+    if 0 < at < size - 2 and is_lost[at % 12] {
+      none
+    } else {
+      some(at * if is_up { gain } else { -gain })
+    }
+  })
+
+  way: Trend = if is_up { :climb } else { :cooling }
+  expect of_shelf(marks_above_1250(means)).all(it => it.trend == way or it.trend is :gap)
+}
+
 // ## Whole schedules
 
 // The means of a shelf that's read each minute, in tenths of a degree.
