@@ -21,6 +21,7 @@
 15. Setting an offset never changes what's already counted, in any firing.
 16. An offset is added once to each of its own probe's readings, and never shifts another probe's.
 17. No trusted probe has moved over 50 °C within a minute on its shelf.
+18. A shelf with at least 20 minutes of stages, whose means all lie within 1 °C, shows no climb or cooling.
 
 ## Other rules
 - A failed probe stays failed for the rest of the firing, even after a single bad reading. Its shelf keeps its heatwork, and rejoins the comparison when a spare takes over, unless it's spoiled. If the other shelves had left the probe, that's at the spare's first trusted reading.
@@ -45,6 +46,7 @@
 - If the 30 °C limit ends a hold near the end of a soak, the rest of the soak is a hold of its own, even if that's under 20 minutes.
 - An hour that's all gap has no means, so a steady stretch that comes right after or before one isn't a soak. It can still be a hold by the other rules.
 - A slow climb or cooling counts its 30 °C together with any faster part of it, and across a gap, but a soak in it is still a hold. The means miss some minutes at each end, so one that's a little short of 30 °C can count too, or as little as 20 °C if it's fast.
+- Two or three means beside a gap are only part of such a climb or cooling if it goes from each of them to the next. One alone is if it goes on from that one, so one that it ends at is `unclear`.
 - The kiln's stage is the one that the most shelves are in, of a climb, a cooling and a hold. A tie goes to a climb, and then to cooling. If no shelf is in any of those, it's unclear, or a gap if none had readings.
 - A shelf whose trusted readings end over 20 minutes before the furthest shelf's is left out of both comparisons.
 - A shelf is behind or ahead of the favorite's if either has less than 90% of the other's heatwork. Shelves are matched by name.

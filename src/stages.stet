@@ -253,7 +253,8 @@ fn find_trends(marks: [Mark], soaking: [Bool]) -> List<Trend> {
 
   steps = slope.steps(marks)
   var found = List.filled_by(marks.size, at => {
-    if soaking[at] { Trend.hold } else { local_trend(marks, at, steps[at]) }
+    if soaking[at] { return Trend.hold }
+    if is_briefly_steady(marks, steps, at) { :unclear } else { local_trend(marks, at, steps[at]) }
   })
 
   for rule in Steadiness.all {
@@ -299,6 +300,24 @@ fn slope_of(marks: [Mark], steps: [Step?], first: Size, rule: Steadiness) -> Dir
 table trend_of(direction: Direction) -> Trend {
   :up   => :climb
   :down => :cooling
+}
+
+// Whether a period is one of a few steady ones that a gap keeps from being a hold, and no slope
+// goes right through them.
+fn is_briefly_steady(marks: [Mark], steps: [Step?], at: Size) -> Bool {
+  require at < marks.size
+
+  rule = Steadiness.tight
+  var first = at, end = at + 1
+  while end - first < rule.periods and first > 0 and marks[first - 1].mean is not none {
+    first -= 1
+  }
+
+  while end - first < rule.periods and end < marks.size and marks[end].mean is not none { end += 1 }
+  if end - first == rule.periods or end - first == marks.size { return false }
+  spread(marks[first..end]) is some(degrees)
+    and degrees <= rule.spread
+    and steps[first..end - 1].any(it => it is none)
 }
 
 // What a period's near neighbors say of it. At a peak they can tie, and then its slope decides.

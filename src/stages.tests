@@ -182,6 +182,19 @@ fn marks_above_1250(means: [Int?]) -> List<Mark> {
   })
 }
 
+test "a few means are part of a slope only if it goes right through them" {
+  climb = line(1200, 2, 20) + [unseen]
+  expect outline_of(climb + [1242, 1244, 1246]) == "climb 20, gap 1, climb 3"
+  expect outline_of(climb + [1242, 1244, 1241]) == "climb 20, gap 1, unclear 3"
+  expect outline_of(climb + [1242, 1241, unseen] + line(1250, 2, 20))
+    == "climb 20, gap 1, unclear 2, gap 1, climb 20"
+}
+
+test "a few means beside a gap have a direction once they're over 5 degrees apart" {
+  expect outline_of([unseen, 1280, 1282, 1285]) == "gap 1, unclear 3"
+  expect outline_of([unseen, 1280, 1282, 1286]) == "gap 1, climb 3"
+}
+
 type Flicker = Int where 0 <= it <= 100
 
 test "20 minutes or more of means within 1 degree never show a climb or a cooling" (
