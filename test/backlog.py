@@ -1,0 +1,67 @@
+#!/usr/bin/env python3
+"""Checks that a backlog is no more than twice the work if its probes catch up at different speeds.
+
+It goes by the server's processor time, which a slow disk or a busy machine changes far less than
+the time on the clock.
+"""
+import os
+import socket
+import subprocess
+import tempfile
+import time
+
+CONSOLE = int(os.environ["PORT"])
+PROBES = CONSOLE + 1
+
+
+def ask(line):
+    with socket.create_connection(("127.0.0.1", CONSOLE), timeout=60) as console:
+        console.sendall(line.encode() + b"\n")
+        assert console.makefile().readline() == "ok\n", line
+
+
+def send_backlog(shelves, steps, seconds, degrees, lag):
+    """The last probe's speed is about `1 - lag` of the first's. Each waits for its answers."""
+    lit = int(time.time()) - steps * seconds
+    ask("curve k 1000=0 1100=1 1200=8 1300=70 1400=450")
+    placements = " ".join(f"s{shelf}=p{shelf}" for shelf in range(shelves))
+    ask(f"start f k {time.strftime('%FT%TZ', time.gmtime(lit))} {placements}")
+    sent, turn = [0] * shelves, 0
+    with socket.socket(socket.AF_INET, socket.SOCK_DGRAM) as probes:
+        probes.connect(("127.0.0.1", PROBES))
+        probes.settimeout(60)
+        while min(sent) < steps:
+            turn += 1
+            due = [it for it in range(shelves) if sent[it] < min(steps, turn * (1 - lag * it / shelves))]
+            for shelf in due:
+                at = sent[shelf] * seconds
+                reading = degrees(shelf, at / 60) + sent[shelf] % 2 / 10
+                probes.send(f"p{shelf} {lit + at} {reading:.1f}".encode())
+                sent[shelf] += 1
+            assert all(probes.recv(64).startswith(b"ok ") for _ in due)
+
+
+def processor_time(*backlog):
+    with tempfile.TemporaryDirectory(dir=".") as folder:
+        command = [os.environ["PROGRAM"], "--probes", f"127.0.0.1:{PROBES}", "--console", str(CONSOLE)]
+        server = subprocess.Popen(command, stdout=subprocess.PIPE, cwd=folder)
+        try:
+            assert server.stdout.readline().startswith(b"console on"), "the server didn't start"
+            send_backlog(*backlog)
+        finally:
+            server.kill()
+            usage = os.wait4(server.pid, 0)[2]
+    return usage.ru_utime + usage.ru_stime
+
+
+def keeps_up(name, degrees, shelves, hours, seconds):
+    backlog = shelves, hours * 3600 // seconds, seconds, degrees
+    in_step, apart = processor_time(*backlog, 0), processor_time(*backlog, 0.7)
+    print(f"{name}: {in_step:.2f} s in step, {apart:.2f} s at different speeds", flush=True)
+    return apart <= 2 * in_step
+
+
+results = [
+    keeps_up("a cold kiln", lambda shelf, minute: 20, shelves=24, hours=4, seconds=10),
+]
+assert all(results)
