@@ -54,14 +54,28 @@ def processor_time(*backlog):
     return usage.ru_utime + usage.ru_stime
 
 
-def keeps_up(name, degrees, shelves, hours, seconds):
+def keeps_up(name, degrees, shelves=64, hours=3, seconds=60):
     backlog = shelves, hours * 3600 // seconds, seconds, degrees
     in_step, apart = processor_time(*backlog, 0), processor_time(*backlog, 0.7)
     print(f"{name}: {in_step:.2f} s in step, {apart:.2f} s at different speeds", flush=True)
     return apart <= 2 * in_step
 
 
+def ramp(minute, start, end):
+    """From 0 to 1, between those two minutes."""
+    return min(max((minute - start) / (end - start), 0), 1)
+
+
+# No probe in any of these is stuck, though many are still.
 results = [
     keeps_up("a cold kiln", lambda shelf, minute: 20, shelves=24, hours=4, seconds=10),
+    keeps_up("shelves far apart", lambda shelf, minute: 1000 + 5 * shelf),
+    keeps_up(
+        "a hold between a climb and a cooling",
+        lambda shelf, minute: 1100 + shelf + 150 * (ramp(minute, 0, 15) - ramp(minute, 150, 180)),
+    ),
+    keeps_up("a third leave", lambda shelf, minute: 1200 - (shelf % 3 == 2) * 150 * ramp(minute, 0, 90)),
+    keeps_up("most catch up", lambda shelf, minute: 1250 - (shelf % 4 > 0) * 150 * (1 - ramp(minute, 0, 180))),
+    keeps_up("most are stoked", lambda shelf, minute: 1250 + (shelf % 4 > 0) * 12 * (minute // 10 % 2)),
 ]
 assert all(results)
