@@ -40,6 +40,17 @@ fn expect_same_ends(
       expect history.movement(shelf, from, to) == expected.map(
         ((first, last)) => (plain_as_of(first, steps, last.at), Degrees(last.temperature))
       )
+
+      // These bounds are from the start, or from this span's.
+      since = if from % 200 == 0 { 0 } else { from }
+      bounds = history.movements(shelf, since, from, to)
+      for at in [from, (from + to) / 2, to].filter(it => from <= it <= to) {
+        moved = history.movement(shelf, since, at)
+        expect (moved is not none) == (bounds is some(it) and it.first_at <= at)
+        if (moved, bounds) is (some((then, now)), some(it)) {
+          expect it.then.low <= then <= it.then.high and it.now.low <= now <= it.now.high
+        }
+      }
     }
   }
 }
@@ -54,7 +65,7 @@ test "the history agrees with a plain list of each shelf's readings" (changes: [
         count = if change is :add_two(_, _) { 2 } else { 1 }
         readings = List.filled_by(count, it => Reading {
           at: Elapsed(first + 100 * it),
-          temperature: Celsius(number),
+          temperature: Celsius(number * 7 % 12 * 4),
         })
 
         history.add(shelf, readings)
@@ -64,7 +75,7 @@ test "the history agrees with a plain list of each shelf's readings" (changes: [
       :add_step(shelf, steps) | :add_spare(shelf, steps) => {
         at = max(plain[shelf].last()?.at else 0, offset_steps[shelf].last()?.at else 0)
           + 100 * steps
-        step = if change is :add_step(_, _) { some(Degrees(steps - 3)) } else { none }
+        step = if change is :add_step(_, _) { some(Degrees(4 * (steps - 3))) } else { none }
         match step {
           some(degrees) => history.add_step(shelf, at, degrees)
           none => history.add_probe(shelf, at, Name("{number}"), Offset(Degrees(steps)))
@@ -79,7 +90,7 @@ test "the history agrees with a plain list of each shelf's readings" (changes: [
         offset_steps[shelf].retain(it => it.at < from)
       }
       :forget_within(shelf, low, width) => {
-        (coolest, warmest) = (Celsius(low - 1), Celsius(low + width - 2))
+        (coolest, warmest) = (Celsius(4 * (low - 1)), Celsius(4 * (low + width - 2)))
         history.forget_last_within(shelf, coolest, warmest)
         while plain[shelf].last() is some(last)
             and coolest <= plain_as_of(last, offset_steps[shelf], longest_firing) <= warmest {
@@ -97,5 +108,14 @@ test "the history agrees with a plain list of each shelf's readings" (changes: [
 
   history.clear()
   for shelf in 0..2 { expect_same_ends(history, shelf, [], [], until) }
-  expect history.steps.size() == 0 and history.stints.size() == 0
+  expect history.steps.size() == 0 and history.stints.size() == 0 and history.bands.size() == 0
+}
+
+test "readings that were saved before the server kept bands could be anywhere" {
+  var history = History()
+  history.add(0, [Reading { at: 0, temperature: 900 }, Reading { at: 60, temperature: 990 }])
+  history.bands.clear()
+  history.add(0, [Reading { at: 120, temperature: 901 }])
+  expect history.movements(0, 0, 60, 120)?.now == Bounds { low: -50, high: 1800 }
+  expect history.movements(0, 0, 120, 120)?.now == Bounds { low: 901, high: 901 }
 }

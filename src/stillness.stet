@@ -5,7 +5,7 @@ part proofs/stillness
 
 import server/store
 import ./heatwork { longest_step }
-import ./history { History }
+import ./history { Bounds, History }
 import ./units { Degrees, Elapsed, Offset, Reading }
 
 // A probe is stuck if it has stayed within `widest_flicker` for `still_for` seconds, and most of
@@ -17,6 +17,9 @@ const left_by: Degrees = 50
 // Late readings are looked at minute by minute, or at about this many moments if that's fewer.
 // Otherwise a backlog of days could hold up every other write for minutes.
 const most_looks = 288
+
+// So few looks are quicker to take than to rule out by halves.
+const few_looks = 8
 
 // The readings from `first` up to the probe's latest.
 data Stretch { first: Reading, low: Degrees, high: Degrees }
@@ -157,13 +160,81 @@ pub fn Stillness.stuck_since(
   span = try @late
   from = max(span.from, first.at + still_for)
   stride = max(60, (span.to - from) / most_looks)
-  for look in 0..(span.to - from).floor_div(stride) + 1 {
-    at = from + look * stride
-    own = history.movement(shelf, first.at, at) else continue
-    if is_left_behind(own, first.at, at, history, others) { return first.at }
+  if was_left_behind(shelf, first.at, from, span.to, stride, history, others) {
+    first.at
+  } else {
+    none
+  }
+}
+
+// Whether most of the others had left a probe that's been still from `since`, at one of the times
+// that are `stride` apart from `from` through `to`. Slow probes keep that span hours long at each
+// reading of a backlog, so as much of it as can be is ruled out at once.
+fn was_left_behind(
+  shelf: Int,
+  since: Int,
+  from: Int,
+  to: Int,
+  stride: Int,
+  history: History,
+  others: [Int],
+) -> Bool {
+  require stride > 0
+  claim if result {
+    any at in from..to + 1 {
+      history.movement(shelf, since, at) is some(own)
+        and most_have_left(own, since, at, history, others)
+    }
   }
 
-  none
+  if to < from or not may_be_left_behind(shelf, since, from, to, history, others) { return false }
+  looks = (to - from) / stride + 1
+  if looks > few_looks {
+    middle = from + looks / 2 * stride
+    return was_left_behind(shelf, since, from, middle - stride, stride, history, others)
+      or was_left_behind(shelf, since, middle, to, stride, history, others)
+  }
+
+  for look in 0..looks {
+    at = from + look * stride
+    own = history.movement(shelf, since, at) else continue
+    if is_left_behind(own, since, at, history, others) { return true }
+  }
+
+  false
+}
+
+// This is only false if the probe wasn't left behind at any time from `from` through `to`.
+fn may_be_left_behind(
+  shelf: Int,
+  since: Int,
+  from: Int,
+  to: Int,
+  history: History,
+  others: [Int],
+) -> Bool {
+  own_then = history.movements(shelf, since, from, to)?.then else return false
+  own_now = Bounds { low: own_then.low - widest_flicker, high: own_then.high + widest_flicker }
+  var may_have_gone = 0, stayed = 0
+  for other in others {
+    seen = history.movements(other, since, from, to) else continue
+    if furthest(seen.now, own_now) - nearest(seen.then, own_then) > left_by {
+      may_have_gone += 1
+    } else if seen.first_at <= from {
+      stayed += 1
+      if 2 * stayed >= others.size { return false }
+    }
+  }
+
+  may_have_gone > stayed
+}
+
+fn furthest(one: Bounds, other: Bounds) -> Degrees {
+  max(one.high - other.low, other.high - one.low)
+}
+
+fn nearest(one: Bounds, other: Bounds) -> Degrees {
+  max(max(one.low - other.high, other.low - one.high), 0)
 }
 
 // `own` are the probe's corrected temperatures at those two times.

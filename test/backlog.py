@@ -21,24 +21,23 @@ def ask(line):
 
 
 def send_backlog(shelves, steps, seconds, degrees, lag):
-    """The last probe's speed is about `1 - lag` of the first's. Each waits for its answers."""
+    """The last probe's speed is about `1 - lag` of the first's."""
     lit = int(time.time()) - steps * seconds
     ask("curve k 1000=0 1100=1 1200=8 1300=70 1400=450")
     placements = " ".join(f"s{shelf}=p{shelf}" for shelf in range(shelves))
     ask(f"start f k {time.strftime('%FT%TZ', time.gmtime(lit))} {placements}")
-    sent, turn = [0] * shelves, 0
+    order = [(shelf, step) for step in range(steps) for shelf in range(shelves)]
+    order.sort(key=lambda it: it[1] / (1 - lag * it[0] / shelves))
     with socket.socket(socket.AF_INET, socket.SOCK_DGRAM) as probes:
         probes.connect(("127.0.0.1", PROBES))
         probes.settimeout(60)
-        while min(sent) < steps:
-            turn += 1
-            due = [it for it in range(shelves) if sent[it] < min(steps, turn * (1 - lag * it / shelves))]
-            for shelf in due:
-                at = sent[shelf] * seconds
-                reading = degrees(shelf, at / 60) + sent[shelf] % 2 / 10
-                probes.send(f"p{shelf} {lit + at} {reading:.1f}".encode())
-                sent[shelf] += 1
-            assert all(probes.recv(64).startswith(b"ok ") for _ in due)
+
+        # The readings of a burst share their saves, so bursts are the same size at any speeds.
+        for first in range(0, len(order), shelves):
+            for shelf, step in order[first : first + shelves]:
+                reading = degrees(shelf, step * seconds / 60) + step % 2 / 10
+                probes.send(f"p{shelf} {lit + step * seconds} {reading:.1f}".encode())
+            assert all(probes.recv(64).startswith(b"ok ") for _ in range(shelves))
 
 
 def processor_time(*backlog):
