@@ -31,7 +31,7 @@ pub type Probe {
   repeating_for: Int = 0,  // in seconds
   pub readonly stillness: Stillness = Stillness(),
   pub readonly offset: Offset = 0,  // that was added to its latest reading on this shelf
-  earlier: List<Heard> = [],        // its own on this shelf, from the minute before `latest`
+  earlier: List<Heard> = [],        // those of its last minute that still matter
 }
 
 pub Probe is store.Row
@@ -137,7 +137,7 @@ pub fn Probe.check(
   reading = Reading { at, temperature }
   step = @step_to(offset)
   jumped_from = @jumped_from(at, as_sent, temperature - step, is_vouched_for)
-  @earlier = @last_minute().filter(it => at - it.at < looks_back)
+  @earlier = @last_minute().filter(it => it.matters_after(at, as_sent))
   @offset = offset
   @stillness.add(Reading { at, temperature: as_sent })
   if jumped_from is some(from) { return @set_aside(at, :jumped(from, temperature)) }
@@ -188,6 +188,12 @@ pub fn Probe.release(edit self) -> List<Reading> {
 
 fn is_jump(change: Degrees, seconds: Int) -> Bool {
   (change.abs() - largest_swing) * 60 > fastest_per_minute * seconds
+}
+
+// If the probe has since moved no faster than a shelf can, whatever is a jump from this reading is
+// one from the newer reading too. So a sound probe seldom has any earlier ones to save.
+fn Heard.matters_after(self, at: Elapsed, sent: Celsius) -> Bool {
+  at - @at < looks_back and (sent - @sent).abs() * 60 > fastest_per_minute * (at - @at)
 }
 
 fn Probe.hold_back(edit self, previous: Reading, repeat: Reading) -> List<Reading> {

@@ -102,3 +102,9 @@ test "a probe's own readings are looked back on for 60 seconds, and no longer" {
   _ = probe.check(at, 1060, true)
   expect probe.failure?.fault == if at == 60 { some(Fault.jumped(1000, 1060)) } else { none }
 }
+
+test "a probe that climbs by 20 degrees a minute has no earlier readings to save" {
+  var probe = probe_at(1000)
+  for step in 1..=10 { _ = probe.check(15 * step, Degrees(1000 + 5 * step), true) }
+  expect probe.failure is none and probe.earlier.is_empty()
+}
