@@ -112,6 +112,7 @@ pub fn Probe.check(
       and @latest?.at == at
       and @latest?.temperature == degrees
       and @offset == offset
+      and (is_vouched_for or not @runs_away(at, sent))
   }
 
   // A repeat waits. Any other reading that's believed is trusted at once, after those that waited.
@@ -291,6 +292,7 @@ pub fn is_stuck_after_15_minutes(
 ) -> Bool {
   proved require probe.failure is none and probe.repeating_for == 0 and probe.latest?.at == moved.at
   proved require probe.latest?.temperature == moved.temperature + probe.offset
+  proved require not probe.runs_away(moved.at, moved.temperature)  // It was believed.
   proved require probe.has_read() or (probe.offset == 0 and offsets.all(it => it == 0))
   proved require offsets.size == times.size
     and every offset in offsets { -50 <= moved.temperature + offset <= 1800 }
@@ -306,6 +308,7 @@ pub fn is_stuck_after_15_minutes(
     invariant probe.failure is none and probe.latest?.at == previous
     invariant probe.latest?.temperature == moved.temperature + probe.offset
     invariant probe.has_read() or (probe.offset == 0 and offsets.all(it => it == 0))
+    invariant not probe.runs_away(previous, moved.temperature)
     invariant probe.repeating_for == previous - moved.at
 
     trusted = probe.check(at, moved.temperature, true, offset: offsets[index])

@@ -180,6 +180,7 @@ fn was_left_behind(
   others: [Int],
 ) -> Bool {
   require stride > 0
+  decreases to - from
   claim if result {
     any at in from..to + 1 {
       history.movement(shelf, since, at) is some(own)
@@ -191,6 +192,8 @@ fn was_left_behind(
   looks = (to - from) / stride + 1
   if looks > few_looks {
     middle = from + looks / 2 * stride
+
+    // allow(deep-input): each call has half of the looks, and there are only some hundreds.
     return was_left_behind(shelf, since, from, middle - stride, stride, history, others)
       or was_left_behind(shelf, since, middle, to, stride, history, others)
   }
