@@ -39,6 +39,8 @@ pub Probe is store.Row
 // A spare starts from its shelf's last sound reading, so that its first one is checked too.
 // It only has `earlier` ones if it has been on this shelf before.
 pub fn Probe.new(name: Name, latest: Reading? = none, take earlier: List<Heard> = []) -> Probe {
+  claim if earlier.is_empty() { result.has_heard([]) }
+
   Probe { name, latest, earlier }
 }
 
@@ -129,6 +131,20 @@ pub fn Probe.check(
     if @failure is none and (old @stillness).describes(own) and at >= (own.last()?.at else 0) {
       Celsius.of(sent) is some(temperature)
         and @stillness.describes(own + [Reading { at, temperature }])
+    }
+  }
+
+  // What little it keeps of `own`, its readings as they were sent, finds just the jumps that all of
+  // them would. So no reading is believed that's over 50 degrees from one in the minute before.
+  claim every own: List<Reading> {
+    if (old self).has_heard(own) and (own.is_empty() or not is_vouched_for) {
+      (not has_run_away or any it in own { is_recent_jump(it, at, sent) })
+        and if @failure is none {
+          Celsius.of(sent) is some(temperature)
+            and @has_heard(own + [Reading { at, temperature }])
+            and (every it in own { not is_recent_jump(it, at, sent) })
+            and every it in own { at - it.at > 60 or -50 <= sent - it.temperature <= 50 }
+        }
     }
   }
 
@@ -242,6 +258,34 @@ pub spec fn Probe.moved_by(self, sent: Degrees, offset: Offset) -> Int? {
   } else {
     (sent.units + offset.units - previous.temperature.units).abs()
   }
+}
+
+// Whether this is a true summary of `own`, which are all of its readings as they were sent. Each
+// that could still be jumped from is kept, or has a newer one that stands for it.
+pub spec fn Probe.has_heard(self, own: [Reading]) -> Bool {
+  last = own.last() else return not @has_read() and @earlier.is_empty()
+  @has_read()
+    and @latest is some(latest)
+    and latest.at == last.at
+    and latest.temperature.units - @offset.units == last.temperature.units
+    and (every kept in @earlier {
+      any it in own { it.at == kept.at and it.temperature == kept.sent }
+    })
+    and every it in own {
+      it.at <= last.at
+        and (last.at - it.at >= 60
+          or stands_for(it, last.at, last.temperature)
+          or any kept in @earlier { stands_for(it, kept.at, kept.sent) })
+    }
+}
+
+spec fn stands_for(older: Reading, at: Int, sent: Degrees) -> Bool {
+  60 * (sent.units - older.temperature.units).abs() <= 2000 * (at - older.at)
+}
+
+spec fn is_recent_jump(from: Reading, at: Int, sent: Degrees) -> Bool {
+  at - from.at <= 60
+    and 60 * ((sent.units - from.temperature.units).abs() - 3000) > 2000 * (at - from.at)
 }
 
 // This reading is a jump from one of its own that came before the latest, and within 60 seconds.
