@@ -30,6 +30,9 @@ pub data Step { direction: Direction, is_middle: Bool }
 
 // For each period, the step to the next, or none if that's in no slope.
 pub fn steps(marks: [Mark]) -> List<Step?> {
+  claim result.size == marks.size
+  claim if lies_within_1_degree(marks) { result.all(it => it is none) }
+
   var found = List.filled<Step?>(marks.size, none)
   for direction in Direction.all {
     var first = 0
@@ -115,4 +118,13 @@ fn has_gained(marks: [Mark], from: Size, to: Size, direction: Direction) -> Bool
 
 fn gain(marks: [Mark], from: Size, to: Size, direction: Direction) -> Degrees? {
   ((try marks[to].mean) - (try marks[from].mean)) * direction.sign
+}
+
+// All of the means lie within 1 degree.
+pub spec fn lies_within_1_degree(marks: [Mark]) -> Bool {
+  every one in marks {
+    every other in marks {
+      if one.mean is some(a) and other.mean is some(b) { a - b <= 1 }
+    }
+  }
 }

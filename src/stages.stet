@@ -1,6 +1,6 @@
 // Divides a firing into stages, from the mean temperature of each five-minute period.
 import ./heatwork { Mark }
-import ./slope { Direction, Step }
+import ./slope { Direction, lies_within_1_degree, Step }
 import ./soak { is_in_soak }
 import ./units { Degrees }
 
@@ -53,7 +53,18 @@ pub fn of_shelf(marks: [Mark]) -> List<Stage> {
     }
   }
 
+  claim if is_level(marks) {
+    every stage in result { stage.trend is :hold | :unclear | :gap }
+  }
+
   divide(trends(marks))
+}
+
+// There are 20 minutes or more, and all of the means lie within 1 degree.
+spec fn is_level(marks: [Mark]) -> Bool { marks.size >= 4 and lies_within_1_degree(marks) }
+
+spec fn shows_no_slope(periods: [Trend]) -> Bool {
+  every trend in periods { trend is :hold | :unclear | :gap }
 }
 
 spec fn Stage.has(self, at: Int) -> Bool { @first <= at < @end }
@@ -178,6 +189,8 @@ fn trends(marks: [Mark]) -> List<Trend> {
     if is_in_soak(marks, at) { is_held_within_limit(result, marks, at) }
   }
 
+  claim if is_level(marks) { shows_no_slope(result) }
+
   soaking = soak.periods(marks)
   end_wide_holds(marks, find_trends(marks, soaking), soaking)
 }
@@ -194,10 +207,16 @@ fn end_wide_holds(marks: [Mark], found: [Trend], soaking: [Bool]) -> List<Trend>
     if soaking[at] and trend is :hold { is_held_within_limit(result, marks, at) }
   }
 
+  claim if is_level(marks) and shows_no_slope(found) { shows_no_slope(result) }
+
   spec var began = 0
   var ended = List<Trend>(), turn: Trend = :unclear, coolest: Degrees = 0, warmest: Degrees = 0
   for at, trend in found {
     invariant ended.size == at and turn is not :hold and turn is not :gap
+    invariant if is_level(marks) and shows_no_slope(found) {
+      turn is :unclear and shows_no_slope(ended)
+    }
+
     invariant if at > 0 and ended[at - 1] is :hold {
       0 <= began < at
         and (began == 0 or ended[began - 1] is not :hold)
@@ -250,6 +269,7 @@ fn find_trends(marks: [Mark], soaking: [Bool]) -> List<Trend> {
   }
 
   claim every at, trend in result { (trend is :gap) == (marks[at].mean is none) }
+  claim if is_level(marks) { shows_no_slope(result) }
 
   steps = slope.steps(marks)
   var found = List.filled_by(marks.size, at => {
@@ -257,8 +277,16 @@ fn find_trends(marks: [Mark], soaking: [Bool]) -> List<Trend> {
     if is_briefly_steady(marks, steps, at) { :unclear } else { local_trend(marks, at, steps[at]) }
   })
 
-  for rule in Steadiness.all {
+  for done, rule in Steadiness.all {
+    invariant if is_level(marks) {
+      if done == 0 { slopes_await_holds(found, marks, 0) } else { shows_no_slope(found) }
+    }
+
     for first in 0..marks.size - rule.periods + 1 {
+      invariant if is_level(marks) {
+        if done == 0 { slopes_await_holds(found, marks, first) } else { shows_no_slope(found) }
+      }
+
       end = first + rule.periods
       degrees = spread(marks[first..end]) else continue
       if degrees > rule.spread { continue }
@@ -276,6 +304,18 @@ fn find_trends(marks: [Mark], soaking: [Bool]) -> List<Trend> {
   }
 
   found
+}
+
+// Each period that's still a climb or a cooling is in 20 minutes with no gap, from `next` on.
+spec fn slopes_await_holds(periods: [Trend], marks: [Mark], next: Int) -> Bool {
+  every at, trend in periods {
+    trend is :hold | :unclear | :gap
+      or any first in max(next, at - 3)..at + 1 { has_no_gap(marks, first, first + 4) }
+  }
+}
+
+spec fn has_no_gap(marks: [Mark], first: Int, end: Int) -> Bool {
+  0 <= first and end <= marks.size and every at in first..end { marks[at].mean is not none }
 }
 
 // The slope that a steady stretch is just part of, or none if it's a hold.
@@ -305,7 +345,13 @@ table trend_of(direction: Direction) -> Trend {
 // Whether a period is one of a few steady ones that a gap keeps from being a hold, and no slope
 // goes right through them.
 fn is_briefly_steady(marks: [Mark], steps: [Step?], at: Size) -> Bool {
-  require at < marks.size
+  require at < marks.size and steps.size == marks.size
+  claim if result { marks[at].mean is not none }
+  claim if is_level(marks) and steps.all(it => it is none) and marks[at].mean is not none {
+    result
+      or (any first in max(0, at - 3)..at + 1 { has_no_gap(marks, first, first + 4) })
+      or (marks.get(at - 1)?.mean is none and marks.get(at + 1)?.mean is none)
+  }
 
   rule = Steadiness.tight
   var first = at, end = at + 1
@@ -334,8 +380,13 @@ fn local_trend(marks: [Mark], at: Size, step: Step?) -> Trend {
 
 // From the coolest period to the warmest, or none if any of them was in a gap.
 fn spread(marks: [Mark]) -> Degrees? {
+  claim (result is none) == (marks.is_empty() or any mark in marks { mark.mean is none })
+  claim if result is some(degrees) and lies_within_1_degree(marks) { degrees <= 1 }
+
   var coolest = try marks.first()?.mean, warmest = coolest
   for mark in marks {
+    invariant marks.any(it => it.mean == coolest) and marks.any(it => it.mean == warmest)
+
     mean = try mark.mean
     coolest = min(coolest, mean)
     warmest = max(warmest, mean)
