@@ -30,6 +30,7 @@
 - A probe that was set aside before the server kept stuck stretches doesn't spoil its shelf.
 - A working probe can be moved to another shelf. What it had already sent stays with the old shelf, and is answered `old`. Any later reading counts for the new one, even if it was taken before the move.
 - A spare's first reading is checked for a jump against the shelf's last trusted one. After a probe that was stuck repeating itself, it's checked against the last that's over 1 °C from the repeated reading, if there is one. After one that the other shelves left, it isn't checked.
+- In a firing that was burning before the server kept a probe's last minute, jumps only go back as far as the reading that was then its latest.
 - A probe that's put back on a shelf is a spare there, but it's also checked against its own last minute there, whoever vouches for it.
 - A probe only vouches for a spare with a trusted reading that it gave on the shelf where it is now. A waiting repeat doesn't count, and nor does a reading from the probe before it. Readings that arrive after the spare's first don't bring the spare back.
 - A still probe's stretch goes back as far as its readings stay within 1 °C with no gap. So shelves that pass through a dead probe's reading have to get 50 °C further from it than they were at first, and not just 50 °C past it.
