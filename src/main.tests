@@ -1642,8 +1642,31 @@ test "a kiln that has cooled may be silent until the finish" {
   })
 }
 
-// How a shelf's readings end. One that's `maybe_fired` has a range that starts at nothing.
-type Ending = unheard | unfired | maybe_fired | hot | repeating | nearly_cooled | cooled | broken
+test "a shelf hasn't cooled if a gap leaves it unsure that it had any heatwork" {
+  with_server(() => {
+    light_porcelain("top=p1 bottom=p2")
+    for probe in ["p1", "p2"] {
+      expect [send(probe, 0, "1050"), send(probe, 7, "1000")] == ["ok", "ok"]
+    }
+
+    finish_after(10m)
+    expect row(ask("status"), "top").starts_with("top p1 0:07 1000.00 0.00..")
+    expect silent_lines(ask("status")) == both_silent_for("0:03")
+  })
+}
+
+// How a shelf's readings end. The two that are `maybe` have a range that starts at nothing.
+type Ending =
+  | unheard
+  | unfired
+  | maybe_fired
+  | hot
+  | repeating
+  | maybe_cooled
+  | nearly_cooled
+  | cooled
+  | broken
+
 type Step = Int where 40 <= it <= 80  // of 10 seconds each
 
 // Each reading's step and tenths of a degree, if the last that's believed is at this step.
@@ -1654,8 +1677,9 @@ fn Ending.readings(self, last: Int) -> List<(Int, Int)> {
     :maybe_fired => [(last, 9990)]
     :hot => [(last, 12_000)]
     :repeating => [(last - 12, 12_000), (last, 12_000)]
-    :nearly_cooled => [(0, 10_500), (last, 10_001)]
-    :cooled => [(0, 10_500), (last, 10_000)]
+    :maybe_cooled => [(0, 10_500), (last, 10_000)]
+    :nearly_cooled => [(0, 10_500), (6, 10_490), (last, 10_001)]
+    :cooled => [(0, 10_500), (6, 10_490), (last, 10_000)]
     :broken => [(last, 12_000), (last + 1, -9990)]
   }
 }
