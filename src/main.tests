@@ -57,12 +57,14 @@ test "a shutdown doesn't wait for an idle client" {
   })
 }
 
-// One more unit an hour for each degree over 1000.
-const set_curve = "curve straight 1000=0 1800=800"
+// The points of the curves that the tests fire by.
+const straight = "1000=0 1800=800"  // one more unit an hour for each degree over 1000
+const porcelain = "1000=0 1100=1 1200=8 1300=70 1400=450"
+const stepped = "1000=0 1100=30 1150=30 1200=60 1400=60"
 
 test "firings burn one at a time, and each has a name of its own" {
   with_server(() => {
-    expect ask(set_curve) == "ok"
+    expect ask("curve straight {straight}") == "ok"
     expect ask("status") == "error: there's no such firing"
     expect ask("start spring straight 2020-03-01T08:00:00+08:00 top=p1 bottom=p2") == "ok"
     expect ask("start summer straight top=p1") == "error: finish the firing that's burning first"
@@ -88,7 +90,7 @@ test "firings burn one at a time, and each has a name of its own" {
 
 test "a start that's refused changes nothing" {
   with_server(() => {
-    expect ask(set_curve) == "ok"
+    expect ask("curve straight {straight}") == "ok"
     expect ask("start a missing top=p1") == "error: there's no such curve"
     expect ask("start a straight top=p1 top=p2") == "error: a shelf is listed twice"
     expect ask("start a straight top=p1 low=p1") == "error: a probe can be on only one shelf"
@@ -102,7 +104,7 @@ test "a start that's refused changes nothing" {
 
 test "when two people start a firing at once, only one succeeds" {
   with_server(() => {
-    expect ask(set_curve) == "ok"
+    expect ask("curve straight {straight}") == "ok"
     replies =
       simulate(only: [], () => tasks.map_index(2, i => ask("start f{i} straight top=p1", "{i}")))
     expect replies.sorted() == ["error: finish the firing that's burning first", "ok"]
@@ -114,9 +116,15 @@ test "when two people start a firing at once, only one succeeds" {
 // 2020-03-01T00:00:00Z, which is before the simulated clock's first moment.
 const lit_at = 1_583_020_800
 
-fn light(name: Str, placements: Str) {
-  expect ask(set_curve) == "ok"
-  expect ask("start {name} straight 2020-03-01T00:00:00Z {placements}") == "ok"
+// Starts a firing at `lit_at`, on a curve that's saved as `k`.
+fn light(
+  name: Str,
+  points: Str,
+  placements: Str = "top=p1 middle=p2 bottom=p3",
+  connection: Str = "master",
+) {
+  expect ask("curve k {points}", connection) == "ok"
+  expect ask("start {name} k 2020-03-01T00:00:00Z {placements}", connection) == "ok"
 }
 
 // Finishes the firing with the server's clock set to this long after `lit_at`.
@@ -136,15 +144,31 @@ fn send(probe: Str, minute: Int, temperature: Str, sender: Str = "probes") -> Te
   send_datagram("{probe} {lit_at + 60 * minute} {temperature}", sender).cut(' ').0
 }
 
-// The first line of a reply that begins with this word, with single spaces between its words.
+fn unpadded(line: Str) -> Text { line.words().list().join(" ") }
+
+// The first line of a reply that begins with this word.
 fn row(reply: Str, first_word: Str) -> Text {
-  line = reply.lines().first_where(it => it.starts_with("{first_word} ")) else return ""
-  line.words().list().join(" ")
+  unpadded(reply.lines().first_where(it => it.starts_with("{first_word} ")) else "")
+}
+
+// The rows of a reply that's just a table, without its heading.
+fn rows(reply: Str) -> List<Text> {
+  reply.trim_suffix("\nok").lines()[1..].map(it => unpadded(it))
+}
+
+table Subject | words: Str {
+  failures    | " failed at "
+  spoilage    | "a stuck probe's"
+  silence     | " no reading "
+}
+
+fn lines_about(subject: Subject, reply: Str) -> List<Text> {
+  reply.lines().filter(it => it.contains(subject.words)).map(it => Text(it))
 }
 
 test "readings add up to heatwork, and a gap makes it a range" {
   with_server(() => {
-    light("spring", "top=p1 bottom=p2")
+    light("spring", straight, "top=p1 bottom=p2")
     expect send_datagram("p1 {lit_at} 1119\n") == "ok {lit_at}"
     expect send("p1", 2, "1121") == "ok"
     expect row(ask("status"), "top") == "top p1 0:02 1121.00 4.00 0:00 1121.00"
@@ -156,7 +180,7 @@ test "readings add up to heatwork, and a gap makes it a range" {
 test "a reading that's repeated, late or mistimed is answered and not counted" {
   with_server(() => {
     expect send("p1", 0, "1119") == "idle"
-    light("spring", "top=p1")
+    light("spring", straight, "top=p1")
     expect [send("p1", 0, "1119"), send("p1", 2, "1121")] == ["ok", "ok"]
     before = row(ask("status"), "top")
 
@@ -176,7 +200,7 @@ test "a reading that's repeated, late or mistimed is answered and not counted" {
 
 test "a probe with no clock uses the server's" {
   with_server(() => {
-    expect ask(set_curve) == "ok" and ask("start spring straight top=p1") == "ok"
+    expect ask("curve straight {straight}") == "ok" and ask("start spring straight top=p1") == "ok"
     expect send_datagram("p1 now 20") == "ok now"
     wait(1m)
     expect send_datagram("p1 now 21") == "ok now"
@@ -203,7 +227,7 @@ test "the status warns of a quiet probe, and of a shelf that's hotter than the c
 
 test "a finished firing's status still points out a gap that never ended" {
   with_server(() => {
-    light("spring", "top=p1 bottom=p2")
+    light("spring", straight, "top=p1 bottom=p2")
     ramp("p1", 0, 10, 1100, 1110)
     last = each(12, 13, 100)
     for minute in 0..=last { expect send("p2", minute, "{1100 + minute}") == "ok" }
@@ -218,7 +242,7 @@ test "a finished firing's status still points out a gap that never ended" {
 
 test "when a reading arrives several times at once, it counts once" {
   with_server(() => {
-    light("spring", "top=p1")
+    light("spring", straight, "top=p1")
     expect send("p1", 0, "1119") == "ok"
     for i in 0..3 { udp_connect_to("{i}", 8091) }
     answers = simulate(only: [], () => tasks.map_index(3, i => send("p1", 2, "1121", "{i}")))
@@ -229,7 +253,7 @@ test "when a reading arrives several times at once, it counts once" {
 
 test "when several probes send at once, each is told about its own reading" {
   with_server(() => {
-    light("spring", "top=p1 bottom=p2 door=p3")
+    light("spring", straight, "top=p1 bottom=p2 door=p3")
     expect send("p3", 1, "20") == "ok"
     sent = [("p1", "20"), ("p2", "-999"), ("p3", "20"), ("p4", "20")]
     for (probe, _) in sent { udp_connect_to(probe, 8091) }
@@ -243,7 +267,7 @@ test "when several probes send at once, each is told about its own reading" {
 
 test "a reading that can't be saved can be sent again" {
   with_server(() => {
-    light("spring", "top=p1")
+    light("spring", straight, "top=p1")
     set_disk_fault(:full)
     expect send("p1", 0, "20") == "retry"
     set_disk_fault(:ok)
@@ -253,7 +277,7 @@ test "a reading that can't be saved can be sent again" {
 
 test "whatever fails, an acknowledged reading is kept, and sending it again counts it once" {
   with_server(() => {
-    light("spring", "top=p1")
+    light("spring", straight, "top=p1")
     expect send("p1", 0, "1119") == "ok"
     answer = simulate(() => send("p1", 2, "1121"))
 
@@ -268,7 +292,7 @@ test "whatever fails, an acknowledged reading is kept, and sending it again coun
 
 test "a probe that jumps is named, and nothing more of it is counted" {
   with_server(() => {
-    light("spring", "top=p1 bottom=p2")
+    light("spring", straight, "top=p1 bottom=p2")
     expect [send("p1", 0, "1119"), send("p1", 2, "1121")] == ["ok", "ok"]
     expect [send("p1", 3, "1700"), send("p1", 4, "1122")] == ["failed", "failed"]
     expect send("p2", 4, "-999") == "failed"
@@ -281,7 +305,7 @@ test "a probe that jumps is named, and nothing more of it is counted" {
 
 test "a probe that stays at room temperature is stuck once another shows that the kiln is lit" {
   with_server(() => {
-    light("spring", "top=p1 bottom=p2")
+    light("spring", straight, "top=p1 bottom=p2")
     for minute in 0..=26 by 2 {
       expect send("p1", minute, "{minute * 10}") == "ok"
       expect send("p2", minute, "20") == if minute < 24 { "ok" } else { "failed" }
@@ -293,19 +317,19 @@ test "a probe that stays at room temperature is stuck once another shows that th
 
 test "a probe that's stuck hot doesn't take the sound ones in a cold kiln with it" {
   with_server(() => {
-    light("spring", "top=p1 middle=p2 bottom=p3")
+    light("spring", straight, "top=p1 middle=p2 bottom=p3")
     for minute in 0..=20 {
       expect [send("p1", minute, "20"), send("p2", minute, "20.3")] == ["ok", "ok"]
       expect send("p3", minute, "1110") == if minute < 15 { "ok" } else { "failed" }
     }
 
-    expect failed_probes(ask("status")) == ["probe p3 failed at 0:15: stuck at 1110.00"]
+    expect lines_about(:failures, ask("status")) == ["probe p3 failed at 0:15: stuck at 1110.00"]
   })
 }
 
 test "repeats that are still waiting are counted when the firing is finished" {
   with_server(() => {
-    light("spring", "top=p1")
+    light("spring", straight, "top=p1")
     for minute in 0..=6 by 2 { expect send("p1", minute, "1100") == "ok" }
     expect row(ask("status"), "top").starts_with("top p1 0:00 1100.00 0.00 ")
     expect ask("finish") == "ok"
@@ -315,7 +339,7 @@ test "repeats that are still waiting are counted when the firing is finished" {
 
 test "a spare probe carries on from the failed one, with a gap between them" {
   with_server(() => {
-    light("spring", "top=p1 bottom=p2")
+    light("spring", straight, "top=p1 bottom=p2")
     expect [send("p1", 0, "1119"), send("p1", 2, "1121"), send("p1", 3, "20")]
       == ["ok", "ok", "failed"]
     expect ask("replace top=p2") == "error: a probe can be on only one shelf"
@@ -333,7 +357,7 @@ test "a spare probe carries on from the failed one, with a gap between them" {
 
 test "a failed probe is still named after a spare, a power failure and the finish" {
   with_server(() => {
-    light("spring", "top=p1 bottom=p2")
+    light("spring", straight, "top=p1 bottom=p2")
     expect [send("p1", 0, "1200"), send("p1", 1, "20")] == ["ok", "failed"]
     expect ask("replace top=p3") == "ok"
     ramp("p3", 2, 10, 1200, 1200)
@@ -345,16 +369,19 @@ test "a failed probe is still named after a spare, a power failure and the finis
     expect send("p1", 11, "1200", "again") == "failed"
     expect ask("finish", "later") == "ok" and ask("favorite spring", "later") == "ok"
     expect row(ask("lag", "later"), "top") == "top 33.33 100% keeps pace"
-    for question in ["status", "lag", "compare"] {
-      expect failed_probes(ask(question, "later"))
-        == ["probe p1 failed at 0:01: jumped from 1200.00 to 20.00"]
+    failure = "probe p1 failed at 0:01: jumped from 1200.00 to 20.00"
+    for question in ["status", "lag"] {
+      expect lines_about(:failures, ask(question, "later")) == [failure]
     }
+
+    expect lines_about(:failures, ask("compare", "later"))
+      == [failure, "in the favorite, {failure}"]
   })
 }
 
 test "a reading that's sent again after its probe has moved doesn't count for the new shelf" {
   with_server(() => {
-    light("spring", "top=p1 bottom=p2")
+    light("spring", straight, "top=p1 bottom=p2")
     expect [send("p2", 0, "1100"), send("p1", 0, "1119"), send("p1", 2, "1121")]
       == ["ok", "ok", "ok"]
     expect ask("replace top=p3") == "ok" and ask("replace bottom=p1") == "ok"
@@ -366,7 +393,7 @@ test "a reading that's sent again after its probe has moved doesn't count for th
 
 test "a spare whose first reading is a jump adds nothing to its shelf" {
   with_server(() => {
-    light("spring", "top=p1")
+    light("spring", straight, "top=p1")
     expect [send("p1", 0, "1119"), send("p1", 2, "1121")] == ["ok", "ok"]
     expect ask("replace top=p2") == "ok"
     expect send("p2", 4, "1700") == "failed"
@@ -376,7 +403,7 @@ test "a spare whose first reading is a jump adds nothing to its shelf" {
 
 test "a spare isn't checked for a jump against the reading that a probe kept repeating" {
   with_server(() => {
-    light("spring", "top=p1 bottom=p2")
+    light("spring", straight, "top=p1 bottom=p2")
     ramp("p1", 0, 10, 1150, 1160)
 
     // It dies in an outage, which is long enough for any reading to be believed.
@@ -387,7 +414,7 @@ test "a spare isn't checked for a jump against the reading that a probe kept rep
 
     expect ask("replace top=p3") == "ok"
     expect send("p3", 90, "1240") == "ok"
-    expect failed_probes(ask("status")) == ["probe p1 failed at 1:25: stuck at 0.00"]
+    expect lines_about(:failures, ask("status")) == ["probe p1 failed at 1:25: stuck at 0.00"]
   })
 }
 
@@ -403,7 +430,7 @@ fn ramp(probe: Str, first_minute: Int, last_minute: Int, from: Int, to: Int) {
 
 test "a firing is divided into stages, and an outage during its hold isn't part of it" {
   with_server(() => {
-    light("spring", "top=p1")
+    light("spring", straight, "top=p1")
     ramp("p1", 0, 20, 1080, 1280)
     ramp("p1", 22, 40, 1280, 1280)
     ramp("p1", 70, 90, 1280, 1280)
@@ -424,7 +451,7 @@ test "a firing is divided into stages, and an outage during its hold isn't part 
 
 test "a shelf has stages of its own, and the kiln's are those of most shelves" {
   with_server(() => {
-    light("spring", "top=p1 middle=p2 bottom=p3")
+    light("spring", straight, "top=p1 middle=p2 bottom=p3")
     ramp("p1", 0, 20, 1100, 1200)
     for probe in ["p2", "p3"] { ramp(probe, 0, 20, 1200, 1200) }
     expect ask("stages spring top").lines()[1..] == ["climb  0:00   0:20  1113  1188", "ok"]
@@ -432,11 +459,6 @@ test "a shelf has stages of its own, and the kiln's are those of most shelves" {
     expect ask("finish") == "ok" and ask("favorite spring") == "ok"
     expect row(ask("compare"), "hold") == "hold 0:20 0:20"
   })
-}
-
-fn light_porcelain(placements: Str) {
-  expect ask("curve c 1000=0 1100=1 1200=8 1300=70 1400=450") == "ok"
-  expect ask("start spring c 2020-03-01T00:00:00Z {placements}") == "ok"
 }
 
 fn send_tenths(probe: Str, minute: Int, tenths: Int) -> Text {
@@ -454,12 +476,12 @@ fn send_each_minute(first_minute: Int, last_minute: Int, tenths_at: fn(Int) -> I
 fn stage_rows() -> List<Text> {
   reply = ask("stages")
   expect reply == ask("stages spring top")
-  reply.trim_suffix("\nok").lines()[1..].map(line => line.words().list().join(" "))
+  rows(reply)
 }
 
 // Fires one shelf, with a reading each minute, and returns the rows of `stages`.
 fn stages_of(minutes: Int, tenths_at: fn(Int) -> Int) -> List<Text> {
-  light_porcelain("top=p1")
+  light("spring", porcelain, "top=p1")
   send_each_minute(0, minutes, tenths_at)
   stage_rows()
 }
@@ -478,14 +500,14 @@ test "a slow rise is a climb" {
 
 test "a hold is told apart from a slow climb and a slow cooling, to within an hour" {
   with_server(() => {
-    rows = stages_of(840, minute => match minute {
+    found = stages_of(840, minute => match minute {
       0..=300 => 12_000 + 2 * minute
       301..=540 => 12_600 + minute % 2
       else => 12_600 - 2 * (minute - 540)
     })
 
-    expect rows.map(it => it.cut(' ').0) == ["climb", "hold", "cooling"]
-    hold = rows[1].words().list()
+    expect found.map(it => it.cut(' ').0) == ["climb", "hold", "cooling"]
+    hold = found[1].words().list()
     expect "04:00" <= hold[1].pad_start(5, '0') <= "06:00"
     expect "08:00" <= hold[2].pad_start(5, '0') <= "10:00"
   })
@@ -493,8 +515,8 @@ test "a hold is told apart from a slow climb and a slow cooling, to within an ho
 
 test "a hold that swings with the stoking is one hold" {
   with_server(() => {
-    rows = stages_of(360, minute => 12_740 + 120 * (minute / 10 % 2) + minute % 2)
-    expect rows == ["hold 0:00 6:00 1274 1285"]
+    found = stages_of(360, minute => 12_740 + 120 * (minute / 10 % 2) + minute % 2)
+    expect found == ["hold 0:00 6:00 1274 1285"]
   })
 }
 
@@ -506,9 +528,9 @@ fn minutes_in(time: Str) -> Int {
 }
 
 // The second stage has to cover the two times, and may take up to an hour more on each side.
-fn expect_soak(rows: [Text], trends: Str, from: Str, to: Str) {
-  expect rows.map(it => it.cut(' ').0).join(" ") == trends
-  hold = rows[1].words().list()
+fn expect_soak(found: [Text], trends: Str, from: Str, to: Str) {
+  expect found.map(it => it.cut(' ').0).join(" ") == trends
+  hold = found[1].words().list()
   expect 0 <= minutes_in(from) - minutes_in(hold[1]) <= 60
   expect 0 <= minutes_in(hold[2]) - minutes_in(to) <= 60
 }
@@ -529,7 +551,7 @@ test "a soak that's stoked at the peak is a hold" {
 
 test "a soak that sags is a hold" {
   with_server(() => {
-    light_porcelain("top=p1")
+    light("spring", porcelain, "top=p1")
     for minute in 0..=370 {
       hundredths = match minute {
         0..=160 => 112_000 + 100 * minute
@@ -545,7 +567,7 @@ test "a soak that sags is a hold" {
 }
 
 fn fire_creeping_soak(minutes: Int) {
-  light_porcelain("top=p1")
+  light("spring", porcelain, "top=p1")
   for minute in 0..=minutes {
     hundredths = match minute {
       0..=160 => 87_000 + 50 * minute
@@ -575,13 +597,13 @@ test "a soak that the readings end in is a hold, before and after the finish" {
 
 test "the first minutes of cooling after a soak that creeps up aren't a climb" {
   with_server(() => {
-    rows = stages_of(255, minute => match minute {
+    found = stages_of(255, minute => match minute {
       0..=160 => 11_200 + 10 * minute
       161..=250 => 12_800 + (minute - 160) / 2
       else => 12_845 - 25 * (minute - 250)
     })
 
-    expect_soak(rows, "climb hold cooling", "2:35", "4:10")
+    expect_soak(found, "climb hold cooling", "2:35", "4:10")
   })
 }
 
@@ -589,7 +611,7 @@ test "a soak counts as holding time, in a firing and in the favorite" {
   with_server(() => {
     _ = stages_of(320, stoked_peak)
     expect ask("finish") == "ok" and ask("favorite spring") == "ok"
-    expect ask("start summer c 2020-03-01T00:00:00Z top=p1") == "ok"
+    expect ask("start summer k 2020-03-01T00:00:00Z top=p1") == "ok"
     send_each_minute(0, 320, stoked_peak)
     times = row(ask("compare"), "hold").words().map(it => Text(it))
     expect times[1] == times[2] and minutes_in(times[1]) >= 45
@@ -604,14 +626,14 @@ test "a steady climb has no soak" {
 
 test "a climb that slows down and carries on has no soak" {
   with_server(() => {
-    rows = stages_of(720, it => if it <= 120 { 10_000 + 15 * it } else { 11_800 + it - 120 })
-    expect rows == ["climb 0:00 12:00 1004 1240"]
+    found = stages_of(720, it => if it <= 120 { 10_000 + 15 * it } else { 11_800 + it - 120 })
+    expect found == ["climb 0:00 12:00 1004 1240"]
   })
 }
 
 test "an outage in a soak is still a gap" {
   with_server(() => {
-    light_porcelain("top=p1")
+    light("spring", porcelain, "top=p1")
     send_each_minute(0, 175, stoked_peak)
     send_each_minute(185, 320, stoked_peak)
     expect stage_rows().has("gap 2:55 3:05 - -")
@@ -622,7 +644,7 @@ test "an outage in a soak is still a gap" {
 
 test "the master reads which shelves lag, and which probe was left out" {
   with_server(() => {
-    light("spring", "top=p1 middle=p2 bottom=p3 door=p4 flue=p5")
+    light("spring", straight, "top=p1 middle=p2 bottom=p3 door=p4 flue=p5")
     ramp("p1", 0, 30, 1200, 1200)
     ramp("p2", 0, 30, 1150, 1150)
     ramp("p3", 0, 10, 1180, 1180)
@@ -645,7 +667,7 @@ test "the master reads which shelves lag, and which probe was left out" {
 
 test "a shelf isn't said to lag, or to keep pace, if that depends on another's gap" {
   with_server(() => {
-    light("spring", "top=p1 bottom=p2")
+    light("spring", straight, "top=p1 bottom=p2")
     ramp("p1", 0, 10, 1200, 1200)
     ramp("p1", 20, 30, 1200, 1200)
     ramp("p2", 0, 30, 1180, 1180)
@@ -655,7 +677,7 @@ test "a shelf isn't said to lag, or to keep pace, if that depends on another's g
 
 // Each minute, top and then the other shelves send. Returns top's last answer.
 fn fire_three(minutes: Int, tenths_at: fn(Int) -> [Int; 3]) -> Text {
-  light_porcelain("top=p1 middle=p2 bottom=p3")
+  light("spring", porcelain)
   var answer = ""
   for minute in 0..=minutes {
     tenths = tenths_at(minute)
@@ -669,10 +691,6 @@ fn fire_three(minutes: Int, tenths_at: fn(Int) -> [Int; 3]) -> Text {
 
 fn dead_top(minute: Int) -> [Int; 3] { [220 + minute % 2, 220 + 30 * minute, 220 + 30 * minute] }
 
-fn failed_probes(reply: Str) -> List<Text> {
-  reply.lines().filter(it => it.starts_with("probe ")).map(it => Text(it))
-}
-
 test "a dead probe whose last digit flickers is named, and its shelf doesn't lag" {
   with_server(() => {
     expect fire_three(420, dead_top) == "failed"
@@ -680,13 +698,13 @@ test "a dead probe whose last digit flickers is named, and its shelf doesn't lag
     expect row(reply, "top") == "top - - left out: its probe failed"
     expect row(reply, "middle") == "middle 18.01 100% keeps pace"
     expect row(reply, "bottom") == "bottom 18.01 100% keeps pace"
-    expect failed_probes(reply) == ["probe p1 failed at 0:30: stuck at 22.00"]
+    expect lines_about(:failures, reply) == ["probe p1 failed at 0:30: stuck at 22.00"]
   })
 }
 
 test "a dead probe is named even if all of its readings came before the other shelves'" {
   with_server(() => {
-    light_porcelain("top=p1 middle=p2 bottom=p3")
+    light("spring", porcelain)
     for shelf, probe in ["p1", "p2", "p3"] {
       for minute in 0..=60 {
         expect send_tenths(probe, minute, dead_top(minute)[shelf]) == "ok"
@@ -694,7 +712,7 @@ test "a dead probe is named even if all of its readings came before the other sh
     }
 
     expect ask(each("finish", "replace top=p4")) == "ok"
-    expect failed_probes(ask("lag")) == ["probe p1 failed at 1:00: stuck at 22.00"]
+    expect lines_about(:failures, ask("lag")) == ["probe p1 failed at 1:00: stuck at 22.00"]
   })
 }
 
@@ -703,7 +721,7 @@ test "a spare isn't checked for a jump against a flickering probe's readings" {
     _ = fire_three(35, dead_top)
     expect ask("replace top=p4") == "ok"
     expect send("p4", 36, each("130.0", "900.0")) == "ok"
-    expect failed_probes(ask("status")) == ["probe p1 failed at 0:30: stuck at 22.00"]
+    expect lines_about(:failures, ask("status")) == ["probe p1 failed at 0:30: stuck at 22.00"]
   })
 }
 
@@ -733,14 +751,14 @@ test "a still probe isn't stuck if only half of the other shelves move away" {
   with_server(() => {
     expect fire_three(120, it => [11_100 + it % 2, 11_100 + 10 * it, 11_100 + it % 2]) == "ok"
     reply = ask("lag")
-    expect row(reply, "top") == "top 3.40 21% lags" and failed_probes(reply).is_empty()
+    expect row(reply, "top") == "top 3.40 21% lags" and lines_about(:failures, reply).is_empty()
     expect row(reply, "bottom") == "bottom 3.40 21% lags"
   })
 }
 
 test "a still probe isn't stuck if the other shelf is catching up with it" {
   with_server(() => {
-    light_porcelain("top=p1 middle=p2")
+    light("spring", porcelain, "top=p1 middle=p2")
     for minute in 0..=160 {
       expect send_tenths("p1", minute, 9500 + minute % 2) == "ok"
       expect send_tenths("p2", minute, 8700 + 5 * minute) == "ok"
@@ -750,13 +768,13 @@ test "a still probe isn't stuck if the other shelf is catching up with it" {
 
 test "a firing is compared with the favorite at the same time after its start" {
   with_server(() => {
-    light("spring", "top=p1 bottom=p2 door=p3 flue=p4")
+    light("spring", straight, "top=p1 bottom=p2 door=p3 flue=p4")
     for probe in ["p1", "p2", "p3"] { ramp(probe, 0, 30, 1200, 1200) }
     expect send("p4", 0, "9999") == "failed"
     finish_after(30m)
     expect ask("favorite spring") == "ok"
 
-    light("summer", "top=p1 bottom=p2 door=p3 flue=p4 side=p5")
+    light("summer", straight, "top=p1 bottom=p2 door=p3 flue=p4 side=p5")
     ramp("p1", 0, 20, 1260, 1260)
     ramp("p2", 0, 20, 1140, 1140)
     expect send("p3", 0, "9999") == "failed"
@@ -787,10 +805,10 @@ test "a firing is compared with the favorite at the same time after its start" {
 
 test "no verdict is given before the first five minutes, or on a shelf that's alone" {
   with_server(() => {
-    light("spring", "top=p1")
+    light("spring", straight, "top=p1")
     ramp("p1", 0, 10, 1180, 1180)
     expect ask("finish") == "ok" and ask("favorite spring") == "ok"
-    light("summer", "top=p1 bottom=p2")
+    light("summer", straight, "top=p1 bottom=p2")
     ramp("p1", 0, 4, 1200, 1200)
     expect row(ask("lag"), "top") == "top - - too early to say"
     expect row(ask("compare"), "top") == "top - - - - too early to say"
@@ -801,11 +819,11 @@ test "no verdict is given before the first five minutes, or on a shelf that's al
 
 test "a gap in either firing makes the comparison a range, and its time isn't a hold's" {
   with_server(() => {
-    light("spring", "top=p1")
+    light("spring", straight, "top=p1")
     ramp("p1", 0, 20, 1180, 1180)
     ramp("p1", 50, 70, 1180, 1180)
     expect ask("finish") == "ok" and ask("favorite spring") == "ok"
-    light("summer", "top=p1")
+    light("summer", straight, "top=p1")
     ramp("p1", 0, 70, 1180, 1180)
     reply = ask("compare")
     expect row(reply, "top") == "top 1:10 210.00 186.25..233.76 89..113% unsure"
@@ -820,12 +838,12 @@ test "a gap in either firing makes the comparison a range, and its time isn't a 
 
 test "compare points out a total that's short because its readings stopped early" {
   with_server(() => {
-    light("spring", "top=p1 bottom=p2")
+    light("spring", straight, "top=p1 bottom=p2")
     ramp("p1", 0, 10, 1200, 1200)
     ramp("p2", 0, 20, 1200, 1200)
     finish_after(20m)
     expect ask("favorite spring") == "ok"
-    light("summer", "top=p1 bottom=p2")
+    light("summer", straight, "top=p1 bottom=p2")
     ramp("p1", 0, 20, 1200, 1200)
     ramp("p2", 0, 16, 1200, 1200)
 
@@ -840,34 +858,34 @@ test "compare points out a total that's short because its readings stopped early
 
 test "a favorite has to be finished, and counted with the same curve" {
   with_server(() => {
-    light("spring", "top=p1")
+    light("spring", straight, "top=p1")
     expect ask("compare") == "error: choose a favorite first"
     expect ask("favorite winter") == "error: there's no such firing"
     expect ask("favorite spring") == "error: finish the firing that's burning first"
     expect ask("finish") == "ok" and ask("favorite spring") == "ok"
     expect row(ask("firings"), "spring").ends_with(" favorite")
 
-    expect ask("curve straight 1000=0 1800=900") == "ok"
-    expect ask("start summer straight top=p1") == "ok"
+    expect ask("curve k 1000=0 1800=900") == "ok"
+    expect ask("start summer k top=p1") == "ok"
     expect ask("compare").starts_with("error: the favorite was counted with another curve")
   })
 }
 
 test "a forgotten firing leaves nothing behind, and takes nothing from another" {
   with_server(() => {
-    light("spring2", "top=p1")
+    light("spring2", straight, "top=p1")
     ramp("p1", 0, 10, 1100, 1200)
     expect ask("forget spring2") == "error: finish the firing that's burning first"
     expect ask("finish") == "ok" and ask("favorite spring2") == "ok"
     expect ask("forget spring2") == "error: choose another favorite first"
 
-    light("spring", "top=p1")
+    light("spring", straight, "top=p1")
     ramp("p1", 0, 20, 1100, 1200)
     expect ask("finish") == "ok" and ask("forget spring") == "ok"
     expect ask("status spring") == "error: there's no such firing"
     expect row(ask("stages spring2"), "climb") == "climb 0:00 0:10 1125 1175"
 
-    light("spring", "top=p1")
+    light("spring", straight, "top=p1")
     ramp("p1", 0, 10, 1200, 1100)
     expect ask("stages").lines()[1..] == ["cooling  0:00   0:10  1175  1125", "ok"]
   })
@@ -895,7 +913,7 @@ test "a spare that agrees with the other shelves isn't set aside for a jump from
     }
 
     expect send("p4", 96, first) == if first == "1144.9" { "failed" } else { "ok" }
-    expect failed_probes(ask("status")) == failures
+    expect lines_about(:failures, ask("status")) == failures
   })
 }
 
@@ -904,7 +922,7 @@ test "a cold spare that only agrees with the probe that failed is still set asid
     answer = fire_three(31, it => [if it < 31 { rising(it) } else { 250 }, rising(it), rising(it)])
     expect answer == "failed" and ask("replace top=p4") == "ok"
     expect send("p4", 32, "25.0") == "failed"
-    expect failed_probes(ask("status"))[1]
+    expect lines_about(:failures, ask("status"))[1]
       == "probe p4 failed at 0:32: jumped from 1130.00 to 25.00"
   })
 }
@@ -928,15 +946,12 @@ fn send_together(
 
 const spoiled = "a stuck probe's readings were counted"
 
-fn spoiled_lines(status: Str) -> List<Text> {
-  status.lines().filter(it => it.contains("a stuck probe's")).map(it => Text(it))
-}
-
 fn expect_top_spoiled(others: Str) {
   reply = ask("lag")
   expect row(reply, "top") == "top - - left out: {spoiled}"
   for shelf in ["middle", "bottom"] { expect row(reply, shelf) == "{shelf} {others}" }
-  expect spoiled_lines(ask("status")) == ["top has a stuck probe's readings in its heatwork"]
+  expect lines_about(:spoilage, ask("status"))
+    == ["top has a stuck probe's readings in its heatwork"]
 }
 
 fn cooling(minute: Int) -> Int { 12_500 - 30 * minute }
@@ -963,7 +978,7 @@ test "a good firing isn't behind what a stuck probe read in the favorite" {
     start([])
 
     udp_connect_to("again", 8091)
-    expect ask("start summer c 2020-03-01T00:00:00Z top=p1 middle=p2 bottom=p3", "later") == "ok"
+    expect ask("start summer k 2020-03-01T00:00:00Z top=p1 middle=p2 bottom=p3", "later") == "ok"
     send_together(["p1", "p2", "p3"], 0, 60, cooling, "again")
     reply = ask("compare", "later")
     expect row(reply, "top") == "top - - - - left out: in the favorite, {spoiled}"
@@ -998,7 +1013,7 @@ test "a shelf rejoins if its dead probe was found before the kiln did any heatwo
       expect row(ask("lag"), shelf) == "{shelf} 18.01 100% keeps pace"
     }
 
-    expect spoiled_lines(ask("status")).is_empty()
+    expect lines_about(:spoilage, ask("status")).is_empty()
   })
 }
 
@@ -1007,7 +1022,7 @@ test "it also rejoins if the spare only comes once the kiln is hot" {
     expect fire_three(359, dead_top) == "failed" and ask("replace top=p4") == "ok"
     send_together(["p4", "p2", "p3"], 360, 420, climbing)
     expect row(ask("lag"), "top") == "top 17.72..1838.44 98..10208% keeps pace"
-    expect spoiled_lines(ask("status")).is_empty()
+    expect lines_about(:spoilage, ask("status")).is_empty()
   })
 }
 
@@ -1018,13 +1033,13 @@ test "a hot shelf rejoins after a probe that only repeated itself, jumped or rea
       fire_three(25, it => [if it <= 10 { cooling(it) } else { tenths }, cooling(it), cooling(it)])
     expect answer == "failed" and ask("replace top=p4") == "ok"
     send_together(["p4", "p2", "p3"], 26, 30, cooling)
-    expect not ask("lag").contains("left out") and spoiled_lines(ask("status")).is_empty()
+    expect not ask("lag").contains("left out") and lines_about(:spoilage, ask("status")).is_empty()
   })
 }
 
 test "late readings spoil a shelf that had rejoined" {
   with_server(() => {
-    light_porcelain("top=p1 middle=p2 bottom=p3")
+    light("spring", porcelain)
     send_each_minute(0, 400, it => 220 + it % 2)
     send_together(["p2", "p3"], 0, 60, climbing)
     expect ask("replace top=p4") == "ok"
@@ -1044,7 +1059,7 @@ test "a spoiled shelf stays out, whatever becomes of its spares" {
 
     expect send("p4", 90, "-999") == "failed"
     expect row(ask("lag"), "top") == "top - - left out: its probe failed"
-    expect spoiled_lines(ask("status")).size == 1
+    expect lines_about(:spoilage, ask("status")).size == 1
 
     expect ask("replace top=p5") == "ok"
     expect row(ask("lag"), "top") == "top - - left out: {spoiled}"
@@ -1054,11 +1069,6 @@ test "a spoiled shelf stays out, whatever becomes of its spares" {
 }
 
 // ## Targets
-
-fn light_stepped(name: Str, connection: Str = "master") {
-  expect ask("curve k 1000=0 1100=30 1150=30 1200=60 1400=60", connection) == "ok"
-  expect ask("start {name} k 2020-03-01T00:00:00Z top=p1 middle=p2 bottom=p3", connection) == "ok"
-}
 
 // What p1, p2 and p3 read in this minute, if they flicker at these tenths of a degree.
 fn flickering(minute: Int, top: Int = 12_500, bottom: Int = 11_200) -> [Int?; 3] {
@@ -1076,7 +1086,7 @@ fn burn(first_minute: Int, last_minute: Int, tenths_at: fn(Int) -> [Int?; 3]) {
 
 // The lines of `ready` between its heading and those from `status`, without their padding.
 fn ready(connection: Str = "master") -> List<Text> {
-  lines = ask("ready", connection).lines().map(line => line.words().list().join(" "))
+  lines = ask("ready", connection).lines().map(line => unpadded(line))
   expect lines[1] == "shelf at heatwork target of-target due state"
   from_status = ask("status", connection).lines().size - 5
   lines[2..lines.size - from_status]
@@ -1084,7 +1094,7 @@ fn ready(connection: Str = "master") -> List<Text> {
 
 test "the master reads how far each shelf is from its target, also after a restart" {
   with_server(() => {
-    light_stepped("spring")
+    light("spring", stepped)
     burn(0, 30, it => flickering(it))
     expect ready() == [
       "top 0:30 30.00 - - - no target",
@@ -1108,7 +1118,7 @@ test "the master reads how far each shelf is from its target, also after a resta
 
 test "it's time to shut off once the last shelf has reached its target" {
   with_server(() => {
-    light_stepped("spring")
+    light("spring", stepped)
     expect ask("target top=40 middle=58.5 bottom=30") == "ok"
     burn(0, 44, it => flickering(it))
     expect ready()[0] == "top 0:44 44.00 40.00 110% - reached"
@@ -1128,7 +1138,7 @@ test "it's time to shut off once the last shelf has reached its target" {
 
 test "there's no shut-off time while a shelf that counts might need over 24 hours" {
   with_server(() => {
-    light_stepped("spring")
+    light("spring", stepped)
     burn(0, 30, it => flickering(it, bottom: 9000))
     expect ask("target top=1470 middle=1470.01 bottom=5") == "ok"
     expect ready() == [
@@ -1154,7 +1164,7 @@ fn burn_with_gap() {
 
 test "a gap makes the time a range" {
   with_server(() => {
-    light_stepped("gappy")
+    light("gappy", stepped)
     burn_with_gap()
     expect ask("target top=22.5") == "ok"
     expect ready()[0] == "top 0:30 20.46..24.56 22.50 90..110% 0:30..0:33 unsure, because of a gap"
@@ -1173,7 +1183,7 @@ fn burn_with_top_stuck() {
 
 test "a spoiled shelf doesn't count, and the advice says so" {
   with_server(() => {
-    light_stepped("dead")
+    light("dead", stepped)
     burn_with_top_stuck()
     expect ask("target top=55 middle=55 bottom=55") == "ok"
     expect ready() == [
@@ -1183,7 +1193,7 @@ test "a spoiled shelf doesn't count, and the advice says so" {
       "shut off now, not counting top",
     ]
 
-    expect spoiled_lines(ask("ready"))[1..] == spoiled_lines(ask("status"))
+    expect lines_about(:spoilage, ask("ready"))[1..] == lines_about(:spoilage, ask("status"))
   })
 }
 
@@ -1215,17 +1225,17 @@ test "ready leaves out the shelves that lag does, and ends with the lines from s
 test "targets are only for the firing that's burning" {
   with_server(() => {
     expect ask("ready") == "error: no firing is burning"
-    light_stepped("spring")
+    light("spring", stepped)
     expect ask("target top=50") == "ok" and ask("finish") == "ok"
     expect ask(each("ready", "target top=50")) == "error: no firing is burning"
-    light_stepped("summer")
+    light("summer", stepped)
     expect ready()[0] == "top 0:00 0.00 - - - no target"
   })
 }
 
 test "when several people set targets at once, none is lost, and none is half set" {
   with_server(() => {
-    light_stepped("spring")
+    light("spring", stepped)
     lines = ["target top=1 middle=1", "target middle=2 top=2", "target bottom=3"]
     replies = simulate(only: [], () => tasks.map_index(3, i => ask(lines[i], "{i}")))
     expect replies == ["ok", "ok", "ok"]
@@ -1238,7 +1248,7 @@ test "when several people set targets at once, none is lost, and none is half se
 
 test "targets are copied from the shelves that were still reading, and outlive that firing" {
   with_server(() => {
-    light_stepped("old")
+    light("old", stepped)
     burn(0, 60, minute => {
       var tenths = flickering(minute)
       if minute == 55 { tenths[0] = 250 }
@@ -1246,8 +1256,8 @@ test "targets are copied from the shelves that were still reading, and outlive t
       tenths
     })
 
-    expect failed_probes(ask("status")).size == 1 and ask("finish") == "ok"
-    light_stepped("new")
+    expect lines_about(:failures, ask("status")).size == 1 and ask("finish") == "ok"
+    light("new", stepped)
     burn(0, 30, it => flickering(it))
     for line in ["target middle=10", "target old 0:50", "forget old"] { expect ask(line) == "ok" }
     expect ready() == [
@@ -1261,10 +1271,10 @@ test "targets are copied from the shelves that were still reading, and outlive t
 
 test "a copied range stays a range, and has to be reached at its high end" {
   with_server(() => {
-    light_stepped("gappy")
+    light("gappy", stepped)
     burn_with_gap()
     expect ask("finish") == "ok"
-    light_stepped("new")
+    light("new", stepped)
     burn(0, 30, it => flickering(it, top: 11_750))
     expect ask("target gappy 0:30") == "ok"
     expect ready() == [
@@ -1282,7 +1292,7 @@ test "a copied range stays a range, and has to be reached at its high end" {
 }
 
 fn fire_dead() {
-  light_stepped("dead")
+  light("dead", stepped)
   burn_with_top_stuck()
   expect ask("finish") == "ok"
 }
@@ -1290,7 +1300,7 @@ fn fire_dead() {
 test "no target is copied from a spoiled shelf" {
   with_server(() => {
     fire_dead()
-    light_stepped("new")
+    light("new", stepped)
     burn(0, 30, it => flickering(it))
     expect ask("target dead 1:00") == "ok"
     expect ready() == [
@@ -1306,10 +1316,10 @@ test "no target is copied from a spoiled shelf" {
 test "a target that's refused changes nothing" {
   with_server(() => {
     fire_dead()
-    light_porcelain("top=p1")
+    light("spring", porcelain, "top=p1")
     send_each_minute(0, 30, it => 12_500 + it % 2)
     expect ask("finish") == "ok"
-    light_stepped("new")
+    light("new", stepped)
     burn(0, 30, it => flickering(it, bottom: 9000))
     expect ask("target top=1470") == "ok"
     before = ready()
@@ -1342,7 +1352,7 @@ test "a target that's refused changes nothing" {
 
 // The rows of `offset`, without their padding.
 fn offsets(connection: Str = "master") -> List<Text> {
-  lines = ask("offset", connection).lines().map(line => line.words().list().join(" "))
+  lines = ask("offset", connection).lines().map(line => unpadded(line))
   expect lines[0] == "probe offset" and lines.last() == "ok"
   lines[1..lines.size - 1]
 }
@@ -1379,7 +1389,7 @@ test "an offset that's refused changes nothing, and the connection stays open" {
 test "an offset lasts through a restart and a finish, and a later one leaves that firing alone" {
   with_server(() => {
     set_offsets("p3=40")
-    light_stepped("one")
+    light("one", stepped)
     power_loss()
     start([])
     burn(0, 30, it => flickering(it, bottom: 11_600))
@@ -1392,7 +1402,7 @@ test "an offset lasts through a restart and a finish, and a later one leaves tha
     expect ask("finish", "later") == "ok" and offsets("later") == ["p3 +40.00"]
     for line in ["favorite one", "offset p3=-40"] { expect ask(line, "later") == "ok" }
     expect ask("status one", "later").lines()[1..5] == status.lines()[1..5]
-    light_stepped("two", "later")
+    light("two", stepped, connection: "later")
     burn(0, 30, it => flickering(it, bottom: 11_600))
     expect ask("target one 0:30", "later") == "ok"
     expect ready("later")[2] == "bottom 0:30 15.00 30.00 50% 1:00 short"
@@ -1402,7 +1412,7 @@ test "an offset lasts through a restart and a finish, and a later one leaves tha
 
 test "an offset that's set during a firing only corrects the readings that arrive afterward" {
   with_server(() => {
-    light_stepped("one")
+    light("one", stepped)
     burn(0, 30, it => flickering(it, bottom: 11_200 + 10 * it - it % 2))
     set_offsets("p3=-20")
     expect row(ask("status"), "bottom") == "bottom p3 0:30 1150.00 15.00 0:00 1150.00"
@@ -1415,7 +1425,7 @@ test "an offset that's set during a firing only corrects the readings that arriv
 test "an offset goes with its probe, and not with the shelf" {
   with_server(() => {
     set_offsets("p1=10 p4=-20.25")
-    light_stepped("one")
+    light("one", stepped)
     burn(0, 15, it => flickering(it, top: 12_400, bottom: 12_500))
     expect ask("replace top=p4") == "ok"
     for minute in 16..=30 {
@@ -1434,11 +1444,11 @@ test "an offset goes with its probe, and not with the shelf" {
 test "a reading that's out of range as sent or once corrected fails its probe" {
   with_server(() => {
     set_offsets("p1=20 p2=-20 p3=20")
-    light_stepped("one")
+    light("one", stepped)
     expect send("p1", 0, "1790.0") == "failed" and send("p2", 0, "1805.0") == "failed"
     expect send("p3", 0, "1780.0") == "ok"
     expect row(ask("status"), "bottom") == "bottom p3 0:00 1800.00 0.00 0:00 1800.00"
-    expect failed_probes(ask("status")) == [
+    expect lines_about(:failures, ask("status")) == [
       "probe p1 failed at 0:00: read 1810.00, which is out of range",
       "probe p2 failed at 0:00: read 1805.00, which is out of range",
     ]
@@ -1447,7 +1457,7 @@ test "a reading that's out of range as sent or once corrected fails its probe" {
 
 test "an offset that's set while readings arrive is added to each of them once or not at all" {
   with_server(() => {
-    light_stepped("one")
+    light("one", stepped)
     for probe in ["p1", "p2"] { udp_connect_to(probe, 8091) }
     replies = simulate(only: [], () => tasks.map_index(4, i => match i {
       0 | 1 => send("p{i + 1}", 0, "1200", "p{i + 1}")
@@ -1466,7 +1476,7 @@ test "an offset that's set while readings arrive is added to each of them once o
 test "a change of offset isn't a jump, and doesn't hide one" {
   with_server(() => {
     set_offsets("p1=-50 p2=50")
-    light_stepped("one")
+    light("one", stepped)
     burn(0, 10, it => flickering(it))
     set_offsets("p1=50 p2=-10")
     power_loss()
@@ -1475,19 +1485,20 @@ test "a change of offset isn't a jump, and doesn't hide one" {
     expect send("p1", 12, "1250") == "ok"
     status = ask("status", "later")
     expect row(status, "top") == "top p1 0:12 1300.00 12.00 0:00 1300.10"
-    expect failed_probes(status) == ["probe p2 failed at 0:11: jumped from 1300.00 to 1291.00"]
+    expect lines_about(:failures, status)
+      == ["probe p2 failed at 0:11: jumped from 1300.00 to 1291.00"]
   })
 }
 
 test "a probe that repeats itself is still stuck after a change of offset, and none of that counts" {
   with_server(() => {
-    light_stepped("one")
+    light("one", stepped)
     send_each_minute(0, 10, _ => 12_500)
     set_offsets("p1=8")
     send_each_minute(11, 14, _ => 12_500)
     expect send("p1", 15, "1250") == "failed"
     expect row(ask("status"), "top") == "top p1 0:00 1250.00 0.00 0:00 1250.00"
-    expect failed_probes(ask("status")) == ["probe p1 failed at 0:15: stuck at 1258.00"]
+    expect lines_about(:failures, ask("status")) == ["probe p1 failed at 0:15: stuck at 1258.00"]
   })
 }
 
@@ -1499,7 +1510,7 @@ fn send_at_step(probe: Str, step: Int, tenths: Int) -> Text {
 
 test "a probe that runs away in small steps is named, and the sound one still counts" {
   with_server(() => {
-    light_porcelain("top=p1 bottom=p2")
+    light("spring", porcelain, "top=p1 bottom=p2")
     expect ask("target top=60 bottom=60") == "ok"
     for step in 0..=240 {
       expect send_at_step("p1", step, 12_500 + step % 2) == "ok"
@@ -1511,13 +1522,14 @@ test "a probe that runs away in small steps is named, and the sound one still co
     reply = ask("ready")
     expect row(reply, "top") == "top 0:40 26.02 60.00 43% 1:33 short"
     expect row(reply, "if") == "if held, shut off at 1:33, not counting bottom"
-    expect failed_probes(reply) == ["probe p2 failed at 0:30: jumped from 1250.00 to 1290.00"]
+    expect lines_about(:failures, reply)
+      == ["probe p2 failed at 0:30: jumped from 1250.00 to 1290.00"]
   })
 }
 
 test "six readings may add up to 50 degrees in a minute and no more, even across a restart" {
   with_server(() => {
-    light_porcelain("top=p1")
+    light("spring", porcelain, "top=p1")
     for step in 0..=180 { expect send_at_step("p1", step, 12_500 + step % 2) == "ok" }
     power_loss()
     start([])
@@ -1528,7 +1540,7 @@ test "six readings may add up to 50 degrees in a minute and no more, even across
 
     sixth = each(13_000, 13_001)
     expect send_at_step("p1", 186, sixth) == if sixth == 13_000 { "ok" } else { "failed" }
-    expect failed_probes(ask("status", "later")).join("")
+    expect lines_about(:failures, ask("status", "later")).join("")
       == if sixth == 13_000 {
         ""
       } else {
@@ -1539,7 +1551,7 @@ test "six readings may add up to 50 degrees in a minute and no more, even across
 
 test "a probe that sends once a minute may still fall by 45 degrees at each reading" {
   with_server(() => {
-    light_porcelain("top=p1")
+    light("spring", porcelain, "top=p1")
     send_each_minute(0, 10, it => 12_500 - 450 * it)
   })
 }
@@ -1549,7 +1561,7 @@ test "a probe that sends once a minute may still fall by 45 degrees at each read
 // Bottom flickers at 1200 until its spare comes, which reads 30 degrees low and is corrected after
 // two readings. Then that moves by a degree a minute toward `last`. Top flickers at `top`.
 fn fire_with_late_offset(top: Int, last: Int, minutes: Int) {
-  light_porcelain("top=p1 bottom=p2")
+  light("spring", porcelain, "top=p1 bottom=p2")
   expect ask("target top=40 bottom=3") == "ok"
   for minute in 0..=minutes {
     if minute == 11 { expect ask("replace bottom=p4") == "ok" }
@@ -1565,7 +1577,7 @@ test "correcting a spare doesn't get another shelf's sound probe set aside" {
   with_server(() => {
     fire_with_late_offset(12_300, 11_450, 60)
     reply = ask("ready")
-    expect failed_probes(reply).is_empty()
+    expect lines_about(:failures, reply).is_empty()
     expect row(reply, "top") == "top 1:00 26.63 40.00 66% 1:31 short"
     expect row(reply, "if") == "if held, shut off at 1:31"
   })
@@ -1576,15 +1588,11 @@ test "correcting a spare doesn't hide another shelf's dead probe" {
     fire_with_late_offset(11_700, 12_400, 90)
     reply = ask("lag")
     expect row(reply, "top") == "top - - left out: its probe failed"
-    expect failed_probes(reply) == ["probe p1 failed at 1:06: stuck at 1170.00"]
+    expect lines_about(:failures, reply) == ["probe p1 failed at 1:06: stuck at 1170.00"]
   })
 }
 
 // ## Silence before the finish
-
-fn silent_lines(reply: Str) -> List<Text> {
-  reply.lines().filter(it => it.contains(" no reading ")).map(it => Text(it))
-}
 
 fn both_silent_for(time: Str) -> List<Text> {
   ["top", "bottom"].map(
@@ -1594,7 +1602,7 @@ fn both_silent_for(time: Str) -> List<Text> {
 
 test "a finished firing says so if every probe went silent, also as the favorite" {
   with_server(() => {
-    light_porcelain("top=p1 bottom=p2")
+    light("spring", porcelain, "top=p1 bottom=p2")
     send_together(["p1", "p2"], 0, 60, it => 12_500 + it % 2)
     finish_after(5h)
     power_loss()
@@ -1602,56 +1610,57 @@ test "a finished firing says so if every probe went silent, also as the favorite
 
     status = ask("status", "later")
     expect row(status, "top") == "top p1 1:00 1250.00 39.03 0:00 1250.10"
-    expect silent_lines(status) == both_silent_for("4:00")
+    expect lines_about(:silence, status) == both_silent_for("4:00")
 
-    for line in ["favorite spring", "start summer c top=p1 bottom=p2"] {
+    for line in ["favorite spring", "start summer k top=p1 bottom=p2"] {
       expect ask(line, "later") == "ok"
     }
 
-    expect silent_lines(ask("compare", "later"))
+    expect lines_about(:silence, ask("compare", "later"))
       == both_silent_for("4:00").map(it => "in the favorite, {it}")
   })
 }
 
 test "a kiln that went silent before it did any heatwork hasn't cooled" {
   with_server(() => {
-    light_porcelain("top=p1 bottom=p2")
+    light("spring", porcelain, "top=p1 bottom=p2")
     send_together(["p1", "p2"], 0, 60, it => 9000 + it % 2)
     finish_after(5h)
-    expect silent_lines(ask("status")) == both_silent_for("4:00")
+    expect lines_about(:silence, ask("status")) == both_silent_for("4:00")
   })
 }
 
 test "the last readings may be 2 minutes before the finish, and no more" {
   with_server(() => {
-    light_porcelain("top=p1 bottom=p2")
+    light("spring", porcelain, "top=p1 bottom=p2")
     send_together(["p1", "p2"], 0, 60, it => 12_500 + it % 2)
     quiet = each(120s, 121s)
     finish_after(1h + quiet)
-    expect silent_lines(ask("status")) == if quiet == 120s { [] } else { both_silent_for("0:02") }
+    expect lines_about(:silence, ask("status"))
+      == if quiet == 120s { [] } else { both_silent_for("0:02") }
   })
 }
 
 test "a kiln that has cooled may be silent until the finish" {
   with_server(() => {
-    light_porcelain("top=p1 bottom=p2")
+    light("spring", porcelain, "top=p1 bottom=p2")
     send_together(["p1", "p2"], 0, 60, it => 12_500 + it % 2)
     send_together(["p1", "p2"], 61, 130, it => 12_500 - 50 * (it - 60))
     finish_after(5h)
-    expect silent_lines(ask("status")).is_empty()
+    expect lines_about(:silence, ask("status")).is_empty()
   })
 }
 
 test "a shelf hasn't cooled if a gap leaves it unsure that it had any heatwork" {
   with_server(() => {
-    light_porcelain("top=p1 bottom=p2")
+    light("spring", porcelain, "top=p1 bottom=p2")
     for probe in ["p1", "p2"] {
       expect [send(probe, 0, "1050"), send(probe, 7, "1000")] == ["ok", "ok"]
     }
 
     finish_after(10m)
     expect row(ask("status"), "top").starts_with("top p1 0:07 1000.00 0.00..")
-    expect silent_lines(ask("status")) == both_silent_for("0:03")
+    expect lines_about(:silence, ask("status")) == both_silent_for("0:03")
   })
 }
 
@@ -1689,7 +1698,7 @@ test "however a firing's readings end, just the shelves that may be short of hea
   finished_at: Step,
 ) {
   with_server(() => {
-    light_porcelain("0=0 1=1 2=2")
+    light("spring", porcelain, "0=0 1=1 2=2")
     for shelf, (ending, last) in shelves {
       for (step, tenths) in ending.readings(last) {
         expect send_at_step("{shelf}", step, tenths) == if tenths < 0 { "failed" } else { "ok" }
@@ -1707,8 +1716,9 @@ test "however a firing's readings end, just the shelves that may be short of hea
       expected.push("{shelf} had no reading for the last {time}, so its heatwork may be too low")
     }
 
-    expect silent_lines(ask("status")) == expected and ask("favorite spring") == "ok"
-    expect silent_lines(ask("compare")) == expected + expected.map(it => "in the favorite, {it}")
+    expect lines_about(:silence, ask("status")) == expected and ask("favorite spring") == "ok"
+    expect lines_about(:silence, ask("compare"))
+      == expected + expected.map(it => "in the favorite, {it}")
   })
 }
 
@@ -1718,13 +1728,12 @@ fn is_lost(minute: Int) -> Bool { minute is 57 | 58 | 77 | 78 }
 
 // The rows of `stages`, without their temperatures.
 fn stage_times(question: Str) -> List<Text> {
-  rows = ask(question).trim_suffix("\nok").lines().map(line => line.words().list()[..3].join(" "))
-  rows[1..]
+  rows(ask(question)).map(line => line.words().list()[..3].join(" "))
 }
 
 test "a level hold between two short gaps isn't a cooling or a climb" {
   with_server(() => {
-    light_porcelain("top=p1 bottom=p2")
+    light("spring", porcelain, "top=p1 bottom=p2")
     later = each(12_499, 12_501)
     for minute in 0..=120 {
       send_each_minute(minute, minute, it => 12_500 + it % 2)
@@ -1740,7 +1749,7 @@ test "a level hold between two short gaps isn't a cooling or a climb" {
 
 test "a slow climb between two short gaps is still a climb" {
   with_server(() => {
-    light_porcelain("top=p1")
+    light("spring", porcelain, "top=p1")
     for minute in 0..=240 {
       if not is_lost(minute) {
         send_each_minute(minute, minute, it => 12_000 + 2 * it + it % 2)
