@@ -461,15 +461,30 @@ test "a shelf has stages of its own, and the kiln's are those of most shelves" {
   })
 }
 
-fn send_tenths(probe: Str, minute: Int, tenths: Int) -> Text {
-  send(probe, minute, "{tenths / 10}.{tenths % 10}")
+fn send_tenths(probe: Str, minute: Int, tenths: Int, sender: Str = "probes") -> Text {
+  send(probe, minute, "{Degrees.units(10 * tenths)}", sender)
 }
 
-// Sends a reading each minute, both ends included.
-fn send_each_minute(first_minute: Int, last_minute: Int, tenths_at: fn(Int) -> Int) {
+// Each minute, both ends included, the probes send in turn, unless they have nothing to send. Every
+// answer has to be `ok`, except that a probe that's `failing` has to fail, and then stay failed.
+fn burn(
+  probes: Str,
+  first_minute: Int,
+  last_minute: Int,
+  tenths_at: fn(Str, Int) -> Int?,
+  failing: Str = "",
+  sender: Str = "probes",
+) {
+  var failed = ""
   for minute in first_minute..=last_minute {
-    expect send_tenths("p1", minute, tenths_at(minute)) == "ok"
+    for probe in probes.words() {
+      answer = send_tenths(probe, minute, tenths_at(probe, minute) else continue, sender)
+      if probe == failing and answer == "failed" { failed = probe }
+      expect answer == if probe == failed { "failed" } else { "ok" }
+    }
   }
+
+  expect failed == failing
 }
 
 // The rows of `stages` for a kiln that has one shelf.
@@ -482,7 +497,7 @@ fn stage_rows() -> List<Text> {
 // Fires one shelf, with a reading each minute, and returns the rows of `stages`.
 fn stages_of(minutes: Int, tenths_at: fn(Int) -> Int) -> List<Text> {
   light("spring", porcelain, "top=p1")
-  send_each_minute(0, minutes, tenths_at)
+  burn("p1", 0, minutes, (_, it) => tenths_at(it))
   stage_rows()
 }
 
@@ -612,7 +627,7 @@ test "a soak counts as holding time, in a firing and in the favorite" {
     _ = stages_of(320, stoked_peak)
     expect ask("finish") == "ok" and ask("favorite spring") == "ok"
     expect ask("start summer k 2020-03-01T00:00:00Z top=p1") == "ok"
-    send_each_minute(0, 320, stoked_peak)
+    burn("p1", 0, 320, (_, it) => stoked_peak(it))
     times = row(ask("compare"), "hold").words().map(it => Text(it))
     expect times[1] == times[2] and minutes_in(times[1]) >= 45
   })
@@ -634,8 +649,8 @@ test "a climb that slows down and carries on has no soak" {
 test "an outage in a soak is still a gap" {
   with_server(() => {
     light("spring", porcelain, "top=p1")
-    send_each_minute(0, 175, stoked_peak)
-    send_each_minute(185, 320, stoked_peak)
+    burn("p1", 0, 175, (_, it) => stoked_peak(it))
+    burn("p1", 185, 320, (_, it) => stoked_peak(it))
     expect stage_rows().has("gap 2:55 3:05 - -")
   })
 }
@@ -675,25 +690,14 @@ test "a shelf isn't said to lag, or to keep pace, if that depends on another's g
   })
 }
 
-// Each minute, top and then the other shelves send. Returns top's last answer.
-fn fire_three(minutes: Int, tenths_at: fn(Int) -> [Int; 3]) -> Text {
-  light("spring", porcelain)
-  var answer = ""
-  for minute in 0..=minutes {
-    tenths = tenths_at(minute)
-    answer = send_tenths("p1", minute, tenths[0])
-    expect send_tenths("p2", minute, tenths[1]) == "ok"
-    expect send_tenths("p3", minute, tenths[2]) == "ok"
-  }
-
-  answer
+fn dead_top(probe: Str, minute: Int) -> Int {
+  if probe == "p1" { 220 + minute % 2 } else { climbing(minute) }
 }
-
-fn dead_top(minute: Int) -> [Int; 3] { [220 + minute % 2, 220 + 30 * minute, 220 + 30 * minute] }
 
 test "a dead probe whose last digit flickers is named, and its shelf doesn't lag" {
   with_server(() => {
-    expect fire_three(420, dead_top) == "failed"
+    light("spring", porcelain)
+    burn("p1 p2 p3", 0, 420, dead_top, failing: "p1")
     reply = ask("lag")
     expect row(reply, "top") == "top - - left out: its probe failed"
     expect row(reply, "middle") == "middle 18.01 100% keeps pace"
@@ -705,12 +709,7 @@ test "a dead probe whose last digit flickers is named, and its shelf doesn't lag
 test "a dead probe is named even if all of its readings came before the other shelves'" {
   with_server(() => {
     light("spring", porcelain)
-    for shelf, probe in ["p1", "p2", "p3"] {
-      for minute in 0..=60 {
-        expect send_tenths(probe, minute, dead_top(minute)[shelf]) == "ok"
-      }
-    }
-
+    for probe in ["p1", "p2", "p3"] { burn(probe, 0, 60, dead_top) }
     expect ask(each("finish", "replace top=p4")) == "ok"
     expect lines_about(:failures, ask("lag")) == ["probe p1 failed at 1:00: stuck at 22.00"]
   })
@@ -718,7 +717,8 @@ test "a dead probe is named even if all of its readings came before the other sh
 
 test "a spare isn't checked for a jump against a flickering probe's readings" {
   with_server(() => {
-    _ = fire_three(35, dead_top)
+    light("spring", porcelain)
+    burn("p1 p2 p3", 0, 35, dead_top, failing: "p1")
     expect ask("replace top=p4") == "ok"
     expect send("p4", 36, each("130.0", "900.0")) == "ok"
     expect lines_about(:failures, ask("status")) == ["probe p1 failed at 0:30: stuck at 22.00"]
@@ -727,7 +727,11 @@ test "a spare isn't checked for a jump against a flickering probe's readings" {
 
 test "a stuck probe's shelf is still left out while its spare has sent nothing" {
   with_server(() => {
-    _ = fire_three(35, it => [12_500 + it % 2, 12_000 - 20 * it, 12_000 - 20 * it])
+    light("spring", porcelain)
+    burn("p1 p2 p3", 0, 35, failing: "p1", tenths_at: (probe, it) => {
+      if probe == "p1" { 12_500 + it % 2 } else { 12_000 - 20 * it }
+    })
+
     before = ask("lag")
     expect row(before, "middle") == "middle 3.23 100% keeps pace"
     expect ask("replace top=p4") == "ok"
@@ -741,7 +745,8 @@ test "a stuck probe's shelf is still left out while its spare has sent nothing" 
 
 test "a stuck probe's shelf rejoins the comparison at its spare's first reading" {
   with_server(() => {
-    _ = fire_three(35, dead_top)
+    light("spring", porcelain)
+    burn("p1 p2 p3", 0, 35, dead_top, failing: "p1")
     expect ask("replace top=p4") == "ok" and send("p4", 36, "130.0") == "ok"
     expect row(ask("lag"), "top") == "top 0.00 - keeps pace"
   })
@@ -749,7 +754,8 @@ test "a stuck probe's shelf rejoins the comparison at its spare's first reading"
 
 test "a still probe isn't stuck if only half of the other shelves move away" {
   with_server(() => {
-    expect fire_three(120, it => [11_100 + it % 2, 11_100 + 10 * it, 11_100 + it % 2]) == "ok"
+    light("spring", porcelain)
+    burn("p1 p2 p3", 0, 120, (probe, it) => 11_100 + if probe == "p2" { 10 * it } else { it % 2 })
     reply = ask("lag")
     expect row(reply, "top") == "top 3.40 21% lags" and lines_about(:failures, reply).is_empty()
     expect row(reply, "bottom") == "bottom 3.40 21% lags"
@@ -759,10 +765,7 @@ test "a still probe isn't stuck if only half of the other shelves move away" {
 test "a still probe isn't stuck if the other shelf is catching up with it" {
   with_server(() => {
     light("spring", porcelain, "top=p1 middle=p2")
-    for minute in 0..=160 {
-      expect send_tenths("p1", minute, 9500 + minute % 2) == "ok"
-      expect send_tenths("p2", minute, 8700 + 5 * minute) == "ok"
-    }
+    burn("p1 p2", 0, 160, (probe, it) => if probe == "p1" { 9500 + it % 2 } else { 8700 + 5 * it })
   })
 }
 
@@ -897,14 +900,15 @@ fn rising(minute: Int) -> Int { 11_000 + 10 * minute }
 
 test "a spare that agrees with the other shelves isn't set aside for a jump from a false reading" {
   with_server(() => {
-    _ = fire_three(30, it => [rising(it); 3])
-    send_together(["p2", "p3"], 31, 89, rising)
+    light("spring", porcelain)
+    burn("p1 p2 p3", 0, 30, (_, it) => rising(it))
+    burn("p2 p3", 31, 89, (_, it) => rising(it))
     for (minute, degrees, answer) in [(90, "0.0", "ok"), (91, "1191.0", "failed")] {
       expect send("p1", minute, degrees) == answer
-      send_together(["p2", "p3"], minute, minute, rising)
+      burn("p2 p3", minute, minute, (_, it) => rising(it))
     }
 
-    send_together(["p2", "p3"], 92, 95, rising)
+    burn("p2 p3", 92, 95, (_, it) => rising(it))
     expect ask("replace top=p4") == "ok"
     first = each("1196.0", "1145.0", "1144.9")
     var failures: List<Text> = ["probe p1 failed at 1:31: jumped from 0.00 to 1191.00"]
@@ -919,8 +923,12 @@ test "a spare that agrees with the other shelves isn't set aside for a jump from
 
 test "a cold spare that only agrees with the probe that failed is still set aside" {
   with_server(() => {
-    answer = fire_three(31, it => [if it < 31 { rising(it) } else { 250 }, rising(it), rising(it)])
-    expect answer == "failed" and ask("replace top=p4") == "ok"
+    light("spring", porcelain)
+    burn("p1 p2 p3", 0, 31, failing: "p1", tenths_at: (probe, it) => {
+      if probe == "p1" and it == 31 { 250 } else { rising(it) }
+    })
+
+    expect ask("replace top=p4") == "ok"
     expect send("p4", 32, "25.0") == "failed"
     expect lines_about(:failures, ask("status"))[1]
       == "probe p4 failed at 0:32: jumped from 1130.00 to 25.00"
@@ -928,21 +936,6 @@ test "a cold spare that only agrees with the probe that failed is still set asid
 }
 
 // ## Spoiled shelves
-
-// Each minute, the probes send in turn.
-fn send_together(
-  probes: [Str],
-  first_minute: Int,
-  last_minute: Int,
-  tenths_at: fn(Int) -> Int,
-  sender: Str = "probes",
-) {
-  for minute in first_minute..=last_minute {
-    for probe in probes {
-      expect send(probe, minute, "{Degrees.units(10 * tenths_at(minute))}", sender) == "ok"
-    }
-  }
-}
 
 const spoiled = "a stuck probe's readings were counted"
 
@@ -954,16 +947,21 @@ fn expect_top_spoiled(others: Str) {
     == ["top has a stuck probe's readings in its heatwork"]
 }
 
-fn cooling(minute: Int) -> Int { 12_500 - 30 * minute }
+fn cooling(minute: Int, from: Int = 12_500) -> Int { from - 30 * minute }
 
-fn cool_with_top_stuck() {
-  expect fire_three(35, it => [12_500 + it % 2, cooling(it), cooling(it)]) == "failed"
+// Top's probe sticks while the kiln cools from these tenths of a degree, and a spare takes over.
+fn cool_with_top_stuck(from: Int = 12_500) {
+  burn("p1 p2 p3", 0, 35, failing: "p1", tenths_at: (probe, it) => {
+    if probe == "p1" { from + it % 2 } else { cooling(it, from) }
+  })
+
   expect ask("replace top=p4") == "ok"
-  send_together(["p4", "p2", "p3"], 36, 60, cooling)
+  burn("p4 p2 p3", 36, 60, (_, it) => cooling(it, from))
 }
 
 test "sound shelves don't lag behind what a stuck probe read" {
   with_server(() => {
+    light("spring", porcelain)
     cool_with_top_stuck()
     expect_top_spoiled("9.16 100% keeps pace")
     expect row(ask("status"), "top").starts_with("top p4 1:00 1070.00 19.88..25.50 ")
@@ -972,6 +970,7 @@ test "sound shelves don't lag behind what a stuck probe read" {
 
 test "a good firing isn't behind what a stuck probe read in the favorite" {
   with_server(() => {
+    light("spring", porcelain)
     cool_with_top_stuck()
     expect ask("finish") == "ok" and ask("favorite spring") == "ok"
     power_loss()
@@ -979,7 +978,7 @@ test "a good firing isn't behind what a stuck probe read in the favorite" {
 
     udp_connect_to("again", 8091)
     expect ask("start summer k 2020-03-01T00:00:00Z top=p1 middle=p2 bottom=p3", "later") == "ok"
-    send_together(["p1", "p2", "p3"], 0, 60, cooling, "again")
+    burn("p1 p2 p3", 0, 60, (_, it) => cooling(it), sender: "again")
     reply = ask("compare", "later")
     expect row(reply, "top") == "top - - - - left out: in the favorite, {spoiled}"
     for shelf in ["middle", "bottom"] {
@@ -995,10 +994,13 @@ fn peak(minute: Int) -> Int { min(11_000 + 15 * minute, 12_800 - 30 * (minute - 
 
 test "a shelf doesn't lag because its probe stuck low" {
   with_server(() => {
-    answer =
-      fire_three(118, it => [if it < 80 { peak(it) } else { 12_200 + it % 2 }, peak(it), peak(it)])
-    expect answer == "failed" and ask("replace top=p4") == "ok"
-    send_together(["p4", "p2", "p3"], 119, 180, peak)
+    light("spring", porcelain)
+    burn("p1 p2 p3", 0, 118, failing: "p1", tenths_at: (probe, it) => {
+      if probe == "p1" and it >= 80 { 12_200 + it % 2 } else { peak(it) }
+    })
+
+    expect ask("replace top=p4") == "ok"
+    burn("p4 p2 p3", 119, 180, (_, it) => peak(it))
     expect_top_spoiled("51.23 100% keeps pace")
   })
 }
@@ -1007,8 +1009,10 @@ fn climbing(minute: Int) -> Int { 220 + 30 * minute }
 
 test "a shelf rejoins if its dead probe was found before the kiln did any heatwork" {
   with_server(() => {
-    expect fire_three(35, dead_top) == "failed" and ask("replace top=p4") == "ok"
-    send_together(["p4", "p2", "p3"], 36, 420, climbing)
+    light("spring", porcelain)
+    burn("p1 p2 p3", 0, 35, dead_top, failing: "p1")
+    expect ask("replace top=p4") == "ok"
+    burn("p4 p2 p3", 36, 420, (_, it) => climbing(it))
     for shelf in ["top", "middle", "bottom"] {
       expect row(ask("lag"), shelf) == "{shelf} 18.01 100% keeps pace"
     }
@@ -1019,8 +1023,10 @@ test "a shelf rejoins if its dead probe was found before the kiln did any heatwo
 
 test "it also rejoins if the spare only comes once the kiln is hot" {
   with_server(() => {
-    expect fire_three(359, dead_top) == "failed" and ask("replace top=p4") == "ok"
-    send_together(["p4", "p2", "p3"], 360, 420, climbing)
+    light("spring", porcelain)
+    burn("p1 p2 p3", 0, 359, dead_top, failing: "p1")
+    expect ask("replace top=p4") == "ok"
+    burn("p4 p2 p3", 360, 420, (_, it) => climbing(it))
     expect row(ask("lag"), "top") == "top 17.72..1838.44 98..10208% keeps pace"
     expect lines_about(:spoilage, ask("status")).is_empty()
   })
@@ -1029,10 +1035,13 @@ test "it also rejoins if the spare only comes once the kiln is hot" {
 test "a hot shelf rejoins after a probe that only repeated itself, jumped or read out of range" {
   with_server(() => {
     tenths = each(cooling(10), 250, 19_000)
-    answer =
-      fire_three(25, it => [if it <= 10 { cooling(it) } else { tenths }, cooling(it), cooling(it)])
-    expect answer == "failed" and ask("replace top=p4") == "ok"
-    send_together(["p4", "p2", "p3"], 26, 30, cooling)
+    light("spring", porcelain)
+    burn("p1 p2 p3", 0, 25, failing: "p1", tenths_at: (probe, it) => {
+      if probe == "p1" and it > 10 { tenths } else { cooling(it) }
+    })
+
+    expect ask("replace top=p4") == "ok"
+    burn("p4 p2 p3", 26, 30, (_, it) => cooling(it))
     expect not ask("lag").contains("left out") and lines_about(:spoilage, ask("status")).is_empty()
   })
 }
@@ -1040,21 +1049,22 @@ test "a hot shelf rejoins after a probe that only repeated itself, jumped or rea
 test "late readings spoil a shelf that had rejoined" {
   with_server(() => {
     light("spring", porcelain)
-    send_each_minute(0, 400, it => 220 + it % 2)
-    send_together(["p2", "p3"], 0, 60, climbing)
+    burn("p1", 0, 400, (_, it) => 220 + it % 2)
+    burn("p2 p3", 0, 60, (_, it) => climbing(it))
     expect ask("replace top=p4") == "ok"
-    send_together(["p4"], 401, 420, climbing)
+    burn("p4", 401, 420, (_, it) => climbing(it))
     expect row(ask("lag"), "top") == "top 13.05 - no other shelf to compare with"
 
-    send_together(["p2", "p3"], 61, 420, climbing)
+    burn("p2 p3", 61, 420, (_, it) => climbing(it))
     expect_top_spoiled("18.01 100% keeps pace")
   })
 }
 
 test "a spoiled shelf stays out, whatever becomes of its spares" {
   with_server(() => {
+    light("spring", porcelain)
     cool_with_top_stuck()
-    send_together(["p2", "p3"], 61, 90, cooling)
+    burn("p2 p3", 61, 90, (_, it) => cooling(it))
     expect row(ask("lag"), "top") == "top - - left out: {spoiled}"
 
     expect send("p4", 90, "-999") == "failed"
@@ -1063,7 +1073,7 @@ test "a spoiled shelf stays out, whatever becomes of its spares" {
 
     expect ask("replace top=p5") == "ok"
     expect row(ask("lag"), "top") == "top - - left out: {spoiled}"
-    send_together(["p5", "p2", "p3"], 91, 100, cooling)
+    burn("p5 p2 p3", 91, 100, (_, it) => cooling(it))
     expect row(ask("lag"), "top") == "top - - left out: {spoiled}"
   })
 }
@@ -1071,16 +1081,11 @@ test "a spoiled shelf stays out, whatever becomes of its spares" {
 // ## Targets
 
 // What p1, p2 and p3 read in this minute, if they flicker at these tenths of a degree.
-fn flickering(minute: Int, top: Int = 12_500, bottom: Int = 11_200) -> [Int?; 3] {
-  [top + minute % 2, 12_500 + minute % 2, bottom + minute % 2]
-}
-
-// Each minute, p1, p2 and p3 send in turn, unless they have nothing to send.
-fn burn(first_minute: Int, last_minute: Int, tenths_at: fn(Int) -> [Int?; 3]) {
-  for minute in first_minute..=last_minute {
-    for index, tenths in tenths_at(minute) {
-      expect send_tenths("p{index + 1}", minute, tenths else continue) is "ok" | "failed"
-    }
+fn flickering(probe: Str, minute: Int, top: Int = 12_500, bottom: Int = 11_200) -> Int {
+  minute % 2 + match probe {
+    "p1" => top
+    "p3" => bottom
+    else => 12_500
   }
 }
 
@@ -1095,7 +1100,7 @@ fn ready(connection: Str = "master") -> List<Text> {
 test "the master reads how far each shelf is from its target, also after a restart" {
   with_server(() => {
     light("spring", stepped)
-    burn(0, 30, it => flickering(it))
+    burn("p1 p2 p3", 0, 30, (probe, it) => flickering(probe, it))
     expect ready() == [
       "top 0:30 30.00 - - - no target",
       "middle 0:30 30.00 - - - no target",
@@ -1120,13 +1125,13 @@ test "it's time to shut off once the last shelf has reached its target" {
   with_server(() => {
     light("spring", stepped)
     expect ask("target top=40 middle=58.5 bottom=30") == "ok"
-    burn(0, 44, it => flickering(it))
+    burn("p1 p2 p3", 0, 44, (probe, it) => flickering(probe, it))
     expect ready()[0] == "top 0:44 44.00 40.00 110% - reached"
-    burn(45, 45, it => flickering(it))
+    burn("p1 p2 p3", 45, 45, (probe, it) => flickering(probe, it))
     expect ready()[0] == "top 0:45 45.00 40.00 112% - over"
-    burn(46, 59, it => flickering(it))
+    burn("p1 p2 p3", 46, 59, (probe, it) => flickering(probe, it))
     expect ready()[3..] == ["if held, shut off at 1:00", "top would be over by then"]
-    burn(60, 60, it => flickering(it))
+    burn("p1 p2 p3", 60, 60, (probe, it) => flickering(probe, it))
     expect ready() == [
       "top 1:00 60.00 40.00 150% - over",
       "middle 1:00 60.00 58.50 102% - reached",
@@ -1139,7 +1144,7 @@ test "it's time to shut off once the last shelf has reached its target" {
 test "there's no shut-off time while a shelf that counts might need over 24 hours" {
   with_server(() => {
     light("spring", stepped)
-    burn(0, 30, it => flickering(it, bottom: 9000))
+    burn("p1 p2 p3", 0, 30, (probe, it) => flickering(probe, it, bottom: 9000))
     expect ask("target top=1470 middle=1470.01 bottom=5") == "ok"
     expect ready() == [
       "top 0:30 30.00 1470.00 2% 24:30 short",
@@ -1155,10 +1160,8 @@ test "there's no shut-off time while a shelf that counts might need over 24 hour
 
 // p1 sends nothing from 0:11 to 0:19.
 fn burn_with_gap() {
-  burn(0, 30, minute => {
-    var tenths = flickering(minute, top: 11_750)
-    if 11 <= minute <= 19 { tenths[0] = none }
-    tenths
+  burn("p1 p2 p3", 0, 30, (probe, minute) => {
+    if probe == "p1" and 11 <= minute <= 19 { none } else { flickering(probe, minute, top: 11_750) }
   })
 }
 
@@ -1174,17 +1177,10 @@ test "a gap makes the time a range" {
   })
 }
 
-// Top's probe sticks while the kiln cools, and a spare takes over.
-fn burn_with_top_stuck() {
-  burn(0, 35, it => [13_900 + it % 2, 13_900 - 30 * it, 13_900 - 30 * it])
-  expect ask("replace top=p4") == "ok"
-  send_together(["p4", "p2", "p3"], 36, 60, it => 13_900 - 30 * it)
-}
-
 test "a spoiled shelf doesn't count, and the advice says so" {
   with_server(() => {
     light("dead", stepped)
-    burn_with_top_stuck()
+    cool_with_top_stuck(from: 13_900)
     expect ask("target top=55 middle=55 bottom=55") == "ok"
     expect ready() == [
       "top - - - - - left out: {spoiled}",
@@ -1249,16 +1245,15 @@ test "when several people set targets at once, none is lost, and none is half se
 test "targets are copied from the shelves that were still reading, and outlive that firing" {
   with_server(() => {
     light("old", stepped)
-    burn(0, 60, minute => {
-      var tenths = flickering(minute)
-      if minute == 55 { tenths[0] = 250 }
-      if minute > 40 { tenths[1] = none }
-      tenths
+    burn("p1 p2 p3", 0, 60, failing: "p1", tenths_at: (probe, minute) => match (probe, minute) {
+      ("p1", 55) => 250
+      ("p2", 41..=60) => none
+      else => flickering(probe, minute)
     })
 
     expect lines_about(:failures, ask("status")).size == 1 and ask("finish") == "ok"
     light("new", stepped)
-    burn(0, 30, it => flickering(it))
+    burn("p1 p2 p3", 0, 30, (probe, it) => flickering(probe, it))
     for line in ["target middle=10", "target old 0:50", "forget old"] { expect ask(line) == "ok" }
     expect ready() == [
       "top 0:30 30.00 50.00 60% 0:50 short",
@@ -1275,7 +1270,7 @@ test "a copied range stays a range, and has to be reached at its high end" {
     burn_with_gap()
     expect ask("finish") == "ok"
     light("new", stepped)
-    burn(0, 30, it => flickering(it, top: 11_750))
+    burn("p1 p2 p3", 0, 30, (probe, it) => flickering(probe, it, top: 11_750))
     expect ask("target gappy 0:30") == "ok"
     expect ready() == [
       "top 0:30 22.51 20.46..24.56 91..111% 0:30..0:33 unsure, because of a gap",
@@ -1284,16 +1279,16 @@ test "a copied range stays a range, and has to be reached at its high end" {
       "if held, shut off at 0:30..0:33",
     ]
 
-    burn(31, 32, it => flickering(it, top: 11_750))
+    burn("p1 p2 p3", 31, 32, (probe, it) => flickering(probe, it, top: 11_750))
     expect ready()[3] == "if held, shut off at 0:32..0:33"
-    burn(33, 33, it => flickering(it, top: 11_750))
+    burn("p1 p2 p3", 33, 33, (probe, it) => flickering(probe, it, top: 11_750))
     expect ready()[3..] == ["shut off now"]
   })
 }
 
 fn fire_dead() {
   light("dead", stepped)
-  burn_with_top_stuck()
+  cool_with_top_stuck(from: 13_900)
   expect ask("finish") == "ok"
 }
 
@@ -1301,7 +1296,7 @@ test "no target is copied from a spoiled shelf" {
   with_server(() => {
     fire_dead()
     light("new", stepped)
-    burn(0, 30, it => flickering(it))
+    burn("p1 p2 p3", 0, 30, (probe, it) => flickering(probe, it))
     expect ask("target dead 1:00") == "ok"
     expect ready() == [
       "top 0:30 30.00 - - - no target",
@@ -1317,10 +1312,10 @@ test "a target that's refused changes nothing" {
   with_server(() => {
     fire_dead()
     light("spring", porcelain, "top=p1")
-    send_each_minute(0, 30, it => 12_500 + it % 2)
+    burn("p1", 0, 30, (_, it) => 12_500 + it % 2)
     expect ask("finish") == "ok"
     light("new", stepped)
-    burn(0, 30, it => flickering(it, bottom: 9000))
+    burn("p1 p2 p3", 0, 30, (probe, it) => flickering(probe, it, bottom: 9000))
     expect ask("target top=1470") == "ok"
     before = ready()
     refusals: List<(Str, Refusal)> = [
@@ -1392,7 +1387,7 @@ test "an offset lasts through a restart and a finish, and a later one leaves tha
     light("one", stepped)
     power_loss()
     start([])
-    burn(0, 30, it => flickering(it, bottom: 11_600))
+    burn("p1 p2 p3", 0, 30, (probe, it) => flickering(probe, it, bottom: 11_600))
     status = ask("status", "later")
     expect row(status, "bottom") == "bottom p3 0:30 1200.00 30.00 0:00 1200.10"
     expect row(status, "top") == "top p1 0:30 1250.00 30.00 0:00 1250.10"
@@ -1403,7 +1398,7 @@ test "an offset lasts through a restart and a finish, and a later one leaves tha
     for line in ["favorite one", "offset p3=-40"] { expect ask(line, "later") == "ok" }
     expect ask("status one", "later").lines()[1..5] == status.lines()[1..5]
     light("two", stepped, connection: "later")
-    burn(0, 30, it => flickering(it, bottom: 11_600))
+    burn("p1 p2 p3", 0, 30, (probe, it) => flickering(probe, it, bottom: 11_600))
     expect ask("target one 0:30", "later") == "ok"
     expect ready("later")[2] == "bottom 0:30 15.00 30.00 50% 1:00 short"
     expect row(ask("compare", "later"), "bottom") == "bottom 0:30 15.00 30.00 50% behind"
@@ -1413,11 +1408,16 @@ test "an offset lasts through a restart and a finish, and a later one leaves tha
 test "an offset that's set during a firing only corrects the readings that arrive afterward" {
   with_server(() => {
     light("one", stepped)
-    burn(0, 30, it => flickering(it, bottom: 11_200 + 10 * it - it % 2))
+    burn("p1 p2 p3", 0, 30, (probe, it) => flickering(probe, it, bottom: 11_200 + 10 * it - it % 2))
     set_offsets("p3=-20")
     expect row(ask("status"), "bottom") == "bottom p3 0:30 1150.00 15.00 0:00 1150.00"
     expect send("p3", 30, "1150.0") == "old"
-    burn(31, 50, it => flickering(it, bottom: 11_200 + 10 * it - it % 2))
+    burn(
+      "p1 p2 p3",
+      31,
+      50,
+      (probe, it) => flickering(probe, it, bottom: 11_200 + 10 * it - it % 2),
+    )
     expect row(ask("status"), "bottom") == "bottom p3 0:50 1150.00 25.00 0:00 1150.00"
   })
 }
@@ -1426,11 +1426,11 @@ test "an offset goes with its probe, and not with the shelf" {
   with_server(() => {
     set_offsets("p1=10 p4=-20.25")
     light("one", stepped)
-    burn(0, 15, it => flickering(it, top: 12_400, bottom: 12_500))
+    burn("p1 p2 p3", 0, 15, (probe, it) => flickering(probe, it, top: 12_400, bottom: 12_500))
     expect ask("replace top=p4") == "ok"
     for minute in 16..=30 {
       expect send("p4", minute, if minute % 2 == 0 { "1270.25" } else { "1270.35" }) == "ok"
-      send_together(["p2", "p3"], minute, minute, it => 12_500 + it % 2)
+      burn("p2 p3", minute, minute, (_, it) => 12_500 + it % 2)
     }
 
     expect row(ask("status"), "top") == "top p4 0:30 1250.00 30.00 0:00 1250.10"
@@ -1477,7 +1477,7 @@ test "a change of offset isn't a jump, and doesn't hide one" {
   with_server(() => {
     set_offsets("p1=-50 p2=50")
     light("one", stepped)
-    burn(0, 10, it => flickering(it))
+    burn("p1 p2 p3", 0, 10, (probe, it) => flickering(probe, it))
     set_offsets("p1=50 p2=-10")
     power_loss()
     start([])
@@ -1493,9 +1493,9 @@ test "a change of offset isn't a jump, and doesn't hide one" {
 test "a probe that repeats itself is still stuck after a change of offset, and none of that counts" {
   with_server(() => {
     light("one", stepped)
-    send_each_minute(0, 10, _ => 12_500)
+    burn("p1", 0, 10, (_, _) => 12_500)
     set_offsets("p1=8")
-    send_each_minute(11, 14, _ => 12_500)
+    burn("p1", 11, 14, (_, _) => 12_500)
     expect send("p1", 15, "1250") == "failed"
     expect row(ask("status"), "top") == "top p1 0:00 1250.00 0.00 0:00 1250.00"
     expect lines_about(:failures, ask("status")) == ["probe p1 failed at 0:15: stuck at 1258.00"]
@@ -1552,7 +1552,7 @@ test "six readings may add up to 50 degrees in a minute and no more, even across
 test "a probe that sends once a minute may still fall by 45 degrees at each reading" {
   with_server(() => {
     light("spring", porcelain, "top=p1")
-    send_each_minute(0, 10, it => 12_500 - 450 * it)
+    burn("p1", 0, 10, (_, it) => 12_500 - 450 * it)
   })
 }
 
@@ -1603,7 +1603,7 @@ fn both_silent_for(time: Str) -> List<Text> {
 test "a finished firing says so if every probe went silent, also as the favorite" {
   with_server(() => {
     light("spring", porcelain, "top=p1 bottom=p2")
-    send_together(["p1", "p2"], 0, 60, it => 12_500 + it % 2)
+    burn("p1 p2", 0, 60, (_, it) => 12_500 + it % 2)
     finish_after(5h)
     power_loss()
     start([])
@@ -1624,7 +1624,7 @@ test "a finished firing says so if every probe went silent, also as the favorite
 test "a kiln that went silent before it did any heatwork hasn't cooled" {
   with_server(() => {
     light("spring", porcelain, "top=p1 bottom=p2")
-    send_together(["p1", "p2"], 0, 60, it => 9000 + it % 2)
+    burn("p1 p2", 0, 60, (_, it) => 9000 + it % 2)
     finish_after(5h)
     expect lines_about(:silence, ask("status")) == both_silent_for("4:00")
   })
@@ -1633,7 +1633,7 @@ test "a kiln that went silent before it did any heatwork hasn't cooled" {
 test "the last readings may be 2 minutes before the finish, and no more" {
   with_server(() => {
     light("spring", porcelain, "top=p1 bottom=p2")
-    send_together(["p1", "p2"], 0, 60, it => 12_500 + it % 2)
+    burn("p1 p2", 0, 60, (_, it) => 12_500 + it % 2)
     quiet = each(120s, 121s)
     finish_after(1h + quiet)
     expect lines_about(:silence, ask("status"))
@@ -1644,8 +1644,8 @@ test "the last readings may be 2 minutes before the finish, and no more" {
 test "a kiln that has cooled may be silent until the finish" {
   with_server(() => {
     light("spring", porcelain, "top=p1 bottom=p2")
-    send_together(["p1", "p2"], 0, 60, it => 12_500 + it % 2)
-    send_together(["p1", "p2"], 61, 130, it => 12_500 - 50 * (it - 60))
+    burn("p1 p2", 0, 60, (_, it) => 12_500 + it % 2)
+    burn("p1 p2", 61, 130, (_, it) => 12_500 - 50 * (it - 60))
     finish_after(5h)
     expect lines_about(:silence, ask("status")).is_empty()
   })
@@ -1735,11 +1735,10 @@ test "a level hold between two short gaps isn't a cooling or a climb" {
   with_server(() => {
     light("spring", porcelain, "top=p1 bottom=p2")
     later = each(12_499, 12_501)
-    for minute in 0..=120 {
-      send_each_minute(minute, minute, it => 12_500 + it % 2)
-      if is_lost(minute) { continue }
-      send_together(["p2"], minute, minute, it => (if it < 65 { 12_500 } else { later }) + it % 2)
-    }
+    burn("p1 p2", 0, 120, (probe, it) => {
+      if probe == "p2" and is_lost(it) { return none }
+      it % 2 + if probe == "p2" and it >= 65 { later } else { 12_500 }
+    })
 
     expect ask("finish") == "ok" and stage_times("stages") == ["hold 0:00 2:00"]
     expect stage_times("stages spring bottom")
@@ -1750,12 +1749,7 @@ test "a level hold between two short gaps isn't a cooling or a climb" {
 test "a slow climb between two short gaps is still a climb" {
   with_server(() => {
     light("spring", porcelain, "top=p1")
-    for minute in 0..=240 {
-      if not is_lost(minute) {
-        send_each_minute(minute, minute, it => 12_000 + 2 * it + it % 2)
-      }
-    }
-
+    burn("p1", 0, 240, (_, it) => if is_lost(it) { none } else { 12_000 + 2 * it + it % 2 })
     expect ask("finish") == "ok"
     expect stage_times("stages spring top")
       == ["climb 0:00 0:55", "gap 0:55 1:00", "climb 1:00 1:15", "gap 1:15 1:20", "climb 1:20 4:00"]
