@@ -1,11 +1,7 @@
 import ./firing { Placement }
 import ./history { History }
-import ./samples { straight_curve }
+import ./samples { exactly, range, straight_curve }
 import ./units { Degrees, Elapsed, Name }
-
-fn range(low: Int, high: Int) -> Heatwork { Heatwork { low, high } }
-
-fn exactly(work: Int) -> Heatwork { range(work, work) }
 
 expect pace(exactly(899), exactly(1000)) == :lags
 expect pace(exactly(900), exactly(1000)) == :keeps_pace

@@ -1,18 +1,18 @@
 // The proofs about a still probe take the history's word for what the other shelves read.
 import ./units { Celsius, Elapsed }
 
-type Shelf = Int where 0 <= it <= 1
+type ShelfNumber = Int where 0 <= it <= 1
 
 // Times are in steps of 100 seconds, so that they often meet each other and the end of a period.
 type Steps = Int where 1 <= it <= 7
 
 type Change =
-  | add(Shelf, Steps)
-  | add_two(Shelf, Steps)
-  | add_step(Shelf, Steps)
-  | add_spare(Shelf, Steps)
-  | forget_last(Shelf, Steps)
-  | forget_within(Shelf, low: Steps, width: Steps)
+  | add(ShelfNumber, Steps)
+  | add_two(ShelfNumber, Steps)
+  | add_step(ShelfNumber, Steps)
+  | add_spare(ShelfNumber, Steps)
+  | forget_last(ShelfNumber, Steps)
+  | forget_within(ShelfNumber, low: Steps, width: Steps)
 
 // A change of offset, or with no `step`, the first reading of a new probe.
 data Event { at: Int, step: Degrees? }
@@ -25,7 +25,7 @@ fn plain_as_of(reading: Reading, steps: [Event], until: Int) -> Degrees {
 
 fn expect_same_ends(
   history: History,
-  shelf: Shelf,
+  shelf: ShelfNumber,
   readings: [Reading],
   steps: [Event],
   until: Int,

@@ -5,6 +5,7 @@ import server/scenarios {
   write_bytes,
 }
 import ./refusal { Refusal }
+import ./samples { lit_at }
 import ./units { Degrees }
 
 with scenarios
@@ -112,9 +113,6 @@ test "when two people start a firing at once, only one succeeds" {
 }
 
 // ## Readings
-
-// 2020-03-01T00:00:00Z, which is before the simulated clock's first moment.
-const lit_at = 1_583_020_800
 
 // Starts a firing at `lit_at`, on a curve that's saved as `k`.
 fn light(

@@ -1,8 +1,5 @@
 import ./curve { PerHour }
-
-fn range(low: Int, high: Int) -> Heatwork { Heatwork { low, high } }
-
-fn exactly(work: Int) -> Heatwork { range(work, work) }
+import ./samples { exactly, range }
 
 // It does 10 of work each second.
 fn course(heatwork: Heatwork, target: Heatwork, at: Elapsed = 600) -> Course {

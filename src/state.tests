@@ -1,11 +1,16 @@
 // Fires three shelves, and checks their probes and saved marks against plain readings of the rules.
 import ./heatwork { Heatwork }
 import ./probe { Fault }
-import ./protocol { Query }
 import ./reports
-import ./samples { straight_curve }
+import ./samples { exactly, lit_at }
+import ./tests/rig { Correction, flicker, name_of, Rig, ShelfNumber }
 import ./target { Amount }
 import ./units { Celsius, Degrees, Reading }
+
+// Other modules' tests can't reach State's private fields.
+pub fn empty_state() -> State { State {} }
+
+pub fn history_of(state: State) -> read History { state.history }
 
 type Change = Int where -40 <= it <= 40  // in tenths of a degree, each minute
 type Minutes = Int where 1 <= it <= 45
@@ -22,28 +27,6 @@ fn Motion.change(self, minute: Int) -> Int? {
     :moves(change) => change
     :silent => none
   }
-}
-
-const lit_at = 1_583_020_800
-
-fn three_shelves() -> State {
-  var state = State {}
-  state.set_curve("c", straight_curve())
-  placements = List.filled_by(3, it => Placement { shelf: Name("{it}"), probe: Name("{it}") })
-  now = Moment.from_seconds(lit_at)
-  state.start(Start { name: "f", curve: "c", since: none, placements }, now)
-  state
-}
-
-fn State.send(edit self, probe: Int, minute: Int, tenths: Int) -> Answer {
-  @send_at(probe, 60 * minute, tenths)
-}
-
-fn State.send_at(edit self, probe: Int, second: Int, tenths: Int) -> Answer {
-  time = lit_at + second
-  temperature = Degrees.units(10 * tenths)
-  datagram = Datagram { probe: Name("{probe}"), unix_seconds: time, temperature }
-  @record_all([datagram], Moment.from_seconds(time))[0]
 }
 
 // The readings since the probe last had a gap, or strayed by more than a degree.
@@ -74,7 +57,7 @@ fn is_stuck_at(minute: Int, stretch: [Sent], others: [List<Sent>]) -> Bool {
 }
 
 test "a still probe is set aside just when most other shelves have left it" (phases: [Phase]) {
-  var state = three_shelves(), minute = 0, levels = [9000, 9300, 8400]
+  var rig = Rig(), minute = 0, levels = [9000, 9300, 8400]
   var trusted = List.filled(3, List<Sent>()), has_failed = [false; 3]
   for phase in phases.first_items(4) {
     for _ in 0..phase.minutes {
@@ -97,10 +80,10 @@ test "a still probe is set aside just when most other shelves have left it" (pha
         is_due = is_stuck_at(minute, stretch, others)
         may_be_due = stretch.size > 1
           and (is_stuck_at(minute - 1, stretch, others) or is_stuck_at(minute - 2, stretch, others))
-        answer = state.send(probe, minute, tenths)
+        answer = rig.send(probe, minute, tenths)
         expect answer == (if is_due { :failed } else { :ok }) or (may_be_due and answer == :failed)
         has_failed[probe] = answer == :failed
-        expect state.firing("f").has_failed(Name("{probe}")) == has_failed[probe]
+        expect rig.firing().has_failed(name_of(probe)) == has_failed[probe]
       }
 
       minute += 1
@@ -121,31 +104,27 @@ fn log_of(probe: Int, phases: [Phase]) -> List<Sent> {
 }
 
 // A probe's next few readings, sent together.
-data Burst { probe: Shelf, count: Minutes }
+data Burst { probe: ShelfNumber, count: Minutes }
 
 test "in whatever order the readings come, no probe ends up stuck and unnamed" (
   phases: [Phase],
   bursts: [Burst],
   is_replaced: Bool,
 ) {
-  var state = three_shelves(), sent = [0; 3]
+  var rig = Rig(), sent = [0; 3]
   logs = List.filled_by(3, probe => log_of(probe, phases.first_items(4)))
   turns = bursts.map(it => (Int(it.probe), Int(it.count))) + [(0, 180), (1, 180), (2, 180)]
   for (probe, count) in turns {
     for it in logs[probe][sent[probe]..].first_items(count) {
-      expect state.send(probe, it.minute, it.tenths) is :ok | :failed
+      expect rig.send(probe, it.minute, it.tenths) is :ok | :failed
       sent[probe] += 1
     }
   }
 
-  if is_replaced {
-    state.replace_probe(Placement { shelf: "0", probe: "3" })
-  } else {
-    state.finish(Moment.from_seconds(lit_at))
-  }
+  if is_replaced { rig.replace(0, 3) } else { rig.finish() }
 
   // A shelf whose probe has failed is no evidence against the first.
-  firing = state.firing("f")
+  firing = rig.firing()
   if firing.has_failed("1") or firing.has_failed("2") { return }
   last = logs[0].last() else return
   if is_stuck_at(last.minute, still_stretch(logs[0]), logs[1..]) { expect firing.has_failed("0") }
@@ -157,106 +136,95 @@ test "in whatever order the readings come, no probe ends up stuck and unnamed" (
 
 // ## Limits, late readings and spares
 
-fn flicker(minute: Int) -> Int { 9000 + minute % 2 }
-
-fn State.send_all(edit self, probe: Int, first: Int, last: Int, tenths_at: fn(Int) -> Int) {
-  for minute in first..=last { expect @send(probe, minute, tenths_at(minute)) == :ok }
-}
-
 test "it takes 30 minutes within a degree, and more than 50 degrees" {
-  var state = three_shelves()
+  var rig = Rig()
   swing = each(10, 11)
   moved = each(500, 501)
-  state.send_all(1, 0, 30, minute => 9000 + moved * min(minute, 2) / 2 - minute % 2)
-  state.send_all(0, 0, 29, minute => 9000 - swing * (minute % 2))
-  expect state.send(0, 30, 9000) == if swing == 10 and moved == 501 { :failed } else { :ok }
+  rig.send_all(1, 0, 30, minute => 9000 + moved * min(minute, 2) / 2 - minute % 2)
+  rig.send_all(0, 0, 29, minute => 9000 - swing * (minute % 2))
+  expect rig.send(0, 30, 9000) == if swing == 10 and moved == 501 { :failed } else { :ok }
 }
 
 test "a probe whose own readings are late is judged by the others' at the same time" {
-  var state = three_shelves()
-  for other in [1, 2] { state.send_all(other, 0, 200, minute => 9000 + 10 * minute) }
-  state.send_all(0, 0, 50, flicker)
-  expect state.send(0, 51, flicker(51)) == :failed
+  var rig = Rig()
+  for other in [1, 2] { rig.send_all(other, 0, 200, minute => 9000 + 10 * minute) }
+  rig.send_all(0, 0, 50, flicker)
+  expect rig.send(0, 51, flicker(51)) == :failed
 }
 
 test "when the others' readings are late, a probe is set aside at its next reading" {
-  var state = three_shelves()
-  state.send_all(0, 0, 120, flicker)
+  var rig = Rig()
+  rig.send_all(0, 0, 120, flicker)
 
   // They go 60 degrees away, and then may come back.
   back = each(0, 20)
   for other in [1, 2] {
-    state.send_all(other, 0, 120, minute => 9000 + 10 * minute - back * max(minute - 60, 0))
+    rig.send_all(other, 0, 120, minute => 9000 + 10 * minute - back * max(minute - 60, 0))
   }
 
-  expect state.send(0, 121, flicker(121)) == :failed
+  expect rig.send(0, 121, flicker(121)) == :failed
 }
 
 test "late readings give a probe away even if the others had left it for just one minute" {
-  var state = three_shelves()
-  state.send_all(0, 0, 120, flicker)
+  var rig = Rig()
+  rig.send_all(0, 0, 120, flicker)
 
   // They peak at 50.1 degrees away, or at 50. Before 30 minutes, neither counts.
   peak_at = each(28, 30, 32, 76, 118)
   height = each(500, 501)
   for other in [1, 2] {
-    state.send_all(other, 0, 120, minute => {
+    rig.send_all(other, 0, 120, minute => {
       9000 + max(height - 100 * (minute - peak_at).abs(), minute % 2)
     })
   }
 
   is_stuck = height == 501 and peak_at >= 30
-  expect state.send(0, 121, flicker(121)) == if is_stuck { :failed } else { :ok }
+  expect rig.send(0, 121, flicker(121)) == if is_stuck { :failed } else { :ok }
 }
 
 test "the last firing's readings say nothing about this one's probes" {
-  var state = three_shelves()
-  state.send_all(1, 0, 40, minute => 9000 + 30 * minute)
-  state.finish(Moment.from_seconds(lit_at))
-  placements = List.filled_by(2, it => Placement { shelf: Name("{it}"), probe: Name("{it}") })
-  now = Moment.from_seconds(lit_at)
-  state.start(Start { name: "g", curve: "c", since: none, placements }, now)
-  state.send_all(0, 0, 40, flicker)
+  var rig = Rig()
+  rig.send_all(1, 0, 40, minute => 9000 + 30 * minute)
+  rig.fire_again(["0", "1"])
+  rig.send_all(0, 0, 40, flicker)
 }
 
 // Probe 0 is set aside at 0:30.
-fn with_dead_probe() -> State {
-  var state = three_shelves()
-  for other in [1, 2] { state.send_all(other, 0, 30, minute => 9000 + 30 * minute) }
-  state.send_all(0, 0, 29, flicker)
-  expect state.send(0, 30, 9000) == :failed
-  state
+fn with_dead_probe() -> Rig {
+  var rig = Rig()
+  for other in [1, 2] { rig.send_all(other, 0, 30, minute => 9000 + 30 * minute) }
+  rig.send_all(0, 0, 29, flicker)
+  expect rig.send(0, 30, 9000) == :failed
+  rig
 }
 
 test "jumps are checked again once a spare has given a reading, and not before" {
-  var state = with_dead_probe()
-  state.replace_probe(Placement { shelf: "0", probe: "3" })
-  state.replace_probe(Placement { shelf: "0", probe: "4" })
-  expect state.send(4, 29, 9900) == :old and state.send(4, 30, 9900) == :ok
-  state.replace_probe(Placement { shelf: "0", probe: "5" })
-  expect state.send(5, 31, 9000) == :failed
+  var rig = with_dead_probe()
+  rig.replace(0, 3)
+  rig.replace(0, 4)
+  expect rig.send(4, 29, 9900) == :old and rig.send(4, 30, 9900) == :ok
+  rig.replace(0, 5)
+  expect rig.send(5, 31, 9000) == :failed
 }
 
 test "a probe's own readings stay old wherever it's moved, and its shelves' don't follow it" {
-  var state = three_shelves()
-  expect state.send(0, 0, 9000) == :ok and state.send(1, 5, 9000) == :ok
+  var rig = Rig()
+  expect rig.send(0, 0, 9000) == :ok and rig.send(1, 5, 9000) == :ok
 
   // Probe 0 passes through shelf 1 without a reading, and ends up on shelf 2.
-  for (shelf, probe) in [(0, 3), (1, 0), (1, 4), (2, 0)] {
-    state.replace_probe(Placement { shelf: Name("{shelf}"), probe: Name("{probe}") })
-  }
+  for (shelf, probe) in [(0, 3), (1, 0), (1, 4), (2, 0)] { rig.replace(shelf, probe) }
 
-  expect state.send(0, 0, 9000) == :old and state.send(0, 1, 9001) == :ok
+  expect rig.send(0, 0, 9000) == :old and rig.send(0, 1, 9001) == :ok
 }
 
 test "a spare's difference from the stuck readings doesn't count against a sound probe" {
-  var state = three_shelves()
-  state.send_all(1, 0, 30, minute => 9000 + 30 * minute)
-  state.send_all(0, 0, 29, flicker)
-  expect state.send(0, 30, 9000) == :failed
-  state.replace_probe(Placement { shelf: "0", probe: "3" })
-  state.send_all(3, 30, 40, minute => 9900 + minute)
-  state.send_all(2, 0, 40, flicker)
+  var rig = Rig()
+  rig.send_all(1, 0, 30, minute => 9000 + 30 * minute)
+  rig.send_all(0, 0, 29, flicker)
+  expect rig.send(0, 30, 9000) == :failed
+  rig.replace(0, 3)
+  rig.send_all(3, 30, 40, minute => 9900 + minute)
+  rig.send_all(2, 0, 40, flicker)
 }
 
 type Tenths = Int where 0 <= it <= 13_000
@@ -266,7 +234,7 @@ type Span = Int where 0 <= it <= 90  // in minutes
 data Death { works_for: Span, silent_for: Span, flickers_for: Span, tenths: Tenths }
 
 // Plays it until the probe is set aside, and returns the next minute.
-fn State.play(edit self, death: Death, has_neighbor: Bool, truth_at: fn(Int) -> Int) -> Int {
+fn Rig.play(edit self, death: Death, has_neighbor: Bool, truth_at: fn(Int) -> Int) -> Int {
   dead_from = death.works_for + death.silent_for
   for minute in 0..300 {
     if has_neighbor { expect @send(1, minute, truth_at(minute)) == :ok }
@@ -283,23 +251,23 @@ test "what a stuck probe read is never held against a sound one" (
   death: Death,
   has_neighbor: Bool,
 ) {
-  var state = three_shelves()
-  minute = state.play(death, has_neighbor, it => 9000 + 20 * it)
-  if state.firing("f").failures().first()?.fault is not some(:stuck(_)) { return }
-  state.replace_probe(Placement { shelf: "0", probe: "3" })
-  expect state.send(3, minute, 9000 + 20 * minute) == :ok
+  var rig = Rig()
+  minute = rig.play(death, has_neighbor, it => 9000 + 20 * it)
+  if rig.firing().failures().first()?.fault is not some(:stuck(_)) { return }
+  rig.replace(0, 3)
+  expect rig.send(3, minute, 9000 + 20 * minute) == :ok
 
   // Nor are its readings kept as evidence against a still probe on another shelf.
   dead_from = death.works_for + death.silent_for
-  expect state.history.ends(0, 60 * dead_from, 60 * (minute - 1)) is none
+  expect history_of(rig.state).ends(0, 60 * dead_from, 60 * (minute - 1)) is none
 }
 
 test "a cold spare is still refused after a probe that froze at a true reading" {
-  var state = three_shelves()
+  var rig = Rig()
   death = Death { works_for: 30, silent_for: 0, flickers_for: 0, tenths: 9600 }
-  minute = state.play(death, each(false, true), it => 9000 + 20 * it)
-  state.replace_probe(Placement { shelf: "0", probe: "3" })
-  expect state.send(3, minute, 250) == :failed
+  minute = rig.play(death, each(false, true), it => 9000 + 20 * it)
+  rig.replace(0, 3)
+  expect rig.send(3, minute, 250) == :failed
 }
 
 type Delay = Int where -7 <= it <= 7      // in minutes
@@ -314,12 +282,10 @@ fn agree(one: Sent, other: Sent) -> Bool {
 }
 
 // Returns the latest trusted reading of the probe that ends up on the shelf, if that's working.
-fn State.play_neighbor(edit self, shelf: Int, sent: Sent, fate: Fate) -> Sent? {
+fn Rig.play_neighbor(edit self, shelf: Int, sent: Sent, fate: Fate) -> Sent? {
   expect @send(shelf, sent.minute, sent.tenths) == :ok
   spare = shelf + 3
-  if fate is :gets_spare | :spare_repeats | :spare_reads {
-    @replace_probe(Placement { shelf: Name("{shelf}"), probe: Name("{spare}") })
-  }
+  if fate is :gets_spare | :spare_repeats | :spare_reads { @replace(shelf, spare) }
 
   match fate {
     :works | :gets_spare => {}
@@ -342,41 +308,41 @@ test "a spare is set aside just when it's a jump and agrees with no other workin
   has_broken: Bool,
   neighbors: [Neighbor; 2],
 ) {
-  var state = three_shelves(), agrees = false
+  var rig = Rig(), agrees = false
   first = Sent { minute: 20, tenths: 9000 }
-  expect state.send(0, first.minute - wait, last) == :ok
-  if has_broken { expect state.send(0, first.minute, -9990) == :failed }
-  state.replace_probe(Placement { shelf: "0", probe: "3" })
+  expect rig.send(0, first.minute - wait, last) == :ok
+  if has_broken { expect rig.send(0, first.minute, -9990) == :failed }
+  rig.replace(0, 3)
   for index, it in neighbors {
     sent = Sent { minute: first.minute + it.delay, tenths: first.tenths + it.apart }
-    trusted = state.play_neighbor(index + 1, sent, it.fate) else continue
+    trusted = rig.play_neighbor(index + 1, sent, it.fate) else continue
     if agree(trusted, first) { agrees = true }
   }
 
   is_jump = (first.tenths - last).abs() > 300 + 200 * wait
-  expect state.send(3, first.minute, first.tenths)
+  expect rig.send(3, first.minute, first.tenths)
     == if is_jump and not agrees { :failed } else { :ok }
 }
 
 test "another probe vouches for a spare within 50 degrees and 5 minutes, and no further" {
-  var state = three_shelves()
+  var rig = Rig()
   seconds = each(-301, -300, 300, 301)
   apart = each<Degrees>(-50.01, -50, 50, 50.01)
-  expect state.send(0, 9, 0) == :ok
-  state.replace_probe(Placement { shelf: "0", probe: "3" })
+  expect rig.send(0, 9, 0) == :ok
+  rig.replace(0, 3)
   other = Datagram { probe: "1", unix_seconds: lit_at + 600 + seconds, temperature: apart + 900 }
-  expect state.record_all([other], Moment.from_seconds(lit_at + 3600)) == [:ok]
+  expect rig.state.record_all([other], Moment.from_seconds(lit_at + 3600)) == [:ok]
   is_near = seconds.abs() == 300 and apart.abs() == 50
-  expect state.send(3, 10, 9000) == if is_near { :ok } else { :failed }
+  expect rig.send(3, 10, 9000) == if is_near { :ok } else { :failed }
 }
 
 test "only a spare's first reading is vouched for, and never if it's out of range" {
-  var state = three_shelves()
-  expect [state.send(0, 0, 0), state.send(1, 1, 9000), state.send(2, 1, 17_900)] == [:ok; 3]
-  state.replace_probe(Placement { shelf: "0", probe: "3" })
-  expect state.send(3, 1, 9000) == :ok and state.send(3, 2, 17_900) == :failed
-  state.replace_probe(Placement { shelf: "0", probe: "4" })
-  expect state.send(4, 3, 18_001) == :failed
+  var rig = Rig()
+  expect [rig.send(0, 0, 0), rig.send(1, 1, 9000), rig.send(2, 1, 17_900)] == [:ok; 3]
+  rig.replace(0, 3)
+  expect rig.send(3, 1, 9000) == :ok and rig.send(3, 2, 17_900) == :failed
+  rig.replace(0, 4)
+  expect rig.send(4, 3, 18_001) == :failed
 }
 
 type Cold = Int where 0 <= it <= 999  // in tenths of a degree
@@ -386,12 +352,12 @@ test "in whatever order they send, a frozen probe can't make a cold kiln's seem 
   resting_at: Cold,
   bursts: [Burst],
 ) {
-  var state = three_shelves(), sent = [0; 3]
+  var rig = Rig(), sent = [0; 3]
   for burst in bursts.first_items(12) {
     for _ in 0..burst.count {
       is_frozen = burst.probe == 0
       tenths = if is_frozen { frozen_at } else { resting_at }
-      answer = state.send(burst.probe, sent[burst.probe], tenths)
+      answer = rig.send(burst.probe, sent[burst.probe], tenths)
       expect answer == if is_frozen and tenths >= 1000 and sent[0] >= 15 { :failed } else { :ok }
       sent[burst.probe] += 1
     }
@@ -399,18 +365,18 @@ test "in whatever order they send, a frozen probe can't make a cold kiln's seem 
 }
 
 test "a hot probe shows that the kiln is lit as soon as it has moved" {
-  var state = three_shelves()
+  var rig = Rig()
   for minute in 0..=19 {
-    expect state.send(1, minute, if minute < 5 { 9000 } else { flicker(minute) }) == :ok
-    expect state.send(0, minute, 220) == if minute < 19 { :ok } else { :failed }
+    expect rig.send(1, minute, if minute < 5 { 9000 } else { flicker(minute) }) == :ok
+    expect rig.send(0, minute, 220) == if minute < 19 { :ok } else { :failed }
   }
 }
 
 test "a probe's clock may be a minute ahead, and no more" {
-  var state = three_shelves()
+  var rig = Rig()
   datagrams =
     [61, 60].map(it => Datagram { probe: "0", unix_seconds: lit_at + it, temperature: 20 })
-  expect state.record_all(datagrams, Moment.from_seconds(lit_at)) == [:ahead, :ok]
+  expect rig.state.record_all(datagrams, Moment.from_seconds(lit_at)) == [:ahead, :ok]
 }
 
 // ## Saved marks
@@ -447,9 +413,13 @@ fn plain_marks(trusted: [Sent]) -> List<Mark> {
   marks
 }
 
-type Shelf = Int where 0 <= it <= 2
 type Wait = Int where 1 <= it <= 7  // in minutes
-type Event = reads(Shelf, Wait, Change) | repeats(Shelf, Wait) | breaks(Shelf) | spare(Shelf)
+
+type Event =
+  | reads(ShelfNumber, Wait, Change)
+  | repeats(ShelfNumber, Wait)
+  | breaks(ShelfNumber)
+  | spare(ShelfNumber)
 
 // `waiting` are the repeats that come after `trusted`. `sound` leaves out what was found stuck.
 data PlainShelf {
@@ -463,12 +433,12 @@ data PlainShelf {
 }
 
 // `latest` has each working probe's latest trusted reading.
-fn PlainShelf.send(edit self, edit state: State, wait: Int, change: Int, latest: [Sent]) {
+fn PlainShelf.send(edit self, edit rig: Rig, wait: Int, change: Int, latest: [Sent]) {
   last = @waiting.last() else @trusted[@trusted.size - 1]
   sent = Sent { minute: last.minute + wait, tenths: last.tenths + change }
   if not @has_failed { @judge(sent, latest) }
-  expect state.send(@probe, sent.minute, sent.tenths) == if @has_failed { :failed } else { :ok }
-  expect state.send(@probe, sent.minute, sent.tenths) == if @has_failed { :failed } else { :old }
+  expect rig.send(@probe, sent.minute, sent.tenths) == if @has_failed { :failed } else { :ok }
+  expect rig.send(@probe, sent.minute, sent.tenths) == if @has_failed { :failed } else { :old }
 }
 
 fn PlainShelf.judge(edit self, sent: Sent, latest: [Sent]) {
@@ -500,36 +470,36 @@ fn PlainShelf.judge(edit self, sent: Sent, latest: [Sent]) {
 }
 
 // A jump, or a reading that's out of range if a spare has no recent one to jump from.
-fn PlainShelf.break_down(edit self, edit state: State, latest: [Sent]) {
-  @send(edit state, 1, if @sound.last() == @trusted.last() { 501 } else { -15_000 }, latest)
+fn PlainShelf.break_down(edit self, edit rig: Rig, latest: [Sent]) {
+  @send(edit rig, 1, if @sound.last() == @trusted.last() { 501 } else { -15_000 }, latest)
 }
 
 // So few events can't take a shelf 50 degrees from another, so the rule for a still probe is idle.
 test "each shelf's saved marks are those of its trusted readings" (events: [Event]) {
-  var state = three_shelves()
+  var rig = Rig()
   var shelves = List.filled_by(3, probe => {
     first = Sent { minute: 0, tenths: 11_000 + 1000 * probe }
     PlainShelf { probe, trusted: [first], sound: [first] }
   })
 
   for shelf in shelves {
-    expect state.send(shelf.probe, 0, shelf.trusted[0].tenths) == :ok
+    expect rig.send(shelf.probe, 0, shelf.trusted[0].tenths) == :ok
   }
 
   for number, event in events.first_items(12) {
     working = shelves.filter(it => it.has_trusted and not it.has_failed)
     latest = working.filter_map(it => it.trusted.last())
     match event {
-      :reads(shelf, wait, change) => shelves[shelf].send(edit state, wait, change, latest)
-      :repeats(shelf, wait) => for _ in 0..6 { shelves[shelf].send(edit state, wait, 0, latest) }
+      :reads(shelf, wait, change) => shelves[shelf].send(edit rig, wait, change, latest)
+      :repeats(shelf, wait) => for _ in 0..6 { shelves[shelf].send(edit rig, wait, 0, latest) }
       :breaks(shelf) => {
-        shelves[shelf].break_down(edit state, latest)
+        shelves[shelf].break_down(edit rig, latest)
 
         // A jump that's vouched for does take its shelf that far, so it's the last event.
         if not shelves[shelf].has_failed { break }
       }
       :spare(shelf) => {
-        state.replace_probe(Placement { shelf: Name("{shelf}"), probe: Name("{3 + number}") })
+        rig.replace(shelf, 3 + number)
         shelves[shelf] = PlainShelf {
           ..shelves[shelf],
           probe: 3 + number,
@@ -543,28 +513,25 @@ test "each shelf's saved marks are those of its trusted readings" (events: [Even
   }
 
   for index, shelf in shelves {
-    expect state.marks_of("f", Name("{index}")) == plain_marks(shelf.trusted)
+    expect rig.state.marks_of("f", name_of(index)) == plain_marks(shelf.trusted)
   }
 
-  state.finish(Moment.from_seconds(lit_at))
+  rig.finish()
   for index, shelf in shelves {
-    expect state.marks_of("f", Name("{index}")) == plain_marks(shelf.trusted + shelf.waiting)
+    expect rig.state.marks_of("f", name_of(index)) == plain_marks(shelf.trusted + shelf.waiting)
   }
 }
 
 test "a day's marks come back in order, and apart from those of a shelf with a longer name" {
-  var state = State {}
-  state.set_curve("c", straight_curve())
-  placements = [Placement { shelf: "top", probe: "0" }, Placement { shelf: "top2", probe: "1" }]
-  state.start(Start { name: "f", curve: "c", since: none, placements }, Moment.from_seconds(lit_at))
+  var rig = Rig(["top", "top2"])
   days =
     [1440, 30].map(it => [Sent { minute: 0, tenths: 12_000 }, Sent { minute: it, tenths: 13_000 }])
   for probe, day in days {
-    for sent in day { expect state.send(probe, sent.minute, sent.tenths) == :ok }
+    for sent in day { expect rig.send(probe, sent.minute, sent.tenths) == :ok }
   }
 
-  expect state.marks_of("f", "top") == plain_marks(days[0])
-  expect state.marks_of("f", "top2") == plain_marks(days[1])
+  expect rig.state.marks_of("f", "top") == plain_marks(days[0])
+  expect rig.state.marks_of("f", "top2") == plain_marks(days[1])
 }
 
 // ## Spoiled shelves
@@ -608,13 +575,13 @@ fn gains_between(trusted: [Sent], first: Int, last: Int) -> Bool {
   false
 }
 
-fn State.spoiled_lines(self) -> List<Text> {
-  status = reports.answer(self, :status(none), Moment.from_seconds(lit_at))
+fn Rig.spoiled_lines(self) -> List<Text> {
+  status = @ask(:status(none))
   status.filter(it => it.contains("a stuck probe's"))
 }
 
 // `stuck` has the first and last minutes of shelf 0's stuck stretch, if it has had one.
-fn State.expect_spoiled_by(self, stuck: (Int, Int)?, trusted: [List<Sent>]) -> Bool {
+fn Rig.expect_spoiled_by(self, stuck: (Int, Int)?, trusted: [List<Sent>]) -> Bool {
   lines = @spoiled_lines()
   is_spoiled = lines == ["0 has a stuck probe's readings in its heatwork"]
   expect is_spoiled or lines.is_empty()
@@ -625,7 +592,7 @@ fn State.expect_spoiled_by(self, stuck: (Int, Int)?, trusted: [List<Sent>]) -> B
   expect is_spoiled or not trusted[1..].any(it => gains_between(it, first, last))
   expect not is_spoiled or trusted.any(it => gains_between(it, first / 5 * 5, last.round_up(5)))
 
-  lag = reports.answer(self, :lag(none), Moment.from_seconds(lit_at))
+  lag = @ask(:lag(none))
   if is_spoiled {
     expect lag[2].contains("left out: ") and not lag.any(it => it.ends_with(" lags"))
   } else {
@@ -642,7 +609,7 @@ test "in whatever order the readings come, a shelf is left out if a stuck stretc
   outages: [Outage; 3],
   bursts: [Burst],
 ) {
-  var state = three_shelves(), trusted = List.filled(3, List<Sent>()), sent = [0; 3]
+  var rig = Rig(), trusted = List.filled(3, List<Sent>()), sent = [0; 3]
   var logs = List.filled_by(3, shelf => log_around(outages[shelf], 150, it => kiln.tenths_at(it)))
   logs[0] = log_around(outages[0], 30 + dead_for, it => dead_at + it % 2)
   var stuck: (Int, Int)? = none, is_spoiled = false, has_spare = false
@@ -650,17 +617,17 @@ test "in whatever order the readings come, a shelf is left out if a stuck stretc
   for (shelf, count) in turns + [(1, 40), (0, 151), (2, 151), (0, 151), (1, 151)] {
     for it in logs[shelf][sent[shelf]..].first_items(count) {
       sent[shelf] += 1
-      answer = state.send(if shelf == 0 and has_spare { 3 } else { shelf }, it.minute, it.tenths)
+      answer = rig.send(if shelf == 0 and has_spare { 3 } else { shelf }, it.minute, it.tenths)
       if answer == :failed { break }
       expect answer == :ok
       trusted[shelf].push(it)
     }
 
     // The dead probe is replaced when it's set aside, or has sent all that it will.
-    if not has_spare and (sent[0] == logs[0].size or state.firing("f").has_failed("0")) {
-      state.replace_probe(Placement { shelf: "0", probe: "3" })
+    if not has_spare and (sent[0] == logs[0].size or rig.firing().has_failed("0")) {
+      rig.replace(0, 3)
       has_spare = true
-      if not state.firing("f").has_failed("0") { return }
+      if not rig.firing().has_failed("0") { return }
       last = logs[0][sent[0] - 1].minute
       stuck = (still_stretch(logs[0][..sent[0]])[0].minute, last)
       logs[0] = log_around(outages[1], 150, it => kiln.tenths_at(it)).filter(it => it.minute > last)
@@ -668,133 +635,122 @@ test "in whatever order the readings come, a shelf is left out if a stuck stretc
     }
 
     was_spoiled = is_spoiled
-    is_spoiled = state.expect_spoiled_by(stuck, trusted)
+    is_spoiled = rig.expect_spoiled_by(stuck, trusted)
     expect is_spoiled or not was_spoiled
   }
 
-  state.finish(Moment.from_seconds(lit_at))
-  state.choose_favorite("f")
-  expect state.expect_spoiled_by(stuck, trusted) == is_spoiled
-  compared = reports.answer(state, :compare(none), Moment.from_seconds(lit_at))
+  rig.finish()
+  rig.state.choose_favorite("f")
+  expect rig.expect_spoiled_by(stuck, trusted) == is_spoiled
+  compared = rig.ask(:compare(none))
   if is_spoiled { expect compared[2].contains("left out: ") }
 }
 
 test "a gain at just the high end of another shelf's gap is enough to spoil a shelf" {
-  var state = three_shelves()
-  state.send_all(1, 0, 30, minute => 9000 - 30 * minute)
-  state.send_all(0, 0, 29, flicker)
-  expect state.send(0, 30, 9000) == :failed
+  var rig = Rig()
+  rig.send_all(1, 0, 30, minute => 9000 - 30 * minute)
+  rig.send_all(0, 0, 29, flicker)
+  expect rig.send(0, 30, 9000) == :failed
 
   // Halfway through, the gap's margin is 85 degrees.
   tenths = each(9150, 9151)
-  expect state.send(2, 0, 9000) == :ok and state.send(2, 30, tenths) == :ok
-  expect state.spoiled_lines().size == if tenths == 9151 { 1 } else { 0 }
+  expect rig.send(2, 0, 9000) == :ok and rig.send(2, 30, tenths) == :ok
+  expect rig.spoiled_lines().size == if tenths == 9151 { 1 } else { 0 }
 }
 
 test "late readings from a shelf's first stuck stretch spoil it after a second" {
-  var state = three_shelves()
-  state.send_all(1, 0, 100, minute => 9000 - 30 * minute)
+  var rig = Rig()
+  rig.send_all(1, 0, 100, minute => 9000 - 30 * minute)
   for (probe, first) in [(0, 0), (3, 60)] {
-    state.send_all(probe, first, first + 29, flicker)
-    expect state.send(probe, first + 30, 9000) == :failed
-    state.replace_probe(Placement { shelf: "0", probe: Name("{probe + 3}") })
+    rig.send_all(probe, first, first + 29, flicker)
+    expect rig.send(probe, first + 30, 9000) == :failed
+    rig.replace(0, probe + 3)
   }
 
-  expect state.spoiled_lines().is_empty()
-  state.send_all(2, 0, 1, minute => 11_000 + minute)
-  expect state.spoiled_lines() == ["0 has a stuck probe's readings in its heatwork"]
+  expect rig.spoiled_lines().is_empty()
+  rig.send_all(2, 0, 1, minute => 11_000 + minute)
+  expect rig.spoiled_lines() == ["0 has a stuck probe's readings in its heatwork"]
 }
 
 // ## Targets
 
-fn State.all_targets(self) -> List<Heatwork?> { List.filled_by(3, it => @target(Name("{it}"))) }
-
-fn exactly(work: Int) -> Heatwork { Heatwork { low: work, high: work } }
+fn Rig.all_targets(self) -> List<Heatwork?> { List.filled_by(3, it => @state.target(name_of(it))) }
 
 test "setting some targets keeps the others, and they last until the firing is finished" {
-  var state = three_shelves()
-  state.set_targets([Setting { shelf: "0", amount: 1 }, Setting { shelf: "1", amount: 2 }])
-  state.set_targets([Setting { shelf: "1", amount: none }, Setting { shelf: "2", amount: 0.01 }])
-  state.replace_probe(Placement { shelf: "0", probe: "3" })
-  expect state.all_targets() == [exactly(3_600_000), none, exactly(36_000)]
+  var rig = Rig()
+  rig.state.set_targets([Setting { shelf: "0", amount: 1 }, Setting { shelf: "1", amount: 2 }])
+  rig.state.set_targets([
+    Setting { shelf: "1", amount: none },
+    Setting { shelf: "2", amount: 0.01 },
+  ])
+  rig.replace(0, 3)
+  expect rig.all_targets() == [exactly(3_600_000), none, exactly(36_000)]
 
-  state.finish(Moment.from_seconds(lit_at))
-  expect state.set_targets([Setting { shelf: "0", amount: 1 }]) fails :not_burning
-  expect state.all_targets() == [none, none, none]
+  rig.finish()
+  expect rig.state.set_targets([Setting { shelf: "0", amount: 1 }]) fails :not_burning
+  expect rig.all_targets() == [none, none, none]
 }
 
 test "no target is set if a shelf is unknown or repeated" {
-  var state = three_shelves()
+  var rig = Rig()
   first = Setting { shelf: "0", amount: 1 }
-  expect state.set_targets([first, Setting { shelf: "3", amount: none }]) fails :no_such_shelf
-  expect state.set_targets([first, Setting { shelf: "0", amount: none }]) fails :shelf_twice
-  expect state.all_targets() == [none, none, none]
-}
-
-// Finishes the firing, and starts one that has these shelves.
-fn State.fire_again(edit self, shelves: [Name]) {
-  @finish(Moment.from_seconds(lit_at))
-  placements = shelves.map(it => Placement { shelf: it, probe: it })
-  @start(Start { name: "g", curve: "c", since: none, placements }, Moment.from_seconds(lit_at))
+  expect rig.state.set_targets([first, Setting { shelf: "3", amount: none }]) fails :no_such_shelf
+  expect rig.state.set_targets([first, Setting { shelf: "0", amount: none }]) fails :shelf_twice
+  expect rig.all_targets() == [none, none, none]
 }
 
 test "targets are copied by the shelves' names, and aren't rounded" {
-  var state = three_shelves()
-  for probe in 0..3 { state.send_all(probe, 0, 7, it => 11_000 + 100 * probe + it) }
-  state.fire_again(["2", "door", "0"])
-  state.copy_targets("f", 1)
-  had = state.marks_by_shelf("f").map(it => it[0].heatwork)
+  var rig = Rig()
+  for probe in 0..3 { rig.send_all(probe, 0, 7, it => 11_000 + 100 * probe + it) }
+  rig.fire_again(["2", "door", "0"])
+  rig.state.copy_targets("f", 1)
+  had = rig.state.marks_by_shelf("f").map(it => it[0].heatwork)
   expect had[0].low % 36_000 != 0
-  expect state.all_targets() == [had[0], none, had[2]] and state.target("door") is none
+  expect rig.all_targets() == [had[0], none, had[2]] and rig.state.target("door") is none
 }
 
 test "a shelf gives a target unless it certainly had no heatwork yet" {
-  var state = three_shelves()
-  state.send_all(0, 0, 5, flicker)
-  expect [state.send(1, 0, 9900), state.send(1, 5, 9901)] == [:ok, :ok]
-  state.fire_again(["0", "1"])
-  state.copy_targets("f", 1)
-  expect state.target("0") is none and state.target("1")?.low == 0
+  var rig = Rig()
+  rig.send_all(0, 0, 5, flicker)
+  expect [rig.send(1, 0, 9900), rig.send(1, 5, 9901)] == [:ok, :ok]
+  rig.fire_again(["0", "1"])
+  rig.state.copy_targets("f", 1)
+  expect rig.state.target("0") is none and rig.state.target("1")?.low == 0
 }
 
 test "a spoiled shelf gives no target, even from before it stuck and with no spare" {
-  var state = three_shelves()
-  for other in [1, 2] { state.send_all(other, 0, 40, it => 11_000 + 30 * it) }
-  state.send_all(0, 0, 9, it => 11_000 + 30 * it)
-  state.send_all(0, 10, 39, it => 11_300 + it % 2)
-  expect state.send(0, 40, 11_300) == :failed
-  state.fire_again(["0", "1"])
-  state.copy_targets("f", each(1, 7))
-  expect state.target("0") is none and state.target("1") is not none
-}
-
-fn State.other_reports(self) -> List<Text> {
-  queries: List<Query> = [:status(none), :lag(none), :compare(none), :stages(none, none)]
-  queries.flat_map(it => reports.answer(self, it, Moment.from_seconds(lit_at)))
+  var rig = Rig()
+  for other in [1, 2] { rig.send_all(other, 0, 40, it => 11_000 + 30 * it) }
+  rig.send_all(0, 0, 9, it => 11_000 + 30 * it)
+  rig.send_all(0, 10, 39, it => 11_300 + it % 2)
+  expect rig.send(0, 40, 11_300) == :failed
+  rig.fire_again(["0", "1"])
+  rig.state.copy_targets("f", each(1, 7))
+  expect rig.state.target("0") is none and rig.state.target("1") is not none
 }
 
 test "targets change no other report, and ready leaves out just the shelves that lag does" (
   phases: [Phase],
   amounts: [Amount?; 3],
 ) {
-  var plain = three_shelves()
+  var plain = Rig()
   for probe in 0..3 { plain.send_all(probe, 0, 5, it => 11_000 + it) }
   plain.fire_again(["0", "1", "2"])
-  plain.choose_favorite("f")
+  plain.state.choose_favorite("f")
   var aimed = copy plain
-  aimed.copy_targets("f", 1)
+  aimed.state.copy_targets("f", 1)
   for probe in 0..3 {
     for it in log_of(probe, phases.first_items(3)) {
       tenths = it.tenths + 2000
       expect aimed.send(probe, it.minute, tenths) == plain.send(probe, it.minute, tenths)
     }
 
-    aimed.set_targets([Setting { shelf: Name("{probe}"), amount: amounts[probe] }])
+    aimed.state.set_targets([Setting { shelf: name_of(probe), amount: amounts[probe] }])
     expect aimed.other_reports() == plain.other_reports()
   }
 
-  ready = reports.answer(aimed, :ready, Moment.from_seconds(lit_at))
-  lag = reports.answer(aimed, :lag(none), Moment.from_seconds(lit_at))
+  ready = aimed.ask(:ready)
+  lag = aimed.ask(:lag(none))
   var uncounted = List<Text>()
   for shelf in 0..3 {
     reason = lag[2 + shelf].cut_text("left out: ").1
@@ -808,79 +764,64 @@ test "targets change no other report, and ready leaves out just the shelves that
 // ## Offsets
 
 test "a change of its offset doesn't end a dead probe's still stretch" {
-  var state = three_shelves()
-  for other in [1, 2] { state.send_all(other, 0, 30, minute => 9000 + 30 * minute) }
-  state.send_all(0, 0, 19, flicker)
-  state.set_offset("0", each<Offset>(-8, 8))
-  state.send_all(0, 20, 29, flicker)
-  expect state.send(0, 30, 9000) == :failed
-  expect state.firing("f").shelves[0].stuck_stretches.map(it => it.from) == [0]
+  var rig = Rig()
+  for other in [1, 2] { rig.send_all(other, 0, 30, minute => 9000 + 30 * minute) }
+  rig.send_all(0, 0, 19, flicker)
+  rig.correct_by(0, each<Correction>(-80, 80))
+  rig.send_all(0, 20, 29, flicker)
+  expect rig.send(0, 30, 9000) == :failed
+  expect rig.firing().shelves[0].stuck_stretches.map(it => it.from) == [0]
 }
 
 test "no change of offset leaves a sound probe behind in a hold" {
-  var state = three_shelves()
-  changed = each<List<Name>>(["0"], ["1", "2"])
-  for probe in changed { state.set_offset(probe, -30) }
+  var rig = Rig()
+  changed = each<List<Int>>([0], [1, 2])
+  levels = List.filled_by(3, probe => if changed.has(probe) { 300 } else { 0 })
+  for probe in changed { rig.correct_by(probe, -300) }
   for probe in 0..3 {
-    state.send_all(
-      probe,
-      0,
-      10,
-      it => flicker(it) + if changed.has(Name("{probe}")) { 300 } else { 0 },
-    )
+    rig.send_all(probe, 0, 10, it => flicker(it) + levels[probe])
   }
 
-  for probe in changed { state.set_offset(probe, 30) }
+  for probe in changed { rig.correct_by(probe, 300) }
 
   // The readings of the last two are late for the first.
   for probe in 0..3 {
-    state.send_all(
-      probe,
-      11,
-      40,
-      it => flicker(it) + if changed.has(Name("{probe}")) { 300 } else { 0 },
-    )
+    rig.send_all(probe, 11, 40, it => flicker(it) + levels[probe])
   }
 
-  state.finish(Moment.from_seconds(lit_at))
-  expect state.firing("f").failures().is_empty()
+  rig.finish()
+  expect rig.firing().failures().is_empty()
 }
 
 test "a spare isn't checked against a stuck probe's readings from before a change of offset" {
-  var state = three_shelves()
-  state.send_all(0, 0, 10, flicker)
-  state.set_offset("0", 8)
-  state.send_all(0, 11, 24, _ => 9000)
-  expect state.send(0, 25, 9000) == :failed
-  state.replace_probe(Placement { shelf: "0", probe: "3" })
-  expect state.send(3, 26, 14_000) == :ok
+  var rig = Rig()
+  rig.send_all(0, 0, 10, flicker)
+  rig.correct_by(0, 80)
+  rig.send_all(0, 11, 24, _ => 9000)
+  expect rig.send(0, 25, 9000) == :failed
+  rig.replace(0, 3)
+  expect rig.send(3, 26, 14_000) == :ok
 }
 
 test "a change of offset among repeats that were dropped isn't held against the spare" {
-  var state = three_shelves()
-  state.set_offset("1", -50)
-  state.send_all(1, 0, 0, _ => 9500)
-  state.set_offset("1", 50)
-  state.send_all(1, 10, 10, _ => 9500)
-  state.replace_probe(Placement { shelf: "1", probe: "3" })
-  state.send_all(3, 1, 40, flicker)
-  state.send_all(0, 0, 40, flicker)
-}
-
-type Error = Int where -500 <= it <= 500  // in tenths of a degree
-
-fn State.correct_by(edit self, probe: Int, tenths: Error) {
-  @set_offset(Name("{probe}"), Offset(Degrees.units(10 * tenths)))
+  var rig = Rig()
+  rig.correct_by(1, -500)
+  rig.send_all(1, 0, 0, _ => 9500)
+  rig.correct_by(1, 500)
+  rig.send_all(1, 10, 10, _ => 9500)
+  rig.replace(1, 3)
+  rig.send_all(3, 1, 40, flicker)
+  rig.send_all(0, 0, 40, flicker)
 }
 
 test "probes with the right offsets give the same firing as accurate ones" (
   phases: [Phase],
-  errors: [Error; 6],
+  errors: [Correction; 6],
   is_replaced: [Bool; 3],
 ) {
-  var plain = three_shelves()
+  var plain = Rig()
   plain.fire_again(["0", "1", "2"])
-  plain.choose_favorite("f")
+  plain.state.choose_favorite("f")
   var drifted = copy plain
   for probe, tenths in errors { drifted.correct_by(probe, tenths) }
 
@@ -889,9 +830,8 @@ test "probes with the right offsets give the same firing as accurate ones" (
     for shelf, log in logs {
       probe = if is_late and is_replaced[shelf] { shelf + 3 } else { shelf }
       if probe != shelf {
-        placement = Placement { shelf: Name("{shelf}"), probe: Name("{probe}") }
-        plain.replace_probe(placement)
-        drifted.replace_probe(placement)
+        plain.replace(shelf, probe)
+        drifted.replace(shelf, probe)
       }
 
       for it in log.filter(it => (it.minute > 40) == is_late) {
@@ -905,22 +845,22 @@ test "probes with the right offsets give the same firing as accurate ones" (
   expect drifted.other_reports() == plain.other_reports()
 }
 
-data Correction { probe: Shelf, minute: Span, tenths: Error }
+data TimedCorrection { probe: ShelfNumber, minute: Span, tenths: Correction }
 
 // No reading here is a repeat, so each that's answered `ok` is counted at once.
 test "each reading counts with the offset that its probe had, and no later one changes that" (
   phases: [Phase],
-  corrections: [Correction],
+  corrections: [TimedCorrection],
 ) {
-  var state = three_shelves(), offsets = [0; 3]
+  var rig = Rig(), offsets = [0; 3]
   var trusted = List.filled(3, List<Sent>())
   logs = List.filled_by(3, probe => log_of(probe, phases.first_items(2)))
   for minute in 0..90 {
     for it in corrections.filter(it => it.minute == minute) {
-      before = (state.firing("f"), state.marks_by_shelf("f"))
-      state.correct_by(it.probe, it.tenths)
+      before = (rig.firing(), rig.state.marks_by_shelf("f"))
+      rig.correct_by(it.probe, it.tenths)
       offsets[it.probe] = it.tenths
-      expect (state.firing("f"), state.marks_by_shelf("f")) == before
+      expect (rig.firing(), rig.state.marks_by_shelf("f")) == before
     }
 
     for probe, log in logs {
@@ -930,22 +870,22 @@ test "each reading counts with the offset that its probe had, and no later one c
         (log.first_where(it => it.minute == minute)?.tenths else continue) + 2000 - 300 * probe
       }
 
-      if state.send(probe, minute, tenths) == :ok {
+      if rig.send(probe, minute, tenths) == :ok {
         trusted[probe].push(Sent { minute, tenths: tenths + offsets[probe] })
       }
     }
   }
 
-  expect state.marks_by_shelf("f") == trusted.map(it => plain_marks(it))
+  expect rig.state.marks_by_shelf("f") == trusted.map(it => plain_marks(it))
 }
 
 // The shelves are far apart and never move toward each other, so only their moves matter.
 test "however their offsets change, the same probes fail at the same readings" (
   phases: [Phase],
-  corrections: [Correction],
+  corrections: [TimedCorrection],
   flickers: [Bool; 3],
 ) {
-  var plain = three_shelves(), changed = three_shelves()
+  var plain = Rig(), changed = Rig()
   var minute = 0, levels = [6000, 9000, 12_000]
   for phase in phases.first_items(2) {
     for _ in 0..phase.minutes {
@@ -963,10 +903,10 @@ test "however their offsets change, the same probes fail at the same readings" (
     }
   }
 
-  plain.finish(Moment.from_seconds(lit_at))
-  changed.finish(Moment.from_seconds(lit_at))
-  for index, shelf in changed.firing("f").shelves {
-    expect shelf.stuck_stretches == plain.firing("f").shelves[index].stuck_stretches
+  plain.finish()
+  changed.finish()
+  for index, shelf in changed.firing().shelves {
+    expect shelf.stuck_stretches == plain.firing().shelves[index].stuck_stretches
   }
 }
 
@@ -981,24 +921,24 @@ type Turn =
   | rises(Stride, Seconds, Count)
   | falls(Stride, Seconds, Count)
   | pauses
-  | corrected(Error)
+  | corrected(Correction)
   | swapped
 
-data Heard { probe: Int, second: Int, tenths: Int, offset: Int }
+data Played { probe: Int, second: Int, tenths: Int, offset: Int }
 
-fn Heard.shown(self) -> Degrees { Degrees.units(10 * (@tenths + @offset)) }
+fn Played.shown(self) -> Degrees { Degrees.units(10 * (@tenths + @offset)) }
 
 fn is_too_far(tenths: Int, seconds: Int) -> Bool { 6 * tenths.abs() > 1800 + 20 * seconds }
 
 // Plays the turns until a probe fails, and returns the readings that were answered `ok`. `check`
 // gets each reading, any fault, the shelf's last trusted one if this is the first since a swap, and
 // those that were `ok` before it.
-fn State.play_turns(
+fn Rig.play_turns(
   edit self,
   turns: [Turn],
-  check: fn(Heard, Fault?, Reading?, [Heard]),
-) -> List<Heard> {
-  var believed = List<Heard>(), offsets = [0; 4], inherited: Reading? = none
+  check: fn(Played, Fault?, Reading?, [Played]),
+) -> List<Played> {
+  var believed = List<Played>(), offsets = [0; 4], inherited: Reading? = none
   var probe = 0, second = 0, tenths = 9000
   for turn in turns.first_items(12) {
     (change, seconds, count) = match turn {
@@ -1012,8 +952,8 @@ fn State.play_turns(
       }
       :swapped => {
         probe = 3 - probe
-        @replace_probe(Placement { shelf: "0", probe: Name("{probe}") })
-        inherited = @firing("f").shelves[0].tally.latest
+        @replace(0, probe)
+        inherited = @firing().shelves[0].tally.latest
         continue
       }
     }
@@ -1022,13 +962,13 @@ fn State.play_turns(
       second += seconds
       tenths += change
       if not (0 <= tenths <= 17_500) { return believed }
-      heard = Heard { probe, second, tenths, offset: offsets[probe] }
+      played = Played { probe, second, tenths, offset: offsets[probe] }
       answer = @send_at(probe, second, tenths)
-      fault = @firing("f").failures().first()?.fault
+      fault = @firing().failures().first()?.fault
       expect answer == if fault is none { :ok } else { :failed }
-      check(heard, fault, inherited.take(), believed)
+      check(played, fault, inherited.take(), believed)
       if answer == :failed { return believed }
-      believed.push(heard)
+      believed.push(played)
     }
   }
 
@@ -1036,8 +976,8 @@ fn State.play_turns(
 }
 
 test "no trusted probe has moved over 50 degrees within a minute on its shelf" (turns: [Turn]) {
-  var state = three_shelves()
-  _ = state.play_turns(turns, (now, fault, _, believed) => {
+  var rig = Rig()
+  _ = rig.play_turns(turns, (now, fault, _, believed) => {
     for it in believed.filter(it => it.probe == now.probe and now.second - it.second <= 60) {
       expect fault is not none or (now.tenths - it.tenths).abs() <= 500
     }
@@ -1047,8 +987,8 @@ test "no trusted probe has moved over 50 degrees within a minute on its shelf" (
 test "a reading is a jump from the latest that it's too far from, and from no other" (
   turns: [Turn],
 ) {
-  var state = three_shelves()
-  _ = state.play_turns(turns, (now, fault, inherited, believed) => {
+  var rig = Rig()
+  _ = rig.play_turns(turns, (now, fault, inherited, believed) => {
     var from: Degrees? = none
     for index, it in believed {
       is_previous = index == believed.size - 1 and inherited is none
@@ -1068,92 +1008,90 @@ test "a reading is a jump from the latest that it's too far from, and from no ot
 }
 
 test "a probe that's put back is checked against its own last minute, even if it's vouched for" {
-  var state = three_shelves()
-  expect [state.send_at(0, 0, 9000), state.send_at(0, 10, 9300), state.send_at(1, 10, 9600)]
-    == [:ok; 3]
-  for probe in [3, 0] {
-    state.replace_probe(Placement { shelf: "0", probe: Name("{probe}") })
-  }
+  var rig = Rig()
+  expect [rig.send_at(0, 0, 9000), rig.send_at(0, 10, 9300), rig.send_at(1, 10, 9600)] == [:ok; 3]
+  for probe in [3, 0] { rig.replace(0, probe) }
 
   second = each(60, 61)
-  expect state.send_at(0, second, 9600) == if second == 60 { :failed } else { :ok }
+  expect rig.send_at(0, second, 9600) == if second == 60 { :failed } else { :ok }
 }
 
 // ## Offsets and spares
 
 test "a probe's offset shifts its own earlier readings, and never another probe's" (turns: [Turn]) {
-  var state = three_shelves()
-  believed = state.play_turns(turns, (_, _, _, _) => {})
+  var rig = Rig()
+  believed = rig.play_turns(turns, (_, _, _, _) => {})
 
   // Repeats that are waiting, or were dropped, aren't there.
-  trusted = believed.filter(it => state.history.ends(0, it.second, it.second) is not none)
+  trusted = believed.filter(it => history_of(rig.state).ends(0, it.second, it.second) is not none)
   for index, first in trusted {
     var then = copy first
     for last in trusted[index..] {
       if last.probe == first.probe { then.offset = last.offset }
-      expect state.history.movement(0, first.second, last.second) == (then.shown(), last.shown())
+      expect history_of(rig.state).movement(0, first.second, last.second)
+        == (then.shown(), last.shown())
     }
   }
 }
 
 test "a stuck spare's offset doesn't make the last probe's readings look like its repeats" {
-  var state = three_shelves()
-  state.send_all(0, 0, 10, flicker)
-  state.replace_probe(Placement { shelf: "0", probe: "3" })
-  state.send_all(3, 11, 11, _ => 9005)
-  state.set_offset("3", 30)
-  state.send_all(3, 12, 25, _ => 9005)
-  expect state.send(3, 26, 9005) == :failed
+  var rig = Rig()
+  rig.send_all(0, 0, 10, flicker)
+  rig.replace(0, 3)
+  rig.send_all(3, 11, 11, _ => 9005)
+  rig.correct_by(3, 300)
+  rig.send_all(3, 12, 25, _ => 9005)
+  expect rig.send(3, 26, 9005) == :failed
 
   // So the next spare still has a sound reading to be checked against.
-  state.replace_probe(Placement { shelf: "0", probe: "4" })
-  expect state.send(4, 27, 250) == :failed
+  rig.replace(0, 4)
+  expect rig.send(4, 27, 250) == :failed
 }
 
 // ## Silence before the finish
 
 test "a firing that was finished before the server kept the time only goes by the other shelves" {
-  var state = three_shelves()
-  for probe, last in [10, 18, 20] { state.send_all(probe, 0, last, it => 12_000 + it) }
-  state.burning = none
-  status = reports.answer(state, :status(none), Moment.from_seconds(lit_at) + 5h)
+  var rig = Rig()
+  for probe, last in [10, 18, 20] { rig.send_all(probe, 0, last, it => 12_000 + it) }
+  rig.state.burning = none
+  status = reports.answer(rig.state, :status(none), Moment.from_seconds(lit_at) + 5h)
   expect status[5..] == ["0 had no reading for the last 0:10, so its heatwork may be too low"]
 }
 
 // ## The rules on every change
 
 // No command breaks a rule, so only these tests would notice if one were weakened.
-fn is_allowed(before: State, after: State) -> Bool {
+fn is_allowed(before: Rig, after: Rig) -> Bool {
   var tx = saved_state.fake_tx("", Moment.epoch())
-  saved_state.run_rules(before, after, edit tx)
+  saved_state.run_rules(before.state, after.state, edit tx)
   tx.broken_rule is none
 }
 
 test "a change that loses heatwork, or forgets a failed probe, isn't saved" {
-  before = three_shelves()
+  before = Rig()
   var after = copy before
   expect after.send(0, 1, each(12_000, -9990)) is :ok | :failed
   expect is_allowed(before, after) and not is_allowed(after, before)
 }
 
 test "a probe that a spare has replaced can't be forgotten either" {
-  var failed = three_shelves(), sound = three_shelves()
+  var failed = Rig(), sound = Rig()
   expect failed.send(0, 0, -9990) == :failed
   before = copy failed
-  failed.replace_probe(Placement { shelf: "0", probe: "3" })
-  sound.replace_probe(Placement { shelf: "0", probe: "3" })
+  failed.replace(0, 3)
+  sound.replace(0, 3)
   expect is_allowed(before, failed)
   expect not is_allowed(before, sound) and not is_allowed(failed, sound)
 }
 
 test "256 failed probes can be replaced and are all remembered, and the next stays on its shelf" {
-  var state = three_shelves()
-  expect state.send(0, 0, -9990) == :failed
+  var rig = Rig()
+  expect rig.send(0, 0, -9990) == :failed
   for spare in 3..259 {
-    state.replace_probe(Placement { shelf: "0", probe: Name("{spare}") })
-    expect state.send(spare, 0, -9990) == :failed
+    rig.replace(0, spare)
+    expect rig.send(spare, 0, -9990) == :failed
   }
 
-  expect state.replace_probe(Placement { shelf: "0", probe: "259" }) fails :too_many_failures
-  expect state.firing("f").failures().size == 257 and state.send(0, 1, 200) == :failed
+  expect rig.replace(0, 259) fails :too_many_failures
+  expect rig.firing().failures().size == 257 and rig.send(0, 1, 200) == :failed
 }
