@@ -1,25 +1,24 @@
-// These tests run the real main on a simulated network, disk and clock.
+// Tests of the server and its console as a whole. The tests of each subject are in src/tests/.
 import tasks
 import server/scenarios {
-  checkpoint, move_clock, power_loss, send_sigterm, set_disk_fault, start, udp_connect_to, wait,
-  write_bytes,
+  checkpoint, power_loss, send_sigterm, set_disk_fault, start, udp_connect_to, wait, write_bytes,
 }
 import ./refusal { Refusal }
 import ./samples { lit_at }
+import ./tests/scene {
+  ask, burn, climbing, cool_with_top_stuck, cooling, dead_top, finish_after, flickering, light,
+  lines_about, porcelain, ramp, ready, row, send, send_at_step, send_datagram, spoiled, stepped,
+  straight, unpadded,
+}
 import ./units { Degrees }
 
 with scenarios
 
-fn with_server(scenario: fn()) {
+pub fn with_server(scenario: fn()) {
   scenarios.run(main, settings: ["--console", "8090", "--probes", "127.0.0.1:8091"], () => {
     udp_connect_to("probes", 8091)
     scenario()
   })
-}
-
-// Sends a line on the named connection, which stays open, and returns the reply.
-fn ask(line: Str, connection: Str = "master") -> Text {
-  write_bytes(connection, "{line}\n", 10s).bytes().utf8_lossy().trim_end()
 }
 
 test "a curve survives a power failure" {
@@ -57,11 +56,6 @@ test "a shutdown doesn't wait for an idle client" {
     expect since.exit_codes() == [0] and checkpoint().at - since.at < 1000
   })
 }
-
-// The points of the curves that the tests fire by.
-const straight = "1000=0 1800=800"  // one more unit an hour for each degree over 1000
-const porcelain = "1000=0 1100=1 1200=8 1300=70 1400=450"
-const stepped = "1000=0 1100=30 1150=30 1200=60 1400=60"
 
 test "firings burn one at a time, and each has a name of its own" {
   with_server(() => {
@@ -112,56 +106,9 @@ test "when two people start a firing at once, only one succeeds" {
   })
 }
 
-// ## Readings
-
-// Starts a firing at `lit_at`, on a curve that's saved as `k`.
-fn light(
-  name: Str,
-  points: Str,
-  placements: Str = "top=p1 middle=p2 bottom=p3",
-  connection: Str = "master",
-) {
-  expect ask("curve k {points}", connection) == "ok"
-  expect ask("start {name} k 2020-03-01T00:00:00Z {placements}", connection) == "ok"
-}
-
-// Finishes the firing with the server's clock set to this long after `lit_at`.
-fn finish_after(time: Duration) {
-  back = Duration.from_ms(checkpoint().at - 1000 * lit_at) - time
-  move_clock(-back)
-  expect ask("finish") == "ok"
-  move_clock(back)
-}
-
-fn send_datagram(text: Str, sender: Str = "probes") -> Text {
-  write_bytes(sender, text, 1s).bytes().utf8_lossy().trim_end()
-}
-
-// Returns just the answer's word.
-fn send(probe: Str, minute: Int, temperature: Str, sender: Str = "probes") -> Text {
-  send_datagram("{probe} {lit_at + 60 * minute} {temperature}", sender).cut(' ').0
-}
-
-fn unpadded(line: Str) -> Text { line.words().list().join(" ") }
-
-// The first line of a reply that begins with this word.
-fn row(reply: Str, first_word: Str) -> Text {
-  unpadded(reply.lines().first_where(it => it.starts_with("{first_word} ")) else "")
-}
-
 // The rows of a reply that's just a table, without its heading.
 fn rows(reply: Str) -> List<Text> {
   reply.trim_suffix("\nok").lines()[1..].map(it => unpadded(it))
-}
-
-table Subject | words: Str {
-  failures    | " failed at "
-  spoilage    | "a stuck probe's"
-  silence     | " no reading "
-}
-
-fn lines_about(subject: Subject, reply: Str) -> List<Text> {
-  reply.lines().filter(it => it.contains(subject.words)).map(it => Text(it))
 }
 
 test "readings add up to heatwork, and a gap makes it a range" {
@@ -285,8 +232,6 @@ test "whatever fails, an acknowledged reading is kept, and sending it again coun
     expect row(ask("status", "later"), "top") == "top p1 0:02 1121.00 4.00 0:00 1121.00"
   })
 }
-
-// ## Probes that fail
 
 test "a probe that jumps is named, and nothing more of it is counted" {
   with_server(() => {
@@ -416,16 +361,6 @@ test "a spare isn't checked for a jump against the reading that a probe kept rep
   })
 }
 
-// ## Stages
-
-// Sends a reading every two minutes, both ends included. They flicker, as a real probe's do.
-fn ramp(probe: Str, first_minute: Int, last_minute: Int, from: Int, to: Int) {
-  for minute in first_minute..=last_minute by 2 {
-    degrees = from + (to - from) * (minute - first_minute) / (last_minute - first_minute)
-    expect send(probe, minute, "{degrees}.0{minute / 2 % 2}") == "ok"
-  }
-}
-
 test "a firing is divided into stages, and an outage during its hold isn't part of it" {
   with_server(() => {
     light("spring", straight, "top=p1")
@@ -457,32 +392,6 @@ test "a shelf has stages of its own, and the kiln's are those of most shelves" {
     expect ask("finish") == "ok" and ask("favorite spring") == "ok"
     expect row(ask("compare"), "hold") == "hold 0:20 0:20"
   })
-}
-
-fn send_tenths(probe: Str, minute: Int, tenths: Int, sender: Str = "probes") -> Text {
-  send(probe, minute, "{Degrees.units(10 * tenths)}", sender)
-}
-
-// Each minute, both ends included, the probes send in turn, unless they have nothing to send. Every
-// answer has to be `ok`, except that a probe that's `failing` has to fail, and then stay failed.
-fn burn(
-  probes: Str,
-  first_minute: Int,
-  last_minute: Int,
-  tenths_at: fn(Str, Int) -> Int?,
-  failing: Str = "",
-  sender: Str = "probes",
-) {
-  var failed = ""
-  for minute in first_minute..=last_minute {
-    for probe in probes.words() {
-      answer = send_tenths(probe, minute, tenths_at(probe, minute) else continue, sender)
-      if probe == failing and answer == "failed" { failed = probe }
-      expect answer == if probe == failed { "failed" } else { "ok" }
-    }
-  }
-
-  expect failed == failing
 }
 
 // The rows of `stages` for a kiln that has one shelf.
@@ -532,8 +441,6 @@ test "a hold that swings with the stoking is one hold" {
     expect found == ["hold 0:00 6:00 1274 1285"]
   })
 }
-
-// ## Soaks
 
 fn minutes_in(time: Str) -> Int {
   [hours, minutes] = time.split(':').filter_map(it => it.to_int()) else panic("it isn't a time")
@@ -653,8 +560,6 @@ test "an outage in a soak is still a gap" {
   })
 }
 
-// ## Comparing
-
 test "the master reads which shelves lag, and which probe was left out" {
   with_server(() => {
     light("spring", straight, "top=p1 middle=p2 bottom=p3 door=p4 flue=p5")
@@ -686,10 +591,6 @@ test "a shelf isn't said to lag, or to keep pace, if that depends on another's g
     ramp("p2", 0, 30, 1180, 1180)
     expect row(ask("lag"), "bottom") == "bottom 90.00 86..94% unsure, because of a gap"
   })
-}
-
-fn dead_top(probe: Str, minute: Int) -> Int {
-  if probe == "p1" { 220 + minute % 2 } else { climbing(minute) }
 }
 
 test "a dead probe whose last digit flickers is named, and its shelf doesn't lag" {
@@ -892,8 +793,6 @@ test "a forgotten firing leaves nothing behind, and takes nothing from another" 
   })
 }
 
-// ## Spares that agree with another shelf
-
 fn rising(minute: Int) -> Int { 11_000 + 10 * minute }
 
 test "a spare that agrees with the other shelves isn't set aside for a jump from a false reading" {
@@ -933,28 +832,12 @@ test "a cold spare that only agrees with the probe that failed is still set asid
   })
 }
 
-// ## Spoiled shelves
-
-const spoiled = "a stuck probe's readings were counted"
-
 fn expect_top_spoiled(others: Str) {
   reply = ask("lag")
   expect row(reply, "top") == "top - - left out: {spoiled}"
   for shelf in ["middle", "bottom"] { expect row(reply, shelf) == "{shelf} {others}" }
   expect lines_about(:spoilage, ask("status"))
     == ["top has a stuck probe's readings in its heatwork"]
-}
-
-fn cooling(minute: Int, from: Int = 12_500) -> Int { from - 30 * minute }
-
-// Top's probe sticks while the kiln cools from these tenths of a degree, and a spare takes over.
-fn cool_with_top_stuck(from: Int = 12_500) {
-  burn("p1 p2 p3", 0, 35, failing: "p1", tenths_at: (probe, it) => {
-    if probe == "p1" { from + it % 2 } else { cooling(it, from) }
-  })
-
-  expect ask("replace top=p4") == "ok"
-  burn("p4 p2 p3", 36, 60, (_, it) => cooling(it, from))
 }
 
 test "sound shelves don't lag behind what a stuck probe read" {
@@ -1002,8 +885,6 @@ test "a shelf doesn't lag because its probe stuck low" {
     expect_top_spoiled("51.23 100% keeps pace")
   })
 }
-
-fn climbing(minute: Int) -> Int { 220 + 30 * minute }
 
 test "a shelf rejoins if its dead probe was found before the kiln did any heatwork" {
   with_server(() => {
@@ -1074,25 +955,6 @@ test "a spoiled shelf stays out, whatever becomes of its spares" {
     burn("p5 p2 p3", 91, 100, (_, it) => cooling(it))
     expect row(ask("lag"), "top") == "top - - left out: {spoiled}"
   })
-}
-
-// ## Targets
-
-// What p1, p2 and p3 read in this minute, if they flicker at these tenths of a degree.
-fn flickering(probe: Str, minute: Int, top: Int = 12_500, bottom: Int = 11_200) -> Int {
-  minute % 2 + match probe {
-    "p1" => top
-    "p3" => bottom
-    else => 12_500
-  }
-}
-
-// The lines of `ready` between its heading and those from `status`, without their padding.
-fn ready(connection: Str = "master") -> List<Text> {
-  lines = ask("ready", connection).lines().map(line => unpadded(line))
-  expect lines[1] == "shelf at heatwork target of-target due state"
-  from_status = ask("status", connection).lines().size - 5
-  lines[2..lines.size - from_status]
 }
 
 test "the master reads how far each shelf is from its target, also after a restart" {
@@ -1238,8 +1100,6 @@ test "when several people set targets at once, none is lost, and none is half se
   })
 }
 
-// ## Copied targets
-
 test "targets are copied from the shelves that were still reading, and outlive that firing" {
   with_server(() => {
     light("old", stepped)
@@ -1341,171 +1201,6 @@ test "a target that's refused changes nothing" {
   })
 }
 
-// ## Offsets
-
-// The rows of `offset`, without their padding.
-fn offsets(connection: Str = "master") -> List<Text> {
-  lines = ask("offset", connection).lines().map(line => unpadded(line))
-  expect lines[0] == "probe offset" and lines.last() == "ok"
-  lines[1..lines.size - 1]
-}
-
-fn set_offsets(words: Str) {
-  for word in words.words() { expect ask("offset {word}") == "ok" }
-}
-
-test "offsets are listed by name with no firing, and zero clears one" {
-  with_server(() => {
-    expect ask("help").contains("offset [PROBE=DEGREES]") and offsets().is_empty()
-    set_offsets("p2=-0.5 p10=+3 p1=7 p1=50")
-    expect offsets() == ["p1 +50.00", "p10 +3.00", "p2 -0.50"]
-    set_offsets("p1=0 p9=0")
-    expect offsets() == ["p10 +3.00", "p2 -0.50"]
-
-    power_loss()
-    start([])
-    expect offsets("later") == ["p10 +3.00", "p2 -0.50"]
-  })
-}
-
-test "an offset that's refused changes nothing, and the connection stays open" {
-  with_server(() => {
-    set_offsets("p2=-0.5 p10=+3")
-    for words in ["p2=50.01", "p2=-50.01", "p2=1.234", "p2=warm", "p2", "p2=1 p3=1"] {
-      reason: Refusal = if words.has(' ') { :bad_arguments } else { :bad_offset }
-      expect ask("offset {words}") == "error: {reason.message}"
-      expect offsets() == ["p10 +3.00", "p2 -0.50"]
-    }
-  })
-}
-
-test "an offset lasts through a restart and a finish, and a later one leaves that firing alone" {
-  with_server(() => {
-    set_offsets("p3=40")
-    light("one", stepped)
-    power_loss()
-    start([])
-    burn("p1 p2 p3", 0, 30, (probe, it) => flickering(probe, it, bottom: 11_600))
-    status = ask("status", "later")
-    expect row(status, "bottom") == "bottom p3 0:30 1200.00 30.00 0:00 1200.10"
-    expect row(status, "top") == "top p1 0:30 1250.00 30.00 0:00 1250.10"
-    expect row(ask("lag", "later"), "bottom") == "bottom 30.00 100% keeps pace"
-    expect row(ask("stages one bottom", "later"), "hold") == "hold 0:00 0:30 1200 1200"
-
-    expect ask("finish", "later") == "ok" and offsets("later") == ["p3 +40.00"]
-    for line in ["favorite one", "offset p3=-40"] { expect ask(line, "later") == "ok" }
-    expect ask("status one", "later").lines()[1..5] == status.lines()[1..5]
-    light("two", stepped, connection: "later")
-    burn("p1 p2 p3", 0, 30, (probe, it) => flickering(probe, it, bottom: 11_600))
-    expect ask("target one 0:30", "later") == "ok"
-    expect ready("later")[2] == "bottom 0:30 15.00 30.00 50% 1:00 short"
-    expect row(ask("compare", "later"), "bottom") == "bottom 0:30 15.00 30.00 50% behind"
-  })
-}
-
-test "an offset that's set during a firing only corrects the readings that arrive afterward" {
-  with_server(() => {
-    light("one", stepped)
-    burn("p1 p2 p3", 0, 30, (probe, it) => flickering(probe, it, bottom: 11_200 + 10 * it - it % 2))
-    set_offsets("p3=-20")
-    expect row(ask("status"), "bottom") == "bottom p3 0:30 1150.00 15.00 0:00 1150.00"
-    expect send("p3", 30, "1150.0") == "old"
-    burn(
-      "p1 p2 p3",
-      31,
-      50,
-      (probe, it) => flickering(probe, it, bottom: 11_200 + 10 * it - it % 2),
-    )
-    expect row(ask("status"), "bottom") == "bottom p3 0:50 1150.00 25.00 0:00 1150.00"
-  })
-}
-
-test "an offset goes with its probe, and not with the shelf" {
-  with_server(() => {
-    set_offsets("p1=10 p4=-20.25")
-    light("one", stepped)
-    burn("p1 p2 p3", 0, 15, (probe, it) => flickering(probe, it, top: 12_400, bottom: 12_500))
-    expect ask("replace top=p4") == "ok"
-    for minute in 16..=30 {
-      expect send("p4", minute, if minute % 2 == 0 { "1270.25" } else { "1270.35" }) == "ok"
-      burn("p2 p3", minute, minute, (_, it) => 12_500 + it % 2)
-    }
-
-    expect row(ask("status"), "top") == "top p4 0:30 1250.00 30.00 0:00 1250.10"
-    expect offsets() == ["p1 +10.00", "p4 -20.25"]
-
-    expect ask("replace bottom=p1") == "ok" and send("p1", 31, "1241") == "ok"
-    expect row(ask("status"), "bottom") == "bottom p1 0:31 1251.00 31.00 0:00 1251.00"
-  })
-}
-
-test "a reading that's out of range as sent or once corrected fails its probe" {
-  with_server(() => {
-    set_offsets("p1=20 p2=-20 p3=20")
-    light("one", stepped)
-    expect send("p1", 0, "1790.0") == "failed" and send("p2", 0, "1805.0") == "failed"
-    expect send("p3", 0, "1780.0") == "ok"
-    expect row(ask("status"), "bottom") == "bottom p3 0:00 1800.00 0.00 0:00 1800.00"
-    expect lines_about(:failures, ask("status")) == [
-      "probe p1 failed at 0:00: read 1810.00, which is out of range",
-      "probe p2 failed at 0:00: read 1805.00, which is out of range",
-    ]
-  })
-}
-
-test "an offset that's set while readings arrive is added to each of them once or not at all" {
-  with_server(() => {
-    light("one", stepped)
-    for probe in ["p1", "p2"] { udp_connect_to(probe, 8091) }
-    replies = simulate(only: [], () => tasks.map_index(4, i => match i {
-      0 | 1 => send("p{i + 1}", 0, "1200", "p{i + 1}")
-      2 => ask("offset p1=10", "first")
-      else => ask("offset p3=-10", "second")
-    }))
-
-    expect replies.all(it => it == "ok") and offsets() == ["p1 +10.00", "p3 -10.00"]
-    expect row(ask("status"), "top").words().list()[3] is "1200.00" | "1210.00"
-    expect row(ask("status"), "middle").words().list()[3] == "1200.00"
-  })
-}
-
-// ## Changes of offset
-
-test "a change of offset isn't a jump, and doesn't hide one" {
-  with_server(() => {
-    set_offsets("p1=-50 p2=50")
-    light("one", stepped)
-    burn("p1 p2 p3", 0, 10, (probe, it) => flickering(probe, it))
-    set_offsets("p1=50 p2=-10")
-    power_loss()
-    start([])
-    expect send("p1", 11, "1250.1") == "ok" and send("p2", 11, "1301") == "failed"
-    expect send("p1", 12, "1250") == "ok"
-    status = ask("status", "later")
-    expect row(status, "top") == "top p1 0:12 1300.00 12.00 0:00 1300.10"
-    expect lines_about(:failures, status)
-      == ["probe p2 failed at 0:11: jumped from 1300.00 to 1291.00"]
-  })
-}
-
-test "a probe that repeats itself is still stuck after a change of offset, and none of that counts" {
-  with_server(() => {
-    light("one", stepped)
-    burn("p1", 0, 10, (_, _) => 12_500)
-    set_offsets("p1=8")
-    burn("p1", 11, 14, (_, _) => 12_500)
-    expect send("p1", 15, "1250") == "failed"
-    expect row(ask("status"), "top") == "top p1 0:00 1250.00 0.00 0:00 1250.00"
-    expect lines_about(:failures, ask("status")) == ["probe p1 failed at 0:15: stuck at 1258.00"]
-  })
-}
-
-// ## Probes that send every 10 seconds
-
-fn send_at_step(probe: Str, step: Int, tenths: Int) -> Text {
-  send_datagram("{probe} {lit_at + 10 * step} {Degrees.units(10 * tenths)}").cut(' ').0
-}
-
 test "a probe that runs away in small steps is named, and the sound one still counts" {
   with_server(() => {
     light("spring", porcelain, "top=p1 bottom=p2")
@@ -1553,44 +1248,6 @@ test "a probe that sends once a minute may still fall by 45 degrees at each read
     burn("p1", 0, 10, (_, it) => 12_500 - 450 * it)
   })
 }
-
-// ## Correcting a spare
-
-// Bottom flickers at 1200 until its spare comes, which reads 30 degrees low and is corrected after
-// two readings. Then that moves by a degree a minute toward `last`. Top flickers at `top`.
-fn fire_with_late_offset(top: Int, last: Int, minutes: Int) {
-  light("spring", porcelain, "top=p1 bottom=p2")
-  expect ask("target top=40 bottom=3") == "ok"
-  for minute in 0..=minutes {
-    if minute == 11 { expect ask("replace bottom=p4") == "ok" }
-    if minute == 13 { set_offsets("p4=30") }
-    moved = (last - 11_700).clamp(-10 * max(minute - 15, 0), 10 * max(minute - 15, 0))
-    (probe, tenths) = if minute <= 10 { ("p2", 12_000) } else { ("p4", 11_700 + moved) }
-    expect send_tenths("p1", minute, top + minute % 2) is "ok" | "failed"
-    expect send_tenths(probe, minute, tenths + minute % 2) == "ok"
-  }
-}
-
-test "correcting a spare doesn't get another shelf's sound probe set aside" {
-  with_server(() => {
-    fire_with_late_offset(12_300, 11_450, 60)
-    reply = ask("ready")
-    expect lines_about(:failures, reply).is_empty()
-    expect row(reply, "top") == "top 1:00 26.63 40.00 66% 1:31 short"
-    expect row(reply, "if") == "if held, shut off at 1:31"
-  })
-}
-
-test "correcting a spare doesn't hide another shelf's dead probe" {
-  with_server(() => {
-    fire_with_late_offset(11_700, 12_400, 90)
-    reply = ask("lag")
-    expect row(reply, "top") == "top - - left out: its probe failed"
-    expect lines_about(:failures, reply) == ["probe p1 failed at 1:06: stuck at 1170.00"]
-  })
-}
-
-// ## Silence before the finish
 
 fn both_silent_for(time: Str) -> List<Text> {
   ["top", "bottom"].map(
@@ -1719,8 +1376,6 @@ test "however a firing's readings end, just the shelves that may be short of hea
       == expected + expected.map(it => "in the favorite, {it}")
   })
 }
-
-// ## Means between gaps
 
 fn is_lost(minute: Int) -> Bool { minute is 57 | 58 | 77 | 78 }
 

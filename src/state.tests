@@ -1,46 +1,19 @@
-// Fires three shelves, and checks their probes and saved marks against plain readings of the rules.
-import ./heatwork { Heatwork }
+// Tests of the rules on every change. The tests of each subject are in src/tests/.
 import ./probe { Fault }
 import ./reports
 import ./samples { exactly, lit_at }
-import ./tests/rig { Correction, flicker, name_of, Rig, ShelfNumber }
 import ./target { Amount }
-import ./units { Celsius, Degrees, Reading }
+import ./tests/plain {
+  agree, Burst, Change, log_of, Phase, plain_marks, plain_work, play_turns, Sent, Span,
+  still_stretch, Tenths, Turn, Wait,
+}
+import ./tests/rig { flicker, name_of, Rig, ShelfNumber }
+import ./units { Celsius, Degrees }
 
 // Other modules' tests can't reach State's private fields.
 pub fn empty_state() -> State { State {} }
 
 pub fn history_of(state: State) -> read History { state.history }
-
-type Change = Int where -40 <= it <= 40  // in tenths of a degree, each minute
-type Minutes = Int where 1 <= it <= 45
-type Motion = still | creeps | moves(Change) | silent
-
-data Phase { minutes: Minutes, top: Motion, middle: Motion, bottom: Motion }
-data Sent { minute: Int, tenths: Int }
-
-// How far a shelf moves in this minute, or none if its probe sends nothing.
-fn Motion.change(self, minute: Int) -> Int? {
-  match self {
-    :still => 0
-    :creeps => if minute % 4 == 0 { 1 } else { 0 }
-    :moves(change) => change
-    :silent => none
-  }
-}
-
-// The readings since the probe last had a gap, or strayed by more than a degree.
-fn still_stretch(own: [Sent]) -> [Sent] {
-  var first = own.size - 1, low = own[first].tenths, high = low
-  while first > 0 and own[first].minute - own[first - 1].minute <= 2 {
-    low = min(low, own[first - 1].tenths)
-    high = max(high, own[first - 1].tenths)
-    if high - low > 10 { break }
-    first -= 1
-  }
-
-  own[first..]
-}
 
 fn is_stuck_at(minute: Int, stretch: [Sent], others: [List<Sent>]) -> Bool {
   began = stretch[0]
@@ -91,21 +64,6 @@ test "a still probe is set aside just when most other shelves have left it" (pha
   }
 }
 
-// What a probe reads, never the same twice in a row.
-fn log_of(probe: Int, phases: [Phase]) -> List<Sent> {
-  var log = List<Sent>(), level = 9000 + 300 * probe
-  motions = phases.flat_map(it => List.filled(it.minutes, [it.top, it.middle, it.bottom][probe]))
-  for minute, motion in motions {
-    level += motion.change(minute) else continue
-    log.push(Sent { minute, tenths: if log.last()?.tenths == level { level + 1 } else { level } })
-  }
-
-  log
-}
-
-// A probe's next few readings, sent together.
-data Burst { probe: ShelfNumber, count: Minutes }
-
 test "in whatever order the readings come, no probe ends up stuck and unnamed" (
   phases: [Phase],
   bursts: [Burst],
@@ -133,8 +91,6 @@ test "in whatever order the readings come, no probe ends up stuck and unnamed" (
     expect 60 * stretch[0].minute <= failure.at - 30 * 60
   }
 }
-
-// ## Limits, late readings and spares
 
 test "it takes 30 minutes within a degree, and more than 50 degrees" {
   var rig = Rig()
@@ -227,9 +183,6 @@ test "a spare's difference from the stuck readings doesn't count against a sound
   rig.send_all(2, 0, 40, flicker)
 }
 
-type Tenths = Int where 0 <= it <= 13_000
-type Span = Int where 0 <= it <= 90  // in minutes
-
 // A probe works, may fall silent, flickers at some reading and then repeats it.
 data Death { works_for: Span, silent_for: Span, flickers_for: Span, tenths: Tenths }
 
@@ -276,10 +229,6 @@ type Fate = works | repeats | breaks | gets_spare | spare_repeats | spare_reads
 
 // Another shelf has one reading, this far from the spare's first. Its fate comes a minute later.
 data Neighbor { delay: Delay, apart: Apart, fate: Fate }
-
-fn agree(one: Sent, other: Sent) -> Bool {
-  (one.tenths - other.tenths).abs() <= 500 and (one.minute - other.minute).abs() <= 5
-}
 
 // Returns the latest trusted reading of the probe that ends up on the shelf, if that's working.
 fn Rig.play_neighbor(edit self, shelf: Int, sent: Sent, fate: Fate) -> Sent? {
@@ -378,42 +327,6 @@ test "a probe's clock may be a minute ahead, and no more" {
     [61, 60].map(it => Datagram { probe: "0", unix_seconds: lit_at + it, temperature: 20 })
   expect rig.state.record_all(datagrams, Moment.from_seconds(lit_at)) == [:ahead, :ok]
 }
-
-// ## Saved marks
-
-// What `straight_curve` does in a second, at a temperature in hundredths of a degree.
-fn plain_work(hundredths: Int) -> Int { 10 * (hundredths - 100_000).clamp(0, 80_000) }
-
-// The marks for these trusted readings, of which the first is at the start.
-fn plain_marks(trusted: [Sent]) -> List<Mark> {
-  var marks = List<Mark>(), total = Heatwork {}, seen = List<Int>()
-  for index in 1..trusted.size {
-    (from, to) = (10 * trusted[index - 1].tenths, 10 * trusted[index].tenths)
-    seconds = 60 * (trusted[index].minute - trusted[index - 1].minute)
-    for second in 1..=seconds {
-      if seconds > 120 {
-        margin = 1000 + 500 * min(second, seconds - second) / 60
-        total.low += plain_work(min(from, to) - margin)
-        total.high += plain_work(max(from, to) + margin)
-      } else {
-        hundredths = from + (to - from) * second / seconds
-        total.low += plain_work(hundredths)
-        total.high += plain_work(hundredths)
-        seen.push(hundredths)
-      }
-
-      if (60 * trusted[index - 1].minute + second) % 300 == 0 {
-        mean = Degrees.units(seen.sum()).div(300, :half_even)
-        marks.push(Mark { heatwork: total, mean: if seen.size == 300 { mean } else { none } })
-        seen.clear()
-      }
-    }
-  }
-
-  marks
-}
-
-type Wait = Int where 1 <= it <= 7  // in minutes
 
 type Event =
   | reads(ShelfNumber, Wait, Change)
@@ -533,8 +446,6 @@ test "a day's marks come back in order, and apart from those of a shelf with a l
   expect rig.state.marks_of("f", "top") == plain_marks(days[0])
   expect rig.state.marks_of("f", "top2") == plain_marks(days[1])
 }
-
-// ## Spoiled shelves
 
 type Warm = Int where 8000 <= it <= 12_000  // in tenths, around where the curve begins
 type Slope = Int where 20 <= it <= 40       // in tenths of a degree, each minute
@@ -672,8 +583,6 @@ test "late readings from a shelf's first stuck stretch spoil it after a second" 
   expect rig.spoiled_lines() == ["0 has a stuck probe's readings in its heatwork"]
 }
 
-// ## Targets
-
 fn Rig.all_targets(self) -> List<Heatwork?> { List.filled_by(3, it => @state.target(name_of(it))) }
 
 test "setting some targets keeps the others, and they last until the firing is finished" {
@@ -761,223 +670,11 @@ test "targets change no other report, and ready leaves out just the shelves that
   expect (ready[5].cut_text(", not counting ").1 else "") == uncounted.join(" ")
 }
 
-// ## Offsets
-
-test "a change of its offset doesn't end a dead probe's still stretch" {
-  var rig = Rig()
-  for other in [1, 2] { rig.send_all(other, 0, 30, minute => 9000 + 30 * minute) }
-  rig.send_all(0, 0, 19, flicker)
-  rig.correct_by(0, each<Correction>(-80, 80))
-  rig.send_all(0, 20, 29, flicker)
-  expect rig.send(0, 30, 9000) == :failed
-  expect rig.firing().shelves[0].stuck_stretches.map(it => it.from) == [0]
-}
-
-test "no change of offset leaves a sound probe behind in a hold" {
-  var rig = Rig()
-  changed = each<List<Int>>([0], [1, 2])
-  levels = List.filled_by(3, probe => if changed.has(probe) { 300 } else { 0 })
-  for probe in changed { rig.correct_by(probe, -300) }
-  for probe in 0..3 {
-    rig.send_all(probe, 0, 10, it => flicker(it) + levels[probe])
-  }
-
-  for probe in changed { rig.correct_by(probe, 300) }
-
-  // The readings of the last two are late for the first.
-  for probe in 0..3 {
-    rig.send_all(probe, 11, 40, it => flicker(it) + levels[probe])
-  }
-
-  rig.finish()
-  expect rig.firing().failures().is_empty()
-}
-
-test "a spare isn't checked against a stuck probe's readings from before a change of offset" {
-  var rig = Rig()
-  rig.send_all(0, 0, 10, flicker)
-  rig.correct_by(0, 80)
-  rig.send_all(0, 11, 24, _ => 9000)
-  expect rig.send(0, 25, 9000) == :failed
-  rig.replace(0, 3)
-  expect rig.send(3, 26, 14_000) == :ok
-}
-
-test "a change of offset among repeats that were dropped isn't held against the spare" {
-  var rig = Rig()
-  rig.correct_by(1, -500)
-  rig.send_all(1, 0, 0, _ => 9500)
-  rig.correct_by(1, 500)
-  rig.send_all(1, 10, 10, _ => 9500)
-  rig.replace(1, 3)
-  rig.send_all(3, 1, 40, flicker)
-  rig.send_all(0, 0, 40, flicker)
-}
-
-test "probes with the right offsets give the same firing as accurate ones" (
-  phases: [Phase],
-  errors: [Correction; 6],
-  is_replaced: [Bool; 3],
-) {
-  var plain = Rig()
-  plain.fire_again(["0", "1", "2"])
-  plain.state.choose_favorite("f")
-  var drifted = copy plain
-  for probe, tenths in errors { drifted.correct_by(probe, tenths) }
-
-  logs = List.filled_by(3, shelf => log_of(shelf, phases.first_items(3)))
-  for is_late in [false, true] {
-    for shelf, log in logs {
-      probe = if is_late and is_replaced[shelf] { shelf + 3 } else { shelf }
-      if probe != shelf {
-        plain.replace(shelf, probe)
-        drifted.replace(shelf, probe)
-      }
-
-      for it in log.filter(it => (it.minute > 40) == is_late) {
-        tenths = it.tenths + 2000
-        expect drifted.send(probe, it.minute, tenths - errors[probe])
-          == plain.send(probe, it.minute, tenths)
-      }
-    }
-  }
-
-  expect drifted.other_reports() == plain.other_reports()
-}
-
-data TimedCorrection { probe: ShelfNumber, minute: Span, tenths: Correction }
-
-// No reading here is a repeat, so each that's answered `ok` is counted at once.
-test "each reading counts with the offset that its probe had, and no later one changes that" (
-  phases: [Phase],
-  corrections: [TimedCorrection],
-) {
-  var rig = Rig(), offsets = [0; 3]
-  var trusted = List.filled(3, List<Sent>())
-  logs = List.filled_by(3, probe => log_of(probe, phases.first_items(2)))
-  for minute in 0..90 {
-    for it in corrections.filter(it => it.minute == minute) {
-      before = (rig.firing(), rig.state.marks_by_shelf("f"))
-      rig.correct_by(it.probe, it.tenths)
-      offsets[it.probe] = it.tenths
-      expect (rig.firing(), rig.state.marks_by_shelf("f")) == before
-    }
-
-    for probe, log in logs {
-      tenths = if minute == 0 {
-        10_900
-      } else {
-        (log.first_where(it => it.minute == minute)?.tenths else continue) + 2000 - 300 * probe
-      }
-
-      if rig.send(probe, minute, tenths) == :ok {
-        trusted[probe].push(Sent { minute, tenths: tenths + offsets[probe] })
-      }
-    }
-  }
-
-  expect rig.state.marks_by_shelf("f") == trusted.map(it => plain_marks(it))
-}
-
-// The shelves are far apart and never move toward each other, so only their moves matter.
-test "however their offsets change, the same probes fail at the same readings" (
-  phases: [Phase],
-  corrections: [TimedCorrection],
-  flickers: [Bool; 3],
-) {
-  var plain = Rig(), changed = Rig()
-  var minute = 0, levels = [6000, 9000, 12_000]
-  for phase in phases.first_items(2) {
-    for _ in 0..phase.minutes {
-      for it in corrections {
-        if it.minute == minute { changed.correct_by(it.probe, it.tenths) }
-      }
-
-      for probe, motion in [phase.top, phase.middle, phase.bottom] {
-        levels[probe] += (probe - 1) * (motion.change(minute) else continue).abs()
-        tenths = levels[probe] + if flickers[probe] { minute % 2 } else { 0 }
-        expect changed.send(probe, minute, tenths) == plain.send(probe, minute, tenths)
-      }
-
-      minute += 1
-    }
-  }
-
-  plain.finish()
-  changed.finish()
-  for index, shelf in changed.firing().shelves {
-    expect shelf.stuck_stretches == plain.firing().shelves[index].stuck_stretches
-  }
-}
-
-// ## Probes that send often
-
-type Seconds = Int where 1 <= it <= 70
-type Stride = Int where 1 <= it <= 350  // in tenths of a degree
-type Count = Int where 1 <= it <= 8
-
-// What happens on shelf 0. A probe that's swapped off may come back.
-type Turn =
-  | rises(Stride, Seconds, Count)
-  | falls(Stride, Seconds, Count)
-  | pauses
-  | corrected(Correction)
-  | swapped
-
-data Played { probe: Int, second: Int, tenths: Int, offset: Int }
-
-fn Played.shown(self) -> Degrees { Degrees.units(10 * (@tenths + @offset)) }
-
 fn is_too_far(tenths: Int, seconds: Int) -> Bool { 6 * tenths.abs() > 1800 + 20 * seconds }
-
-// Plays the turns until a probe fails, and returns the readings that were answered `ok`. `check`
-// gets each reading, any fault, the shelf's last trusted one if this is the first since a swap, and
-// those that were `ok` before it.
-fn Rig.play_turns(
-  edit self,
-  turns: [Turn],
-  check: fn(Played, Fault?, Reading?, [Played]),
-) -> List<Played> {
-  var believed = List<Played>(), offsets = [0; 4], inherited: Reading? = none
-  var probe = 0, second = 0, tenths = 9000
-  for turn in turns.first_items(12) {
-    (change, seconds, count) = match turn {
-      :rises(stride, wait, times) => (Int(stride), Int(wait), Int(times))
-      :falls(stride, wait, times) => (-stride, Int(wait), Int(times))
-      :pauses => (0, 10, 3)
-      :corrected(error) => {
-        @correct_by(probe, error)
-        offsets[probe] = error
-        continue
-      }
-      :swapped => {
-        probe = 3 - probe
-        @replace(0, probe)
-        inherited = @firing().shelves[0].tally.latest
-        continue
-      }
-    }
-
-    for _ in 0..count {
-      second += seconds
-      tenths += change
-      if not (0 <= tenths <= 17_500) { return believed }
-      played = Played { probe, second, tenths, offset: offsets[probe] }
-      answer = @send_at(probe, second, tenths)
-      fault = @firing().failures().first()?.fault
-      expect answer == if fault is none { :ok } else { :failed }
-      check(played, fault, inherited.take(), believed)
-      if answer == :failed { return believed }
-      believed.push(played)
-    }
-  }
-
-  believed
-}
 
 test "no trusted probe has moved over 50 degrees within a minute on its shelf" (turns: [Turn]) {
   var rig = Rig()
-  _ = rig.play_turns(turns, (now, fault, _, believed) => {
+  _ = play_turns(edit rig, turns, (now, fault, _, believed) => {
     for it in believed.filter(it => it.probe == now.probe and now.second - it.second <= 60) {
       expect fault is not none or (now.tenths - it.tenths).abs() <= 500
     }
@@ -988,7 +685,7 @@ test "a reading is a jump from the latest that it's too far from, and from no ot
   turns: [Turn],
 ) {
   var rig = Rig()
-  _ = rig.play_turns(turns, (now, fault, inherited, believed) => {
+  _ = play_turns(edit rig, turns, (now, fault, inherited, believed) => {
     var from: Degrees? = none
     for index, it in believed {
       is_previous = index == believed.size - 1 and inherited is none
@@ -1016,40 +713,6 @@ test "a probe that's put back is checked against its own last minute, even if it
   expect rig.send_at(0, second, 9600) == if second == 60 { :failed } else { :ok }
 }
 
-// ## Offsets and spares
-
-test "a probe's offset shifts its own earlier readings, and never another probe's" (turns: [Turn]) {
-  var rig = Rig()
-  believed = rig.play_turns(turns, (_, _, _, _) => {})
-
-  // Repeats that are waiting, or were dropped, aren't there.
-  trusted = believed.filter(it => history_of(rig.state).ends(0, it.second, it.second) is not none)
-  for index, first in trusted {
-    var then = copy first
-    for last in trusted[index..] {
-      if last.probe == first.probe { then.offset = last.offset }
-      expect history_of(rig.state).movement(0, first.second, last.second)
-        == (then.shown(), last.shown())
-    }
-  }
-}
-
-test "a stuck spare's offset doesn't make the last probe's readings look like its repeats" {
-  var rig = Rig()
-  rig.send_all(0, 0, 10, flicker)
-  rig.replace(0, 3)
-  rig.send_all(3, 11, 11, _ => 9005)
-  rig.correct_by(3, 300)
-  rig.send_all(3, 12, 25, _ => 9005)
-  expect rig.send(3, 26, 9005) == :failed
-
-  // So the next spare still has a sound reading to be checked against.
-  rig.replace(0, 4)
-  expect rig.send(4, 27, 250) == :failed
-}
-
-// ## Silence before the finish
-
 test "a firing that was finished before the server kept the time only goes by the other shelves" {
   var rig = Rig()
   for probe, last in [10, 18, 20] { rig.send_all(probe, 0, last, it => 12_000 + it) }
@@ -1057,8 +720,6 @@ test "a firing that was finished before the server kept the time only goes by th
   status = reports.answer(rig.state, :status(none), Moment.from_seconds(lit_at) + 5h)
   expect status[5..] == ["0 had no reading for the last 0:10, so its heatwork may be too low"]
 }
-
-// ## The rules on every change
 
 // No command breaks a rule, so only these tests would notice if one were weakened.
 fn is_allowed(before: Rig, after: Rig) -> Bool {
