@@ -1,8 +1,7 @@
 // Tests of the rules on every change. The tests of each subject are in src/tests/.
 import ./probe { Fault }
 import ./reports
-import ./samples { exactly, lit_at }
-import ./target { Amount }
+import ./samples { lit_at }
 import ./tests/plain {
   agree, Burst, Change, log_of, Phase, plain_marks, plain_work, play_turns, Sent, Span,
   still_stretch, Tenths, Turn, Wait,
@@ -581,93 +580,6 @@ test "late readings from a shelf's first stuck stretch spoil it after a second" 
   expect rig.spoiled_lines().is_empty()
   rig.send_all(2, 0, 1, minute => 11_000 + minute)
   expect rig.spoiled_lines() == ["0 has a stuck probe's readings in its heatwork"]
-}
-
-fn Rig.all_targets(self) -> List<Heatwork?> { List.filled_by(3, it => @state.target(name_of(it))) }
-
-test "setting some targets keeps the others, and they last until the firing is finished" {
-  var rig = Rig()
-  rig.state.set_targets([Setting { shelf: "0", amount: 1 }, Setting { shelf: "1", amount: 2 }])
-  rig.state.set_targets([
-    Setting { shelf: "1", amount: none },
-    Setting { shelf: "2", amount: 0.01 },
-  ])
-  rig.replace(0, 3)
-  expect rig.all_targets() == [exactly(3_600_000), none, exactly(36_000)]
-
-  rig.finish()
-  expect rig.state.set_targets([Setting { shelf: "0", amount: 1 }]) fails :not_burning
-  expect rig.all_targets() == [none, none, none]
-}
-
-test "no target is set if a shelf is unknown or repeated" {
-  var rig = Rig()
-  first = Setting { shelf: "0", amount: 1 }
-  expect rig.state.set_targets([first, Setting { shelf: "3", amount: none }]) fails :no_such_shelf
-  expect rig.state.set_targets([first, Setting { shelf: "0", amount: none }]) fails :shelf_twice
-  expect rig.all_targets() == [none, none, none]
-}
-
-test "targets are copied by the shelves' names, and aren't rounded" {
-  var rig = Rig()
-  for probe in 0..3 { rig.send_all(probe, 0, 7, it => 11_000 + 100 * probe + it) }
-  rig.fire_again(["2", "door", "0"])
-  rig.state.copy_targets("f", 1)
-  had = rig.state.marks_by_shelf("f").map(it => it[0].heatwork)
-  expect had[0].low % 36_000 != 0
-  expect rig.all_targets() == [had[0], none, had[2]] and rig.state.target("door") is none
-}
-
-test "a shelf gives a target unless it certainly had no heatwork yet" {
-  var rig = Rig()
-  rig.send_all(0, 0, 5, flicker)
-  expect [rig.send(1, 0, 9900), rig.send(1, 5, 9901)] == [:ok, :ok]
-  rig.fire_again(["0", "1"])
-  rig.state.copy_targets("f", 1)
-  expect rig.state.target("0") is none and rig.state.target("1")?.low == 0
-}
-
-test "a spoiled shelf gives no target, even from before it stuck and with no spare" {
-  var rig = Rig()
-  for other in [1, 2] { rig.send_all(other, 0, 40, it => 11_000 + 30 * it) }
-  rig.send_all(0, 0, 9, it => 11_000 + 30 * it)
-  rig.send_all(0, 10, 39, it => 11_300 + it % 2)
-  expect rig.send(0, 40, 11_300) == :failed
-  rig.fire_again(["0", "1"])
-  rig.state.copy_targets("f", each(1, 7))
-  expect rig.state.target("0") is none and rig.state.target("1") is not none
-}
-
-test "targets change no other report, and ready leaves out just the shelves that lag does" (
-  phases: [Phase],
-  amounts: [Amount?; 3],
-) {
-  var plain = Rig()
-  for probe in 0..3 { plain.send_all(probe, 0, 5, it => 11_000 + it) }
-  plain.fire_again(["0", "1", "2"])
-  plain.state.choose_favorite("f")
-  var aimed = copy plain
-  aimed.state.copy_targets("f", 1)
-  for probe in 0..3 {
-    for it in log_of(probe, phases.first_items(3)) {
-      tenths = it.tenths + 2000
-      expect aimed.send(probe, it.minute, tenths) == plain.send(probe, it.minute, tenths)
-    }
-
-    aimed.state.set_targets([Setting { shelf: name_of(probe), amount: amounts[probe] }])
-    expect aimed.other_reports() == plain.other_reports()
-  }
-
-  ready = aimed.ask(:ready)
-  lag = aimed.ask(:lag(none))
-  var uncounted = List<Text>()
-  for shelf in 0..3 {
-    reason = lag[2 + shelf].cut_text("left out: ").1
-    expect ready[2 + shelf].cut_text("left out: ").1 == reason
-    if reason is not none or amounts[shelf] is none { uncounted.push("{shelf}") }
-  }
-
-  expect (ready[5].cut_text(", not counting ").1 else "") == uncounted.join(" ")
 }
 
 fn is_too_far(tenths: Int, seconds: Int) -> Bool { 6 * tenths.abs() > 1800 + 20 * seconds }
