@@ -6,9 +6,8 @@ import server/scenarios {
 import ./samples { lit_at }
 import ./tests/scene {
   ask, burn, climbing, cool_with_top_stuck, cooling, dead_top, finish_after, light, lines_about,
-  porcelain, ramp, row, send, send_at_step, send_datagram, spoiled, straight, unpadded,
+  porcelain, ramp, row, send, send_at_step, send_datagram, spoiled, straight,
 }
-import ./units { Degrees }
 
 with scenarios
 
@@ -104,11 +103,6 @@ test "when two people start a firing at once, only one succeeds" {
   })
 }
 
-// The rows of a reply that's just a table, without its heading.
-fn rows(reply: Str) -> List<Text> {
-  reply.trim_suffix("\nok").lines()[1..].map(it => unpadded(it))
-}
-
 test "readings add up to heatwork, and a gap makes it a range" {
   with_server(() => {
     light("spring", straight, "top=p1 bottom=p2")
@@ -148,38 +142,6 @@ test "a probe with no clock uses the server's" {
     wait(1m)
     expect send_datagram("p1 now 21") == "ok now"
     expect row(ask("status"), "top") == "top p1 0:01 21.00 0.00 0:00 21.00"
-  })
-}
-
-test "the status warns of a quiet probe, and of a shelf that's hotter than the curve" {
-  with_server(() => {
-    expect ask("curve short 1000=0 1200=50") == "ok"
-    expect ask("start spring short top=p1 bottom=p2") == "ok"
-    expect send_datagram("p1 now 1200") == "ok now" and send_datagram("p2 now 1200") == "ok now"
-    expect ask("status").starts_with("spring, burning, ") and ask("status").lines().size == 5
-
-    wait(3m)
-    expect send_datagram("p1 now 1200.01") == "ok now"
-    expect ask("status").lines()[4..] == [
-      "top went above the curve's last point, so its heatwork may be too low",
-      "bottom has had no reading for 0:03",
-      "ok",
-    ]
-  })
-}
-
-test "a finished firing's status still points out a gap that never ended" {
-  with_server(() => {
-    light("spring", straight, "top=p1 bottom=p2")
-    ramp("p1", 0, 10, 1100, 1110)
-    last = each(12, 13, 100)
-    for minute in 0..=last { expect send("p2", minute, "{1100 + minute}") == "ok" }
-    finish_after(1m * last)
-    expect ask("status").lines()[4..] == match last {
-      12 => ["ok"]
-      13 => ["top had no reading for the last 0:03, so its heatwork may be too low", "ok"]
-      else => ["top had no reading for the last 1:30, so its heatwork may be too low", "ok"]
-    }
   })
 }
 
@@ -359,238 +321,6 @@ test "a spare isn't checked for a jump against the reading that a probe kept rep
   })
 }
 
-test "a firing is divided into stages, and an outage during its hold isn't part of it" {
-  with_server(() => {
-    light("spring", straight, "top=p1")
-    ramp("p1", 0, 20, 1080, 1280)
-    ramp("p1", 22, 40, 1280, 1280)
-    ramp("p1", 70, 90, 1280, 1280)
-    ramp("p1", 92, 110, 1260, 1080)
-    expected = """
-      stage    start  end   from  to
-      climb    0:00   0:20  1105  1255
-      hold     0:20   0:40  1280  1280
-      gap      0:40   1:10  -     -
-      hold     1:10   1:30  1280  1280
-      cooling  1:30   1:50  1255  1105
-      ok
-      """
-    expect ask("stages") == expected and ask("stages spring top") == expected
-    expect ask("stages spring side") == "error: there's no such shelf"
-  })
-}
-
-test "a shelf has stages of its own, and the kiln's are those of most shelves" {
-  with_server(() => {
-    light("spring", straight, "top=p1 middle=p2 bottom=p3")
-    ramp("p1", 0, 20, 1100, 1200)
-    for probe in ["p2", "p3"] { ramp(probe, 0, 20, 1200, 1200) }
-    expect ask("stages spring top").lines()[1..] == ["climb  0:00   0:20  1113  1188", "ok"]
-    expect ask("stages").lines()[1..] == ["hold   0:00   0:20  1171  1196", "ok"]
-    expect ask("finish") == "ok" and ask("favorite spring") == "ok"
-    expect row(ask("compare"), "hold") == "hold 0:20 0:20"
-  })
-}
-
-// The rows of `stages` for a kiln that has one shelf.
-fn stage_rows() -> List<Text> {
-  reply = ask("stages")
-  expect reply == ask("stages spring top")
-  rows(reply)
-}
-
-// Fires one shelf, with a reading each minute, and returns the rows of `stages`.
-fn stages_of(minutes: Int, tenths_at: fn(Int) -> Int) -> List<Text> {
-  light("spring", porcelain, "top=p1")
-  burn("p1", 0, minutes, (_, it) => tenths_at(it))
-  stage_rows()
-}
-
-test "a slow fall is a cooling" {
-  with_server(() => {
-    expect stages_of(600, minute => 3000 - 2 * minute) == ["cooling 0:00 10:00 300 180"]
-  })
-}
-
-test "a slow rise is a climb" {
-  with_server(() => {
-    expect stages_of(600, minute => 12_000 + minute) == ["climb 0:00 10:00 1200 1260"]
-  })
-}
-
-test "a hold is told apart from a slow climb and a slow cooling, to within an hour" {
-  with_server(() => {
-    found = stages_of(840, minute => match minute {
-      0..=300 => 12_000 + 2 * minute
-      301..=540 => 12_600 + minute % 2
-      else => 12_600 - 2 * (minute - 540)
-    })
-
-    expect found.map(it => it.cut(' ').0) == ["climb", "hold", "cooling"]
-    hold = found[1].words().list()
-    expect "04:00" <= hold[1].pad_start(5, '0') <= "06:00"
-    expect "08:00" <= hold[2].pad_start(5, '0') <= "10:00"
-  })
-}
-
-test "a hold that swings with the stoking is one hold" {
-  with_server(() => {
-    found = stages_of(360, minute => 12_740 + 120 * (minute / 10 % 2) + minute % 2)
-    expect found == ["hold 0:00 6:00 1274 1285"]
-  })
-}
-
-fn minutes_in(time: Str) -> Int {
-  [hours, minutes] = time.split(':').filter_map(it => it.to_int()) else panic("it isn't a time")
-  60 * hours + minutes
-}
-
-// The second stage has to cover the two times, and may take up to an hour more on each side.
-fn expect_soak(found: [Text], trends: Str, from: Str, to: Str) {
-  expect found.map(it => it.cut(' ').0).join(" ") == trends
-  hold = found[1].words().list()
-  expect 0 <= minutes_in(from) - minutes_in(hold[1]) <= 60
-  expect 0 <= minutes_in(hold[2]) - minutes_in(to) <= 60
-}
-
-fn stoked_peak(minute: Int) -> Int {
-  match minute {
-    0..=159 => 12_000 + 5 * minute
-    160..=199 => 12_780 + 40 * (minute / 10 % 2)
-    else => 12_800 - 25 * (minute - 200)
-  }
-}
-
-test "a soak that's stoked at the peak is a hold" {
-  with_server(() => {
-    expect_soak(stages_of(320, stoked_peak), "climb hold cooling", "2:35", "3:20")
-  })
-}
-
-test "a soak that sags is a hold" {
-  with_server(() => {
-    light("spring", porcelain, "top=p1")
-    for minute in 0..=370 {
-      hundredths = match minute {
-        0..=160 => 112_000 + 100 * minute
-        161..=250 => 128_000 - 5 * (minute - 160)
-        else => 127_550 - 100 * (minute - 250)
-      }
-
-      expect send("p1", minute, "{Degrees.units(hundredths)}") == "ok"
-    }
-
-    expect_soak(stage_rows(), "climb hold cooling", "2:35", "4:10")
-  })
-}
-
-fn fire_creeping_soak(minutes: Int) {
-  light("spring", porcelain, "top=p1")
-  for minute in 0..=minutes {
-    hundredths = match minute {
-      0..=160 => 87_000 + 50 * minute
-      161..=220 => 95_000 + 3 * (minute - 160)
-      else => 95_180 + 50 * (minute - 220)
-    }
-
-    expect send("p1", minute, "{Degrees.units(hundredths)}") == "ok"
-  }
-}
-
-test "a soak that creeps up between two climbs is a hold" {
-  with_server(() => {
-    fire_creeping_soak(340)
-    expect_soak(stage_rows(), "climb hold climb", "2:35", "3:45")
-  })
-}
-
-test "a soak that the readings end in is a hold, before and after the finish" {
-  with_server(() => {
-    fire_creeping_soak(200)
-    expect_soak(stage_rows(), "climb hold", "2:30", "3:20")
-    expect ask("finish") == "ok"
-    expect_soak(stage_rows(), "climb hold", "2:30", "3:20")
-  })
-}
-
-test "the first minutes of cooling after a soak that creeps up aren't a climb" {
-  with_server(() => {
-    found = stages_of(255, minute => match minute {
-      0..=160 => 11_200 + 10 * minute
-      161..=250 => 12_800 + (minute - 160) / 2
-      else => 12_845 - 25 * (minute - 250)
-    })
-
-    expect_soak(found, "climb hold cooling", "2:35", "4:10")
-  })
-}
-
-test "a soak counts as holding time, in a firing and in the favorite" {
-  with_server(() => {
-    _ = stages_of(320, stoked_peak)
-    expect ask("finish") == "ok" and ask("favorite spring") == "ok"
-    expect ask("start summer k 2020-03-01T00:00:00Z top=p1") == "ok"
-    burn("p1", 0, 320, (_, it) => stoked_peak(it))
-    times = row(ask("compare"), "hold").words().map(it => Text(it))
-    expect times[1] == times[2] and minutes_in(times[1]) >= 45
-  })
-}
-
-test "a steady climb has no soak" {
-  with_server(() => {
-    expect stages_of(600, minute => 10_000 + 4 * minute) == ["climb 0:00 10:00 1001 1239"]
-  })
-}
-
-test "a climb that slows down and carries on has no soak" {
-  with_server(() => {
-    found = stages_of(720, it => if it <= 120 { 10_000 + 15 * it } else { 11_800 + it - 120 })
-    expect found == ["climb 0:00 12:00 1004 1240"]
-  })
-}
-
-test "an outage in a soak is still a gap" {
-  with_server(() => {
-    light("spring", porcelain, "top=p1")
-    burn("p1", 0, 175, (_, it) => stoked_peak(it))
-    burn("p1", 185, 320, (_, it) => stoked_peak(it))
-    expect stage_rows().has("gap 2:55 3:05 - -")
-  })
-}
-
-test "the master reads which shelves lag, and which probe was left out" {
-  with_server(() => {
-    light("spring", straight, "top=p1 middle=p2 bottom=p3 door=p4 flue=p5")
-    ramp("p1", 0, 30, 1200, 1200)
-    ramp("p2", 0, 30, 1150, 1150)
-    ramp("p3", 0, 10, 1180, 1180)
-    ramp("p3", 20, 30, 1180, 1180)
-    ramp("p4", 0, 30, 1400, 1400)
-    expect send("p4", 31, "20") == "failed"
-    expect ask("lag") == """
-      spring at 0:30
-      shelf   heatwork      of-best-other  standing
-      top     100.00        106..116%      keeps pace
-      middle  75.00         75%            lags
-      bottom  86.25..93.76  86..94%        unsure, because of a gap
-      door    -             -              left out: its probe failed
-      flue    -             -              left out: its readings stopped
-      probe p4 failed at 0:31: jumped from 1400.01 to 20.00
-      ok
-      """
-  })
-}
-
-test "a shelf isn't said to lag, or to keep pace, if that depends on another's gap" {
-  with_server(() => {
-    light("spring", straight, "top=p1 bottom=p2")
-    ramp("p1", 0, 10, 1200, 1200)
-    ramp("p1", 20, 30, 1200, 1200)
-    ramp("p2", 0, 30, 1180, 1180)
-    expect row(ask("lag"), "bottom") == "bottom 90.00 86..94% unsure, because of a gap"
-  })
-}
-
 test "a dead probe whose last digit flickers is named, and its shelf doesn't lag" {
   with_server(() => {
     light("spring", porcelain)
@@ -663,111 +393,6 @@ test "a still probe isn't stuck if the other shelf is catching up with it" {
   with_server(() => {
     light("spring", porcelain, "top=p1 middle=p2")
     burn("p1 p2", 0, 160, (probe, it) => if probe == "p1" { 9500 + it % 2 } else { 8700 + 5 * it })
-  })
-}
-
-test "a firing is compared with the favorite at the same time after its start" {
-  with_server(() => {
-    light("spring", straight, "top=p1 bottom=p2 door=p3 flue=p4")
-    for probe in ["p1", "p2", "p3"] { ramp(probe, 0, 30, 1200, 1200) }
-    expect send("p4", 0, "9999") == "failed"
-    finish_after(30m)
-    expect ask("favorite spring") == "ok"
-
-    light("summer", straight, "top=p1 bottom=p2 door=p3 flue=p4 side=p5")
-    ramp("p1", 0, 20, 1260, 1260)
-    ramp("p2", 0, 20, 1140, 1140)
-    expect send("p3", 0, "9999") == "failed"
-    expect ask("compare") == """
-      summer against spring
-      shelf   at    heatwork  favorite  of-its-total  verdict
-      top     0:20  86.66     66.66     86%           ahead
-      bottom  0:20  46.66     66.66     46%           behind
-      door    -     -         -         -             left out: its probe failed
-      flue    -     -         -         -             left out: in the favorite, its probe failed
-      side    -     -         -         -             left out: the favorite has no such shelf
-      stage    time  favorite
-      climb    0:00  0:00
-      cooling  0:00  0:00
-      hold     0:20  0:30
-      unclear  0:00  0:00
-      gap      0:00  0:00
-      probe p3 failed at 0:00: read 9999.00, which is out of range
-      in the favorite, probe p4 failed at 0:00: read 9999.00, which is out of range
-      ok
-      """
-
-    // Once it outlasts the favorite, only its share of the favorite's total goes on rising.
-    ramp("p1", 22, 60, 1260, 1260)
-    expect row(ask("compare"), "top") == "top 0:30 130.00 100.00 259% ahead"
-  })
-}
-
-test "no verdict is given before the first five minutes, or on a shelf that's alone" {
-  with_server(() => {
-    light("spring", straight, "top=p1")
-    ramp("p1", 0, 10, 1180, 1180)
-    expect ask("finish") == "ok" and ask("favorite spring") == "ok"
-    light("summer", straight, "top=p1 bottom=p2")
-    ramp("p1", 0, 4, 1200, 1200)
-    expect row(ask("lag"), "top") == "top - - too early to say"
-    expect row(ask("compare"), "top") == "top - - - - too early to say"
-    expect row(ask("lag spring"), "top") == "top 30.00 - no other shelf to compare with"
-    expect row(ask("compare spring"), "top") == "top 0:10 30.00 30.00 100% level"
-  })
-}
-
-test "a gap in either firing makes the comparison a range, and its time isn't a hold's" {
-  with_server(() => {
-    light("spring", straight, "top=p1")
-    ramp("p1", 0, 20, 1180, 1180)
-    ramp("p1", 50, 70, 1180, 1180)
-    expect ask("finish") == "ok" and ask("favorite spring") == "ok"
-    light("summer", straight, "top=p1")
-    ramp("p1", 0, 70, 1180, 1180)
-    reply = ask("compare")
-    expect row(reply, "top") == "top 1:10 210.00 186.25..233.76 89..113% unsure"
-    expect row(reply, "hold") == "hold 1:10 0:40" and row(reply, "gap") == "gap 0:00 0:30"
-
-    expect ask("finish") == "ok" and ask("favorite summer") == "ok"
-    reply_turned = ask("compare spring")
-    expect row(reply_turned, "top") == "top 1:10 186.25..233.76 210.00 88..112% unsure"
-    expect row(reply_turned, "hold") == "hold 0:40 1:10"
-  })
-}
-
-test "compare points out a total that's short because its readings stopped early" {
-  with_server(() => {
-    light("spring", straight, "top=p1 bottom=p2")
-    ramp("p1", 0, 10, 1200, 1200)
-    ramp("p2", 0, 20, 1200, 1200)
-    finish_after(20m)
-    expect ask("favorite spring") == "ok"
-    light("summer", straight, "top=p1 bottom=p2")
-    ramp("p1", 0, 20, 1200, 1200)
-    ramp("p2", 0, 16, 1200, 1200)
-
-    own = "bottom had no reading for the last 0:04, so its heatwork may be too low"
-    earlier = "top had no reading for the last 0:10, so its heatwork may be too low"
-    expect row(ask("compare"), "top") == "top 0:10 33.33 33.33 200% level"
-    expect ask("compare").lines()[10..] == ["in the favorite, {earlier}", "ok"]
-    finish_after(20m)
-    expect ask("compare").lines()[10..] == [own, "in the favorite, {earlier}", "ok"]
-  })
-}
-
-test "a favorite has to be finished, and counted with the same curve" {
-  with_server(() => {
-    light("spring", straight, "top=p1")
-    expect ask("compare") == "error: choose a favorite first"
-    expect ask("favorite winter") == "error: there's no such firing"
-    expect ask("favorite spring") == "error: finish the firing that's burning first"
-    expect ask("finish") == "ok" and ask("favorite spring") == "ok"
-    expect row(ask("firings"), "spring").ends_with(" favorite")
-
-    expect ask("curve k 1000=0 1800=900") == "ok"
-    expect ask("start summer k top=p1") == "ok"
-    expect ask("compare").starts_with("error: the favorite was counted with another curve")
   })
 }
 
@@ -1000,165 +625,5 @@ test "a probe that sends once a minute may still fall by 45 degrees at each read
   with_server(() => {
     light("spring", porcelain, "top=p1")
     burn("p1", 0, 10, (_, it) => 12_500 - 450 * it)
-  })
-}
-
-fn both_silent_for(time: Str) -> List<Text> {
-  ["top", "bottom"].map(
-    it => "{it} had no reading for the last {time}, so its heatwork may be too low"
-  )
-}
-
-test "a finished firing says so if every probe went silent, also as the favorite" {
-  with_server(() => {
-    light("spring", porcelain, "top=p1 bottom=p2")
-    burn("p1 p2", 0, 60, (_, it) => 12_500 + it % 2)
-    finish_after(5h)
-    power_loss()
-    start([])
-
-    status = ask("status", "later")
-    expect row(status, "top") == "top p1 1:00 1250.00 39.03 0:00 1250.10"
-    expect lines_about(:silence, status) == both_silent_for("4:00")
-
-    for line in ["favorite spring", "start summer k top=p1 bottom=p2"] {
-      expect ask(line, "later") == "ok"
-    }
-
-    expect lines_about(:silence, ask("compare", "later"))
-      == both_silent_for("4:00").map(it => "in the favorite, {it}")
-  })
-}
-
-test "a kiln that went silent before it did any heatwork hasn't cooled" {
-  with_server(() => {
-    light("spring", porcelain, "top=p1 bottom=p2")
-    burn("p1 p2", 0, 60, (_, it) => 9000 + it % 2)
-    finish_after(5h)
-    expect lines_about(:silence, ask("status")) == both_silent_for("4:00")
-  })
-}
-
-test "the last readings may be 2 minutes before the finish, and no more" {
-  with_server(() => {
-    light("spring", porcelain, "top=p1 bottom=p2")
-    burn("p1 p2", 0, 60, (_, it) => 12_500 + it % 2)
-    quiet = each(120s, 121s)
-    finish_after(1h + quiet)
-    expect lines_about(:silence, ask("status"))
-      == if quiet == 120s { [] } else { both_silent_for("0:02") }
-  })
-}
-
-test "a kiln that has cooled may be silent until the finish" {
-  with_server(() => {
-    light("spring", porcelain, "top=p1 bottom=p2")
-    burn("p1 p2", 0, 60, (_, it) => 12_500 + it % 2)
-    burn("p1 p2", 61, 130, (_, it) => 12_500 - 50 * (it - 60))
-    finish_after(5h)
-    expect lines_about(:silence, ask("status")).is_empty()
-  })
-}
-
-test "a shelf hasn't cooled if a gap leaves it unsure that it had any heatwork" {
-  with_server(() => {
-    light("spring", porcelain, "top=p1 bottom=p2")
-    for probe in ["p1", "p2"] {
-      expect [send(probe, 0, "1050"), send(probe, 7, "1000")] == ["ok", "ok"]
-    }
-
-    finish_after(10m)
-    expect row(ask("status"), "top").starts_with("top p1 0:07 1000.00 0.00..")
-    expect lines_about(:silence, ask("status")) == both_silent_for("0:03")
-  })
-}
-
-// How a shelf's readings end. The two that are `maybe` have a range that starts at nothing.
-type Ending =
-  | unheard
-  | unfired
-  | maybe_fired
-  | hot
-  | repeating
-  | maybe_cooled
-  | nearly_cooled
-  | cooled
-  | broken
-
-type Step = Int where 40 <= it <= 80  // of 10 seconds each
-
-// Each reading's step and tenths of a degree, if the last that's believed is at this step.
-fn Ending.readings(self, last: Int) -> List<(Int, Int)> {
-  match self {
-    :unheard => []
-    :unfired => [(last, 200)]
-    :maybe_fired => [(last, 9990)]
-    :hot => [(last, 12_000)]
-    :repeating => [(last - 12, 12_000), (last, 12_000)]
-    :maybe_cooled => [(0, 10_500), (last, 10_000)]
-    :nearly_cooled => [(0, 10_500), (6, 10_490), (last, 10_001)]
-    :cooled => [(0, 10_500), (6, 10_490), (last, 10_000)]
-    :broken => [(last, 12_000), (last + 1, -9990)]
-  }
-}
-
-test "however a firing's readings end, just the shelves that may be short of heatwork are named" (
-  shelves: [(Ending, Step); 3],
-  finished_at: Step,
-) {
-  with_server(() => {
-    light("spring", porcelain, "0=0 1=1 2=2")
-    for shelf, (ending, last) in shelves {
-      for (step, tenths) in ending.readings(last) {
-        expect send_at_step("{shelf}", step, tenths) == if tenths < 0 { "failed" } else { "ok" }
-      }
-    }
-
-    finish_after(10s * finished_at)
-    ends = shelves.map(((ending, last)) => if ending is :unheard { 0 } else { Int(last) })
-    var expected = List<Text>()
-    for shelf, (ending, _) in shelves {
-      others = ends.max() else 0
-      missed = (if ending is :cooled { others } else { max(others, finished_at) }) - ends[shelf]
-      if ending is :broken or missed <= 12 { continue }
-      time = "0:{(missed / 6).zero_pad(2)}"
-      expected.push("{shelf} had no reading for the last {time}, so its heatwork may be too low")
-    }
-
-    expect lines_about(:silence, ask("status")) == expected and ask("favorite spring") == "ok"
-    expect lines_about(:silence, ask("compare"))
-      == expected + expected.map(it => "in the favorite, {it}")
-  })
-}
-
-fn is_lost(minute: Int) -> Bool { minute is 57 | 58 | 77 | 78 }
-
-// The rows of `stages`, without their temperatures.
-fn stage_times(question: Str) -> List<Text> {
-  rows(ask(question)).map(line => line.words().list()[..3].join(" "))
-}
-
-test "a level hold between two short gaps isn't a cooling or a climb" {
-  with_server(() => {
-    light("spring", porcelain, "top=p1 bottom=p2")
-    later = each(12_499, 12_501)
-    burn("p1 p2", 0, 120, (probe, it) => {
-      if probe == "p2" and is_lost(it) { return none }
-      it % 2 + if probe == "p2" and it >= 65 { later } else { 12_500 }
-    })
-
-    expect ask("finish") == "ok" and stage_times("stages") == ["hold 0:00 2:00"]
-    expect stage_times("stages spring bottom")
-      == ["hold 0:00 0:55", "gap 0:55 1:00", "unclear 1:00 1:15", "gap 1:15 1:20", "hold 1:20 2:00"]
-  })
-}
-
-test "a slow climb between two short gaps is still a climb" {
-  with_server(() => {
-    light("spring", porcelain, "top=p1")
-    burn("p1", 0, 240, (_, it) => if is_lost(it) { none } else { 12_000 + 2 * it + it % 2 })
-    expect ask("finish") == "ok"
-    expect stage_times("stages spring top")
-      == ["climb 0:00 0:55", "gap 0:55 1:00", "climb 1:00 1:15", "gap 1:15 1:20", "climb 1:20 4:00"]
   })
 }

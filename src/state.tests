@@ -1,6 +1,5 @@
 // Tests of the rules on every change. The tests of each subject are in src/tests/.
 import ./probe { Fault }
-import ./reports
 import ./samples { lit_at }
 import ./tests/plain {
   agree, Burst, Change, log_of, Phase, plain_marks, plain_work, play_turns, Sent, Span,
@@ -13,6 +12,8 @@ import ./units { Celsius, Degrees }
 pub fn empty_state() -> State { State {} }
 
 pub fn history_of(state: State) -> read History { state.history }
+
+pub fn finish_without_time(edit state: State) { state.burning = none }
 
 fn is_stuck_at(minute: Int, stretch: [Sent], others: [List<Sent>]) -> Bool {
   began = stretch[0]
@@ -623,14 +624,6 @@ test "a probe that's put back is checked against its own last minute, even if it
 
   second = each(60, 61)
   expect rig.send_at(0, second, 9600) == if second == 60 { :failed } else { :ok }
-}
-
-test "a firing that was finished before the server kept the time only goes by the other shelves" {
-  var rig = Rig()
-  for probe, last in [10, 18, 20] { rig.send_all(probe, 0, last, it => 12_000 + it) }
-  rig.state.burning = none
-  status = reports.answer(rig.state, :status(none), Moment.from_seconds(lit_at) + 5h)
-  expect status[5..] == ["0 had no reading for the last 0:10, so its heatwork may be too low"]
 }
 
 // No command breaks a rule, so only these tests would notice if one were weakened.
