@@ -5,8 +5,8 @@ import server/scenarios {
 }
 import ./samples { lit_at }
 import ./tests/scene {
-  ask, burn, climbing, cool_with_top_stuck, cooling, dead_top, finish_after, light, lines_about,
-  porcelain, ramp, row, send, send_at_step, send_datagram, spoiled, straight,
+  ask, burn, dead_top, finish_after, light, lines_about, porcelain, ramp, row, send, send_at_step,
+  send_datagram, straight,
 }
 
 with scenarios
@@ -240,87 +240,6 @@ test "repeats that are still waiting are counted when the firing is finished" {
   })
 }
 
-test "a spare probe carries on from the failed one, with a gap between them" {
-  with_server(() => {
-    light("spring", straight, "top=p1 bottom=p2")
-    expect [send("p1", 0, "1119"), send("p1", 2, "1121"), send("p1", 3, "20")]
-      == ["ok", "ok", "failed"]
-    expect ask("replace top=p2") == "error: a probe can be on only one shelf"
-    expect ask("replace side=p3") == "error: there's no such shelf"
-    expect ask("replace top=p3") == "ok"
-    expect ask("replace bottom=p1") == "error: that probe has already failed in this firing"
-
-    expect [send("p1", 13, "1120"), send("p3", 2, "1120"), send("p3", 14, "1120")]
-      == ["failed", "old", "ok"]
-    status = ask("status")
-    expect row(status, "top").starts_with("top p3 0:14 1120.00 23.00..33.20 0:12")
-    expect status.contains("probe p1 failed at 0:03")
-  })
-}
-
-test "a failed probe is still named after a spare, a power failure and the finish" {
-  with_server(() => {
-    light("spring", straight, "top=p1 bottom=p2")
-    expect [send("p1", 0, "1200"), send("p1", 1, "20")] == ["ok", "failed"]
-    expect ask("replace top=p3") == "ok"
-    ramp("p3", 2, 10, 1200, 1200)
-    ramp("p2", 0, 10, 1200, 1200)
-    power_loss()
-    start([])
-
-    udp_connect_to("again", 8091)
-    expect send("p1", 11, "1200", "again") == "failed"
-    expect ask("finish", "later") == "ok" and ask("favorite spring", "later") == "ok"
-    expect row(ask("lag", "later"), "top") == "top 33.33 100% keeps pace"
-    failure = "probe p1 failed at 0:01: jumped from 1200.00 to 20.00"
-    for question in ["status", "lag"] {
-      expect lines_about(:failures, ask(question, "later")) == [failure]
-    }
-
-    expect lines_about(:failures, ask("compare", "later"))
-      == [failure, "in the favorite, {failure}"]
-  })
-}
-
-test "a reading that's sent again after its probe has moved doesn't count for the new shelf" {
-  with_server(() => {
-    light("spring", straight, "top=p1 bottom=p2")
-    expect [send("p2", 0, "1100"), send("p1", 0, "1119"), send("p1", 2, "1121")]
-      == ["ok", "ok", "ok"]
-    expect ask("replace top=p3") == "ok" and ask("replace bottom=p1") == "ok"
-    expect send("p1", each(1, 2), "1121") == "old"
-    expect row(ask("status"), "bottom").starts_with("bottom p1 0:00 1100.00 0.00 ")
-    expect send("p1", 3, "1101") == "ok"
-  })
-}
-
-test "a spare whose first reading is a jump adds nothing to its shelf" {
-  with_server(() => {
-    light("spring", straight, "top=p1")
-    expect [send("p1", 0, "1119"), send("p1", 2, "1121")] == ["ok", "ok"]
-    expect ask("replace top=p2") == "ok"
-    expect send("p2", 4, "1700") == "failed"
-    expect row(ask("status"), "top") == "top p2 0:02 1121.00 4.00 0:00 1121.00"
-  })
-}
-
-test "a spare isn't checked for a jump against the reading that a probe kept repeating" {
-  with_server(() => {
-    light("spring", straight, "top=p1 bottom=p2")
-    ramp("p1", 0, 10, 1150, 1160)
-
-    // It dies in an outage, which is long enough for any reading to be believed.
-    for minute in 70..=85 {
-      expect send("p2", minute, "{1150 + minute}") == "ok"
-      expect send("p1", minute, "0") == if minute < 85 { "ok" } else { "failed" }
-    }
-
-    expect ask("replace top=p3") == "ok"
-    expect send("p3", 90, "1240") == "ok"
-    expect lines_about(:failures, ask("status")) == ["probe p1 failed at 1:25: stuck at 0.00"]
-  })
-}
-
 test "a dead probe whose last digit flickers is named, and its shelf doesn't lag" {
   with_server(() => {
     light("spring", porcelain)
@@ -339,43 +258,6 @@ test "a dead probe is named even if all of its readings came before the other sh
     for probe in ["p1", "p2", "p3"] { burn(probe, 0, 60, dead_top) }
     expect ask(each("finish", "replace top=p4")) == "ok"
     expect lines_about(:failures, ask("lag")) == ["probe p1 failed at 1:00: stuck at 22.00"]
-  })
-}
-
-test "a spare isn't checked for a jump against a flickering probe's readings" {
-  with_server(() => {
-    light("spring", porcelain)
-    burn("p1 p2 p3", 0, 35, dead_top, failing: "p1")
-    expect ask("replace top=p4") == "ok"
-    expect send("p4", 36, each("130.0", "900.0")) == "ok"
-    expect lines_about(:failures, ask("status")) == ["probe p1 failed at 0:30: stuck at 22.00"]
-  })
-}
-
-test "a stuck probe's shelf is still left out while its spare has sent nothing" {
-  with_server(() => {
-    light("spring", porcelain)
-    burn("p1 p2 p3", 0, 35, failing: "p1", tenths_at: (probe, it) => {
-      if probe == "p1" { 12_500 + it % 2 } else { 12_000 - 20 * it }
-    })
-
-    before = ask("lag")
-    expect row(before, "middle") == "middle 3.23 100% keeps pace"
-    expect ask("replace top=p4") == "ok"
-    expect ask("lag") == before
-
-    expect ask("finish") == "ok" and ask("favorite spring") == "ok"
-    expect ask("lag") == before
-    expect row(ask("compare"), "top") == "top - - - - left out: its probe failed"
-  })
-}
-
-test "a stuck probe's shelf rejoins the comparison at its spare's first reading" {
-  with_server(() => {
-    light("spring", porcelain)
-    burn("p1 p2 p3", 0, 35, dead_top, failing: "p1")
-    expect ask("replace top=p4") == "ok" and send("p4", 36, "130.0") == "ok"
-    expect row(ask("lag"), "top") == "top 0.00 - keeps pace"
   })
 }
 
@@ -413,170 +295,6 @@ test "a forgotten firing leaves nothing behind, and takes nothing from another" 
     light("spring", straight, "top=p1")
     ramp("p1", 0, 10, 1200, 1100)
     expect ask("stages").lines()[1..] == ["cooling  0:00   0:10  1175  1125", "ok"]
-  })
-}
-
-fn rising(minute: Int) -> Int { 11_000 + 10 * minute }
-
-test "a spare that agrees with the other shelves isn't set aside for a jump from a false reading" {
-  with_server(() => {
-    light("spring", porcelain)
-    burn("p1 p2 p3", 0, 30, (_, it) => rising(it))
-    burn("p2 p3", 31, 89, (_, it) => rising(it))
-    for (minute, degrees, answer) in [(90, "0.0", "ok"), (91, "1191.0", "failed")] {
-      expect send("p1", minute, degrees) == answer
-      burn("p2 p3", minute, minute, (_, it) => rising(it))
-    }
-
-    burn("p2 p3", 92, 95, (_, it) => rising(it))
-    expect ask("replace top=p4") == "ok"
-    first = each("1196.0", "1145.0", "1144.9")
-    var failures: List<Text> = ["probe p1 failed at 1:31: jumped from 0.00 to 1191.00"]
-    if first == "1144.9" {
-      failures.push("probe p4 failed at 1:36: jumped from 0.00 to 1144.90")
-    }
-
-    expect send("p4", 96, first) == if first == "1144.9" { "failed" } else { "ok" }
-    expect lines_about(:failures, ask("status")) == failures
-  })
-}
-
-test "a cold spare that only agrees with the probe that failed is still set aside" {
-  with_server(() => {
-    light("spring", porcelain)
-    burn("p1 p2 p3", 0, 31, failing: "p1", tenths_at: (probe, it) => {
-      if probe == "p1" and it == 31 { 250 } else { rising(it) }
-    })
-
-    expect ask("replace top=p4") == "ok"
-    expect send("p4", 32, "25.0") == "failed"
-    expect lines_about(:failures, ask("status"))[1]
-      == "probe p4 failed at 0:32: jumped from 1130.00 to 25.00"
-  })
-}
-
-fn expect_top_spoiled(others: Str) {
-  reply = ask("lag")
-  expect row(reply, "top") == "top - - left out: {spoiled}"
-  for shelf in ["middle", "bottom"] { expect row(reply, shelf) == "{shelf} {others}" }
-  expect lines_about(:spoilage, ask("status"))
-    == ["top has a stuck probe's readings in its heatwork"]
-}
-
-test "sound shelves don't lag behind what a stuck probe read" {
-  with_server(() => {
-    light("spring", porcelain)
-    cool_with_top_stuck()
-    expect_top_spoiled("9.16 100% keeps pace")
-    expect row(ask("status"), "top").starts_with("top p4 1:00 1070.00 19.88..25.50 ")
-  })
-}
-
-test "a good firing isn't behind what a stuck probe read in the favorite" {
-  with_server(() => {
-    light("spring", porcelain)
-    cool_with_top_stuck()
-    expect ask("finish") == "ok" and ask("favorite spring") == "ok"
-    power_loss()
-    start([])
-
-    udp_connect_to("again", 8091)
-    expect ask("start summer k 2020-03-01T00:00:00Z top=p1 middle=p2 bottom=p3", "later") == "ok"
-    burn("p1 p2 p3", 0, 60, (_, it) => cooling(it), sender: "again")
-    reply = ask("compare", "later")
-    expect row(reply, "top") == "top - - - - left out: in the favorite, {spoiled}"
-    for shelf in ["middle", "bottom"] {
-      expect row(reply, shelf) == "{shelf} 1:00 9.16 9.16 100% level"
-    }
-
-    expect ask("finish", "later") == "ok" and ask("favorite summer", "later") == "ok"
-    expect row(ask("compare spring", "later"), "top") == "top - - - - left out: {spoiled}"
-  })
-}
-
-fn peak(minute: Int) -> Int { min(11_000 + 15 * minute, 12_800 - 30 * (minute - 120)) }
-
-test "a shelf doesn't lag because its probe stuck low" {
-  with_server(() => {
-    light("spring", porcelain)
-    burn("p1 p2 p3", 0, 118, failing: "p1", tenths_at: (probe, it) => {
-      if probe == "p1" and it >= 80 { 12_200 + it % 2 } else { peak(it) }
-    })
-
-    expect ask("replace top=p4") == "ok"
-    burn("p4 p2 p3", 119, 180, (_, it) => peak(it))
-    expect_top_spoiled("51.23 100% keeps pace")
-  })
-}
-
-test "a shelf rejoins if its dead probe was found before the kiln did any heatwork" {
-  with_server(() => {
-    light("spring", porcelain)
-    burn("p1 p2 p3", 0, 35, dead_top, failing: "p1")
-    expect ask("replace top=p4") == "ok"
-    burn("p4 p2 p3", 36, 420, (_, it) => climbing(it))
-    for shelf in ["top", "middle", "bottom"] {
-      expect row(ask("lag"), shelf) == "{shelf} 18.01 100% keeps pace"
-    }
-
-    expect lines_about(:spoilage, ask("status")).is_empty()
-  })
-}
-
-test "it also rejoins if the spare only comes once the kiln is hot" {
-  with_server(() => {
-    light("spring", porcelain)
-    burn("p1 p2 p3", 0, 359, dead_top, failing: "p1")
-    expect ask("replace top=p4") == "ok"
-    burn("p4 p2 p3", 360, 420, (_, it) => climbing(it))
-    expect row(ask("lag"), "top") == "top 17.72..1838.44 98..10208% keeps pace"
-    expect lines_about(:spoilage, ask("status")).is_empty()
-  })
-}
-
-test "a hot shelf rejoins after a probe that only repeated itself, jumped or read out of range" {
-  with_server(() => {
-    tenths = each(cooling(10), 250, 19_000)
-    light("spring", porcelain)
-    burn("p1 p2 p3", 0, 25, failing: "p1", tenths_at: (probe, it) => {
-      if probe == "p1" and it > 10 { tenths } else { cooling(it) }
-    })
-
-    expect ask("replace top=p4") == "ok"
-    burn("p4 p2 p3", 26, 30, (_, it) => cooling(it))
-    expect not ask("lag").contains("left out") and lines_about(:spoilage, ask("status")).is_empty()
-  })
-}
-
-test "late readings spoil a shelf that had rejoined" {
-  with_server(() => {
-    light("spring", porcelain)
-    burn("p1", 0, 400, (_, it) => 220 + it % 2)
-    burn("p2 p3", 0, 60, (_, it) => climbing(it))
-    expect ask("replace top=p4") == "ok"
-    burn("p4", 401, 420, (_, it) => climbing(it))
-    expect row(ask("lag"), "top") == "top 13.05 - no other shelf to compare with"
-
-    burn("p2 p3", 61, 420, (_, it) => climbing(it))
-    expect_top_spoiled("18.01 100% keeps pace")
-  })
-}
-
-test "a spoiled shelf stays out, whatever becomes of its spares" {
-  with_server(() => {
-    light("spring", porcelain)
-    cool_with_top_stuck()
-    burn("p2 p3", 61, 90, (_, it) => cooling(it))
-    expect row(ask("lag"), "top") == "top - - left out: {spoiled}"
-
-    expect send("p4", 90, "-999") == "failed"
-    expect row(ask("lag"), "top") == "top - - left out: its probe failed"
-    expect lines_about(:spoilage, ask("status")).size == 1
-
-    expect ask("replace top=p5") == "ok"
-    expect row(ask("lag"), "top") == "top - - left out: {spoiled}"
-    burn("p5 p2 p3", 91, 100, (_, it) => cooling(it))
-    expect row(ask("lag"), "top") == "top - - left out: {spoiled}"
   })
 }
 

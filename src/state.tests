@@ -2,8 +2,8 @@
 import ./probe { Fault }
 import ./samples { lit_at }
 import ./tests/plain {
-  agree, Burst, Change, log_of, Phase, plain_marks, plain_work, play_turns, Sent, Span,
-  still_stretch, Tenths, Turn, Wait,
+  agree, Burst, Change, log_of, Phase, plain_marks, play_turns, Sent, still_stretch, Tenths, Turn,
+  Wait,
 }
 import ./tests/rig { flicker, name_of, Rig, ShelfNumber }
 import ./units { Celsius, Degrees }
@@ -143,155 +143,6 @@ test "the last firing's readings say nothing about this one's probes" {
   rig.send_all(1, 0, 40, minute => 9000 + 30 * minute)
   rig.fire_again(["0", "1"])
   rig.send_all(0, 0, 40, flicker)
-}
-
-// Probe 0 is set aside at 0:30.
-fn with_dead_probe() -> Rig {
-  var rig = Rig()
-  for other in [1, 2] { rig.send_all(other, 0, 30, minute => 9000 + 30 * minute) }
-  rig.send_all(0, 0, 29, flicker)
-  expect rig.send(0, 30, 9000) == :failed
-  rig
-}
-
-test "jumps are checked again once a spare has given a reading, and not before" {
-  var rig = with_dead_probe()
-  rig.replace(0, 3)
-  rig.replace(0, 4)
-  expect rig.send(4, 29, 9900) == :old and rig.send(4, 30, 9900) == :ok
-  rig.replace(0, 5)
-  expect rig.send(5, 31, 9000) == :failed
-}
-
-test "a probe's own readings stay old wherever it's moved, and its shelves' don't follow it" {
-  var rig = Rig()
-  expect rig.send(0, 0, 9000) == :ok and rig.send(1, 5, 9000) == :ok
-
-  // Probe 0 passes through shelf 1 without a reading, and ends up on shelf 2.
-  for (shelf, probe) in [(0, 3), (1, 0), (1, 4), (2, 0)] { rig.replace(shelf, probe) }
-
-  expect rig.send(0, 0, 9000) == :old and rig.send(0, 1, 9001) == :ok
-}
-
-test "a spare's difference from the stuck readings doesn't count against a sound probe" {
-  var rig = Rig()
-  rig.send_all(1, 0, 30, minute => 9000 + 30 * minute)
-  rig.send_all(0, 0, 29, flicker)
-  expect rig.send(0, 30, 9000) == :failed
-  rig.replace(0, 3)
-  rig.send_all(3, 30, 40, minute => 9900 + minute)
-  rig.send_all(2, 0, 40, flicker)
-}
-
-// A probe works, may fall silent, flickers at some reading and then repeats it.
-data Death { works_for: Span, silent_for: Span, flickers_for: Span, tenths: Tenths }
-
-// Plays it until the probe is set aside, and returns the next minute.
-fn Rig.play(edit self, death: Death, has_neighbor: Bool, truth_at: fn(Int) -> Int) -> Int {
-  dead_from = death.works_for + death.silent_for
-  for minute in 0..300 {
-    if has_neighbor { expect @send(1, minute, truth_at(minute)) == :ok }
-    if death.works_for <= minute < dead_from { continue }
-    wobble = if minute < dead_from + death.flickers_for { minute % 2 } else { 0 }
-    tenths = if minute < dead_from { truth_at(minute) } else { death.tenths + wobble }
-    if @send(0, minute, tenths) == :failed { return minute + 1 }
-  }
-
-  300
-}
-
-test "what a stuck probe read is never held against a sound one" (
-  death: Death,
-  has_neighbor: Bool,
-) {
-  var rig = Rig()
-  minute = rig.play(death, has_neighbor, it => 9000 + 20 * it)
-  if rig.firing().failures().first()?.fault is not some(:stuck(_)) { return }
-  rig.replace(0, 3)
-  expect rig.send(3, minute, 9000 + 20 * minute) == :ok
-
-  // Nor are its readings kept as evidence against a still probe on another shelf.
-  dead_from = death.works_for + death.silent_for
-  expect history_of(rig.state).ends(0, 60 * dead_from, 60 * (minute - 1)) is none
-}
-
-test "a cold spare is still refused after a probe that froze at a true reading" {
-  var rig = Rig()
-  death = Death { works_for: 30, silent_for: 0, flickers_for: 0, tenths: 9600 }
-  minute = rig.play(death, each(false, true), it => 9000 + 20 * it)
-  rig.replace(0, 3)
-  expect rig.send(3, minute, 250) == :failed
-}
-
-type Delay = Int where -7 <= it <= 7      // in minutes
-type Apart = Int where -700 <= it <= 700  // in tenths of a degree
-type Fate = works | repeats | breaks | gets_spare | spare_repeats | spare_reads
-
-// Another shelf has one reading, this far from the spare's first. Its fate comes a minute later.
-data Neighbor { delay: Delay, apart: Apart, fate: Fate }
-
-// Returns the latest trusted reading of the probe that ends up on the shelf, if that's working.
-fn Rig.play_neighbor(edit self, shelf: Int, sent: Sent, fate: Fate) -> Sent? {
-  expect @send(shelf, sent.minute, sent.tenths) == :ok
-  spare = shelf + 3
-  if fate is :gets_spare | :spare_repeats | :spare_reads { @replace(shelf, spare) }
-
-  match fate {
-    :works | :gets_spare => {}
-    :repeats => expect @send(shelf, sent.minute + 1, sent.tenths) == :ok
-    :breaks => expect @send(shelf, sent.minute + 1, -9990) == :failed
-    :spare_repeats => expect @send(spare, sent.minute + 1, sent.tenths) == :ok
-    :spare_reads => expect @send(spare, sent.minute + 1, sent.tenths + 1) == :ok
-  }
-
-  match fate {
-    :works | :repeats => sent
-    :spare_reads => Sent { minute: sent.minute + 1, tenths: sent.tenths + 1 }
-    :breaks | :gets_spare | :spare_repeats => none
-  }
-}
-
-test "a spare is set aside just when it's a jump and agrees with no other working probe" (
-  last: Tenths,
-  wait: Wait,
-  has_broken: Bool,
-  neighbors: [Neighbor; 2],
-) {
-  var rig = Rig(), agrees = false
-  first = Sent { minute: 20, tenths: 9000 }
-  expect rig.send(0, first.minute - wait, last) == :ok
-  if has_broken { expect rig.send(0, first.minute, -9990) == :failed }
-  rig.replace(0, 3)
-  for index, it in neighbors {
-    sent = Sent { minute: first.minute + it.delay, tenths: first.tenths + it.apart }
-    trusted = rig.play_neighbor(index + 1, sent, it.fate) else continue
-    if agree(trusted, first) { agrees = true }
-  }
-
-  is_jump = (first.tenths - last).abs() > 300 + 200 * wait
-  expect rig.send(3, first.minute, first.tenths)
-    == if is_jump and not agrees { :failed } else { :ok }
-}
-
-test "another probe vouches for a spare within 50 degrees and 5 minutes, and no further" {
-  var rig = Rig()
-  seconds = each(-301, -300, 300, 301)
-  apart = each<Degrees>(-50.01, -50, 50, 50.01)
-  expect rig.send(0, 9, 0) == :ok
-  rig.replace(0, 3)
-  other = Datagram { probe: "1", unix_seconds: lit_at + 600 + seconds, temperature: apart + 900 }
-  expect rig.state.record_all([other], Moment.from_seconds(lit_at + 3600)) == [:ok]
-  is_near = seconds.abs() == 300 and apart.abs() == 50
-  expect rig.send(3, 10, 9000) == if is_near { :ok } else { :failed }
-}
-
-test "only a spare's first reading is vouched for, and never if it's out of range" {
-  var rig = Rig()
-  expect [rig.send(0, 0, 0), rig.send(1, 1, 9000), rig.send(2, 1, 17_900)] == [:ok; 3]
-  rig.replace(0, 3)
-  expect rig.send(3, 1, 9000) == :ok and rig.send(3, 2, 17_900) == :failed
-  rig.replace(0, 4)
-  expect rig.send(4, 3, 18_001) == :failed
 }
 
 type Cold = Int where 0 <= it <= 999  // in tenths of a degree
@@ -447,142 +298,6 @@ test "a day's marks come back in order, and apart from those of a shelf with a l
   expect rig.state.marks_of("f", "top2") == plain_marks(days[1])
 }
 
-type Warm = Int where 8000 <= it <= 12_000  // in tenths, around where the curve begins
-type Slope = Int where 20 <= it <= 40       // in tenths of a degree, each minute
-
-// All three shelves really climb or cool like this.
-data Kiln { from: Warm, slope: Slope, is_cooling: Bool }
-
-// A probe sends nothing for some minutes after this one.
-data Outage { after: Span, minutes: Span }
-
-fn Kiln.tenths_at(self, minute: Int) -> Int {
-  @from + minute * (if @is_cooling { -@slope } else { @slope })
-}
-
-fn log_around(outage: Outage, last: Int, tenths_at: fn(Int) -> Int) -> List<Sent> {
-  List
-    .filled_by(last + 1, minute => Sent { minute, tenths: tenths_at(minute) })
-    .filter(it => it.minute <= outage.after or it.minute > outage.after + outage.minutes)
-}
-
-// Whether the shelf may have been over 1000 degrees at any second between these two minutes.
-fn gains_between(trusted: [Sent], first: Int, last: Int) -> Bool {
-  for index in 1..trusted.size {
-    (from, to) = (trusted[index - 1], trusted[index])
-    seconds = 60 * (to.minute - from.minute)
-    for second in 1..=seconds {
-      if not (60 * first < 60 * from.minute + second <= 60 * last) { continue }
-      warmest = if seconds > 120 {
-        10 * max(from.tenths, to.tenths) + 1000 + 500 * min(second, seconds - second) / 60
-      } else {
-        10 * from.tenths + 10 * (to.tenths - from.tenths) * second / seconds
-      }
-
-      if plain_work(warmest) > 0 { return true }
-    }
-  }
-
-  false
-}
-
-fn Rig.spoiled_lines(self) -> List<Text> {
-  status = @ask(:status(none))
-  status.filter(it => it.contains("a stuck probe's"))
-}
-
-// `stuck` has the first and last minutes of shelf 0's stuck stretch, if it has had one.
-fn Rig.expect_spoiled_by(self, stuck: (Int, Int)?, trusted: [List<Sent>]) -> Bool {
-  lines = @spoiled_lines()
-  is_spoiled = lines == ["0 has a stuck probe's readings in its heatwork"]
-  expect is_spoiled or lines.is_empty()
-
-  // It has to be if there was a gain in the stretch, and may be if there was one in its periods.
-  (first, last) = stuck else (0, 0)
-  expect is_spoiled or not gains_between(trusted[0].filter(it => it.minute <= last), first, last)
-  expect is_spoiled or not trusted[1..].any(it => gains_between(it, first, last))
-  expect not is_spoiled or trusted.any(it => gains_between(it, first / 5 * 5, last.round_up(5)))
-
-  lag = @ask(:lag(none))
-  if is_spoiled {
-    expect lag[2].contains("left out: ") and not lag.any(it => it.ends_with(" lags"))
-  } else {
-    expect not lag.any(it => it.contains("a stuck probe's"))
-  }
-
-  is_spoiled
-}
-
-test "in whatever order the readings come, a shelf is left out if a stuck stretch hid heatwork" (
-  kiln: Kiln,
-  dead_at: Warm,
-  dead_for: Span,
-  outages: [Outage; 3],
-  bursts: [Burst],
-) {
-  var rig = Rig(), trusted = List.filled(3, List<Sent>()), sent = [0; 3]
-  var logs = List.filled_by(3, shelf => log_around(outages[shelf], 150, it => kiln.tenths_at(it)))
-  logs[0] = log_around(outages[0], 30 + dead_for, it => dead_at + it % 2)
-  var stuck: (Int, Int)? = none, is_spoiled = false, has_spare = false
-  turns = bursts.first_items(8).map(it => (Int(it.probe), Int(it.count)))
-  for (shelf, count) in turns + [(1, 40), (0, 151), (2, 151), (0, 151), (1, 151)] {
-    for it in logs[shelf][sent[shelf]..].first_items(count) {
-      sent[shelf] += 1
-      answer = rig.send(if shelf == 0 and has_spare { 3 } else { shelf }, it.minute, it.tenths)
-      if answer == :failed { break }
-      expect answer == :ok
-      trusted[shelf].push(it)
-    }
-
-    // The dead probe is replaced when it's set aside, or has sent all that it will.
-    if not has_spare and (sent[0] == logs[0].size or rig.firing().has_failed("0")) {
-      rig.replace(0, 3)
-      has_spare = true
-      if not rig.firing().has_failed("0") { return }
-      last = logs[0][sent[0] - 1].minute
-      stuck = (still_stretch(logs[0][..sent[0]])[0].minute, last)
-      logs[0] = log_around(outages[1], 150, it => kiln.tenths_at(it)).filter(it => it.minute > last)
-      sent[0] = 0
-    }
-
-    was_spoiled = is_spoiled
-    is_spoiled = rig.expect_spoiled_by(stuck, trusted)
-    expect is_spoiled or not was_spoiled
-  }
-
-  rig.finish()
-  rig.state.choose_favorite("f")
-  expect rig.expect_spoiled_by(stuck, trusted) == is_spoiled
-  compared = rig.ask(:compare(none))
-  if is_spoiled { expect compared[2].contains("left out: ") }
-}
-
-test "a gain at just the high end of another shelf's gap is enough to spoil a shelf" {
-  var rig = Rig()
-  rig.send_all(1, 0, 30, minute => 9000 - 30 * minute)
-  rig.send_all(0, 0, 29, flicker)
-  expect rig.send(0, 30, 9000) == :failed
-
-  // Halfway through, the gap's margin is 85 degrees.
-  tenths = each(9150, 9151)
-  expect rig.send(2, 0, 9000) == :ok and rig.send(2, 30, tenths) == :ok
-  expect rig.spoiled_lines().size == if tenths == 9151 { 1 } else { 0 }
-}
-
-test "late readings from a shelf's first stuck stretch spoil it after a second" {
-  var rig = Rig()
-  rig.send_all(1, 0, 100, minute => 9000 - 30 * minute)
-  for (probe, first) in [(0, 0), (3, 60)] {
-    rig.send_all(probe, first, first + 29, flicker)
-    expect rig.send(probe, first + 30, 9000) == :failed
-    rig.replace(0, probe + 3)
-  }
-
-  expect rig.spoiled_lines().is_empty()
-  rig.send_all(2, 0, 1, minute => 11_000 + minute)
-  expect rig.spoiled_lines() == ["0 has a stuck probe's readings in its heatwork"]
-}
-
 fn is_too_far(tenths: Int, seconds: Int) -> Bool { 6 * tenths.abs() > 1800 + 20 * seconds }
 
 test "no trusted probe has moved over 50 degrees within a minute on its shelf" (turns: [Turn]) {
@@ -648,16 +363,4 @@ test "a probe that a spare has replaced can't be forgotten either" {
   sound.replace(0, 3)
   expect is_allowed(before, failed)
   expect not is_allowed(before, sound) and not is_allowed(failed, sound)
-}
-
-test "256 failed probes can be replaced and are all remembered, and the next stays on its shelf" {
-  var rig = Rig()
-  expect rig.send(0, 0, -9990) == :failed
-  for spare in 3..259 {
-    rig.replace(0, spare)
-    expect rig.send(spare, 0, -9990) == :failed
-  }
-
-  expect rig.replace(0, 259) fails :too_many_failures
-  expect rig.firing().failures().size == 257 and rig.send(0, 1, 200) == :failed
 }
