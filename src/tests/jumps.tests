@@ -5,7 +5,7 @@ import ../probe { Fault }
 import ../units { Celsius, Degrees }
 import ./plain { play_turns, Turn }
 import ./rig { Rig }
-import ./scene { ask, burn, light, lines_about, porcelain, row, send, send_at_step, straight }
+import ./scene { ask, burn, light, lines_about, porcelain, row, send, send_at_tick, straight }
 
 with scenarios
 
@@ -35,11 +35,11 @@ test "a probe that runs away in small steps is named, and the sound one still co
   with_server(() => {
     light("spring", porcelain, "top=p1 bottom=p2")
     expect ask("target top=60 bottom=60") == "ok"
-    for step in 0..=240 {
-      expect send_at_step("p1", step, 12_500 + step % 2) == "ok"
-      runaway = (12_500 + 200 * (step - 180)).clamp(12_500, 14_000)
-      expect send_at_step("p2", step, runaway + step % 2)
-        == if step < 182 { "ok" } else { "failed" }
+    for tick in 0..=240 {
+      expect send_at_tick("p1", tick, 12_500 + tick % 2) == "ok"
+      runaway = (12_500 + 200 * (tick - 180)).clamp(12_500, 14_000)
+      expect send_at_tick("p2", tick, runaway + tick % 2)
+        == if tick < 182 { "ok" } else { "failed" }
     }
 
     reply = ask("ready")
@@ -53,16 +53,16 @@ test "a probe that runs away in small steps is named, and the sound one still co
 test "six readings may add up to 50 degrees in a minute and no more, even across a restart" {
   with_server(() => {
     light("spring", porcelain, "top=p1")
-    for step in 0..=180 { expect send_at_step("p1", step, 12_500 + step % 2) == "ok" }
+    for tick in 0..=180 { expect send_at_tick("p1", tick, 12_500 + tick % 2) == "ok" }
     power_loss()
     start([])
 
-    for step in 1..=5 {
-      expect send_at_step("p1", 180 + step, 12_500 + 80 * step) == "ok"
+    for tick in 1..=5 {
+      expect send_at_tick("p1", 180 + tick, 12_500 + 80 * tick) == "ok"
     }
 
     sixth = each(13_000, 13_001)
-    expect send_at_step("p1", 186, sixth) == if sixth == 13_000 { "ok" } else { "failed" }
+    expect send_at_tick("p1", 186, sixth) == if sixth == 13_000 { "ok" } else { "failed" }
     expect lines_about(:failures, ask("status", "later")).join("")
       == if sixth == 13_000 {
         ""

@@ -7,8 +7,8 @@ import ../state { history_of }
 import ./plain { log_of, Phase, plain_marks, play_turns, Sent, Span, Turn }
 import ./rig { Correction, flicker, Rig, ShelfNumber }
 import ./scene {
-  ask, burn, flickering, light, lines_about, porcelain, ready, row, send, send_tenths, stepped,
-  unpadded,
+  ask, burn, flickering, light, lines_about, porcelain, ready, row, rows, send, send_tenths,
+  stepped, unpadded,
 }
 
 with scenarios
@@ -17,9 +17,9 @@ with scenarios
 
 // The rows of `offset`, without their padding.
 fn offsets(connection: Str = "master") -> List<Text> {
-  lines = ask("offset", connection).lines().map(line => unpadded(line))
-  expect lines[0] == "probe offset" and lines.last() == "ok"
-  lines[1..lines.size - 1]
+  reply = ask("offset", connection)
+  expect unpadded(reply.lines()[0]) == "probe offset" and reply.ends_with("\nok")
+  rows(reply)
 }
 
 fn set_offsets(words: Str) {

@@ -4,12 +4,17 @@ import ../probe { Fault }
 import ../units { Degrees, Reading }
 import ./rig { Correction, Rig, ShelfNumber }
 
+// ## What three probes send
+
 pub type Change = Int where -40 <= it <= 40  // in tenths of a degree, each minute
 pub type Minutes = Int where 1 <= it <= 45
-pub type Motion = still | creeps | moves(Change) | silent
+pub type Wait = Int where 1 <= it <= 7   // in minutes
+pub type Span = Int where 0 <= it <= 90  // in minutes
+pub type Tenths = Int where 0 <= it <= 13_000
 
-pub data Phase { minutes: Minutes, top: Motion, middle: Motion, bottom: Motion }
 pub data Sent { minute: Int, tenths: Int }
+
+pub type Motion = still | creeps | moves(Change) | silent
 
 // How far a shelf moves in this minute, or none if its probe sends nothing.
 pub fn Motion.change(self, minute: Int) -> Int? {
@@ -21,18 +26,7 @@ pub fn Motion.change(self, minute: Int) -> Int? {
   }
 }
 
-// The readings since the probe last had a gap, or strayed by more than a degree.
-pub fn still_stretch(own: [Sent]) -> [Sent] {
-  var first = own.size - 1, low = own[first].tenths, high = low
-  while first > 0 and own[first].minute - own[first - 1].minute <= 2 {
-    low = min(low, own[first - 1].tenths)
-    high = max(high, own[first - 1].tenths)
-    if high - low > 10 { break }
-    first -= 1
-  }
-
-  own[first..]
-}
+pub data Phase { minutes: Minutes, top: Motion, middle: Motion, bottom: Motion }
 
 // What a probe reads, never the same twice in a row.
 pub fn log_of(probe: Int, phases: [Phase]) -> List<Sent> {
@@ -49,8 +43,20 @@ pub fn log_of(probe: Int, phases: [Phase]) -> List<Sent> {
 // A probe's next few readings, sent together.
 pub data Burst { probe: ShelfNumber, count: Minutes }
 
-pub type Tenths = Int where 0 <= it <= 13_000
-pub type Span = Int where 0 <= it <= 90  // in minutes
+// ## The rules, read plainly
+
+// The readings since the probe last had a gap, or strayed by more than a degree.
+pub fn still_stretch(own: [Sent]) -> [Sent] {
+  var first = own.size - 1, low = own[first].tenths, high = low
+  while first > 0 and own[first].minute - own[first - 1].minute <= 2 {
+    low = min(low, own[first - 1].tenths)
+    high = max(high, own[first - 1].tenths)
+    if high - low > 10 { break }
+    first -= 1
+  }
+
+  own[first..]
+}
 
 pub fn agree(one: Sent, other: Sent) -> Bool {
   (one.tenths - other.tenths).abs() <= 500 and (one.minute - other.minute).abs() <= 5
@@ -88,7 +94,7 @@ pub fn plain_marks(trusted: [Sent]) -> List<Mark> {
   marks
 }
 
-pub type Wait = Int where 1 <= it <= 7  // in minutes
+// ## One shelf whose probes send often
 
 pub type Seconds = Int where 1 <= it <= 70
 pub type Stride = Int where 1 <= it <= 350  // in tenths of a degree

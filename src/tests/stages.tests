@@ -2,7 +2,7 @@
 import server/scenarios
 import ../main { with_server }
 import ../units { Degrees }
-import ./scene { ask, burn, light, porcelain, ramp, row, send, straight, unpadded }
+import ./scene { ask, burn, light, porcelain, ramp, row, rows, send, straight }
 
 with scenarios
 
@@ -37,11 +37,6 @@ test "a shelf has stages of its own, and the kiln's are those of most shelves" {
     expect ask("finish") == "ok" and ask("favorite spring") == "ok"
     expect row(ask("compare"), "hold") == "hold 0:20 0:20"
   })
-}
-
-// The rows of a reply that's just a table, without its heading.
-fn rows(reply: Str) -> List<Text> {
-  reply.trim_suffix("\nok").lines()[1..].map(it => unpadded(it))
 }
 
 // The rows of `stages` for a kiln that has one shelf.

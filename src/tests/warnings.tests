@@ -6,7 +6,7 @@ import ../samples { lit_at }
 import ../state { finish_without_time }
 import ./rig { Rig }
 import ./scene {
-  ask, burn, finish_after, light, lines_about, porcelain, ramp, row, send, send_at_step,
+  ask, burn, finish_after, light, lines_about, porcelain, ramp, row, send, send_at_tick,
   send_datagram, straight,
 }
 
@@ -156,9 +156,9 @@ type Ending =
   | cooled
   | broken
 
-type Step = Int where 40 <= it <= 80  // of 10 seconds each
+type Tick = Int where 40 <= it <= 80  // of 10 seconds each
 
-// Each reading's step and tenths of a degree, if the last that's believed is at this step.
+// Each reading's tick and tenths of a degree, if the last that's believed is at this tick.
 fn Ending.readings(self, last: Int) -> List<(Int, Int)> {
   match self {
     :unheard => []
@@ -174,14 +174,14 @@ fn Ending.readings(self, last: Int) -> List<(Int, Int)> {
 }
 
 test "however a firing's readings end, just the shelves that may be short of heatwork are named" (
-  shelves: [(Ending, Step); 3],
-  finished_at: Step,
+  shelves: [(Ending, Tick); 3],
+  finished_at: Tick,
 ) {
   with_server(() => {
     light("spring", porcelain, "0=0 1=1 2=2")
     for shelf, (ending, last) in shelves {
-      for (step, tenths) in ending.readings(last) {
-        expect send_at_step("{shelf}", step, tenths) == if tenths < 0 { "failed" } else { "ok" }
+      for (tick, tenths) in ending.readings(last) {
+        expect send_at_tick("{shelf}", tick, tenths) == if tenths < 0 { "failed" } else { "ok" }
       }
     }
 
