@@ -4,53 +4,38 @@
 It goes by the server's processor time, which a slow disk or a busy machine changes far less than
 the time on the clock.
 """
-import os
-import socket
-import subprocess
-import tempfile
-import time
+import resource
 
-CONSOLE = int(os.environ["PORT"])
-PROBES = CONSOLE + 1
+from server import running
 
 
-def ask(line):
-    with socket.create_connection(("127.0.0.1", CONSOLE), timeout=60) as console:
-        console.sendall(line.encode() + b"\n")
-        assert console.makefile().readline() == "ok\n", line
-
-
-def send_backlog(shelves, steps, seconds, degrees, lag):
+def send_backlog(server, shelves, steps, seconds, degrees, lag):
     """The last probe's speed is about `1 - lag` of the first's."""
-    lit = int(time.time()) - steps * seconds
-    ask("curve k 1000=0 1100=1 1200=8 1300=70 1400=450")
+    server.ask("curve k 1000=0 1100=1 1200=8 1300=70 1400=450")
     placements = " ".join(f"s{shelf}=p{shelf}" for shelf in range(shelves))
-    ask(f"start f k {time.strftime('%FT%TZ', time.gmtime(lit))} {placements}")
+    lit = server.light("f", "k", placements, steps * seconds)
     order = [(shelf, step) for step in range(steps) for shelf in range(shelves)]
     order.sort(key=lambda it: it[1] / (1 - lag * it[0] / shelves))
-    with socket.socket(socket.AF_INET, socket.SOCK_DGRAM) as probes:
-        probes.connect(("127.0.0.1", PROBES))
-        probes.settimeout(60)
+    readings = [
+        (f"p{shelf}", lit + step * seconds, f"{degrees(shelf, step * seconds / 60) + step % 2 / 10:.1f}")
+        for shelf, step in order
+    ]
 
-        # The readings of a burst share their saves, so bursts are the same size at any speeds.
-        for first in range(0, len(order), shelves):
-            for shelf, step in order[first : first + shelves]:
-                reading = degrees(shelf, step * seconds / 60) + step % 2 / 10
-                probes.send(f"p{shelf} {lit + step * seconds} {reading:.1f}".encode())
-            assert all(probes.recv(64).startswith(b"ok ") for _ in range(shelves))
+    # The readings of a burst share their saves, so bursts are the same size at any speeds.
+    for first in range(0, len(readings), shelves):
+        assert server.send(readings[first : first + shelves]) == ["ok"] * shelves
+
+
+def time_of_ended_servers():
+    usage = resource.getrusage(resource.RUSAGE_CHILDREN)
+    return usage.ru_utime + usage.ru_stime
 
 
 def processor_time(*backlog):
-    with tempfile.TemporaryDirectory(dir=".") as folder:
-        command = [os.environ["PROGRAM"], "--probes", f"127.0.0.1:{PROBES}", "--console", str(CONSOLE)]
-        server = subprocess.Popen(command, stdout=subprocess.PIPE, cwd=folder)
-        try:
-            assert server.stdout.readline().startswith(b"console on"), "the server didn't start"
-            send_backlog(*backlog)
-        finally:
-            server.kill()
-            usage = os.wait4(server.pid, 0)[2]
-    return usage.ru_utime + usage.ru_stime
+    before = time_of_ended_servers()
+    with running() as server:
+        send_backlog(server, *backlog)
+    return time_of_ended_servers() - before
 
 
 def keeps_up(name, degrees, shelves=64, hours=3, seconds=60):
