@@ -3,7 +3,7 @@ import tasks
 import server/scenarios {
   checkpoint, power_loss, send_sigterm, set_disk_fault, start, udp_connect_to, write_bytes,
 }
-import ./tests/scene { ask, finish_after, light, ramp, row, straight }
+import ./tests/scene { ask, burn, finish_after, level, light, ramp, row, rows, straight }
 
 with scenarios
 
@@ -41,6 +41,15 @@ test "a line that isn't a command closes the connection, and the lines after it 
   })
 }
 
+test "a blank line gets no reply, and one that's too long closes the connection" {
+  with_server(() => {
+    expect ask("") == "" and ask("   ") == ""
+    expect ask("firings") == "firing  started  length  state\nok"
+    reply = write_bytes("master", "curve {"x".repeat(20_000)}\n", 1s)
+    expect reply.bytes() == "error: that line is too long\n" and reply.is_closed()
+  })
+}
+
 test "a shutdown doesn't wait for an idle client" {
   with_server(() => {
     expect ask("help").ends_with("help\nok")
@@ -73,6 +82,31 @@ test "firings burn one at a time, and each has a name of its own" {
       autumn  2020-09-01T00:00:00Z  0:00    burning
       ok
       """
+  })
+}
+
+test "firings are listed by their starts, and a question is about the one that was started last" {
+  with_server(() => {
+    expect ask("curve k {level}") == "ok"
+    for words in ["a k 2020-09-01T00:00:00Z", "b k 2020-03-01T00:00:00Z"] {
+      expect ask("start {words} top=p1") == "ok" and ask("finish") == "ok"
+    }
+
+    expect rows(ask("firings")).map(it => it.cut(' ').0) == ["b", "a"]
+    expect ask("lag").starts_with("b at 0:00\n") and ask("forget b") == "ok"
+    expect ask("lag") == "error: there's no such firing"
+    expect ask("lag a").starts_with("a at 0:00\n")
+  })
+}
+
+test "a burning firing keeps the curve that it started with" {
+  with_server(() => {
+    light("f", level, "top=p1")
+    burn("p1", 0, 30, (_, it) => 12_500 + it % 2)
+    expect ask("curve k 1000=0 1200=120 1400=120") == "ok"
+    burn("p1", 31, 60, (_, it) => 12_500 + it % 2)
+    expect row(ask("status"), "top") == "top p1 1:00 1250.00 60.00 0:00 1250.10"
+    expect ask("curve k") == "1000.00=0.000\n1200.00=120.000\n1400.00=120.000\nok"
   })
 }
 

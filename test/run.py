@@ -4,7 +4,7 @@ import subprocess
 import sys
 import time
 
-from server import CONSOLE, PROBES, PROJECT, running
+from server import CONSOLE, PROBES, PROJECT, command, running
 
 SHELVES = 64
 LONGEST_FIRING = 14 * 86400
@@ -112,6 +112,13 @@ def a_spoiled_shelf_is_left_out_of_the_largest_firing(server):
     assert server.ask("ready")[2 + SHELVES] == f"no shut-off time yet, not counting {spoiled}".split()
 
 
+def a_second_server_on_the_same_data_is_refused(server):
+    before = server.ask("firings")
+    second = subprocess.run(command(PROBES + 2, CONSOLE + 2), cwd=server.folder, timeout=60)
+    assert second.returncode == 3, second.returncode
+    assert server.ask("firings") == before
+
+
 def it_stops_cleanly(server):
     server.process.terminate()
     assert server.process.wait(10) == 0
@@ -124,6 +131,7 @@ SCENARIOS = [
     the_largest_firing_is_compared_and_gives_targets,
     still_probes_stay_sound_as_their_offsets_change,
     a_spoiled_shelf_is_left_out_of_the_largest_firing,
+    a_second_server_on_the_same_data_is_refused,
     it_stops_cleanly,
 ]
 

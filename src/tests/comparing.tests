@@ -1,7 +1,7 @@
 // `lag` compares a firing's shelves, and `compare` sets them beside the favorite's.
 import server/scenarios
 import ../main { with_server }
-import ./scene { ask, finish_after, light, ramp, row, send, straight }
+import ./scene { ask, burn, finish_after, level, light, ramp, row, send, straight }
 
 with scenarios
 
@@ -35,6 +35,18 @@ test "a shelf isn't said to lag, or to keep pace, if that depends on another's g
     ramp("p1", 20, 30, 1200, 1200)
     ramp("p2", 0, 30, 1180, 1180)
     expect row(ask("lag"), "bottom") == "bottom 90.00 86..94% unsure, because of a gap"
+  })
+}
+
+test "Chinese names line up in a table" {
+  with_server(() => {
+    light("春", level, "上层=p1 下层=p2")
+    burn("p1 p2", 0, 30, (_, it) => 12_500 + it % 2)
+    expect ask("lag").lines()[..3] == [
+      "春 at 0:30",
+      "shelf  heatwork  of-best-other  standing",
+      "上层   30.00     100%           keeps pace",
+    ]
   })
 }
 

@@ -13,6 +13,7 @@ pub fn ask(line: Str, connection: Str = "master") -> Text {
 // The points of the curves that the tests fire by.
 pub const straight = "1000=0 1800=800"  // one more unit an hour for each degree over 1000
 pub const porcelain = "1000=0 1100=1 1200=8 1300=70 1400=450"
+pub const level = "1000=0 1200=60 1400=60"
 pub const stepped = "1000=0 1100=30 1150=30 1200=60 1400=60"
 
 // Starts a firing at `lit_at`, on a curve that's saved as `k`.

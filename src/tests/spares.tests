@@ -1,5 +1,5 @@
 // Probes that `replace` puts on a shelf, and what they take over from the last.
-import server/scenarios { power_loss, start, udp_connect_to }
+import server/scenarios { kill, power_loss, start, udp_connect_to }
 import ../datagram { Datagram }
 import ../main { with_server }
 import ../samples { lit_at }
@@ -7,7 +7,9 @@ import ../state { history_of }
 import ../units { Degrees }
 import ./plain { agree, Sent, Span, Tenths, Wait }
 import ./rig { flicker, Rig }
-import ./scene { ask, burn, dead_top, light, lines_about, porcelain, ramp, row, send, straight }
+import ./scene {
+  ask, burn, dead_top, level, light, lines_about, porcelain, ramp, row, rows, send, straight,
+}
 
 with scenarios
 
@@ -50,6 +52,31 @@ test "a failed probe is still named after a spare, a power failure and the finis
 
     expect lines_about(:failures, ask("compare", "later"))
       == [failure, "in the favorite, {failure}"]
+  })
+}
+
+test "a corrected spare, the targets and another shelf's waiting repeats all survive a kill" {
+  with_server(() => {
+    light("f", level, "top=p1 bottom=p2")
+    burn("p1 p2", 0, 10, (_, it) => 12_500 + it % 2)
+    for line in ["replace bottom=p4", "offset p4=20", "target top=30 bottom=30"] {
+      expect ask(line) == "ok"
+    }
+
+    burn("p1 p4", 11, 25, (probe, it) => {
+      if probe == "p4" { 12_300 + it % 2 } else if it <= 20 { 12_500 + it % 2 } else { 12_500 }
+    })
+
+    expect row(ask("ready"), "top") == "top 0:20 20.00 30.00 66% 0:30 short"
+    kill()
+    start([])
+
+    expect send("p1", 26, "1250.1") == "ok" and send("p4", 26, "1230.0") == "ok"
+    expect rows(ask("ready", "later"))[1..4] == [
+      "top 0:26 26.00 30.00 86% 0:30 short",
+      "bottom 0:26 26.00 30.00 86% 0:30 short",
+      "if held, shut off at 0:30",
+    ]
   })
 }
 

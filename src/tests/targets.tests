@@ -9,8 +9,8 @@ import ../target { Amount, Setting }
 import ./plain { log_of, Phase }
 import ./rig { flicker, name_of, Rig }
 import ./scene {
-  ask, burn, cool_with_top_stuck, flickering, light, lines_about, porcelain, ready, row,
-  send_datagram, spoiled, stepped,
+  ask, burn, cool_with_top_stuck, flickering, level, light, lines_about, porcelain, ready, row,
+  rows, send_datagram, spoiled, stepped,
 }
 
 with scenarios
@@ -25,6 +25,20 @@ test "targets are only for the firing that's burning" {
     expect ask(each("ready", "target top=50")) == "error: no firing is burning"
     light("summer", stepped)
     expect ready()[0] == "top 0:00 0.00 - - - no target"
+  })
+}
+
+test "an amount may have an exponent, or a zero after its hundredths" {
+  with_server(() => {
+    light("f", level, "top=p1 bottom=p2")
+    burn("p1 p2", 0, 30, (_, it) => 12_500 + it % 2)
+    expect ask("target top=1e3 bottom=1.230") == "ok"
+    expect rows(ask("ready"))[1..5] == [
+      "top 0:30 30.00 1000.00 3% 16:40 short",
+      "bottom 0:30 30.00 1.23 2439% - over",
+      "if held, shut off at 16:40",
+      "bottom would be over by then",
+    ]
   })
 }
 

@@ -6,7 +6,7 @@ import ../samples { lit_at }
 import ../state { finish_without_time }
 import ./rig { Rig }
 import ./scene {
-  ask, burn, finish_after, light, lines_about, porcelain, ramp, row, send, send_at_tick,
+  ask, burn, finish_after, light, lines_about, porcelain, ramp, row, rows, send, send_at_tick,
   send_datagram, straight,
 }
 
@@ -26,6 +26,23 @@ test "the status warns of a quiet probe, and of a shelf that's hotter than the c
       "bottom has had no reading for 0:03",
       "ok",
     ]
+  })
+}
+
+test "only the status warns of a short curve, and an offset for a shelf's name does nothing" {
+  with_server(() => {
+    light("f", "1000=0 1200=60", "top=p1 bottom=p2")
+    expect ask("offset top=8") == "ok"
+    burn("p1 p2", 0, 30, (probe, it) => it % 2 + if probe == "p1" { 13_000 } else { 12_100 })
+    expect rows(ask("lag"))[1..] == ["top 30.00 100% keeps pace", "bottom 30.00 100% keeps pace"]
+
+    status = ask("status")
+    expect row(status, "top") == "top p1 0:30 1300.00 30.00 0:00 1300.10"
+    expect rows(status)[3..5] == ["top", "bottom"].map(
+      it => "{it} went above the curve's last point, so its heatwork may be too low"
+    )
+
+    expect rows(ask("offset")) == ["top +8.00"]
   })
 }
 
