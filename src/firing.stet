@@ -4,11 +4,11 @@ import ./curve { Curve }
 import ./datagram { Answer }
 import ./heatwork { Heatwork }
 import ./history { History }
-import ./probe { Failure, stuck_after }
+import ./probe { Evidence, Failure, stuck_after }
 import ./refusal { Refusal }
 import ./shelf { NewMarks, Shelf, StuckStretch }
 import ./stillness { widest_flicker }
-import ./units { Celsius, corrected, Degrees, Elapsed, Name, Offset, Reading }
+import ./units { correct, Degrees, Elapsed, Heard, Name, Offset }
 
 const max_shelves = 64
 const max_replaced = 256
@@ -103,7 +103,7 @@ pub fn Firing.record(
 ) -> NewMarks fails Answer {
   spec before = old self
   spec found = before.shelves.find_where(it => it.probe.name == probe)
-  spec temperature = corrected(sent, offset)
+  spec corrected = correct(at, sent, offset)
 
   // A new reading from a working probe is always taken, and any other changes nothing.
   claim succeeds
@@ -117,25 +117,27 @@ pub fn Firing.record(
   }
 
   // The probe is set aside just when a rule says so. Otherwise, the same reading is now old.
-  claim if succeeds and found is some(index) {
-    is_hot = temperature >= 100 or before.has_hot_probe_around(old history, at)
-    is_agreed =
-      not before.shelves[index].probe.has_read() and before.another_agrees(index, at, temperature)
+  claim if succeeds and found is some(index) and corrected is :in_range(heard) {
+    is_hot = heard.temperature >= 100 or before.has_hot_probe_around(old history, at)
+    is_agreed = not before.shelves[index].probe.has_read() and before.another_agrees(index, heard)
     @shelves[index].has_failed()
-        == (before.shelves[index].probe.is_faulty(at, sent, offset, is_hot, is_agreed)
-          or before.stuck_since(old history, index, at, sent, offset) is not none)
-      and (if @shelves[index].has_failed() {
-        @has_set_aside(probe)
-      } else {
-        not @shelves[index].is_new(at)
-      })
+      == (before.shelves[index].probe.is_faulty(heard, is_hot, is_agreed)
+        or before.stuck_since(old history, index, heard) is not none)
   }
 
-  claim if succeeds and found is some(index) and @shelves[index].probe.failure is none {
-    @shelves[index].probe.name == probe
-      and @shelves[index].probe.latest?.at == at
-      and @shelves[index].probe.latest?.temperature == temperature
-      and @shelves[index].probe.offset == offset
+  claim if succeeds and found is some(index) and corrected is :out_of_range(degrees) {
+    @shelves[index].probe.failure == Failure { probe, at, fault: :impossible(degrees) }
+  }
+
+  claim if succeeds and found is some(index) {
+    if @shelves[index].has_failed() {
+      @has_set_aside(probe)
+    } else {
+      not @shelves[index].is_new(at)
+        and @shelves[index].probe.name == probe
+        and corrected is :in_range(heard)
+        and @shelves[index].probe.has_as_latest(heard)
+    }
   }
 
   claim if succeeds and found is some(index) {
@@ -146,8 +148,8 @@ pub fn Firing.record(
   // A shelf gains a stuck stretch just when this reading shows that its probe was left behind.
   claim if succeeds {
     every index, shelf in before.shelves {
-      since = if index == found {
-        before.stuck_since(old history, index, at, sent, offset)
+      since = if index == found and corrected is :in_range(heard) {
+        before.stuck_since(old history, index, heard)
       } else {
         none
       }
@@ -164,19 +166,30 @@ pub fn Firing.record(
   }
 
   if @has_failed(probe) { fail :failed }
-  degrees = corrected(sent, offset)
-  is_lit = degrees >= lit_from or @is_lit_around(history, at)
   index = @shelves.find_where(it => it.probe.name == probe) else fail :unknown
   if not @shelves[index].is_new(at) { fail :old }
   if @taken_off.get(probe) is some(latest) and at <= latest { fail :old }
-  stuck_since = @stuck_since(history, index, at, sent, offset)
-  is_vouched_for = @vouches_for_spare(index, at, degrees)
-  if not @shelves[index].probe.has_read() { history.add_probe(index, at, probe, offset) }
-  history.add_step(index, at, @shelves[index].probe.step_to(offset))
-  earned = @shelves[index].record(@curve, at, sent, offset, is_lit, stuck_since, is_vouched_for)
+  heard = match correct(at, sent, offset) {
+    :in_range(it) => it
+    :out_of_range(degrees) => return @shelves[index].record_out_of_range(@curve, at, degrees)
+  }
+
+  evidence = Evidence {
+    is_lit: heard.temperature >= lit_from or @is_lit_around(history, at),
+    stuck_since: @stuck_since(history, index, heard),
+    is_vouched_for: @vouches_for_spare(index, heard),
+  }
+
+  if @shelves[index].probe.has_read() {
+    history.add_step(index, at, offset - @shelves[index].probe.offset)
+  } else {
+    history.add_probe(index, at, probe, offset)
+  }
+
+  earned = @shelves[index].record(@curve, heard, evidence)
 
   // Stuck readings mustn't be evidence against another probe, once a spare has taken over.
-  if stuck_since is some(since) {
+  if evidence.stuck_since is some(since) {
     history.forget_from(index, since)
   } else if @shelves[index].probe.failure?.fault is some(:stuck(repeated)) {
     history.forget_last_within(index, repeated - widest_flicker, repeated + widest_flicker)
@@ -203,21 +216,13 @@ pub fn Firing.judge_again(edit self, edit history: History, name: Name) {
     @shelves[index].has_failed()
       == (shelf.has_failed()
         or (index == found
-          and shelf.probe.latest is some(latest)
-          and before.stuck_since(
-            old history,
-            index,
-            latest.at,
-            latest.temperature - shelf.probe.offset,
-            shelf.probe.offset,
-          ) is not none))
+          and shelf.probe.own_latest() is some(latest)
+          and before.stuck_since(old history, index, latest) is not none))
   }
 
   claim every index, shelf in before.shelves {
-    if index == found and not shelf.has_failed() and shelf.probe.latest is some(latest) {
-      offset = shelf.probe.offset
-      since = before.stuck_since(old history, index, latest.at, latest.temperature - offset, offset)
-      @shelves[index].has_noted(shelf, since, latest.at)
+    if index == found and not shelf.has_failed() and shelf.probe.own_latest() is some(latest) {
+      @shelves[index].has_noted(shelf, before.stuck_since(old history, index, latest), latest.at)
     } else {
       @shelves[index].stuck_stretches == shelf.stuck_stretches
     }
@@ -225,38 +230,20 @@ pub fn Firing.judge_again(edit self, edit history: History, name: Name) {
 
   index = @shelves.find_where(it => it.name == name) else return
   if @shelves[index].has_failed() { return }
-  latest = @shelves[index].probe.latest else return
-  offset = @shelves[index].probe.offset
-  since = @stuck_since(history, index, latest.at, latest.temperature - offset, offset) else return
+  latest = @shelves[index].probe.own_latest() else return
+  since = @stuck_since(history, index, latest) else return
   @shelves[index].set_aside_as_stuck(StuckStretch { from: since, to: latest.at })
   history.forget_from(index, since)
 }
 
-fn Firing.stuck_since(
-  self,
-  history: History,
-  index: Size,
-  at: Elapsed,
-  sent: Degrees,
-  offset: Offset,
-) -> Elapsed? {
+fn Firing.stuck_since(self, history: History, index: Size, heard: Heard) -> Elapsed? {
   require index < @shelves.size
 
   // The probe is measured against all of the other working shelves, and no failed one.
   spec working =
     range_list(0, @shelves.size).filter(it => it != index and @shelves[it].probe.failure is none)
-  claim if Celsius.of(sent) is some(temperature) and -50 <= sent + offset <= 1800 {
-    result == @shelves[index].probe.stillness.stuck_since(
-      Reading { at, temperature },
-      offset,
-      history,
-      index,
-      working,
-    )
-  }
+  claim result == @shelves[index].probe.stillness.stuck_since(heard, history, index, working)
 
-  reading = Reading { at, temperature: try Celsius.of(sent) }
-  if Celsius.of(sent + offset) is none { return none }
   var others = List<Int>()
   for other, shelf in @shelves {
     invariant others
@@ -265,7 +252,7 @@ fn Firing.stuck_since(
     if other != index and not shelf.has_failed() { others.push(other) }
   }
 
-  @shelves[index].probe.stillness.stuck_since(reading, offset, history, index, others)
+  @shelves[index].probe.stillness.stuck_since(heard, history, index, others)
 }
 
 // This is what gives away a probe that's stuck at room temperature. A hot probe that has never
@@ -295,25 +282,25 @@ spec fn Firing.has_hot_probe_around(self, history: History, at: Int) -> Bool {
 }
 
 // The reading that a spare's first is checked against may be the false one.
-fn Firing.vouches_for_spare(self, index: Size, at: Elapsed, degrees: Degrees) -> Bool {
+fn Firing.vouches_for_spare(self, index: Size, heard: Heard) -> Bool {
   require index < @shelves.size
-  claim result == (not @shelves[index].probe.has_read() and @another_agrees(index, at, degrees))
+  claim result == (not @shelves[index].probe.has_read() and @another_agrees(index, heard))
 
   not @shelves[index].probe.has_read() and @shelves.any(shelf => {
     shelf.own_latest() is some(latest)
-      and latest.temperature - agrees_within <= degrees <= latest.temperature + agrees_within
-      and (at - latest.at).abs() <= agrees_for
+      and (heard.temperature - latest.temperature).abs() <= agrees_within
+      and (heard.at - latest.at).abs() <= agrees_for
   })
 }
 
 // Another working probe's latest trusted reading is within 50 degrees and 5 minutes of this one.
-spec fn Firing.another_agrees(self, index: Int, at: Int, degrees: Degrees) -> Bool {
+spec fn Firing.another_agrees(self, index: Int, heard: Heard) -> Bool {
   any other, shelf in @shelves {
     other != index
       and shelf.probe.failure is none
       and shelf.own_latest() is some(latest)
-      and -5000 <= degrees.units - latest.temperature.units <= 5000
-      and -300 <= at - latest.at <= 300
+      and -5000 <= heard.temperature.units - latest.temperature.units <= 5000
+      and -300 <= heard.at - latest.at <= 300
   }
 }
 

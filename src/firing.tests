@@ -75,3 +75,11 @@ test "a firing that has lost heatwork or a shelf hasn't reached its earlier self
   expect later.has_reached(earlier) and not earlier.has_reached(later)
   expect not Firing(Moment.epoch(), straight_curve(), []).has_reached(earlier)
 }
+
+test "a broken wire's reading fails the probe, even if it's the first" {
+  var firing = Firing(Moment.epoch(), straight_curve(), [Placement { shelf: "top", probe: "a" }])
+  var history = History()
+  degrees = each<Degrees>(-999, -50.01, 1800.01, Degrees.units(Int.min_value()))
+  expect firing.record(edit history, "a", 0, degrees).readings.is_empty()
+  expect firing.failures() == [Failure { probe: "a", at: 0, fault: :impossible(degrees) }]
+}

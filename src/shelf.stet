@@ -2,8 +2,8 @@
 import server/store
 import ./curve { Curve }
 import ./heatwork { Heatwork, Leg, Mark, rises_between, Tally }
-import ./probe { Heard, looks_back, Probe }
-import ./units { corrected, Degrees, Elapsed, longest_firing, Name, Offset, Reading }
+import ./probe { Evidence, Failure, looks_back, Probe }
+import ./units { Degrees, Elapsed, Heard, longest_firing, Name, Reading }
 
 // The still stretch of a probe that the other shelves left, up to the reading that it failed at.
 pub data StuckStretch { from: Elapsed, to: Elapsed }
@@ -57,44 +57,52 @@ pub fn Shelf.is_new(self, at: Elapsed) -> Bool {
   at > latest
 }
 
-pub fn Shelf.record(
-  edit self,
-  curve: Curve,
-  at: Elapsed,
-  sent: Degrees,
-  offset: Offset,
-  is_lit: Bool,
-  stuck_since: Elapsed?,
-  is_vouched_for: Bool,
-) -> NewMarks {
-  require not @has_failed() and @is_new(at)
-  spec degrees = corrected(sent, offset)
+pub fn Shelf.record(edit self, curve: Curve, heard: Heard, evidence: Evidence) -> NewMarks {
+  require not @has_failed() and @is_new(heard.at)
 
   // The reading that gives a probe away adds nothing.
   claim if @has_failed() { @tally == old @tally }
 
-  claim if stuck_since is not none { @is_latest_stuck }
-  claim @has_noted(old self, stuck_since, at)
+  claim if evidence.stuck_since is not none { @is_latest_stuck }
+  claim @has_noted(old self, evidence.stuck_since, heard.at)
   claim @has_failed()
-    == (stuck_since is not none or (old @probe).is_faulty(at, sent, offset, is_lit, is_vouched_for))
+    == (evidence.stuck_since is not none
+      or (old @probe).is_faulty(heard, evidence.is_lit, evidence.is_vouched_for))
   claim @probe.name == old @probe.name
-  claim if @probe.failure is some(failure) { failure.probe == @probe.name } else { not @is_new(at) }
-  claim @has_failed() or (@probe.latest?.at == at and @probe.latest?.temperature == degrees)
-  claim @has_failed() or @probe.offset == offset
+  claim if @probe.failure is some(failure) {
+    failure.probe == @probe.name
+  } else {
+    not @is_new(heard.at) and @probe.has_as_latest(heard)
+  }
 
   claim result.shelf == @name and result.accounts_for(curve, old @tally, @tally)
 
   // Unless it's a repeat that has to wait, a believed reading is counted, after all that waited.
   claim if not @has_failed() and @probe.latest is some(reading) {
-    if is_lit and (old @probe).moved_by(sent, offset) == 0 {
+    if evidence.is_lit and (old @probe).moved_by(heard) == 0 {
       result.readings.is_empty() and @probe.waiting().last() == reading
     } else {
       result.readings == (old @probe).waiting() + [reading]
     }
   }
 
-  if stuck_since is some(from) { @note_stuck(StuckStretch { from, to: at }) }
-  @count(curve, @probe.check(at, sent, is_lit, stuck_since is not none, is_vouched_for, offset))
+  if evidence.stuck_since is some(from) { @note_stuck(StuckStretch { from, to: heard.at }) }
+  @count(curve, @probe.check(heard, evidence))
+}
+
+pub fn Shelf.record_out_of_range(
+  edit self,
+  curve: Curve,
+  at: Elapsed,
+  degrees: Degrees,
+) -> NewMarks {
+  require not @has_failed()
+  claim @tally == old @tally and @stuck_stretches == old @stuck_stretches
+  claim @probe.name == old @probe.name and @probe.waiting().is_empty()
+  claim @probe.failure == Failure { probe: @probe.name, at, fault: :impossible(degrees) }
+  claim result.shelf == @name and result.accounts_for(curve, old @tally, @tally)
+
+  @count(curve, @probe.set_aside(at, :impossible(degrees)))
 }
 
 pub fn Shelf.set_aside_as_stuck(edit self, stretch: StuckStretch) {

@@ -1,12 +1,11 @@
 // Finds a probe that stays still, give or take a flicker, while the other shelves move away from
-// it. It's given the probe's readings as they were sent, so a change of offset doesn't end a
-// stretch.
+// it. It goes by what the probe sent, so a change of offset doesn't end a stretch.
 part proofs/stillness
 
 import server/store
 import ./heatwork { longest_step }
 import ./history { Bounds, History }
-import ./units { Degrees, Elapsed, Offset, Reading }
+import ./units { Celsius, coldest, Degrees, Elapsed, Heard, hottest }
 
 // A probe is stuck if it has stayed within `widest_flicker` for `still_for` seconds, and most of
 // the other shelves have got more than `left_by` further from it.
@@ -21,12 +20,23 @@ const most_looks = 288
 // So few looks are quicker to take than to rule out by halves.
 const few_looks = 8
 
-// The readings from `first` up to the probe's latest.
-data Stretch { first: Reading, low: Degrees, high: Degrees }
+// When a stretch began, and what the probe sent then.
+pub data Start { at: Elapsed, sent: Celsius }
 
-fn Stretch.with_reading(self, reading: Reading) -> Stretch? {
-  low = min(@low, reading.temperature)
-  high = max(@high, reading.temperature)
+Start is store.Row { sent as "temperature" }
+
+// What the probe has sent, from `first` up to its latest reading.
+data Stretch { first: Start, low: Degrees, high: Degrees }
+
+fn Stretch.of(heard: Heard) -> Stretch {
+  require coldest <= heard.sent <= hottest
+
+  Stretch { first: Start { at: heard.at, sent: heard.sent }, low: heard.sent, high: heard.sent }
+}
+
+fn Stretch.with_reading(self, heard: Heard) -> Stretch? {
+  low = min(@low, heard.sent)
+  high = max(@high, heard.sent)
   if high - low <= widest_flicker { Stretch { first: @first, low, high } } else { none }
 }
 
@@ -49,38 +59,38 @@ pub fn Stillness.new() -> Stillness {
 
 // The time of the latest reading that it was given.
 pub fn Stillness.latest_at(self) -> Elapsed? {
-  claim every own: List<Reading> {
+  claim every own: List<Heard> {
     if @describes(own) { result == own.last()?.at }
   } by {
     if own.last() is some(last) {
-      prove stays_in(own, own.size - 1, last.temperature.units, last.temperature.units + 100)
+      prove stays_in(own, own.size - 1, last.sent.units, last.sent.units + 100)
     }
   }
 
   if @stretches.is_empty() { none } else { @heard_at }
 }
 
-pub fn Stillness.add(edit self, reading: Reading) {
-  claim every own: List<Reading> {
-    if (old self).describes(own) and reading.at >= old @heard_at { @describes(own + [reading]) }
+pub fn Stillness.add(edit self, heard: Heard) {
+  claim every own: List<Heard> {
+    if (old self).describes(own) and heard.at >= old @heard_at { @describes(own + [heard]) }
   } by {
-    adding_keeps_it_true(old self, self, own, reading)
+    adding_keeps_it_true(old self, self, own, heard)
   }
 
-  if reading.at - @heard_at > longest_step { @stretches.clear() }
+  if heard.at - @heard_at > longest_step { @stretches.clear() }
   spec unbroken = @stretches
-  @stretches = @stretches.filter_map(it => it.with_reading(reading))
-  prove @stretches == widened(unbroken, reading)
-  @stretches.push(Stretch { first: reading, low: reading.temperature, high: reading.temperature })
+  @stretches = @stretches.filter_map(it => it.with_reading(heard))
+  prove @stretches == widened(unbroken, heard)
+  @stretches.push(Stretch.of(heard))
 
   // Those with the same bounds will end together, so only the longest matters.
   @stretches.dedup_by(it => (it.low.units, it.high.units))
-  @heard_at = reading.at
+  @heard_at = heard.at
   @late = none
 }
 
 pub fn Stillness.note_other_shelf(edit self, at: Elapsed) {
-  claim every own: List<Reading> { @describes(own) == (old self).describes(own) }
+  claim every own: List<Heard> { @describes(own) == (old self).describes(own) }
 
   // No late reading is left out of the span that the next judgment looks back over.
   claim if at <= @heard_at { @late is some(span) and span.from <= at <= span.to }
@@ -94,54 +104,53 @@ pub fn Stillness.note_other_shelf(edit self, at: Elapsed) {
 }
 
 // The earliest reading from which the probe has been still, if this one comes next.
-pub fn Stillness.stretch_start(self, reading: Reading) -> Reading? {
-  claim every own: List<Reading> {
+pub fn Stillness.stretch_start(self, heard: Heard) -> Start? {
+  claim every own: List<Heard> {
     if @describes(own) and result is some(start) {
-      any first in 0..own.size { own[first] == start and is_still(own + [reading], first) }
+      any first in 0..own.size { start.is_of(own[first]) and is_still(own + [heard], first) }
     }
   } by {
-    a_stretch_that_takes_it_is_still(self, own, reading)
+    a_stretch_that_takes_it_is_still(self, own, heard)
   }
 
-  claim every own: List<Reading> {
+  claim every own: List<Heard> {
     every first in 0..own.size {
-      if @describes(own) and is_still(own + [reading], first) {
+      if @describes(own) and is_still(own + [heard], first) {
         result is some(start) and start.at <= own[first].at
       }
     }
   } by {
-    some_stretch_takes_it(self, own, reading)
+    some_stretch_takes_it(self, own, heard)
   }
 
-  if reading.at - @heard_at > longest_step { return none }
-  @stretches.first_where(it => it.with_reading(reading) is not none)?.first
+  if heard.at - @heard_at > longest_step { return none }
+  @stretches.first_where(it => it.with_reading(heard) is not none)?.first
 }
 
 // If this next reading shows that the probe on `shelf` is stuck, returns when its stretch began.
 // `others` are the other working shelves.
 pub fn Stillness.stuck_since(
   self,
-  reading: Reading,
-  offset: Offset,
+  heard: Heard,
   history: History,
   shelf: Int,
   others: [Int],
 ) -> Elapsed? {
   // A probe that has been still for 30 minutes is always found once most of the others have left.
-  claim if @stretch_start(reading) is some(first) and reading.at - first.at >= 30 * 60 {
-    own = (first.temperature + offset, reading.temperature + offset)
-    if most_have_left(own, first.at, reading.at, history, others) { result == first.at }
+  claim if @stretch_start(heard) is some(first) and heard.at - first.at >= 30 * 60 {
+    own = (first.sent + heard.offset(), heard.temperature)
+    if most_have_left(own, first.at, heard.at, history, others) { result == first.at }
   }
 
   // No other is, unless late readings show that most had left it at some time after 30 minutes.
   claim if result is some(since) {
-    @stretch_start(reading) is some(first)
+    @stretch_start(heard) is some(first)
       and since == first.at
-      and reading.at - first.at >= 30 * 60
+      and heard.at - first.at >= 30 * 60
       and (most_have_left(
-        (first.temperature + offset, reading.temperature + offset),
+        (first.sent + heard.offset(), heard.temperature),
         first.at,
-        reading.at,
+        heard.at,
         history,
         others,
       )
@@ -151,10 +160,10 @@ pub fn Stillness.stuck_since(
         }))
   }
 
-  first = try @stretch_start(reading)
-  if reading.at - first.at < still_for { return none }
-  so_far = (first.temperature + offset, reading.temperature + offset)
-  if is_left_behind(so_far, first.at, reading.at, history, others) { return first.at }
+  first = try @stretch_start(heard)
+  if heard.at - first.at < still_for { return none }
+  so_far = (first.sent + heard.offset(), heard.temperature)
+  if is_left_behind(so_far, first.at, heard.at, history, others) { return first.at }
 
   // Late readings may show that the others left it for a while, and have come back.
   span = try @late
@@ -272,19 +281,21 @@ spec fn most_have_left(
 
 spec fn apart(one: Degrees, other: Degrees) -> Int { max(one, other).units - min(one, other).units }
 
+spec fn Start.is_of(self, heard: Heard) -> Bool { @at == heard.at and @sent == heard.sent }
+
 // From `first` on, the readings have no gap, and some band that's 1 degree wide has them all.
-spec fn is_still(own: [Reading], first: Int) -> Bool {
+spec fn is_still(own: [Heard], first: Int) -> Bool {
   any floor: Int { stays_in(own, first, floor, floor + 100) }
 }
 
-spec fn stays_in(own: [Reading], first: Int, low: Int, high: Int) -> Bool {
+spec fn stays_in(own: [Heard], first: Int, low: Int, high: Int) -> Bool {
   0 <= first < own.size
-    and (every at in first..own.size { low <= own[at].temperature.units <= high })
+    and (every at in first..own.size { low <= own[at].sent.units <= high })
     and every at in first + 1..own.size { own[at].at - own[at - 1].at <= 120 }
 }
 
 // Whether this is a true summary of `own`, which are all of the readings that it has been given.
-pub spec fn Stillness.describes(self, own: [Reading]) -> Bool {
+pub spec fn Stillness.describes(self, own: [Heard]) -> Bool {
   @heard_at == (own.last()?.at else 0)
     and are_longest_first(@stretches)
     and (every stretch in @stretches { stretch.first.at <= @heard_at and stretch.fits(own) })

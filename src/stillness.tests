@@ -25,14 +25,15 @@ fn Place.tenths(self) -> Int {
   }
 }
 
-fn reading_at(minute: Int, tenths: Int) -> Reading {
-  Reading { at: Elapsed(60 * minute), temperature: Celsius(Degrees.units(90_000 + 10 * tenths)) }
+fn heard_at(minute: Int, tenths: Int) -> Heard {
+  sent = Degrees.units(90_000 + 10 * tenths)
+  Heard { at: Elapsed(60 * minute), sent, temperature: Celsius(sent) }
 }
 
 fn History.send(edit self, shelf: Int, minute: Int, tenths: Int, correction: Correction?) {
   step = if correction is some(it) and it.minute <= minute { it.step } else { 0 }
   if correction?.minute == minute { @add_step(shelf, 60 * minute, Degrees.units(10 * step)) }
-  @add(shelf, [reading_at(minute, tenths + step)])
+  @add(shelf, [heard_at(minute, tenths + step).reading()])
 }
 
 fn History.follow(edit self, shelf: Int, route: Route) {
@@ -56,7 +57,7 @@ test "late readings give a still probe away just if most shelves had left it at 
 ) {
   var history = History(), stillness = Stillness()
   for minute in 0..=120 {
-    stillness.add(reading_at(minute, flicker * (minute % 2)))
+    stillness.add(heard_at(minute, flicker * (minute % 2)))
     history.send(0, minute, flicker * (minute % 2), correction)
   }
 
@@ -64,12 +65,12 @@ test "late readings give a still probe away just if most shelves had left it at 
   for other in others { history.follow(other, routes[other - 1]) }
   for minute in late { stillness.note_other_shelf(Elapsed(60 * minute)) }
 
-  next = reading_at(121, 0)
+  next = heard_at(121, 0)
   is_left_now = is_left_behind((900, 900), 0, next.at, history, others)
   was_left = any minute in max(min(late[0], late[1]), 30)..max(late[0], late[1]) + 1 {
     history.movement(0, 0, 60 * minute) is some(own)
       and is_left_behind(own, 0, 60 * minute, history, others)
   }
 
-  expect (stillness.stuck_since(next, 0, history, 0, others) == 0) == (is_left_now or was_left)
+  expect (stillness.stuck_since(next, history, 0, others) == 0) == (is_left_now or was_left)
 }

@@ -11,19 +11,10 @@ pub const hottest: Degrees = 1800
 // What's added to the readings of a probe that reads high or low.
 pub type Offset = Degrees where -50 <= it <= 50
 
-// A reading that's out of range as it was sent is left that way, so that it still fails its probe.
-pub fn corrected(sent: Degrees, offset: Offset) -> Degrees {
-  claim result.units == sent.units + (if -50 <= sent <= 1800 { offset.units } else { 0 })
-
-  if Celsius.of(sent) is none { sent } else { sent + offset }
-}
-
 // Seconds since the firing began.
 pub type Elapsed = Int where 0 <= it <= longest_firing
 
 pub const longest_firing = 14 * 24 * 60 * 60
-
-pub data Reading { at: Elapsed, temperature: Celsius }
 
 // The name of a curve, a firing, a shelf or a probe.
 pub type Name = Text where 1 <= it.size <= 64 and is_one_word(it)
@@ -35,5 +26,41 @@ fn is_one_word(text: Str) -> Bool {
 expect Name.of("上层-2") is not none
 expect Name.of(each("", "a b", "a=b", "a\u{1b}[2J", "a".repeat(65))) is none
 
-expect corrected(-40, -10.01) == -50.01 and corrected(-50.01, 10) == -50.01
-expect corrected(Degrees.units(Int.max_value()), 50) == Degrees.units(Int.max_value())
+// ## Readings
+
+// A temperature that a shelf had. It's always as corrected by its probe's offset.
+pub data Reading { at: Elapsed, temperature: Celsius }
+
+// One of a probe's readings, both as it was sent and as it was corrected. A probe's own readings
+// are compared by `sent`, so that a change of offset isn't a move.
+pub data Heard { at: Elapsed, sent: Degrees, temperature: Celsius }
+
+pub fn Heard.reading(self) -> Reading { Reading { at: @at, temperature: @temperature } }
+
+pub fn Heard.offset(self) -> Offset { Offset(@temperature - @sent) }
+
+// One that's out of range has the first of its two figures that's outside.
+pub type Corrected = in_range(Heard) | out_of_range(Degrees)
+
+pub fn correct(at: Elapsed, sent: Degrees, offset: Offset) -> Corrected {
+  spec is_real = -50 <= sent <= 1800
+  spec sum = sent.units + offset.units
+  claim (result is :in_range(_)) == (is_real and -5000 <= sum <= 180_000)
+  claim match result {
+    :in_range(heard) => heard.at == at and heard.sent == sent and heard.temperature.units == sum
+    :out_of_range(degrees) => degrees.units == if is_real { sum } else { sent.units }
+  }
+
+  if Celsius.of(sent) is none { return :out_of_range(sent) }
+  temperature = Celsius.of(sent + offset) else return :out_of_range(sent + offset)
+  :in_range(Heard { at, sent, temperature })
+}
+
+expect correct(60, 1790, 10) == :in_range(Heard { at: 60, sent: 1790, temperature: 1800 })
+expect correct(0, -40, -10.01) == :out_of_range(-50.01)
+expect correct(0, -50.01, 10) == :out_of_range(-50.01)
+
+test "correcting a reading that's far out of range doesn't overflow" {
+  sent = Degrees.units(each(Int.min_value(), Int.max_value()))
+  expect correct(0, sent, each<Offset>(-50, 50)) == :out_of_range(sent)
+}
