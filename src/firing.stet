@@ -1,5 +1,6 @@
 // One firing of the kiln, and its shelves.
 import server/store
+import ./band { Band }
 import ./curve { Curve }
 import ./datagram { Answer }
 import ./heatwork { Heatwork }
@@ -181,9 +182,9 @@ pub fn Firing.record(
   }
 
   if @shelves[index].probe.has_read() {
-    history.add_step(index, at, offset - @shelves[index].probe.offset)
+    history.add_offset_change(index, at, offset - @shelves[index].probe.offset)
   } else {
-    history.add_probe(index, at, probe, offset)
+    history.add_stint(index, at, probe, offset)
   }
 
   earned = @shelves[index].record(@curve, heard, evidence)
@@ -192,7 +193,7 @@ pub fn Firing.record(
   if evidence.stuck_since is some(since) {
     history.forget_from(index, since)
   } else if @shelves[index].probe.failure?.fault is some(:stuck(repeated)) {
-    history.forget_last_within(index, repeated - widest_flicker, repeated + widest_flicker)
+    history.forget_last_within(index, Band.only(repeated).widened_by(widest_flicker))
   }
 
   history.add(index, earned.readings)
@@ -265,7 +266,7 @@ fn Firing.is_lit_around(self, history: History, at: Elapsed) -> Bool {
       and shelf.probe.latest is some(latest)
       and latest.temperature >= lit_from
       and (at - latest.at).abs() <= stuck_after
-      and history.has_several(index)
+      and history.has_moved(index)
   }
 }
 
@@ -277,7 +278,7 @@ spec fn Firing.has_hot_probe_around(self, history: History, at: Int) -> Bool {
       and shelf.probe.latest is some(latest)
       and latest.temperature >= 100
       and at - 15 * 60 <= latest.at <= at + 15 * 60
-      and history.has_several(index)
+      and history.has_moved(index)
   }
 }
 

@@ -1,10 +1,11 @@
 // Adds up one shelf's heatwork from the readings that are trusted.
 import server/store
+import ./band { Band }
 import ./curve { Curve, hotter_never_does_less }
 import ./units { Celsius, Degrees, Elapsed, Reading }
 
 // Readings that are more seconds apart than this have a gap between them.
-pub const longest_step = 120
+pub const longest_interval = 120
 
 // In a gap, a shelf is taken to stay within `swing` of the readings on either side, plus
 // `drift_per_minute` for each minute from the nearer one.
@@ -36,9 +37,6 @@ pub data Mark {
   heatwork: Heatwork,  // the total at the end of the period
   mean: Degrees?,      // the period's temperature, or none if any of it was in a gap
 }
-
-// The temperatures that a shelf may have had at one moment.
-data Band { low: Degrees, high: Degrees }
 
 pub type Tally {
   pub readonly latest: Reading? = none,
@@ -107,7 +105,7 @@ pub fn Tally.add(edit self, curve: Curve, reading: Reading) -> List<Mark> {
       + (if result.is_empty() { 0 } else { carried + leg.seen_sum(reading.at / 300 * 300) })
     == carried + leg.seen_sum(reading.at)
 
-  is_gap = reading.at - @counted_to() > longest_step
+  is_gap = reading.at - @counted_to() > longest_interval
   if is_gap { @last_gap_ended = reading.at }
 
   // If the first reading comes late, all that's known is that the kiln began cold.
@@ -144,7 +142,7 @@ pub fn Tally.add(edit self, curve: Curve, reading: Reading) -> List<Mark> {
       @gap_seconds += 1
     } else {
       temperature = interpolate(from, reading, second)
-      @count_second(curve, Band { low: temperature, high: temperature })
+      @count_second(curve, Band.only(temperature))
       @period_sum += temperature
     }
 
@@ -176,15 +174,13 @@ fn interpolate(from: Reading, to: Reading, second: Elapsed) -> Degrees {
   from.temperature + Degrees.units(rise * (second - from.at) / (to.at - from.at))
 }
 
+// The temperatures that a shelf may have had at one second of a gap.
 fn band_in_gap(from: Reading, to: Reading, second: Elapsed) -> Band {
   require from.at < second <= to.at
 
   seconds_from_nearer = min(second - from.at, to.at - second)
   margin = swing + Degrees.units(drift_per_minute.units * seconds_from_nearer / 60)
-  Band {
-    low: min(from.temperature, to.temperature) - margin,
-    high: max(from.temperature, to.temperature) + margin,
-  }
+  Band.only(from.temperature).joined(Band.only(to.temperature)).widened_by(margin)
 }
 
 // ## The rules as README.md gives them, for claims

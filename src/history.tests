@@ -3,23 +3,23 @@ import ./units { Celsius, Elapsed }
 
 type ShelfNumber = Int where 0 <= it <= 1
 
-// Times are in steps of 100 seconds, so that they often meet each other and the end of a period.
-type Steps = Int where 1 <= it <= 7
+// Times are in ticks of 100 seconds, so that they often meet each other and the end of a period.
+type Ticks = Int where 1 <= it <= 7
 
 type Change =
-  | add(ShelfNumber, Steps)
-  | add_two(ShelfNumber, Steps)
-  | add_step(ShelfNumber, Steps)
-  | add_spare(ShelfNumber, Steps)
-  | forget_last(ShelfNumber, Steps)
-  | forget_within(ShelfNumber, low: Steps, width: Steps)
+  | add(ShelfNumber, Ticks)
+  | add_two(ShelfNumber, Ticks)
+  | change_offset(ShelfNumber, Ticks)
+  | add_spare(ShelfNumber, Ticks)
+  | forget_last(ShelfNumber, Ticks)
+  | forget_within(ShelfNumber, low: Ticks, width: Ticks)
 
-// A change of offset, or with no `step`, the first reading of a new probe.
-data Event { at: Int, step: Degrees? }
+// A change of offset, or with no `added`, the first reading of a new probe.
+data Event { at: Int, added: Degrees? }
 
-fn plain_as_of(reading: Reading, steps: [Event], until: Int) -> Degrees {
+fn plain_as_of(reading: Reading, events: [Event], until: Int) -> Degrees {
   var degrees = Degrees(reading.temperature)
-  for it in steps.filter(it => reading.at < it.at <= until) { degrees += it.step else break }
+  for it in events.filter(it => reading.at < it.at <= until) { degrees += it.added else break }
   degrees
 }
 
@@ -27,27 +27,28 @@ fn expect_same_ends(
   history: History,
   shelf: ShelfNumber,
   readings: [Reading],
-  steps: [Event],
+  events: [Event],
   until: Int,
 ) {
   expect history.latest(shelf) == readings.last()
-  expect history.has_several(shelf) == (readings.size > 1)
+  expect history.has_moved(shelf) == (readings.size > 1)
   for from in 0..=until by 100 {
     for to in [from, from + 99, from + 100, from + 700, until] {
       inside = readings.filter(it => from <= it.at <= to)
       expected = if inside.is_empty() { none } else { some((inside[0], inside[inside.size - 1])) }
       expect history.ends(shelf, from, to) == expected
-      expect history.movement(shelf, from, to) == expected.map(
-        ((first, last)) => (plain_as_of(first, steps, last.at), Degrees(last.temperature))
-      )
+      expect history.movement(shelf, from, to) == expected.map(((first, last)) => Movement {
+        then: plain_as_of(first, events, last.at),
+        now: last.temperature,
+      })
 
-      // These bounds are from the start, or from this span's.
+      // This envelope is from the start, or from this span's.
       since = if from % 200 == 0 { 0 } else { from }
-      bounds = history.movements(shelf, since, from, to)
+      envelope = history.envelope(shelf, since, from, to)
       for at in [from, (from + to) / 2, to].filter(it => from <= it <= to) {
         moved = history.movement(shelf, since, at)
-        expect (moved is not none) == (bounds is some(it) and it.first_at <= at)
-        if (moved, bounds) is (some((then, now)), some(it)) {
+        expect (moved is not none) == (envelope is some(it) and it.first_at <= at)
+        if (moved, envelope) is (some(Movement { then, now }), some(it)) {
           expect it.then.low <= then <= it.then.high and it.now.low <= now <= it.now.high
         }
       }
@@ -57,11 +58,11 @@ fn expect_same_ends(
 
 test "the history agrees with a plain list of each shelf's readings" (changes: [Change]) {
   var history = History(), plain = List.filled(2, List<Reading>()), until = 0
-  var offset_steps = List.filled(2, List<Event>())
+  var events = List.filled(2, List<Event>())
   for number, change in changes.first_items(12) {
     match change {
-      :add(shelf, steps) | :add_two(shelf, steps) => {
-        first = (plain[shelf].last()?.at else -100) + 100 * steps
+      :add(shelf, ticks) | :add_two(shelf, ticks) => {
+        first = (plain[shelf].last()?.at else -100) + 100 * ticks
         count = if change is :add_two(_, _) { 2 } else { 1 }
         readings = List.filled_by(count, it => Reading {
           at: Elapsed(first + 100 * it),
@@ -72,43 +73,44 @@ test "the history agrees with a plain list of each shelf's readings" (changes: [
         plain[shelf].extend(readings)
         until = max(until, first + 200)
       }
-      :add_step(shelf, steps) | :add_spare(shelf, steps) => {
-        at = max(plain[shelf].last()?.at else 0, offset_steps[shelf].last()?.at else 0)
-          + 100 * steps
-        step = if change is :add_step(_, _) { some(Degrees(4 * (steps - 3))) } else { none }
-        match step {
-          some(degrees) => history.add_step(shelf, at, degrees)
-          none => history.add_probe(shelf, at, Name("{number}"), Offset(Degrees(steps)))
+      :change_offset(shelf, ticks) | :add_spare(shelf, ticks) => {
+        at = max(plain[shelf].last()?.at else 0, events[shelf].last()?.at else 0) + 100 * ticks
+        added = if change is :change_offset(_, _) { some(Degrees(4 * (ticks - 3))) } else { none }
+        match added {
+          some(degrees) => history.add_offset_change(shelf, at, degrees)
+          none => history.add_stint(shelf, at, Name("{number}"), Offset(Degrees(ticks)))
         }
 
-        offset_steps[shelf].push(Event { at, step })
+        events[shelf].push(Event { at, added })
       }
-      :forget_last(shelf, steps) => {
-        from = max((plain[shelf].last()?.at else 0) - 100 * (steps - 1), 0)
+      :forget_last(shelf, ticks) => {
+        from = max((plain[shelf].last()?.at else 0) - 100 * (ticks - 1), 0)
         history.forget_from(shelf, from)
         plain[shelf].retain(it => it.at < from)
-        offset_steps[shelf].retain(it => it.at < from)
+        events[shelf].retain(it => it.at < from)
       }
       :forget_within(shelf, low, width) => {
         (coolest, warmest) = (Celsius(4 * (low - 1)), Celsius(4 * (low + width - 2)))
-        history.forget_last_within(shelf, coolest, warmest)
+        history.forget_last_within(shelf, Band { low: coolest, high: warmest })
         while plain[shelf].last() is some(last)
-            and coolest <= plain_as_of(last, offset_steps[shelf], longest_firing) <= warmest {
+            and coolest <= plain_as_of(last, events[shelf], longest_firing) <= warmest {
           _ = plain[shelf].pop()
         }
 
-        offset_steps[shelf].retain(it => it.at <= (plain[shelf].last()?.at else -1))
+        events[shelf].retain(it => it.at <= (plain[shelf].last()?.at else -1))
       }
     }
 
     for shelf in 0..2 {
-      expect_same_ends(history, shelf, plain[shelf], offset_steps[shelf], until)
+      expect_same_ends(history, shelf, plain[shelf], events[shelf], until)
     }
   }
 
   history.clear()
   for shelf in 0..2 { expect_same_ends(history, shelf, [], [], until) }
-  expect history.steps.size() == 0 and history.stints.size() == 0 and history.bands.size() == 0
+  expect history.offset_changes.size() == 0
+    and history.stints.size() == 0
+    and history.bands.size() == 0
 }
 
 test "readings that were saved before the server kept bands could be anywhere" {
@@ -116,6 +118,6 @@ test "readings that were saved before the server kept bands could be anywhere" {
   history.add(0, [Reading { at: 0, temperature: 900 }, Reading { at: 60, temperature: 990 }])
   history.bands.clear()
   history.add(0, [Reading { at: 120, temperature: 901 }])
-  expect history.movements(0, 0, 60, 120)?.now == Bounds { low: -50, high: 1800 }
-  expect history.movements(0, 0, 120, 120)?.now == Bounds { low: 901, high: 901 }
+  expect history.envelope(0, 0, 60, 120)?.now == Band { low: -50, high: 1800 }
+  expect history.envelope(0, 0, 120, 120)?.now == Band { low: 901, high: 901 }
 }

@@ -1,6 +1,6 @@
 // Decides which of a probe's readings can be trusted, and when the probe has failed.
 import server/store
-import ./heatwork { longest_step }
+import ./heatwork { longest_interval }
 import ./stillness { Stillness }
 import ./units { Celsius, correct, Degrees, Elapsed, Heard, Name, Offset, Reading }
 
@@ -207,14 +207,14 @@ fn matters_after(older: Heard, newer: Heard) -> Bool {
 }
 
 fn Probe.hold_back(edit self, previous: Reading, repeat: Reading) -> List<Reading> {
-  // A gap counts as just one step, since the probe may have moved and come back meanwhile.
-  @repeating_for += min(repeat.at - previous.at, longest_step)
+  // A gap counts as just one interval, since the probe may have moved and come back meanwhile.
+  @repeating_for += min(repeat.at - previous.at, longest_interval)
   if @repeating_for >= stuck_after { return @set_aside(repeat.at, :stuck(repeat.temperature)) }
 
   // A repeat between two others adds nothing, unless leaving it out would make a gap, or would
   // move a change of offset.
   if @held.last_items(2) is [earlier, last]
-      and repeat.at - earlier.at <= longest_step
+      and repeat.at - earlier.at <= longest_interval
       and earlier.temperature == last.temperature
       and last.temperature == repeat.temperature {
     _ = @held.pop()

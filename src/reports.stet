@@ -2,7 +2,7 @@
 import ./comparison { Exclusion, is_compared, Standing }
 import ./favorite { Match }
 import ./firing { Firing }
-import ./heatwork { longest_step, Mark, period }
+import ./heatwork { longest_interval, Mark, period }
 import ./probe { Failure }
 import ./protocol { Query }
 import ./readiness { Due, Progress, Readiness, ShutOff }
@@ -141,7 +141,7 @@ fn quiet_warning(firing: Firing, shelf: Shelf, now: Moment) -> Text? {
   if shelf.has_failed() { return none }
   heard_at = shelf.heard_at() else 0
   quiet_for = (now - firing.started).seconds() - heard_at
-  if quiet_for > longest_step {
+  if quiet_for > longest_interval {
     "{shelf.name} has had no reading for {hours(quiet_for)}"
   } else {
     none
@@ -162,7 +162,7 @@ fn last_gaps(firing: Firing) -> List<Text> {
     }
 
     missed = until - shelf.tally.counted_to()
-    if shelf.has_failed() or missed <= longest_step { return none }
+    if shelf.has_failed() or missed <= longest_interval { return none }
     describe_last_gap(shelf, missed)
   })
 }

@@ -1,10 +1,10 @@
 // Finds a probe that stays still, give or take a flicker, while the other shelves move away from
 // it. It goes by what the probe sent, so a change of offset doesn't end a stretch.
-part proofs/stillness
+part stillness/late, proofs/stillness
 
 import server/store
-import ./heatwork { longest_step }
-import ./history { Bounds, History }
+import ./heatwork { longest_interval }
+import ./history { History, Movement }
 import ./units { Celsius, coldest, Degrees, Elapsed, Heard, hottest }
 
 // A probe is stuck if it has stayed within `widest_flicker` for `still_for` seconds, and most of
@@ -12,13 +12,6 @@ import ./units { Celsius, coldest, Degrees, Elapsed, Heard, hottest }
 pub const widest_flicker: Degrees = 1
 const still_for = 30 * 60
 const left_by: Degrees = 50
-
-// Late readings are looked at minute by minute, or at about this many moments if that's fewer.
-// Otherwise a backlog of days could hold up every other write for minutes.
-const most_looks = 288
-
-// So few looks are quicker to take than to rule out by halves.
-const few_looks = 8
 
 // When a stretch began, and what the probe sent then.
 pub data Start { at: Elapsed, sent: Celsius }
@@ -77,7 +70,7 @@ pub fn Stillness.add(edit self, heard: Heard) {
     adding_keeps_it_true(old self, self, own, heard)
   }
 
-  if heard.at - @heard_at > longest_step { @stretches.clear() }
+  if heard.at - @heard_at > longest_interval { @stretches.clear() }
   spec unbroken = @stretches
   @stretches = @stretches.filter_map(it => it.with_reading(heard))
   prove @stretches == widened(unbroken, heard)
@@ -123,7 +116,7 @@ pub fn Stillness.stretch_start(self, heard: Heard) -> Start? {
     some_stretch_takes_it(self, own, heard)
   }
 
-  if heard.at - @heard_at > longest_step { return none }
+  if heard.at - @heard_at > longest_interval { return none }
   @stretches.first_where(it => it.with_reading(heard) is not none)?.first
 }
 
@@ -138,7 +131,7 @@ pub fn Stillness.stuck_since(
 ) -> Elapsed? {
   // A probe that has been still for 30 minutes is always found once most of the others have left.
   claim if @stretch_start(heard) is some(first) and heard.at - first.at >= 30 * 60 {
-    own = (first.sent + heard.offset(), heard.temperature)
+    own = Movement { then: first.sent + heard.offset(), now: heard.temperature }
     if most_have_left(own, first.at, heard.at, history, others) { result == first.at }
   }
 
@@ -148,7 +141,7 @@ pub fn Stillness.stuck_since(
       and since == first.at
       and heard.at - first.at >= 30 * 60
       and (most_have_left(
-        (first.sent + heard.offset(), heard.temperature),
+        Movement { then: first.sent + heard.offset(), now: heard.temperature },
         first.at,
         heard.at,
         history,
@@ -162,7 +155,7 @@ pub fn Stillness.stuck_since(
 
   first = try @stretch_start(heard)
   if heard.at - first.at < still_for { return none }
-  so_far = (first.sent + heard.offset(), heard.temperature)
+  so_far = Movement { then: first.sent + heard.offset(), now: heard.temperature }
   if is_left_behind(so_far, first.at, heard.at, history, others) { return first.at }
 
   // Late readings may show that the others left it for a while, and have come back.
@@ -176,106 +169,21 @@ pub fn Stillness.stuck_since(
   }
 }
 
-// Whether most of the others had left a probe that's been still from `since`, at one of the times
-// that are `stride` apart from `from` through `to`. Slow probes keep that span hours long at each
-// reading of a backlog, so as much of it as can be is ruled out at once.
-fn was_left_behind(
-  shelf: Int,
-  since: Int,
-  from: Int,
-  to: Int,
-  stride: Int,
-  history: History,
-  others: [Int],
-) -> Bool {
-  require stride > 0
-  decreases to - from
-  claim if result {
-    any at in from..to + 1 {
-      history.movement(shelf, since, at) is some(own)
-        and most_have_left(own, since, at, history, others)
-    }
-  }
-
-  if to < from or not may_be_left_behind(shelf, since, from, to, history, others) { return false }
-  looks = (to - from) / stride + 1
-  if looks > few_looks {
-    middle = from + looks / 2 * stride
-
-    // allow(deep-input): each call has half of the looks, and there are only some hundreds.
-    return was_left_behind(shelf, since, from, middle - stride, stride, history, others)
-      or was_left_behind(shelf, since, middle, to, stride, history, others)
-  }
-
-  for look in 0..looks {
-    at = from + look * stride
-    own = history.movement(shelf, since, at) else continue
-    if is_left_behind(own, since, at, history, others) { return true }
-  }
-
-  false
-}
-
-// This is only false if the probe wasn't left behind at any time from `from` through `to`.
-fn may_be_left_behind(
-  shelf: Int,
-  since: Int,
-  from: Int,
-  to: Int,
-  history: History,
-  others: [Int],
-) -> Bool {
-  own_then = history.movements(shelf, since, from, to)?.then else return false
-  own_now = Bounds { low: own_then.low - widest_flicker, high: own_then.high + widest_flicker }
-  var may_have_gone = 0, stayed = 0
-  for other in others {
-    seen = history.movements(other, since, from, to) else continue
-    if furthest(seen.now, own_now) - nearest(seen.then, own_then) > left_by {
-      may_have_gone += 1
-    } else if seen.first_at <= from {
-      stayed += 1
-      if 2 * stayed >= others.size { return false }
-    }
-  }
-
-  may_have_gone > stayed
-}
-
-fn furthest(one: Bounds, other: Bounds) -> Degrees {
-  max(one.high - other.low, other.high - one.low)
-}
-
-fn nearest(one: Bounds, other: Bounds) -> Degrees {
-  max(max(one.low - other.high, other.low - one.high), 0)
-}
-
-// `own` are the probe's corrected temperatures at those two times.
-fn is_left_behind(
-  own: (Degrees, Degrees),
-  from: Int,
-  to: Int,
-  history: History,
-  others: [Int],
-) -> Bool {
+// `own` is the still probe's movement between those two times.
+fn is_left_behind(own: Movement, from: Int, to: Int, history: History, others: [Int]) -> Bool {
   claim result == most_have_left(own, from, to, history, others)
 
   seen = others.filter_map(other => history.movement(other, from, to))
-  gone = seen.count(((then, now)) => (now - own.1).abs() - (then - own.0).abs() > left_by)
+  gone = seen.count(it => (it.now - own.now).abs() - (it.then - own.then).abs() > left_by)
   2 * gone > seen.size
 }
 
 // ## The rule as README.md gives it, for claims
 
 // Over half of the other shelves that have readings in the stretch are over 50 degrees further off.
-spec fn most_have_left(
-  own: (Degrees, Degrees),
-  from: Int,
-  to: Int,
-  history: History,
-  others: [Int],
-) -> Bool {
+spec fn most_have_left(own: Movement, from: Int, to: Int, history: History, others: [Int]) -> Bool {
   seen = others.filter_map(other => history.movement(other, from, to))
-  gone = seen.count(((then, now)) => apart(now, own.1) > apart(then, own.0) + 5000)
+  gone = seen.count(it => apart(it.now, own.now) > apart(it.then, own.then) + 5000)
   gone > seen.size - gone
 }
 

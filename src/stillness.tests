@@ -11,8 +11,8 @@ type Place = beside(Near) | above(Near) | below(Near) | far_above(Near) | far_be
 // A shelf goes to each place in turn, at 20 degrees a minute, and waits there.
 data Stop { place: Place, minutes: Minutes, is_silent: Bool }
 
-type Step = Int where -300 <= it <= 300  // in tenths of a degree
-data Correction { minute: Minute, step: Step }
+type Added = Int where -300 <= it <= 300  // in tenths of a degree
+data Correction { minute: Minute, added: Added }
 data Route { start: Place, stops: [Stop; 4], correction: Correction? }
 
 fn Place.tenths(self) -> Int {
@@ -31,9 +31,12 @@ fn heard_at(minute: Int, tenths: Int) -> Heard {
 }
 
 fn History.send(edit self, shelf: Int, minute: Int, tenths: Int, correction: Correction?) {
-  step = if correction is some(it) and it.minute <= minute { it.step } else { 0 }
-  if correction?.minute == minute { @add_step(shelf, 60 * minute, Degrees.units(10 * step)) }
-  @add(shelf, [heard_at(minute, tenths + step).reading()])
+  added = if correction is some(it) and it.minute <= minute { it.added } else { 0 }
+  if correction?.minute == minute {
+    @add_offset_change(shelf, 60 * minute, Degrees.units(10 * added))
+  }
+
+  @add(shelf, [heard_at(minute, tenths + added).reading()])
 }
 
 fn History.follow(edit self, shelf: Int, route: Route) {
@@ -66,7 +69,7 @@ test "late readings give a still probe away just if most shelves had left it at 
   for minute in late { stillness.note_other_shelf(Elapsed(60 * minute)) }
 
   next = heard_at(121, 0)
-  is_left_now = is_left_behind((900, 900), 0, next.at, history, others)
+  is_left_now = is_left_behind(Movement { then: 900, now: 900 }, 0, next.at, history, others)
   was_left = any minute in max(min(late[0], late[1]), 30)..max(late[0], late[1]) + 1 {
     history.movement(0, 0, 60 * minute) is some(own)
       and is_left_behind(own, 0, 60 * minute, history, others)

@@ -1,6 +1,7 @@
 // Offsets, which correct a probe that reads high or low.
 import tasks
 import server/scenarios { power_loss, start, udp_connect_to }
+import ../history { Movement }
 import ../main { with_server }
 import ../refusal { Refusal }
 import ../state { history_of }
@@ -382,7 +383,7 @@ test "a probe's offset shifts its own earlier readings, and never another probe'
     for last in trusted[index..] {
       if last.probe == first.probe { then.offset = last.offset }
       expect history_of(rig.state).movement(0, first.second, last.second)
-        == (then.shown(), last.shown())
+        == Movement { then: then.shown(), now: last.shown() }
     }
   }
 }
