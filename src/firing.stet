@@ -1,27 +1,17 @@
 // One firing of the kiln, and its shelves.
 import server/store
-import ./band { Band }
 import ./curve { Curve }
 import ./datagram { Answer }
+import ./evidence { another_agrees, has_hot_probe_around, stuck_since }
 import ./heatwork { Heatwork }
-import ./history { History }
-import ./probe { Evidence, Failure, stuck_after }
+import ./history { Entry, History, Outcome }
+import ./probe { Evidence, Failure }
 import ./refusal { Refusal }
 import ./shelf { NewMarks, Shelf, StuckStretch }
-import ./stillness { widest_flicker }
-import ./units { correct, Degrees, Elapsed, Heard, Name, Offset }
+import ./units { correct, Degrees, Elapsed, Name, Offset, Reading }
 
 const max_shelves = 64
 const max_replaced = 256
-
-// A kiln that's cooler than this may rest at one temperature, so no probe in it is taken to be
-// stuck.
-const lit_from: Degrees = 100
-
-// A working probe vouches for a spare's first reading if its own latest is this close to it, in
-// degrees and in seconds.
-const agrees_within: Degrees = 50
-const agrees_for = 5 * 60
 
 pub data Placement { shelf: Name, probe: Name }
 
@@ -74,12 +64,6 @@ pub fn Firing.keeps_failures_of(self, earlier: Firing) -> Bool {
   })
 }
 
-pub spec fn Firing.keeps_stuck_stretches_of(self, earlier: Firing) -> Bool {
-  @shelves.size == earlier.shelves.size and every index, shelf in earlier.shelves {
-    every stretch in shelf.stuck_stretches { @shelves[index].stuck_stretches.has(stretch) }
-  }
-}
-
 pub fn Firing.remembers(self, failure: Failure) -> Bool {
   @replaced.has(failure) or @shelves.any(shelf => shelf.probe.failure == failure)
 }
@@ -94,6 +78,7 @@ pub fn Firing.shelf(self, name: Name) -> read Shelf? {
 // The time up to which the furthest shelf has been counted.
 pub fn Firing.length(self) -> Elapsed { @shelves.map(it => it.tally.counted_to()).max() else 0 }
 
+// Judges a reading and counts it, unless it's refused.
 pub fn Firing.record(
   edit self,
   edit history: History,
@@ -119,11 +104,12 @@ pub fn Firing.record(
 
   // The probe is set aside just when a rule says so. Otherwise, the same reading is now old.
   claim if succeeds and found is some(index) and corrected is :in_range(heard) {
-    is_hot = heard.temperature >= 100 or before.has_hot_probe_around(old history, at)
-    is_agreed = not before.shelves[index].probe.has_read() and before.another_agrees(index, heard)
+    is_hot = heard.temperature >= 100 or has_hot_probe_around(before.shelves, old history, at)
+    is_agreed =
+      not before.shelves[index].probe.has_read() and another_agrees(before.shelves, index, heard)
     @shelves[index].has_failed()
       == (before.shelves[index].probe.is_faulty(heard, is_hot, is_agreed)
-        or before.stuck_since(old history, index, heard) is not none)
+        or stuck_since(before.shelves, old history, index, heard) is not none)
   }
 
   claim if succeeds and found is some(index) and corrected is :out_of_range(degrees) {
@@ -150,7 +136,7 @@ pub fn Firing.record(
   claim if succeeds {
     every index, shelf in before.shelves {
       since = if index == found and corrected is :in_range(heard) {
-        before.stuck_since(old history, index, heard)
+        stuck_since(before.shelves, old history, index, heard)
       } else {
         none
       }
@@ -166,43 +152,44 @@ pub fn Firing.record(
         and @shelves[index].probe.has_same_readings(shelf.probe))
   }
 
-  if @has_failed(probe) { fail :failed }
-  index = @shelves.find_where(it => it.probe.name == probe) else fail :unknown
-  if not @shelves[index].is_new(at) { fail :old }
-  if @taken_off.get(probe) is some(latest) and at <= latest { fail :old }
+  index = @shelf_that_takes(probe, at)
   heard = match correct(at, sent, offset) {
     :in_range(it) => it
     :out_of_range(degrees) => return @shelves[index].record_out_of_range(@curve, at, degrees)
   }
 
-  evidence = Evidence {
-    is_lit: heard.temperature >= lit_from or @is_lit_around(history, at),
-    stuck_since: @stuck_since(history, index, heard),
-    is_vouched_for: @vouches_for_spare(index, heard),
-  }
+  // These two are about the kiln as it was before this reading.
+  shown = evidence.about(@shelves, history, index, heard)
+  last_offset = @shelves[index].probe.own_latest()?.offset()
 
-  if @shelves[index].probe.has_read() {
-    history.add_offset_change(index, at, offset - @shelves[index].probe.offset)
-  } else {
-    history.add_stint(index, at, probe, offset)
-  }
-
-  earned = @shelves[index].record(@curve, heard, evidence)
-
-  // Stuck readings mustn't be evidence against another probe, once a spare has taken over.
-  if evidence.stuck_since is some(since) {
-    history.forget_from(index, since)
-  } else if @shelves[index].probe.failure?.fault is some(:stuck(repeated)) {
-    history.forget_last_within(index, Band.only(repeated).widened_by(widest_flicker))
-  }
-
-  history.add(index, earned.readings)
-  for other, edit shelf in @shelves {
-    if other == index { continue }
-    for reading in earned.readings { shelf.note_other_shelf(reading.at) }
-  }
-
+  earned = @shelves[index].record(@curve, heard, shown)
+  outcome = outcome_of(shown, @shelves[index], earned.readings)
+  history.record(index, Entry { probe, heard, last_offset, outcome })
+  tell_other_shelves(edit @shelves, index, earned.readings)
   earned
+}
+
+// The position of the shelf that a probe's reading from this time counts for, unless it's refused.
+fn Firing.shelf_that_takes(self, probe: Name, at: Elapsed) -> Size fails Answer {
+  if @has_failed(probe) { fail :failed }
+  index = @shelves.find_where(it => it.probe.name == probe) else fail :unknown
+  if not @shelves[index].is_new(at) { fail :old }
+  if @taken_off.get(probe) is some(latest) and at <= latest { fail :old }
+  index
+}
+
+fn outcome_of(shown: Evidence, shelf: Shelf, trusted: [Reading]) -> Outcome {
+  if shown.stuck_since is some(since) { return :left_behind(since) }
+  if shelf.probe.failure?.fault is some(:stuck(repeated)) { return :stuck_repeating(repeated) }
+  :trusted(trusted)
+}
+
+// A probe that has already read past these readings will look back at them when it's next judged.
+fn tell_other_shelves(edit shelves: [Shelf], index: Size, trusted: [Reading]) {
+  for other, edit shelf in shelves {
+    if other == index { continue }
+    for reading in trusted { shelf.note_other_shelf(reading.at) }
+  }
 }
 
 // The other shelves' readings may have come since a probe's latest. So one that will send no more
@@ -218,12 +205,16 @@ pub fn Firing.judge_again(edit self, edit history: History, name: Name) {
       == (shelf.has_failed()
         or (index == found
           and shelf.probe.own_latest() is some(latest)
-          and before.stuck_since(old history, index, latest) is not none))
+          and stuck_since(before.shelves, old history, index, latest) is not none))
   }
 
   claim every index, shelf in before.shelves {
     if index == found and not shelf.has_failed() and shelf.probe.own_latest() is some(latest) {
-      @shelves[index].has_noted(shelf, before.stuck_since(old history, index, latest), latest.at)
+      @shelves[index].has_noted(
+        shelf,
+        stuck_since(before.shelves, old history, index, latest),
+        latest.at,
+      )
     } else {
       @shelves[index].stuck_stretches == shelf.stuck_stretches
     }
@@ -232,88 +223,15 @@ pub fn Firing.judge_again(edit self, edit history: History, name: Name) {
   index = @shelves.find_where(it => it.name == name) else return
   if @shelves[index].has_failed() { return }
   latest = @shelves[index].probe.own_latest() else return
-  since = @stuck_since(history, index, latest) else return
+  since = stuck_since(@shelves, history, index, latest) else return
   @shelves[index].set_aside_as_stuck(StuckStretch { from: since, to: latest.at })
-  history.forget_from(index, since)
-}
-
-fn Firing.stuck_since(self, history: History, index: Size, heard: Heard) -> Elapsed? {
-  require index < @shelves.size
-
-  // The probe is measured against all of the other working shelves, and no failed one.
-  spec working =
-    range_list(0, @shelves.size).filter(it => it != index and @shelves[it].probe.failure is none)
-  claim result == @shelves[index].probe.stillness.stuck_since(heard, history, index, working)
-
-  var others = List<Int>()
-  for other, shelf in @shelves {
-    invariant others
-      == range_list(0, other).filter(it => it != index and @shelves[it].probe.failure is none)
-
-    if other != index and not shelf.has_failed() { others.push(other) }
-  }
-
-  @shelves[index].probe.stillness.stuck_since(heard, history, index, others)
-}
-
-// This is what gives away a probe that's stuck at room temperature. A hot probe that has never
-// moved may be the stuck one, and its shelf has just one trusted reading until it does.
-fn Firing.is_lit_around(self, history: History, at: Elapsed) -> Bool {
-  claim result == @has_hot_probe_around(history, at)
-
-  any index, shelf in @shelves {
-    not shelf.has_failed()
-      and shelf.probe.latest is some(latest)
-      and latest.temperature >= lit_from
-      and (at - latest.at).abs() <= stuck_after
-      and history.has_moved(index)
-  }
-}
-
-// Some working probe's latest reading is 100 degrees or more, and within 15 minutes of this time,
-// and its shelf has had more than one that's trusted.
-spec fn Firing.has_hot_probe_around(self, history: History, at: Int) -> Bool {
-  any index, shelf in @shelves {
-    shelf.probe.failure is none
-      and shelf.probe.latest is some(latest)
-      and latest.temperature >= 100
-      and at - 15 * 60 <= latest.at <= at + 15 * 60
-      and history.has_moved(index)
-  }
-}
-
-// The reading that a spare's first is checked against may be the false one.
-fn Firing.vouches_for_spare(self, index: Size, heard: Heard) -> Bool {
-  require index < @shelves.size
-  claim result == (not @shelves[index].probe.has_read() and @another_agrees(index, heard))
-
-  not @shelves[index].probe.has_read() and @shelves.any(shelf => {
-    shelf.own_latest() is some(latest)
-      and (heard.temperature - latest.temperature).abs() <= agrees_within
-      and (heard.at - latest.at).abs() <= agrees_for
-  })
-}
-
-// Another working probe's latest trusted reading is within 50 degrees and 5 minutes of this one.
-spec fn Firing.another_agrees(self, index: Int, heard: Heard) -> Bool {
-  any other, shelf in @shelves {
-    other != index
-      and shelf.probe.failure is none
-      and shelf.own_latest() is some(latest)
-      and -5000 <= heard.temperature.units - latest.temperature.units <= 5000
-      and -300 <= heard.at - latest.at <= 300
-  }
+  history.note_left_behind(index, since)
 }
 
 pub fn Firing.has_failed(self, probe: Name) -> Bool {
   claim result == @has_set_aside(probe)
 
   @failures().any(it => it.probe == probe)
-}
-
-pub spec fn Firing.has_set_aside(self, probe: Name) -> Bool {
-  (any failure in @replaced { failure.probe == probe })
-    or any shelf in @shelves { shelf.probe.failure?.probe == probe }
 }
 
 pub fn Firing.failures(self) -> List<Failure> {
@@ -352,11 +270,7 @@ pub fn Firing.replace_probe(edit self, edit history: History, placement: Placeme
 
   // If the old probe goes on another shelf, what it has already sent mustn't count again there.
   if shelf.probe.stillness.latest_at() is some(at) { @taken_off[shelf.probe.name] = at }
-  last_sound = history.latest(index)
-  shelf.replace_probe(placement.probe, last_sound)
-
-  // A change of offset goes with the readings that had it, if those were never trusted.
-  history.forget_from(index, last_sound.map(it => it.at + 1) else 0)
+  shelf.replace_probe(placement.probe, history.note_replaced(index))
 }
 
 pub fn Firing.finish(edit self, now: Moment) -> List<NewMarks> {
@@ -371,4 +285,17 @@ pub fn Firing.finish(edit self, now: Moment) -> List<NewMarks> {
   var earned = List<NewMarks>()
   for edit shelf in @shelves { earned.push(shelf.finish(@curve)) }
   earned
+}
+
+// ## For the prover
+
+pub spec fn Firing.keeps_stuck_stretches_of(self, earlier: Firing) -> Bool {
+  @shelves.size == earlier.shelves.size and every index, shelf in earlier.shelves {
+    every stretch in shelf.stuck_stretches { @shelves[index].stuck_stretches.has(stretch) }
+  }
+}
+
+pub spec fn Firing.has_set_aside(self, probe: Name) -> Bool {
+  (any failure in @replaced { failure.probe == probe })
+    or any shelf in @shelves { shelf.probe.failure?.probe == probe }
 }

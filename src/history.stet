@@ -8,7 +8,10 @@ part history/offsets, history/bands
 import server/store
 import ./band { Band }
 import ./heatwork { period }
-import ./units { coldest, Degrees, hottest, longest_firing, Name, Offset, Reading }
+import ./units {
+  Celsius, coldest, Degrees, Elapsed, Heard, hottest, longest_firing, Name, Offset, Reading,
+  widest_flicker,
+}
 
 data Batch { readings: List<Reading> = [] }  // those of one period, oldest first
 
@@ -27,7 +30,46 @@ pub fn History.new() -> History { History {} }
 
 // ## Keeping it
 
-pub fn History.add(edit self, shelf: Int, readings: [Reading]) {
+// What came of one reading.
+pub type Outcome =
+  | trusted([Reading])  // These can now be counted. There are none if it's waiting, or was a jump.
+  | left_behind(since: Elapsed)
+  | stuck_repeating(Celsius)
+
+// `last_offset` is that of the probe's previous reading on this shelf, if it has had one.
+pub data Entry { probe: read Name, heard: Heard, last_offset: Offset?, outcome: Outcome }
+
+pub fn History.record(edit self, shelf: Int, entry: Entry) {
+  // The offset goes in first, since a stuck probe's earlier readings are recognized by its latest.
+  offset = entry.heard.offset()
+  match entry.last_offset {
+    some(last) => @add_offset_change(shelf, entry.heard.at, offset - last)
+    none => @add_stint(shelf, entry.heard.at, entry.probe, offset)
+  }
+
+  // Stuck readings mustn't be evidence against another probe, once a spare has taken over.
+  match entry.outcome {
+    :trusted(readings) => @add(shelf, readings)
+    :left_behind(since) => @note_left_behind(shelf, since)
+    :stuck_repeating(degrees) =>
+      @forget_last_within(shelf, Band.only(degrees).widened_by(widest_flicker))
+  }
+}
+
+// The shelf's probe has been stuck since this time.
+pub fn History.note_left_behind(edit self, shelf: Int, since: Elapsed) {
+  @forget_from(shelf, since)
+}
+
+// The shelf's probe has been taken off. Returns the shelf's last sound reading. Any that the probe
+// sent after it will never be trusted now, so their changes of offset are forgotten.
+pub fn History.note_replaced(edit self, shelf: Int) -> Reading? {
+  last_sound = @latest(shelf)
+  @forget_after(shelf, last_sound)
+  last_sound
+}
+
+fn History.add(edit self, shelf: Int, readings: [Reading]) {
   for reading in readings {
     key = (shelf, reading.at / period)
     var batch = @batches.get(key) else Batch {}
@@ -37,7 +79,7 @@ pub fn History.add(edit self, shelf: Int, readings: [Reading]) {
   }
 }
 
-pub fn History.forget_from(edit self, shelf: Int, from: Int) {
+fn History.forget_from(edit self, shelf: Int, from: Int) {
   for key in @batches.all().under(shelf).from((shelf, from / period)).keys() {
     _ = @batches.update(key, batch => batch.readings.retain(it => it.at < from))
   }
@@ -52,7 +94,7 @@ pub fn History.forget_from(edit self, shelf: Int, from: Int) {
 
 // Forgets a shelf's last readings, as far back as they're all in the band, each by its own probe's
 // latest offset.
-pub fn History.forget_last_within(edit self, shelf: Int, band: Band) {
+fn History.forget_last_within(edit self, shelf: Int, band: Band) {
   @forget_after(shelf, @last_outside(shelf, band))
 }
 
@@ -86,7 +128,7 @@ pub fn History.ends(self, shelf: Int, from: Int, to: Int) -> (Reading, Reading)?
   (first, try @last_through(shelf, to))
 }
 
-pub fn History.latest(self, shelf: Int) -> Reading? { @last_through(shelf, longest_firing) }
+fn History.latest(self, shelf: Int) -> Reading? { @last_through(shelf, longest_firing) }
 
 // This is for a shelf that's hot. There a repeat waits, so the shelf only gets a second trusted
 // reading once its probe has moved.

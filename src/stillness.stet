@@ -5,11 +5,10 @@ part stillness/late, proofs/stillness
 import server/store
 import ./heatwork { longest_interval }
 import ./history { History, Movement }
-import ./units { Celsius, coldest, Degrees, Elapsed, Heard, hottest }
+import ./units { Celsius, coldest, Degrees, Elapsed, Heard, hottest, widest_flicker }
 
 // A probe is stuck if it has stayed within `widest_flicker` for `still_for` seconds, and most of
 // the other shelves have got more than `left_by` further from it.
-pub const widest_flicker: Degrees = 1
 const still_for = 30 * 60
 const left_by: Degrees = 50
 

@@ -1,5 +1,5 @@
 // The search through late readings has to find just what a look at every minute would.
-import ./units { Celsius }
+import ./history { Entry }
 
 type Minute = Int where 0 <= it <= 120
 type Minutes = Int where 1 <= it <= 40
@@ -25,18 +25,17 @@ fn Place.tenths(self) -> Int {
   }
 }
 
-fn heard_at(minute: Int, tenths: Int) -> Heard {
+fn heard_at(minute: Int, tenths: Int, added: Int = 0) -> Heard {
   sent = Degrees.units(90_000 + 10 * tenths)
-  Heard { at: Elapsed(60 * minute), sent, temperature: Celsius(sent) }
+  Heard { at: Elapsed(60 * minute), sent, temperature: Celsius(sent + Degrees.units(10 * added)) }
 }
 
 fn History.send(edit self, shelf: Int, minute: Int, tenths: Int, correction: Correction?) {
   added = if correction is some(it) and it.minute <= minute { it.added } else { 0 }
-  if correction?.minute == minute {
-    @add_offset_change(shelf, 60 * minute, Degrees.units(10 * added))
-  }
-
-  @add(shelf, [heard_at(minute, tenths + added).reading()])
+  heard = heard_at(minute, tenths, added)
+  last_offset = if correction?.minute == minute { 0 } else { heard.offset() }
+  trusted = [heard.reading()]
+  @record(shelf, Entry { probe: "p", heard, last_offset, outcome: :trusted(trusted) })
 }
 
 fn History.follow(edit self, shelf: Int, route: Route) {

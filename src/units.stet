@@ -8,6 +8,9 @@ pub type Celsius = Degrees where coldest <= it <= hottest
 pub const coldest: Degrees = -50
 pub const hottest: Degrees = 1800
 
+// A dead probe's readings are taken to wander by no more than this.
+pub const widest_flicker: Degrees = 1
+
 // What's added to the readings of a probe that reads high or low.
 pub type Offset = Degrees where -50 <= it <= 50
 

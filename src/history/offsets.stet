@@ -5,12 +5,12 @@ part of history
 // A probe's time on a shelf, and the offset that it began with.
 data Stint { probe: Name, offset: Offset }
 
-pub fn History.add_offset_change(edit self, shelf: Int, at: Int, change: Degrees) {
+fn History.add_offset_change(edit self, shelf: Int, at: Int, change: Degrees) {
   if change != 0 { @offset_changes.put((shelf, at), change) }
 }
 
 // From this time on, the shelf's readings and changes of offset are this probe's.
-pub fn History.add_stint(edit self, shelf: Int, at: Int, probe: Name, offset: Offset) {
+fn History.add_stint(edit self, shelf: Int, at: Int, probe: Name, offset: Offset) {
   // One that's put back may have been corrected while it was away.
   so_far = @stints.all().under(shelf).to_list()
   if so_far.first_where(((_, it)) => it.probe == probe) is some(((_, since), first)) {
