@@ -69,7 +69,7 @@ fn vouches_for_spare(shelves: [Shelf], index: Size, heard: Heard) -> Bool {
   claim result == (not shelves[index].probe.has_read() and another_agrees(shelves, index, heard))
 
   not shelves[index].probe.has_read() and shelves.any(shelf => {
-    shelf.own_latest() is some(latest)
+    shelf.own_trusted() is some(latest)
       and (heard.temperature - latest.temperature).abs() <= agrees_within
       and (heard.at - latest.at).abs() <= agrees_for
   })
@@ -94,7 +94,7 @@ pub spec fn another_agrees(shelves: [Shelf], index: Int, heard: Heard) -> Bool {
   any other, shelf in shelves {
     other != index
       and shelf.probe.failure is none
-      and shelf.own_latest() is some(latest)
+      and shelf.own_trusted() is some(latest)
       and -5000 <= heard.temperature.units - latest.temperature.units <= 5000
       and -300 <= heard.at - latest.at <= 300
   }

@@ -7,7 +7,7 @@ import ./heatwork { Heatwork }
 import ./history { Entry, History, Outcome }
 import ./probe { Evidence, Failure }
 import ./refusal { Refusal }
-import ./shelf { NewMarks, Shelf, StuckStretch }
+import ./shelf { has_already_sent, NewMarks, Shelf, StuckStretch, TakenOff }
 import ./units { correct, Degrees, Elapsed, Name, Offset, Reading }
 
 const max_shelves = 64
@@ -21,8 +21,7 @@ pub type Firing {
   pub readonly curve: Curve,
   pub readonly shelves: List<Shelf>,
   replaced: List<Failure> = [],  // of the failed probes that are no longer on a shelf
-  // when each probe that was taken off a shelf had last given a reading
-  taken_off: Map<Name, Elapsed> = Map(),
+  taken_off: TakenOff = Map(),
   // none while it burns, or if it was finished before the server kept this
   pub readonly finished: Moment? = none,
 }
@@ -173,8 +172,7 @@ pub fn Firing.record(
 fn Firing.shelf_that_takes(self, probe: Name, at: Elapsed) -> Size fails Answer {
   if @has_failed(probe) { fail :failed }
   index = @shelves.find_where(it => it.probe.name == probe) else fail :unknown
-  if not @shelves[index].is_new(at) { fail :old }
-  if @taken_off.get(probe) is some(latest) and at <= latest { fail :old }
+  if not @shelves[index].is_new(at) or has_already_sent(@taken_off, probe, at) { fail :old }
   index
 }
 
@@ -268,9 +266,8 @@ pub fn Firing.replace_probe(edit self, edit history: History, placement: Placeme
     @replaced.push(failure)
   }
 
-  // If the old probe goes on another shelf, what it has already sent mustn't count again there.
-  if shelf.probe.stillness.latest_at() is some(at) { @taken_off[shelf.probe.name] = at }
-  shelf.replace_probe(placement.probe, history.note_replaced(index))
+  last_sound = history.note_replaced(index)
+  shelf.replace_probe(edit @taken_off, placement.probe, last_sound)
 }
 
 pub fn Firing.finish(edit self, now: Moment) -> List<NewMarks> {

@@ -41,8 +41,7 @@ pub type Probe {
 
 pub Probe is store.Row
 
-// A spare starts from its shelf's last sound reading, so that its first one is checked too.
-// It only has `earlier` ones if it has been on this shelf before.
+// Only a spare begins with any readings, as shelf/spares.stet explains.
 pub fn Probe.new(name: Name, latest: Reading? = none, take earlier: List<Heard> = []) -> Probe {
   claim if earlier.is_empty() { result.has_heard([]) }
 

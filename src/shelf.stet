@@ -1,4 +1,6 @@
 // One shelf in one firing: its probe, and the heatwork that has been counted from it.
+part shelf/spares
+
 import server/store
 import ./curve { Curve }
 import ./heatwork { Heatwork, Leg, Mark, rises_between, Tally }
@@ -12,11 +14,10 @@ pub type Shelf {
   pub readonly name: Name,
   pub readonly probe: Probe,
   pub readonly tally: Tally,
-  is_latest_stuck: Bool = false,  // whether the tally ends with a stretch that the others left
+  is_latest_stuck: Bool = false,  // This and the last two are kept by shelf/spares.stet.
   pub readonly stuck_stretches: List<StuckStretch> = [],
-  is_latest_inherited: Bool = false,  // whether the tally ends with an earlier probe's reading
-  // the last minute of each probe that was just taken off, in case it's put back
-  last_minutes: Map<Name, List<Heard>> = Map(),
+  is_latest_inherited: Bool = false,
+  last_minutes: Map<Name, List<Heard>> = Map(),  // by probe
 }
   claim every method {
     @name == old @name and @tally.heatwork.has_reached(old @tally.heatwork)
@@ -33,15 +34,6 @@ pub fn Shelf.new(name: Name, probe: Name) -> Shelf {
 }
 
 pub fn Shelf.has_failed(self) -> Bool { @probe.failure is not none }
-
-// This stays true after `replace`, until a spare has given a trusted reading.
-pub fn Shelf.ends_stuck(self) -> Bool { @is_latest_stuck }
-
-// The latest trusted reading of the probe that's on it now, if that's working.
-pub fn Shelf.own_latest(self) -> Reading? {
-  // A firing that was saved without `is_latest_inherited` may have a spare that hasn't read.
-  if @has_failed() or @is_latest_inherited or not @probe.has_read() { none } else { @tally.latest }
-}
 
 // The time of the shelf's latest reading, whether or not that has been counted yet.
 pub fn Shelf.heard_at(self) -> Elapsed? {
@@ -115,26 +107,10 @@ pub fn Shelf.set_aside_as_stuck(edit self, stretch: StuckStretch) {
   @probe.set_aside_as_stuck()
 }
 
-fn Shelf.note_stuck(edit self, stretch: StuckStretch) {
-  @is_latest_stuck = true
-  @stuck_stretches.push(stretch)
-}
-
 pub fn Shelf.note_other_shelf(edit self, at: Elapsed) {
   claim @tally == old @tally and @probe.has_same_readings(old @probe)
 
   @probe.note_other_shelf(at)
-}
-
-// The old probe's waiting repeats are dropped, since nothing can vouch for them now. `last_sound`
-// is the shelf's last trusted reading that wasn't found to be stuck.
-pub fn Shelf.replace_probe(edit self, probe: Name, last_sound: Reading?) {
-  counted_to = @tally.counted_to()
-  @last_minutes[@probe.name] = @probe.last_minute()
-  @last_minutes.retain((_, heard) => heard.any(it => counted_to - it.at < looks_back))
-  earlier = @last_minutes.swap_remove(probe) else []
-  @probe = Probe(probe, if @is_latest_stuck { none } else { last_sound }, earlier)
-  @is_latest_inherited = true
 }
 
 // Counts the repeats that were still waiting when the firing ended, since they never became a
@@ -167,11 +143,7 @@ fn Shelf.count(edit self, curve: Curve, trusted: [Reading]) -> NewMarks {
     earned.marks.append(@tally.add(curve, reading))
   }
 
-  if not trusted.is_empty() {
-    @is_latest_stuck = false
-    @is_latest_inherited = false
-  }
-
+  if not trusted.is_empty() { @note_trusted() }
   earned
 }
 
