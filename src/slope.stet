@@ -9,7 +9,7 @@ pub table Direction | sign: Int {
 }
 
 // A slope gains at least this much for each period, which is 1.2 degrees an hour.
-pub const least_gain: Degrees = 0.1
+const least_gain: Degrees = 0.1
 
 // A slope goes through more than `least_travel`. The means can miss a period and a half at each
 // end, so that's added at its average pace, if they show more than a swing of stoking could.
@@ -63,9 +63,15 @@ fn is_far(travel: Degrees, periods: Int) -> Bool {
   travel > least_seen and travel * (periods + missed_periods) > least_travel * periods
 }
 
-// Whether the shelf moves quickly before these periods, after them, or both: 0, 1 or 2.
-pub fn quick_sides(marks: [Mark], first: Size, last: Size) -> Int {
-  [moves_before(marks, first, quick_move), moves_after(marks, last, quick_move)].count(it => it)
+pub type QuickSides = neither | one | both
+
+// Whether the shelf moves quickly before these periods, and after them.
+pub fn quick_sides(marks: [Mark], first: Size, last: Size) -> QuickSides {
+  match (moves_before(marks, first, quick_move), moves_after(marks, last, quick_move)) {
+    (true, true) => :both
+    (false, false) => :neither
+    else => :one
+  }
 }
 
 // Whether some mean in the hour before a period is more than `distance` from its own.
@@ -105,7 +111,7 @@ fn gain_after_wait(marks: [Mark], from: Size, direction: Direction) -> Size? {
     if marks[to - 1].mean is none { break }
     if has_gained(marks, from, to, direction) {
       // Between two quick stretches, a wait is a real pause.
-      return if quick_sides(marks, from, to - 1) == 2 { none } else { to }
+      return if quick_sides(marks, from, to - 1) is :both { none } else { to }
     }
   }
 
@@ -119,6 +125,8 @@ fn has_gained(marks: [Mark], from: Size, to: Size, direction: Direction) -> Bool
 fn gain(marks: [Mark], from: Size, to: Size, direction: Direction) -> Degrees? {
   ((try marks[to].mean) - (try marks[from].mean)) * direction.sign
 }
+
+// ## For the prover
 
 // All of the means lie within 1 degree.
 pub spec fn lies_within_1_degree(marks: [Mark]) -> Bool {

@@ -74,7 +74,9 @@ fn steady_end(marks: [Mark], first: Size) -> Size {
   marks.size
 }
 
-// The rule as README.md gives it, for the periods from `first` up to, but not including, `end`.
+// ## The rule as README.md gives it, for claims
+
+// This is about the periods from `first` up to, but not including, `end`.
 pub spec fn is_soak(marks: [Mark], first: Int, end: Int) -> Bool {
   0 <= first
     and first + 6 <= end <= marks.size

@@ -2,6 +2,7 @@
 import ./heatwork { Mark }
 import ./slope { Direction, lies_within_1_degree, Step }
 import ./soak { is_in_soak }
+import ./steady
 import ./units { Degrees }
 
 // A period is unclear if it shows no direction and isn't part of a hold, as when it's alone between
@@ -11,18 +12,13 @@ pub type Trend = climb | cooling | hold | unclear | gap
 // It covers the periods from `first` up to, but not including, `end`.
 pub data Stage { trend: Trend, first: Size, end: Size }
 
-// A stretch is steady if it has `periods` in a row that all lie within `spread`. It's a hold, and
-// not just part of a slope, if `free_steps` of the steps between those periods are in no slope.
-table Steadiness | periods: Int | spread: Degrees | free_steps: Int {
-  tight          | 4            | 5               | 2
-  stoked         | 12           | 15              | 4  // A wood kiln swings with each stoking.
-}
-
 // However slowly a shelf drifts, the means in one hold are never further apart than this.
 const widest_hold: Degrees = 30
 
 // How many periods on each side are looked at to tell a climb from a cooling.
 const reach = 2
+
+// ## Stages
 
 pub fn of_shelf(marks: [Mark]) -> List<Stage> {
   claim covers_each_once(result, marks.size)
@@ -60,34 +56,6 @@ pub fn of_shelf(marks: [Mark]) -> List<Stage> {
   divide(trends(marks))
 }
 
-// There are 20 minutes or more, and all of the means lie within 1 degree.
-spec fn is_level(marks: [Mark]) -> Bool { marks.size >= 4 and lies_within_1_degree(marks) }
-
-spec fn shows_no_slope(periods: [Trend]) -> Bool {
-  every trend in periods { trend is :hold | :unclear | :gap }
-}
-
-spec fn Stage.has(self, at: Int) -> Bool { @first <= at < @end }
-
-// The stages run in order from the first period to the last, and each period is in just one.
-spec fn covers_each_once(stages: [Stage], periods: Int) -> Bool {
-  (every stage in stages { stage.first < stage.end <= periods })
-    and (every at in 0..periods {
-      any stage in stages { stage.has(at) }
-    })
-    and every later in 0..stages.size {
-      every earlier in 0..later { stages[earlier].end <= stages[later].first }
-    }
-}
-
-spec fn stays_within_30_degrees(marks: [Mark], first: Int, end: Int) -> Bool {
-  0 <= first and end <= marks.size and every one in first..end {
-    every other in first..end {
-      marks[one].mean is some(a) and marks[other].mean is some(b) and a - b <= 30
-    }
-  }
-}
-
 // In each period, the kiln does what most of the shelves that were seen do. Averaging their
 // temperatures would show a false climb or cooling whenever one dropped out.
 pub fn of_kiln(shelves: [List<Mark>]) -> List<Stage> {
@@ -111,23 +79,6 @@ pub fn of_kiln(shelves: [List<Mark>]) -> List<Stage> {
   by_shelf = shelves.map(marks => trends(marks))
   periods = shelves.map(marks => marks.size).max() else 0
   divide(List.filled_by(periods, at => commonest(by_shelf, at)))
-}
-
-// A tie goes to a climb, and then to cooling. A shelf that's unclear or in a gap has no vote.
-spec fn wins_vote(trend: Trend, by_shelf: [List<Trend>], at: Int) -> Bool {
-  climbing = shelves_in(by_shelf, at, :climb)
-  cooling = shelves_in(by_shelf, at, :cooling)
-  holding = shelves_in(by_shelf, at, :hold)
-  match trend {
-    :climb => climbing > 0 and climbing >= cooling and climbing >= holding
-    :cooling => cooling > climbing and cooling >= holding
-    :hold => holding > climbing and holding > cooling
-    :unclear | :gap => climbing + cooling + holding == 0
-  }
-}
-
-spec fn shelves_in(by_shelf: [List<Trend>], at: Int, trend: Trend) -> Int {
-  by_shelf.count(shelf => 0 <= at < shelf.size and shelf[at] == trend)
 }
 
 pub fn periods_in(stages: [Stage], trend: Trend) -> Int {
@@ -154,32 +105,27 @@ fn votes(by_shelf: [List<Trend>], at: Size, trend: Trend) -> Int {
   by_shelf.count(shelf => at < shelf.size and shelf[at] == trend)
 }
 
-spec fn has_same_gaps(periods: [Trend], marks: [Mark]) -> Bool {
-  periods.size <= marks.size
-    and every at, trend in periods { (trend is :gap) == (marks[at].mean is none) }
-}
+// Joins neighbors that have the same trend.
+fn divide(periods: [Trend]) -> List<Stage> {
+  claim every stage in result { is_faithful(stage, periods) }
+  claim covers_each_once(result, periods.size)
 
-// Two periods of a hold are only over 30 degrees apart if something else comes between them.
-spec fn has_narrow_holds(periods: [Trend], marks: [Mark]) -> Bool {
-  periods.size <= marks.size and every later in 0..periods.size {
-    every earlier in 0..later {
-      if every at in earlier..later + 1 { periods[at] is :hold } {
-        marks[earlier].mean is some(a) and marks[later].mean is some(b) and -30 <= a - b <= 30
-      }
+  var stages = List<Stage>(), first = 0
+  for at, trend in periods {
+    invariant 0 <= first <= at and (first == at or at < periods.size)
+    invariant every it in first..at { periods[it] == periods[at] }
+    invariant covers_each_once(stages, first)
+
+    if periods.get(at + 1) != trend {
+      stages.push(Stage { trend, first, end: at + 1 })
+      first = at + 1
     }
   }
+
+  stages
 }
 
-// The period is in a hold, or is over 30 degrees from one in the hold that it follows.
-spec fn is_held_within_limit(periods: [Trend], marks: [Mark], at: Int) -> Bool {
-  0 <= at < periods.size <= marks.size
-    and (periods[at] is :hold or any earlier in 0..at {
-      (every it in earlier..at { periods[it] is :hold })
-        and marks[earlier].mean is some(a)
-        and marks[at].mean is some(b)
-        and (a - b > 30 or b - a > 30)
-    })
-}
+// ## Each period's trend
 
 fn trends(marks: [Mark]) -> List<Trend> {
   claim result.size == marks.size
@@ -251,12 +197,14 @@ fn end_wide_holds(marks: [Mark], found: [Trend], soaking: [Bool]) -> List<Trend>
 }
 
 fn has_room_for_hold(marks: [Mark], found: [Trend]) -> Bool {
-  shortest = Steadiness.tight.periods
+  shortest = steady.shortest_hold
   found.first_items(shortest).count(it => it is :hold) == shortest
-    and spread(marks[..shortest]) is some(degrees)
+    and steady.spread(marks[..shortest]) is some(degrees)
     and degrees <= widest_hold
 }
 
+// Each period goes by the first of these rules that applies to it. Only `end_wide_holds` can
+// overrule that.
 fn find_trends(marks: [Mark], soaking: [Bool]) -> List<Trend> {
   require soaking.size == marks.size
   proved require every at, is_soaking in soaking {
@@ -272,98 +220,21 @@ fn find_trends(marks: [Mark], soaking: [Bool]) -> List<Trend> {
   claim if is_level(marks) { shows_no_slope(result) }
 
   steps = slope.steps(marks)
-  var found = List.filled_by(marks.size, at => {
-    if soaking[at] { return Trend.hold }
-    if is_briefly_steady(marks, steps, at) { :unclear } else { local_trend(marks, at, steps[at]) }
+  stretches = steady.stretches(marks, steps)
+  holding = steady.holds(stretches, marks.size)
+  sloping = steady.slopes(stretches, steps, soaking)
+  List.filled_by(marks.size, at => {
+    if marks[at].mean is none { return Trend.gap }
+    if soaking[at] or holding[at] { return :hold }
+    if sloping[at] is some(direction) { return trend_of(direction) }
+    if steady.is_brief(marks, steps, at) { return :unclear }
+    local_trend(marks, at, steps[at])
   })
-
-  for done, rule in Steadiness.all {
-    invariant if is_level(marks) {
-      if done == 0 { slopes_await_holds(found, marks, 0) } else { shows_no_slope(found) }
-    }
-
-    for first in 0..marks.size - rule.periods + 1 {
-      invariant if is_level(marks) {
-        if done == 0 { slopes_await_holds(found, marks, first) } else { shows_no_slope(found) }
-      }
-
-      end = first + rule.periods
-      degrees = spread(marks[first..end]) else continue
-      if degrees > rule.spread { continue }
-
-      // No slope is as level as a probe's flicker, though one may wait that long and carry on.
-      sloping = if degrees <= slope.least_gain { none } else { slope_of(marks, steps, first, rule) }
-      for at in first..end {
-        if found[at] is :hold { continue }
-
-        // A slope doesn't carry on through a soak to a period that has no step of its own.
-        if sloping is not none and steps[at] is none and soaking[first..end].has(true) { continue }
-        found[at] = sloping.map(it => trend_of(steps[at]?.direction else it)) else :hold
-      }
-    }
-  }
-
-  found
-}
-
-// Each period that's still a climb or a cooling is in 20 minutes with no gap, from `next` on.
-spec fn slopes_await_holds(periods: [Trend], marks: [Mark], next: Int) -> Bool {
-  every at, trend in periods {
-    trend is :hold | :unclear | :gap
-      or any first in max(next, at - 3)..at + 1 { has_no_gap(marks, first, first + 4) }
-  }
-}
-
-spec fn has_no_gap(marks: [Mark], first: Int, end: Int) -> Bool {
-  0 <= first and end <= marks.size and every at in first..end { marks[at].mean is not none }
-}
-
-// The slope that a steady stretch is just part of, or none if it's a hold.
-fn slope_of(marks: [Mark], steps: [Step?], first: Size, rule: Steadiness) -> Direction? {
-  last = first + rule.periods - 1
-  own = steps[first..last]
-  direction = try (try own.last_where(it => it is not none))?.direction
-
-  // The holds at the two ends of a short slope mustn't meet.
-  if own.any(it => it?.is_middle == true) { return direction }
-
-  // A quick climb or cooling runs on into the first swing of a hold, so there it takes fewer.
-  enough = match slope.quick_sides(marks, first, last) {
-    0 => rule.free_steps
-    1 => 2
-    else => 1
-  }
-
-  if own.count(it => it is none) >= enough { none } else { direction }
 }
 
 table trend_of(direction: Direction) -> Trend {
   :up   => :climb
   :down => :cooling
-}
-
-// Whether a period is one of a few steady ones that a gap keeps from being a hold, and no slope
-// goes right through them.
-fn is_briefly_steady(marks: [Mark], steps: [Step?], at: Size) -> Bool {
-  require at < marks.size and steps.size == marks.size
-  claim if result { marks[at].mean is not none }
-  claim if is_level(marks) and steps.all(it => it is none) and marks[at].mean is not none {
-    result
-      or (any first in max(0, at - 3)..at + 1 { has_no_gap(marks, first, first + 4) })
-      or (marks.get(at - 1)?.mean is none and marks.get(at + 1)?.mean is none)
-  }
-
-  rule = Steadiness.tight
-  var first = at, end = at + 1
-  while end - first < rule.periods and first > 0 and marks[first - 1].mean is not none {
-    first -= 1
-  }
-
-  while end - first < rule.periods and end < marks.size and marks[end].mean is not none { end += 1 }
-  if end - first == rule.periods or end - first == marks.size { return false }
-  spread(marks[first..end]) is some(degrees)
-    and degrees <= rule.spread
-    and steps[first..end - 1].any(it => it is none)
 }
 
 // What a period's near neighbors say of it. At a peak they can tie, and then its slope decides.
@@ -378,23 +249,6 @@ fn local_trend(marks: [Mark], at: Size, step: Step?) -> Trend {
   if later > earlier { :climb } else { :cooling }
 }
 
-// From the coolest period to the warmest, or none if any of them was in a gap.
-fn spread(marks: [Mark]) -> Degrees? {
-  claim (result is none) == (marks.is_empty() or any mark in marks { mark.mean is none })
-  claim if result is some(degrees) and lies_within_1_degree(marks) { degrees <= 1 }
-
-  var coolest = try marks.first()?.mean, warmest = coolest
-  for mark in marks {
-    invariant marks.any(it => it.mean == coolest) and marks.any(it => it.mean == warmest)
-
-    mean = try mark.mean
-    coolest = min(coolest, mean)
-    warmest = max(warmest, mean)
-  }
-
-  warmest - coolest
-}
-
 // The temperature up to `reach` periods away in one direction, without crossing a gap.
 fn furthest_seen(marks: [Mark], at: Size, direction: Int) -> Degrees? {
   var found: Degrees? = none
@@ -405,24 +259,78 @@ fn furthest_seen(marks: [Mark], at: Size, direction: Int) -> Degrees? {
   found
 }
 
-// Joins neighbors that have the same trend.
-fn divide(periods: [Trend]) -> List<Stage> {
-  claim every stage in result { is_faithful(stage, periods) }
-  claim covers_each_once(result, periods.size)
+// ## For the prover
 
-  var stages = List<Stage>(), first = 0
-  for at, trend in periods {
-    invariant 0 <= first <= at and (first == at or at < periods.size)
-    invariant every it in first..at { periods[it] == periods[at] }
-    invariant covers_each_once(stages, first)
+// There are 20 minutes or more, and all of the means lie within 1 degree.
+spec fn is_level(marks: [Mark]) -> Bool { marks.size >= 4 and lies_within_1_degree(marks) }
 
-    if periods.get(at + 1) != trend {
-      stages.push(Stage { trend, first, end: at + 1 })
-      first = at + 1
+spec fn shows_no_slope(periods: [Trend]) -> Bool {
+  every trend in periods { trend is :hold | :unclear | :gap }
+}
+
+spec fn Stage.has(self, at: Int) -> Bool { @first <= at < @end }
+
+// The stages run in order from the first period to the last, and each period is in just one.
+spec fn covers_each_once(stages: [Stage], periods: Int) -> Bool {
+  (every stage in stages { stage.first < stage.end <= periods })
+    and (every at in 0..periods {
+      any stage in stages { stage.has(at) }
+    })
+    and every later in 0..stages.size {
+      every earlier in 0..later { stages[earlier].end <= stages[later].first }
+    }
+}
+
+spec fn stays_within_30_degrees(marks: [Mark], first: Int, end: Int) -> Bool {
+  0 <= first and end <= marks.size and every one in first..end {
+    every other in first..end {
+      marks[one].mean is some(a) and marks[other].mean is some(b) and a - b <= 30
     }
   }
+}
 
-  stages
+// A tie goes to a climb, and then to cooling. A shelf that's unclear or in a gap has no vote.
+spec fn wins_vote(trend: Trend, by_shelf: [List<Trend>], at: Int) -> Bool {
+  climbing = shelves_in(by_shelf, at, :climb)
+  cooling = shelves_in(by_shelf, at, :cooling)
+  holding = shelves_in(by_shelf, at, :hold)
+  match trend {
+    :climb => climbing > 0 and climbing >= cooling and climbing >= holding
+    :cooling => cooling > climbing and cooling >= holding
+    :hold => holding > climbing and holding > cooling
+    :unclear | :gap => climbing + cooling + holding == 0
+  }
+}
+
+spec fn shelves_in(by_shelf: [List<Trend>], at: Int, trend: Trend) -> Int {
+  by_shelf.count(shelf => 0 <= at < shelf.size and shelf[at] == trend)
+}
+
+spec fn has_same_gaps(periods: [Trend], marks: [Mark]) -> Bool {
+  periods.size <= marks.size
+    and every at, trend in periods { (trend is :gap) == (marks[at].mean is none) }
+}
+
+// Two periods of a hold are only over 30 degrees apart if something else comes between them.
+spec fn has_narrow_holds(periods: [Trend], marks: [Mark]) -> Bool {
+  periods.size <= marks.size and every later in 0..periods.size {
+    every earlier in 0..later {
+      if every at in earlier..later + 1 { periods[at] is :hold } {
+        marks[earlier].mean is some(a) and marks[later].mean is some(b) and -30 <= a - b <= 30
+      }
+    }
+  }
+}
+
+// The period is in a hold, or is over 30 degrees from one in the hold that it follows.
+spec fn is_held_within_limit(periods: [Trend], marks: [Mark], at: Int) -> Bool {
+  0 <= at < periods.size <= marks.size
+    and (periods[at] is :hold or any earlier in 0..at {
+      (every it in earlier..at { periods[it] is :hold })
+        and marks[earlier].mean is some(a)
+        and marks[at].mean is some(b)
+        and (a - b > 30 or b - a > 30)
+    })
 }
 
 spec fn is_faithful(stage: Stage, periods: [Trend]) -> Bool {
