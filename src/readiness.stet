@@ -3,7 +3,8 @@ import ./comparison { Exclusion, exclusion, is_compared }
 import ./curve { Rate }
 import ./firing { Firing }
 import ./heatwork { Heatwork, Mark }
-import ./units { Elapsed }
+import ./state { State }
+import ./units { Elapsed, Name }
 
 // Heatwork is over if it's more than this percentage of its target.
 const over_percent = 110
@@ -119,6 +120,33 @@ pub fn of_shelf(firing: Firing, marks: [List<Mark>], index: Size, target: Heatwo
 
 // ## The whole kiln
 
+// It has one for each of the firing's shelves.
+pub fn of_kiln(state: State, name: Name) -> List<Readiness> {
+  claim if succeeds { result.size == state.firing(name).shelves.size }
+
+  // No shelf that has a target is passed over unless it's left out, and none is shut off short.
+  claim if succeeds and state.marks_by_shelf(name) returns marks {
+    every index, shelf in state.firing(name).shelves {
+      (result[index] is :counts(_))
+        == (is_compared(state.firing(name), marks, index) and state.target(shelf.name) is not none)
+    }
+  }
+
+  claim if succeeds and shut_off(result) is :now {
+    every index, shelf in state.firing(name).shelves {
+      if result[index] is :counts(_) {
+        state.target(shelf.name) is some(target) and shelf.tally.heatwork.low >= target.high
+      }
+    }
+  }
+
+  firing = state.firing(name)
+  marks = state.marks_by_shelf(name)
+  List.filled_by(firing.shelves.size, index => {
+    of_shelf(firing, marks, index, state.target(firing.shelves[index].name))
+  })
+}
+
 pub type ShutOff = unknown | now | if_held(Due)
 
 pub fn shut_off(shelves: [Readiness]) -> ShutOff {
@@ -141,6 +169,11 @@ pub fn shut_off(shelves: [Readiness]) -> ShutOff {
   }
 
   found
+}
+
+// Whether the shelf would certainly be over at the soonest time that's shown.
+pub fn Readiness.would_be_over(self, when: ShutOff) -> Bool {
+  when is :if_held(due) and self is :counts(course) and course.is_over_by(due.soonest)
 }
 
 // Holding the kiln until the latest time that's shown leaves no shelf that counts short.

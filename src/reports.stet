@@ -1,8 +1,9 @@
-// Words the answers to the kiln master's questions. Each is a list of lines.
-import ./comparison { Exclusion, is_compared, Standing }
+// Words the answers to the kiln master's questions. Each is a list of lines. The verdicts, the
+// shut-off time and the warnings are decided in the modules that this one calls.
+import ./comparison { Exclusion, Standing }
 import ./favorite { Match }
 import ./firing { Firing }
-import ./heatwork { longest_interval, Mark, period }
+import ./heatwork { Mark, period }
 import ./probe { Failure }
 import ./protocol { Query }
 import ./readiness { Due, Progress, Readiness, ShutOff }
@@ -11,7 +12,8 @@ import ./shelf { Shelf }
 import ./spoilage { is_spoiled }
 import ./stages
 import ./state { State }
-import ./units { Name }
+import ./units { Degrees, Name }
+import ./warnings { Warning }
 import ./wording { amount, columns, hours, share, signed, timestamp }
 
 pub fn answer(state: State, query: Query, now: Moment) -> List<Text> {
@@ -27,6 +29,8 @@ pub fn answer(state: State, query: Query, now: Moment) -> List<Text> {
     :stages(name, shelf) => list_stages(state, state.named_or_latest(name), shelf)
   }
 }
+
+// ## Lists and the status
 
 fn list_firings(state: State) -> List<Text> {
   rows: List<List<Text>> = state.firings.all()
@@ -79,134 +83,10 @@ fn status(state: State, name: Name, now: Moment) -> List<Text> {
   ])
   ["{name}, {condition(state, name)}, started {timestamp(firing.started)}"]
     + columns("shelf probe at celsius heatwork gaps peak", rows)
-    + warnings(state, name, now)
+    + describe_all(warnings.for_status(state, name, now))
 }
 
-fn warnings(state: State, name: Name, now: Moment) -> List<Text> {
-  claim if succeeds {
-    every failure in state.firing(name).failures() { result.has(describe_failure(failure)) }
-  }
-
-  claim if succeeds and state.burning != name { names_last_gaps(result, state.firing(name)) }
-  claim if succeeds and state.marks_by_shelf(name) returns marks {
-    names_spoiled(result, state.firing(name), marks)
-  }
-
-  firing = state.firing(name)
-  firing.failures().map(it => describe_failure(it))
-    + spoiled_warnings(state, name)
-    + firing.shelves.filter_map(shelf => curve_warning(firing, shelf))
-    + if state.burning == name {
-      firing.shelves.filter_map(shelf => quiet_warning(firing, shelf, now))
-    } else {
-      last_gaps(firing)
-    }
-}
-
-fn spoiled_warnings(state: State, name: Name) -> List<Text> {
-  claim if succeeds and state.marks_by_shelf(name) returns marks {
-    names_spoiled(result, state.firing(name), marks)
-  }
-
-  firing = state.firing(name)
-
-  // Nothing else in a status needs the marks, and a long firing has many.
-  if firing.shelves.all(it => it.stuck_stretches.is_empty()) { return [] }
-  marks = state.marks_by_shelf(name)
-  var lines = List<Text>()
-  for index, shelf in firing.shelves {
-    if is_spoiled(firing, marks, index) { lines.push(describe_spoiled(shelf)) }
-  }
-
-  lines
-}
-
-spec fn names_spoiled(lines: [Text], firing: Firing, marks: [List<Mark>]) -> Bool {
-  marks.size == firing.shelves.size and every index, shelf in firing.shelves {
-    not is_spoiled(firing, marks, index) or lines.has(describe_spoiled(shelf))
-  }
-}
-
-fn describe_spoiled(shelf: Shelf) -> Text {
-  "{shelf.name} has a stuck probe's readings in its heatwork"
-}
-
-fn curve_warning(firing: Firing, shelf: Shelf) -> Text? {
-  if (try shelf.tally.peak) <= firing.curve.top() { return none }
-  "{shelf.name} went above the curve's last point, so its heatwork may be too low"
-}
-
-// A gap only gets its range when it ends, so one that's still open has to be pointed out.
-fn quiet_warning(firing: Firing, shelf: Shelf, now: Moment) -> Text? {
-  if shelf.has_failed() { return none }
-  heard_at = shelf.heard_at() else 0
-  quiet_for = (now - firing.started).seconds() - heard_at
-  if quiet_for > longest_interval {
-    "{shelf.name} has had no reading for {hours(quiet_for)}"
-  } else {
-    none
-  }
-}
-
-// A gap that never ended went on until the finish, or until another shelf's last reading if that's
-// later. Once a shelf has cooled, its probe may be switched off before the finish.
-fn last_gaps(firing: Firing) -> List<Text> {
-  claim names_last_gaps(result, firing)
-
-  finished_at = firing.finished.map(it => (it - firing.started).seconds()) else 0
-  firing.shelves.filter_map(shelf => {
-    until = if has_cooled(firing, shelf) {
-      firing.length()
-    } else {
-      max(firing.length(), finished_at)
-    }
-
-    missed = until - shelf.tally.counted_to()
-    if shelf.has_failed() or missed <= longest_interval { return none }
-    describe_last_gap(shelf, missed)
-  })
-}
-
-// If a gap leaves it unsure whether the shelf had any heatwork, it may still have been climbing.
-fn has_cooled(firing: Firing, shelf: Shelf) -> Bool {
-  shelf.tally.heatwork.low > 0
-    and shelf.tally.latest is some(last)
-    and firing.curve.rate_at(last.temperature) == 0
-}
-
-// The lines point out each working shelf that another outlasted by over 2 minutes, or that the
-// finish did, unless it certainly had some heatwork and was gaining no more.
-spec fn names_last_gaps(lines: [Text], firing: Firing) -> Bool {
-  every shelf in firing.shelves {
-    is_done = shelf.tally.heatwork.low > 0
-      and shelf.tally.latest is some(last)
-      and firing.curve.exact_rate(last.temperature.units) == 0
-    by_clock = if not is_done and firing.finished is some(finished) {
-      (finished - firing.started).seconds()
-    } else {
-      0
-    }
-
-    missed = max(firing.length(), by_clock) - shelf.tally.counted_to()
-    shelf.has_failed() or missed <= 120 or lines.has(describe_last_gap(shelf, missed))
-  }
-}
-
-fn describe_last_gap(shelf: Shelf, seconds: Int) -> Text {
-  "{shelf.name} had no reading for the last {hours(seconds)}, so its heatwork may be too low"
-}
-
-fn describe_failure(failure: Failure) -> Text {
-  claim result.starts_with("probe {failure.probe} failed at ")
-
-  what = match failure.fault {
-    :stuck(temperature) => "stuck at {temperature}"
-    :jumped(from, to) => "jumped from {from} to {to}"
-    :impossible(degrees) => "read {degrees}, which is out of range"
-  }
-
-  "probe {failure.probe} failed at {hours(failure.at)}: {what}"
-}
+// ## Lag
 
 fn lag(state: State, name: Name) -> List<Text> {
   claim if succeeds {
@@ -222,7 +102,7 @@ fn lag(state: State, name: Name) -> List<Text> {
 
   ["{name} at {hours(found.periods * period)}"]
     + columns("shelf heatwork of-best-other standing", rows)
-    + firing.failures().map(it => describe_failure(it))
+    + describe_all(warnings.failures(firing))
 }
 
 fn standing_cells(standing: Standing) -> List<Text> {
@@ -257,6 +137,8 @@ table describe_exclusion(reason: Exclusion) -> Str {
   :silent  => "its readings stopped"
 }
 
+// ## Stages
+
 fn list_stages(state: State, name: Name, only_shelf: Name?) -> List<Text> {
   shelf = only_shelf else {
     shelves = state.marks_by_shelf(name)
@@ -273,16 +155,15 @@ fn stage_table(found: [stages.Stage], shelves: [List<Mark>]) -> List<Text> {
     stage.trend.name,
     hours(stage.first * period),
     hours(stage.end * period),
-    mean_temperature(shelves, stage.first),
-    mean_temperature(shelves, stage.end - 1),
+    whole_degrees(stages.mean_at(shelves, stage.first)),
+    whole_degrees(stages.mean_at(shelves, stage.end - 1)),
   ])
   columns("stage start end from to", rows)
 }
 
-fn mean_temperature(shelves: [List<Mark>], at: Int) -> Text {
-  seen = shelves.filter_map(marks => marks.get(at)?.mean)
-  if seen.is_empty() { "-" } else { "{seen.sum().div(seen.size, :half_even).to_int(:half_even)}" }
-}
+fn whole_degrees(mean: Degrees?) -> Text { mean.map(it => "{it.to_int(:half_even)}") else "-" }
+
+// ## The favorite
 
 fn compare(state: State, name: Name) -> List<Text> {
   claim if succeeds {
@@ -306,10 +187,8 @@ fn compare(state: State, name: Name) -> List<Text> {
   ["{name} against {favorite_name}"]
     + columns("shelf at heatwork favorite of-its-total verdict", rows)
     + compare_stages(marks, earlier_marks)
-    + firing.failures().map(it => describe_failure(it))
-    + (if state.burning == name { [] } else { last_gaps(firing) })
-    + earlier.failures().map(it => "in the favorite, {describe_failure(it)}")
-    + last_gaps(earlier).map(it => "in the favorite, {it}")
+    + describe_all(warnings.for_compare(state, name))
+    + describe_all(warnings.for_compare(state, favorite_name)).map(it => "in the favorite, {it}")
 }
 
 fn match_cells(found: Match) -> List<Text> {
@@ -345,14 +224,18 @@ fn compare_stages(own: [List<Mark>], earlier: [List<Mark>]) -> List<Text> {
   columns("stage time favorite", rows)
 }
 
+// ## When to shut off
+
 fn ready(state: State, now: Moment) -> List<Text> {
-  claim if succeeds and state.burning is some(name) and measure_shelves(state, name) returns found {
+  claim if succeeds
+      and state.burning is some(name)
+      and readiness.of_kiln(state, name) returns found {
     every line in advice(state.firing(name).shelves, found) { result.has(line) }
   }
 
   name = state.burning else fail Refusal.not_burning
   firing = state.firing(name)
-  found = measure_shelves(state, name)
+  found = readiness.of_kiln(state, name)
   rows = List.filled_by(found.size, index => {
     [Text(firing.shelves[index].name)] + readiness_cells(firing.shelves[index], found[index])
   })
@@ -360,33 +243,7 @@ fn ready(state: State, now: Moment) -> List<Text> {
   [Text(name)]
     + columns("shelf at heatwork target of-target due state", rows)
     + advice(firing.shelves, found)
-    + warnings(state, name, now)
-}
-
-fn measure_shelves(state: State, name: Name) -> List<Readiness> {
-  claim if succeeds { result.size == state.firing(name).shelves.size }
-
-  // No shelf that has a target is passed over unless it's left out, and none is shut off short.
-  claim if succeeds and state.marks_by_shelf(name) returns marks {
-    every index, shelf in state.firing(name).shelves {
-      (result[index] is :counts(_))
-        == (is_compared(state.firing(name), marks, index) and state.target(shelf.name) is not none)
-    }
-  }
-
-  claim if succeeds and readiness.shut_off(result) is :now {
-    every index, shelf in state.firing(name).shelves {
-      if result[index] is :counts(_) {
-        state.target(shelf.name) is some(target) and shelf.tally.heatwork.low >= target.high
-      }
-    }
-  }
-
-  firing = state.firing(name)
-  marks = state.marks_by_shelf(name)
-  List.filled_by(firing.shelves.size, index => {
-    readiness.of_shelf(firing, marks, index, state.target(firing.shelves[index].name))
-  })
+    + describe_all(warnings.for_status(state, name, now))
 }
 
 fn readiness_cells(shelf: Shelf, found: Readiness) -> List<Text> {
@@ -424,11 +281,8 @@ fn advice(shelves: [Shelf], found: [Readiness]) -> List<Text> {
 
   shut_off = readiness.shut_off(found)
   var lines: List<Text> = [describe_shut_off(shut_off) + not_counting(shelves, found)]
-  :if_held(due) = shut_off else return lines
   for index, shelf in shelves {
-    if found[index] is :counts(course) and course.is_over_by(due.soonest) {
-      lines.push("{shelf.name} would be over by then")
-    }
+    if found[index].would_be_over(shut_off) { lines.push("{shelf.name} would be over by then") }
   }
 
   lines
@@ -462,4 +316,51 @@ fn not_counting(shelves: [Shelf], found: [Readiness]) -> Text {
   }
 
   if names.is_empty() { "" } else { ", not counting{names}" }
+}
+
+// ## Warnings
+
+fn describe_all(found: [Warning]) -> List<Text> {
+  found.map(warning => match warning {
+    :failed(failure) => describe_failure(failure)
+    :spoiled(shelf) => describe_spoiled(shelf)
+    :above_curve(shelf) =>
+      "{shelf} went above the curve's last point, so its heatwork may be too low"
+    :quiet(shelf, seconds) => "{shelf} has had no reading for {hours(seconds)}"
+    :last_gap(shelf, seconds) => describe_last_gap(shelf, seconds)
+  })
+}
+
+fn describe_failure(failure: Failure) -> Text {
+  claim result.starts_with("probe {failure.probe} failed at ")
+
+  what = match failure.fault {
+    :stuck(temperature) => "stuck at {temperature}"
+    :jumped(from, to) => "jumped from {from} to {to}"
+    :impossible(degrees) => "read {degrees}, which is out of range"
+  }
+
+  "probe {failure.probe} failed at {hours(failure.at)}: {what}"
+}
+
+fn describe_spoiled(shelf: Name) -> Text { "{shelf} has a stuck probe's readings in its heatwork" }
+
+fn describe_last_gap(shelf: Name, seconds: Int) -> Text {
+  "{shelf} had no reading for the last {hours(seconds)}, so its heatwork may be too low"
+}
+
+// ## For the prover
+
+spec fn names_spoiled(lines: [Text], firing: Firing, marks: [List<Mark>]) -> Bool {
+  marks.size == firing.shelves.size and every index, shelf in firing.shelves {
+    not is_spoiled(firing, marks, index) or lines.has(describe_spoiled(shelf.name))
+  }
+}
+
+spec fn names_last_gaps(lines: [Text], firing: Firing) -> Bool {
+  every shelf in firing.shelves {
+    if warnings.last_gap_of(firing, shelf) is some(missed) {
+      lines.has(describe_last_gap(shelf.name, missed))
+    }
+  }
 }

@@ -85,6 +85,12 @@ pub fn periods_in(stages: [Stage], trend: Trend) -> Int {
   stages.filter(stage => stage.trend == trend).sum(stage => stage.end - stage.first)
 }
 
+// The mean of the shelves that have a temperature in this period.
+pub fn mean_at(shelves: [List<Mark>], at: Int) -> Degrees? {
+  seen = shelves.filter_map(marks => marks.get(at)?.mean)
+  if seen.is_empty() { none } else { seen.sum().div(seen.size, :half_even) }
+}
+
 fn commonest(by_shelf: [List<Trend>], at: Size) -> Trend {
   claim wins_vote(result, by_shelf, at)
   claim (result is not :gap) == any shelf in by_shelf { at < shelf.size and shelf[at] is not :gap }
