@@ -79,8 +79,8 @@ fn slope_of(marks: [Mark], steps: [Step?], first: Size, kind: Steadiness) -> Dir
 // For each period, whether any stretch that it's in is a hold.
 pub fn holds(found: [Stretch], periods: Size) -> List<Bool> {
   claim result.size == periods
-  claim every it in found {
-    every at in it.first..it.end { it.slope is not none or result[at] }
+  claim every at, is_holding in result {
+    is_holding == any it in found { it.slope is none and it.first <= at < it.end }
   }
 
   var holding = List.filled(periods, false)
