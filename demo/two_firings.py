@@ -3,20 +3,17 @@
 
 usage: two_firings.py PROBES_PORT CONSOLE_PORT
 """
-import math
 import random
 import socket
 import sys
 import time
 
+from kiln import SHELVES, readings
+
 probes = socket.socket(socket.AF_INET, socket.SOCK_DGRAM)
 probes.connect(("127.0.0.1", int(sys.argv[1])))
 probes.settimeout(5)
 console = socket.create_connection(("127.0.0.1", int(sys.argv[2]))).makefile("rw")
-
-# The hours and degrees of a reduction firing: a climb, a soak, a climb, a hold and the cooling.
-SCHEDULE = [(0, 20), (5, 950), (6, 950), (10, 1300), (11, 1300), (14, 850)]
-SHELVES = {"top": "p1", "middle": "p2", "bottom": "p3", "door": "p4"}
 
 
 def ask(line):
@@ -32,25 +29,15 @@ def ask(line):
     sys.exit("the server hung up")
 
 
-def scheduled(hour):
-    for (start, cool), (end, warm) in zip(SCHEDULE, SCHEDULE[1:]):
-        if hour <= end:
-            return cool + (warm - cool) * (hour - start) / (end - start)
-
-
-def fire(name, days_ago, offsets, mishap):
+def fire(name, days_ago, differences, mishap):
     start = int(time.time()) - days_ago * 86400
     placements = " ".join(f"{shelf}={probe}" for shelf, probe in SHELVES.items())
     ask(f"start {name} porcelain {time.strftime('%FT%TZ', time.gmtime(start))} {placements}")
-    for second in range(0, 14 * 3600 + 1, 30):
-        hour = second / 3600
-        stoking = 6 * math.sin(second / 70) if hour < 11 else 0
-        for (shelf, probe), offset in zip(SHELVES.items(), offsets):
-            degrees = scheduled(hour) * (1 + offset / 1300) + stoking + random.gauss(0, 0.5)
-            degrees = mishap(shelf, hour, degrees)
-            if degrees is not None:
-                probes.send(f"{probe} {start + second} {degrees:.1f}".encode())
-                probes.recv(64)
+    for second, shelf, degrees in readings(differences):
+        degrees = mishap(shelf, second / 3600, degrees)
+        if degrees is not None:
+            probes.send(f"{SHELVES[shelf]} {start + second} {degrees:.1f}".encode())
+            probes.recv(64)
     ask("finish")
 
 
