@@ -53,6 +53,9 @@ pub fn Probe.has_read(self) -> Bool { @stillness.latest_at() is not none }
 
 // Its latest reading on this shelf, unless it hasn't had one.
 pub fn Probe.own_latest(self) -> Heard? {
+  claim (result is not none) == (@has_read() and @latest is not none)
+  claim if result is some(heard) { @has_as_latest(heard) }
+
   latest = try @latest
   if not @has_read() { return none }
 

@@ -40,7 +40,11 @@ pub data Heard { at: Elapsed, sent: Degrees, temperature: Celsius }
 
 pub fn Heard.reading(self) -> Reading { Reading { at: @at, temperature: @temperature } }
 
-pub fn Heard.offset(self) -> Offset { Offset(@temperature - @sent) }
+pub fn Heard.offset(self) -> Offset {
+  claim @sent.units + result.units == @temperature.units
+
+  Offset(@temperature - @sent)
+}
 
 // One that's out of range has the first of its two figures that's outside.
 pub type Corrected = in_range(Heard) | out_of_range(Degrees)
