@@ -256,8 +256,8 @@ pub spec fn Probe.moved_by(self, heard: Heard) -> Int? {
   }
 }
 
-// Whether this is a true summary of `own`, which are all of its readings. Each that
-// could still be jumped from is kept, or has a newer one that stands for it.
+// Whether this is a true summary of `own`, which are all of its readings. Each that could still be
+// jumped from is kept, or has a newer one that stands for it.
 pub spec fn Probe.has_heard(self, own: [Heard]) -> Bool {
   last = own.last() else return not @has_read() and @earlier.is_empty()
   @has_read()
